@@ -1,0 +1,17 @@
+# Notes
+
+## Open questions about the spec
+- **Are "words that must be spelled out" and "dangerous" words two things?** Here they're one mark, `is_dangerous`. It covers that word alone, so `wr erase` reaches `write erase` unless `write` is marked too.
+- **Does a dangerous word cast doubt on its neighbors?** Here it doesn't. With a dangerous `reload` and a plain `release`, `rel` means `release`.
+- **Is an alias of a dangerous word an abbreviation?** Here it's another full spelling, so it works when typed in full. An alias that's just the start of the name is refused.
+- **What is a "reserved form"?** Here it's a word that takes part in matching but never runs, which holds a place for a command that's planned or retired.
+- **How far does "always beats" go?** Here it holds among all the words that could stand at that place, even under different earlier words, and no later word undoes it. With `show ip` and `set ipv6 route`, `s ip route` is unknown.
+- **Do commands take arguments?** The spec has none, so every word of a phrase has to be in the tree.
+
+## Rules that must always hold
+1. A word that I spell in full is never taken for a longer word that starts with it.
+2. I never reach a dangerous word by abbreviating it.
+3. Every short form that's suggested to me expands back to its own command.
+4. If my phrase could mean several things, and no preference settles it, I get the candidates and never a guess.
+5. A comparison reports every phrase that stops meaning its command, and no other.
+6. The preferences that a comparison suggests bring back the phrases that they're for, and change no other.
