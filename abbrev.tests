@@ -1,0 +1,68 @@
+import ./helpers { words_of }
+
+fn router() -> Vocabulary {
+  Vocabulary(words_of([
+    "show interfaces",
+    "show interfaces brief",
+    "show ip route",
+    "show ipv6 route",
+    "show ipv6 neighbors",
+    "set terminal",
+    "save",
+  ]))
+}
+
+test "each word can be shortened" {
+  expect router().expand("sh int") == :command("show interfaces")
+  expect router().expand(" sh\tint  b\n") == :command("show interfaces brief")
+  expect router().expand("SH INT") == :unknown(0)
+}
+
+test "later words settle earlier doubts" {
+  expect router().expand("s t") == :command("set terminal")
+  expect router().expand("s i n") == :command("show ipv6 neighbors")
+}
+
+test "a doubt that remains lists the candidates" {
+  expect router().expand("s i r") == :ambiguous(["show ip route", "show ipv6 route"])
+
+  // Someone who pressed Enter too soon shouldn't find that they've saved.
+  expect router().expand("s") == :ambiguous(["show", "set", "save"])
+}
+
+test "a fully spelled word beats a longer one, whatever follows" {
+  expect router().expand("sh ip r") == :command("show ip route")
+  expect router().expand("sh ip neighbors") == :unknown(2)
+
+  cousins = Vocabulary(words_of(["show ip", "set ipv6", "set ipv6 route"]))
+  expect cousins.expand("s ip") == :command("show ip")
+  expect cousins.expand("s ip route") == :unknown(2)
+  expect cousins.expand("se ip route") == :command("set ipv6 route")
+}
+
+test "the start of a command lists what may follow" {
+  expect router().expand("sh ipv") == :incomplete(["show ipv6 route", "show ipv6 neighbors"])
+  expect router().expand("") == :incomplete(["show", "set", "save"])
+  expect Vocabulary([]).expand(" ") == :incomplete([])
+}
+
+test "the first word that matches nothing is pointed out" {
+  expect router().expand("shows int") == :unknown(0)
+  expect router().expand("sh x route") == :unknown(1)
+  expect router().expand("save it now") == :unknown(1)
+  expect "{router().expand("sh x")}" == "unknown at word 2"
+}
+
+test "only commands are listed" {
+  expect Vocabulary(words_of(["a b c", "d", "a"])).commands() == ["a", "a b c", "d"]
+}
+
+test "a word that nobody could type is refused" {
+  name = each("", "two words", "tab\tbed")
+  expect Vocabulary([Word { name }]) fails InvalidWord { phrase: _, problem: :bad_spelling(_) }
+}
+
+test "two words in one place can't have the same name" {
+  show = Word { name: "show", children: [Word { name: "ip" }, Word { name: "ip" }] }
+  expect Vocabulary([show]) fails InvalidWord { phrase: "show ip", problem: :spelling_in_use("ip") }
+}

@@ -1,0 +1,18 @@
+import ./abbrev { Word }
+
+// Builds a tree from whole commands, such as "show ip route".
+pub fn words_of(commands: [Str]) -> List<Word> {
+  var words = List<Word>()
+  for command in commands { add_command(edit words, command.words().list()) }
+  words
+}
+
+fn add_command(edit words: List<Word>, names: [Str]) {
+  at = words.find_where(word => word.name == names[0]) else words.size
+  if at == words.size { words.push(Word { name: names[0] }) }
+  if names.size == 1 {
+    words[at].stands_alone = true
+  } else {
+    add_command(edit words[at].children, names[1..])
+  }
+}
