@@ -4,6 +4,8 @@ pub module
 
 import ./tree { Id, Tree, root }
 
+pub type MinLength = tree.MinLength
+
 pub type Word = tree.Word
 pub type InvalidWord = tree.InvalidWord
 pub type WordProblem = tree.WordProblem
@@ -18,7 +20,12 @@ pub type Expansion =
   | ambiguous(candidates: List<Text>)
   // The phrase is only the start of a command, and could go on to any of the choices.
   | incomplete(choices: List<Text>)
-  // The word at this position, counting from 0, matches nothing.
+  // The phrase ends at a reserved word.
+  | reserved(Text)
+  // The word at this position, counting from 0, only starts words that need more of their letters,
+  // because they're dangerous or have a minimum length.
+  | too_short(at: Int, candidates: List<Text>)
+  // The word at this position matches nothing.
   | unknown(at: Int)
 
 Expansion is Shown {
@@ -27,6 +34,8 @@ Expansion is Shown {
       :command(command) => command
       :ambiguous(candidates) => "ambiguous ({candidates.join(", ")})"
       :incomplete(choices) => "incomplete ({choices.join(", ")})"
+      :reserved(phrase) => "reserved ({phrase})"
+      :too_short(at, candidates) => "too short at word {at + 1} ({candidates.join(", ")})"
       :unknown(at) => "unknown at word {at + 1}"
     }
   }
@@ -57,23 +66,36 @@ data Progress {
   matched: Size = 0,
   // The words that the last one could stand for. Keeping them all lets later words choose.
   readings: List<Id> = [root],
+  // If there are no readings, the words that the unmatched word was too short for.
+  near_misses: List<Id> = [],
 }
 
 // Reads one more word, which is matched against the options.
 fn Vocabulary.advance(self, progress: Progress, options: [Id], typed: Str) -> Progress {
   if progress.readings.is_empty() { return progress }
   readings = @words.matches(options, typed)
-  if readings.is_empty() { return Progress { matched: progress.matched, readings } }
+  if readings.is_empty() {
+    near_misses = options.filter(id => @words.nodes[id].starts_with(typed))
+    return Progress { matched: progress.matched, readings, near_misses }
+  }
+
   Progress { matched: progress.matched + 1, readings }
 }
 
 // Says what the phrase means if it ends here.
 fn Vocabulary.conclude(self, progress: Progress) -> Expansion {
-  if progress.readings.is_empty() { return :unknown(progress.matched) }
+  if progress.readings.is_empty() {
+    if progress.near_misses.is_empty() { return :unknown(progress.matched) }
+    return :too_short(progress.matched, @words.phrases(progress.near_misses))
+  }
+
   [id] = progress.readings else return :ambiguous(@words.phrases(progress.readings))
   node = @words.nodes[id]
   match node.role {
     :command => :command(node.phrase)
-    :group => :incomplete(@words.phrases(node.children))
+    :group => :incomplete(
+      @words.phrases(node.children.filter(child => @words.nodes[child].role is not :reserved))
+    )
+    :reserved => :reserved(node.phrase)
   }
 }

@@ -66,3 +66,73 @@ test "two words in one place can't have the same name" {
   show = Word { name: "show", children: [Word { name: "ip" }, Word { name: "ip" }] }
   expect Vocabulary([show]) fails InvalidWord { phrase: "show ip", problem: :spelling_in_use("ip") }
 }
+
+test "an alias is shortened like a name, and expands to the name" {
+  vocabulary = Vocabulary([
+    Word { name: "show", aliases: ["display", "shew"], children: [Word { name: "users" }] },
+    Word { name: "list", aliases: ["ls"] },
+    Word { name: "lsof" },
+  ])
+
+  expect vocabulary.expand(each("display users", "d u", "sh u")) == :command("show users")
+  expect vocabulary.expand("ls") == :command("list")
+  expect vocabulary.expand("l") == :ambiguous(["list", "lsof"])
+}
+
+test "an alias can't be another word's spelling" {
+  words = [Word { name: "list" }, Word { name: "dir", aliases: ["list"] }]
+  expect Vocabulary(words) fails InvalidWord { phrase: "dir", problem: :spelling_in_use("list") }
+}
+
+test "a minimum length leaves the shorter forms to other words" {
+  vocabulary =
+    Vocabulary([Word { name: "delete", aliases: ["rm"], min_length: 3 }, Word { name: "dir" }])
+
+  expect vocabulary.expand("d") == :command("dir")
+  expect vocabulary.expand("de") == :too_short(0, ["delete"])
+  expect vocabulary.expand(each("del", "rm")) == :command("delete")
+}
+
+test "a minimum length counts characters" {
+  vocabulary = Vocabulary([Word { name: "éteindre", min_length: 2 }])
+  expect vocabulary.expand("é") == :too_short(0, ["éteindre"])
+  expect vocabulary.expand("ét") == :command("éteindre")
+}
+
+test "a dangerous word has to be spelled out, even if later words leave no doubt" {
+  vocabulary = Vocabulary([
+    Word {
+      name: "erase",
+      aliases: ["wipe"],
+      is_dangerous: true,
+      children: [Word { name: "disk" }],
+    },
+    Word { name: "exit" },
+  ])
+
+  expect vocabulary.expand(each("eras disk", "wip disk")) == :too_short(0, ["erase"])
+  expect vocabulary.expand(each("erase d", "wipe d")) == :command("erase disk")
+  expect vocabulary.expand("e") == :command("exit")
+  expect vocabulary.expand("e disk") == :unknown(1)
+}
+
+test "an alias can't be used to abbreviate a dangerous word" {
+  words = [Word { name: "erase", aliases: ["er"], is_dangerous: true }]
+  expect Vocabulary(words) fails InvalidWord {
+    phrase: "erase",
+    problem: :abbreviates_dangerous("er"),
+  }
+}
+
+test "a reserved word keeps its abbreviations, and never runs" {
+  vocabulary = Vocabulary([
+    Word { name: "release" },
+    Word { name: "reload", is_reserved: true, children: [Word { name: "now" }] },
+  ])
+
+  expect vocabulary.expand("rel") == :ambiguous(["release", "reload"])
+  expect vocabulary.expand("relo") == :reserved("reload")
+  expect vocabulary.expand("r n") == :reserved("reload now")
+  expect vocabulary.expand("") == :incomplete(["release"])
+  expect vocabulary.commands() == ["release"]
+}

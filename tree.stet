@@ -1,15 +1,26 @@
 // The words of a vocabulary, and the rule for which of them a typed word can stand for.
 
+pub type MinLength = Int where it >= 1
+
 // One word of a command, along with the words that may follow it.
 pub data Word {
   name: Text,
+  // Other spellings, which can be shortened just as the name can.
+  aliases: List<Text> = [],
+  // The fewest characters that an abbreviation may have. A full spelling always works.
+  min_length: MinLength = 1,
+  // A dangerous word has to be spelled out, as its name or as one of its aliases.
+  is_dangerous: Bool = false,
+  // A reserved word is matched like any other, but neither it nor a word under it is a command. It
+  // keeps other commands from taking the abbreviations of one that's planned or retired.
+  is_reserved: Bool = false,
   // A word with no children ends a command. Set this if a word with children can end one too.
   stands_alone: Bool = false,
   children: List<Word> = [],
 }
 
 // What a phrase is if it ends at some word.
-pub type Role = command | group
+pub type Role = command | group | reserved
 
 // A word's position in its tree. A word comes after its parent.
 pub type Id = Size
@@ -20,7 +31,10 @@ pub const root: Id = 0
 pub data Node {
   // The names of the words that lead here, such as "show interfaces".
   phrase: Text,
-  name: Text,
+  // The name, and then the aliases.
+  spellings: List<Text> = [],
+  min_length: MinLength = 1,
+  is_dangerous: Bool = false,
   role: Role,
   parent: Id,
   children: List<Id> = [],
@@ -28,7 +42,7 @@ pub data Node {
 
 pub type Tree { pub readonly nodes: List<Node>, by_spelling: Map<(Id, Text), Id> }
 
-pub type WordProblem = bad_spelling(Text) | spelling_in_use(Text)
+pub type WordProblem = bad_spelling(Text) | spelling_in_use(Text) | abbreviates_dangerous(Text)
 
 // Says which word was refused, by the names that lead to it.
 pub data InvalidWord { phrase: Text, problem: WordProblem }
@@ -38,6 +52,7 @@ InvalidWord is Shown {
     reason = match @problem {
       :bad_spelling(spelling) => "\"{spelling}\" isn't a single word"
       :spelling_in_use(spelling) => "\"{spelling}\" is already in use there"
+      :abbreviates_dangerous(alias) => "it's dangerous, and its alias \"{alias}\" abbreviates it"
     }
 
     "can't add \"{@phrase}\": {reason}"
@@ -45,7 +60,7 @@ InvalidWord is Shown {
 }
 
 pub fn Tree.new(words: [Word]) -> Tree {
-  top = Node { phrase: "", name: "", role: :group, parent: root }
+  top = Node { phrase: "", role: :group, parent: root }
   var tree = Tree { nodes: [top], by_spelling: Map() }
   tree.add_all(root, words)
   tree
@@ -58,20 +73,41 @@ fn Tree.add_all(edit self, parent: Id, words: [Word]) {
 // Adds a word without its children.
 fn Tree.add(edit self, parent: Id, word: Word) -> Id {
   phrase = if parent == root { word.name } else { "{@nodes[parent].phrase} {word.name}" }
-  if not is_spelling(word.name) {
-    fail InvalidWord { phrase, problem: :bad_spelling(word.name) }
-  }
-
-  if @by_spelling.has((parent, word.name)) {
-    fail InvalidWord { phrase, problem: :spelling_in_use(word.name) }
-  }
-
+  spellings = [word.name] + word.aliases
   id = @nodes.size
-  role: Role = if word.stands_alone or word.children.is_empty() { :command } else { :group }
-  @nodes.push(Node { phrase, name: word.name, role, parent })
+  for spelling in spellings {
+    if not is_spelling(spelling) {
+      fail InvalidWord { phrase, problem: :bad_spelling(spelling) }
+    }
+
+    if @by_spelling.has((parent, spelling)) {
+      fail InvalidWord { phrase, problem: :spelling_in_use(spelling) }
+    }
+
+    @by_spelling[(parent, spelling)] = id
+  }
+
+  if word.is_dangerous
+      and word.aliases.first_where(alias => word.name.starts_with(alias)) is some(alias) {
+    fail InvalidWord { phrase, problem: :abbreviates_dangerous(alias) }
+  }
+
+  @nodes.push(Node {
+    phrase,
+    spellings,
+    min_length: word.min_length,
+    is_dangerous: word.is_dangerous,
+    role: role_of(word, @nodes[parent].role),
+    parent,
+  })
+
   @nodes[parent].children.push(id)
-  @by_spelling[(parent, word.name)] = id
   id
+}
+
+fn role_of(word: Word, parent_role: Role) -> Role {
+  if word.is_reserved or parent_role is :reserved { return :reserved }
+  if word.stands_alone or word.children.is_empty() { :command } else { :group }
 }
 
 // Nobody could type a word that's empty or has a space or a control character in it.
@@ -85,9 +121,19 @@ pub fn Tree.next_words(self, ids: [Id]) -> List<Id> { ids.flat_map(id => @nodes[
 // Returns the options that a typed word can stand for. If it spells any of them in full, it stands
 // for no others.
 pub fn Tree.matches(self, options: [Id], typed: Str) -> List<Id> {
-  spelled = options.filter(id => @nodes[id].name == typed)
+  spelled = options.filter(id => @nodes[id].is_spelled(typed))
   if not spelled.is_empty() { return spelled }
-  options.filter(id => @nodes[id].name.starts_with(typed))
+  options.filter(id => @nodes[id].may_shorten_to(typed))
+}
+
+pub fn Node.is_spelled(self, typed: Str) -> Bool { @spellings.any(spelling => spelling == typed) }
+
+pub fn Node.starts_with(self, typed: Str) -> Bool {
+  @spellings.any(spelling => spelling.starts_with(typed))
+}
+
+pub fn Node.may_shorten_to(self, typed: Str) -> Bool {
+  not @is_dangerous and @starts_with(typed) and typed.char_count() >= @min_length
 }
 
 pub fn Tree.phrases(self, ids: [Id]) -> List<Text> { ids.map(id => @nodes[id].phrase) }
