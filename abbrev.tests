@@ -57,8 +57,8 @@ test "only commands are listed" {
   expect Vocabulary(words_of(["a b c", "d", "a"])).commands() == ["a", "a b c", "d"]
 }
 
-test "a word that nobody could type is refused" {
-  name = each("", "two words", "tab\tbed")
+test "a word that nobody could type, or no pattern could name, is refused" {
+  name = each("", "two words", "tab\tbed", "a|b", "a[b]", "*")
   expect Vocabulary([Word { name }]) fails InvalidWord { phrase: _, problem: :bad_spelling(_) }
 }
 

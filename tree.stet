@@ -1,5 +1,7 @@
 // The words of a vocabulary, and the rule for which of them a typed word can stand for.
 
+import ./pattern
+
 pub type MinLength = Int where it >= 1
 
 // One word of a command, along with the words that may follow it.
@@ -50,7 +52,8 @@ pub data InvalidWord { phrase: Text, problem: WordProblem }
 InvalidWord is Shown {
   fn text(self) -> Text {
     reason = match @problem {
-      :bad_spelling(spelling) => "\"{spelling}\" isn't a single word"
+      :bad_spelling(spelling) =>
+        "\"{spelling}\" is empty, or has a space, a control character or one of []|*"
       :spelling_in_use(spelling) => "\"{spelling}\" is already in use there"
       :abbreviates_dangerous(alias) => "it's dangerous, and its alias \"{alias}\" abbreviates it"
     }
@@ -110,9 +113,10 @@ fn role_of(word: Word, parent_role: Role) -> Role {
   if word.stands_alone or word.children.is_empty() { :command } else { :group }
 }
 
-// Nobody could type a word that's empty or has a space or a control character in it.
+// Nobody could type a word that's empty or has a space or a control character in it, and no pattern
+// could name one that has a pattern's own symbols.
 fn is_spelling(text: Str) -> Bool {
-  not (text.is_empty() or text.has(' ') or text.has_controls())
+  pattern.is_literal(text) and not text.has(' ') and not text.has_controls()
 }
 
 // Returns the words that may follow any of these.
