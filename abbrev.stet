@@ -2,6 +2,7 @@
 
 pub module
 
+import ./preferences as preferring { Preferences, Rank }
 import ./tree { Id, Tree, root }
 
 pub type MinLength = tree.MinLength
@@ -9,9 +10,12 @@ pub type MinLength = tree.MinLength
 pub type Word = tree.Word
 pub type InvalidWord = tree.InvalidWord
 pub type WordProblem = tree.WordProblem
+pub type Preference = preferring.Preference
+pub type InvalidPreference = preferring.InvalidPreference
+pub type PreferenceProblem = preferring.PreferenceProblem
 
-// A checked tree of words. It never changes once it's made.
-pub type Vocabulary { words: Tree }
+// A checked tree of words, with its preferences. It never changes once it's made.
+pub type Vocabulary { words: Tree, preferences: Preferences }
 
 // What a phrase means. Commands are written by their words' names, with single spaces between.
 pub type Expansion =
@@ -41,8 +45,12 @@ Expansion is Shown {
   }
 }
 
-pub fn Vocabulary.new(words: [Word]) -> Vocabulary fails tree.InvalidWord {
-  Vocabulary { words: Tree.new(words) }
+// Where preferences disagree, the one with more words wins, then the one with no star, and then the
+// later one.
+pub fn Vocabulary.new(words: [Word], preferences: [Preference] = []) -> Vocabulary
+    fails InvalidWord | InvalidPreference {
+  checked = Tree.new(words)
+  Vocabulary { preferences: Preferences.new(checked, preferences), words: checked }
 }
 
 // Returns every command in full, in the vocabulary's order.
@@ -68,6 +76,8 @@ data Progress {
   readings: List<Id> = [root],
   // If there are no readings, the words that the unmatched word was too short for.
   near_misses: List<Id> = [],
+  // The preferences whose patterns fit so far.
+  ranks: List<Rank> = [],
 }
 
 // Reads one more word, which is matched against the options.
@@ -79,7 +89,8 @@ fn Vocabulary.advance(self, progress: Progress, options: [Id], typed: Str) -> Pr
     return Progress { matched: progress.matched, readings, near_misses }
   }
 
-  Progress { matched: progress.matched + 1, readings }
+  ranks = @preferences.advance(progress.ranks, progress.matched, typed, readings)
+  Progress { matched: progress.matched + 1, readings, ranks }
 }
 
 // Says what the phrase means if it ends here.
@@ -89,7 +100,8 @@ fn Vocabulary.conclude(self, progress: Progress) -> Expansion {
     return :too_short(progress.matched, @words.phrases(progress.near_misses))
   }
 
-  [id] = progress.readings else return :ambiguous(@words.phrases(progress.readings))
+  candidates = @preferences.settle(@words, progress.ranks, progress.matched, progress.readings)
+  [id] = candidates else return :ambiguous(@words.phrases(candidates))
   node = @words.nodes[id]
   match node.role {
     :command => :command(node.phrase)

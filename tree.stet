@@ -141,3 +141,29 @@ pub fn Node.may_shorten_to(self, typed: Str) -> Bool {
 }
 
 pub fn Tree.phrases(self, ids: [Id]) -> List<Text> { ids.map(id => @nodes[id].phrase) }
+
+// Returns the word that a phrase ends at, if all of the phrase is spelled in full.
+pub fn Tree.find(self, phrase: Str) -> Id? {
+  var id = root
+  for typed in phrase.words() { id = try @by_spelling.get((id, typed)) }
+  id
+}
+
+// Returns the words that lead to this one, ending with itself.
+pub fn Tree.path_to(self, id: Id) -> List<Id> {
+  var path = List<Id>(), at = id
+  while at != root {
+    path.push(at)
+    at = @nodes[at].parent
+  }
+
+  path.reverse()
+  path
+}
+
+// Whether a word is the other one, or is somewhere under it.
+pub fn Tree.is_within(self, id: Id, other: Id) -> Bool {
+  var at = id
+  while at > other { at = @nodes[at].parent }
+  at == other
+}

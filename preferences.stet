@@ -1,0 +1,124 @@
+// Chooses among the candidates of a phrase that would otherwise be ambiguous.
+
+import ./pattern { Pattern }
+import ./tree { Id, Tree }
+
+// Says what some phrases mean when they could mean several things. It only chooses among a phrase's
+// candidates, so it can't override a full spelling, a minimum length or a dangerous word.
+pub data Preference {
+  // A phrase such as "sh int", or a pattern for several, such as "sh[ow]|d i[nt]". If it ends with
+  // " *", it covers longer phrases too, and prefers the commands that start with `means`.
+  typed: Text,
+  // The words that it stands for, in full.
+  means: Text,
+}
+
+pub type PreferenceProblem =
+  | bad_pattern
+  | no_such_words
+  | not_a_command
+  | word_counts_differ
+  | cannot_stand_for(form: Text, word: Text)
+
+pub data InvalidPreference { preference: Preference, problem: PreferenceProblem }
+
+InvalidPreference is Shown {
+  fn text(self) -> Text {
+    reason = match @problem {
+      :bad_pattern => "the pattern is malformed"
+      :no_such_words => "the vocabulary has no such words"
+      :not_a_command => "that isn't a command (to prefer those that start with it, add \" *\")"
+      :word_counts_differ => "they have different numbers of words"
+      :cannot_stand_for(form, word) => "\"{form}\" can't stand for \"{word}\""
+    }
+
+    "can't prefer \"{@preference.means}\" for \"{@preference.typed}\": {reason}"
+  }
+}
+
+// A checked preference. Its path has a word for each word of its pattern.
+data Rule { typed: Pattern, path: List<Id> }
+
+// A rule's position in order of strength, from the weakest.
+pub type Rank = Size
+
+pub type Preferences { rules: List<Rule>, by_first_word: Map<Id, List<Rank>> }
+
+pub fn Preferences.new(words: Tree, preferences: [Preference]) -> Preferences {
+  var rules = preferences.map(preference => {
+    rule_for(words, preference) catch problem { fail InvalidPreference { preference, problem } }
+  })
+
+  // A longer pattern is stronger, and then one with no star. The sort leaves a tie to the later
+  // one.
+  rules.sort_by(rule => (rule.path.size, not rule.typed.is_open))
+
+  var by_first_word = Map<Id, List<Rank>>()
+  for rank, rule in rules { by_first_word.get_or_insert(rule.path[0], []).push(rank) }
+  Preferences { rules, by_first_word }
+}
+
+fn rule_for(words: Tree, preference: Preference) -> Rule fails PreferenceProblem {
+  typed = pattern.parse(preference.typed) else fail :bad_pattern
+  target = words.find(preference.means) else fail :no_such_words
+  path = words.path_to(target)
+  if path.size != typed.words.size { fail :word_counts_differ }
+  if not typed.is_open and words.nodes[target].role is not :command { fail :not_a_command }
+  for at, id in path {
+    for form in typed.words[at] {
+      if words.matches([id], form).is_empty() {
+        fail :cannot_stand_for(form, words.nodes[id].spellings[0])
+      }
+    }
+  }
+
+  Rule { typed, path }
+}
+
+// Returns the rules that still apply after a phrase's word at this position, weakest first. It's
+// given the ones that applied before that word, and the word's readings.
+pub fn Preferences.advance(
+  self,
+  ranks: [Rank],
+  at: Size,
+  typed: Str,
+  readings: [Id],
+) -> List<Rank> {
+  applies = if at == 0 { @starting_with(readings) } else { copy ranks }
+  applies.filter(rank => @rules[rank].allows(at, typed, readings))
+}
+
+fn Preferences.starting_with(self, first_words: [Id]) -> List<Rank> {
+  var ranks = List<Rank>()
+  for id in first_words {
+    if @by_first_word.get(id) is some(more) { ranks.extend(more) }
+  }
+
+  ranks.sort()
+  ranks
+}
+
+fn Rule.allows(self, at: Size, typed: Str, readings: [Id]) -> Bool {
+  if at >= @path.size { return @typed.is_open }
+  @typed.words[at].any(form => form == typed) and readings.has(@path[at])
+}
+
+// Narrows the readings of a phrase that has this many words. Each rule gets a turn, from the
+// strongest, and one that would leave nothing is passed over.
+pub fn Preferences.settle(
+  self,
+  words: Tree,
+  ranks: [Rank],
+  length: Size,
+  readings: [Id],
+) -> List<Id> {
+  var kept = copy readings
+  for rank in reverse ranks {
+    path = @rules[rank].path
+    if path.size > length { continue }
+    preferred = kept.filter(id => words.is_within(id, path[path.size - 1]))
+    if not preferred.is_empty() { kept = preferred }
+  }
+
+  kept
+}
