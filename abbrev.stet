@@ -2,6 +2,8 @@
 
 pub module
 
+part shortening
+
 import ./preferences as preferring { Preferences, Rank }
 import ./tree { Id, Tree, root }
 

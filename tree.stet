@@ -140,6 +140,16 @@ pub fn Node.may_shorten_to(self, typed: Str) -> Bool {
   not @is_dangerous and @starts_with(typed) and typed.char_count() >= @min_length
 }
 
+// Returns every start of the name and of each alias, once each, whether or not it's long enough.
+pub fn Node.forms(self) -> List<Text> {
+  var forms = Set<Text>()
+  for spelling in @spellings {
+    for prefix in pattern.prefixes(spelling) { forms.add(prefix) }
+  }
+
+  forms.keys()
+}
+
 pub fn Tree.phrases(self, ids: [Id]) -> List<Text> { ids.map(id => @nodes[id].phrase) }
 
 // Returns the word that a phrase ends at, if all of the phrase is spelled in full.
