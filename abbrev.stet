@@ -2,8 +2,9 @@
 
 pub module
 
-part shortening
+part comparing, shortening
 
+import ./pattern { Forms, Pattern }
 import ./preferences as preferring { Preferences, Rank }
 import ./tree { Id, Tree, root }
 
@@ -58,6 +59,12 @@ pub fn Vocabulary.new(words: [Word], preferences: [Preference] = []) -> Vocabula
 // Returns every command in full, in the vocabulary's order.
 pub fn Vocabulary.commands(self) -> List<Text> {
   @words.nodes.filter_map(node => if node.role is :command { node.phrase } else { none })
+}
+
+// Finds a command that's spelled in full.
+fn Vocabulary.command_id(self, command: Str) -> Id? {
+  id = try @words.find(command)
+  if @words.nodes[id].role is :command { id } else { none }
 }
 
 // Says what a phrase means. Its words are separated by ASCII whitespace.

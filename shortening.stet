@@ -3,15 +3,13 @@ part of abbrev
 // Returns a phrase with the fewest characters that expands to this command, which has to be given
 // in full. Returns none if it isn't a command.
 pub fn Vocabulary.shorten(self, command: Str) -> Text? {
-  id = try @words.find(command)
-  node = @words.nodes[id]
-  if node.role is not :command { return none }
+  id = try @command_id(command)
 
   // How short a word can be depends on the others, so every combination is tried.
   var shortest = Map.of_pairs([(Progress {}, Text(""))])
   for word in @words.path_to(id) { shortest = @extend_phrases(shortest, word) }
 
-  wanted = Expansion.command(node.phrase)
+  wanted = Expansion.command(@words.nodes[id].phrase)
   phrases = shortest.values().filter(phrase => @expand(phrase) == wanted)
   phrases.min_by(phrase => phrase.char_count()) else panic("a command in full expands to itself")
 }

@@ -122,6 +122,17 @@ fn is_spelling(text: Str) -> Bool {
 // Returns the words that may follow any of these.
 pub fn Tree.next_words(self, ids: [Id]) -> List<Id> { ids.flat_map(id => @nodes[id].children) }
 
+// Returns the same words, each under every one of its forms. Matching a form against just its own
+// entry gives the same answer as matching it against them all.
+pub fn Tree.next_words_by_form(self, ids: [Id]) -> Map<Text, List<Id>> {
+  var by_form = Map<Text, List<Id>>()
+  for id in @next_words(ids) {
+    for form in @nodes[id].forms() { by_form.get_or_insert(form, []).push(id) }
+  }
+
+  by_form
+}
+
 // Returns the options that a typed word can stand for. If it spells any of them in full, it stands
 // for no others.
 pub fn Tree.matches(self, options: [Id], typed: Str) -> List<Id> {

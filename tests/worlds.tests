@@ -40,6 +40,39 @@ pub fn random_world(edit rng: random.Rng) -> World {
   World { wishes: random_wishes(edit rng, words), words }
 }
 
+// Returns a later version, with some words removed, renamed, marked differently or added.
+pub fn World.revised(self, edit rng: random.Rng) -> World {
+  words = revised_words(edit rng, @words, max_depth_of_tree)
+  World { wishes: random_wishes(edit rng, words), words }
+}
+
+fn revised_words(edit rng: random.Rng, words: [Word], depth: Int) -> List<Word> {
+  var kept = List<Word>()
+  for original in words {
+    var word = copy original
+    match rng.below(16) {
+      0 => continue
+      1 => mark_at_random(edit rng, edit word)
+      2 => word.aliases.clear()
+      3 | 4 => if word.aliases.size == 1 { swap(edit word.name, edit word.aliases[0]) }
+      else => {}
+    }
+
+    // A vocabulary would refuse this.
+    if word.is_dangerous {
+      word.aliases.retain(alias => not word.name.starts_with(alias))
+    }
+
+    if depth > 1 {
+      word.children = revised_words(edit rng, word.children, depth - 1)
+    }
+
+    kept.push(word)
+  }
+
+  if rng.below(3) == 0 { random_words(edit rng, kept, depth) } else { kept }
+}
+
 // Adds a few new words beside the given ones.
 fn random_words(edit rng: random.Rng, take words: List<Word>, depth: Int) -> List<Word> {
   for _ in 0..=rng.below(4) {

@@ -1,0 +1,100 @@
+part of abbrev
+
+// Some phrases that meant one command in the earlier vocabulary, and don't in the later one.
+pub data Break {
+  // A pattern for exactly these phrases, such as "sh[ow] i[nter]".
+  typed: Text,
+  // The shortest of them, such as "sh i".
+  example: Text,
+  was: Text,
+  // If this is a command, then the old habit now runs something else without any warning.
+  now: Expansion,
+}
+
+Break is Shown {
+  fn text(self) -> Text { "{@typed}: was {@was}, now {@now}" }
+}
+
+// Returns every phrase that expands to a command in the earlier vocabulary, but not to the same
+// command in the later one. Each is in one Break, and those are in the earlier vocabulary's order.
+//
+// A command that's renamed is still the same command if its old names remain as aliases.
+pub fn compare(earlier: Vocabulary, later: Vocabulary) -> List<Break> {
+  var known = Map<Pair, List<Ending>>()
+  endings = broken_endings(earlier, later, Pair {}, edit known)
+  endings.sorted_by(ending => ending.change.was).map(ending => Break {
+    typed: "{Pattern { words: ending.words }}",
+    example: ending.words.map(forms => shortest_of(forms)).join(" "),
+    was: earlier.words.nodes[ending.change.was].phrase,
+    now: ending.change.now,
+  })
+}
+
+fn shortest_of(forms: [Text]) -> Text {
+  forms.min_by(form => form.char_count()) else panic("each word of an ending has a form")
+}
+
+// The progress that one phrase has made in each vocabulary.
+data Pair { earlier: Progress = Progress {}, later: Progress = Progress {} }
+
+data Change { was: Id, now: Expansion }
+
+// Ways to finish a phrase that all lead to the same change. Each word's forms are sorted, so that
+// equal sets compare as equal.
+data Ending { words: List<Forms>, change: Change }
+
+// There are far too many phrases to try one by one. But those that reach the same Pair have the
+// same endings, so each Pair is explored once.
+fn broken_endings(
+  earlier: Vocabulary,
+  later: Vocabulary,
+  pair: Pair,
+  edit known: Map<Pair, List<Ending>>,
+) -> List<Ending> {
+  if known.get(pair) is some(endings) { return endings }
+
+  // Endings that differ only in their first word are merged.
+  var first_words = Map<Ending, Forms>()
+  for next, forms in next_pairs(earlier, later, pair) {
+    for rest in broken_endings(earlier, later, next, edit known) {
+      first_words.get_or_insert(rest, []).extend(forms)
+    }
+  }
+
+  var endings = List<Ending>()
+  if change_at(earlier, later, pair) is some(change) { endings.push(Ending { words: [], change }) }
+  for rest, forms in first_words {
+    endings.push(Ending { words: [forms.sorted()] + rest.words, change: rest.change })
+  }
+
+  known[pair] = endings
+  endings
+}
+
+// Groups every word that the earlier vocabulary would accept next by the Pair that it leads to.
+fn next_pairs(earlier: Vocabulary, later: Vocabulary, pair: Pair) -> Map<Pair, Forms> {
+  later_options = later.words.next_words_by_form(pair.later.readings)
+  var groups = Map<Pair, Forms>()
+  for typed, options in earlier.words.next_words_by_form(pair.earlier.readings) {
+    progress = earlier.advance(pair.earlier, options, typed)
+    if progress.readings.is_empty() { continue }
+    next = Pair {
+      earlier: progress,
+      later: later.advance(pair.later, later_options.get(typed) else [], typed),
+    }
+
+    groups.get_or_insert(next, []).push(typed)
+  }
+
+  groups
+}
+
+// Says how a phrase that ends here has broken, if it has.
+fn change_at(earlier: Vocabulary, later: Vocabulary, pair: Pair) -> Change? {
+  :command(command) = earlier.conclude(pair.earlier) else return none
+  was = earlier.words.find(command) else panic("a command's names lead to it")
+  now = later.conclude(pair.later)
+  successor = later.command_id(command)
+  if successor is some(id) and now == :command(later.words.nodes[id].phrase) { return none }
+  Change { was, now }
+}

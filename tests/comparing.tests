@@ -1,0 +1,103 @@
+import abbrev { Break, Expansion, Vocabulary, Word, compare }
+import random
+import ../helpers { words_of }
+import ./worlds { all_phrases, random_world }
+
+fn report(earlier: [Word], later: [Word]) -> List<Text> {
+  compare(Vocabulary(earlier), Vocabulary(later)).map(broken => "{broken}")
+}
+
+test "a new command breaks the abbreviations that it shares" {
+  earlier = Vocabulary(words_of(["show interfaces", "show users"]))
+  later = Vocabulary(words_of(["show interfaces", "show users", "show internals"]))
+  expect compare(earlier, later) == [
+    Break {
+      typed: "s[how] i[nter]",
+      example: "s i",
+      was: "show interfaces",
+      now: :ambiguous(["show interfaces", "show internals"]),
+    },
+  ]
+}
+
+test "a new command breaks nothing if later words tell it apart" {
+  expect report(words_of(["show users"]), words_of(["show users", "shut down"])).is_empty()
+}
+
+test "a phrase that now runs another command is reported" {
+  expect report(words_of(["show ipv6"]), words_of(["show ipv6", "show ip"])) == [
+    "s[how] i: was show ipv6, now ambiguous (show ipv6, show ip)",
+    "s[how] ip: was show ipv6, now show ip",
+  ]
+
+  expect report(words_of(["reload"]), words_of(["release"]))
+    == ["r[el]: was reload, now release", "relo[ad]: was reload, now unknown at word 1"]
+
+  expect report(words_of(["ip"]), words_of(["ipv6"])) == ["i[p]: was ip, now ipv6"]
+}
+
+test "a word that becomes dangerous loses its abbreviations" {
+  expect report(words_of(["erase"]), [Word { name: "erase", is_dangerous: true }])
+    == ["e[ras]: was erase, now too short at word 1 (erase)"]
+}
+
+test "a renamed command is the same one if it keeps its old name as an alias" {
+  expect report(words_of(["show"]), [Word { name: "display", aliases: ["show"] }]).is_empty()
+}
+
+test "a long command's abbreviations aren't tried one by one" {
+  start = "configuration ".repeat(40)
+  expect report(words_of([start + "on"]), words_of([start + "on", start + "off"])).size == 1
+}
+
+// Returns the new names of a command, by following its old ones through the caller's own words.
+fn successor(words: [Word], names: [Str]) -> Text? {
+  word = try words.first_where(
+    word => word.name == names[0] or word.aliases.any(alias => alias == names[0])
+  )
+  if names.size == 1 { word.name } else { "{word.name} {try successor(word.children, names[1..])}" }
+}
+
+// Writes out a pattern, without the package's own reader.
+fn phrases_of(typed: Str) -> List<Text> {
+  (first, rest) = typed.cut(' ')
+  var forms = List<Text>()
+  for span in first.split('|') {
+    (required, optional) = span.trim_suffix("]").cut('[')
+    letters = optional else ""
+    for count in 0..=letters.char_count() { forms.push(required + letters.first_chars(count)) }
+  }
+
+  endings = phrases_of(rest else return forms)
+  forms.flat_map(form => endings.map(ending => "{form} {ending}"))
+}
+
+test "the breaks are exactly the phrases that stop meaning their command, once each" {
+  set_time_limit(120s)
+  var rng = random.new(each(0..300))
+  first = random_world(edit rng)
+  second = first.revised(edit rng)
+  (earlier, later) = (first.vocabulary(), second.vocabulary())
+
+  var broken = Map<Text, (Text, Expansion)>()
+  for words in all_phrases() {
+    phrase = words.join(" ")
+    :command(was) = earlier.expand(phrase) else continue
+    now = later.expand(phrase)
+    is_kept = now is :command(command) and successor(second.words, was.words().list()) == command
+    if not is_kept { broken[phrase] = (was, now) }
+  }
+
+  var reported = Map<Text, (Text, Expansion)>()
+  for found in compare(earlier, later) {
+    phrases = phrases_of(found.typed)
+    expect phrases.has(found.example)
+    for phrase in phrases {
+      expect not reported.has(phrase) and phrase.char_count() >= found.example.char_count()
+      reported[phrase] = (found.was, found.now)
+    }
+  }
+
+  expect reported == broken
+  expect compare(earlier, earlier).is_empty()
+}
