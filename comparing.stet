@@ -9,6 +9,9 @@ pub data Break {
   was: Text,
   // If this is a command, then the old habit now runs something else without any warning.
   now: Expansion,
+  // Adding this after the later vocabulary's own preferences brings back these phrases, and changes
+  // no others. It's none if no preference could, because the command is no longer a candidate.
+  preference: Preference?,
 }
 
 Break is Shown {
@@ -22,11 +25,19 @@ Break is Shown {
 pub fn compare(earlier: Vocabulary, later: Vocabulary) -> List<Break> {
   var known = Map<Pair, List<Ending>>()
   endings = broken_endings(earlier, later, Pair {}, edit known)
-  endings.sorted_by(ending => ending.change.was).map(ending => Break {
-    typed: "{Pattern { words: ending.words }}",
-    example: ending.words.map(forms => shortest_of(forms)).join(" "),
-    was: earlier.words.nodes[ending.change.was].phrase,
-    now: ending.change.now,
+  endings.sorted_by(ending => ending.change.was).map(ending => {
+    typed = "{Pattern { words: ending.words }}"
+    change = ending.change
+    Break {
+      typed,
+      example: ending.words.map(forms => shortest_of(forms)).join(" "),
+      was: earlier.words.nodes[change.was].phrase,
+      now: change.now,
+      preference: change.candidate.map(id => Preference {
+        typed,
+        means: later.words.nodes[id].phrase,
+      }),
+    }
   })
 }
 
@@ -37,7 +48,8 @@ fn shortest_of(forms: [Text]) -> Text {
 // The progress that one phrase has made in each vocabulary.
 data Pair { earlier: Progress = Progress {}, later: Progress = Progress {} }
 
-data Change { was: Id, now: Expansion }
+// The candidate is the command that was meant, if a preference could still choose it.
+data Change { was: Id, now: Expansion, candidate: Id? }
 
 // Ways to finish a phrase that all lead to the same change. Each word's forms are sorted, so that
 // equal sets compare as equal.
@@ -96,5 +108,6 @@ fn change_at(earlier: Vocabulary, later: Vocabulary, pair: Pair) -> Change? {
   now = later.conclude(pair.later)
   successor = later.command_id(command)
   if successor is some(id) and now == :command(later.words.nodes[id].phrase) { return none }
-  Change { was, now }
+  is_candidate = successor is some(id) and pair.later.readings.has(id)
+  Change { was, now, candidate: if is_candidate { successor } else { none } }
 }

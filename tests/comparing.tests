@@ -1,7 +1,7 @@
-import abbrev { Break, Expansion, Vocabulary, Word, compare }
+import abbrev { Break, Expansion, InvalidPreference, Preference, Vocabulary, Word, compare }
 import random
 import ../helpers { words_of }
-import ./worlds { all_phrases, random_world }
+import ./worlds { World, all_phrases, random_world }
 
 fn report(earlier: [Word], later: [Word]) -> List<Text> {
   compare(Vocabulary(earlier), Vocabulary(later)).map(broken => "{broken}")
@@ -16,6 +16,7 @@ test "a new command breaks the abbreviations that it shares" {
       example: "s i",
       was: "show interfaces",
       now: :ambiguous(["show interfaces", "show internals"]),
+      preference: Preference { typed: "s[how] i[nter]", means: "show interfaces" },
     },
   ]
 }
@@ -48,6 +49,28 @@ test "a renamed command is the same one if it keeps its old name as an alias" {
 test "a long command's abbreviations aren't tried one by one" {
   start = "configuration ".repeat(40)
   expect report(words_of([start + "on"]), words_of([start + "on", start + "off"])).size == 1
+}
+
+test "preferences can pull one word in two directions" {
+  earlier = Vocabulary(words_of(["show interfaces", "set terminal"]))
+  words = words_of(["show interfaces", "show terminal", "set interval", "set terminal"])
+  mended =
+    Vocabulary(words, compare(earlier, Vocabulary(words)).filter_map(found => found.preference))
+  expect mended.expand("s int") == :command("show interfaces")
+  expect mended.expand("s term") == :command("set terminal")
+  expect compare(earlier, mended).is_empty()
+}
+
+test "no preference is offered against a full spelling, or to abbreviate a dangerous word" {
+  earlier = Vocabulary(words_of(["delay", "erase"]))
+  later = Vocabulary(
+    words_of(["delay"])
+      + [Word { name: "del", is_dangerous: true }, Word { name: "erase", is_dangerous: true }]
+  )
+
+  breaks = compare(earlier, later)
+  expect breaks.map(found => found.typed) == ["del", "e[ras]"]
+  expect breaks.all(found => found.preference is none)
 }
 
 // Returns the new names of a command, by following its old ones through the caller's own words.
@@ -100,4 +123,48 @@ test "the breaks are exactly the phrases that stop meaning their command, once e
 
   expect reported == broken
   expect compare(earlier, earlier).is_empty()
+}
+
+test "the suggested preferences bring back their phrases, and change no others" {
+  set_time_limit(120s)
+  var rng = random.new(each(0..300))
+  first = random_world(edit rng)
+  second = first.revised(edit rng)
+  (earlier, later) = (first.vocabulary(), second.vocabulary())
+  breaks = compare(earlier, later)
+  mended =
+    Vocabulary(second.words, second.preferences() + breaks.filter_map(found => found.preference))
+
+  var restored = Map<Text, Expansion>()
+  for found in breaks {
+    command = successor(second.words, found.was.words().list()) else {
+      expect found.preference is none
+      continue
+    }
+
+    if found.preference is none {
+      expect not can_be_preferred(second, found.example, command)
+      continue
+    }
+
+    for phrase in phrases_of(found.typed) { restored[phrase] = :command(command) }
+  }
+
+  for words in all_phrases() {
+    phrase = words.join(" ")
+    expect mended.expand(phrase) == (restored.get(phrase) else later.expand(phrase))
+  }
+
+  expect compare(earlier, mended).all(found => found.preference is none)
+}
+
+fn can_be_preferred(world: World, typed: Str, means: Str) -> Bool {
+  vocabulary = Vocabulary(
+    world.words,
+    world.preferences() + [Preference { typed, means }],
+  ) catch InvalidPreference(_) {
+    return false
+  }
+
+  vocabulary.expand(typed) == :command(means)
 }
