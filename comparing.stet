@@ -68,6 +68,7 @@ fn broken_endings(
   // Endings that differ only in their first word are merged.
   var first_words = Map<Ending, Forms>()
   for next, forms in next_pairs(earlier, later, pair) {
+    // allow(may-not-terminate): each call goes one level further down the earlier tree.
     for rest in broken_endings(earlier, later, next, edit known) {
       first_words.get_or_insert(rest, []).extend(forms)
     }
