@@ -69,12 +69,42 @@ fn Vocabulary.command_id(self, command: Str) -> Id? {
 
 // Says what a phrase means. Its words are separated by ASCII whitespace.
 pub fn Vocabulary.expand(self, phrase: Str) -> Expansion {
+  spec typed = phrase.words().list()
+
+  claim if result is :command(command) {
+    any id, node in @words.nodes {
+      node.role is :command
+        and node.phrase == command
+        and @words.is_reading(id, typed)
+        and @words.spells_dangerous_words(id, typed)
+        and @words.honors_full_spellings(id, typed)
+    }
+  }
+
+  prove every id in 0..@words.nodes.size {
+    if @words.is_reading(id, typed) {
+      @words.spells_dangerous_words(id, typed) and @words.honors_full_spellings(id, typed)
+    }
+  } by {
+    tree.readings_do_no_harm(@words, id, typed)
+  }
+
+  @conclude(@follow(phrase.words().list()))
+}
+
+fn Vocabulary.follow(self, phrase: [Str]) -> Progress {
+  claim every id: Id { result.readings.has(id) == @words.is_reading(id, phrase) }
+
   var progress = Progress {}
-  for typed in phrase.words() {
+  for at, typed in phrase {
+    invariant every id: Id {
+      progress.readings.has(id) == @words.is_reading(id, phrase[..at])
+    }
+
     progress = @advance(progress, @words.next_words(progress.readings), typed)
   }
 
-  @conclude(progress)
+  progress
 }
 
 // All that matters about the words that have been typed so far.

@@ -84,6 +84,12 @@ test "an alias can't be another word's spelling" {
   expect Vocabulary(words) fails InvalidWord { phrase: "dir", problem: :spelling_in_use("list") }
 }
 
+test "a word may repeat its own spellings" {
+  vocabulary =
+    Vocabulary([Word { name: "erase", aliases: ["erase", "rm", "rm"], is_dangerous: true }])
+  expect vocabulary.expand(each("erase", "rm")) == :command("erase")
+}
+
 test "a minimum length leaves the shorter forms to other words" {
   vocabulary =
     Vocabulary([Word { name: "delete", aliases: ["rm"], min_length: 3 }, Word { name: "dir" }])

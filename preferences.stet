@@ -112,6 +112,9 @@ pub fn Preferences.settle(
   length: Size,
   readings: [Id],
 ) -> List<Id> {
+  claim every id in result { readings.has(id) }
+  claim result.is_empty() == readings.is_empty()
+
   var kept = copy readings
   for rank in reverse ranks {
     path = @rules[rank].path

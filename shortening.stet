@@ -3,6 +3,11 @@ part of abbrev
 // Returns a phrase with the fewest characters that expands to this command, which has to be given
 // in full. Returns none if it isn't a command.
 pub fn Vocabulary.shorten(self, command: Str) -> Text? {
+  claim (result is none) == (@command_id(command) is none)
+  claim if result is some(short) and @command_id(command) is some(id) {
+    @expand(short) == :command(@words.nodes[id].phrase)
+  }
+
   id = try @command_id(command)
 
   // How short a word can be depends on the others, so every combination is tried.

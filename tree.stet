@@ -1,5 +1,7 @@
 // The words of a vocabulary, and the rule for which of them a typed word can stand for.
 
+part rules
+
 import ./pattern
 
 pub type MinLength = Int where it >= 1
@@ -43,6 +45,18 @@ pub data Node {
 }
 
 pub type Tree { pub readonly nodes: List<Node>, by_spelling: Map<(Id, Text), Id> }
+  claim @nodes.size > 0
+  // Parents and children agree with each other.
+  claim every id in 1..@nodes.size {
+    @nodes[id].parent < id and @nodes[@nodes[id].parent].children.has(id)
+  }
+  claim every id, node in @nodes {
+    every child in node.children { 0 < child < @nodes.size and @nodes[child].parent == id }
+  }
+  // Every spelling leads to its own word, so siblings never share one.
+  claim every id in 1..@nodes.size {
+    every spelling in @nodes[id].spellings { @by_spelling.get((@nodes[id].parent, spelling)) == id }
+  }
 
 pub type WordProblem = bad_spelling(Text) | spelling_in_use(Text) | abbreviates_dangerous(Text)
 
@@ -77,8 +91,9 @@ fn Tree.add_all(edit self, parent: Id, words: [Word]) {
 fn Tree.add(edit self, parent: Id, word: Word) -> Id {
   phrase = if parent == root { word.name } else { "{@nodes[parent].phrase} {word.name}" }
   spellings = [word.name] + word.aliases
-  id = @nodes.size
-  for spelling in spellings {
+  for at, spelling in spellings {
+    invariant every done in spellings[..at] { not @by_spelling.has((parent, done)) }
+
     if not is_spelling(spelling) {
       fail InvalidWord { phrase, problem: :bad_spelling(spelling) }
     }
@@ -86,13 +101,20 @@ fn Tree.add(edit self, parent: Id, word: Word) -> Id {
     if @by_spelling.has((parent, spelling)) {
       fail InvalidWord { phrase, problem: :spelling_in_use(spelling) }
     }
-
-    @by_spelling[(parent, spelling)] = id
   }
 
   if word.is_dangerous
-      and word.aliases.first_where(alias => word.name.starts_with(alias)) is some(alias) {
+      and word.aliases.first_where(alias => alias != word.name and word.name.starts_with(alias))
+        is some(alias) {
     fail InvalidWord { phrase, problem: :abbreviates_dangerous(alias) }
+  }
+
+  id = @nodes.size
+  for at, spelling in spellings {
+    invariant every key, found in old @by_spelling { @by_spelling.get(key) == found }
+    invariant every done in spellings[..at] { @by_spelling.get((parent, done)) == id }
+
+    @by_spelling[(parent, spelling)] = id
   }
 
   @nodes.push(Node {
@@ -120,7 +142,13 @@ fn is_spelling(text: Str) -> Bool {
 }
 
 // Returns the words that may follow any of these.
-pub fn Tree.next_words(self, ids: [Id]) -> List<Id> { ids.flat_map(id => @nodes[id].children) }
+pub fn Tree.next_words(self, ids: [Id]) -> List<Id> {
+  claim every id: Id {
+    result.has(id) == (0 < id < @nodes.size and ids.has(@nodes[id].parent))
+  }
+
+  ids.flat_map(id => @nodes[id].children)
+}
 
 // Returns the same words, each under every one of its forms. Matching a form against just its own
 // entry gives the same answer as matching it against them all.
@@ -136,6 +164,14 @@ pub fn Tree.next_words_by_form(self, ids: [Id]) -> Map<Text, List<Id>> {
 // Returns the options that a typed word can stand for. If it spells any of them in full, it stands
 // for no others.
 pub fn Tree.matches(self, options: [Id], typed: Str) -> List<Id> {
+  claim every id: Id {
+    result.has(id)
+      == (options.has(id)
+        and (spells(typed, @nodes[id])
+          or (abbreviates(typed, @nodes[id])
+            and every rival in options { not spells(typed, @nodes[rival]) })))
+  }
+
   spelled = options.filter(id => @nodes[id].is_spelled(typed))
   if not spelled.is_empty() { return spelled }
   options.filter(id => @nodes[id].may_shorten_to(typed))
