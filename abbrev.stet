@@ -71,6 +71,7 @@ fn Vocabulary.command_id(self, command: Str) -> Id? {
 pub fn Vocabulary.expand(self, phrase: Str) -> Expansion {
   spec typed = phrase.words().list()
 
+  // A command is only ever reached by a fair reading of the phrase.
   claim if result is :command(command) {
     any id, node in @words.nodes {
       node.role is :command
@@ -79,6 +80,29 @@ pub fn Vocabulary.expand(self, phrase: Str) -> Expansion {
         and @words.spells_dangerous_words(id, typed)
         and @words.honors_full_spellings(id, typed)
     }
+  }
+
+  // A command is found if it's typed in full, or is all that the phrase can stand for.
+  claim every id, node in @words.nodes {
+    if node.role is :command
+        and (@words.is_in_full(id, typed) or @words.is_only_reading(id, typed)) {
+      result == :command(node.phrase)
+    }
+  }
+
+  // Only a preference ever chooses between two readings.
+  claim every id, node in @words.nodes {
+    if @preferences.is_empty()
+        and @words.is_reading(id, typed)
+        and not @words.is_only_reading(id, typed) {
+      result is :ambiguous(candidates) and candidates.has(node.phrase)
+    }
+  }
+
+  prove every id in 0..@words.nodes.size {
+    if @words.is_in_full(id, typed) { @words.is_only_reading(id, typed) }
+  } by {
+    tree.full_phrase_has_one_reading(@words, id, typed)
   }
 
   prove every id in 0..@words.nodes.size {
@@ -94,12 +118,17 @@ pub fn Vocabulary.expand(self, phrase: Str) -> Expansion {
 
 fn Vocabulary.follow(self, phrase: [Str]) -> Progress {
   claim every id: Id { result.readings.has(id) == @words.is_reading(id, phrase) }
+  claim tree.has_no_repeats(result.readings)
+  claim if @preferences.is_empty() { result.ranks.is_empty() }
 
   var progress = Progress {}
   for at, typed in phrase {
     invariant every id: Id {
       progress.readings.has(id) == @words.is_reading(id, phrase[..at])
     }
+
+    invariant tree.has_no_repeats(progress.readings)
+    invariant if @preferences.is_empty() { progress.ranks.is_empty() }
 
     progress = @advance(progress, @words.next_words(progress.readings), typed)
   }

@@ -45,6 +45,8 @@ pub type Rank = Size
 pub type Preferences { rules: List<Rule>, by_first_word: Map<Id, List<Rank>> }
 
 pub fn Preferences.new(words: Tree, preferences: [Preference]) -> Preferences {
+  claim if succeeds { result.is_empty() == preferences.is_empty() }
+
   var rules = preferences.map(preference => {
     rule_for(words, preference) catch problem { fail InvalidPreference { preference, problem } }
   })
@@ -57,6 +59,8 @@ pub fn Preferences.new(words: Tree, preferences: [Preference]) -> Preferences {
   for rank, rule in rules { by_first_word.get_or_insert(rule.path[0], []).push(rank) }
   Preferences { rules, by_first_word }
 }
+
+pub spec fn Preferences.is_empty(self) -> Bool { @rules.is_empty() }
 
 fn rule_for(words: Tree, preference: Preference) -> Rule fails PreferenceProblem {
   typed = pattern.parse(preference.typed) else fail :bad_pattern
@@ -84,6 +88,8 @@ pub fn Preferences.advance(
   typed: Str,
   readings: [Id],
 ) -> List<Rank> {
+  claim if @is_empty() and ranks.is_empty() { result.is_empty() }
+
   applies = if at == 0 { @starting_with(readings) } else { copy ranks }
   applies.filter(rank => @rules[rank].allows(at, typed, readings))
 }
@@ -113,7 +119,8 @@ pub fn Preferences.settle(
   readings: [Id],
 ) -> List<Id> {
   claim every id in result { readings.has(id) }
-  claim result.is_empty() == readings.is_empty()
+  claim result.is_empty() == readings.is_empty() and result.size <= readings.size
+  claim if ranks.is_empty() { result == readings }
 
   var kept = copy readings
   for rank in reverse ranks {

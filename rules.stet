@@ -26,6 +26,20 @@ pub spec fn Tree.is_reading(self, id: Int, phrase: [Str]) -> Bool {
     })
 }
 
+pub spec fn Tree.is_only_reading(self, id: Int, phrase: [Str]) -> Bool {
+  every other in 0..@nodes.size { @is_reading(other, phrase) == (other == id) }
+}
+
+// Whether every word on the way to this one was typed in full.
+pub spec fn Tree.is_in_full(self, id: Int, phrase: [Str]) -> Bool {
+  decreases phrase.size
+
+  typed = phrase.last() else return id == root
+  0 < id < @nodes.size
+    and spells(typed, @nodes[id])
+    and @is_in_full(@nodes[id].parent, phrase[..phrase.size - 1])
+}
+
 // Whether each dangerous word on the way to this one was typed in full.
 pub spec fn Tree.spells_dangerous_words(self, id: Int, phrase: [Str]) -> Bool {
   decreases phrase.size
@@ -59,3 +73,14 @@ pub proof fn readings_do_no_harm(words: Tree, id: Int, phrase: [Str]) {
     readings_do_no_harm(words, words.nodes[id].parent, phrase[..phrase.size - 1])
   }
 }
+
+pub proof fn full_phrase_has_one_reading(words: Tree, id: Int, phrase: [Str]) {
+  decreases phrase.size
+  claim if words.is_in_full(id, phrase) { words.is_only_reading(id, phrase) }
+
+  if phrase.size > 0 and 0 < id < words.nodes.size {
+    full_phrase_has_one_reading(words, words.nodes[id].parent, phrase[..phrase.size - 1])
+  }
+}
+
+pub spec fn has_no_repeats(ids: [Id]) -> Bool { ids.all_distinct(id => id) }

@@ -53,6 +53,7 @@ pub type Tree { pub readonly nodes: List<Node>, by_spelling: Map<(Id, Text), Id>
   claim every id, node in @nodes {
     every child in node.children { 0 < child < @nodes.size and @nodes[child].parent == id }
   }
+  claim every node in @nodes { has_no_repeats(node.children) }
   // Every spelling leads to its own word, so siblings never share one.
   claim every id in 1..@nodes.size {
     every spelling in @nodes[id].spellings { @by_spelling.get((@nodes[id].parent, spelling)) == id }
@@ -147,6 +148,8 @@ pub fn Tree.next_words(self, ids: [Id]) -> List<Id> {
     result.has(id) == (0 < id < @nodes.size and ids.has(@nodes[id].parent))
   }
 
+  claim if has_no_repeats(ids) { has_no_repeats(result) }
+
   ids.flat_map(id => @nodes[id].children)
 }
 
@@ -171,6 +174,8 @@ pub fn Tree.matches(self, options: [Id], typed: Str) -> List<Id> {
           or (abbreviates(typed, @nodes[id])
             and every rival in options { not spells(typed, @nodes[rival]) })))
   }
+
+  claim if has_no_repeats(options) { has_no_repeats(result) }
 
   spelled = options.filter(id => @nodes[id].is_spelled(typed))
   if not spelled.is_empty() { return spelled }
