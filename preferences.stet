@@ -1,11 +1,12 @@
 // Chooses among the candidates of a phrase that would otherwise be ambiguous.
 
+import json { Json }
 import ./pattern { Pattern }
 import ./tree { Id, Tree }
 
 // Says what some phrases mean when they could mean several things. It only chooses among a phrase's
 // candidates, so it can't override a full spelling, a minimum length or a dangerous word.
-pub data Preference {
+pub data Preference is Json {
   // A phrase such as "sh int", or a pattern for several, such as "sh[ow]|d i[nt]". If it ends with
   // " *", it covers longer phrases too, and prefers the commands that start with `means`.
   typed: Text,

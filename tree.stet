@@ -2,12 +2,13 @@
 
 part rules
 
+import json { Json }
 import ./pattern
 
 pub type MinLength = Int where it >= 1
 
 // One word of a command, along with the words that may follow it.
-pub data Word {
+pub data Word is Json {
   name: Text,
   // Other spellings, which can be shortened just as the name can.
   aliases: List<Text> = [],
