@@ -15,3 +15,13 @@
 4. If my phrase could mean several things, and no preference settles it, I get the candidates and never a guess.
 5. A comparison reports every phrase that stops meaning its command, and no other.
 6. The preferences that a comparison suggests bring back the phrases that they're for, and change no other.
+
+## Other rules that a user would notice
+- Matching is case-sensitive, and doesn't normalize Unicode. Lengths count code points, and a phrase is split at ASCII whitespace.
+- A spelling can't be empty, or have a space, a control character or one of `[]|*`. Words with the same parent can't share one.
+- The end of a phrase settles nothing. With `save` and `show users`, `s` is ambiguous.
+- Candidates are in the vocabulary's order. Reserved words are among them, but aren't among the choices for an incomplete phrase.
+- A preference is refused if one of its forms could never stand for its word, or if it has no star and doesn't name a command.
+- A short form may use an alias, and may lean on later words or a preference.
+- A command is the same in a later vocabulary if its old names, in full, still lead to a command there, as names or as aliases.
+- Only a phrase that expanded to a command can break. Breaks are in the order of the earlier vocabulary's commands.
