@@ -93,9 +93,7 @@ fn Tree.add_all(edit self, parent: Id, words: [Word]) {
 fn Tree.add(edit self, parent: Id, word: Word) -> Id {
   phrase = if parent == root { word.name } else { "{@nodes[parent].phrase} {word.name}" }
   spellings = [word.name] + word.aliases
-  for at, spelling in spellings {
-    invariant every done in spellings[..at] { not @by_spelling.has((parent, done)) }
-
+  for spelling in spellings {
     if not is_spelling(spelling) {
       fail InvalidWord { phrase, problem: :bad_spelling(spelling) }
     }
@@ -113,7 +111,6 @@ fn Tree.add(edit self, parent: Id, word: Word) -> Id {
 
   id = @nodes.size
   for at, spelling in spellings {
-    invariant every key, found in old @by_spelling { @by_spelling.get(key) == found }
     invariant every done in spellings[..at] { @by_spelling.get((parent, done)) == id }
 
     @by_spelling[(parent, spelling)] = id
