@@ -168,3 +168,24 @@ fn can_be_preferred(world: World, typed: Str, means: Str) -> Bool {
 
   vocabulary.expand(typed) == :command(means)
 }
+
+test "a wide vocabulary is compared and mended" {
+  var words = List<Word>()
+  for number in 0..20_000 { words.push(Word { name: "w{number.zero_pad(5)}-old" }) }
+  earlier = Vocabulary(words)
+  for number in 0..20_000 by 10 { words.push(Word { name: "w{number.zero_pad(5)}-new" }) }
+
+  breaks = compare(earlier, Vocabulary(words))
+  expect breaks.size == 2_000 and breaks[1].typed == "w00010[-]"
+  mended = Vocabulary(words, breaks.filter_map(found => found.preference))
+  expect compare(earlier, mended).is_empty()
+  expect mended.shorten("w19990-old") == "w19990"
+}
+
+test "a command of a thousand words is compared and shortened" {
+  start = "go ".repeat(999)
+  earlier = Vocabulary(words_of([start + "on"]))
+  expect earlier.shorten(start + "on") == "g ".repeat(999) + "o"
+  breaks = compare(earlier, Vocabulary(words_of([start + "on", start + "off"])))
+  expect breaks.map(found => found.typed) == ["g[o] ".repeat(999) + "o"]
+}
