@@ -110,15 +110,9 @@ fn Rule.allows(self, at: Size, typed: Str, readings: [Id]) -> Bool {
   @typed.words[at].any(form => form == typed) and readings.has(@path[at])
 }
 
-// Narrows the readings of a phrase that has this many words. Each rule gets a turn, from the
-// strongest, and one that would leave nothing is passed over.
-pub fn Preferences.settle(
-  self,
-  words: Tree,
-  ranks: [Rank],
-  length: Size,
-  readings: [Id],
-) -> List<Id> {
+// Narrows a phrase's readings. Each rule gets a turn, from the strongest. One that would leave
+// nothing is passed over, which includes one that has more words than the phrase.
+pub fn Preferences.settle(self, words: Tree, ranks: [Rank], readings: [Id]) -> List<Id> {
   claim every id in result { readings.has(id) }
   claim result.is_empty() == readings.is_empty() and result.size <= readings.size
   claim if ranks.is_empty() { result == readings }
@@ -126,7 +120,6 @@ pub fn Preferences.settle(
   var kept = copy readings
   for rank in reverse ranks {
     path = @rules[rank].path
-    if path.size > length { continue }
     preferred = kept.filter(id => words.is_within(id, path[path.size - 1]))
     if not preferred.is_empty() { kept = preferred }
   }
