@@ -3,7 +3,7 @@
 ## Open questions about the spec
 - **Are "words that must be spelled out" and "dangerous" words two things?** Here they're one mark, `is_dangerous`. It covers that word alone, so `wr erase` reaches `write erase` unless `write` is marked too.
 - **Does a dangerous word cast doubt on its neighbors?** Here it doesn't. With a dangerous `reload` and a plain `release`, `rel` means `release`.
-- **Is an alias of a dangerous word an abbreviation?** Here it's another full spelling, so it works when typed in full. An alias that's just the start of the name is refused.
+- **Is an alias of a dangerous word an abbreviation?** Here it's another full spelling, so it works when typed in full. But no spelling of a dangerous word may be just the start of another, since typing it would abbreviate that one. So `erase` with the alias `er`, `erase` with `wipe` and `w`, and `er` with `erase` are all refused. That's the safer reading, and it also refuses a dangerous `rm` with the alias `rmdir`.
 - **What is a "reserved form"?** Here it's a word that takes part in matching but never runs, which holds a place for a command that's planned or retired.
 - **How far does "always beats" go?** Here it holds among all the words that could stand at that place, even under different earlier words, and no later word undoes it. With `show ip` and `set ipv6 route`, `s ip route` is unknown.
 - **Do commands take arguments?** The spec has none, so every word of a phrase has to be in the tree.

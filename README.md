@@ -45,7 +45,7 @@ demo/main.stet is a longer program.
 | `children` | The words that may follow it. A word with none ends a command. |
 | `stands_alone` | It ends a command even though it has children. |
 | `min_length` | The fewest characters that an abbreviation may have. A full spelling always works. |
-| `is_dangerous` | It has to be spelled out. |
+| `is_dangerous` | It has to be spelled out, so none of its spellings may be the start of another. |
 | `is_reserved` | It's matched, but neither it nor a word under it is a command. It holds abbreviations for a command that's planned or retired. |
 
 `Vocabulary(words, preferences)` fails with an `InvalidWord` or an `InvalidPreference` that says what's wrong. Words and preferences can be kept as JSON. Read them with `json.decode_strict`, so that a misspelled `is_dangerous` isn't skipped.

@@ -130,6 +130,19 @@ test "an alias can't be used to abbreviate a dangerous word" {
   }
 }
 
+test "no spelling of a dangerous word can abbreviate another" {
+  (name, aliases, short): (Text, List<Text>, Text) =
+    each(("erase", ["wipe", "w"], "w"), ("erase", ["w", "wipe"], "w"), ("er", ["erase"], "er"))
+
+  expect Vocabulary([Word { name, aliases, is_dangerous: true }]) fails InvalidWord {
+    phrase: name,
+    problem: :abbreviates_dangerous(short),
+  }
+
+  // A plain word may have such spellings, and the short one then works as any full spelling does.
+  expect Vocabulary([Word { name, aliases, min_length: 4 }]).expand(short) == :command(name)
+}
+
 test "a reserved word keeps its abbreviations, and never runs" {
   vocabulary = Vocabulary([
     Word { name: "release" },

@@ -14,7 +14,8 @@ pub data Word is Json {
   aliases: List<Text> = [],
   // The fewest characters that an abbreviation may have. A full spelling always works.
   min_length: MinLength = 1,
-  // A dangerous word has to be spelled out, as its name or as one of its aliases.
+  // A dangerous word has to be spelled out, as its name or as one of its aliases. None of those
+  // may be the start of another.
   is_dangerous: Bool = false,
   // A reserved word is matched like any other, but neither it nor a word under it is a command. It
   // keeps other commands from taking the abbreviations of one that's planned or retired.
@@ -71,7 +72,8 @@ InvalidWord is Shown {
       :bad_spelling(spelling) =>
         "\"{spelling}\" is empty, or has a space, a control character or one of []|*"
       :spelling_in_use(spelling) => "\"{spelling}\" is already in use there"
-      :abbreviates_dangerous(alias) => "it's dangerous, and its alias \"{alias}\" abbreviates it"
+      :abbreviates_dangerous(short) =>
+        "it's dangerous, and \"{short}\" abbreviates another of its spellings"
     }
 
     "can't add \"{@phrase}\": {reason}"
@@ -103,10 +105,8 @@ fn Tree.add(edit self, parent: Id, word: Word) -> Id {
     }
   }
 
-  if word.is_dangerous
-      and word.aliases.first_where(alias => alias != word.name and word.name.starts_with(alias))
-        is some(alias) {
-    fail InvalidWord { phrase, problem: :abbreviates_dangerous(alias) }
+  if word.is_dangerous and start_of_another(spellings) is some(short) {
+    fail InvalidWord { phrase, problem: :abbreviates_dangerous(short) }
   }
 
   id = @nodes.size
@@ -127,6 +127,11 @@ fn Tree.add(edit self, parent: Id, word: Word) -> Id {
 
   @nodes[parent].children.push(id)
   id
+}
+
+// Returns the first spelling that's only the start of another.
+fn start_of_another(spellings: [Text]) -> Text? {
+  spellings.first_where(short => spellings.any(long => long != short and long.starts_with(short)))
 }
 
 fn role_of(word: Word, parent_role: Role) -> Role {

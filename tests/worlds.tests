@@ -60,7 +60,9 @@ fn revised_words(edit rng: random.Rng, words: [Word], depth: Int) -> List<Word> 
 
     // A vocabulary would refuse this.
     if word.is_dangerous {
-      word.aliases.retain(alias => not word.name.starts_with(alias))
+      word.aliases.retain(
+        alias => not word.name.starts_with(alias) and not alias.starts_with(word.name)
+      )
     }
 
     if depth > 1 {
@@ -85,6 +87,7 @@ fn random_words(edit rng: random.Rng, take words: List<Word>, depth: Int) -> Lis
     }
 
     mark_at_random(edit rng, edit word)
+    if word.is_dangerous { word.aliases.retain(other => not other.starts_with(name)) }
     if depth > 1 and rng.below(4) > 0 { word.children = random_words(edit rng, [], depth - 1) }
     words.push(word)
   }
