@@ -154,4 +154,6 @@ test "a reserved word keeps its abbreviations, and never runs" {
   expect vocabulary.expand("r n") == :reserved("reload now")
   expect vocabulary.expand("") == :incomplete(["release"])
   expect vocabulary.commands() == ["release"]
+  expect "{vocabulary.expand("relo")}" == "reserved (reload)"
+  expect "{vocabulary.expand("")}" == "incomplete (release)"
 }

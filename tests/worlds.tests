@@ -20,7 +20,7 @@ pub fn World.preferences(self) -> List<Preference> {
 
 pub fn World.vocabulary(self) -> Vocabulary { Vocabulary(@words, @preferences()) }
 
-const spellings: List<Text> = [
+pub const spellings: List<Text> = [
   "a", "é", "aa", "aé", "éa", "éé", "aaa", "aaé", "aéa", "aéé", "éaa", "éaé", "ééa", "ééé",
 ]
 
@@ -40,7 +40,7 @@ pub fn random_world(edit rng: random.Rng) -> World {
   World { wishes: random_wishes(edit rng, words), words }
 }
 
-// Returns a later version, with some words removed, renamed, marked differently or added.
+// Returns a later version, with some words removed, renamed, moved, marked differently or added.
 pub fn World.revised(self, edit rng: random.Rng) -> World {
   words = revised_words(edit rng, @words, max_depth_of_tree)
   World { wishes: random_wishes(edit rng, words), words }
@@ -54,17 +54,15 @@ fn revised_words(edit rng: random.Rng, words: [Word], depth: Int) -> List<Word> 
       0 => continue
       1 => mark_at_random(edit rng, edit word)
       2 => word.aliases.clear()
-      3 | 4 => if word.aliases.size == 1 { swap(edit word.name, edit word.aliases[0]) }
+      3 | 4 => if not word.aliases.is_empty() {
+        at = rng.below(word.aliases.size)
+        swap(edit word.name, edit word.aliases[at])
+      }
+      5 => add_aliases(edit rng, edit word, words + kept)
       else => {}
     }
 
-    // A vocabulary would refuse this.
-    if word.is_dangerous {
-      word.aliases.retain(
-        alias => not word.name.starts_with(alias) and not alias.starts_with(word.name)
-      )
-    }
-
+    drop_refused_aliases(edit word)
     if depth > 1 {
       word.children = revised_words(edit rng, word.children, depth - 1)
     }
@@ -72,6 +70,7 @@ fn revised_words(edit rng: random.Rng, words: [Word], depth: Int) -> List<Word> 
     kept.push(word)
   }
 
+  if rng.below(4) == 0 { rng.shuffle(edit kept) }
   if rng.below(3) == 0 { random_words(edit rng, kept, depth) } else { kept }
 }
 
@@ -81,18 +80,38 @@ fn random_words(edit rng: random.Rng, take words: List<Word>, depth: Int) -> Lis
     name = spellings[rng.below(spellings.size)]
     if is_taken(words, name) { continue }
     var word = Word { name }
-    alias = spellings[rng.below(spellings.size)]
-    if rng.below(3) == 0 and not is_taken(words, alias) and not name.starts_with(alias) {
-      word.aliases.push(alias)
-    }
-
+    if rng.below(5) < 2 { add_aliases(edit rng, edit word, words) }
     mark_at_random(edit rng, edit word)
-    if word.is_dangerous { word.aliases.retain(other => not other.starts_with(name)) }
+    drop_refused_aliases(edit word)
     if depth > 1 and rng.below(4) > 0 { word.children = random_words(edit rng, [], depth - 1) }
     words.push(word)
   }
 
   words
+}
+
+// An alias may start, extend or repeat another of the word's own spellings.
+fn add_aliases(edit rng: random.Rng, edit word: Word, siblings: [Word]) {
+  for _ in 0..=rng.below(3) {
+    alias = spellings[rng.below(spellings.size)]
+    if not is_taken(siblings, alias) { word.aliases.push(alias) }
+  }
+}
+
+// A vocabulary refuses a dangerous word whose spellings abbreviate each other. building.tests has
+// those.
+fn drop_refused_aliases(edit word: Word) {
+  if not word.is_dangerous { return }
+  var kept: List<Text> = [word.name]
+  for alias in word.aliases {
+    if kept.all(
+      other => other == alias or not (other.starts_with(alias) or alias.starts_with(other))
+    ) {
+      kept.push(alias)
+    }
+  }
+
+  word.aliases = kept.split_off(1)
 }
 
 fn is_taken(words: [Word], spelling: Text) -> Bool {
@@ -130,7 +149,7 @@ fn random_wishes(edit rng: random.Rng, words: [Word]) -> List<Wish> {
 }
 
 fn random_forms(edit rng: random.Rng, word: Word) -> List<Text> {
-  var forms: List<Text> = [word.name]
+  var forms: List<Text> = [rng.choice([word.name] + word.aliases) else word.name]
   for form in spellings {
     starts_it = word.name.starts_with(form) or word.aliases.any(alias => alias.starts_with(form))
     is_allowed = starts_it and not word.is_dangerous and form.char_count() >= word.min_length

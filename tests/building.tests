@@ -1,0 +1,74 @@
+// Which words a vocabulary takes, and what it says about the rest.
+
+import abbrev { InvalidPreference, InvalidWord, Preference, Vocabulary, Word }
+import ./worlds { spellings }
+
+test "a dangerous word is only refused if it could be abbreviated, and otherwise never is" {
+  for name in spellings {
+    for first in spellings {
+      for second in spellings {
+        own: List<Text> = [name, first, second]
+        starts =
+          spellings.filter(typed => own.any(long => long != typed and long.starts_with(typed)))
+        word = Word { name, aliases: [first, second], is_dangerous: true }
+        vocabulary = Vocabulary([word]) catch InvalidWord(invalid) {
+          expect invalid.problem is :abbreviates_dangerous(short)
+            and own.has(short)
+            and starts.has(short)
+          continue
+        }
+
+        for typed in starts { expect vocabulary.expand(typed) == :too_short(0, [name]) }
+        for typed in own { expect vocabulary.expand(typed) == :command(name) }
+      }
+    }
+  }
+}
+
+test "an alias is checked as a name is, wherever it stands in the list" {
+  bad = each("", "two words", "line\nfeed", "form\u{c}feed", "a|b", "a[", "a]", "*")
+  expect Vocabulary([Word { name: "list", aliases: ["ls", bad] }]) fails InvalidWord {
+    phrase: "list",
+    problem: :bad_spelling(bad),
+  }
+}
+
+test "two words in one place can't share any spelling" {
+  list = Word { name: "list", aliases: ["ls", "l"] }
+  shared = each("list", "ls", "l")
+  other = each(Word { name: shared }, Word { name: "dir", aliases: ["d", shared] })
+  expect Vocabulary([list, other]) fails InvalidWord {
+    phrase: other.name,
+    problem: :spelling_in_use(shared),
+  }
+
+  expect Vocabulary([Word { ..list, children: [other] }]).commands() == ["list {other.name}"]
+}
+
+fn refusal(word: Word, preferences: [Preference] = []) -> Text {
+  show = Word { name: "show", children: [Word { name: "ip" }, word] }
+  _ = Vocabulary([show], preferences) catch e { return "{e}" }
+  "accepted"
+}
+
+test "a refusal says which word it's about, and why" {
+  expect refusal(Word { name: "a*" })
+    == `can't add "show a*": "a*" is empty, or has a space, a control character or one of []|*`
+  expect refusal(Word { name: "inet", aliases: ["ip"] })
+    == `can't add "show inet": "ip" is already in use there`
+  expect refusal(Word { name: "key", aliases: ["keys"], is_dangerous: true })
+    == `can't add "show key": it's dangerous, and "key" abbreviates another of its spellings`
+}
+
+test "a refusal says which preference it's about, and why" {
+  (typed, means, reason) = each(
+    ("s[", "show", "the pattern is malformed"),
+    ("s i", "sh ip", "the vocabulary has no such words"),
+    ("s", "show", `that isn't a command (to prefer those that start with it, add " *")`),
+    ("s", "show ip", "they have different numbers of words"),
+    ("s i|u", "show ip", `"u" can't stand for "ip"`),
+  )
+
+  expect refusal(Word { name: "users" }, [Preference { typed, means }])
+    == "can't prefer \"{means}\" for \"{typed}\": {reason}"
+}
