@@ -52,6 +52,9 @@ Expansion is Shown {
 // later one.
 pub fn Vocabulary.new(words: [Word], preferences: [Preference] = []) -> Vocabulary
     fails InvalidWord | InvalidPreference {
+  // It has exactly the caller's words, with their aliases, minimum lengths and marks.
+  claim if succeeds { result.words.has_words(root, words) }
+
   checked = Tree.new(words)
   Vocabulary { preferences: Preferences.new(checked, preferences), words: checked }
 }

@@ -3,6 +3,32 @@
 
 part of tree
 
+// Whether the words under this node are the given ones and no others, in order and at every depth.
+pub spec fn Tree.has_words(self, parent: Int, words: [Word]) -> Bool {
+  0 <= parent < @nodes.size
+    and @nodes[parent].children.size == words.size
+    and every at, word in words {
+      id = @nodes[parent].children[at]
+      keeps(@nodes[id], word, @nodes[parent].role) and @has_words(id, word.children)
+    }
+}
+
+// Whether a node has a word's spellings and marks.
+pub spec fn keeps(node: Node, word: Word, parent_role: Role) -> Bool {
+  is_reserved = word.is_reserved or parent_role is :reserved
+  node.spellings == [word.name] + word.aliases
+    and node.min_length == word.min_length
+    and node.is_dangerous == word.is_dangerous
+    and (node.role is :reserved) == is_reserved
+    and (node.role is :command)
+      == (not is_reserved and (word.stands_alone or word.children.size == 0))
+}
+
+// Whether the text is the start of one of a word's spellings, but not all of that one.
+pub spec fn cuts_short(typed: Str, spellings: [Text]) -> Bool {
+  any spelling in spellings { spelling.starts_with(typed) and typed.size < spelling.size }
+}
+
 pub spec fn spells(typed: Str, node: Node) -> Bool {
   any spelling in node.spellings { spelling == typed }
 }
@@ -40,14 +66,15 @@ pub spec fn Tree.is_in_full(self, id: Int, phrase: [Str]) -> Bool {
     and @is_in_full(@nodes[id].parent, phrase[..phrase.size - 1])
 }
 
-// Whether each dangerous word on the way to this one was typed in full.
+// Whether each dangerous word on the way to this one was typed in full, by a spelling that doesn't
+// abbreviate another of its own.
 pub spec fn Tree.spells_dangerous_words(self, id: Int, phrase: [Str]) -> Bool {
   decreases phrase.size
 
   typed = phrase.last() else return id == root
   if not 0 < id < @nodes.size { return false }
   node = @nodes[id]
-  (not node.is_dangerous or spells(typed, node))
+  (not node.is_dangerous or (spells(typed, node) and not cuts_short(typed, node.spellings)))
     and @spells_dangerous_words(node.parent, phrase[..phrase.size - 1])
 }
 

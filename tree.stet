@@ -1,6 +1,6 @@
 // The words of a vocabulary, and the rule for which of them a typed word can stand for.
 
-part rules
+part rules, proofs/tree
 
 import json { Json }
 import ./pattern
@@ -60,6 +60,23 @@ pub type Tree { pub readonly nodes: List<Node>, by_spelling: Map<(Id, Text), Id>
   claim every id in 1..@nodes.size {
     every spelling in @nodes[id].spellings { @by_spelling.get((@nodes[id].parent, spelling)) == id }
   }
+  // A word is written as its name, after the names that lead to it.
+  claim @nodes[root].phrase == "" and @nodes[root].role is :group
+  claim every id in 1..@nodes.size {
+    node = @nodes[id]
+    node.spellings.size > 0
+      and node.phrase
+        == if node.parent == root {
+          node.spellings[0]
+        } else {
+          @nodes[node.parent].phrase + " " + node.spellings[0]
+        }
+  }
+  claim every node in @nodes {
+    if node.is_dangerous {
+      every spelling in node.spellings { not cuts_short(spelling, node.spellings) }
+    }
+  }
 
 pub type WordProblem = bad_spelling(Text) | spelling_in_use(Text) | abbreviates_dangerous(Text)
 
@@ -81,6 +98,8 @@ InvalidWord is Shown {
 }
 
 pub fn Tree.new(words: [Word]) -> Tree {
+  claim if succeeds { result.has_words(root, words) }
+
   top = Node { phrase: "", role: :group, parent: root }
   var tree = Tree { nodes: [top], by_spelling: Map() }
   tree.add_all(root, words)
@@ -88,11 +107,36 @@ pub fn Tree.new(words: [Word]) -> Tree {
 }
 
 fn Tree.add_all(edit self, parent: Id, words: [Word]) {
-  for word in words { @add_all(@add(parent, word), word.children) }
+  proved require parent < @nodes.size and @nodes[parent].children.is_empty()
+  claim if succeeds { @has_words(parent, words) }
+  claim grew_under(parent, old @nodes, @nodes)
+
+  for done, word in words {
+    invariant grew_under(parent, old @nodes, @nodes) and @has_words(parent, words[..done])
+
+    spec before = self
+    id = @add(parent, word)
+    @add_all(id, word.children)
+    prove every at in 0..done {
+      @has_words(before.nodes[parent].children[at], words[at].children)
+    } by {
+      words_stay(before, self, before.nodes[parent].children[at], words[at].children)
+    }
+  }
 }
 
 // Adds a word without its children.
 fn Tree.add(edit self, parent: Id, word: Word) -> Id {
+  proved require parent < @nodes.size
+  claim grew_under(parent, old @nodes, @nodes)
+  claim if succeeds {
+    result == old @nodes.size
+      and result < @nodes.size
+      and @nodes[parent].children == (old @nodes)[parent].children + [result]
+      and keeps(@nodes[result], word, @nodes[parent].role)
+      and @nodes[result].children.is_empty()
+  }
+
   phrase = if parent == root { word.name } else { "{@nodes[parent].phrase} {word.name}" }
   spellings = [word.name] + word.aliases
   for spelling in spellings {
