@@ -54,6 +54,7 @@ pub fn Vocabulary.new(words: [Word], preferences: [Preference] = []) -> Vocabula
     fails InvalidWord | InvalidPreference {
   // It has exactly the caller's words, with their aliases, minimum lengths and marks.
   claim if succeeds { result.words.has_words(root, words) }
+  claim (fails InvalidWord) == not tree.are_valid(words)
 
   checked = Tree.new(words)
   Vocabulary { preferences: Preferences.new(checked, preferences), words: checked }
@@ -72,7 +73,7 @@ fn Vocabulary.command_id(self, command: Str) -> Id? {
 
 // Says what a phrase means. Its words are separated by ASCII whitespace.
 pub fn Vocabulary.expand(self, phrase: Str) -> Expansion {
-  spec typed = phrase.words().list()
+  spec typed = phrase.word_list()
 
   // A command is only ever reached by a fair reading of the phrase.
   claim if result is :command(command) {
@@ -116,7 +117,15 @@ pub fn Vocabulary.expand(self, phrase: Str) -> Expansion {
     tree.readings_do_no_harm(@words, id, typed)
   }
 
-  @conclude(@follow(phrase.words().list()))
+  progress = @follow(phrase.words().list())
+  prove every id in 0..@words.nodes.size {
+    if @words.is_only_reading(id, typed) { progress.readings == [id] }
+  } by {
+    prove progress.readings.has(id)
+    prove every other in progress.readings { other == id }
+  }
+
+  @conclude(progress)
 }
 
 fn Vocabulary.follow(self, phrase: [Str]) -> Progress {
@@ -166,6 +175,10 @@ fn Vocabulary.advance(self, progress: Progress, options: [Id], typed: Str) -> Pr
 
 // Says what the phrase means if it ends here.
 fn Vocabulary.conclude(self, progress: Progress) -> Expansion {
+  claim if progress.readings is [id] and @words.nodes[id].role is :command {
+    result == :command(@words.nodes[id].phrase)
+  }
+
   if progress.readings.is_empty() {
     if progress.near_misses.is_empty() { return :unknown(progress.matched) }
     return :too_short(progress.matched, @words.phrases(progress.near_misses))

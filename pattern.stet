@@ -15,6 +15,11 @@ pub data Pattern { words: List<Forms>, is_open: Bool = false }
 // Whether this text would mean only itself in a pattern.
 pub fn is_literal(text: Str) -> Bool { not text.is_empty() and text.bytes.find_in(syntax) is none }
 
+// Whether this text is one word of a phrase, and means only itself in a pattern.
+pub spec fn is_form(text: [u8]) -> Bool {
+  text.size > 0 and every byte in text { byte > ' ' and byte is not '[' | ']' | '|' | '*' }
+}
+
 // Returns every start of the text that isn't empty, from its first character to all of it.
 pub fn prefixes(text: Str) -> List<Str> {
   var found = List<Str>()

@@ -3,6 +3,9 @@
 
 part of tree
 
+// The words that were typed.
+pub type Phrase = List<List<u8>>
+
 // Whether the words under this node are the given ones and no others, in order and at every depth.
 pub spec fn Tree.has_words(self, parent: Int, words: [Word]) -> Bool {
   0 <= parent < @nodes.size
@@ -24,23 +27,46 @@ pub spec fn keeps(node: Node, word: Word, parent_role: Role) -> Bool {
       == (not is_reserved and (word.stands_alone or word.children.size == 0))
 }
 
+// Whether a vocabulary has to accept these words.
+pub spec fn are_valid(words: [Word]) -> Bool {
+  every at, word in words {
+    is_valid_after(words[..at], word) and are_valid(word.children)
+  }
+}
+
+spec fn is_valid_after(siblings: [Word], word: Word) -> Bool {
+  spellings = [word.name] + word.aliases
+  every spelling in spellings {
+    can_be_typed(spelling)
+      and not (word.is_dangerous and cuts_short(spelling, spellings))
+      and every sibling in siblings {
+        sibling.name != spelling and not sibling.aliases.has(spelling)
+      }
+  }
+}
+
+spec fn can_be_typed(text: [u8]) -> Bool {
+  pattern.is_form(text)
+    and every char in utf8_chars(text) { char > 0x1f and not 0x7f <= char <= 0x9f }
+}
+
 // Whether the text is the start of one of a word's spellings, but not all of that one.
-pub spec fn cuts_short(typed: Str, spellings: [Text]) -> Bool {
+pub spec fn cuts_short(typed: [u8], spellings: [Text]) -> Bool {
   any spelling in spellings { spelling.starts_with(typed) and typed.size < spelling.size }
 }
 
-pub spec fn spells(typed: Str, node: Node) -> Bool {
+pub spec fn spells(typed: [u8], node: Node) -> Bool {
   any spelling in node.spellings { spelling == typed }
 }
 
-pub spec fn abbreviates(typed: Str, node: Node) -> Bool {
+pub spec fn abbreviates(typed: [u8], node: Node) -> Bool {
   not node.is_dangerous
     and typed.char_count() >= node.min_length
     and any spelling in node.spellings { spelling.starts_with(typed) }
 }
 
 // Whether a phrase can stand for the words that lead to this one, leaving preferences aside.
-pub spec fn Tree.is_reading(self, id: Int, phrase: [Str]) -> Bool {
+pub spec fn Tree.is_reading(self, id: Int, phrase: Phrase) -> Bool {
   decreases phrase.size
 
   typed = phrase.last() else return id == root
@@ -52,12 +78,12 @@ pub spec fn Tree.is_reading(self, id: Int, phrase: [Str]) -> Bool {
     })
 }
 
-pub spec fn Tree.is_only_reading(self, id: Int, phrase: [Str]) -> Bool {
+pub spec fn Tree.is_only_reading(self, id: Int, phrase: Phrase) -> Bool {
   every other in 0..@nodes.size { @is_reading(other, phrase) == (other == id) }
 }
 
 // Whether every word on the way to this one was typed in full.
-pub spec fn Tree.is_in_full(self, id: Int, phrase: [Str]) -> Bool {
+pub spec fn Tree.is_in_full(self, id: Int, phrase: Phrase) -> Bool {
   decreases phrase.size
 
   typed = phrase.last() else return id == root
@@ -68,7 +94,7 @@ pub spec fn Tree.is_in_full(self, id: Int, phrase: [Str]) -> Bool {
 
 // Whether each dangerous word on the way to this one was typed in full, by a spelling that doesn't
 // abbreviate another of its own.
-pub spec fn Tree.spells_dangerous_words(self, id: Int, phrase: [Str]) -> Bool {
+pub spec fn Tree.spells_dangerous_words(self, id: Int, phrase: Phrase) -> Bool {
   decreases phrase.size
 
   typed = phrase.last() else return id == root
@@ -79,7 +105,7 @@ pub spec fn Tree.spells_dangerous_words(self, id: Int, phrase: [Str]) -> Bool {
 }
 
 // Whether no word on the way to this one was taken in place of a sibling that was typed in full.
-pub spec fn Tree.honors_full_spellings(self, id: Int, phrase: [Str]) -> Bool {
+pub spec fn Tree.honors_full_spellings(self, id: Int, phrase: Phrase) -> Bool {
   decreases phrase.size
 
   typed = phrase.last() else return id == root
@@ -90,7 +116,7 @@ pub spec fn Tree.honors_full_spellings(self, id: Int, phrase: [Str]) -> Bool {
   }) and @honors_full_spellings(parent, phrase[..phrase.size - 1])
 }
 
-pub proof fn readings_do_no_harm(words: Tree, id: Int, phrase: [Str]) {
+pub proof fn readings_do_no_harm(words: Tree, id: Int, phrase: Phrase) {
   decreases phrase.size
   claim if words.is_reading(id, phrase) {
     words.spells_dangerous_words(id, phrase) and words.honors_full_spellings(id, phrase)
@@ -101,7 +127,7 @@ pub proof fn readings_do_no_harm(words: Tree, id: Int, phrase: [Str]) {
   }
 }
 
-pub proof fn full_phrase_has_one_reading(words: Tree, id: Int, phrase: [Str]) {
+pub proof fn full_phrase_has_one_reading(words: Tree, id: Int, phrase: Phrase) {
   decreases phrase.size
   claim if words.is_in_full(id, phrase) { words.is_only_reading(id, phrase) }
 

@@ -60,6 +60,12 @@ pub type Tree { pub readonly nodes: List<Node>, by_spelling: Map<(Id, Text), Id>
   claim every id in 1..@nodes.size {
     every spelling in @nodes[id].spellings { @by_spelling.get((@nodes[id].parent, spelling)) == id }
   }
+  claim every key, id in @by_spelling {
+    0 < id < @nodes.size and @nodes[id].parent == key.0 and @nodes[id].spellings.has(key.1)
+  }
+  claim every node in @nodes {
+    every spelling in node.spellings { pattern.is_form(spelling) }
+  }
   // A word is written as its name, after the names that lead to it.
   claim @nodes[root].phrase == "" and @nodes[root].role is :group
   claim every id in 1..@nodes.size {
@@ -98,6 +104,7 @@ InvalidWord is Shown {
 }
 
 pub fn Tree.new(words: [Word]) -> Tree {
+  claim succeeds == are_valid(words)
   claim if succeeds { result.has_words(root, words) }
 
   top = Node { phrase: "", role: :group, parent: root }
@@ -108,11 +115,13 @@ pub fn Tree.new(words: [Word]) -> Tree {
 
 fn Tree.add_all(edit self, parent: Id, words: [Word]) {
   proved require parent < @nodes.size and @nodes[parent].children.is_empty()
+  claim succeeds == are_valid(words)
   claim if succeeds { @has_words(parent, words) }
   claim grew_under(parent, old @nodes, @nodes)
 
   for done, word in words {
     invariant grew_under(parent, old @nodes, @nodes) and @has_words(parent, words[..done])
+    invariant are_valid(words[..done])
 
     spec before = self
     id = @add(parent, word)
@@ -128,6 +137,10 @@ fn Tree.add_all(edit self, parent: Id, words: [Word]) {
 // Adds a word without its children.
 fn Tree.add(edit self, parent: Id, word: Word) -> Id {
   proved require parent < @nodes.size
+  claim every siblings: List<Word> {
+    if (old self).has_words(parent, siblings) { succeeds == is_valid_after(siblings, word) }
+  }
+
   claim grew_under(parent, old @nodes, @nodes)
   claim if succeeds {
     result == old @nodes.size
@@ -156,6 +169,11 @@ fn Tree.add(edit self, parent: Id, word: Word) -> Id {
   id = @nodes.size
   for at, spelling in spellings {
     invariant every done in spellings[..at] { @by_spelling.get((parent, done)) == id }
+    invariant every key, earlier in old @by_spelling { @by_spelling.get(key) == earlier }
+    invariant every key, owner in @by_spelling {
+      (old @by_spelling).get(key) == owner
+        or (owner == id and key.0 == parent and spellings.has(key.1))
+    }
 
     @by_spelling[(parent, spelling)] = id
   }
@@ -186,6 +204,9 @@ fn role_of(word: Word, parent_role: Role) -> Role {
 // Nobody could type a word that's empty or has a space or a control character in it, and no pattern
 // could name one that has a pattern's own symbols.
 fn is_spelling(text: Str) -> Bool {
+  claim result == can_be_typed(text)
+
+  proof ascii_bytes_are_chars(text)
   pattern.is_literal(text) and not text.has(' ') and not text.has_controls()
 }
 
@@ -253,8 +274,23 @@ pub fn Tree.phrases(self, ids: [Id]) -> List<Text> { ids.map(id => @nodes[id].ph
 
 // Returns the word that a phrase ends at, if all of the phrase is spelled in full.
 pub fn Tree.find(self, phrase: Str) -> Id? {
+  claim every id: Id { (result == id) == @is_in_full(id, phrase.word_list()) }
+
   var id = root
-  for typed in phrase.words() { id = try @by_spelling.get((id, typed)) }
+  spec var done = 0
+  for typed in phrase.words() {
+    invariant id < @nodes.size
+
+    spec all = phrase.word_list()
+
+    invariant 0 <= done <= all.size and _rest.remaining() == all[done..]
+    invariant every other: Id { (other == id) == @is_in_full(other, all[..done]) }
+
+    proof if not @by_spelling.has((id, typed)) { full_phrase_starts_in_full(self, all, done + 1) }
+    id = try @by_spelling.get((id, typed))
+    spec done += 1
+  }
+
   id
 }
 

@@ -22,3 +22,23 @@ proof fn words_stay(before: Tree, after: Tree, parent: Int, words: [Word]) {
     words_stay(before, after, before.nodes[parent].children[at], word.children)
   }
 }
+
+proof fn full_phrase_starts_in_full(words: Tree, phrase: Phrase, count: Int) {
+  require 0 <= count <= phrase.size
+  require every id: Id { not words.is_in_full(id, phrase[..count]) }
+  decreases phrase.size
+  claim every id: Id { not words.is_in_full(id, phrase) }
+
+  if count < phrase.size {
+    full_phrase_starts_in_full(words, phrase[..phrase.size - 1], count)
+  }
+}
+
+proof fn ascii_bytes_are_chars(text: [u8]) {
+  require is_utf8(text)
+  claim every byte in text { byte >= 128 or utf8_chars(text).has(Int(byte)) }
+
+  prove every at, byte in text { byte >= 128 or utf8_chars(text).has(Int(byte)) } by {
+    utf8_chars_cut(text, at)
+  }
+}
