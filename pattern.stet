@@ -3,6 +3,8 @@
 // Letters in brackets can be cut off from the end, so "sh[ow]" is sh, sho or show. A bar separates
 // alternatives, and a final "*" stands for any further words, or none.
 
+part rules/pattern
+
 const syntax = ascii_set("[]|*")
 const further_words = "*"
 
@@ -13,15 +15,22 @@ pub type Forms = List<Text>
 pub data Pattern { words: List<Forms>, is_open: Bool = false }
 
 // Whether this text would mean only itself in a pattern.
-pub fn is_literal(text: Str) -> Bool { not text.is_empty() and text.bytes.find_in(syntax) is none }
+pub fn is_literal(text: Str) -> Bool {
+  claim result == is_plain(text)
 
-// Whether this text is one word of a phrase, and means only itself in a pattern.
-pub spec fn is_form(text: [u8]) -> Bool {
-  text.size > 0 and every byte in text { byte > ' ' and byte is not '[' | ']' | '|' | '*' }
+  not text.is_empty() and text.bytes.find_in(syntax) is none
 }
 
 // Returns every start of the text that isn't empty, from its first character to all of it.
 pub fn prefixes(text: Str) -> List<Str> {
+  claim every start: Text {
+    result.has(start) == (start.size > 0 and text.starts_with(start))
+  }
+
+  claim every end in 1..=text.size {
+    if text.is_boundary(end) { result.has(text[..end]) }
+  }
+
   var found = List<Str>()
   for end in 1..=text.size {
     if text.is_boundary(end) { found.push(text[..end]) }
@@ -31,27 +40,60 @@ pub fn prefixes(text: Str) -> List<Str> {
 }
 
 pub fn parse(text: Str) -> Pattern? {
+  claim (result is not none) == is_pattern(text)
+  claim if result is some(pattern) { pattern.is_written(text) }
+
   var parts = text.words().list(), words = List<Forms>()
   is_open = parts.last() == further_words
   if is_open { _ = parts.pop() }
   if parts.is_empty() { return none }
-  for part in parts {
-    var forms = Forms()
-    for span in part.split('|') { forms.append(try parse_span(span)) }
-    words.push(forms)
-  }
-
+  for part in parts { words.push(try parse_part(part)) }
   Pattern { words, is_open }
 }
 
+fn parse_part(part: Str) -> Forms? {
+  claim (result is not none) == is_part(part)
+  claim if result is some(forms) { are_written(forms, part) }
+
+  var forms = Forms()
+  for span in part.split('|') { forms.append(try parse_span(span)) }
+  forms
+}
+
 fn parse_span(span: Str) -> Forms? {
+  claim (result is not none) == is_span(span)
+  claim if result is some(forms) {
+    every form: Text { forms.has(form) == span_includes(span, form) }
+  }
+
   (required, rest) = span.cut('[')
   if not is_literal(required) { return none }
   bracketed = rest else return [required]
   optional = try bracketed.strip_suffix("]")
   if not is_literal(optional) { return none }
   var forms: Forms = [required]
-  for extra in prefixes(optional) { forms.push(required + extra) }
+  extras = prefixes(optional)
+  for done, extra in extras {
+    invariant forms.size == done + 1 and forms[0] == required
+    invariant every at in 0..done { forms[at + 1] == required + extras[at] }
+
+    forms.push(required + extra)
+  }
+
+  prove required_in(span) == required and optional_in(span) == optional
+  prove every at, form in forms { span_includes(span, form) } by {
+    prove at == 0 or form == required + extras[at - 1]
+  }
+
+  prove every form: Text {
+    if span_includes(span, form) and form != required { forms.has(form) }
+  } by {
+    utf8_match(required + optional, form, 0)
+    end = form.size - required.size
+    prove optional.is_boundary(end) and form == required + optional[..end]
+    prove extras.has(optional[..end])
+  }
+
   forms
 }
 

@@ -1,6 +1,6 @@
 // The words of a vocabulary, and the rule for which of them a typed word can stand for.
 
-part rules, proofs/tree
+part rules/tree, proofs/tree
 
 import json { Json }
 import ./pattern

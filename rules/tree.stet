@@ -1,4 +1,4 @@
-// The terms that the claims about expanding are written in. None of this is compiled, and it shares
+// The terms that the claims about words are written in. None of this is compiled, and it shares
 // no helper with the code that it judges.
 
 part of tree
