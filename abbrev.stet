@@ -54,7 +54,11 @@ pub fn Vocabulary.new(words: [Word], preferences: [Preference] = []) -> Vocabula
     fails InvalidWord | InvalidPreference {
   // It has exactly the caller's words, with their aliases, minimum lengths and marks.
   claim if succeeds { result.words.has_words(root, words) }
+  claim if succeeds { result.preferences.are(result.words, preferences) }
   claim (fails InvalidWord) == not tree.are_valid(words)
+  claim if Tree.new(words) returns built {
+    succeeds == every preference in preferences { preferring.is_valid(built, preference) }
+  }
 
   checked = Tree.new(words)
   Vocabulary { preferences: Preferences.new(checked, preferences), words: checked }

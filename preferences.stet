@@ -1,5 +1,7 @@
 // Chooses among the candidates of a phrase that would otherwise be ambiguous.
 
+part rules/preferences
+
 import json { Json }
 import ./pattern { Pattern }
 import ./tree { Id, Tree }
@@ -44,9 +46,18 @@ data Rule { typed: Pattern, path: List<Id> }
 pub type Rank = Size
 
 pub type Preferences { rules: List<Rule>, by_first_word: Map<Id, List<Rank>> }
+  // A longer pattern is stronger, and then one with no star.
+  claim every rank, strong in @rules {
+    every weak in @rules[..rank] {
+      weak.path.size < strong.path.size
+        or (weak.path.size == strong.path.size and (weak.typed.is_open or not strong.typed.is_open))
+    }
+  }
 
 pub fn Preferences.new(words: Tree, preferences: [Preference]) -> Preferences {
   claim if succeeds { result.is_empty() == preferences.is_empty() }
+  claim succeeds == every preference in preferences { is_valid(words, preference) }
+  claim if succeeds { result.are(words, preferences) }
 
   var rules = preferences.map(preference => {
     rule_for(words, preference) catch problem { fail InvalidPreference { preference, problem } }
@@ -64,19 +75,30 @@ pub fn Preferences.new(words: Tree, preferences: [Preference]) -> Preferences {
 pub spec fn Preferences.is_empty(self) -> Bool { @rules.is_empty() }
 
 fn rule_for(words: Tree, preference: Preference) -> Rule fails PreferenceProblem {
+  claim succeeds == is_valid(words, preference)
+  claim if succeeds { result.says(words, preference) }
+
   typed = pattern.parse(preference.typed) else fail :bad_pattern
   target = words.find(preference.means) else fail :no_such_words
   path = words.path_to(target)
   if path.size != typed.words.size { fail :word_counts_differ }
   if not typed.is_open and words.nodes[target].role is not :command { fail :not_a_command }
+  spec parts = pattern.parts_of(preference.typed)
   for at, id in path {
-    for form in typed.words[at] {
+    invariant every done in 0..at { can_stand_for(parts[done], words.nodes[path[done]]) }
+
+    for count, form in typed.words[at] {
+      invariant every done in typed.words[at][..count] {
+        tree.spells(done, words.nodes[id]) or tree.abbreviates(done, words.nodes[id])
+      }
+
       if words.matches([id], form).is_empty() {
         fail :cannot_stand_for(form, words.nodes[id].spellings[0])
       }
     }
   }
 
+  prove can_mean(words, preference.typed, target)
   Rule { typed, path }
 }
 

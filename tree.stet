@@ -296,8 +296,12 @@ pub fn Tree.find(self, phrase: Str) -> Id? {
 
 // Returns the words that lead to this one, ending with itself.
 pub fn Tree.path_to(self, id: Id) -> List<Id> {
+  claim result == @path(id)
+
   var path = List<Id>(), at = id
   while at != root {
+    invariant @path(id) == @path(at) + path.reversed()
+
     path.push(at)
     at = @nodes[at].parent
   }

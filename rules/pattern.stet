@@ -62,3 +62,9 @@ pub spec fn Pattern.is_written(self, text: [u8]) -> Bool {
 pub spec fn are_written(forms: [Text], part: [u8]) -> Bool {
   every form: Text { forms.has(form) == includes(part, form) }
 }
+
+// Whether a phrase fits this pattern.
+pub spec fn Pattern.covers(self, phrase: [List<u8>]) -> Bool {
+  (phrase.size == @words.size or (@is_open and phrase.size > @words.size))
+    and every at, forms in @words { forms.has(phrase[at]) }
+}

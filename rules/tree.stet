@@ -65,6 +65,15 @@ pub spec fn abbreviates(typed: [u8], node: Node) -> Bool {
     and any spelling in node.spellings { spelling.starts_with(typed) }
 }
 
+// The words that lead to this one, ending with itself.
+pub spec fn Tree.path(self, id: Int) -> [Id] {
+  decreases id
+  claim every step in result { 0 < step < @nodes.size }
+  claim if 0 < id < @nodes.size { result.size > 0 and result[result.size - 1] == id }
+
+  if 0 < id < @nodes.size { @path(@nodes[id].parent) + [id] } else { [] }
+}
+
 // Whether a phrase can stand for the words that lead to this one, leaving preferences aside.
 pub spec fn Tree.is_reading(self, id: Int, phrase: Phrase) -> Bool {
   decreases phrase.size
