@@ -2,7 +2,7 @@
 
 pub module
 
-part comparing, shortening
+part comparing, shortening, rules/abbrev, proofs/abbrev
 
 import ./pattern { Forms, Pattern }
 import ./preferences as preferring { Preferences, Rank }
@@ -19,6 +19,7 @@ pub type PreferenceProblem = preferring.PreferenceProblem
 
 // A checked tree of words, with its preferences. It never changes once it's made.
 pub type Vocabulary { words: Tree, preferences: Preferences }
+  claim @preferences.are_for(@words)
 
 // What a phrase means. Commands are written by their words' names, with single spaces between.
 pub type Expansion =
@@ -98,6 +99,29 @@ pub fn Vocabulary.expand(self, phrase: Str) -> Expansion {
     }
   }
 
+  // A command is only taken over another reading by a preference that covers this very phrase.
+  claim if result is :command(command) {
+    any id, node in @words.nodes { node.phrase == command and @wins(id, typed) }
+  }
+
+  // If the preferences do put a command ahead of the other readings, it's found.
+  claim every id, node in @words.nodes {
+    if node.role is :command and @wins(id, typed) { result == :command(node.phrase) }
+  }
+
+  // If they leave several, the phrase is ambiguous, and lists those and no others.
+  claim every id, node in @words.nodes {
+    if @is_candidate(id, typed) and not @wins(id, typed) {
+      result is :ambiguous(candidates) and candidates.has(node.phrase)
+    }
+  }
+
+  claim if result is :ambiguous(candidates) {
+    candidates.size > 1 and every candidate in candidates {
+      any id, node in @words.nodes { node.phrase == candidate and @is_candidate(id, typed) }
+    }
+  }
+
   // Only a preference ever chooses between two readings.
   claim every id, node in @words.nodes {
     if @preferences.is_empty()
@@ -107,44 +131,19 @@ pub fn Vocabulary.expand(self, phrase: Str) -> Expansion {
     }
   }
 
-  prove every id in 0..@words.nodes.size {
-    if @words.is_in_full(id, typed) { @words.is_only_reading(id, typed) }
-  } by {
-    tree.full_phrase_has_one_reading(@words, id, typed)
-  }
+  // The proofs about shortening and comparing start from this.
+  claim @concludes(@trace(typed), result)
 
-  prove every id in 0..@words.nodes.size {
-    if @words.is_reading(id, typed) {
-      @words.spells_dangerous_words(id, typed) and @words.honors_full_spellings(id, typed)
-    }
-  } by {
-    tree.readings_do_no_harm(@words, id, typed)
-  }
-
-  progress = @follow(phrase.words().list())
-  prove every id in 0..@words.nodes.size {
-    if @words.is_only_reading(id, typed) { progress.readings == [id] }
-  } by {
-    prove progress.readings.has(id)
-    prove every other in progress.readings { other == id }
-  }
-
-  @conclude(progress)
+  proof trace_is_fair(self, typed)
+  @conclude(@follow(phrase.words().list()))
 }
 
 fn Vocabulary.follow(self, phrase: [Str]) -> Progress {
-  claim every id: Id { result.readings.has(id) == @words.is_reading(id, phrase) }
-  claim tree.has_no_repeats(result.readings)
-  claim if @preferences.is_empty() { result.ranks.is_empty() }
+  claim result.trace() == @trace(phrase)
 
   var progress = Progress {}
   for at, typed in phrase {
-    invariant every id: Id {
-      progress.readings.has(id) == @words.is_reading(id, phrase[..at])
-    }
-
-    invariant tree.has_no_repeats(progress.readings)
-    invariant if @preferences.is_empty() { progress.ranks.is_empty() }
+    invariant progress.trace() == @trace(phrase[..at])
 
     progress = @advance(progress, @words.next_words(progress.readings), typed)
   }
@@ -166,6 +165,10 @@ data Progress {
 
 // Reads one more word, which is matched against the options.
 fn Vocabulary.advance(self, progress: Progress, options: [Id], typed: Str) -> Progress {
+  claim if @words.are_distinct_words(options) {
+    result.trace() == @step_among(progress.trace(), options, typed)
+  }
+
   if progress.readings.is_empty() { return progress }
   readings = @words.matches(options, typed)
   if readings.is_empty() {
@@ -179,9 +182,7 @@ fn Vocabulary.advance(self, progress: Progress, options: [Id], typed: Str) -> Pr
 
 // Says what the phrase means if it ends here.
 fn Vocabulary.conclude(self, progress: Progress) -> Expansion {
-  claim if progress.readings is [id] and @words.nodes[id].role is :command {
-    result == :command(@words.nodes[id].phrase)
-  }
+  claim if @words.are_distinct_words(progress.readings) { @concludes(progress.trace(), result) }
 
   if progress.readings.is_empty() {
     if progress.near_misses.is_empty() { return :unknown(progress.matched) }

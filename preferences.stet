@@ -1,6 +1,6 @@
 // Chooses among the candidates of a phrase that would otherwise be ambiguous.
 
-part rules/preferences
+part rules/preferences, proofs/preferences
 
 import json { Json }
 import ./pattern { Pattern }
@@ -46,6 +46,14 @@ data Rule { typed: Pattern, path: List<Id> }
 pub type Rank = Size
 
 pub type Preferences { rules: List<Rule>, by_first_word: Map<Id, List<Rank>> }
+  // Each rule is listed once, under its first word.
+  claim every rank, rule in @rules {
+    rule.path.size > 0 and @by_first_word.get(rule.path[0]) is some(ranks) and ranks.has(rank)
+  }
+  claim every id, ranks in @by_first_word {
+    is_rising(ranks)
+      and every rank in ranks { rank < @rules.size and @rules[rank].path.first() == id }
+  }
   // A longer pattern is stronger, and then one with no star.
   claim every rank, strong in @rules {
     every weak in @rules[..rank] {
@@ -111,15 +119,33 @@ pub fn Preferences.advance(
   typed: Str,
   readings: [Id],
 ) -> List<Rank> {
-  claim if @is_empty() and ranks.is_empty() { result.is_empty() }
+  claim if tree.has_no_repeats(readings) { result == @admitted(ranks, at, typed, readings) }
 
   applies = if at == 0 { @starting_with(readings) } else { copy ranks }
-  applies.filter(rank => @rules[rank].allows(at, typed, readings))
+  admitted = applies.filter(rank => @rules[rank].allows(at, typed, readings))
+  prove admitted == applies.filter(rank => @admits(rank, at, typed, readings))
+  proof if at == 0 and tree.has_no_repeats(readings) {
+    same_members_sorted<Int>(admitted, @admitted(ranks, at, typed, readings), (a, b) => a < b)
+  }
+
+  admitted
 }
 
 fn Preferences.starting_with(self, first_words: [Id]) -> List<Rank> {
+  claim every rank: Rank {
+    result.has(rank) == (rank < @rules.size and first_words.has(@rules[rank].path[0]))
+  }
+
+  claim if tree.has_no_repeats(first_words) { is_rising(result) }
+
   var ranks = List<Rank>()
-  for id in first_words {
+  for done, id in first_words {
+    invariant every rank: Rank {
+      ranks.has(rank) == (rank < @rules.size and first_words[..done].has(@rules[rank].path[0]))
+    }
+
+    invariant if tree.has_no_repeats(first_words) { tree.has_no_repeats(ranks) }
+
     if @by_first_word.get(id) is some(more) { ranks.extend(more) }
   }
 
@@ -135,12 +161,16 @@ fn Rule.allows(self, at: Size, typed: Str, readings: [Id]) -> Bool {
 // Narrows a phrase's readings. Each rule gets a turn, from the strongest. One that would leave
 // nothing is passed over, which includes one that has more words than the phrase.
 pub fn Preferences.settle(self, words: Tree, ranks: [Rank], readings: [Id]) -> List<Id> {
-  claim every id in result { readings.has(id) }
-  claim result.is_empty() == readings.is_empty() and result.size <= readings.size
-  claim if ranks.is_empty() { result == readings }
+  claim if @are_for(words) and every id in readings { id < words.nodes.size } {
+    result == @settled(words, ranks, readings)
+  }
 
   var kept = copy readings
-  for rank in reverse ranks {
+  for at, rank in reverse ranks {
+    invariant if @are_for(words) and every id in readings { id < words.nodes.size } {
+      kept == @settled(words, ranks[at..], readings)
+    }
+
     path = @rules[rank].path
     preferred = kept.filter(id => words.is_within(id, path[path.size - 1]))
     if not preferred.is_empty() { kept = preferred }

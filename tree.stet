@@ -212,11 +212,7 @@ fn is_spelling(text: Str) -> Bool {
 
 // Returns the words that may follow any of these.
 pub fn Tree.next_words(self, ids: [Id]) -> List<Id> {
-  claim every id: Id {
-    result.has(id) == (0 < id < @nodes.size and ids.has(@nodes[id].parent))
-  }
-
-  claim if has_no_repeats(ids) { has_no_repeats(result) }
+  claim result == @children_of(ids)
 
   ids.flat_map(id => @nodes[id].children)
 }
@@ -235,15 +231,7 @@ pub fn Tree.next_words_by_form(self, ids: [Id]) -> Map<Text, List<Id>> {
 // Returns the options that a typed word can stand for. If it spells any of them in full, it stands
 // for no others.
 pub fn Tree.matches(self, options: [Id], typed: Str) -> List<Id> {
-  claim every id: Id {
-    result.has(id)
-      == (options.has(id)
-        and (spells(typed, @nodes[id])
-          or (abbreviates(typed, @nodes[id])
-            and every rival in options { not spells(typed, @nodes[rival]) })))
-  }
-
-  claim if has_no_repeats(options) { has_no_repeats(result) }
+  claim result == @matching(options, typed)
 
   spelled = options.filter(id => @nodes[id].is_spelled(typed))
   if not spelled.is_empty() { return spelled }
@@ -312,7 +300,14 @@ pub fn Tree.path_to(self, id: Id) -> List<Id> {
 
 // Whether a word is the other one, or is somewhere under it.
 pub fn Tree.is_within(self, id: Id, other: Id) -> Bool {
+  claim if other != root and id < @nodes.size { result == @path(id).has(other) }
+
   var at = id
-  while at > other { at = @nodes[at].parent }
+  while at > other {
+    invariant @path(id).has(other) == @path(at).has(other) and at <= id
+
+    at = @nodes[at].parent
+  }
+
   at == other
 }

@@ -2,6 +2,50 @@
 
 part of tree
 
+pub spec fn Tree.are_distinct_words(self, ids: [Id]) -> Bool {
+  has_no_repeats(ids) and every id in ids { id < @nodes.size }
+}
+
+// What `next_words` returns.
+pub spec fn Tree.children_of(self, ids: [Id]) -> [Id] {
+  claim every id: Id {
+    result.has(id) == (0 < id < @nodes.size and ids.has(@nodes[id].parent))
+  }
+
+  claim if has_no_repeats(ids) { @are_distinct_words(result) }
+
+  id = ids.last() else return []
+  @children_of(ids[..ids.size - 1]) + if id < @nodes.size { @nodes[id].children } else { [] }
+}
+
+// What `matches` returns.
+pub spec fn Tree.matching(self, options: [Id], typed: [u8]) -> [Id] {
+  claim every id: Id {
+    result.has(id)
+      == (options.has(id)
+        and id < @nodes.size
+        and (spells(typed, @nodes[id])
+          or (abbreviates(typed, @nodes[id]) and every rival in options {
+            rival >= @nodes.size or not spells(typed, @nodes[rival])
+          })))
+  }
+
+  claim if has_no_repeats(options) { @are_distinct_words(result) }
+
+  spelled = options.filter(id => id < @nodes.size and spells(typed, @nodes[id]))
+  if not spelled.is_empty() { return spelled }
+  options.filter(id => id < @nodes.size and abbreviates(typed, @nodes[id]))
+}
+
+// The options that have a spelling which starts with the text.
+pub spec fn Tree.started(self, options: [Id], typed: [u8]) -> [Id] {
+  options.filter(id => id < @nodes.size and starts(typed, @nodes[id]))
+}
+
+spec fn starts(typed: [u8], node: Node) -> Bool {
+  any spelling in node.spellings { spelling.starts_with(typed) }
+}
+
 // Whether all that has changed is that there are new nodes, and that this one has new children.
 spec fn grew_under(parent: Int, before: [Node], after: [Node]) -> Bool {
   before.size <= after.size and every id, node in before {
@@ -41,4 +85,23 @@ proof fn ascii_bytes_are_chars(text: [u8]) {
   prove every at, byte in text { byte >= 128 or utf8_chars(text).has(Int(byte)) } by {
     utf8_chars_cut(text, at)
   }
+}
+
+// Each word on the way to a reading is a reading of the phrase so far.
+pub proof fn path_is_read(words: Tree, id: Int, phrase: Phrase) {
+  require words.is_reading(id, phrase)
+  decreases phrase.size
+  claim words.path(id).size == phrase.size
+  claim every at, step in words.path(id) { words.is_reading(step, phrase[..at + 1]) }
+
+  if phrase.size > 0 {
+    path_is_read(words, words.nodes[id].parent, phrase[..phrase.size - 1])
+  }
+}
+
+pub proof fn paths_nest(words: Tree, id: Int, above: Id) {
+  decreases id
+  claim if words.path(id).has(above) { words.path(above).is_prefix_of(words.path(id)) }
+
+  if 0 < id < words.nodes.size { paths_nest(words, words.nodes[id].parent, above) }
 }

@@ -4,6 +4,7 @@ part of preferences
 
 // Whether a vocabulary with these words has to accept the preference.
 pub spec fn is_valid(words: Tree, preference: Preference) -> Bool {
+  opaque
   any id in 0..words.nodes.size {
     words.is_in_full(id, preference.means.word_list()) and can_mean(words, preference.typed, id)
   }
@@ -43,8 +44,42 @@ spec fn Rule.says(self, words: Tree, preference: Preference) -> Bool {
     and words.is_in_full(@target(), preference.means.word_list())
 }
 
-spec fn Rule.target(self) -> Int { @path.last() else tree.root }
+spec fn Rule.target(self) -> Id { @path.last() else tree.root }
+
+pub spec fn Preferences.are_for(self, words: Tree) -> Bool {
+  every rule in @rules { rule.is_for(words) }
+}
 
 spec fn Rule.is_for(self, words: Tree) -> Bool {
   @path.size > 0 and @path.size == @typed.words.size and @path == words.path(@target())
+}
+
+// Whether a rule covers the phrase, and prefers this word or one above it.
+spec fn Rule.chooses(self, words: Tree, phrase: tree.Phrase, id: Int) -> Bool {
+  @typed.covers(phrase) and words.path(id).has(@target())
+}
+
+// Whether the strongest preference that tells two readings apart chooses the first of them.
+pub spec fn Preferences.favors(
+  self,
+  words: Tree,
+  phrase: tree.Phrase,
+  id: Int,
+  other: Int,
+) -> Bool {
+  any rank, rule in @rules {
+    rule.chooses(words, phrase, id)
+      and not rule.chooses(words, phrase, other)
+      and every stronger in rank + 1..@rules.size {
+        @rules[stronger].chooses(words, phrase, id)
+          == @rules[stronger].chooses(words, phrase, other)
+      }
+  }
+}
+
+// Whether this is a reading of the phrase, and no preference puts another one ahead of it.
+pub spec fn Preferences.leave(self, words: Tree, phrase: tree.Phrase, id: Int) -> Bool {
+  words.is_reading(id, phrase) and every other in 0..words.nodes.size {
+    not (words.is_reading(other, phrase) and @favors(words, phrase, other, id))
+  }
 }

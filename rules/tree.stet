@@ -68,7 +68,7 @@ pub spec fn abbreviates(typed: [u8], node: Node) -> Bool {
 // The words that lead to this one, ending with itself.
 pub spec fn Tree.path(self, id: Int) -> [Id] {
   decreases id
-  claim every step in result { 0 < step < @nodes.size }
+  claim every step in result { 0 < step <= id and step < @nodes.size }
   claim if 0 < id < @nodes.size { result.size > 0 and result[result.size - 1] == id }
 
   if 0 < id < @nodes.size { @path(@nodes[id].parent) + [id] } else { [] }

@@ -1,0 +1,209 @@
+// Lemmas about preferences, and the terms that only their proofs use.
+
+part of preferences
+
+pub spec fn is_rising(ranks: [Int]) -> Bool { ranks.strictly_sorted((a, b) => a < b) }
+
+// Whether a rule still applies after a word at this position, if it did before.
+pub spec fn Preferences.admits(self, rank: Int, at: Int, typed: [u8], readings: [Id]) -> Bool {
+  if not 0 <= rank < @rules.size { return false }
+  rule = @rules[rank]
+  if at >= rule.path.size { return rule.typed.is_open }
+  0 <= at < rule.typed.words.size
+    and rule.typed.words[at].has(typed)
+    and readings.has(rule.path[at])
+}
+
+// What `advance` returns.
+pub spec fn Preferences.admitted(
+  self,
+  ranks: [Int],
+  at: Int,
+  typed: [u8],
+  readings: [Id],
+) -> [Int] {
+  claim every rank: Int {
+    result.has(rank) == ((at == 0 or ranks.has(rank)) and @admits(rank, at, typed, readings))
+  }
+
+  claim if at == 0 or is_rising(ranks) { is_rising(result) }
+
+  before = if at == 0 { range_list(0, @rules.size) } else { ranks }
+  before.filter(rank => @admits(rank, at, typed, readings))
+}
+
+// Whether a rule applies after every word of a phrase.
+pub spec fn Preferences.applies(self, words: Tree, rank: Int, phrase: tree.Phrase) -> Bool {
+  if phrase.size == 0 or not 0 <= rank < @rules.size { return false }
+  rule = @rules[rank]
+  every at, typed in phrase {
+    if at >= rule.path.size {
+      rule.typed.is_open
+    } else {
+      at < rule.typed.words.size
+        and rule.typed.words[at].has(typed)
+        and words.is_reading(rule.path[at], phrase[..at + 1])
+    }
+  }
+}
+
+pub proof fn applies_after_a_word(
+  preferences: Preferences,
+  words: Tree,
+  phrase: tree.Phrase,
+  readings: [Id],
+  rank: Int,
+) {
+  require phrase.size > 0, every id: Id { readings.has(id) == words.is_reading(id, phrase) }
+
+  at = phrase.size - 1
+  claim preferences.applies(words, rank, phrase)
+    == ((at == 0 or preferences.applies(words, rank, phrase[..at]))
+      and preferences.admits(rank, at, phrase[at], readings))
+}
+
+spec fn Preferences.is_above(self, words: Tree, rank: Int, id: Int) -> Bool {
+  0 <= rank < @rules.size and words.path(id).has(@rules[rank].target())
+}
+
+// What `settle` returns.
+pub spec fn Preferences.settled(self, words: Tree, ranks: [Int], readings: [Id]) -> [Id] {
+  decreases ranks.size
+  claim every id in result { readings.has(id) }
+  claim result.is_empty() == readings.is_empty() and result.size <= readings.size
+  claim if tree.has_no_repeats(readings) { tree.has_no_repeats(result) }
+
+  if ranks.size == 0 { return readings }
+  kept = @settled(words, ranks[1..], readings)
+  preferred = kept.filter(id => @is_above(words, ranks[0], id))
+  if preferred.size == 0 { kept } else { preferred }
+}
+
+spec fn Preferences.agree(self, words: Tree, ranks: [Int], id: Int, other: Int) -> Bool {
+  every rank in ranks { @is_above(words, rank, id) == @is_above(words, rank, other) }
+}
+
+spec fn Preferences.beats(self, words: Tree, ranks: [Int], id: Int, other: Int) -> Bool {
+  any at, rank in ranks {
+    @is_above(words, rank, id)
+      and not @is_above(words, rank, other)
+      and @agree(words, ranks[at + 1..], id, other)
+  }
+}
+
+proof fn kept_beats_dropped(
+  preferences: Preferences,
+  words: Tree,
+  ranks: [Int],
+  readings: [Id],
+  id: Id,
+  other: Id,
+) {
+  require preferences.settled(words, ranks, readings).has(id), readings.has(other)
+  decreases ranks.size
+  claim if preferences.settled(words, ranks, readings).has(other) {
+    preferences.agree(words, ranks, id, other)
+  } else {
+    preferences.beats(words, ranks, id, other)
+  }
+
+  if ranks.size > 0 {
+    kept_beats_dropped(preferences, words, ranks[1..], readings, id, other)
+  }
+}
+
+// A rule that still applies, and is above a reading, is one that covers the phrase.
+proof fn applying_is_choosing(
+  preferences: Preferences,
+  words: Tree,
+  phrase: tree.Phrase,
+  rank: Int,
+  id: Int,
+) {
+  require preferences.are_for(words),
+    words.is_reading(id, phrase),
+    0 <= rank < preferences.rules.size
+
+  rule = preferences.rules[rank]
+  claim rule.chooses(words, phrase, id)
+    == (preferences.applies(words, rank, phrase) and preferences.is_above(words, rank, id))
+
+  tree.path_is_read(words, id, phrase)
+  tree.paths_nest(words, id, rule.target())
+}
+
+// Whether these are a phrase's readings, and the rules that apply to it.
+pub spec fn Preferences.track(
+  self,
+  words: Tree,
+  phrase: tree.Phrase,
+  ranks: [Int],
+  readings: [Id],
+) -> Bool {
+  (every id: Id { readings.has(id) == words.is_reading(id, phrase) })
+    and is_rising(ranks)
+    and (readings.is_empty()
+      or every rank: Int { ranks.has(rank) == @applies(words, rank, phrase) })
+}
+
+proof fn kept_is_favored(
+  preferences: Preferences,
+  words: Tree,
+  phrase: tree.Phrase,
+  ranks: [Int],
+  readings: [Id],
+  id: Id,
+  other: Id,
+) {
+  kept = preferences.settled(words, ranks, readings)
+
+  require preferences.are_for(words), preferences.track(words, phrase, ranks, readings)
+  require kept.has(id), readings.has(other)
+
+  claim not preferences.favors(words, phrase, other, id)
+  claim kept.has(other) or preferences.favors(words, phrase, id, other)
+
+  kept_beats_dropped(preferences, words, ranks, readings, id, other)
+  prove every rank, rule in preferences.rules {
+    rule.chooses(words, phrase, id) == (ranks.has(rank) and preferences.is_above(words, rank, id))
+      and rule.chooses(words, phrase, other)
+        == (ranks.has(rank) and preferences.is_above(words, rank, other))
+  } by {
+    applying_is_choosing(preferences, words, phrase, rank, id)
+    applying_is_choosing(preferences, words, phrase, rank, other)
+  }
+}
+
+pub proof fn settling_follows_preferences(
+  preferences: Preferences,
+  words: Tree,
+  phrase: tree.Phrase,
+  ranks: [Int],
+  readings: [Id],
+) {
+  kept = preferences.settled(words, ranks, readings)
+
+  require preferences.are_for(words), preferences.track(words, phrase, ranks, readings)
+
+  claim every id: Id { kept.has(id) == preferences.leave(words, phrase, id) }
+  claim every id in kept {
+    every other in readings {
+      kept.has(other) or preferences.favors(words, phrase, id, other)
+    }
+  }
+
+  prove every id in kept {
+    every other in readings {
+      not preferences.favors(words, phrase, other, id)
+        and (kept.has(other) or preferences.favors(words, phrase, id, other))
+    }
+  } by {
+    kept_is_favored(preferences, words, phrase, ranks, readings, id, other)
+  }
+
+  if kept.size > 0 {
+    prove every id in readings {
+      kept.has(id) or preferences.favors(words, phrase, kept[0], id)
+    }
+  }
+}
