@@ -2,7 +2,7 @@
 
 pub module
 
-part comparing, shortening, rules/abbrev, proofs/abbrev
+part comparing, shortening, rules/abbrev, proofs/abbrev, proofs/shortening
 
 import ./pattern { Forms, Pattern }
 import ./preferences as preferring { Preferences, Rank }
@@ -67,6 +67,11 @@ pub fn Vocabulary.new(words: [Word], preferences: [Preference] = []) -> Vocabula
 
 // Returns every command in full, in the vocabulary's order.
 pub fn Vocabulary.commands(self) -> List<Text> {
+  claim every command: Text {
+    result.has(command)
+      == any node in @words.nodes { node.role is :command and node.phrase == command }
+  }
+
   @words.nodes.filter_map(node => if node.role is :command { node.phrase } else { none })
 }
 

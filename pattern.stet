@@ -3,7 +3,7 @@
 // Letters in brackets can be cut off from the end, so "sh[ow]" is sh, sho or show. A bar separates
 // alternatives, and a final "*" stands for any further words, or none.
 
-part rules/pattern
+part rules/pattern, proofs/pattern
 
 const syntax = ascii_set("[]|*")
 const further_words = "*"

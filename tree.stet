@@ -250,9 +250,25 @@ pub fn Node.may_shorten_to(self, typed: Str) -> Bool {
 
 // Returns every start of the name and of each alias, once each, whether or not it's long enough.
 pub fn Node.forms(self) -> List<Text> {
+  claim every form: Text { result.has(form) == (form.size > 0 and starts(form, self)) }
+  claim result.all_distinct(form => form)
+
   var forms = Set<Text>()
-  for spelling in @spellings {
-    for prefix in pattern.prefixes(spelling) { forms.add(prefix) }
+  for done, spelling in @spellings {
+    invariant every form: Text {
+      forms.has(form)
+        == (form.size > 0 and any whole in @spellings[..done] { whole.starts_with(form) })
+    }
+
+    spec before = forms
+    prefixes = pattern.prefixes(spelling)
+    for count, prefix in prefixes {
+      invariant every form: Text {
+        forms.has(form) == (before.has(form) or prefixes[..count].has(form))
+      }
+
+      forms.add(prefix)
+    }
   }
 
   forms.keys()

@@ -149,3 +149,8 @@ proof fn trace_is_fair(vocabulary: Vocabulary, phrase: tree.Phrase) {
     prove kept.size > 0 and kept[0] == id and kept[kept.size - 1] == id
   }
 }
+
+proof fn one_conclusion(vocabulary: Vocabulary, trace: Trace, a: Expansion, b: Expansion) {
+  about vocabulary.concludes(trace, a), vocabulary.concludes(trace, b)
+  claim if vocabulary.concludes(trace, a) and vocabulary.concludes(trace, b) { a == b }
+}

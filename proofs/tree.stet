@@ -42,7 +42,7 @@ pub spec fn Tree.started(self, options: [Id], typed: [u8]) -> [Id] {
   options.filter(id => id < @nodes.size and starts(typed, @nodes[id]))
 }
 
-spec fn starts(typed: [u8], node: Node) -> Bool {
+pub spec fn starts(typed: [u8], node: Node) -> Bool {
   any spelling in node.spellings { spelling.starts_with(typed) }
 }
 
@@ -104,4 +104,29 @@ pub proof fn paths_nest(words: Tree, id: Int, above: Id) {
   claim if words.path(id).has(above) { words.path(above).is_prefix_of(words.path(id)) }
 
   if 0 < id < words.nodes.size { paths_nest(words, words.nodes[id].parent, above) }
+}
+
+// The names that a word is written by lead back to it.
+pub proof fn names_are_in_full(words: Tree, id: Int) {
+  require 0 <= id < words.nodes.size
+  decreases id
+  claim words.is_in_full(id, words.nodes[id].phrase.word_list())
+
+  if id > 0 {
+    node = words.nodes[id]
+    names_are_in_full(words, node.parent)
+    pattern.one_word(node.spellings[0])
+    pattern.one_more_word(words.nodes[node.parent].phrase, node.spellings[0])
+  }
+}
+
+pub proof fn path_is_linked(words: Tree, id: Int) {
+  decreases id
+
+  path = words.path(id)
+  claim every at, step in path {
+    words.nodes[step].parent == if at == 0 { root } else { path[at - 1] }
+  }
+
+  if 0 < id < words.nodes.size { path_is_linked(words, words.nodes[id].parent) }
 }
