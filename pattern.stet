@@ -99,8 +99,13 @@ fn parse_span(span: Str) -> Forms? {
 
 pub Pattern is Shown {
   fn text(self) -> Text {
+    claim if @words.size > 0 and every forms in @words { can_be_written(forms) } {
+      @is_written(result)
+    }
+
     var parts = @words.map(forms => forms_text(forms))
     if @is_open { parts.push(further_words) }
+    proof if every forms in @words { can_be_written(forms) } { words_rejoin(parts) }
     parts.join(" ")
   }
 }
@@ -109,20 +114,50 @@ pub Pattern is Shown {
 data Span { shortest: Str, longest: Str }
 
 fn forms_text(forms: [Text]) -> Text {
-  sorted = forms.sorted()
+  claim if can_be_written(forms) {
+    is_word(result) and result != "*" and is_part(result) and are_written(forms, result)
+  }
+
+  spans = spans_of(forms.sorted())
+  texts = spans.map(span => span.text())
+  proof if can_be_written(forms) { parts_come_back(texts) }
+  texts.join("|")
+}
+
+fn spans_of(sorted: [Text]) -> List<Span> {
+  claim every span in result { span.is_among(sorted) }
+  claim every form: Text {
+    sorted.has(form) == any span in result { span.has(form) }
+  }
+
   var spans = List<Span>()
-  for form in sorted {
+  for done, form in sorted {
+    invariant every span in spans { span.is_among(sorted) }
+    invariant every other: Text {
+      sorted[..done].has(other) == any span in spans { span.has(other) }
+    }
+
     if edit spans.last() is some(span) and form.strip_prefix(span.longest)?.char_count() == 1 {
+      proof one_more_character(span.shortest, span.longest, form)
       span.longest = form
     } else {
       spans.push(Span { shortest: form, longest: form })
     }
   }
 
-  spans.map(span => span.text()).join("|")
+  spans
 }
 
 fn Span.text(self) -> Text {
+  claim if is_form(@shortest) and is_form(@longest) and @longest.starts_with(@shortest) {
+    is_span(result)
+      and is_word(result)
+      and not result.has('|')
+      and not result.has('*')
+      and required_in(result) == @shortest
+      and required_in(result) + optional_in(result) == @longest
+  }
+
   optional = @longest[@shortest.size..]
   if optional.is_empty() { @shortest } else { "{@shortest}[{optional}]" }
 }

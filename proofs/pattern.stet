@@ -16,3 +16,60 @@ pub proof fn one_more_word(start: [u8], word: [u8]) {
   decreases start.size
   claim (start + " " + word).word_list() == start.word_list() + [word]
 }
+
+pub proof fn words_rejoin(words: [List<u8>]) {
+  require every word in words { is_word(word) }
+  decreases words.size
+  claim words.join(" ").word_list() == words
+
+  if words.last() is some(last) {
+    start = words[..words.size - 1]
+    words_rejoin(start)
+    one_word(last)
+    one_more_word(start.join(" "), last)
+  }
+}
+
+proof fn parts_come_back(spans: [List<u8>]) {
+  require spans.size > 0,
+    every span in spans { is_word(span) and not span.has('|') and not span.has('*') }
+  decreases spans.size
+  claim spans.join("|").parts('|') == spans
+  claim is_word(spans.join("|")) and not spans.join("|").has('*')
+
+  start = spans[..spans.size - 1]
+  if start.size > 0 { parts_come_back(start) }
+  parts_join(start.join("|"), '|', spans[spans.size - 1])
+}
+
+spec fn Span.has(self, form: [u8]) -> Bool {
+  form.starts_with(@shortest) and @longest.starts_with(form)
+}
+
+spec fn Span.is_among(self, forms: [Text]) -> Bool {
+  forms.has(@shortest) and forms.has(@longest) and @longest.starts_with(@shortest)
+}
+
+// No text lies between one and another that has one more character.
+proof fn one_more_character(shortest: [u8], before: [u8], after: [u8]) {
+  require is_utf8(before), is_utf8(after), before.starts_with(shortest), after.starts_with(before)
+  require after[before.size..].char_count() == 1
+  claim every form: Text {
+    (form.starts_with(shortest) and after.starts_with(form))
+      == (form == after or (form.starts_with(shortest) and before.starts_with(form)))
+  }
+
+  extra = after[before.size..]
+  prove every form: Text {
+    not (after.starts_with(form) and before.size < form.size < after.size)
+  } by {
+    utf8_match(after, before, 0)
+    utf8_match(after, form, 0)
+    utf8_chars_cut(after, before.size)
+    cut = form.size - before.size
+    utf8_chars_cut(extra, cut)
+    utf8_chars_size(extra)
+    utf8_rest(extra[..cut])
+    utf8_rest(extra[cut..])
+  }
+}

@@ -68,3 +68,7 @@ pub spec fn Pattern.covers(self, phrase: [List<u8>]) -> Bool {
   (phrase.size == @words.size or (@is_open and phrase.size > @words.size))
     and every at, forms in @words { forms.has(phrase[at]) }
 }
+
+pub spec fn can_be_written(forms: [Text]) -> Bool {
+  forms.size > 0 and every form in forms { is_form(form) }
+}
