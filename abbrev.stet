@@ -2,7 +2,7 @@
 
 pub module
 
-part comparing, shortening, rules/abbrev, proofs/abbrev, proofs/shortening
+part comparing, shortening, rules/abbrev, proofs/abbrev, proofs/shortening, proofs/comparing
 
 import ./pattern { Forms, Pattern }
 import ./preferences as preferring { Preferences, Rank }
@@ -127,14 +127,18 @@ pub fn Vocabulary.expand(self, phrase: Str) -> Expansion {
     }
   }
 
-  // Only a preference ever chooses between two readings.
+  // A preference for other phrases never chooses between two readings of this one.
   claim every id, node in @words.nodes {
-    if @preferences.is_empty()
+    if not @preferences.cover(typed)
         and @words.is_reading(id, typed)
         and not @words.is_only_reading(id, typed) {
       result is :ambiguous(candidates) and candidates.has(node.phrase)
     }
   }
+
+  // No phrase makes it crash or hang.
+  claim never panics
+  claim terminates
 
   // The proofs about shortening and comparing start from this.
   claim @concludes(@trace(typed), result)
@@ -170,9 +174,10 @@ data Progress {
 
 // Reads one more word, which is matched against the options.
 fn Vocabulary.advance(self, progress: Progress, options: [Id], typed: Str) -> Progress {
-  claim if @words.are_distinct_words(options) {
-    result.trace() == @step_among(progress.trace(), options, typed)
-  }
+  proved require @can_make(progress.trace())
+  proved require @words.are_distinct_words(options)
+    and every id in options { progress.matched < id }
+  claim result.trace() == @step_among(progress.trace(), options, typed)
 
   if progress.readings.is_empty() { return progress }
   readings = @words.matches(options, typed)
@@ -187,7 +192,8 @@ fn Vocabulary.advance(self, progress: Progress, options: [Id], typed: Str) -> Pr
 
 // Says what the phrase means if it ends here.
 fn Vocabulary.conclude(self, progress: Progress) -> Expansion {
-  claim if @words.are_distinct_words(progress.readings) { @concludes(progress.trace(), result) }
+  proved require @can_make(progress.trace())
+  claim @concludes(progress.trace(), result)
 
   if progress.readings.is_empty() {
     if progress.near_misses.is_empty() { return :unknown(progress.matched) }

@@ -63,6 +63,8 @@ fn broken_endings(
   pair: Pair,
   edit known: Map<Pair, List<Ending>>,
 ) -> List<Ending> {
+  proved require pair.is_of(earlier, later)
+
   if known.get(pair) is some(endings) { return endings }
 
   // Endings that differ only in their first word are merged.
@@ -86,6 +88,9 @@ fn broken_endings(
 
 // Groups every word that the earlier vocabulary would accept next by the Pair that it leads to.
 fn next_pairs(earlier: Vocabulary, later: Vocabulary, pair: Pair) -> Map<Pair, Forms> {
+  proved require pair.is_of(earlier, later)
+  claim every next, _ in result { next.is_of(earlier, later) }
+
   later_options = later.words.next_words_by_form(pair.later.readings)
   var groups = Map<Pair, Forms>()
   for typed, options in earlier.words.next_words_by_form(pair.earlier.readings) {
@@ -104,6 +109,8 @@ fn next_pairs(earlier: Vocabulary, later: Vocabulary, pair: Pair) -> Map<Pair, F
 
 // Says how a phrase that ends here has broken, if it has.
 fn change_at(earlier: Vocabulary, later: Vocabulary, pair: Pair) -> Change? {
+  proved require pair.is_of(earlier, later)
+
   :command(command) = earlier.conclude(pair.earlier) else return none
   was = earlier.words.find(command) else panic("a command's names lead to it")
   now = later.conclude(pair.later)

@@ -46,14 +46,8 @@ data Rule { typed: Pattern, path: List<Id> }
 pub type Rank = Size
 
 pub type Preferences { rules: List<Rule>, by_first_word: Map<Id, List<Rank>> }
-  // Each rule is listed once, under its first word.
-  claim every rank, rule in @rules {
-    rule.path.size > 0 and @by_first_word.get(rule.path[0]) is some(ranks) and ranks.has(rank)
-  }
-  claim every id, ranks in @by_first_word {
-    is_rising(ranks)
-      and every rank in ranks { rank < @rules.size and @rules[rank].path.first() == id }
-  }
+  claim every rule in @rules { rule.path.size == rule.typed.words.size }
+  claim indexes(@by_first_word, @rules)
   // A longer pattern is stronger, and then one with no star.
   claim every rank, strong in @rules {
     every weak in @rules[..rank] {
@@ -63,7 +57,6 @@ pub type Preferences { rules: List<Rule>, by_first_word: Map<Id, List<Rank>> }
   }
 
 pub fn Preferences.new(words: Tree, preferences: [Preference]) -> Preferences {
-  claim if succeeds { result.is_empty() == preferences.is_empty() }
   claim succeeds == every preference in preferences { is_valid(words, preference) }
   claim if succeeds { result.are(words, preferences) }
 
@@ -76,11 +69,14 @@ pub fn Preferences.new(words: Tree, preferences: [Preference]) -> Preferences {
   rules.sort_by(rule => (rule.path.size, not rule.typed.is_open))
 
   var by_first_word = Map<Id, List<Rank>>()
-  for rank, rule in rules { by_first_word.get_or_insert(rule.path[0], []).push(rank) }
+  for rank, rule in rules {
+    invariant indexes(by_first_word, rules[..rank])
+
+    by_first_word.get_or_insert(rule.path[0], []).push(rank)
+  }
+
   Preferences { rules, by_first_word }
 }
-
-pub spec fn Preferences.is_empty(self) -> Bool { @rules.is_empty() }
 
 fn rule_for(words: Tree, preference: Preference) -> Rule fails PreferenceProblem {
   claim succeeds == is_valid(words, preference)
@@ -119,12 +115,13 @@ pub fn Preferences.advance(
   typed: Str,
   readings: [Id],
 ) -> List<Rank> {
-  claim if tree.has_no_repeats(readings) { result == @admitted(ranks, at, typed, readings) }
+  proved require @has_all(ranks) and tree.has_no_repeats(readings)
+  claim result == @admitted(ranks, at, typed, readings)
 
   applies = if at == 0 { @starting_with(readings) } else { copy ranks }
   admitted = applies.filter(rank => @rules[rank].allows(at, typed, readings))
   prove admitted == applies.filter(rank => @admits(rank, at, typed, readings))
-  proof if at == 0 and tree.has_no_repeats(readings) {
+  proof if at == 0 {
     same_members_sorted<Int>(admitted, @admitted(ranks, at, typed, readings), (a, b) => a < b)
   }
 
@@ -154,6 +151,8 @@ fn Preferences.starting_with(self, first_words: [Id]) -> List<Rank> {
 }
 
 fn Rule.allows(self, at: Size, typed: Str, readings: [Id]) -> Bool {
+  proved require @path.size == @typed.words.size
+
   if at >= @path.size { return @typed.is_open }
   @typed.words[at].any(form => form == typed) and readings.has(@path[at])
 }
@@ -161,18 +160,21 @@ fn Rule.allows(self, at: Size, typed: Str, readings: [Id]) -> Bool {
 // Narrows a phrase's readings. Each rule gets a turn, from the strongest. One that would leave
 // nothing is passed over, which includes one that has more words than the phrase.
 pub fn Preferences.settle(self, words: Tree, ranks: [Rank], readings: [Id]) -> List<Id> {
-  claim if @are_for(words) and every id in readings { id < words.nodes.size } {
-    result == @settled(words, ranks, readings)
-  }
+  proved require @are_for(words) and @has_all(ranks) and words.has_all(readings)
+  claim result == @settled(words, ranks, readings)
 
   var kept = copy readings
   for at, rank in reverse ranks {
-    invariant if @are_for(words) and every id in readings { id < words.nodes.size } {
-      kept == @settled(words, ranks[at..], readings)
-    }
+    invariant kept == @settled(words, ranks[at..], readings)
 
     path = @rules[rank].path
     preferred = kept.filter(id => words.is_within(id, path[path.size - 1]))
+    prove every id in kept {
+      words.path(id).has(path[path.size - 1]) == @is_above(words, rank, id)
+    }
+
+    prove preferred == kept.filter(id => @is_above(words, rank, id))
+    prove ranks[at..][0] == rank and ranks[at..][1..] == ranks[at + 1..]
     if not preferred.is_empty() { kept = preferred }
   }
 

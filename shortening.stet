@@ -7,7 +7,7 @@ pub fn Vocabulary.shorten(self, command: Str) -> Text? {
   claim every id, node in @words.nodes {
     if node.role is :command
         and (command == node.phrase or @words.is_in_full(id, command.word_list())) {
-      result is some(short) and if @expand(short) returns answer { answer == :command(node.phrase) }
+      result is some(short) and @expand(short) == :command(node.phrase)
     }
   }
 

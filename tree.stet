@@ -212,6 +212,7 @@ fn is_spelling(text: Str) -> Bool {
 
 // Returns the words that may follow any of these.
 pub fn Tree.next_words(self, ids: [Id]) -> List<Id> {
+  proved require @has_all(ids)
   claim result == @children_of(ids)
 
   ids.flat_map(id => @nodes[id].children)
@@ -220,9 +221,30 @@ pub fn Tree.next_words(self, ids: [Id]) -> List<Id> {
 // Returns the same words, each under every one of its forms. Matching a form against just its own
 // entry gives the same answer as matching it against them all.
 pub fn Tree.next_words_by_form(self, ids: [Id]) -> Map<Text, List<Id>> {
+  proved require @has_all(ids)
+  claim every form: Text {
+    (result.get(form) else []) == @filed_under(@children_of(ids), form)
+  }
+
+  claim every _, options in result { not options.is_empty() }
+
   var by_form = Map<Text, List<Id>>()
-  for id in @next_words(ids) {
-    for form in @nodes[id].forms() { by_form.get_or_insert(form, []).push(id) }
+  next = @next_words(ids)
+  for done, id in next {
+    invariant every form: Text {
+      (by_form.get(form) else []) == @filed_under(next[..done], form)
+    }
+
+    spec before = by_form
+    forms = @nodes[id].forms()
+    for count, form in forms {
+      invariant every other: Text {
+        (by_form.get(other) else [])
+          == (before.get(other) else []) + if forms[..count].has(other) { [id] } else { [] }
+      }
+
+      by_form.get_or_insert(form, []).push(id)
+    }
   }
 
   by_form
@@ -231,6 +253,7 @@ pub fn Tree.next_words_by_form(self, ids: [Id]) -> Map<Text, List<Id>> {
 // Returns the options that a typed word can stand for. If it spells any of them in full, it stands
 // for no others.
 pub fn Tree.matches(self, options: [Id], typed: Str) -> List<Id> {
+  proved require @has_all(options)
   claim result == @matching(options, typed)
 
   spelled = options.filter(id => @nodes[id].is_spelled(typed))
@@ -274,7 +297,11 @@ pub fn Node.forms(self) -> List<Text> {
   forms.keys()
 }
 
-pub fn Tree.phrases(self, ids: [Id]) -> List<Text> { ids.map(id => @nodes[id].phrase) }
+pub fn Tree.phrases(self, ids: [Id]) -> List<Text> {
+  proved require @has_all(ids)
+
+  ids.map(id => @nodes[id].phrase)
+}
 
 // Returns the word that a phrase ends at, if all of the phrase is spelled in full.
 pub fn Tree.find(self, phrase: Str) -> Id? {
@@ -316,7 +343,8 @@ pub fn Tree.path_to(self, id: Id) -> List<Id> {
 
 // Whether a word is the other one, or is somewhere under it.
 pub fn Tree.is_within(self, id: Id, other: Id) -> Bool {
-  claim if other != root and id < @nodes.size { result == @path(id).has(other) }
+  proved require other != root and id < @nodes.size
+  claim result == @path(id).has(other)
 
   var at = id
   while at > other {

@@ -9,10 +9,18 @@ spec fn Progress.trace(self) -> Trace {
   Trace { matched: @matched, readings: @readings, near_misses: @near_misses, ranks: @ranks }
 }
 
+// Whether a trace's ids, ranks and count are all in range.
+spec fn Vocabulary.can_make(self, trace: Trace) -> Bool {
+  @words.are_distinct_words(trace.readings)
+    and @words.has_all(trace.near_misses)
+    and @preferences.has_all(trace.ranks)
+    and every id in trace.readings { trace.matched <= id }
+}
+
 // What `follow` returns.
 spec fn Vocabulary.trace(self, phrase: tree.Phrase) -> Trace {
   decreases phrase.size
-  claim @words.are_distinct_words(result.readings)
+  claim @can_make(result)
 
   typed = phrase.last()
     else return Trace { matched: 0, readings: [root], near_misses: [], ranks: [] }
@@ -20,7 +28,7 @@ spec fn Vocabulary.trace(self, phrase: tree.Phrase) -> Trace {
 }
 
 spec fn Vocabulary.step(self, trace: Trace, typed: [u8]) -> Trace {
-  claim if @words.are_distinct_words(trace.readings) { @words.are_distinct_words(result.readings) }
+  claim if @can_make(trace) { @can_make(result) }
 
   @step_among(trace, @words.children_of(trace.readings), typed)
 }

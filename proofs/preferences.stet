@@ -4,6 +4,21 @@ part of preferences
 
 pub spec fn is_rising(ranks: [Int]) -> Bool { ranks.strictly_sorted((a, b) => a < b) }
 
+pub spec fn Preferences.has_all(self, ranks: [Int]) -> Bool {
+  every rank in ranks { 0 <= rank < @rules.size }
+}
+
+// Whether each rule is listed once, under its first word.
+spec fn indexes(by_first_word: Map<Id, List<Rank>>, rules: [Rule]) -> Bool {
+  (every rank, rule in rules {
+    rule.path.size > 0 and by_first_word.get(rule.path[0]) is some(ranks) and ranks.has(rank)
+  })
+    and every id, ranks in by_first_word {
+      is_rising(ranks)
+        and every rank in ranks { rank < rules.size and rules[rank].path.first() == id }
+    }
+}
+
 // Whether a rule still applies after a word at this position, if it did before.
 pub spec fn Preferences.admits(self, rank: Int, at: Int, typed: [u8], readings: [Id]) -> Bool {
   if not 0 <= rank < @rules.size { return false }

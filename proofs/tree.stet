@@ -2,8 +2,12 @@
 
 part of tree
 
+pub spec fn Tree.has_all(self, ids: [Id]) -> Bool {
+  every id in ids { id < @nodes.size }
+}
+
 pub spec fn Tree.are_distinct_words(self, ids: [Id]) -> Bool {
-  has_no_repeats(ids) and every id in ids { id < @nodes.size }
+  has_no_repeats(ids) and @has_all(ids)
 }
 
 // What `next_words` returns.
@@ -40,6 +44,14 @@ pub spec fn Tree.matching(self, options: [Id], typed: [u8]) -> [Id] {
 // The options that have a spelling which starts with the text.
 pub spec fn Tree.started(self, options: [Id], typed: [u8]) -> [Id] {
   options.filter(id => id < @nodes.size and starts(typed, @nodes[id]))
+}
+
+// One entry of what `next_words_by_form` returns.
+pub spec fn Tree.filed_under(self, options: [Id], form: [u8]) -> [Id] {
+  claim every id in result { options.has(id) }
+  claim if has_no_repeats(options) { @are_distinct_words(result) }
+
+  if form.size == 0 { [] } else { @started(options, form) }
 }
 
 pub spec fn starts(typed: [u8], node: Node) -> Bool {
