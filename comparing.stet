@@ -63,37 +63,89 @@ fn broken_endings(
   pair: Pair,
   edit known: Map<Pair, List<Ending>>,
 ) -> List<Ending> {
-  proved require pair.is_of(earlier, later)
+  spec walk = pair.walk(earlier, later)
+  proved require pair.is_of(earlier, later) and are_known(earlier, later, known)
+  claim walk.has_endings(result) and are_known(earlier, later, known)
 
   if known.get(pair) is some(endings) { return endings }
 
   // Endings that differ only in their first word are merged.
   var first_words = Map<Ending, Forms>()
-  for next, forms in next_pairs(earlier, later, pair) {
+  groups = next_pairs(earlier, later, pair)
+  for next, forms in groups {
+    invariant are_known(earlier, later, known) and walk.has_first_words(first_words)
+    invariant every done, typed in groups {
+      _rest.has(done) or every form in typed { walk.has_explored(first_words, form) }
+    }
+
+    spec before = first_words
+
     // allow(may-not-terminate): each call goes one level further down the earlier tree.
-    for rest in broken_endings(earlier, later, next, edit known) {
-      first_words.get_or_insert(rest, []).extend(forms)
+    rests = broken_endings(earlier, later, next, edit known)
+    add_first_words(edit first_words, forms, rests)
+    proof explore(walk, before, first_words, forms, rests)
+  }
+
+  change = change_at(earlier, later, pair)
+  endings = endings_of(change, first_words)
+  prove every form: Text { walk.has_explored(first_words, form) } by {
+    if walk.step(form).before.readings.is_empty() {
+      prove every phrase: List<Text> { not walk.step(form).steps(phrase).is_broken() } by {
+        dead_end(walk.step(form), phrase)
+      }
     }
   }
 
+  proof assemble(walk, change, first_words, endings)
+  known[pair] = endings
+  endings
+}
+
+fn add_first_words(edit first_words: Map<Ending, Forms>, forms: [Text], rests: [Ending]) {
+  claim has_added(old first_words, first_words, forms, rests)
+
+  for done, rest in rests {
+    invariant has_added(old first_words, first_words, forms, rests[..done])
+
+    first_words.get_or_insert(rest, []).extend(forms)
+  }
+}
+
+// Returns the ending with no more words, if that's a change, and then those that have more.
+fn endings_of(here: Change?, first_words: Map<Ending, Forms>) -> List<Ending> {
+  claim are_assembled(here, first_words, result)
+
   var endings = List<Ending>()
-  if change_at(earlier, later, pair) is some(change) { endings.push(Ending { words: [], change }) }
+  if here is some(change) { endings.push(Ending { words: [], change }) }
   for rest, forms in first_words {
     endings.push(Ending { words: [forms.sorted()] + rest.words, change: rest.change })
   }
 
-  known[pair] = endings
   endings
 }
 
 // Groups every word that the earlier vocabulary would accept next by the Pair that it leads to.
 fn next_pairs(earlier: Vocabulary, later: Vocabulary, pair: Pair) -> Map<Pair, Forms> {
   proved require pair.is_of(earlier, later)
-  claim every next, _ in result { next.is_of(earlier, later) }
+  spec walk = pair.walk(earlier, later)
+  claim every next, forms in result { walk.has_group(next, forms) }
+  claim every form: Text {
+    walk.step(form).before.readings.is_empty() or any _, forms in result { forms.has(form) }
+  }
 
   later_options = later.words.next_words_by_form(pair.later.readings)
   var groups = Map<Pair, Forms>()
-  for typed, options in earlier.words.next_words_by_form(pair.earlier.readings) {
+  earlier_options = earlier.words.next_words_by_form(pair.earlier.readings)
+  for typed, options in earlier_options {
+    invariant every next, forms in groups { walk.has_group(next, forms) }
+    invariant every form, _ in earlier_options {
+      _rest.has(form)
+        or walk.step(form).before.readings.is_empty()
+        or any _, forms in groups { forms.has(form) }
+    }
+
+    proof entry_is_enough(earlier, walk.before, typed)
+    proof entry_is_enough(later, walk.after, typed)
     progress = earlier.advance(pair.earlier, options, typed)
     if progress.readings.is_empty() { continue }
     next = Pair {
@@ -101,7 +153,16 @@ fn next_pairs(earlier: Vocabulary, later: Vocabulary, pair: Pair) -> Map<Pair, F
       later: later.advance(pair.later, later_options.get(typed) else [], typed),
     }
 
+    prove pattern.is_form(typed)
+      and next.is_of(earlier, later)
+      and next.walk(earlier, later) == walk.step(typed)
     groups.get_or_insert(next, []).push(typed)
+  }
+
+  prove every form: Text {
+    earlier_options.has(form) or walk.step(form).before.readings.is_empty()
+  } by {
+    no_entry_is_no_match(earlier, walk.before, form)
   }
 
   groups
@@ -110,6 +171,13 @@ fn next_pairs(earlier: Vocabulary, later: Vocabulary, pair: Pair) -> Map<Pair, F
 // Says how a phrase that ends here has broken, if it has.
 fn change_at(earlier: Vocabulary, later: Vocabulary, pair: Pair) -> Change? {
   proved require pair.is_of(earlier, later)
+  claim pair.walk(earlier, later).ends_with(result)
+
+  prove every id, node in earlier.words.nodes {
+    earlier.words.is_in_full(id, node.phrase.word_list())
+  } by {
+    tree.names_are_in_full(earlier.words, id)
+  }
 
   :command(command) = earlier.conclude(pair.earlier) else return none
   was = earlier.words.find(command) else panic("a command's names lead to it")

@@ -226,7 +226,7 @@ pub fn Tree.next_words_by_form(self, ids: [Id]) -> Map<Text, List<Id>> {
     (result.get(form) else []) == @filed_under(@children_of(ids), form)
   }
 
-  claim every _, options in result { not options.is_empty() }
+  claim every form, _ in result { pattern.is_form(form) }
 
   var by_form = Map<Text, List<Id>>()
   next = @next_words(ids)
@@ -235,6 +235,8 @@ pub fn Tree.next_words_by_form(self, ids: [Id]) -> Map<Text, List<Id>> {
       (by_form.get(form) else []) == @filed_under(next[..done], form)
     }
 
+    invariant every form, _ in by_form { pattern.is_form(form) }
+
     spec before = by_form
     forms = @nodes[id].forms()
     for count, form in forms {
@@ -242,6 +244,8 @@ pub fn Tree.next_words_by_form(self, ids: [Id]) -> Map<Text, List<Id>> {
         (by_form.get(other) else [])
           == (before.get(other) else []) + if forms[..count].has(other) { [id] } else { [] }
       }
+
+      invariant every other, _ in by_form { pattern.is_form(other) }
 
       by_form.get_or_insert(form, []).push(id)
     }

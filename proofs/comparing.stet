@@ -5,3 +5,231 @@ part of abbrev
 spec fn Pair.is_of(self, earlier: Vocabulary, later: Vocabulary) -> Bool {
   earlier.can_make(@earlier.trace()) and later.can_make(@later.trace())
 }
+
+// A Pair with no limits on its numbers and lists, along with its vocabularies.
+spec data Walk { earlier: Vocabulary, later: Vocabulary, before: Trace, after: Trace }
+
+spec fn Pair.walk(self, earlier: Vocabulary, later: Vocabulary) -> Walk {
+  Walk { earlier, later, before: @earlier.trace(), after: @later.trace() }
+}
+
+spec fn Walk.step(self, typed: [u8]) -> Walk {
+  opaque
+  Walk { ..self, before: @earlier.step(@before, typed), after: @later.step(@after, typed) }
+}
+
+spec fn Walk.steps(self, phrase: [Text]) -> Walk {
+  decreases phrase.size
+
+  if phrase.size == 0 { self } else { @step(phrase[0]).steps(phrase[1..]) }
+}
+
+// Whether a phrase that ends here has broken.
+spec fn Walk.is_broken(self) -> Bool {
+  opaque
+  any node in @earlier.words.nodes {
+    @earlier.concludes(@before, :command(node.phrase)) and every id, heir in @later.words.nodes {
+      not (@later.inherits(id, node.phrase) and @later.concludes(@after, :command(heir.phrase)))
+    }
+  }
+}
+
+// Whether this is how a phrase that ends here has broken.
+spec fn Walk.has_change(self, change: Change) -> Bool {
+  opaque
+  if change.was >= @earlier.words.nodes.size { return false }
+  was = @earlier.words.nodes[change.was].phrase
+  @earlier.concludes(@before, :command(was))
+    and @later.concludes(@after, change.now)
+    and not @later.is_same(change.now, was)
+    and every id: Id {
+      (change.candidate == id) == (@later.inherits(id, was) and @after.readings.has(id))
+    }
+}
+
+// Whether every way of typing these words leads to this change.
+spec fn Walk.leads_to(self, words: [Forms], change: Change) -> Bool {
+  decreases words.size
+
+  if words.size == 0 { return @has_change(change) }
+  pattern.can_be_written(words[0])
+    and every form in words[0] { @step(form).leads_to(words[1..], change) }
+}
+
+spec fn are_typed(words: [Forms], phrase: [Text]) -> Bool {
+  decreases words.size
+
+  if words.size == 0 or phrase.size == 0 { return words.size == phrase.size }
+  words[0].has(phrase[0]) and are_typed(words[1..], phrase[1..])
+}
+
+// Whether these are the ways to finish a phrase that break, and no others.
+spec fn Walk.has_endings(self, endings: [Ending]) -> Bool {
+  (every ending in endings { @leads_to(ending.words, ending.change) })
+    and every phrase: List<Text> {
+      if @steps(phrase).is_broken() {
+        any ending in endings { are_typed(ending.words, phrase) }
+      }
+    }
+}
+
+spec fn are_known(earlier: Vocabulary, later: Vocabulary, known: Map<Pair, List<Ending>>) -> Bool {
+  every pair, endings in known { pair.walk(earlier, later).has_endings(endings) }
+}
+
+// Whether each of these first words, and the rest of its ending, leads to that ending's change.
+spec fn Walk.has_first_words(self, first_words: Map<Ending, Forms>) -> Bool {
+  every rest, forms in first_words {
+    pattern.can_be_written(forms)
+      and every form in forms { @step(form).leads_to(rest.words, rest.change) }
+  }
+}
+
+// Whether each broken phrase that starts with this form is among the endings.
+spec fn Walk.has_explored(self, first_words: Map<Ending, Forms>, form: Text) -> Bool {
+  every phrase: List<Text> {
+    if @step(form).steps(phrase).is_broken() {
+      any rest, forms in first_words { forms.has(form) and are_typed(rest.words, phrase) }
+    }
+  }
+}
+
+spec fn Walk.has_group(self, next: Pair, forms: [Text]) -> Bool {
+  next.is_of(@earlier, @later)
+    and pattern.can_be_written(forms)
+    and every form in forms { @step(form) == next.walk(@earlier, @later) }
+}
+
+spec fn Walk.ends_with(self, here: Change?) -> Bool {
+  if here is some(change) { @has_change(change) } else { not @is_broken() }
+}
+
+spec fn lists(first_words: Map<Ending, Forms>, rest: Ending, form: Text) -> Bool {
+  first_words.get(rest) is some(forms) and forms.has(form)
+}
+
+// What `add_first_words` does.
+spec fn has_added(
+  before: Map<Ending, Forms>,
+  after: Map<Ending, Forms>,
+  forms: [Text],
+  rests: [Ending],
+) -> Bool {
+  every rest: Ending {
+    after.has(rest) == (before.has(rest) or rests.has(rest)) and every form: Text {
+      lists(after, rest, form)
+        == (lists(before, rest, form) or (rests.has(rest) and forms.has(form)))
+    }
+  }
+}
+
+proof fn explore(
+  walk: Walk,
+  before: Map<Ending, Forms>,
+  after: Map<Ending, Forms>,
+  forms: Forms,
+  rests: List<Ending>,
+) {
+  require has_added(before, after, forms, rests), walk.has_first_words(before)
+  require pattern.can_be_written(forms), every form in forms { walk.step(form).has_endings(rests) }
+  claim walk.has_first_words(after)
+  claim every form: Text {
+    if forms.has(form) or walk.has_explored(before, form) { walk.has_explored(after, form) }
+  }
+
+  prove every rest, listed in after {
+    pattern.can_be_written(listed)
+      and every form in listed { walk.step(form).leads_to(rest.words, rest.change) }
+  } by {
+    some_form = if before.get(rest) is some(earlier) { earlier[0] } else { forms[0] }
+    prove lists(after, rest, some_form)
+    prove every form in listed {
+      lists(before, rest, form) or (rests.has(rest) and forms.has(form))
+    }
+  }
+
+  prove every rest, listed in before {
+    every form in listed { lists(after, rest, form) }
+  }
+
+  prove every rest in rests {
+    every form in forms { lists(after, rest, form) }
+  }
+}
+
+// Whether an ending is a first word and then the rest.
+spec fn Ending.joins(self, forms: [Text], rest: Ending) -> Bool {
+  @words.size > 0
+    and is_permutation(@words[0], forms)
+    and @words[1..] == rest.words
+    and @change == rest.change
+}
+
+// What `endings_of` returns.
+spec fn are_assembled(here: Change?, first_words: Map<Ending, Forms>, endings: [Ending]) -> Bool {
+  (every ending in endings {
+    (ending.words.is_empty() and here == ending.change)
+      or any rest, forms in first_words { ending.joins(forms, rest) }
+  })
+    and (here is none or any ending in endings { ending.words.is_empty() })
+    and every rest, forms in first_words {
+      any ending in endings { ending.joins(forms, rest) }
+    }
+}
+
+proof fn assemble(walk: Walk, here: Change?, first_words: Map<Ending, Forms>, endings: [Ending]) {
+  require are_assembled(here, first_words, endings),
+    walk.ends_with(here),
+    walk.has_first_words(first_words)
+  require every form: Text { walk.has_explored(first_words, form) }
+  claim walk.has_endings(endings)
+
+  prove every ending in endings { walk.leads_to(ending.words, ending.change) }
+  prove every phrase: List<Text> {
+    if walk.steps(phrase).is_broken() {
+      any ending in endings { are_typed(ending.words, phrase) }
+    }
+  } by {
+    if phrase.size > 0 {
+      prove walk.has_explored(first_words, phrase[0])
+      prove any rest, forms in first_words {
+        forms.has(phrase[0]) and are_typed(rest.words, phrase[1..])
+      }
+    }
+  }
+}
+
+// Once a word has matched nothing in the earlier vocabulary, the phrase was never a command.
+proof fn dead_end(walk: Walk, phrase: [Text]) {
+  require walk.before.readings.is_empty()
+  decreases phrase.size
+  claim not walk.steps(phrase).is_broken()
+
+  if phrase.size > 0 { dead_end(walk.step(phrase[0]), phrase[1..]) }
+}
+
+// Matching a form against its own entry is the same as matching it against all the next words.
+proof fn entry_is_enough(vocabulary: Vocabulary, trace: Trace, form: Text) {
+  require form.size > 0
+
+  words = vocabulary.words
+  options = words.children_of(trace.readings)
+  claim vocabulary.step_among(trace, words.filed_under(options, form), form)
+    == vocabulary.step(trace, form)
+
+  tree.only_started_words_match(words, options, form)
+}
+
+proof fn no_entry_is_no_match(vocabulary: Vocabulary, trace: Trace, form: Text) {
+  words = vocabulary.words
+  options = words.children_of(trace.readings)
+  claim if words.filed_under(options, form).is_empty() {
+    vocabulary.step(trace, form).readings.is_empty()
+  }
+
+  readings = words.matching(options, form)
+  if readings.size > 0 {
+    prove options.has(readings[0]) and form.size > 0 and tree.starts(form, words.nodes[readings[0]])
+    prove words.filed_under(options, form).has(readings[0])
+  }
+}

@@ -142,3 +142,25 @@ pub proof fn path_is_linked(words: Tree, id: Int) {
 
   if 0 < id < words.nodes.size { path_is_linked(words, words.nodes[id].parent) }
 }
+
+pub proof fn only_started_words_match(words: Tree, options: [Id], typed: [u8]) {
+  started = words.started(options, typed)
+  claim words.matching(started, typed) == words.matching(options, typed)
+  claim words.started(started, typed) == started
+
+  filter_twice(
+    options,
+    id => id < words.nodes.size and starts(typed, words.nodes[id]),
+    id => id < words.nodes.size and spells(typed, words.nodes[id]),
+  )
+  filter_twice(
+    options,
+    id => id < words.nodes.size and starts(typed, words.nodes[id]),
+    id => id < words.nodes.size and abbreviates(typed, words.nodes[id]),
+  )
+}
+
+proof fn filter_twice(ids: [Id], loose: fn(Id) -> Bool, strict: fn(Id) -> Bool) {
+  require every id in ids { loose(id) or not strict(id) }
+  claim ids.filter(loose).filter(strict) == ids.filter(strict)
+}

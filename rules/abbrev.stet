@@ -15,3 +15,15 @@ spec fn Vocabulary.wins(self, id: Int, phrase: tree.Phrase) -> Bool {
     }
   }
 }
+
+// Whether this is the command that an earlier one has become: its old names, in full, lead here.
+spec fn Vocabulary.inherits(self, id: Int, was: [u8]) -> Bool {
+  0 <= id < @words.nodes.size
+    and @words.nodes[id].role is :command
+    and @words.is_in_full(id, was.word_list())
+}
+
+// Whether an answer of this vocabulary is the same command as an earlier one's.
+spec fn Vocabulary.is_same(self, now: Expansion, was: [u8]) -> Bool {
+  any id, node in @words.nodes { @inherits(id, was) and now == :command(node.phrase) }
+}
