@@ -2,7 +2,13 @@
 
 pub module
 
-part comparing, shortening, rules/abbrev, proofs/abbrev, proofs/shortening, proofs/comparing
+part comparing
+part shortening
+part rules/abbrev
+part proofs/abbrev
+part proofs/shortening
+part proofs/comparing
+part proofs/reporting
 
 import ./pattern { Forms, Pattern }
 import ./preferences as preferring { Preferences, Rank }

@@ -23,25 +23,83 @@ Break is Shown {
 //
 // A command that's renamed is still the same command if its old names remain as aliases.
 pub fn compare(earlier: Vocabulary, later: Vocabulary) -> List<Break> {
+  // Each phrase that's reported meant `was`, and now means `now`, which isn't the same command.
+  claim every found in result {
+    not later.is_same(found.now, found.was) and every phrase: Text {
+      if pattern.fits(found.typed, phrase.word_list()) {
+        earlier.expand(phrase) == :command(found.was) and later.expand(phrase) == found.now
+      }
+    }
+  }
+
+  // The example is one of them.
+  claim every found in result { pattern.fits(found.typed, found.example.word_list()) }
+
+  // No broken phrase is left out.
+  claim every phrase: Text {
+    if earlier.expand(phrase) is :command(was) and not later.is_same(later.expand(phrase), was) {
+      any found in result { pattern.fits(found.typed, phrase.word_list()) }
+    }
+  }
+
+  // A suggested preference is for just those phrases and their command, and will be accepted.
+  claim every found in result {
+    if found.preference is some(preference) {
+      preference.typed == found.typed
+        and later.is_same(:command(preference.means), found.was)
+        and preferring.is_valid(later.words, preference)
+    }
+  }
+
+  // There's one whenever the phrases can still stand for their command.
+  claim every found in result {
+    every phrase: Text {
+      if pattern.fits(found.typed, phrase.word_list()) {
+        (found.preference is not none) == later.can_still_read(phrase.word_list(), found.was)
+      }
+    }
+  }
+
   var known = Map<Pair, List<Ending>>()
   endings = broken_endings(earlier, later, Pair {}, edit known)
-  endings.sorted_by(ending => ending.change.was).map(ending => {
-    typed = "{Pattern { words: ending.words }}"
-    change = ending.change
-    Break {
+  spec all = endings
+  breaks =
+    endings.sorted_by(ending => ending.change.was).map(ending => break_for(earlier, later, ending))
+  prove every found in breaks { found.is_true(earlier, later) }
+  prove every ending in all {
+    any found in breaks { Pattern { words: ending.words }.is_written(found.typed) }
+  }
+
+  proof nothing_is_left_out(earlier, later, all, breaks)
+  breaks
+}
+
+fn break_for(earlier: Vocabulary, later: Vocabulary, ending: Ending) -> Break {
+  proved require walk_of(earlier, later, []).leads_to(ending.words, ending.change)
+  claim Pattern { words: ending.words }.is_written(result.typed) and result.is_true(earlier, later)
+
+  proof words_can_be_written(walk_of(earlier, later, []), ending.words, ending.change)
+  typed = Pattern { words: ending.words }.text()
+  example = ending.words.map(forms => shortest_of(forms))
+  change = ending.change
+  found = Break {
+    typed,
+    example: example.join(" "),
+    was: earlier.words.nodes[change.was].phrase,
+    now: change.now,
+    preference: change.candidate.map(id => Preference {
       typed,
-      example: ending.words.map(forms => shortest_of(forms)).join(" "),
-      was: earlier.words.nodes[change.was].phrase,
-      now: change.now,
-      preference: change.candidate.map(id => Preference {
-        typed,
-        means: later.words.nodes[id].phrase,
-      }),
-    }
-  })
+      means: later.words.nodes[id].phrase,
+    }),
+  }
+
+  proof break_is_true(earlier, later, ending, example, found)
+  found
 }
 
 fn shortest_of(forms: [Text]) -> Text {
+  claim forms.has(result)
+
   forms.min_by(form => form.char_count()) else panic("each word of an ending has a form")
 }
 

@@ -73,3 +73,11 @@ proof fn one_more_character(shortest: [u8], before: [u8], after: [u8]) {
     utf8_rest(extra[cut..])
   }
 }
+
+// A phrase's words, which are valid text as it is.
+pub spec fn texts_in(phrase: Str) -> [Text] {
+  claim result == phrase.word_list() and result.size <= phrase.size
+  claim every word in result { word.size <= phrase.size }
+
+  phrase.words().remaining().map(word => word.utf8() else "")
+}

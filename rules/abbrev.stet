@@ -27,3 +27,8 @@ spec fn Vocabulary.inherits(self, id: Int, was: [u8]) -> Bool {
 spec fn Vocabulary.is_same(self, now: Expansion, was: [u8]) -> Bool {
   any id, node in @words.nodes { @inherits(id, was) and now == :command(node.phrase) }
 }
+
+// Whether the phrase can stand for an earlier command, leaving preferences aside.
+spec fn Vocabulary.can_still_read(self, phrase: tree.Phrase, was: [u8]) -> Bool {
+  any id in 0..@words.nodes.size { @inherits(id, was) and @words.is_reading(id, phrase) }
+}

@@ -72,3 +72,11 @@ pub spec fn Pattern.covers(self, phrase: [List<u8>]) -> Bool {
 pub spec fn can_be_written(forms: [Text]) -> Bool {
   forms.size > 0 and every form in forms { is_form(form) }
 }
+
+// Whether the text is a pattern with no star, and a phrase with these words fits it.
+pub spec fn fits(text: [u8], phrase: [List<u8>]) -> Bool {
+  is_pattern(text)
+    and not has_star(text)
+    and parts_of(text).size == phrase.size
+    and every at, part in parts_of(text) { includes(part, phrase[at]) }
+}

@@ -1,0 +1,241 @@
+// Lemmas that carry what's known of the endings over to the text of each Break.
+
+part of abbrev
+
+spec fn walk_of(earlier: Vocabulary, later: Vocabulary, phrase: tree.Phrase) -> Walk {
+  Walk { earlier, later, before: earlier.trace(phrase), after: later.trace(phrase) }
+}
+
+// All that `compare` claims of one Break.
+spec fn Break.is_true(self, earlier: Vocabulary, later: Vocabulary) -> Bool {
+  not later.is_same(@now, @was)
+    and pattern.fits(@typed, @example.word_list())
+    and (every phrase: Text {
+      if pattern.fits(@typed, phrase.word_list()) {
+        @is_true_of(earlier, later, phrase.word_list())
+      }
+    })
+    and if @preference is some(preference) {
+      preference.typed == @typed
+        and later.is_same(:command(preference.means), @was)
+        and preferring.is_valid(later.words, preference)
+    }
+}
+
+spec fn Break.is_true_of(
+  self,
+  earlier: Vocabulary,
+  later: Vocabulary,
+  phrase: tree.Phrase,
+) -> Bool {
+  earlier.concludes(earlier.trace(phrase), :command(@was))
+    and later.concludes(later.trace(phrase), @now)
+    and (@preference is not none) == later.can_still_read(phrase, @was)
+}
+
+proof fn steps_follow_the_trace(earlier: Vocabulary, later: Vocabulary, phrase: [Text], done: Int) {
+  require 0 <= done <= phrase.size
+  decreases phrase.size - done
+  claim walk_of(earlier, later, phrase[..done]).steps(phrase[done..])
+    == walk_of(earlier, later, phrase)
+
+  if done < phrase.size {
+    steps_follow_the_trace(earlier, later, phrase, done + 1)
+    prove walk_of(earlier, later, phrase[..done]).step(phrase[done])
+      == walk_of(earlier, later, phrase[..done + 1])
+  }
+}
+
+spec fn are_among(words: [Forms], phrase: [Text]) -> Bool {
+  words.size == phrase.size and every at, forms in words { forms.has(phrase[at]) }
+}
+
+proof fn typed_means_among(words: [Forms], phrase: [Text]) {
+  decreases words.size
+  claim are_typed(words, phrase) == are_among(words, phrase)
+
+  if words.size > 0 and phrase.size > 0 { typed_means_among(words[1..], phrase[1..]) }
+}
+
+proof fn words_can_be_written(walk: Walk, words: [Forms], change: Change) {
+  require walk.leads_to(words, change)
+  decreases words.size
+  claim every forms in words { pattern.can_be_written(forms) }
+
+  if words.size > 0 {
+    words_can_be_written(walk.step(words[0][0]), words[1..], change)
+  }
+}
+
+proof fn steps_reach_the_change(walk: Walk, words: [Forms], change: Change, phrase: [Text]) {
+  require walk.leads_to(words, change), are_typed(words, phrase)
+  decreases words.size
+  claim walk.steps(phrase).has_change(change)
+
+  if words.size > 0 {
+    steps_reach_the_change(walk.step(phrase[0]), words[1..], change, phrase[1..])
+  }
+}
+
+proof fn phrase_has_the_change(
+  earlier: Vocabulary,
+  later: Vocabulary,
+  ending: Ending,
+  phrase: [Text],
+) {
+  require walk_of(earlier, later, []).leads_to(ending.words, ending.change),
+    are_among(ending.words, phrase)
+
+  change = ending.change
+  claim change.was < earlier.words.nodes.size
+  was = earlier.words.nodes[change.was].phrase
+  claim earlier.concludes(earlier.trace(phrase), :command(was))
+    and later.concludes(later.trace(phrase), change.now)
+  claim not later.is_same(change.now, was)
+  claim every id: Id {
+    (change.candidate == id) == (later.inherits(id, was) and later.words.is_reading(id, phrase))
+  }
+
+  typed_means_among(ending.words, phrase)
+  steps_reach_the_change(walk_of(earlier, later, []), ending.words, change, phrase)
+  steps_follow_the_trace(earlier, later, phrase, 0)
+  trace_has_readings(later, phrase)
+  prove walk_of(earlier, later, phrase).has_change(change)
+}
+
+// Swapping one word of the example for another of its forms gives a phrase with the same candidate.
+proof fn form_stands_for_its_word(
+  earlier: Vocabulary,
+  later: Vocabulary,
+  ending: Ending,
+  example: List<Text>,
+  id: Id,
+  at: Int,
+  form: Text,
+) {
+  require walk_of(earlier, later, []).leads_to(ending.words, ending.change),
+    are_among(ending.words, example)
+  require ending.change.candidate == id, 0 <= at < example.size, ending.words[at].has(form)
+
+  path = later.words.path(id)
+  claim path.size == example.size
+  claim tree.spells(form, later.words.nodes[path[at]])
+    or tree.abbreviates(form, later.words.nodes[path[at]])
+
+  phrase = example.with_item_at(at, form)
+  phrase_has_the_change(earlier, later, ending, phrase)
+  tree.path_is_read(later.words, id, phrase)
+  prove later.words.is_reading(path[at], phrase[..at + 1])
+}
+
+proof fn preference_is_valid(
+  earlier: Vocabulary,
+  later: Vocabulary,
+  ending: Ending,
+  example: List<Text>,
+  id: Id,
+  preference: Preference,
+) {
+  require walk_of(earlier, later, []).leads_to(ending.words, ending.change),
+    are_among(ending.words, example)
+  require Pattern { words: ending.words }.is_written(preference.typed),
+    ending.change.candidate == id
+  require id < later.words.nodes.size, preference.means == later.words.nodes[id].phrase
+  claim preferring.is_valid(later.words, preference)
+
+  phrase_has_the_change(earlier, later, ending, example)
+  tree.path_is_read(later.words, id, example)
+  tree.names_are_in_full(later.words, id)
+  prove every at, step in later.words.path(id) {
+    every form in ending.words[at] {
+      tree.spells(form, later.words.nodes[step]) or tree.abbreviates(form, later.words.nodes[step])
+    }
+  } by {
+    form_stands_for_its_word(earlier, later, ending, example, id, at, form)
+  }
+
+  prove preferring.can_mean(later.words, preference.typed, id)
+}
+
+proof fn fits_means_among(words: List<Forms>, typed: [u8], phrase: List<Text>) {
+  require Pattern { words }.is_written(typed),
+    every word in phrase { word.size <= Size.max_items() }
+  claim pattern.fits(typed, phrase) == are_among(words, phrase)
+}
+
+proof fn break_is_true(
+  earlier: Vocabulary,
+  later: Vocabulary,
+  ending: Ending,
+  example: List<Text>,
+  found: Break,
+) {
+  change = ending.change
+
+  require walk_of(earlier, later, []).leads_to(ending.words, change),
+    are_among(ending.words, example)
+  require Pattern { words: ending.words }.is_written(found.typed),
+    found.example == example.join(" ")
+  require change.was < earlier.words.nodes.size,
+    found.was == earlier.words.nodes[change.was].phrase,
+    found.now == change.now
+  require if change.candidate is some(id) {
+    id < later.words.nodes.size
+      and found.preference is some(preference)
+      and preference.typed == found.typed
+      and preference.means == later.words.nodes[id].phrase
+  } else {
+    found.preference is none
+  }
+
+  claim found.is_true(earlier, later)
+
+  phrase_has_the_change(earlier, later, ending, example)
+  words_can_be_written(walk_of(earlier, later, []), ending.words, change)
+  pattern.words_rejoin(example)
+  fits_means_among(ending.words, found.typed, example)
+  prove every phrase: Text {
+    if pattern.fits(found.typed, phrase.word_list()) {
+      found.is_true_of(earlier, later, phrase.word_list())
+    }
+  } by {
+    typed = pattern.texts_in(phrase)
+    fits_means_among(ending.words, found.typed, typed)
+    phrase_has_the_change(earlier, later, ending, typed)
+  }
+
+  if change.candidate is some(id) and found.preference is some(preference) {
+    preference_is_valid(earlier, later, ending, example, id, preference)
+  }
+}
+
+proof fn nothing_is_left_out(
+  earlier: Vocabulary,
+  later: Vocabulary,
+  endings: [Ending],
+  breaks: [Break],
+) {
+  require walk_of(earlier, later, []).has_endings(endings)
+  require every ending in endings {
+    any found in breaks { Pattern { words: ending.words }.is_written(found.typed) }
+  }
+
+  claim every phrase: Text {
+    if walk_of(earlier, later, phrase.word_list()).is_broken() {
+      any found in breaks { pattern.fits(found.typed, phrase.word_list()) }
+    }
+  } by {
+    typed = pattern.texts_in(phrase)
+    steps_follow_the_trace(earlier, later, typed, 0)
+    if endings.first_where(ending => are_typed(ending.words, typed)) is some(ending) {
+      typed_means_among(ending.words, typed)
+      prove every found in breaks {
+        if Pattern { words: ending.words }.is_written(found.typed) {
+          pattern.fits(found.typed, typed)
+        }
+      } by {
+        fits_means_among(ending.words, found.typed, typed)
+      }
+    }
+  }
+}
