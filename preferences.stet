@@ -39,8 +39,9 @@ InvalidPreference is Shown {
   }
 }
 
-// A checked preference. Its path has a word for each word of its pattern.
-data Rule { typed: Pattern, path: List<Id> }
+// A checked preference. Its path has a word for each word of its pattern, and its position is
+// in the caller's list.
+data Rule { typed: Pattern, path: List<Id>, position: Size }
 
 // A rule's position in order of strength, from the weakest.
 pub type Rank = Size
@@ -48,25 +49,25 @@ pub type Rank = Size
 pub type Preferences { rules: List<Rule>, by_first_word: Map<Id, List<Rank>> }
   claim every rule in @rules { rule.path.size == rule.typed.words.size }
   claim indexes(@by_first_word, @rules)
-  // A longer pattern is stronger, and then one with no star.
-  claim every rank, strong in @rules {
-    every weak in @rules[..rank] {
-      weak.path.size < strong.path.size
-        or (weak.path.size == strong.path.size and (weak.typed.is_open or not strong.typed.is_open))
-    }
+  claim every rank, rule in @rules {
+    every weak in @rules[..rank] { weak.is_weaker(rule) }
   }
 
 pub fn Preferences.new(words: Tree, preferences: [Preference]) -> Preferences {
   claim succeeds == every preference in preferences { is_valid(words, preference) }
   claim if succeeds { result.are(words, preferences) }
 
-  var rules = preferences.map(preference => {
-    rule_for(words, preference) catch problem { fail InvalidPreference { preference, problem } }
-  })
+  var rules = List<Rule>()
+  for position, preference in preferences {
+    rule = rule_for(words, preference, position) catch problem {
+      fail InvalidPreference { preference, problem }
+    }
 
-  // A longer pattern is stronger, and then one with no star. The sort leaves a tie to the later
-  // one.
-  rules.sort_by(rule => (rule.path.size, not rule.typed.is_open))
+    rules.push(rule)
+  }
+
+  // A longer pattern is stronger, then one with no star, and then a later one.
+  rules.sort_by(rule => (rule.path.size, not rule.typed.is_open, rule.position))
 
   var by_first_word = Map<Id, List<Rank>>()
   for rank, rule in rules {
@@ -78,9 +79,11 @@ pub fn Preferences.new(words: Tree, preferences: [Preference]) -> Preferences {
   Preferences { rules, by_first_word }
 }
 
-fn rule_for(words: Tree, preference: Preference) -> Rule fails PreferenceProblem {
+fn rule_for(words: Tree, preference: Preference, position: Size) -> Rule fails PreferenceProblem {
   claim succeeds == is_valid(words, preference)
-  claim if succeeds { result.says(words, preference) }
+  claim if succeeds {
+    result.says(words, preference) and result.position == position
+  }
 
   typed = pattern.parse(preference.typed) else fail :bad_pattern
   target = words.find(preference.means) else fail :no_such_words
@@ -103,7 +106,7 @@ fn rule_for(words: Tree, preference: Preference) -> Rule fails PreferenceProblem
   }
 
   prove can_mean(words, preference.typed, target)
-  Rule { typed, path }
+  Rule { typed, path, position }
 }
 
 // Returns the rules that still apply after a phrase's word at this position, weakest first. It's

@@ -31,11 +31,18 @@ pub spec fn can_stand_for(part: [u8], node: tree.Node) -> Bool {
 pub spec fn Preferences.are(self, words: Tree, preferences: [Preference]) -> Bool {
   @rules.size == preferences.size
     and (every rule in @rules {
-      any preference in preferences { rule.says(words, preference) }
+      rule.position < preferences.size and rule.says(words, preferences[rule.position])
     })
-    and every preference in preferences {
-      any rule in @rules { rule.says(words, preference) }
+    and every position in 0..preferences.size {
+      any rule in @rules { rule.position == position }
     }
+}
+
+// The one with more words is stronger, then the one with no star, and then the later one.
+spec fn Rule.is_weaker(self, other: Rule) -> Bool {
+  if @path.size != other.path.size { return @path.size < other.path.size }
+  if @typed.is_open != other.typed.is_open { return @typed.is_open }
+  @position < other.position
 }
 
 spec fn Rule.says(self, words: Tree, preference: Preference) -> Bool {
