@@ -8,7 +8,7 @@ part rules/abbrev
 part proofs/abbrev
 part proofs/shortening
 part proofs/comparing
-part proofs/reporting
+part proofs/reporting, proofs/mending
 
 import ./pattern { Forms, Pattern }
 import ./preferences as preferring { Preferences, Rank }
@@ -63,6 +63,10 @@ pub fn Vocabulary.new(words: [Word], preferences: [Preference] = []) -> Vocabula
   claim if succeeds { result.words.has_words(root, words) }
   claim if succeeds { result.preferences.are(result.words, preferences) }
   claim (fails InvalidWord) == not tree.are_valid(words)
+  claim if succeeds {
+    Tree.new(words) returns _ and identical(result.words, Tree.new(words))
+  }
+
   claim if Tree.new(words) returns built {
     succeeds == every preference in preferences { preferring.is_valid(built, preference) }
   }

@@ -60,6 +60,9 @@ pub fn compare(earlier: Vocabulary, later: Vocabulary) -> List<Break> {
     }
   }
 
+  // The proof of `advice_is_safe` starts from this.
+  claim every found in result { found.is_true(earlier, later) }
+
   var known = Map<Pair, List<Ending>>()
   endings = broken_endings(earlier, later, Pair {}, edit known)
   spec all = endings

@@ -1,6 +1,6 @@
 // Chooses among the candidates of a phrase that would otherwise be ambiguous.
 
-part rules/preferences, proofs/preferences
+part rules/preferences, proofs/preferences, proofs/adding
 
 import json { Json }
 import ./pattern { Pattern }

@@ -160,7 +160,7 @@ pub proof fn only_started_words_match(words: Tree, options: [Id], typed: [u8]) {
   )
 }
 
-proof fn filter_twice(ids: [Id], loose: fn(Id) -> Bool, strict: fn(Id) -> Bool) {
+pub proof fn filter_twice(ids: [Id], loose: fn(Id) -> Bool, strict: fn(Id) -> Bool) {
   require every id in ids { loose(id) or not strict(id) }
   claim ids.filter(loose).filter(strict) == ids.filter(strict)
 }

@@ -32,3 +32,48 @@ spec fn Vocabulary.is_same(self, now: Expansion, was: [u8]) -> Bool {
 spec fn Vocabulary.can_still_read(self, phrase: tree.Phrase, was: [u8]) -> Bool {
   any id in 0..@words.nodes.size { @inherits(id, was) and @words.is_reading(id, phrase) }
 }
+
+// Say that the preferences that `compare` suggests are put after the later vocabulary's own. Then a
+// phrase that one of them is for has its command back, and every other phrase means what it did.
+pub proof fn advice_is_safe(
+  earlier: Vocabulary,
+  later: Vocabulary,
+  mended: Vocabulary,
+  words: [Word],
+  own: [Preference],
+  all: [Preference],
+  phrase: Text,
+) {
+  require phrase.size <= Size.max_items()
+  require Vocabulary(words, own) returns built and identical(built, later)
+  require compare(earlier, later) returns _
+  require all == own + compare(earlier, later).filter_map(found => found.preference)
+  require Vocabulary(words, all) returns built and identical(built, mended)
+
+  advice = all[own.size..]
+  claim every preference in advice {
+    if pattern.fits(preference.typed, phrase.word_list()) {
+      mended.expand(phrase) == :command(preference.means)
+    }
+  }
+
+  claim if every preference in advice { not pattern.fits(preference.typed, phrase.word_list()) } {
+    mended.expand(phrase) == later.expand(phrase)
+  }
+
+  breaks = compare(earlier, later)
+  prove every added in own.size..all.size { is_advice(earlier, later, breaks, all[added]) }
+  prove identical(later.words, Tree.new(words)) and identical(mended.words, Tree.new(words))
+  prove mended.extends(later, own, all)
+  prove every at in own.size..all.size {
+    if pattern.fits(all[at].typed, phrase.word_list()) {
+      mended.concludes(mended.trace(phrase.word_list()), :command(all[at].means))
+    }
+  } by {
+    advice_mends(earlier, later, mended, own, all, breaks, phrase, at)
+  }
+
+  if every preference in advice { not pattern.fits(preference.typed, phrase.word_list()) } {
+    other_phrase_is_unchanged(later, mended, own, all, pattern.texts_in(phrase))
+  }
+}

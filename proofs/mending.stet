@@ -1,0 +1,150 @@
+// Lemmas about a vocabulary that has taken the advice of `compare`.
+
+part of abbrev
+
+// Whether these are the same words, with more preferences after the later vocabulary's own.
+spec fn Vocabulary.extends(self, later: Vocabulary, own: [Preference], all: [Preference]) -> Bool {
+  identical(@words, later.words)
+    and later.preferences.are(later.words, own)
+    and @preferences.are(@words, all)
+    and own.is_prefix_of(all)
+}
+
+proof fn readings_ignore_preferences(a: Vocabulary, b: Vocabulary, phrase: tree.Phrase) {
+  require identical(a.words, b.words)
+  decreases phrase.size
+  claim Trace { ..a.trace(phrase), ranks: [] } == Trace { ..b.trace(phrase), ranks: [] }
+
+  if phrase.size > 0 { readings_ignore_preferences(a, b, phrase[..phrase.size - 1]) }
+}
+
+proof fn other_phrase_is_unchanged(
+  later: Vocabulary,
+  mended: Vocabulary,
+  own: [Preference],
+  all: [Preference],
+  phrase: [Text],
+) {
+  require mended.extends(later, own, all), preferring.are_short(phrase)
+  require preferring.rest_mean(later.words, all, own.size, phrase, none)
+
+  (before, after) = (later.trace(phrase), mended.trace(phrase))
+  claim every answer: Expansion {
+    later.concludes(before, answer) == mended.concludes(after, answer)
+  }
+
+  words = later.words
+  readings_ignore_preferences(later, mended, phrase)
+  preferring.added_preferences_leave_the_rest(
+    later.preferences, mended.preferences, words, own, all, phrase,
+  )
+  trace_is_fair(later, phrase)
+  trace_is_fair(mended, phrase)
+  preferring.settling_keeps_order(later.preferences, words, before.ranks, before.readings)
+  preferring.settling_keeps_order(mended.preferences, words, after.ranks, after.readings)
+  kept = later.preferences.settled(words, before.ranks, before.readings)
+  now = mended.preferences.settled(words, after.ranks, after.readings)
+  filter_same(before.readings, id => kept.has(id), id => now.has(id))
+  prove kept == now
+}
+
+proof fn covered_phrase_is_restored(
+  mended: Vocabulary,
+  all: [Preference],
+  phrase: [Text],
+  at: Int,
+  id: Id,
+) {
+  require mended.preferences.are(mended.words, all), preferring.are_short(phrase)
+  require preferring.rest_mean(mended.words, all, at, phrase, id),
+    at < all.size,
+    pattern.fits(all[at].typed, phrase)
+  require id < mended.words.nodes.size,
+    mended.words.nodes[id].role is :command,
+    mended.words.is_reading(id, phrase)
+  claim mended.concludes(mended.trace(phrase), :command(mended.words.nodes[id].phrase))
+
+  prove every other in 0..mended.words.nodes.size {
+    if other != id and mended.words.is_reading(other, phrase) {
+      mended.preferences.favors(mended.words, phrase, id, other)
+    }
+  } by {
+    preferring.added_preference_wins(mended.preferences, mended.words, all, phrase, at, id, other)
+  }
+
+  trace_is_fair(mended, phrase)
+}
+
+// Whether a preference is the one of a true Break.
+spec fn is_advice(
+  earlier: Vocabulary,
+  later: Vocabulary,
+  breaks: [Break],
+  preference: Preference,
+) -> Bool {
+  any found in breaks {
+    found.preference == preference and found.is_true(earlier, later)
+  }
+}
+
+// Two suggestions that cover one phrase are for the same old command, and so for the same new one.
+proof fn advice_agrees(
+  earlier: Vocabulary,
+  later: Vocabulary,
+  found: Break,
+  preference: Preference,
+  phrase: Text,
+  was: Text,
+  id: Id,
+) {
+  require found.is_true(earlier, later), found.preference == preference
+  require earlier.concludes(earlier.trace(phrase.word_list()), :command(was)),
+    later.inherits(id, was)
+  require pattern.fits(preference.typed, phrase.word_list()), phrase.size <= Size.max_items()
+  claim preference.means == later.words.nodes[id].phrase
+
+  prove found.is_true_of(earlier, later, phrase.word_list())
+  prove found.was == was
+
+  tree.full_phrase_has_one_reading(later.words, id, was.word_list())
+  prove every other in 0..later.words.nodes.size {
+    if later.inherits(other, was) { other == id }
+  } by {
+    tree.full_phrase_has_one_reading(later.words, other, was.word_list())
+  }
+}
+
+proof fn advice_mends(
+  earlier: Vocabulary,
+  later: Vocabulary,
+  mended: Vocabulary,
+  own: [Preference],
+  all: [Preference],
+  breaks: [Break],
+  phrase: Text,
+  at: Int,
+) {
+  require mended.extends(later, own, all), phrase.size <= Size.max_items()
+  require every added in own.size..all.size { is_advice(earlier, later, breaks, all[added]) }
+  require own.size <= at < all.size, pattern.fits(all[at].typed, phrase.word_list())
+  claim mended.concludes(mended.trace(phrase.word_list()), :command(all[at].means))
+
+  typed = pattern.texts_in(phrase)
+  found = breaks.first_where(each => each.preference == all[at] and each.is_true(earlier, later))
+    else never
+  prove found.is_true_of(earlier, later, phrase.word_list())
+  id = range_list(0, later.words.nodes.size)
+      .first_where(each => later.inherits(each, found.was) and later.words.is_reading(each, typed))
+    else never
+  tree.names_are_in_full(later.words, id)
+  prove every added in at..all.size {
+    if pattern.fits(all[added].typed, typed) { all[added].means == later.words.nodes[id].phrase }
+  } by {
+    other = breaks.first_where(
+      each => each.preference == all[added] and each.is_true(earlier, later)
+    ) else never
+    advice_agrees(earlier, later, other, all[added], phrase, found.was, Id(id))
+  }
+
+  covered_phrase_is_restored(mended, all, typed, at, Id(id))
+}
