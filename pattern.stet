@@ -80,18 +80,12 @@ fn parse_span(span: Str) -> Forms? {
     forms.push(required + extra)
   }
 
-  prove required_in(span) == required and optional_in(span) == optional
-  prove every at, form in forms { span_includes(span, form) } by {
-    prove at == 0 or form == required + extras[at - 1]
-  }
-
   prove every form: Text {
     if span_includes(span, form) and form != required { forms.has(form) }
   } by {
     utf8_match(required + optional, form, 0)
     end = form.size - required.size
     prove optional.is_boundary(end) and form == required + optional[..end]
-    prove extras.has(optional[..end])
   }
 
   forms
@@ -132,7 +126,7 @@ fn spans_of(sorted: [Text]) -> List<Span> {
 
   var spans = List<Span>()
   for done, form in sorted {
-    invariant every span in spans { span.is_among(sorted) }
+    // The spans have exactly the forms so far.
     invariant every other: Text {
       sorted[..done].has(other) == any span in spans { span.has(other) }
     }

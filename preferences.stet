@@ -105,7 +105,6 @@ fn rule_for(words: Tree, preference: Preference, position: Size) -> Rule fails P
     }
   }
 
-  prove can_mean(words, preference.typed, target)
   Rule { typed, path, position }
 }
 
@@ -172,10 +171,6 @@ pub fn Preferences.settle(self, words: Tree, ranks: [Rank], readings: [Id]) -> L
 
     path = @rules[rank].path
     preferred = kept.filter(id => words.is_within(id, path[path.size - 1]))
-    prove every id in kept {
-      words.path(id).has(path[path.size - 1]) == @is_above(words, rank, id)
-    }
-
     prove preferred == kept.filter(id => @is_above(words, rank, id))
     prove ranks[at..][0] == rank and ranks[at..][1..] == ranks[at + 1..]
     if not preferred.is_empty() { kept = preferred }

@@ -314,8 +314,6 @@ pub fn Tree.find(self, phrase: Str) -> Id? {
   var id = root
   spec var done = 0
   for typed in phrase.words() {
-    invariant id < @nodes.size
-
     spec all = phrase.word_list()
 
     invariant 0 <= done <= all.size and _rest.remaining() == all[done..]

@@ -103,19 +103,7 @@ proof fn trace_has_ranks(vocabulary: Vocabulary, phrase: tree.Phrase) {
   claim vocabulary.preferences.track(vocabulary.words, phrase, trace.ranks, trace.readings)
 
   trace_has_readings(vocabulary, phrase)
-  if phrase.size > 0 {
-    trace_has_readings(vocabulary, phrase[..phrase.size - 1])
-    trace_has_ranks(vocabulary, phrase[..phrase.size - 1])
-    if not trace.readings.is_empty() {
-      prove every rank: Int {
-        trace.ranks.has(rank) == vocabulary.preferences.applies(vocabulary.words, rank, phrase)
-      } by {
-        preferring.applies_after_a_word(
-          vocabulary.preferences, vocabulary.words, phrase, trace.readings, rank,
-        )
-      }
-    }
-  }
+  if phrase.size > 0 { trace_has_ranks(vocabulary, phrase[..phrase.size - 1]) }
 }
 
 // What's kept at the end of a phrase's trace, in the terms of the claims.

@@ -60,7 +60,6 @@ pub proof fn added_preference_wins(
   prove strongest.target() == id
   tree.path_is_read(words, other, phrase)
   tree.paths_nest(words, other, id)
-  prove strongest.chooses(words, phrase, id) and not strongest.chooses(words, phrase, other)
 }
 
 spec fn Rule.is_twin(self, other: Rule, phrase: [Text]) -> Bool {

@@ -184,14 +184,12 @@ proof fn assemble(walk: Walk, here: Change?, first_words: Map<Ending, Forms>, en
   require every form: Text { walk.has_explored(first_words, form) }
   claim walk.has_endings(endings)
 
-  prove every ending in endings { walk.leads_to(ending.words, ending.change) }
   prove every phrase: List<Text> {
     if walk.steps(phrase).is_broken() {
       any ending in endings { are_typed(ending.words, phrase) }
     }
   } by {
     if phrase.size > 0 {
-      prove walk.has_explored(first_words, phrase[0])
       prove any rest, forms in first_words {
         forms.has(phrase[0]) and are_typed(rest.words, phrase[1..])
       }

@@ -41,11 +41,12 @@ proof fn other_phrase_is_unchanged(
   trace_is_fair(later, phrase)
   trace_is_fair(mended, phrase)
   preferring.settling_keeps_order(later.preferences, words, before.ranks, before.readings)
+
+  // Both keep the same readings, and in the same order.
   preferring.settling_keeps_order(mended.preferences, words, after.ranks, after.readings)
   kept = later.preferences.settled(words, before.ranks, before.readings)
   now = mended.preferences.settled(words, after.ranks, after.readings)
   filter_same(before.readings, id => kept.has(id), id => now.has(id))
-  prove kept == now
 }
 
 proof fn covered_phrase_is_restored(
@@ -102,9 +103,6 @@ proof fn advice_agrees(
     later.inherits(id, was)
   require pattern.fits(preference.typed, phrase.word_list()), phrase.size <= Size.max_items()
   claim preference.means == later.words.nodes[id].phrase
-
-  prove found.is_true_of(earlier, later, phrase.word_list())
-  prove found.was == was
 
   tree.full_phrase_has_one_reading(later.words, id, was.word_list())
   prove every other in 0..later.words.nodes.size {

@@ -25,8 +25,6 @@ pub proof fn words_rejoin(words: [List<u8>]) {
   if words.last() is some(last) {
     start = words[..words.size - 1]
     words_rejoin(start)
-    one_word(last)
-    one_more_word(start.join(" "), last)
   }
 }
 
@@ -39,7 +37,6 @@ proof fn parts_come_back(spans: [List<u8>]) {
 
   start = spans[..spans.size - 1]
   if start.size > 0 { parts_come_back(start) }
-  parts_join(start.join("|"), '|', spans[spans.size - 1])
 }
 
 spec fn Span.has(self, form: [u8]) -> Bool {
@@ -59,18 +56,12 @@ proof fn one_more_character(shortest: [u8], before: [u8], after: [u8]) {
       == (form == after or (form.starts_with(shortest) and before.starts_with(form)))
   }
 
-  extra = after[before.size..]
   prove every form: Text {
     not (after.starts_with(form) and before.size < form.size < after.size)
   } by {
     utf8_match(after, before, 0)
     utf8_match(after, form, 0)
     utf8_chars_cut(after, before.size)
-    cut = form.size - before.size
-    utf8_chars_cut(extra, cut)
-    utf8_chars_size(extra)
-    utf8_rest(extra[..cut])
-    utf8_rest(extra[cut..])
   }
 }
 

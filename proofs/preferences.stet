@@ -62,21 +62,6 @@ pub spec fn Preferences.applies(self, words: Tree, rank: Int, phrase: tree.Phras
   }
 }
 
-pub proof fn applies_after_a_word(
-  preferences: Preferences,
-  words: Tree,
-  phrase: tree.Phrase,
-  readings: [Id],
-  rank: Int,
-) {
-  require phrase.size > 0, every id: Id { readings.has(id) == words.is_reading(id, phrase) }
-
-  at = phrase.size - 1
-  claim preferences.applies(words, rank, phrase)
-    == ((at == 0 or preferences.applies(words, rank, phrase[..at]))
-      and preferences.admits(rank, at, phrase[at], readings))
-}
-
 spec fn Preferences.is_above(self, words: Tree, rank: Int, id: Int) -> Bool {
   0 <= rank < @rules.size and words.path(id).has(@rules[rank].target())
 }
@@ -185,6 +170,8 @@ proof fn kept_is_favored(
         == (ranks.has(rank) and preferences.is_above(words, rank, other))
   } by {
     applying_is_choosing(preferences, words, phrase, rank, id)
+
+    // The same goes for the other reading.
     applying_is_choosing(preferences, words, phrase, rank, other)
   }
 }

@@ -125,7 +125,6 @@ proof fn form_stands_for_its_word(
   phrase = example.with_item_at(at, form)
   phrase_has_the_change(earlier, later, ending, phrase)
   tree.path_is_read(later.words, id, phrase)
-  prove later.words.is_reading(path[at], phrase[..at + 1])
 }
 
 proof fn preference_is_valid(
@@ -200,7 +199,6 @@ proof fn break_is_true(
     }
   } by {
     typed = pattern.texts_in(phrase)
-    fits_means_among(ending.words, found.typed, typed)
     phrase_has_the_change(earlier, later, ending, typed)
   }
 
@@ -234,6 +232,7 @@ proof fn nothing_is_left_out(
           pattern.fits(found.typed, typed)
         }
       } by {
+        // A Break's text has the same phrases as its ending.
         fits_means_among(ending.words, found.typed, typed)
       }
     }

@@ -18,9 +18,6 @@ proof fn traces_grow(vocabulary: Vocabulary, phrase: [u8], typed: [u8]) {
   longer = if phrase.is_empty() { typed } else { phrase + " " + typed }
   claim vocabulary.trace(longer.word_list())
     == vocabulary.step(vocabulary.trace(phrase.word_list()), typed)
-
-  pattern.one_word(typed)
-  pattern.one_more_word(phrase, typed)
 }
 
 proof fn full_word_leaves_no_doubt(vocabulary: Vocabulary, trace: Trace, word: Id) {

@@ -93,10 +93,6 @@ proof fn full_phrase_starts_in_full(words: Tree, phrase: Phrase, count: Int) {
 proof fn ascii_bytes_are_chars(text: [u8]) {
   require is_utf8(text)
   claim every byte in text { byte >= 128 or utf8_chars(text).has(Int(byte)) }
-
-  prove every at, byte in text { byte >= 128 or utf8_chars(text).has(Int(byte)) } by {
-    utf8_chars_cut(text, at)
-  }
 }
 
 // Each word on the way to a reading is a reading of the phrase so far.

@@ -62,8 +62,8 @@ pub proof fn advice_is_safe(
   }
 
   breaks = compare(earlier, later)
-  prove every added in own.size..all.size { is_advice(earlier, later, breaks, all[added]) }
-  prove identical(later.words, Tree.new(words)) and identical(mended.words, Tree.new(words))
+
+  // The two vocabularies differ only by the advice.
   prove mended.extends(later, own, all)
   prove every at in own.size..all.size {
     if pattern.fits(all[at].typed, phrase.word_list()) {
