@@ -46,6 +46,15 @@ test "a renamed command is the same one if it keeps its old name as an alias" {
   expect report(words_of(["show"]), [Word { name: "display", aliases: ["show"] }]).is_empty()
 }
 
+test "phrases that break alike are one break, whatever order their forms were found in" {
+  set = words_of(["set mode fast"])
+  ip = Word { name: "ip", aliases: ["m"], children: [Word { name: "route" }] }
+  earlier = set + [Word { name: "show", children: [ip] }]
+  later = set + [Word { name: "show", children: [Word { ..ip, children: [] }] }]
+  expect report(earlier, later)
+    == ["s[how] i[p]|m r[oute]: was show ip route, now unknown at word 3"]
+}
+
 test "a long command's abbreviations aren't tried one by one" {
   start = "configuration ".repeat(40)
   expect report(words_of([start + "on"]), words_of([start + "on", start + "off"])).size == 1
@@ -95,7 +104,7 @@ fn phrases_of(typed: Str) -> List<Text> {
   forms.flat_map(form => endings.map(ending => "{form} {ending}"))
 }
 
-test "the breaks are exactly the phrases that stop meaning their command, once each" {
+test "the breaks are exactly the phrases that stop meaning their command, once each and in order" {
   set_time_limit(120s)
   var rng = random.new(each(0..300))
   first = random_world(edit rng)
@@ -112,7 +121,8 @@ test "the breaks are exactly the phrases that stop meaning their command, once e
   }
 
   var reported = Map<Text, (Text, Expansion)>()
-  for found in compare(earlier, later) {
+  breaks = compare(earlier, later)
+  for found in breaks {
     phrases = phrases_of(found.typed)
     expect phrases.has(found.example)
     for phrase in phrases {
@@ -122,6 +132,8 @@ test "the breaks are exactly the phrases that stop meaning their command, once e
   }
 
   expect reported == broken
+  commands = earlier.commands()
+  expect breaks.filter_map(found => commands.find(found.was)).is_sorted()
   expect compare(earlier, earlier).is_empty()
 }
 
