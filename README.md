@@ -72,15 +72,34 @@ A preference chooses among a phrase's candidates, after later words have ruled o
 Where preferences disagree, the one with more words wins, then the one with no star, and then the later one. So put those that `compare` suggests after your own.
 
 ## What's proved
-These hold for every phrase, and every vocabulary once it's built:
+These hold for any words, preferences and phrase. The claims are on the four calls and on `Vocabulary.new`, and rules/ defines their terms.
+
+**Building**
+- A vocabulary has exactly your words, with their aliases, minimum lengths and marks, and exactly your preferences. Valid ones are accepted, and no others.
+- `commands` lists every command, and nothing else.
+
+**Expanding**
 - No word of an expanded command was taken in place of a word beside it that was spelled in full.
-- Each dangerous word of an expanded command was typed as its whole name or a whole alias. Each other word was typed in full, or as a start that meets its minimum length.
-- A command is found if it's typed in full, or if it's all that the phrase can stand for.
-- In a vocabulary with no preferences, a phrase with several readings is ambiguous, and lists them all.
+- Each dangerous word of an expanded command was typed as its whole name or a whole alias, and never as just the start of one. Each other word was typed in full, or as a start that meets its minimum length.
+- A command is found if it's typed in full, if it's all that the phrase can stand for, or if preferences put it ahead of everything else that it can stand for.
+- It never guesses. One reading of a phrase only beats another if the strongest preference that covers the phrase, and tells the two apart, chooses it. If several are left, the phrase is ambiguous, and lists just those.
+- No phrase makes `expand` panic or run forever.
 
-That a short form expands back to its own command is checked on every call of `shorten`.
+**Shortening**
+- Every command has a short form, and that expands back to it. Nothing else has one.
 
-The rest is only tested, by examples and by trying every phrase on hundreds of small random vocabularies: building a vocabulary from your words, which candidate a preference picks, the answers that aren't commands, that a short form is the shortest, that `compare` reports exactly the broken phrases, and that its preferences restore those and change no others.
+**Comparing**
+- Each phrase that fits a break's pattern, including its example, meant `was` and now means `now`, which isn't the same command. Every phrase that has stopped meaning its command fits some break.
+- A break has a preference just when its phrases can still stand for their command, and the later vocabulary accepts it.
+- With all of those preferences after the later vocabulary's own, each phrase that one is for has its command back, and every other phrase means what it did (`advice_is_safe`, in rules/abbrev.stet).
+
+**Where the proofs stop.** Those on building, `shorten` and `compare` are about calls that return, so that these don't panic or hang is only tested. No proof covers time or memory. No rule depends on a check at run time.
+
+**Only tested,** by examples, and most of it by trying every phrase on hundreds of small random vocabularies:
+- That a short form, or a break's example, is the shortest.
+- That no phrase is in two breaks, and that patterns are compact.
+- The order of commands, candidates and breaks.
+- What `:incomplete`, `:reserved`, `:too_short` and `:unknown` say, which problem a refusal names, the wording of messages, and JSON.
 
 ## Speed
-With 90,000 commands of three words, bench/main.stet measured 5 µs for `expand`, 0.1 ms for `shorten` and 2 s for `compare`. The first two scan the words at each level, so 100,000 words side by side take 1 ms and 22 ms. A vocabulary of long commands that's contrived so that each word rules out a different set of them can make `shorten` and `compare` take exponential time, so don't run those on one from a stranger.
+With 90,000 commands of three words, bench/main.stet measured 5 µs for `expand`, 0.1 ms for `shorten` and 2 s for `compare`. The first two scan the words at each level, so 100,000 words side by side take 1 ms and 12 ms. A vocabulary of long commands that's contrived so that each word rules out a different set of them can make `shorten` and `compare` take exponential time, so don't run those on one from a stranger.

@@ -8,7 +8,8 @@ part rules/abbrev
 part proofs/abbrev
 part proofs/shortening
 part proofs/comparing
-part proofs/reporting, proofs/mending
+part proofs/reporting
+part proofs/mending
 
 import ./pattern { Forms, Pattern }
 import ./preferences as preferring { Preferences, Rank }
@@ -59,14 +60,18 @@ Expansion is Shown {
 // later one.
 pub fn Vocabulary.new(words: [Word], preferences: [Preference] = []) -> Vocabulary
     fails InvalidWord | InvalidPreference {
-  // It has exactly the caller's words, with their aliases, minimum lengths and marks.
+  // It has exactly the caller's words, with their aliases, minimum lengths and marks, and
+  // exactly the caller's preferences.
   claim if succeeds { result.words.has_words(root, words) }
   claim if succeeds { result.preferences.are(result.words, preferences) }
-  claim (fails InvalidWord) == not tree.are_valid(words)
+
+  // The preferences have no effect on the tree.
   claim if succeeds {
     Tree.new(words) returns _ and identical(result.words, Tree.new(words))
   }
 
+  // It takes all that's valid, and nothing else.
+  claim (fails InvalidWord) == not tree.are_valid(words)
   claim if Tree.new(words) returns built {
     succeeds == every preference in preferences { preferring.is_valid(built, preference) }
   }

@@ -1,4 +1,5 @@
-// The terms that the claims about a whole vocabulary are written in.
+// The terms that the claims about a whole vocabulary are written in, and the claim about taking the
+// advice of `compare`.
 
 part of abbrev
 
