@@ -93,7 +93,7 @@ These hold for any words, preferences and phrase. The claims are on the four cal
 - A break has a preference just when its phrases can still stand for their command, and the later vocabulary accepts it.
 - With all of those preferences after the later vocabulary's own, each phrase that one is for has its command back, and every other phrase means what it did (`advice_is_safe`, in rules/abbrev.stet).
 
-**Where the proofs stop.** Those on building, `shorten` and `compare` are about calls that return, so that these don't panic or hang is only tested. No proof covers time or memory. No rule depends on a check at run time.
+**Where the proofs stop.** Those on building, `shorten` and `compare` are about calls that return, so that these don't panic or hang is only tested. No proof covers time or memory. No call tests its own answer at run time.
 
 **Only tested,** by examples, and most of it by trying every phrase on hundreds of small random vocabularies:
 - That a short form, or a break's example, is the shortest.
