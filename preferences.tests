@@ -48,6 +48,16 @@ test "the longer preference wins, then the one with no star, then the later one"
     == :command("set interval")
 }
 
+test "preferences for longer phrases don't hold up a short one that has many candidates" {
+  names = List.filled_by(100_000, number => "host{number.zero_pad(5)}")
+  vocabulary = Vocabulary(
+    names.map(name => Word { name, children: [Word { name: "ping-{name}" }] }),
+    names.map(name => Preference { typed: "h ping-{name}", means: "{name} ping-{name}" }),
+  )
+
+  expect vocabulary.expand("h") == :ambiguous(names)
+}
+
 fn problem_with(typed: Str, means: Str) -> PreferenceProblem? {
   _ = router([(typed, means)]) catch InvalidPreference(invalid) { return invalid.problem }
   none

@@ -194,6 +194,19 @@ test "a wide vocabulary is compared and mended" {
   expect mended.shorten("w19990-old") == "w19990"
 }
 
+test "a wide list under one word is compared and mended" {
+  var hosts = List<Word>()
+  for number in 0..20_000 { hosts.push(Word { name: "w{number.zero_pad(5)}-old" }) }
+  earlier = Vocabulary([Word { name: "connect", children: hosts }])
+  for number in 0..20_000 { hosts.push(Word { name: "w{number.zero_pad(5)}-new" }) }
+
+  words: List<Word> = [Word { name: "connect", children: hosts }]
+  breaks = compare(earlier, Vocabulary(words))
+  expect breaks.size == 20_000 and breaks[1].typed == "c[onnect] w00001[-]"
+  mended = Vocabulary(words, breaks.filter_map(found => found.preference))
+  expect compare(earlier, mended).is_empty()
+}
+
 test "a command of a thousand words is compared and shortened" {
   start = "go ".repeat(999)
   earlier = Vocabulary(words_of([start + "on"]))
