@@ -1,0 +1,33 @@
+// Vocabularies that can be made any size, for test/growth.py to measure.
+
+import abbrev { Expansion, Preference, Vocabulary, Word, compare }
+
+// In a shape such as "connect # ping", each # stands for a word for each number and version. Under
+// such a word, a later # has just that word's number.
+fn words_like(shape: [Str], numbers: [Int], versions: [Str]) -> List<Word> {
+  [name, ..] = shape else return []
+  if name != "#" {
+    return [Word { name, children: words_like(shape[1..], numbers, versions) }]
+  }
+
+  numbers.flat_map(number => versions.map(version => Word {
+    name: "w{number.zero_pad(4)}-{version}",
+    children: words_like(shape[1..], [number], versions),
+  }))
+}
+
+// Returns a vocabulary that has doubled its commands, and taken the advice of `compare`.
+fn mended(shape: Str, count: Int, has_stars: Bool) -> Vocabulary {
+  (names, numbers) = (shape.words().list(), List.filled_by(count, number => number))
+  words = words_like(names, numbers, ["old", "new"])
+  advice = compare(Vocabulary(words_like(names, numbers, ["old"])), Vocabulary(words))
+    .filter_map(found => found.preference)
+  star = if has_stars { " *" } else { "" }
+  Vocabulary(words, advice.map(given => Preference { ..given, typed: given.typed + star }))
+}
+
+// Expands the phrases with the most candidates, such as "c", "c w" and "c w p".
+fn expand_initials(vocabulary: Vocabulary, command: Str) -> List<Expansion> {
+  initials = command.words().map(word => word.first_chars(1))
+  List.filled_by(initials.size, last => vocabulary.expand(initials[..last + 1].join(" ")))
+}
