@@ -215,7 +215,7 @@ fn Vocabulary.conclude(self, progress: Progress) -> Expansion {
     return :too_short(progress.matched, @words.phrases(progress.near_misses))
   }
 
-  candidates = @preferences.settle(@words, progress.ranks, progress.readings)
+  candidates = @preferences.settle(@words, progress.ranks, progress.matched, progress.readings)
   [id] = candidates else return :ambiguous(@words.phrases(candidates))
   node = @words.nodes[id]
   match node.role {

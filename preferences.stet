@@ -46,9 +46,10 @@ data Rule { typed: Pattern, path: List<Id>, position: Size }
 // A rule's position in order of strength, from the weakest.
 pub type Rank = Size
 
-pub type Preferences { rules: List<Rule>, by_first_word: Map<Id, List<Rank>> }
-  claim every rule in @rules { rule.path.size == rule.typed.words.size }
-  claim indexes(@by_first_word, @rules)
+// Each rule is listed under every word of its path, along with that word's position.
+pub type Preferences { rules: List<Rule>, by_word: Map<(Size, Id), List<Rank>> }
+  claim every rule in @rules { 0 < rule.path.size == rule.typed.words.size }
+  claim indexes(@by_word, @rules)
   claim every rank, rule in @rules {
     every weak in @rules[..rank] { weak.is_weaker(rule) }
   }
@@ -69,14 +70,29 @@ pub fn Preferences.new(words: Tree, preferences: [Preference]) -> Preferences {
   // A longer pattern is stronger, then one with no star, and then a later one.
   rules.sort_by(rule => (rule.path.size, not rule.typed.is_open, rule.position))
 
-  var by_first_word = Map<Id, List<Rank>>()
-  for rank, rule in rules {
-    invariant indexes(by_first_word, rules[..rank])
+  Preferences { by_word: index_of(rules), rules }
+}
 
-    by_first_word.get_or_insert(rule.path[0], []).push(rank)
+fn index_of(rules: [Rule]) -> Map<(Size, Id), List<Rank>> {
+  claim indexes(result, rules)
+
+  var by_word = Map<(Size, Id), List<Rank>>()
+  for rank, rule in rules {
+    invariant indexes(by_word, rules[..rank])
+
+    spec before = by_word
+    for at, id in rule.path {
+      invariant every key: (Size, Id) {
+        (by_word.get(key) else [])
+          == (before.get(key) else [])
+            + if key.0 < at and rule.path[key.0] == key.1 { [rank] } else { [] }
+      }
+
+      by_word.get_or_insert((at, id), []).push(rank)
+    }
   }
 
-  Preferences { rules, by_first_word }
+  by_word
 }
 
 fn rule_for(words: Tree, preference: Preference, position: Size) -> Rule fails PreferenceProblem {
@@ -117,62 +133,126 @@ pub fn Preferences.advance(
   typed: Str,
   readings: [Id],
 ) -> List<Rank> {
-  proved require @has_all(ranks) and tree.has_no_repeats(readings)
+  proved require @has_all(ranks) and is_rising(ranks) and tree.has_no_repeats(readings)
   claim result == @admitted(ranks, at, typed, readings)
 
-  applies = if at == 0 { @starting_with(readings) } else { copy ranks }
-  admitted = applies.filter(rank => @rules[rank].allows(at, typed, readings))
-  prove admitted == applies.filter(rank => @admits(rank, at, typed, readings))
-  proof if at == 0 {
-    same_members_sorted<Int>(admitted, @admitted(ranks, at, typed, readings), (a, b) => a < b)
+  // A rule that has run out of words goes on only if it has a star.
+  starred = @no_longer_than(ranks, at).filter(rank => @rules[rank].typed.is_open)
+
+  // The others are looked up by word, since nearly all of `ranks` may be for other words.
+  var going_on = @fitting(at, typed, readings)
+  if at > 0 { going_on = in_both(going_on, ranks) }
+
+  prove every rank: Rank {
+    starred.has(rank)
+      == (ranks.has(rank) and @admits(rank, at, typed, readings) and @rules[rank].path.size <= at)
   }
 
+  prove every rank: Rank {
+    going_on.has(rank)
+      == ((at == 0 or ranks.has(rank))
+        and @admits(rank, at, typed, readings)
+        and at < @rules[rank].path.size)
+  }
+
+  prove is_rising(starred) and is_rising(going_on)
+  prove every short in starred {
+    every long in going_on { short < long }
+  }
+
+  admitted = starred + going_on
+  prove is_rising(admitted)
+  prove every rank in admitted { @admitted(ranks, at, typed, readings).has(rank) }
+  prove every rank in @admitted(ranks, at, typed, readings) { admitted.has(rank) }
+  proof same_members_sorted<Int>(admitted, @admitted(ranks, at, typed, readings), (a, b) => a < b)
   admitted
 }
 
-fn Preferences.starting_with(self, first_words: [Id]) -> List<Rank> {
+// Returns the rules that have at most this many words. They're the weakest, so they come first.
+fn Preferences.no_longer_than(self, ranks: [Rank], word_count: Size) -> [Rank] {
+  proved require @has_all(ranks) and is_rising(ranks)
+  claim is_rising(result)
   claim every rank: Rank {
-    result.has(rank) == (rank < @rules.size and first_words.has(@rules[rank].path[0]))
+    result.has(rank) == (ranks.has(rank) and @rules[rank].path.size <= word_count)
   }
 
-  claim if tree.has_no_repeats(first_words) { is_rising(result) }
+  ranks[..ranks.partition_point(rank => @rules[rank].path.size <= word_count)]
+}
+
+// Returns the rules that have this form, and one of its readings, at this position.
+fn Preferences.fitting(self, at: Size, typed: Str, readings: [Id]) -> List<Rank> {
+  proved require tree.has_no_repeats(readings)
+  claim is_rising(result)
+  claim every rank: Rank {
+    result.has(rank) == (@admits(rank, at, typed, readings) and at < @rules[rank].path.size)
+  }
 
   var ranks = List<Rank>()
-  for done, id in first_words {
+  for done, id in readings {
     invariant every rank: Rank {
-      ranks.has(rank) == (rank < @rules.size and first_words[..done].has(@rules[rank].path[0]))
+      ranks.has(rank)
+        == (rank < @rules.size
+          and at < @rules[rank].path.size
+          and readings[..done].has(@rules[rank].path[at]))
     }
 
-    invariant if tree.has_no_repeats(first_words) { tree.has_no_repeats(ranks) }
+    invariant tree.has_no_repeats(ranks)
 
-    if @by_first_word.get(id) is some(more) { ranks.extend(more) }
+    if @by_word.get((at, id)) is some(more) { ranks.extend(more) }
   }
 
   ranks.sort()
-  ranks
+  ranks.filter(rank => @rules[rank].typed.words[at].any(form => form == typed))
 }
 
-fn Rule.allows(self, at: Size, typed: Str, readings: [Id]) -> Bool {
-  proved require @path.size == @typed.words.size
+// Returns the ranks that are in both lists, without reading through the long one.
+fn in_both(short: [Rank], long: [Rank]) -> List<Rank> {
+  proved require is_rising(short) and is_rising(long)
+  claim is_rising(result)
+  claim every rank: Rank { result.has(rank) == (short.has(rank) and long.has(rank)) }
 
-  if at >= @path.size { return @typed.is_open }
-  @typed.words[at].any(form => form == typed) and readings.has(@path[at])
+  var both = List<Rank>()
+  for done, rank in short {
+    invariant is_rising(both)
+    invariant every other: Rank {
+      both.has(other) == (short[..done].has(other) and long.has(other))
+    }
+
+    if long.get(long.partition_point(other => other < rank)) == rank { both.push(rank) }
+  }
+
+  both
 }
 
-// Narrows a phrase's readings. Each rule gets a turn, from the strongest. One that would leave
-// nothing is passed over, which includes one that has more words than the phrase.
-pub fn Preferences.settle(self, words: Tree, ranks: [Rank], readings: [Id]) -> List<Id> {
+// Narrows the readings of a phrase that has this many words. Each rule gets a turn, from the
+// strongest. One that would leave nothing is passed over.
+pub fn Preferences.settle(
+  self,
+  words: Tree,
+  ranks: [Rank],
+  word_count: Size,
+  readings: [Id],
+) -> List<Id> {
   proved require @are_for(words) and @has_all(ranks) and words.has_all(readings)
+  proved require every id in readings { words.path(id).size == word_count }
   claim result == @settled(words, ranks, readings)
 
   var kept = copy readings
   for at, rank in reverse ranks {
     invariant kept == @settled(words, ranks[at..], readings)
 
+    // A rule with more words would leave nothing, and there can be too many of them to try.
     path = @rules[rank].path
+    prove ranks[at..][0] == rank and ranks[at..][1..] == ranks[at + 1..]
+    prove every id in kept {
+      if @is_above(words, rank, id) { path.size <= word_count }
+    } by {
+      tree.paths_nest(words, id, @rules[rank].target())
+    }
+
+    if path.size > word_count { continue }
     preferred = kept.filter(id => words.is_within(id, path[path.size - 1]))
     prove preferred == kept.filter(id => @is_above(words, rank, id))
-    prove ranks[at..][0] == rank and ranks[at..][1..] == ranks[at + 1..]
     if not preferred.is_empty() { kept = preferred }
   }
 

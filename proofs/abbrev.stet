@@ -9,12 +9,15 @@ spec fn Progress.trace(self) -> Trace {
   Trace { matched: @matched, readings: @readings, near_misses: @near_misses, ranks: @ranks }
 }
 
-// Whether a trace's ids, ranks and count are all in range.
+// Whether a trace's ids are in range and at its depth, and its ranks are in range and in order.
 spec fn Vocabulary.can_make(self, trace: Trace) -> Bool {
   @words.are_distinct_words(trace.readings)
     and @words.has_all(trace.near_misses)
     and @preferences.has_all(trace.ranks)
-    and every id in trace.readings { trace.matched <= id }
+    and preferring.is_rising(trace.ranks)
+    and every id in trace.readings {
+      trace.matched <= id and @words.path(id).size == trace.matched
+    }
 }
 
 // What `follow` returns.

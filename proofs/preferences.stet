@@ -8,15 +8,14 @@ pub spec fn Preferences.has_all(self, ranks: [Int]) -> Bool {
   every rank in ranks { 0 <= rank < @rules.size }
 }
 
-// Whether each rule is listed once, under its first word.
-spec fn indexes(by_first_word: Map<Id, List<Rank>>, rules: [Rule]) -> Bool {
-  (every rank, rule in rules {
-    rule.path.size > 0 and by_first_word.get(rule.path[0]) is some(ranks) and ranks.has(rank)
-  })
-    and every id, ranks in by_first_word {
-      is_rising(ranks)
-        and every rank in ranks { rank < rules.size and rules[rank].path.first() == id }
+// Whether each rule is listed once under each word of its path, and nowhere else.
+spec fn indexes(by_word: Map<(Size, Id), List<Rank>>, rules: [Rule]) -> Bool {
+  every key: (Size, Id) {
+    ranks = by_word.get(key) else []
+    is_rising(ranks) and every rank: Rank {
+      ranks.has(rank) == (rank < rules.size and rules[rank].path.get(key.0) == key.1)
     }
+  }
 }
 
 // Whether a rule still applies after a word at this position, if it did before.
