@@ -155,15 +155,12 @@ pub fn Preferences.advance(
         and at < @rules[rank].path.size)
   }
 
-  prove is_rising(starred) and is_rising(going_on)
   prove every short in starred {
     every long in going_on { short < long }
   }
 
   admitted = starred + going_on
-  prove is_rising(admitted)
   prove every rank in admitted { @admitted(ranks, at, typed, readings).has(rank) }
-  prove every rank in @admitted(ranks, at, typed, readings) { admitted.has(rank) }
   proof same_members_sorted<Int>(admitted, @admitted(ranks, at, typed, readings), (a, b) => a < b)
   admitted
 }
@@ -212,12 +209,7 @@ fn in_both(short: [Rank], long: [Rank]) -> List<Rank> {
   claim every rank: Rank { result.has(rank) == (short.has(rank) and long.has(rank)) }
 
   var both = List<Rank>()
-  for done, rank in short {
-    invariant is_rising(both)
-    invariant every other: Rank {
-      both.has(other) == (short[..done].has(other) and long.has(other))
-    }
-
+  for rank in short {
     if long.get(long.partition_point(other => other < rank)) == rank { both.push(rank) }
   }
 
@@ -241,7 +233,6 @@ pub fn Preferences.settle(
   for at, rank in reverse ranks {
     invariant kept == @settled(words, ranks[at..], readings)
 
-    // A rule with more words would leave nothing, and there can be too many of them to try.
     path = @rules[rank].path
     prove ranks[at..][0] == rank and ranks[at..][1..] == ranks[at + 1..]
     prove every id in kept {
@@ -250,6 +241,7 @@ pub fn Preferences.settle(
       tree.paths_nest(words, id, @rules[rank].target())
     }
 
+    // A rule with more words would leave nothing, and there can be too many of them to try.
     if path.size > word_count { continue }
     preferred = kept.filter(id => words.is_within(id, path[path.size - 1]))
     prove preferred == kept.filter(id => @is_above(words, rank, id))

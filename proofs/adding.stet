@@ -155,6 +155,7 @@ pub proof fn added_preferences_leave_the_rest(
     prove twin.is_twin(rule, phrase)
   }
 
+  // So each side has a twin for every rule of the other that covers the phrase.
   prove before.have_twins(after, phrase) and after.have_twins(before, phrase)
   prove every id in 0..words.nodes.size {
     every other in 0..words.nodes.size {
