@@ -60,6 +60,8 @@ demo/main.stet is a longer program.
 
 Look hardest at a break whose `now` is a `:command`, since that habit will run something else with no warning.
 
+A command counts as the same one if its old names still lead to a command, even as aliases. So renaming one breaks nothing, but neither does merging two: if `delete` becomes an alias of `purge`, then `del` runs `purge`, and `compare` doesn't report it.
+
 ## Preferences and patterns
 A preference chooses among a phrase's candidates, after later words have ruled out all that they can. It never overrides a full spelling, a minimum length or a dangerous word.
 
@@ -90,7 +92,7 @@ These hold for any words, preferences and phrase. The claims are on the four cal
 
 **Comparing**
 - Each phrase that fits a break's pattern, including its example, meant `was` and now means `now`, which isn't the same command. Every phrase that has stopped meaning its command fits some break.
-- A break has a preference just when its phrases can still stand for their command, and the later vocabulary accepts it.
+- A break has a preference just when its phrases can still stand for their command. The later vocabulary always accepts that preference.
 - With all of those preferences after the later vocabulary's own, each phrase that one is for has its command back, and every other phrase means what it did (`advice_is_safe`, in rules/abbrev.stet).
 
 **Where the proofs stop.** Those on building, `shorten` and `compare` are about calls that return, so that these don't panic or hang is only tested. No proof covers time or memory. No call tests its own answer at run time.
@@ -100,6 +102,17 @@ These hold for any words, preferences and phrase. The claims are on the four cal
 - That no phrase is in two breaks, and that patterns are compact.
 - The order of commands, candidates and breaks.
 - What `:incomplete`, `:reserved`, `:too_short` and `:unknown` say, which problem a refusal names, the wording of messages, and JSON.
+- That the work of each call grows in step with a wide vocabulary and its preferences, which test/growth.py measures on commands of up to three words.
 
 ## Speed
-With 90,000 commands of three words, bench/main.stet measured 5 µs for `expand`, 0.1 ms for `shorten` and 2 s for `compare`. The first two scan the words at each level, so 100,000 words side by side take 1 ms and 12 ms. A vocabulary of long commands that's contrived so that each word rules out a different set of them can make `shorten` and `compare` take exponential time, so don't run those on one from a stranger.
+With 90,000 commands of three words, bench/main.stet measured 5 µs for `expand`, 0.1 ms for `shorten` and 2 s for `compare`. The first two scan the words at each level, so 100,000 words side by side take 1 ms and 12 ms.
+
+`shorten` and `compare` try each way that doubts can combine, so their time and memory can grow exponentially with the number of words in a command. Don't run them on a vocabulary from a stranger.
+
+| Vocabulary | `shorten` | `compare` |
+|-|-|-|
+| 110,000 commands like `show slot01 port01 queue01 input enable` | 0.1 s | 6 s and 330 MB |
+| 78,000 commands of 7 words, with `interface`, `internal`, `input`, `ip` or `ipv6` in each place | 2 s | 1 min and 3.5 GB |
+| A command of 22 words, and 22 more that each differ from it in one | 8 s | 33 s and 3 GB |
+
+The work of `compare` also grows with the square of the number of starred preferences that cover the very same phrase. 2,000 of them take a second or two.
