@@ -46,6 +46,35 @@ test "a renamed command is the same one if it keeps its old name as an alias" {
   expect report(words_of(["show"]), [Word { name: "display", aliases: ["show"] }]).is_empty()
 }
 
+test "a command that's merged into another loses every phrase, even its full spelling" {
+  later = Vocabulary([Word { name: "purge", aliases: ["delete"] }])
+  expect compare(Vocabulary(words_of(["delete", "purge"])), later) == [
+    Break {
+      typed: "d[elete]",
+      example: "d",
+      was: "delete",
+      now: :command("purge"),
+      preference: none,
+    },
+  ]
+
+  expect compare(Vocabulary(words_of(["delete"])), later).is_empty()
+}
+
+test "commands that are merged under a new name all break" {
+  later = Vocabulary([Word { name: "remove", aliases: ["delete", "purge"] }])
+  breaks = compare(Vocabulary(words_of(["delete", "purge"])), later)
+  expect breaks.map(found => "{found}")
+    == ["d[elete]: was delete, now remove", "p[urge]: was purge, now remove"]
+  expect breaks.all(found => found.now is :command(_) and found.preference is none)
+}
+
+test "merging two first words only breaks the commands that both of them had" {
+  earlier = words_of(["display version", "display users", "show version"])
+  show = Word { name: "show", aliases: ["display"], children: words_of(["version", "users"]) }
+  expect report(earlier, [show]) == ["d[isplay] v[ersion]: was display version, now show version"]
+}
+
 test "phrases that break alike are one break, whatever order their forms were found in" {
   set = words_of(["set mode fast"])
   ip = Word { name: "ip", aliases: ["m"], children: [Word { name: "route" }] }
