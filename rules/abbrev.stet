@@ -78,3 +78,31 @@ pub proof fn advice_is_safe(
     other_phrase_is_unchanged(later, mended, own, all, pattern.texts_in(phrase))
   }
 }
+
+// However "the same command" is defined, a habit never lands on another's command unreported.
+pub proof fn no_merge_is_silent(earlier: Vocabulary, later: Vocabulary, phrase: Text, other: Text) {
+  require phrase.size <= Size.max_items(), other.size <= Size.max_items()
+  require compare(earlier, later) returns _
+
+  breaks = compare(earlier, later)
+
+  // If two phrases ran different commands, and now run the same one, at least one is reported.
+  claim if earlier.expand(phrase) is :command(was)
+      and earlier.expand(other) is :command(other_was)
+      and was != other_was
+      and later.expand(phrase) == later.expand(other) {
+    is_reported(breaks, phrase) or is_reported(breaks, other)
+  }
+
+  // So is a phrase that now runs what was already a different command.
+  claim if earlier.expand(phrase) is :command(was)
+      and later.expand(phrase) is :command(now)
+      and was != now
+      and earlier.commands().has(now) {
+    is_reported(breaks, phrase)
+  }
+}
+
+spec fn is_reported(breaks: [Break], phrase: [u8]) -> Bool {
+  any found in breaks { pattern.fits(found.typed, phrase.word_list()) }
+}

@@ -112,11 +112,22 @@ test "no preference is offered against a full spelling, or to abbreviate a dange
 }
 
 // Returns the new names of a command, by following its old ones through the caller's own words.
-fn successor(words: [Word], names: [Str]) -> Text? {
+fn destination(words: [Word], names: [Str]) -> Text? {
   word = try words.first_where(
     word => word.name == names[0] or word.aliases.any(alias => alias == names[0])
   )
-  if names.size == 1 { word.name } else { "{word.name} {try successor(word.children, names[1..])}" }
+  if names.size == 1 {
+    word.name
+  } else {
+    "{word.name} {try destination(word.children, names[1..])}"
+  }
+}
+
+// Where several commands have one destination, only the one with those very names survives.
+fn successor(earlier: Vocabulary, words: [Word], command: Str) -> Text? {
+  now = try destination(words, command.words().list())
+  sources = earlier.commands().filter(other => destination(words, other.words().list()) == now)
+  if sources.size == 1 or now == command { now } else { none }
 }
 
 // Writes out a pattern, without the package's own reader.
@@ -145,7 +156,7 @@ test "the breaks are exactly the phrases that stop meaning their command, once e
     phrase = words.join(" ")
     :command(was) = earlier.expand(phrase) else continue
     now = later.expand(phrase)
-    is_kept = now is :command(command) and successor(second.words, was.words().list()) == command
+    is_kept = now is :command(command) and successor(earlier, second.words, was) == command
     if not is_kept { broken[phrase] = (was, now) }
   }
 
@@ -178,7 +189,7 @@ test "the suggested preferences bring back their phrases, and change no others" 
 
   var restored = Map<Text, Expansion>()
   for found in breaks {
-    command = successor(second.words, found.was.words().list()) else {
+    command = successor(earlier, second.words, found.was) else {
       expect found.preference is none
       continue
     }

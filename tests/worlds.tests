@@ -40,10 +40,29 @@ pub fn random_world(edit rng: random.Rng) -> World {
   World { wishes: random_wishes(edit rng, words), words }
 }
 
-// Returns a later version, with some words removed, renamed, moved, marked differently or added.
+// Returns a later version, with some words removed, renamed, merged, moved, re-marked or added.
 pub fn World.revised(self, edit rng: random.Rng) -> World {
   words = revised_words(edit rng, @words, max_depth_of_tree)
   World { wishes: random_wishes(edit rng, words), words }
+}
+
+// A word that takes in a neighbor gets its spellings and its children, and may be renamed.
+fn merge(edit rng: random.Rng, edit word: Word, neighbor: Word) {
+  word.aliases += [neighbor.name] + neighbor.aliases
+  for child in neighbor.children {
+    if not ([child.name] + child.aliases).any(spelling => is_taken(word.children, spelling)) {
+      word.children.push(child)
+    }
+  }
+
+  if rng.below(2) == 0 { rename(edit rng, edit word) }
+  drop_refused_aliases(edit word)
+}
+
+fn rename(edit rng: random.Rng, edit word: Word) {
+  if word.aliases.is_empty() { return }
+  at = rng.below(word.aliases.size)
+  swap(edit word.name, edit word.aliases[at])
 }
 
 fn revised_words(edit rng: random.Rng, words: [Word], depth: Int) -> List<Word> {
@@ -54,10 +73,7 @@ fn revised_words(edit rng: random.Rng, words: [Word], depth: Int) -> List<Word> 
       0 => continue
       1 => mark_at_random(edit rng, edit word)
       2 => word.aliases.clear()
-      3 | 4 => if not word.aliases.is_empty() {
-        at = rng.below(word.aliases.size)
-        swap(edit word.name, edit word.aliases[at])
-      }
+      3 | 4 => rename(edit rng, edit word)
       5 => add_aliases(edit rng, edit word, words + kept)
       else => {}
     }
@@ -68,6 +84,12 @@ fn revised_words(edit rng: random.Rng, words: [Word], depth: Int) -> List<Word> 
     }
 
     kept.push(word)
+  }
+
+  while kept.size > 1 and rng.below(4) == 0 {
+    neighbor = kept.remove(rng.below(kept.size))
+    at = rng.below(kept.size)
+    merge(edit rng, edit kept[at], neighbor)
   }
 
   if rng.below(4) == 0 { rng.shuffle(edit kept) }
