@@ -6,7 +6,6 @@
 - **Is an alias of a dangerous word an abbreviation?** Here it's another full spelling, so it works when typed in full. But no spelling of a dangerous word may be just the start of another, since typing it would abbreviate that one. So `erase` with the alias `er`, `erase` with `wipe` and `w`, and `er` with `erase` are all refused. That's the safer reading, and it also refuses a dangerous `rm` with the alias `rmdir`.
 - **What is a "reserved form"?** Here it's a word that takes part in matching but never runs, which holds a place for a command that's planned or retired.
 - **How far does "always beats" go?** Here it holds among all the words that could stand at that place, even under different earlier words, and no later word undoes it. With `show ip` and `set ipv6 route`, `s ip route` is unknown. It beats a preference too: with `show ipv6` and `shutdown ip`, `sh ip` runs `shutdown ip`, even if `sh *` prefers `show`. The alternative is to hold it only among words with the same parent, so that `sh ip` is in doubt and the preference settles it.
-- **Does merging two commands break a habit?** Here it doesn't. A command is the same in a later vocabulary if its old names, in full, still lead to a command there, as names or as aliases. So if `delete` becomes an alias of the existing `purge`, `del` runs `purge` and no break is reported. The alternative is to report it whenever the new command was a different one before.
 - **Should a preference be refused if a full spelling always overrides it?** Here it's accepted, and does nothing for that form: beside `show ip`, preferring `show ipv6` for `sh ip`. Refusing it would catch the mistake, but then adding `ip` would stop a vocabulary with a saved `sh i[pv6]` from building.
 - **Should a word's JSON refuse unknown fields, however it's read?** Here that's up to the caller. With plain `json.decode`, `"dangerous": true` is skipped, and `r` runs `reload`. Refusing would also stop callers from keeping fields of their own, such as help text, in the same file.
 - **Should `shorten` and `compare` have a limit on their work?** Here they have none, so long commands with many similar words can take minutes and gigabytes (README.md, under Speed). With a limit, `compare` could fail, and a short form might not be the shortest.
@@ -17,7 +16,7 @@
 2. I never reach a dangerous word by abbreviating it.
 3. Every short form that's suggested to me expands back to its own command.
 4. If my phrase could mean several things, and no preference settles it, I get the candidates and never a guess.
-5. A comparison reports every phrase that stops meaning its command, and no other.
+5. A comparison reports every phrase that stops meaning its command, also through a merge, and no other.
 6. The preferences that a comparison suggests bring back the phrases that they're for, and change no other.
 
 ## Other rules that a user would notice

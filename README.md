@@ -60,7 +60,7 @@ demo/main.stet is a longer program.
 
 Look hardest at a break whose `now` is a `:command`, since that habit will run something else with no warning.
 
-A command counts as the same one if its old names still lead to a command, even as aliases. So renaming one breaks nothing, but neither does merging two: if `delete` becomes an alias of `purge`, then `del` runs `purge`, and `compare` doesn't report it.
+A command counts as the same one if its old names still lead to a command, even as aliases, so renaming one breaks nothing. But where the names of several earlier commands lead to one, only the command with exactly its names is still the same. The others are merged away, and every phrase that meant them is a break with no preference. So if `delete` becomes an alias of the existing `purge`, everything from `d` to `delete` is reported.
 
 ## Preferences and patterns
 A preference chooses among a phrase's candidates, after later words have ruled out all that they can. It never overrides a full spelling, a minimum length or a dangerous word.
@@ -92,6 +92,7 @@ These hold for any words, preferences and phrase. The claims are on the four cal
 
 **Comparing**
 - Each phrase that fits a break's pattern, including its example, meant `was` and now means `now`, which isn't the same command. Every phrase that has stopped meaning its command fits some break.
+- If phrases for two different commands now run the same one, at least one of them is reported. So is any phrase that now runs what was already a different command (`no_merge_is_silent`, in rules/abbrev.stet).
 - A break has a preference just when its phrases can still stand for their command. The later vocabulary always accepts that preference.
 - With all of those preferences after the later vocabulary's own, each phrase that one is for has its command back, and every other phrase means what it did (`advice_is_safe`, in rules/abbrev.stet).
 

@@ -21,11 +21,12 @@ Break is Shown {
 // Returns every phrase that expands to a command in the earlier vocabulary, but not to the same
 // command in the later one. Each is in one Break, and those are in the earlier vocabulary's order.
 //
-// A command that's renamed is still the same command if its old names remain as aliases.
+// A command that's renamed is still the same command if its old names remain as aliases. But where
+// several are merged into one, only the one with exactly its names is.
 pub fn compare(earlier: Vocabulary, later: Vocabulary) -> List<Break> {
   // Each phrase that's reported meant `was`, and now means `now`, which isn't the same command.
   claim every found in result {
-    not later.is_same(found.now, found.was) and every phrase: Text {
+    not later.is_same(earlier, found.now, found.was) and every phrase: Text {
       if pattern.fits(found.typed, phrase.word_list()) {
         earlier.expand(phrase) == :command(found.was) and later.expand(phrase) == found.now
       }
@@ -37,7 +38,8 @@ pub fn compare(earlier: Vocabulary, later: Vocabulary) -> List<Break> {
 
   // No broken phrase is left out.
   claim every phrase: Text {
-    if earlier.expand(phrase) is :command(was) and not later.is_same(later.expand(phrase), was) {
+    if earlier.expand(phrase) is :command(was)
+        and not later.is_same(earlier, later.expand(phrase), was) {
       any found in result { pattern.fits(found.typed, phrase.word_list()) }
     }
   }
@@ -46,7 +48,7 @@ pub fn compare(earlier: Vocabulary, later: Vocabulary) -> List<Break> {
   claim every found in result {
     if found.preference is some(preference) {
       preference.typed == found.typed
-        and later.is_same(:command(preference.means), found.was)
+        and later.is_same(earlier, :command(preference.means), found.was)
         and preferring.is_valid(later.words, preference)
     }
   }
@@ -55,7 +57,8 @@ pub fn compare(earlier: Vocabulary, later: Vocabulary) -> List<Break> {
   claim every found in result {
     every phrase: Text {
       if pattern.fits(found.typed, phrase.word_list()) {
-        (found.preference is not none) == later.can_still_read(phrase.word_list(), found.was)
+        (found.preference is not none)
+          == later.can_still_read(earlier, phrase.word_list(), found.was)
       }
     }
   }
@@ -64,7 +67,7 @@ pub fn compare(earlier: Vocabulary, later: Vocabulary) -> List<Break> {
   claim every found in result { found.is_true(earlier, later) }
 
   var known = Map<Pair, List<Ending>>()
-  endings = broken_endings(earlier, later, Pair {}, edit known)
+  endings = broken_endings(earlier, later, merged_commands(earlier, later), Pair {}, edit known)
   spec all = endings
   breaks =
     endings.sorted_by(ending => ending.change.was).map(ending => break_for(earlier, later, ending))
@@ -75,6 +78,31 @@ pub fn compare(earlier: Vocabulary, later: Vocabulary) -> List<Break> {
 
   proof nothing_is_left_out(earlier, later, all, breaks)
   breaks
+}
+
+// Returns the later commands that more than one earlier command leads to.
+fn merged_commands(earlier: Vocabulary, later: Vocabulary) -> Set<Id> {
+  claim are_merged(earlier, later, result)
+
+  var reached = Set<Id>(), merged = Set<Id>()
+  for done, node in earlier.words.nodes {
+    invariant every id: Id {
+      reached.has(id) == any source in 0..done { later.takes_in(earlier, id, source) }
+    }
+
+    invariant every id: Id {
+      merged.has(id) == any second in 0..done {
+        later.takes_in(earlier, id, second)
+          and any first in 0..second { later.takes_in(earlier, id, first) }
+      }
+    }
+
+    if node.role is not :command { continue }
+    id = later.command_id(node.phrase) else continue
+    if reached.has(id) { merged.add(id) } else { reached.add(id) }
+  }
+
+  merged
 }
 
 fn break_for(earlier: Vocabulary, later: Vocabulary, ending: Ending) -> Break {
@@ -121,11 +149,13 @@ data Ending { words: List<Forms>, change: Change }
 fn broken_endings(
   earlier: Vocabulary,
   later: Vocabulary,
+  merged: Set<Id>,
   pair: Pair,
   edit known: Map<Pair, List<Ending>>,
 ) -> List<Ending> {
   spec walk = pair.walk(earlier, later)
   proved require pair.is_of(earlier, later) and are_known(earlier, later, known)
+  proved require are_merged(earlier, later, merged)
   claim walk.has_endings(result) and are_known(earlier, later, known)
 
   if known.get(pair) is some(endings) { return endings }
@@ -142,12 +172,12 @@ fn broken_endings(
     spec before = first_words
 
     // allow(may-not-terminate): each call goes one level further down the earlier tree.
-    rests = broken_endings(earlier, later, next, edit known)
+    rests = broken_endings(earlier, later, merged, next, edit known)
     add_first_words(edit first_words, forms, rests)
     proof explore(walk, before, first_words, forms, rests)
   }
 
-  change = change_at(earlier, later, pair)
+  change = change_at(earlier, later, merged, pair)
   endings = endings_of(change, first_words)
   prove every form: Text { walk.has_explored(first_words, form) } by {
     if walk.step(form).before.readings.is_empty() {
@@ -230,8 +260,8 @@ fn next_pairs(earlier: Vocabulary, later: Vocabulary, pair: Pair) -> Map<Pair, F
 }
 
 // Says how a phrase that ends here has broken, if it has.
-fn change_at(earlier: Vocabulary, later: Vocabulary, pair: Pair) -> Change? {
-  proved require pair.is_of(earlier, later)
+fn change_at(earlier: Vocabulary, later: Vocabulary, merged: Set<Id>, pair: Pair) -> Change? {
+  proved require pair.is_of(earlier, later) and are_merged(earlier, later, merged)
   claim pair.walk(earlier, later).ends_with(result)
 
   prove every id, node in earlier.words.nodes {
@@ -243,8 +273,13 @@ fn change_at(earlier: Vocabulary, later: Vocabulary, pair: Pair) -> Change? {
   :command(command) = earlier.conclude(pair.earlier) else return none
   was = earlier.words.find(command) else panic("a command's names lead to it")
   now = later.conclude(pair.later)
-  successor = later.command_id(command)
-  if successor is some(id) and now == :command(later.words.nodes[id].phrase) { return none }
-  is_candidate = successor is some(id) and pair.later.readings.has(id)
-  Change { was, now, candidate: if is_candidate { successor } else { none } }
+  id = later.successor_of(command, merged) else return Change { was, now, candidate: none }
+  if now == :command(later.words.nodes[id].phrase) { return none }
+  Change { was, now, candidate: if pair.later.readings.has(id) { id } else { none } }
+}
+
+// Returns what an earlier command has become, or none if it's gone or has been merged away.
+fn Vocabulary.successor_of(self, command: Str, merged: Set<Id>) -> Id? {
+  id = try @command_id(command)
+  if merged.has(id) and @words.nodes[id].phrase != command { none } else { id }
 }

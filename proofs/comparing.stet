@@ -6,6 +6,11 @@ spec fn Pair.is_of(self, earlier: Vocabulary, later: Vocabulary) -> Bool {
   earlier.can_make(@earlier.trace()) and later.can_make(@later.trace())
 }
 
+// What `merged_commands` returns.
+spec fn are_merged(earlier: Vocabulary, later: Vocabulary, merged: Set<Id>) -> Bool {
+  every id: Id { merged.has(id) == later.is_merged(earlier, id) }
+}
+
 // A Pair with no limits on its numbers and lists, along with its vocabularies.
 spec data Walk { earlier: Vocabulary, later: Vocabulary, before: Trace, after: Trace }
 
@@ -29,7 +34,8 @@ spec fn Walk.is_broken(self) -> Bool {
   opaque
   any node in @earlier.words.nodes {
     @earlier.concludes(@before, :command(node.phrase)) and every id, heir in @later.words.nodes {
-      not (@later.inherits(id, node.phrase) and @later.concludes(@after, :command(heir.phrase)))
+      not (@later.inherits(@earlier, id, node.phrase)
+        and @later.concludes(@after, :command(heir.phrase)))
     }
   }
 }
@@ -41,9 +47,9 @@ spec fn Walk.has_change(self, change: Change) -> Bool {
   was = @earlier.words.nodes[change.was].phrase
   @earlier.concludes(@before, :command(was))
     and @later.concludes(@after, change.now)
-    and not @later.is_same(change.now, was)
+    and not @later.is_same(@earlier, change.now, was)
     and every id: Id {
-      (change.candidate == id) == (@later.inherits(id, was) and @after.readings.has(id))
+      (change.candidate == id) == (@later.inherits(@earlier, id, was) and @after.readings.has(id))
     }
 }
 

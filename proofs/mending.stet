@@ -100,13 +100,13 @@ proof fn advice_agrees(
 ) {
   require found.is_true(earlier, later), found.preference == preference
   require earlier.concludes(earlier.trace(phrase.word_list()), :command(was)),
-    later.inherits(id, was)
+    later.inherits(earlier, id, was)
   require pattern.fits(preference.typed, phrase.word_list()), phrase.size <= Size.max_items()
   claim preference.means == later.words.nodes[id].phrase
 
   tree.full_phrase_has_one_reading(later.words, id, was.word_list())
   prove every other in 0..later.words.nodes.size {
-    if later.inherits(other, was) { other == id }
+    if later.inherits(earlier, other, was) { other == id }
   } by {
     tree.full_phrase_has_one_reading(later.words, other, was.word_list())
   }
@@ -131,9 +131,9 @@ proof fn advice_mends(
   found = breaks.first_where(each => each.preference == all[at] and each.is_true(earlier, later))
     else never
   prove found.is_true_of(earlier, later, phrase.word_list())
-  id = range_list(0, later.words.nodes.size)
-      .first_where(each => later.inherits(each, found.was) and later.words.is_reading(each, typed))
-    else never
+  id = range_list(0, later.words.nodes.size).first_where(
+    each => later.inherits(earlier, each, found.was) and later.words.is_reading(each, typed)
+  ) else never
   tree.names_are_in_full(later.words, id)
   prove every added in at..all.size {
     if pattern.fits(all[added].typed, typed) { all[added].means == later.words.nodes[id].phrase }

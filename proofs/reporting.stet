@@ -8,7 +8,7 @@ spec fn walk_of(earlier: Vocabulary, later: Vocabulary, phrase: tree.Phrase) -> 
 
 // All that `compare` claims of one Break.
 spec fn Break.is_true(self, earlier: Vocabulary, later: Vocabulary) -> Bool {
-  not later.is_same(@now, @was)
+  not later.is_same(earlier, @now, @was)
     and pattern.fits(@typed, @example.word_list())
     and (every phrase: Text {
       if pattern.fits(@typed, phrase.word_list()) {
@@ -17,7 +17,7 @@ spec fn Break.is_true(self, earlier: Vocabulary, later: Vocabulary) -> Bool {
     })
     and if @preference is some(preference) {
       preference.typed == @typed
-        and later.is_same(:command(preference.means), @was)
+        and later.is_same(earlier, :command(preference.means), @was)
         and preferring.is_valid(later.words, preference)
     }
 }
@@ -30,19 +30,23 @@ spec fn Break.is_true_of(
 ) -> Bool {
   earlier.concludes(earlier.trace(phrase), :command(@was))
     and later.concludes(later.trace(phrase), @now)
-    and (@preference is not none) == later.can_still_read(phrase, @was)
+    and (@preference is not none) == later.can_still_read(earlier, phrase, @was)
 }
 
 proof fn steps_follow_the_trace(earlier: Vocabulary, later: Vocabulary, phrase: [Text], done: Int) {
   require 0 <= done <= phrase.size
   decreases phrase.size - done
-  claim walk_of(earlier, later, phrase[..done]).steps(phrase[done..])
-    == walk_of(earlier, later, phrase)
+  claim identical(
+    walk_of(earlier, later, phrase[..done]).steps(phrase[done..]),
+    walk_of(earlier, later, phrase),
+  )
 
   if done < phrase.size {
     steps_follow_the_trace(earlier, later, phrase, done + 1)
-    prove walk_of(earlier, later, phrase[..done]).step(phrase[done])
-      == walk_of(earlier, later, phrase[..done + 1])
+    prove identical(
+      walk_of(earlier, later, phrase[..done]).step(phrase[done]),
+      walk_of(earlier, later, phrase[..done + 1]),
+    )
   }
 }
 
@@ -91,9 +95,10 @@ proof fn phrase_has_the_change(
   was = earlier.words.nodes[change.was].phrase
   claim earlier.concludes(earlier.trace(phrase), :command(was))
     and later.concludes(later.trace(phrase), change.now)
-  claim not later.is_same(change.now, was)
+  claim not later.is_same(earlier, change.now, was)
   claim every id: Id {
-    (change.candidate == id) == (later.inherits(id, was) and later.words.is_reading(id, phrase))
+    (change.candidate == id)
+      == (later.inherits(earlier, id, was) and later.words.is_reading(id, phrase))
   }
 
   typed_means_among(ending.words, phrase)
@@ -236,5 +241,63 @@ proof fn nothing_is_left_out(
         fits_means_among(ending.words, found.typed, typed)
       }
     }
+  }
+}
+
+// No later command is the same as two earlier ones.
+proof fn heirs_differ(earlier: Vocabulary, later: Vocabulary, now: Expansion, a: Text, b: Text) {
+  claim if earlier.has_command(a)
+      and earlier.has_command(b)
+      and later.is_same(earlier, now, a)
+      and later.is_same(earlier, now, b) {
+    a == b
+  }
+
+  if earlier.has_command(a)
+      and earlier.has_command(b)
+      and later.is_same(earlier, now, a)
+      and later.is_same(earlier, now, b) {
+    ids = range_list(0, later.words.nodes.size)
+    id = ids.first_where(
+      each => later.inherits(earlier, each, a) and now == :command(later.words.nodes[each].phrase)
+    ) else never
+    twin = ids.first_where(
+      each => later.inherits(earlier, each, b) and now == :command(later.words.nodes[each].phrase)
+    ) else never
+    tree.names_differ(later.words, id, twin)
+    two_sources_merge(earlier, later, id, a, b)
+  }
+}
+
+proof fn heir_takes_no_other_name(earlier: Vocabulary, later: Vocabulary, was: Text, now: Text) {
+  claim if earlier.has_command(was)
+      and earlier.has_command(now)
+      and later.is_same(earlier, :command(now), was) {
+    was == now
+  }
+
+  if later.is_same(earlier, :command(now), was) {
+    id = range_list(0, later.words.nodes.size).first_where(
+      each => later.inherits(earlier, each, was) and later.words.nodes[each].phrase == now
+    ) else never
+    tree.names_are_in_full(later.words, id)
+    two_sources_merge(earlier, later, id, was, now)
+  }
+}
+
+proof fn two_sources_merge(earlier: Vocabulary, later: Vocabulary, id: Int, a: Text, b: Text) {
+  require later.answers_to(id, a), later.answers_to(id, b)
+  claim if a != b and earlier.has_command(a) and earlier.has_command(b) {
+    later.is_merged(earlier, id)
+  }
+
+  if a != b and earlier.has_command(a) and earlier.has_command(b) {
+    first =
+      earlier.words.nodes.find_where(node => node.role is :command and node.phrase == a) else never
+    second =
+      earlier.words.nodes.find_where(node => node.role is :command and node.phrase == b) else never
+    prove later.takes_in(earlier, id, first)
+      and later.takes_in(earlier, id, second)
+      and first != second
   }
 }

@@ -128,6 +128,16 @@ pub proof fn names_are_in_full(words: Tree, id: Int) {
   }
 }
 
+pub proof fn names_differ(words: Tree, id: Int, other: Int) {
+  require 0 <= id < words.nodes.size, 0 <= other < words.nodes.size
+  claim if words.nodes[id].phrase == words.nodes[other].phrase { id == other }
+
+  names_are_in_full(words, id)
+  names_are_in_full(words, other)
+  full_phrase_has_one_reading(words, id, words.nodes[id].phrase.word_list())
+  full_phrase_has_one_reading(words, other, words.nodes[other].phrase.word_list())
+}
+
 pub proof fn path_is_linked(words: Tree, id: Int) {
   decreases id
 

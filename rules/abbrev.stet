@@ -1,5 +1,5 @@
-// The terms that the claims about a whole vocabulary are written in, and the claim about taking the
-// advice of `compare`.
+// The terms that the claims about a whole vocabulary are written in, and the claims that relate
+// `compare` to other calls.
 
 part of abbrev
 
@@ -17,21 +17,48 @@ spec fn Vocabulary.wins(self, id: Int, phrase: tree.Phrase) -> Bool {
   }
 }
 
-// Whether this is the command that an earlier one has become: its old names, in full, lead here.
-spec fn Vocabulary.inherits(self, id: Int, was: [u8]) -> Bool {
+// Whether an earlier command's names, in full, lead to this command.
+spec fn Vocabulary.answers_to(self, id: Int, was: [u8]) -> Bool {
   0 <= id < @words.nodes.size
     and @words.nodes[id].role is :command
     and @words.is_in_full(id, was.word_list())
 }
 
+// Whether the source is a command of the earlier vocabulary, and its names lead to this one.
+spec fn Vocabulary.takes_in(self, earlier: Vocabulary, id: Int, source: Int) -> Bool {
+  0 <= source < earlier.words.nodes.size
+    and earlier.words.nodes[source].role is :command
+    and @answers_to(id, earlier.words.nodes[source].phrase)
+}
+
+// Whether two or more earlier commands lead to this one.
+spec fn Vocabulary.is_merged(self, earlier: Vocabulary, id: Int) -> Bool {
+  opaque
+  any second in 0..earlier.words.nodes.size {
+    @takes_in(earlier, id, second) and any first in 0..second { @takes_in(earlier, id, first) }
+  }
+}
+
+// Whether this is the command that an earlier one has become.
+spec fn Vocabulary.inherits(self, earlier: Vocabulary, id: Int, was: [u8]) -> Bool {
+  @answers_to(id, was) and (@words.nodes[id].phrase == was or not @is_merged(earlier, id))
+}
+
 // Whether an answer of this vocabulary is the same command as an earlier one's.
-spec fn Vocabulary.is_same(self, now: Expansion, was: [u8]) -> Bool {
-  any id, node in @words.nodes { @inherits(id, was) and now == :command(node.phrase) }
+spec fn Vocabulary.is_same(self, earlier: Vocabulary, now: Expansion, was: [u8]) -> Bool {
+  any id, node in @words.nodes { @inherits(earlier, id, was) and now == :command(node.phrase) }
 }
 
 // Whether the phrase can stand for an earlier command, leaving preferences aside.
-spec fn Vocabulary.can_still_read(self, phrase: tree.Phrase, was: [u8]) -> Bool {
-  any id in 0..@words.nodes.size { @inherits(id, was) and @words.is_reading(id, phrase) }
+spec fn Vocabulary.can_still_read(
+  self,
+  earlier: Vocabulary,
+  phrase: tree.Phrase,
+  was: [u8],
+) -> Bool {
+  any id in 0..@words.nodes.size {
+    @inherits(earlier, id, was) and @words.is_reading(id, phrase)
+  }
 }
 
 // Say that the preferences that `compare` suggests are put after the later vocabulary's own. Then a
@@ -80,27 +107,40 @@ pub proof fn advice_is_safe(
 }
 
 // However "the same command" is defined, a habit never lands on another's command unreported.
-pub proof fn no_merge_is_silent(earlier: Vocabulary, later: Vocabulary, phrase: Text, other: Text) {
+pub proof fn no_merge_is_silent(
+  earlier: Vocabulary,
+  later: Vocabulary,
+  phrase: Text,
+  other: Text,
+  was: Text,
+  other_was: Text,
+  now: Text,
+) {
   require phrase.size <= Size.max_items(), other.size <= Size.max_items()
-  require compare(earlier, later) returns _
+  require earlier.expand(phrase) returns _ and earlier.expand(phrase) == :command(was)
+  require later.expand(phrase) returns _ and later.expand(phrase) == :command(now)
+  require earlier.expand(other) returns _ and earlier.expand(other) == :command(other_was)
+  require later.expand(other) returns _, compare(earlier, later) returns _
 
   breaks = compare(earlier, later)
 
   // If two phrases ran different commands, and now run the same one, at least one is reported.
-  claim if earlier.expand(phrase) is :command(was)
-      and earlier.expand(other) is :command(other_was)
-      and was != other_was
-      and later.expand(phrase) == later.expand(other) {
+  claim if was != other_was and later.expand(other) == :command(now) {
     is_reported(breaks, phrase) or is_reported(breaks, other)
   }
 
   // So is a phrase that now runs what was already a different command.
-  claim if earlier.expand(phrase) is :command(was)
-      and later.expand(phrase) is :command(now)
-      and was != now
-      and earlier.commands().has(now) {
-    is_reported(breaks, phrase)
-  }
+  claim if was != now and earlier.has_command(now) { is_reported(breaks, phrase) }
+
+  prove earlier.has_command(was) and earlier.has_command(other_was)
+  prove is_reported(breaks, phrase) or later.is_same(earlier, :command(now), was)
+  prove is_reported(breaks, other) or later.is_same(earlier, later.expand(other), other_was)
+  heirs_differ(earlier, later, :command(now), was, other_was)
+  heir_takes_no_other_name(earlier, later, was, now)
+}
+
+spec fn Vocabulary.has_command(self, command: [u8]) -> Bool {
+  any node in @words.nodes { node.role is :command and node.phrase == command }
 }
 
 spec fn is_reported(breaks: [Break], phrase: [u8]) -> Bool {
