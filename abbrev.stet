@@ -111,6 +111,12 @@ pub fn Vocabulary.expand(self, phrase: Str) -> Expansion {
     }
   }
 
+  // If the phrase could have been meant for something else, dangerous or not, then a full spelling
+  // or a preference chose the command over that.
+  claim if result is :command(command) {
+    any id, node in @words.nodes { node.phrase == command and @leaves_no_doubt(id, typed) }
+  }
+
   // A command is found if it's typed in full, or is all that the phrase can stand for.
   claim every id, node in @words.nodes {
     if node.role is :command

@@ -17,6 +17,15 @@ spec fn Vocabulary.wins(self, id: Int, phrase: tree.Phrase) -> Bool {
   }
 }
 
+// Whether a full spelling or a preference rules out all else that the phrase could be meant for.
+spec fn Vocabulary.leaves_no_doubt(self, id: Int, phrase: tree.Phrase) -> Bool {
+  every other in 0..@words.nodes.size {
+    if other != id and @words.could_be_meant(other, phrase) {
+      @words.outspells(id, other, phrase) or @preferences.favors(@words, phrase, id, other)
+    }
+  }
+}
+
 // Whether an earlier command's names, in full, lead to this command.
 spec fn Vocabulary.answers_to(self, id: Int, was: [u8]) -> Bool {
   0 <= id < @words.nodes.size

@@ -125,6 +125,30 @@ pub spec fn Tree.honors_full_spellings(self, id: Int, phrase: Phrase) -> Bool {
   }) and @honors_full_spellings(parent, phrase[..phrase.size - 1])
 }
 
+// Whether someone could type this phrase for the words that lead to this one. Only the spellings
+// and the minimum lengths count, and not the marks or the other words.
+pub spec fn Tree.could_be_meant(self, id: Int, phrase: Phrase) -> Bool {
+  decreases phrase.size
+
+  typed = phrase.last() else return id == root
+  if not 0 < id < @nodes.size { return false }
+  node = @nodes[id]
+  @could_be_meant(node.parent, phrase[..phrase.size - 1]) and any spelling in node.spellings {
+    spelling == typed or (spelling.starts_with(typed) and typed.char_count() >= node.min_length)
+  }
+}
+
+// Whether some word of the phrase spells in full the word in its place on the way to this one, and
+// not the one on the way to the other.
+pub spec fn Tree.outspells(self, id: Int, other: Int, phrase: Phrase) -> Bool {
+  decreases phrase.size
+
+  typed = phrase.last() else return false
+  if not (0 < id < @nodes.size and 0 < other < @nodes.size) { return false }
+  (spells(typed, @nodes[id]) and not spells(typed, @nodes[other]))
+    or @outspells(@nodes[id].parent, @nodes[other].parent, phrase[..phrase.size - 1])
+}
+
 pub proof fn readings_do_no_harm(words: Tree, id: Int, phrase: Phrase) {
   decreases phrase.size
   claim if words.is_reading(id, phrase) {

@@ -5,7 +5,8 @@ import abbrev { Expansion, Word }
 import random
 import ./worlds { Wish, World, all_phrases, random_world }
 
-data Path { names: List<Text>, last: Word, is_reserved: Bool }
+// `cut` is the position of the first dangerous word that the phrase abbreviates.
+data Path { names: List<Text>, last: Word, is_reserved: Bool, cut: Int? = none }
 
 fn Path.text(self) -> Text { @names.join(" ") }
 
@@ -14,6 +15,7 @@ fn Path.extensions(self) -> List<Path> {
     names: @names + [word.name],
     last: word,
     is_reserved: @is_reserved or word.is_reserved,
+    cut: @cut,
   })
 }
 
@@ -30,24 +32,44 @@ fn model_expand(world: World, phrase: [Text]) -> Expansion {
     if started.is_empty() { return :unknown(at) }
     paths = started.filter(path => path.last.name == typed or path.last.aliases.has(typed))
     if paths.is_empty() {
-      paths = started.filter(path => {
-        not path.last.is_dangerous and typed.char_count() >= path.last.min_length
-      })
+      paths = started.filter(path => typed.char_count() >= path.last.min_length)
+      for edit path in paths {
+        if path.last.is_dangerous and path.cut is none { path.cut = at }
+      }
     }
 
-    if paths.is_empty() { return :too_short(at, texts(started)) }
+    if paths.all(path => path.cut == at) { return :too_short(at, texts(started)) }
+    if paths.all(path => path.cut is not none) {
+      return first_cut(preferred(world, phrase[..at + 1], paths))
+    }
   }
 
-  for wish in world.wishes.sorted_by(wish => (wish.names.size, not wish.is_open)).reversed() {
-    if not covers(wish, phrase) { continue }
-    preferred = paths.filter(path => path.names[..wish.names.size] == wish.names)
-    if not preferred.is_empty() { paths = preferred }
-  }
-
+  paths = preferred(world, phrase, paths)
+  if paths.all(path => path.cut is not none) { return first_cut(paths) }
   [path] = paths else return :ambiguous(texts(paths))
   if path.is_reserved { return :reserved(path.text()) }
   if path.last.stands_alone or path.last.children.is_empty() { return :command(path.text()) }
   :incomplete(texts(path.extensions().filter(next => not next.is_reserved)))
+}
+
+fn preferred(world: World, phrase: [Text], take paths: List<Path>) -> List<Path> {
+  for wish in world.wishes.sorted_by(wish => (wish.names.size, not wish.is_open)).reversed() {
+    if not covers(wish, phrase) { continue }
+    chosen = paths.filter(path => path.names[..wish.names.size] == wish.names)
+    if not chosen.is_empty() { paths = chosen }
+  }
+
+  paths
+}
+
+fn first_cut(paths: [Path]) -> Expansion {
+  at = paths.filter_map(path => path.cut).min() else panic("some path is cut")
+  var words = List<Text>()
+  for path in paths {
+    if path.cut == at { words.push_unique(path.names[..at + 1].join(" ")) }
+  }
+
+  :too_short(at, words)
 }
 
 fn covers(wish: Wish, phrase: [Text]) -> Bool {
@@ -70,5 +92,22 @@ test "every phrase expands as it does in the model" {
   vocabulary = world.vocabulary()
   for phrase in phrases {
     expect (phrase, vocabulary.expand(phrase.join(" "))) == (phrase, model_expand(world, phrase))
+  }
+}
+
+fn without_danger(words: [Word]) -> List<Word> {
+  words.map(word => Word { ..word, is_dangerous: false, children: without_danger(word.children) })
+}
+
+test "marking words as dangerous can make a phrase too short, and changes no other answer" {
+  set_time_limit(120s)
+  phrases = all_phrases().map(words => words.join(" "))
+  var rng = random.new(each(0..100))
+  world = random_world(edit rng)
+  marked = world.vocabulary()
+  plain = World { ..world, words: without_danger(world.words) }.vocabulary()
+  for phrase in phrases {
+    answer = marked.expand(phrase)
+    if answer is not :too_short(_, _) { expect (phrase, answer) == (phrase, plain.expand(phrase)) }
   }
 }
