@@ -45,10 +45,15 @@ demo/main.stet is a longer program.
 | `children` | The words that may follow it. A word with none ends a command. |
 | `stands_alone` | It ends a command even though it has children. |
 | `min_length` | The fewest characters that an abbreviation may have. A full spelling always works. |
-| `is_dangerous` | It has to be spelled out, so none of its spellings may be the start of another. |
+| `is_dangerous` | It has to be spelled out, so none of its spellings may be the start of another. A start of it still casts doubt on its neighbors. |
 | `is_reserved` | It's matched, but neither it nor a word under it is a command. It holds abbreviations for a command that's planned or retired. |
 
 `Vocabulary(words, preferences)` fails with an `InvalidWord` or an `InvalidPreference` that says what's wrong. Words and preferences can be kept as JSON. Read them with `json.decode_strict`, so that a misspelled `is_dangerous` isn't skipped.
+
+## Dangerous words
+A start of a dangerous word casts the same doubt as a start of a plain one, but never reaches it. With a dangerous `reload` and a plain `release`, `rel` is ambiguous, `rele` is `release`, and `relo` is too short. To leave the shortest starts to `release`, give `reload` a minimum length.
+
+Full spellings, later words and preferences settle that doubt as they do any other. If every reading that's left abbreviates a dangerous word, the phrase is too short at the first such word, whatever follows.
 
 ## Calls
 | Call | Answer |

@@ -11,6 +11,7 @@ part proofs/comparing
 part proofs/reporting
 part proofs/mending
 
+import ./hazards as danger { Hazard }
 import ./pattern { Forms, Pattern }
 import ./preferences as preferring { Preferences, Rank }
 import ./tree { Id, Tree, root }
@@ -37,8 +38,8 @@ pub type Expansion =
   | incomplete(choices: List<Text>)
   // The phrase ends at a reserved word.
   | reserved(Text)
-  // The word at this position, counting from 0, only starts words that need more of their letters,
-  // because they're dangerous or have a minimum length.
+  // The word at this position, counting from 0, starts these words, which need more of their
+  // letters because they're dangerous or have a minimum length. Nothing else is left to run.
   | too_short(at: Int, candidates: List<Text>)
   // The word at this position matches nothing.
   | unknown(at: Int)
@@ -117,10 +118,12 @@ pub fn Vocabulary.expand(self, phrase: Str) -> Expansion {
     any id, node in @words.nodes { node.phrase == command and @leaves_no_doubt(id, typed) }
   }
 
-  // A command is found if it's typed in full, or is all that the phrase can stand for.
+  // A command is found if it's typed in full, or if it's all that the phrase can stand for and its
+  // dangerous words are spelled out.
   claim every id, node in @words.nodes {
     if node.role is :command
-        and (@words.is_in_full(id, typed) or @words.is_only_reading(id, typed)) {
+        and (@words.is_in_full(id, typed)
+          or (@words.is_only_reading(id, typed) and @words.spells_dangerous_words(id, typed))) {
       result == :command(node.phrase)
     }
   }
@@ -132,18 +135,25 @@ pub fn Vocabulary.expand(self, phrase: Str) -> Expansion {
 
   // If the preferences do put a command ahead of the other readings, it's found.
   claim every id, node in @words.nodes {
-    if node.role is :command and @wins(id, typed) { result == :command(node.phrase) }
+    if node.role is :command and @wins(id, typed) and @words.spells_dangerous_words(id, typed) {
+      result == :command(node.phrase)
+    }
   }
 
-  // If they leave several, the phrase is ambiguous, and lists those and no others.
+  // If all that they leave abbreviates a dangerous word, the phrase is too short.
+  claim every id in 0..@words.nodes.size {
+    if @is_candidate(id, typed) and not @has_safe_candidate(typed) { result is :too_short(_, _) }
+  }
+
+  // Otherwise, if they leave several, it's ambiguous, and lists those and no others.
   claim every id, node in @words.nodes {
-    if @is_candidate(id, typed) and not @wins(id, typed) {
+    if @is_candidate(id, typed) and not @wins(id, typed) and @has_safe_candidate(typed) {
       result is :ambiguous(candidates) and candidates.has(node.phrase)
     }
   }
 
   claim if result is :ambiguous(candidates) {
-    candidates.size > 1 and every candidate in candidates {
+    candidates.size > 1 and @has_safe_candidate(typed) and every candidate in candidates {
       any id, node in @words.nodes { node.phrase == candidate and @is_candidate(id, typed) }
     }
   }
@@ -152,7 +162,8 @@ pub fn Vocabulary.expand(self, phrase: Str) -> Expansion {
   claim every id, node in @words.nodes {
     if not @preferences.cover(typed)
         and @words.is_reading(id, typed)
-        and not @words.is_only_reading(id, typed) {
+        and not @words.is_only_reading(id, typed)
+        and @has_safe_candidate(typed) {
       result is :ambiguous(candidates) and candidates.has(node.phrase)
     }
   }
@@ -187,28 +198,49 @@ data Progress {
   matched: Size = 0,
   // The words that the last one could stand for. Keeping them all lets later words choose.
   readings: List<Id> = [root],
-  // If there are no readings, the words that the unmatched word was too short for.
+  // Those of them that abbreviate a dangerous word. If they all would, there are no readings.
+  hazards: List<Hazard> = [],
+  // If there are no readings, the words that the one after those that matched was too short for.
   near_misses: List<Id> = [],
   // The preferences whose patterns fit so far.
   ranks: List<Rank> = [],
 }
 
+// Whether the phrase can stand for this word without abbreviating a dangerous one.
+fn Progress.reaches(self, id: Id) -> Bool {
+  proved require danger.are_sorted(@hazards)
+  claim result == @trace().reaches(id)
+
+  @readings.has(id) and danger.find(@hazards, id) is none
+}
+
 // Reads one more word, which is matched against the options.
 fn Vocabulary.advance(self, progress: Progress, options: [Id], typed: Str) -> Progress {
   proved require @can_make(progress.trace())
-  proved require @words.are_distinct_words(options)
-    and every id in options { progress.matched < id }
+  proved require @words.are_distinct_words(options) and every id in options {
+    progress.matched < id and @words.path(id).size == progress.matched + 1
+  }
+
   claim result.trace() == @step_among(progress.trace(), options, typed)
 
   if progress.readings.is_empty() { return progress }
   readings = @words.matches(options, typed)
-  if readings.is_empty() {
+  hazards = danger.advance(@words, progress.hazards, progress.matched, typed, readings)
+  is_stopped = danger.cover(hazards, readings)
+  if is_stopped and hazards.all(hazard => hazard.at == progress.matched) {
     near_misses = options.filter(id => @words.nodes[id].starts_with(typed))
-    return Progress { matched: progress.matched, readings, near_misses }
+    return Progress { matched: progress.matched, readings: [], near_misses }
   }
 
   ranks = @preferences.advance(progress.ranks, progress.matched, typed, readings)
-  Progress { matched: progress.matched + 1, readings, ranks }
+  if not is_stopped {
+    return Progress { matched: progress.matched + 1, readings, hazards, ranks }
+  }
+
+  // This word has ruled out the last reading that could run, so an earlier one may be too short.
+  candidates = @preferences.settle(@words, ranks, progress.matched + 1, readings)
+  (at, near_misses) = danger.first_words(hazards, candidates)
+  Progress { matched: at, readings: [], near_misses }
 }
 
 // Says what the phrase means if it ends here.
@@ -222,6 +254,11 @@ fn Vocabulary.conclude(self, progress: Progress) -> Expansion {
   }
 
   candidates = @preferences.settle(@words, progress.ranks, progress.matched, progress.readings)
+  if danger.cover(progress.hazards, candidates) {
+    (at, near_misses) = danger.first_words(progress.hazards, candidates)
+    return :too_short(at, @words.phrases(near_misses))
+  }
+
   [id] = candidates else return :ambiguous(@words.phrases(candidates))
   node = @words.nodes[id]
   match node.role {

@@ -118,8 +118,8 @@ test "a dangerous word has to be spelled out, even if later words leave no doubt
 
   expect vocabulary.expand(each("eras disk", "wip disk")) == :too_short(0, ["erase"])
   expect vocabulary.expand(each("erase d", "wipe d")) == :command("erase disk")
-  expect vocabulary.expand("e") == :command("exit")
-  expect vocabulary.expand("e disk") == :unknown(1)
+  expect vocabulary.expand("e") == :ambiguous(["erase", "exit"])
+  expect vocabulary.expand("e disk") == :too_short(0, ["erase"])
 }
 
 test "an alias can't be used to abbreviate a dangerous word" {

@@ -275,7 +275,7 @@ fn change_at(earlier: Vocabulary, later: Vocabulary, merged: Set<Id>, pair: Pair
   now = later.conclude(pair.later)
   id = later.successor_of(command, merged) else return Change { was, now, candidate: none }
   if now == :command(later.words.nodes[id].phrase) { return none }
-  Change { was, now, candidate: if pair.later.readings.has(id) { id } else { none } }
+  Change { was, now, candidate: if pair.later.reaches(id) { id } else { none } }
 }
 
 // Returns what an earlier command has become, or none if it's gone or has been merged away.

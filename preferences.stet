@@ -111,11 +111,9 @@ fn rule_for(words: Tree, preference: Preference, position: Size) -> Rule fails P
     invariant every done in 0..at { can_stand_for(parts[done], words.nodes[path[done]]) }
 
     for count, form in typed.words[at] {
-      invariant every done in typed.words[at][..count] {
-        tree.spells(done, words.nodes[id]) or tree.abbreviates(done, words.nodes[id])
-      }
+      invariant every done in typed.words[at][..count] { tree.reaches(done, words.nodes[id]) }
 
-      if words.matches([id], form).is_empty() {
+      if not words.nodes[id].is_reached(form) {
         fail :cannot_stand_for(form, words.nodes[id].spellings[0])
       }
     }

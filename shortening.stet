@@ -73,7 +73,7 @@ fn Vocabulary.extend_phrases(self, phrases: Map<Progress, Text>, word: Id) -> Ma
 
       next = @advance(progress, options, typed)
       proof full_word_leaves_no_doubt(self, progress.trace(), word)
-      if not next.readings.has(word) { continue }
+      if not next.reaches(word) { continue }
       longer: Text = if phrase.is_empty() { typed } else { "{phrase} {typed}" }
       proof traces_grow(self, phrase, typed)
       edit best = extended.get_or_insert(next, longer)

@@ -15,7 +15,7 @@ pub data Word is Json {
   // The fewest characters that an abbreviation may have. A full spelling always works.
   min_length: MinLength = 1,
   // A dangerous word has to be spelled out, as its name or as one of its aliases. None of those
-  // may be the start of another.
+  // may be the start of another. A start of one still casts doubt on the words beside it.
   is_dangerous: Bool = false,
   // A reserved word is matched like any other, but neither it nor a word under it is a command. It
   // keeps other commands from taking the abbreviations of one that's planned or retired.
@@ -254,15 +254,15 @@ pub fn Tree.next_words_by_form(self, ids: [Id]) -> Map<Text, List<Id>> {
   by_form
 }
 
-// Returns the options that a typed word can stand for. If it spells any of them in full, it stands
-// for no others.
+// Returns the options that a typed word can stand for, whether or not they're dangerous. If it
+// spells any of them in full, it stands for no others.
 pub fn Tree.matches(self, options: [Id], typed: Str) -> List<Id> {
   proved require @has_all(options)
   claim result == @matching(options, typed)
 
   spelled = options.filter(id => @nodes[id].is_spelled(typed))
   if not spelled.is_empty() { return spelled }
-  options.filter(id => @nodes[id].may_shorten_to(typed))
+  options.filter(id => @nodes[id].is_abbreviated(typed))
 }
 
 pub fn Node.is_spelled(self, typed: Str) -> Bool { @spellings.any(spelling => spelling == typed) }
@@ -271,8 +271,15 @@ pub fn Node.starts_with(self, typed: Str) -> Bool {
   @spellings.any(spelling => spelling.starts_with(typed))
 }
 
-pub fn Node.may_shorten_to(self, typed: Str) -> Bool {
-  not @is_dangerous and @starts_with(typed) and typed.char_count() >= @min_length
+fn Node.is_abbreviated(self, typed: Str) -> Bool {
+  @starts_with(typed) and typed.char_count() >= @min_length
+}
+
+// Whether a phrase could get to this word by typing it this way.
+pub fn Node.is_reached(self, typed: Str) -> Bool {
+  claim result == reaches(typed, self)
+
+  @is_spelled(typed) or (not @is_dangerous and @is_abbreviated(typed))
 }
 
 // Returns every start of the name and of each alias, once each, whether or not it's long enough.

@@ -3,16 +3,35 @@
 part of abbrev
 
 // A Progress with no limits on its numbers and lists, so that a spec function can make one.
-spec data Trace { matched: Int, readings: List<Id>, near_misses: List<Id>, ranks: List<Int> }
-
-spec fn Progress.trace(self) -> Trace {
-  Trace { matched: @matched, readings: @readings, near_misses: @near_misses, ranks: @ranks }
+spec data Trace {
+  matched: Int,
+  readings: List<Id>,
+  hazards: List<Hazard>,
+  near_misses: List<Id>,
+  ranks: List<Int>,
 }
 
-// Whether a trace's ids are in range and at its depth, and its ranks are in range and in order.
+spec fn Progress.trace(self) -> Trace {
+  Trace {
+    matched: @matched,
+    readings: @readings,
+    hazards: @hazards,
+    near_misses: @near_misses,
+    ranks: @ranks,
+  }
+}
+
+spec fn Trace.reaches(self, id: Id) -> Bool {
+  @readings.has(id) and not danger.is_hazard(@hazards, id)
+}
+
+// Whether a trace's ids are in range and at its depth, its ranks are in range and in order, and its
+// readings aren't all hazards.
 spec fn Vocabulary.can_make(self, trace: Trace) -> Bool {
   @words.are_distinct_words(trace.readings)
     and @words.has_all(trace.near_misses)
+    and danger.are_for(trace.hazards, @words)
+    and (trace.readings.is_empty() or not danger.are_covered(trace.hazards, trace.readings))
     and @preferences.has_all(trace.ranks)
     and preferring.is_rising(trace.ranks)
     and every id in trace.readings {
@@ -26,7 +45,7 @@ spec fn Vocabulary.trace(self, phrase: tree.Phrase) -> Trace {
   claim @can_make(result)
 
   typed = phrase.last()
-    else return Trace { matched: 0, readings: [root], near_misses: [], ranks: [] }
+    else return Trace { matched: 0, readings: [root], hazards: [], near_misses: [], ranks: [] }
   @step(@trace(phrase[..phrase.size - 1]), typed)
 }
 
@@ -40,22 +59,44 @@ spec fn Vocabulary.step(self, trace: Trace, typed: [u8]) -> Trace {
 spec fn Vocabulary.step_among(self, trace: Trace, options: [Id], typed: [u8]) -> Trace {
   if trace.readings.is_empty() { return trace }
   readings = @words.matching(options, typed)
-  if readings.is_empty() {
+  hazards =
+    danger.advanced(@words, trace.hazards, trace.matched, typed, readings, @words.nodes.size)
+  is_stopped = danger.are_covered(hazards, readings)
+  if is_stopped and every hazard in hazards { hazard.at == trace.matched } {
     return Trace {
       matched: trace.matched,
-      readings,
+      readings: [],
+      hazards: [],
       near_misses: @words.started(options, typed),
       ranks: [],
     }
   }
 
   ranks = @preferences.admitted(trace.ranks, trace.matched, typed, readings)
-  Trace { matched: trace.matched + 1, readings, near_misses: [], ranks }
+  if not is_stopped {
+    return Trace { matched: trace.matched + 1, readings, hazards, near_misses: [], ranks }
+  }
+
+  left = danger.hazards_of(hazards, @preferences.settled(@words, ranks, readings))
+  Trace {
+    matched: danger.first_position(left),
+    readings: [],
+    hazards: [],
+    near_misses: danger.first_of(left),
+    ranks: [],
+  }
 }
 
 // Whether this is what `conclude` returns.
 spec fn Vocabulary.concludes(self, trace: Trace, answer: Expansion) -> Bool {
   kept = @preferences.settled(@words, trace.ranks, trace.readings)
+  if not kept.is_empty() and danger.are_covered(trace.hazards, kept) {
+    left = danger.hazards_of(trace.hazards, kept)
+    return answer is :too_short(at, candidates)
+      and at == danger.first_position(left)
+      and @are_phrases(candidates, danger.first_of(left))
+  }
+
   match answer {
     :unknown(at) => kept.is_empty() and trace.near_misses.is_empty() and at == trace.matched
     :too_short(at, candidates) => kept.is_empty()
@@ -138,7 +179,7 @@ proof fn trace_is_fair(vocabulary: Vocabulary, phrase: tree.Phrase) {
   prove every id in kept {
     words.spells_dangerous_words(id, phrase) and words.honors_full_spellings(id, phrase)
   } by {
-    tree.readings_do_no_harm(words, id, phrase)
+    tree.readings_honor_full_spellings(words, id, phrase)
   }
 
   prove every id in 0..words.nodes.size {

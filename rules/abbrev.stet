@@ -8,6 +8,13 @@ spec fn Vocabulary.is_candidate(self, id: Int, phrase: tree.Phrase) -> Bool {
   @preferences.leave(@words, phrase, id)
 }
 
+// Whether some candidate abbreviates no dangerous word.
+spec fn Vocabulary.has_safe_candidate(self, phrase: tree.Phrase) -> Bool {
+  any id in 0..@words.nodes.size {
+    @is_candidate(id, phrase) and @words.spells_dangerous_words(id, phrase)
+  }
+}
+
 // Whether this is a reading of the phrase, and a preference puts it ahead of each other one.
 spec fn Vocabulary.wins(self, id: Int, phrase: tree.Phrase) -> Bool {
   @words.is_reading(id, phrase) and every other in 0..@words.nodes.size {
@@ -58,7 +65,8 @@ spec fn Vocabulary.is_same(self, earlier: Vocabulary, now: Expansion, was: [u8])
   any id, node in @words.nodes { @inherits(earlier, id, was) and now == :command(node.phrase) }
 }
 
-// Whether the phrase can stand for an earlier command, leaving preferences aside.
+// Whether the phrase can stand for an earlier command without abbreviating a dangerous word,
+// leaving preferences aside.
 spec fn Vocabulary.can_still_read(
   self,
   earlier: Vocabulary,
@@ -66,7 +74,7 @@ spec fn Vocabulary.can_still_read(
   was: [u8],
 ) -> Bool {
   any id in 0..@words.nodes.size {
-    @inherits(earlier, id, was) and @words.is_reading(id, phrase)
+    @inherits(earlier, id, was) and @words.is_safe_reading(id, phrase)
   }
 }
 

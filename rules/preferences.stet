@@ -23,7 +23,7 @@ pub spec fn can_mean(words: Tree, typed: [u8], id: Int) -> Bool {
 
 pub spec fn can_stand_for(part: [u8], node: tree.Node) -> Bool {
   every form: Text {
-    if pattern.includes(part, form) { tree.spells(form, node) or tree.abbreviates(form, node) }
+    if pattern.includes(part, form) { tree.reaches(form, node) }
   }
 }
 

@@ -60,9 +60,12 @@ pub spec fn spells(typed: [u8], node: Node) -> Bool {
 }
 
 pub spec fn abbreviates(typed: [u8], node: Node) -> Bool {
-  not node.is_dangerous
-    and typed.char_count() >= node.min_length
+  typed.char_count() >= node.min_length
     and any spelling in node.spellings { spelling.starts_with(typed) }
+}
+
+pub spec fn reaches(typed: [u8], node: Node) -> Bool {
+  spells(typed, node) or (abbreviates(typed, node) and not node.is_dangerous)
 }
 
 // The words that lead to this one, ending with itself.
@@ -74,7 +77,8 @@ pub spec fn Tree.path(self, id: Int) -> [Id] {
   if 0 < id < @nodes.size { @path(@nodes[id].parent) + [id] } else { [] }
 }
 
-// Whether a phrase can stand for the words that lead to this one, leaving preferences aside.
+// Whether a phrase can stand for the words that lead to this one, leaving preferences aside. A
+// reading may abbreviate a dangerous word.
 pub spec fn Tree.is_reading(self, id: Int, phrase: Phrase) -> Bool {
   decreases phrase.size
 
@@ -113,6 +117,10 @@ pub spec fn Tree.spells_dangerous_words(self, id: Int, phrase: Phrase) -> Bool {
     and @spells_dangerous_words(node.parent, phrase[..phrase.size - 1])
 }
 
+pub spec fn Tree.is_safe_reading(self, id: Int, phrase: Phrase) -> Bool {
+  @is_reading(id, phrase) and @spells_dangerous_words(id, phrase)
+}
+
 // Whether no word on the way to this one was taken in place of a sibling that was typed in full.
 pub spec fn Tree.honors_full_spellings(self, id: Int, phrase: Phrase) -> Bool {
   decreases phrase.size
@@ -149,20 +157,20 @@ pub spec fn Tree.outspells(self, id: Int, other: Int, phrase: Phrase) -> Bool {
     or @outspells(@nodes[id].parent, @nodes[other].parent, phrase[..phrase.size - 1])
 }
 
-pub proof fn readings_do_no_harm(words: Tree, id: Int, phrase: Phrase) {
+pub proof fn readings_honor_full_spellings(words: Tree, id: Int, phrase: Phrase) {
   decreases phrase.size
-  claim if words.is_reading(id, phrase) {
-    words.spells_dangerous_words(id, phrase) and words.honors_full_spellings(id, phrase)
-  }
+  claim if words.is_reading(id, phrase) { words.honors_full_spellings(id, phrase) }
 
   if phrase.size > 0 and 0 < id < words.nodes.size {
-    readings_do_no_harm(words, words.nodes[id].parent, phrase[..phrase.size - 1])
+    readings_honor_full_spellings(words, words.nodes[id].parent, phrase[..phrase.size - 1])
   }
 }
 
 pub proof fn full_phrase_has_one_reading(words: Tree, id: Int, phrase: Phrase) {
   decreases phrase.size
-  claim if words.is_in_full(id, phrase) { words.is_only_reading(id, phrase) }
+  claim if words.is_in_full(id, phrase) {
+    words.is_only_reading(id, phrase) and words.spells_dangerous_words(id, phrase)
+  }
 
   if phrase.size > 0 and 0 < id < words.nodes.size {
     full_phrase_has_one_reading(words, words.nodes[id].parent, phrase[..phrase.size - 1])

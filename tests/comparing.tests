@@ -107,8 +107,8 @@ test "no preference is offered against a full spelling, or to abbreviate a dange
   )
 
   breaks = compare(earlier, later)
-  expect breaks.map(found => found.typed) == ["del", "e[ras]"]
-  expect breaks.all(found => found.preference is none)
+  expect breaks.map(found => found.typed) == ["d[e]", "del", "e[ras]"]
+  expect breaks.map(found => found.preference?.means) == [some("delay"), none, none]
 }
 
 // Returns the new names of a command, by following its old ones through the caller's own words.

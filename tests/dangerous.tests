@@ -75,3 +75,49 @@ test "a word that becomes dangerous doesn't hand its doubtful starts to a neighb
   expect earlier.expand("re") == :ambiguous(["release", "reboot"])
   expect later.expand("re") == :ambiguous(["release", "reboot"])
 }
+
+test "a word that can't reach anything lists all that it starts, whatever follows or is preferred" {
+  vocabulary = Vocabulary([
+    Word { name: "reload", is_dangerous: true, children: words_of(["in"]) },
+    Word { name: "reboot", is_dangerous: true, min_length: 4 },
+    Word { name: "release", min_length: 4 },
+  ])
+
+  expect vocabulary.expand(each("re", "re in")) == :too_short(0, ["reload", "reboot", "release"])
+
+  words = marked(["system reload", "show reload"])
+  expect Vocabulary(words, [Preference { typed: "s *", means: "show" }]).expand("s rel")
+    == :too_short(1, ["system reload", "show reload"])
+}
+
+test "a phrase is too short at the first dangerous word among the readings that are left" {
+  words = marked(
+    ["reload in", "reload idle", "reboot now", "release install", "release lease"],
+    ["reload", "reboot", "install"],
+  )
+
+  expect Vocabulary(words).expand(each("re i", "re i x")) == :too_short(0, ["reload"])
+  expect Vocabulary(words, [Preference { typed: "re *", means: "release" }])
+      .expand(each("re i", "re i x"))
+    == :too_short(1, ["release install"])
+}
+
+test "a full spelling under an abbreviated dangerous word beats a longer word elsewhere" {
+  earlier = Vocabulary(marked(["release interface"]))
+  later = Vocabulary(marked(["release interface", "reload in"]))
+  expect compare(earlier, later).map(found => ("{found}", found.preference is not none)) == [
+    ("r[el] i: was release interface, now ambiguous (release interface, reload in)", true),
+    ("r[el] in: was release interface, now too short at word 1 (reload)", false),
+  ]
+}
+
+test "no preference is suggested for a phrase that would abbreviate a dangerous word" {
+  earlier = Vocabulary(words_of(["reload"]))
+  breaks = compare(earlier, Vocabulary(marked(["reload", "release"])))
+  expect breaks.map(found => "{found}") == [
+    "r[el]: was reload, now ambiguous (reload, release)",
+    "relo[a]: was reload, now too short at word 1 (reload)",
+  ]
+
+  expect breaks.all(found => found.preference is none)
+}

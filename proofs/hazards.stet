@@ -1,0 +1,95 @@
+// The terms that only the proofs about hazards use.
+
+part of hazards
+
+pub spec fn are_sorted(hazards: [Hazard]) -> Bool {
+  hazards.strictly_sorted((a, b) => a.reading < b.reading)
+}
+
+// What `find` returns.
+pub spec fn hazard_of(hazards: [Hazard], reading: Int) -> Hazard? {
+  hazards.first_where(hazard => hazard.reading == reading)
+}
+
+pub spec fn is_hazard(hazards: [Hazard], reading: Int) -> Bool {
+  any hazard in hazards { hazard.reading == reading }
+}
+
+// What `cover` returns.
+pub spec fn are_covered(hazards: [Hazard], readings: [Id]) -> Bool {
+  every reading in readings { is_hazard(hazards, reading) }
+}
+
+pub spec fn are_for(hazards: [Hazard], words: Tree) -> Bool {
+  are_sorted(hazards) and every hazard in hazards { hazard.word < words.nodes.size }
+}
+
+// The hazard of one reading, given those from before its word.
+spec fn hazard_after(words: Tree, before: [Hazard], at: Int, typed: [u8], reading: Id) -> Hazard? {
+  if reading >= words.nodes.size { return none }
+  node = words.nodes[reading]
+  if hazard_of(before, node.parent) is some(hazard) { return Hazard { ..hazard, reading } }
+  if not node.is_dangerous or tree.spells(typed, node) { return none }
+  Hazard { reading, word: reading, at: Size.of(at) else 0 }
+}
+
+// What `advance` returns, for the readings that are below some id.
+pub spec fn advanced(
+  words: Tree,
+  before: [Hazard],
+  at: Int,
+  typed: [u8],
+  readings: [Id],
+  end: Int,
+) -> [Hazard] {
+  decreases end
+  claim are_sorted(result)
+  claim if end <= words.nodes.size {
+    every hazard: Hazard {
+      result.has(hazard)
+        == (hazard.reading < end
+          and readings.has(hazard.reading)
+          and hazard_after(words, before, at, typed, hazard.reading) == hazard)
+    }
+  }
+
+  if not 0 < end <= words.nodes.size { return [] }
+  id = Id(end - 1)
+  rest = advanced(words, before, at, typed, readings, id)
+  if readings.has(id) and hazard_after(words, before, at, typed, id) is some(hazard) {
+    rest + [hazard]
+  } else {
+    rest
+  }
+}
+
+pub spec fn hazards_of(hazards: [Hazard], readings: [Id]) -> [Hazard] {
+  claim every hazard in result { hazards.has(hazard) }
+  claim if readings.size > 0 and are_covered(hazards, readings) { result.size > 0 }
+
+  readings.filter_map(reading => hazard_of(hazards, reading))
+}
+
+// These two are what `first_words` returns.
+pub spec fn first_position(hazards: [Hazard]) -> Int {
+  claim every hazard in hazards { result <= hazard.at }
+  claim hazards.size == 0 or any hazard in hazards { hazard.at == result }
+
+  last = hazards.last() else return 0
+  if hazards.size == 1 {
+    last.at
+  } else {
+    min(first_position(hazards[..hazards.size - 1]), last.at)
+  }
+}
+
+pub spec fn first_of(hazards: [Hazard]) -> [Id] {
+  claim every id in result {
+    any hazard in hazards { hazard.word == id }
+  }
+
+  claim result.is_empty() == hazards.is_empty()
+
+  at = first_position(hazards)
+  hazards.filter(hazard => hazard.at == at).map(hazard => hazard.word).deduped()
+}
