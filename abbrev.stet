@@ -176,6 +176,10 @@ pub fn Vocabulary.expand(self, phrase: Str) -> Expansion {
   claim @concludes(@trace(typed), result)
 
   proof trace_is_fair(self, typed)
+  prove every id in 0..@words.nodes.size { @wins_fairly(id, typed) } by {
+    winner_is_fair(self, typed, id)
+  }
+
   @conclude(@follow(phrase.words().list()))
 }
 

@@ -34,9 +34,15 @@ pub fn Vocabulary.shorten(self, command: Str) -> Text? {
   }
 
   wanted = Expansion.command(@words.nodes[id].phrase)
-  phrases = shortest.filter_map((progress, phrase) => {
-    if @conclude(progress) == wanted { phrase } else { none }
-  })
+  var phrases = List<Text>()
+  for progress, phrase in shortest {
+    invariant every found in phrases { @concludes(@trace(found.word_list()), wanted) }
+    invariant not phrases.is_empty()
+      or every key, _ in shortest { _rest.has(key) or key.readings != [id] }
+
+    proof if progress.readings == [id] { sole_reading_is_concluded(self, progress.trace(), id) }
+    if @conclude(progress) == wanted { phrases.push(phrase) }
+  }
 
   prove not phrases.is_empty()
   prove every phrase in phrases { @concludes(@trace(phrase.word_list()), wanted) }

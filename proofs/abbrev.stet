@@ -52,7 +52,29 @@ spec fn Vocabulary.trace(self, phrase: tree.Phrase) -> Trace {
 spec fn Vocabulary.step(self, trace: Trace, typed: [u8]) -> Trace {
   claim if @can_make(trace) { @can_make(result) }
 
+  proof if @can_make(trace) { step_can_be_made(self, trace, typed) }
+
   @step_among(trace, @words.children_of(trace.readings), typed)
+}
+
+proof fn step_can_be_made(vocabulary: Vocabulary, trace: Trace, typed: [u8]) {
+  require vocabulary.can_make(trace)
+
+  words = vocabulary.words
+  options = words.children_of(trace.readings)
+  claim vocabulary.can_make(vocabulary.step_among(trace, options, typed))
+
+  readings = words.matching(options, typed)
+  hazards = danger.advanced(words, trace.hazards, trace.matched, typed, readings, words.nodes.size)
+  prove danger.are_for(hazards, words)
+  prove words.has_all(words.started(options, typed))
+  prove every id in readings {
+    trace.matched < id and words.path(id).size == trace.matched + 1
+  }
+
+  prove vocabulary.preferences.has_all(
+    vocabulary.preferences.admitted(trace.ranks, trace.matched, typed, readings)
+  )
 }
 
 // What `advance` returns.
@@ -77,7 +99,17 @@ spec fn Vocabulary.step_among(self, trace: Trace, options: [Id], typed: [u8]) ->
     return Trace { matched: trace.matched + 1, readings, hazards, near_misses: [], ranks }
   }
 
-  left = danger.hazards_of(hazards, @preferences.settled(@words, ranks, readings))
+  @stopped(hazards, @preferences.settled(@words, ranks, readings))
+}
+
+// The trace of a phrase whose readings are all hazards.
+spec fn Vocabulary.stopped(self, hazards: [Hazard], readings: [Id]) -> Trace {
+  claim if danger.are_for(hazards, @words) { @can_make(result) }
+  claim if readings.size > 0 and danger.are_covered(hazards, readings) {
+    result.near_misses.size > 0
+  }
+
+  left = danger.hazards_of(hazards, readings)
   Trace {
     matched: danger.first_position(left),
     readings: [],
@@ -89,6 +121,7 @@ spec fn Vocabulary.step_among(self, trace: Trace, options: [Id], typed: [u8]) ->
 
 // Whether this is what `conclude` returns.
 spec fn Vocabulary.concludes(self, trace: Trace, answer: Expansion) -> Bool {
+  opaque
   kept = @preferences.settled(@words, trace.ranks, trace.readings)
   if not kept.is_empty() and danger.are_covered(trace.hazards, kept) {
     left = danger.hazards_of(trace.hazards, kept)
@@ -127,66 +160,180 @@ spec fn Vocabulary.are_phrases(self, phrases: [Text], ids: [Id]) -> Bool {
   }
 }
 
+// A trace has all of a phrase's readings, until every one of them abbreviates a dangerous word.
 proof fn trace_has_readings(vocabulary: Vocabulary, phrase: tree.Phrase) {
   decreases phrase.size
 
-  trace = vocabulary.trace(phrase)
-  claim every id: Id {
-    trace.readings.has(id) == vocabulary.words.is_reading(id, phrase)
+  (words, trace) = (vocabulary.words, vocabulary.trace(phrase))
+  claim trace.readings.is_empty()
+    or every id: Id { trace.readings.has(id) == words.is_reading(id, phrase) }
+  claim trace.readings.is_empty() or trace.matched == phrase.size
+  claim every id: Id { trace.reaches(id) == words.is_safe_reading(id, phrase) }
+  claim if trace.readings.is_empty() and trace.near_misses.is_empty() {
+    every id: Id { not words.is_reading(id, phrase) }
   }
 
-  claim trace.readings.is_empty() or trace.matched == phrase.size
+  if phrase.size > 0 {
+    (start, typed) = (phrase[..phrase.size - 1], phrase[phrase.size - 1])
+    before = vocabulary.trace(start)
+    trace_has_readings(vocabulary, start)
+    if not before.readings.is_empty() {
+      readings = words.matching(words.children_of(before.readings), typed)
+      hazards =
+        danger.advanced(words, before.hazards, before.matched, typed, readings, words.nodes.size)
+      prove every id: Id { readings.has(id) == words.is_reading(id, phrase) }
+      prove every id in readings {
+        danger.is_hazard(hazards, id) != words.spells_dangerous_words(id, phrase)
+      } by {
+        danger.hazard_is_found(words, before.hazards, before.matched, typed, readings, id)
+        prove before.reaches(words.nodes[id].parent)
+          == words.is_safe_reading(words.nodes[id].parent, start)
+      }
 
-  if phrase.size > 0 { trace_has_readings(vocabulary, phrase[..phrase.size - 1]) }
+      if readings.size > 0 {
+        prove words.started(words.children_of(before.readings), typed).has(readings[0])
+        prove not trace.readings.is_empty() or not trace.near_misses.is_empty()
+      }
+    }
+  }
 }
 
-proof fn trace_has_ranks(vocabulary: Vocabulary, phrase: tree.Phrase) {
-  decreases phrase.size
+// The readings of a phrase, and the rules that apply to it, even if its last word ends its trace.
+spec fn Vocabulary.last_readings(self, phrase: tree.Phrase) -> [Id] {
+  typed = phrase.last() else return [root]
+  @words.matching(@words.children_of(@trace(phrase[..phrase.size - 1]).readings), typed)
+}
 
+spec fn Vocabulary.last_ranks(self, phrase: tree.Phrase) -> [Int] {
+  typed = phrase.last() else return []
+  before = @trace(phrase[..phrase.size - 1])
+  @preferences.admitted(before.ranks, before.matched, typed, @last_readings(phrase))
+}
+
+// Whether a phrase's trace hadn't ended before its last word.
+spec fn Vocabulary.reads_last_word(self, phrase: tree.Phrase) -> Bool {
+  phrase.size == 0 or not @trace(phrase[..phrase.size - 1]).readings.is_empty()
+}
+
+proof fn open_trace_is_last(vocabulary: Vocabulary, phrase: tree.Phrase) {
   trace = vocabulary.trace(phrase)
-  claim vocabulary.preferences.track(vocabulary.words, phrase, trace.ranks, trace.readings)
 
-  trace_has_readings(vocabulary, phrase)
-  if phrase.size > 0 { trace_has_ranks(vocabulary, phrase[..phrase.size - 1]) }
+  require not trace.readings.is_empty()
+
+  claim vocabulary.reads_last_word(phrase)
+  claim trace.ranks == vocabulary.last_ranks(phrase)
+    and trace.readings == vocabulary.last_readings(phrase)
+}
+
+proof fn last_word_is_tracked(vocabulary: Vocabulary, phrase: tree.Phrase) {
+  require vocabulary.reads_last_word(phrase)
+  decreases phrase.size
+  claim vocabulary.preferences.track(
+    vocabulary.words,
+    phrase,
+    vocabulary.last_ranks(phrase),
+    vocabulary.last_readings(phrase),
+  )
+
+  if phrase.size > 0 {
+    start = phrase[..phrase.size - 1]
+    trace_has_readings(vocabulary, start)
+    open_trace_is_last(vocabulary, start)
+    last_word_is_tracked(vocabulary, start)
+    prove every id: Id {
+      vocabulary.last_readings(phrase).has(id) == vocabulary.words.is_reading(id, phrase)
+    }
+  }
 }
 
 // What's kept at the end of a phrase's trace, in the terms of the claims.
-proof fn trace_is_fair(vocabulary: Vocabulary, phrase: tree.Phrase) {
+proof fn kept_are_candidates(vocabulary: Vocabulary, phrase: tree.Phrase) {
   (words, preferences) = (vocabulary.words, vocabulary.preferences)
   trace = vocabulary.trace(phrase)
+
+  require not trace.readings.is_empty()
+
   kept = preferences.settled(words, trace.ranks, trace.readings)
   claim tree.has_no_repeats(kept)
   claim every id: Id { kept.has(id) == vocabulary.is_candidate(id, phrase) }
   claim every id in 0..words.nodes.size { (kept == [id]) == vocabulary.wins(id, phrase) }
-  claim every id in 0..words.nodes.size {
-    if words.is_in_full(id, phrase) or words.is_only_reading(id, phrase) { kept == [id] }
-  }
 
-  claim every id in kept {
-    id < words.nodes.size
-      and words.spells_dangerous_words(id, phrase)
-      and words.honors_full_spellings(id, phrase)
-  }
-
-  trace_has_ranks(vocabulary, phrase)
+  open_trace_is_last(vocabulary, phrase)
+  last_word_is_tracked(vocabulary, phrase)
   preferring.settling_follows_preferences(preferences, words, phrase, trace.ranks, trace.readings)
-  prove every id in 0..words.nodes.size {
-    if words.is_in_full(id, phrase) { words.is_only_reading(id, phrase) }
-  } by {
-    tree.full_phrase_has_one_reading(words, id, phrase)
-  }
-
-  prove every id in kept {
-    words.spells_dangerous_words(id, phrase) and words.honors_full_spellings(id, phrase)
-  } by {
-    tree.readings_honor_full_spellings(words, id, phrase)
-  }
-
   prove every id in 0..words.nodes.size {
     if vocabulary.wins(id, phrase) { kept == [id] }
   } by {
     prove every other in kept { other == id }
     prove kept.size > 0 and kept[0] == id and kept[kept.size - 1] == id
+  }
+}
+
+proof fn trace_is_fair(vocabulary: Vocabulary, phrase: tree.Phrase) {
+  (words, preferences) = (vocabulary.words, vocabulary.preferences)
+  trace = vocabulary.trace(phrase)
+  kept = preferences.settled(words, trace.ranks, trace.readings)
+  is_safe = vocabulary.has_safe_candidate(phrase)
+  claim tree.has_no_repeats(kept)
+  claim is_safe == not danger.are_covered(trace.hazards, kept)
+  claim if is_safe {
+    every id: Id { kept.has(id) == vocabulary.is_candidate(id, phrase) }
+  }
+
+  claim every id in 0..words.nodes.size {
+    (is_safe and kept == [id])
+      == (vocabulary.wins(id, phrase) and words.spells_dangerous_words(id, phrase))
+  }
+
+  claim every id in 0..words.nodes.size {
+    if vocabulary.is_candidate(id, phrase) {
+      not (kept.is_empty() and trace.near_misses.is_empty())
+    }
+  }
+
+  trace_has_readings(vocabulary, phrase)
+  if trace.readings.is_empty() {
+    prove every id in 0..words.nodes.size { not words.is_safe_reading(id, phrase) } by {
+      prove not trace.reaches(Id(id))
+    }
+  } else {
+    kept_are_candidates(vocabulary, phrase)
+    prove every id in kept {
+      danger.is_hazard(trace.hazards, id) != words.spells_dangerous_words(id, phrase)
+    } by {
+      prove trace.reaches(id) == words.is_safe_reading(id, phrase)
+    }
+  }
+}
+
+// How the claims' other terms lead to a reading's winning, or follow from it.
+spec fn Vocabulary.wins_fairly(self, id: Int, phrase: tree.Phrase) -> Bool {
+  (if @words.is_only_reading(id, phrase) { @wins(id, phrase) })
+    and (if @words.is_in_full(id, phrase) {
+      @wins(id, phrase) and @words.spells_dangerous_words(id, phrase)
+    })
+    and if @wins(id, phrase) {
+      @words.honors_full_spellings(id, phrase) and @leaves_no_doubt(id, phrase)
+    }
+}
+
+proof fn winner_is_fair(vocabulary: Vocabulary, phrase: tree.Phrase, id: Int) {
+  words = vocabulary.words
+
+  require 0 <= id < words.nodes.size
+
+  claim vocabulary.wins_fairly(id, phrase)
+
+  tree.full_phrase_has_one_reading(words, id, phrase)
+  tree.readings_honor_full_spellings(words, id, phrase)
+  if words.is_reading(id, phrase) {
+    prove every other in 0..words.nodes.size {
+      if words.could_be_meant(other, phrase) {
+        words.is_reading(other, phrase) or words.outspells(id, other, phrase)
+      }
+    } by {
+      tree.only_spelling_rules_out(words, id, other, phrase)
+    }
   }
 }
 

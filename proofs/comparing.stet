@@ -49,7 +49,7 @@ spec fn Walk.has_change(self, change: Change) -> Bool {
     and @later.concludes(@after, change.now)
     and not @later.is_same(@earlier, change.now, was)
     and every id: Id {
-      (change.candidate == id) == (@later.inherits(@earlier, id, was) and @after.readings.has(id))
+      (change.candidate == id) == (@later.inherits(@earlier, id, was) and @after.reaches(id))
     }
 }
 

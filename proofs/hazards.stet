@@ -1,4 +1,4 @@
-// The terms that only the proofs about hazards use.
+// Lemmas about hazards, and the terms that only their proofs use.
 
 part of hazards
 
@@ -61,6 +61,24 @@ pub spec fn advanced(
   } else {
     rest
   }
+}
+
+pub proof fn hazard_is_found(
+  words: Tree,
+  before: [Hazard],
+  at: Int,
+  typed: [u8],
+  readings: [Id],
+  id: Id,
+) {
+  require readings.has(id), id < words.nodes.size
+
+  node = words.nodes[id]
+  hazards = advanced(words, before, at, typed, readings, words.nodes.size)
+  claim is_hazard(hazards, id)
+    == (is_hazard(before, node.parent) or (node.is_dangerous and not tree.spells(typed, node)))
+
+  if hazard_after(words, before, at, typed, id) is some(hazard) { prove hazards.has(hazard) }
 }
 
 pub spec fn hazards_of(hazards: [Hazard], readings: [Id]) -> [Hazard] {

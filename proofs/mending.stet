@@ -10,12 +10,77 @@ spec fn Vocabulary.extends(self, later: Vocabulary, own: [Preference], all: [Pre
     and own.is_prefix_of(all)
 }
 
-proof fn readings_ignore_preferences(a: Vocabulary, b: Vocabulary, phrase: tree.Phrase) {
-  require identical(a.words, b.words)
-  decreases phrase.size
-  claim Trace { ..a.trace(phrase), ranks: [] } == Trace { ..b.trace(phrase), ranks: [] }
+// Whether the added preferences have no star, and are only for phrases that have a safe reading.
+spec fn are_safe(words: Tree, own: [Preference], all: [Preference]) -> Bool {
+  every at in own.size..all.size {
+    not pattern.has_star(all[at].typed) and is_for_safe_phrases(words, all[at])
+  }
+}
 
-  if phrase.size > 0 { readings_ignore_preferences(a, b, phrase[..phrase.size - 1]) }
+// Preferences can choose which word a phrase is too short at, but no added one is for such a
+// phrase.
+proof fn readings_ignore_advice(
+  later: Vocabulary,
+  mended: Vocabulary,
+  own: [Preference],
+  all: [Preference],
+  phrase: [Text],
+) {
+  require mended.extends(later, own, all),
+    preferring.are_short(phrase),
+    are_safe(later.words, own, all)
+  decreases phrase.size
+  claim Trace { ..later.trace(phrase), ranks: [] } == Trace { ..mended.trace(phrase), ranks: [] }
+
+  if phrase.size > 0 {
+    start = phrase[..phrase.size - 1]
+    readings_ignore_advice(later, mended, own, all, start)
+    if not later.trace(start).readings.is_empty() and later.trace(phrase).readings.is_empty() {
+      trace_has_readings(later, phrase)
+      prove every id in 0..later.words.nodes.size {
+        not later.words.is_safe_reading(id, phrase)
+      } by {
+        prove not later.trace(phrase).reaches(Id(id))
+      }
+
+      prove preferring.rest_mean(later.words, all, own.size, phrase, none)
+      same_are_kept(later, mended, own, all, phrase)
+    }
+  }
+}
+
+proof fn same_are_kept(
+  later: Vocabulary,
+  mended: Vocabulary,
+  own: [Preference],
+  all: [Preference],
+  phrase: [Text],
+) {
+  (words, readings) = (later.words, later.last_readings(phrase))
+
+  require mended.extends(later, own, all), preferring.are_short(phrase)
+  require preferring.rest_mean(words, all, own.size, phrase, none)
+  require later.reads_last_word(phrase),
+    mended.reads_last_word(phrase),
+    mended.last_readings(phrase) == readings
+
+  (before, after) = (later.last_ranks(phrase), mended.last_ranks(phrase))
+  kept = later.preferences.settled(words, before, readings)
+  now = mended.preferences.settled(words, after, readings)
+  claim kept == now
+
+  preferring.added_preferences_leave_the_rest(
+    later.preferences, mended.preferences, words, own, all, phrase,
+  )
+  last_word_is_tracked(later, phrase)
+  last_word_is_tracked(mended, phrase)
+  preferring.settling_follows_preferences(later.preferences, words, phrase, before, readings)
+  preferring.settling_follows_preferences(mended.preferences, words, phrase, after, readings)
+  preferring.settling_keeps_order(later.preferences, words, before, readings)
+
+  // Both keep the same readings, and in the same order.
+  preferring.settling_keeps_order(mended.preferences, words, after, readings)
+  filter_same(readings, id => kept.has(id), id => now.has(id))
 }
 
 proof fn other_phrase_is_unchanged(
@@ -25,7 +90,9 @@ proof fn other_phrase_is_unchanged(
   all: [Preference],
   phrase: [Text],
 ) {
-  require mended.extends(later, own, all), preferring.are_short(phrase)
+  require mended.extends(later, own, all),
+    preferring.are_short(phrase),
+    are_safe(later.words, own, all)
   require preferring.rest_mean(later.words, all, own.size, phrase, none)
 
   (before, after) = (later.trace(phrase), mended.trace(phrase))
@@ -33,20 +100,15 @@ proof fn other_phrase_is_unchanged(
     later.concludes(before, answer) == mended.concludes(after, answer)
   }
 
-  words = later.words
-  readings_ignore_preferences(later, mended, phrase)
-  preferring.added_preferences_leave_the_rest(
-    later.preferences, mended.preferences, words, own, all, phrase,
-  )
-  trace_is_fair(later, phrase)
-  trace_is_fair(mended, phrase)
-  preferring.settling_keeps_order(later.preferences, words, before.ranks, before.readings)
+  readings_ignore_advice(later, mended, own, all, phrase)
+  if not before.readings.is_empty() {
+    open_trace_is_last(later, phrase)
+    open_trace_is_last(mended, phrase)
+    same_are_kept(later, mended, own, all, phrase)
+  }
 
-  // Both keep the same readings, and in the same order.
-  preferring.settling_keeps_order(mended.preferences, words, after.ranks, after.readings)
-  kept = later.preferences.settled(words, before.ranks, before.readings)
-  now = mended.preferences.settled(words, after.ranks, after.readings)
-  filter_same(before.readings, id => kept.has(id), id => now.has(id))
+  prove later.preferences.settled(later.words, before.ranks, before.readings)
+    == mended.preferences.settled(mended.words, after.ranks, after.readings)
 }
 
 proof fn covered_phrase_is_restored(
@@ -62,7 +124,7 @@ proof fn covered_phrase_is_restored(
     pattern.fits(all[at].typed, phrase)
   require id < mended.words.nodes.size,
     mended.words.nodes[id].role is :command,
-    mended.words.is_reading(id, phrase)
+    mended.words.is_safe_reading(id, phrase)
   claim mended.concludes(mended.trace(phrase), :command(mended.words.nodes[id].phrase))
 
   prove every other in 0..mended.words.nodes.size {
@@ -132,7 +194,7 @@ proof fn advice_mends(
     else never
   prove found.is_true_of(earlier, later, phrase.word_list())
   id = range_list(0, later.words.nodes.size).first_where(
-    each => later.inherits(earlier, each, found.was) and later.words.is_reading(each, typed)
+    each => later.inherits(earlier, each, found.was) and later.words.is_safe_reading(each, typed)
   ) else never
   tree.names_are_in_full(later.words, id)
   prove every added in at..all.size {

@@ -19,7 +19,18 @@ spec fn Break.is_true(self, earlier: Vocabulary, later: Vocabulary) -> Bool {
       preference.typed == @typed
         and later.is_same(earlier, :command(preference.means), @was)
         and preferring.is_valid(later.words, preference)
+        and is_for_safe_phrases(later.words, preference)
     }
+}
+
+// Whether each phrase that fits a preference has a reading that abbreviates no dangerous word.
+spec fn is_for_safe_phrases(words: Tree, preference: Preference) -> Bool {
+  opaque
+  every phrase: List<Text> {
+    if preferring.are_short(phrase) and pattern.fits(preference.typed, phrase) {
+      any id in 0..words.nodes.size { words.is_safe_reading(id, phrase) }
+    }
+  }
 }
 
 spec fn Break.is_true_of(
@@ -98,7 +109,7 @@ proof fn phrase_has_the_change(
   claim not later.is_same(earlier, change.now, was)
   claim every id: Id {
     (change.candidate == id)
-      == (later.inherits(earlier, id, was) and later.words.is_reading(id, phrase))
+      == (later.inherits(earlier, id, was) and later.words.is_safe_reading(id, phrase))
   }
 
   typed_means_among(ending.words, phrase)
@@ -124,12 +135,11 @@ proof fn form_stands_for_its_word(
 
   path = later.words.path(id)
   claim path.size == example.size
-  claim tree.spells(form, later.words.nodes[path[at]])
-    or tree.abbreviates(form, later.words.nodes[path[at]])
+  claim tree.reaches(form, later.words.nodes[path[at]])
 
   phrase = example.with_item_at(at, form)
   phrase_has_the_change(earlier, later, ending, phrase)
-  tree.path_is_read(later.words, id, phrase)
+  tree.safe_path_is_reached(later.words, id, phrase)
 }
 
 proof fn preference_is_valid(
@@ -146,14 +156,22 @@ proof fn preference_is_valid(
     ending.change.candidate == id
   require id < later.words.nodes.size, preference.means == later.words.nodes[id].phrase
   claim preferring.is_valid(later.words, preference)
+  claim is_for_safe_phrases(later.words, preference)
+
+  prove every phrase: List<Text> {
+    if preferring.are_short(phrase) and pattern.fits(preference.typed, phrase) {
+      later.words.is_safe_reading(id, phrase)
+    }
+  } by {
+    fits_means_among(ending.words, preference.typed, phrase)
+    phrase_has_the_change(earlier, later, ending, phrase)
+  }
 
   phrase_has_the_change(earlier, later, ending, example)
   tree.path_is_read(later.words, id, example)
   tree.names_are_in_full(later.words, id)
   prove every at, step in later.words.path(id) {
-    every form in ending.words[at] {
-      tree.spells(form, later.words.nodes[step]) or tree.abbreviates(form, later.words.nodes[step])
-    }
+    every form in ending.words[at] { tree.reaches(form, later.words.nodes[step]) }
   } by {
     form_stands_for_its_word(earlier, later, ending, example, id, at, form)
   }

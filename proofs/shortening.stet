@@ -21,7 +21,7 @@ proof fn traces_grow(vocabulary: Vocabulary, phrase: [u8], typed: [u8]) {
 }
 
 proof fn full_word_leaves_no_doubt(vocabulary: Vocabulary, trace: Trace, word: Id) {
-  require 0 < word < vocabulary.words.nodes.size
+  require 0 < word < vocabulary.words.nodes.size, vocabulary.can_make(trace)
 
   node = vocabulary.words.nodes[word]
   claim if trace.readings == [node.parent] {
@@ -29,8 +29,20 @@ proof fn full_word_leaves_no_doubt(vocabulary: Vocabulary, trace: Trace, word: I
   }
 
   if trace.readings == [node.parent] {
-    readings = vocabulary.step(trace, node.spellings[0]).readings
+    words = vocabulary.words
+    readings = words.matching(words.children_of(trace.readings), node.spellings[0])
     prove readings.has(word) and every other in readings { other == word }
     prove readings[0] == word and readings[readings.size - 1] == word
+    prove not danger.is_hazard(trace.hazards, node.parent)
+    danger.hazard_is_found(words, trace.hazards, trace.matched, node.spellings[0], readings, word)
   }
+}
+
+proof fn sole_reading_is_concluded(vocabulary: Vocabulary, trace: Trace, id: Id) {
+  require vocabulary.can_make(trace), trace.readings == [id], id < vocabulary.words.nodes.size
+
+  node = vocabulary.words.nodes[id]
+  claim if node.role is :command { vocabulary.concludes(trace, :command(node.phrase)) }
+
+  prove vocabulary.preferences.settled(vocabulary.words, trace.ranks, trace.readings) == [id]
 }

@@ -107,6 +107,34 @@ pub proof fn path_is_read(words: Tree, id: Int, phrase: Phrase) {
   }
 }
 
+// If a phrase could be meant for a word that isn't one of its readings, a full spelling is the
+// cause.
+pub proof fn only_spelling_rules_out(words: Tree, id: Int, other: Int, phrase: Phrase) {
+  require words.is_reading(id, phrase), words.could_be_meant(other, phrase)
+  decreases phrase.size
+  claim words.is_reading(other, phrase) or words.outspells(id, other, phrase)
+
+  if phrase.size > 0 {
+    only_spelling_rules_out(
+      words,
+      words.nodes[id].parent,
+      words.nodes[other].parent,
+      phrase[..phrase.size - 1],
+    )
+  }
+}
+
+pub proof fn safe_path_is_reached(words: Tree, id: Int, phrase: Phrase) {
+  require words.is_safe_reading(id, phrase)
+  decreases phrase.size
+  claim words.path(id).size == phrase.size
+  claim every at, step in words.path(id) { reaches(phrase[at], words.nodes[step]) }
+
+  if phrase.size > 0 {
+    safe_path_is_reached(words, words.nodes[id].parent, phrase[..phrase.size - 1])
+  }
+}
+
 pub proof fn paths_nest(words: Tree, id: Int, above: Id) {
   decreases id
   claim if words.path(id).has(above) { words.path(above).is_prefix_of(words.path(id)) }

@@ -110,6 +110,8 @@ pub proof fn advice_is_safe(
 
   // The two vocabularies differ only by the advice.
   prove mended.extends(later, own, all)
+  prove every added in own.size..all.size { is_advice(earlier, later, breaks, all[added]) }
+  prove are_safe(later.words, own, all)
   prove every at in own.size..all.size {
     if pattern.fits(all[at].typed, phrase.word_list()) {
       mended.concludes(mended.trace(phrase.word_list()), :command(all[at].means))
