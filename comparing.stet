@@ -71,10 +71,6 @@ pub fn compare(earlier: Vocabulary, later: Vocabulary) -> List<Break> {
   spec all = endings
   breaks =
     endings.sorted_by(ending => ending.change.was).map(ending => break_for(earlier, later, ending))
-  prove every found in breaks { found.is_true(earlier, later) }
-  prove every ending in all {
-    any found in breaks { Pattern { words: ending.words }.is_written(found.typed) }
-  }
 
   proof nothing_is_left_out(earlier, later, all, breaks)
   breaks

@@ -258,7 +258,6 @@ proof fn kept_are_candidates(vocabulary: Vocabulary, phrase: tree.Phrase) {
   claim every id: Id { kept.has(id) == vocabulary.is_candidate(id, phrase) }
   claim every id in 0..words.nodes.size { (kept == [id]) == vocabulary.wins(id, phrase) }
 
-  open_trace_is_last(vocabulary, phrase)
   last_word_is_tracked(vocabulary, phrase)
   preferring.settling_follows_preferences(preferences, words, phrase, trace.ranks, trace.readings)
   prove every id in 0..words.nodes.size {
@@ -292,16 +291,10 @@ proof fn trace_is_fair(vocabulary: Vocabulary, phrase: tree.Phrase) {
   }
 
   trace_has_readings(vocabulary, phrase)
-  if trace.readings.is_empty() {
-    prove every id in 0..words.nodes.size { not words.is_safe_reading(id, phrase) } by {
-      prove not trace.reaches(Id(id))
-    }
-  } else {
+  if not trace.readings.is_empty() {
     kept_are_candidates(vocabulary, phrase)
     prove every id in kept {
       danger.is_hazard(trace.hazards, id) != words.spells_dangerous_words(id, phrase)
-    } by {
-      prove trace.reaches(id) == words.is_safe_reading(id, phrase)
     }
   }
 }

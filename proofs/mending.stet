@@ -73,6 +73,8 @@ proof fn same_are_kept(
     later.preferences, mended.preferences, words, own, all, phrase,
   )
   last_word_is_tracked(later, phrase)
+
+  // The same goes for the mended vocabulary.
   last_word_is_tracked(mended, phrase)
   preferring.settling_follows_preferences(later.preferences, words, phrase, before, readings)
   preferring.settling_follows_preferences(mended.preferences, words, phrase, after, readings)
@@ -106,9 +108,6 @@ proof fn other_phrase_is_unchanged(
     open_trace_is_last(mended, phrase)
     same_are_kept(later, mended, own, all, phrase)
   }
-
-  prove later.preferences.settled(later.words, before.ranks, before.readings)
-    == mended.preferences.settled(mended.words, after.ranks, after.readings)
 }
 
 proof fn covered_phrase_is_restored(

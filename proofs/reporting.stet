@@ -112,11 +112,9 @@ proof fn phrase_has_the_change(
       == (later.inherits(earlier, id, was) and later.words.is_safe_reading(id, phrase))
   }
 
-  typed_means_among(ending.words, phrase)
   steps_reach_the_change(walk_of(earlier, later, []), ending.words, change, phrase)
   steps_follow_the_trace(earlier, later, phrase, 0)
   trace_has_readings(later, phrase)
-  prove walk_of(earlier, later, phrase).has_change(change)
 }
 
 // Swapping one word of the example for another of its forms gives a phrase with the same candidate.
@@ -163,7 +161,6 @@ proof fn preference_is_valid(
       later.words.is_safe_reading(id, phrase)
     }
   } by {
-    fits_means_among(ending.words, preference.typed, phrase)
     phrase_has_the_change(earlier, later, ending, phrase)
   }
 
@@ -307,15 +304,5 @@ proof fn two_sources_merge(earlier: Vocabulary, later: Vocabulary, id: Int, a: T
   require later.answers_to(id, a), later.answers_to(id, b)
   claim if a != b and earlier.has_command(a) and earlier.has_command(b) {
     later.is_merged(earlier, id)
-  }
-
-  if a != b and earlier.has_command(a) and earlier.has_command(b) {
-    first =
-      earlier.words.nodes.find_where(node => node.role is :command and node.phrase == a) else never
-    second =
-      earlier.words.nodes.find_where(node => node.role is :command and node.phrase == b) else never
-    prove later.takes_in(earlier, id, first)
-      and later.takes_in(earlier, id, second)
-      and first != second
   }
 }

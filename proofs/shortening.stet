@@ -33,7 +33,6 @@ proof fn full_word_leaves_no_doubt(vocabulary: Vocabulary, trace: Trace, word: I
     readings = words.matching(words.children_of(trace.readings), node.spellings[0])
     prove readings.has(word) and every other in readings { other == word }
     prove readings[0] == word and readings[readings.size - 1] == word
-    prove not danger.is_hazard(trace.hazards, node.parent)
     danger.hazard_is_found(words, trace.hazards, trace.matched, node.spellings[0], readings, word)
   }
 }
@@ -43,6 +42,4 @@ proof fn sole_reading_is_concluded(vocabulary: Vocabulary, trace: Trace, id: Id)
 
   node = vocabulary.words.nodes[id]
   claim if node.role is :command { vocabulary.concludes(trace, :command(node.phrase)) }
-
-  prove vocabulary.preferences.settled(vocabulary.words, trace.ranks, trace.readings) == [id]
 }

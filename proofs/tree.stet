@@ -152,15 +152,20 @@ pub proof fn names_are_in_full(words: Tree, id: Int) {
     node = words.nodes[id]
     names_are_in_full(words, node.parent)
     pattern.one_word(node.spellings[0])
+
+    // A word's names are its parent's, and then its own.
     pattern.one_more_word(words.nodes[node.parent].phrase, node.spellings[0])
   }
 }
 
+// No two words are written by the same names.
 pub proof fn names_differ(words: Tree, id: Int, other: Int) {
   require 0 <= id < words.nodes.size, 0 <= other < words.nodes.size
   claim if words.nodes[id].phrase == words.nodes[other].phrase { id == other }
 
   names_are_in_full(words, id)
+
+  // The same goes for the other word.
   names_are_in_full(words, other)
   full_phrase_has_one_reading(words, id, words.nodes[id].phrase.word_list())
   full_phrase_has_one_reading(words, other, words.nodes[other].phrase.word_list())

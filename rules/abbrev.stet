@@ -110,8 +110,6 @@ pub proof fn advice_is_safe(
 
   // The two vocabularies differ only by the advice.
   prove mended.extends(later, own, all)
-  prove every added in own.size..all.size { is_advice(earlier, later, breaks, all[added]) }
-  prove are_safe(later.words, own, all)
   prove every at in own.size..all.size {
     if pattern.fits(all[at].typed, phrase.word_list()) {
       mended.concludes(mended.trace(phrase.word_list()), :command(all[at].means))
@@ -151,9 +149,8 @@ pub proof fn no_merge_is_silent(
   // So is a phrase that now runs what was already a different command.
   claim if was != now and earlier.has_command(now) { is_reported(breaks, phrase) }
 
-  prove earlier.has_command(was) and earlier.has_command(other_was)
+  // A phrase that isn't reported still means the same command.
   prove is_reported(breaks, phrase) or later.is_same(earlier, :command(now), was)
-  prove is_reported(breaks, other) or later.is_same(earlier, later.expand(other), other_was)
   heirs_differ(earlier, later, :command(now), was, other_was)
   heir_takes_no_other_name(earlier, later, was, now)
 }
