@@ -9,7 +9,10 @@ import subprocess
 import sys
 
 # tests/shapes.tests says how to read these.
-SHAPES = ["#", "connect #", "# ping", "# #", "connect to #", "connect # ping", "connect # #"]
+SHAPES = [
+    "#", "connect #", "# ping", "# #", "connect to #", "connect # ping", "connect # #",
+    "!", "! ping", "! #", "# !", "connect ! !",
+]
 CALLS = {
     "expand": "expand_initials(vocabulary, command).size",
     "shorten": "vocabulary.shorten(command) is some(_)",

@@ -247,6 +247,15 @@ test "a wide list under one word is compared and mended" {
   expect compare(earlier, mended).is_empty()
 }
 
+test "a wide list is merged with another" {
+  hosts = List.filled_by(10_000, number => Word { name: "w{number.zero_pad(5)}" })
+  (connect, open) =
+    (Word { name: "connect", children: hosts }, Word { name: "open", children: hosts })
+  breaks = compare(Vocabulary([connect, open]), Vocabulary([Word { ..connect, aliases: ["open"] }]))
+  expect breaks.size == 10_000
+  expect "{breaks[1]}" == "o[pen] w00001: was open w00001, now connect w00001"
+}
+
 test "a command of a thousand words is compared and shortened" {
   start = "go ".repeat(999)
   earlier = Vocabulary(words_of([start + "on"]))

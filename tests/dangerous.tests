@@ -121,3 +121,14 @@ test "no preference is suggested for a phrase that would abbreviate a dangerous 
 
   expect breaks.all(found => found.preference is none)
 }
+
+test "the ways to abbreviate a long run of dangerous words aren't tried one by one" {
+  (start, plain) = ("erase ".repeat(40), "erase ".repeat(39) + "erased")
+  earlier = Vocabulary(marked(["release " + plain], []))
+  later =
+    Vocabulary(marked(["release " + plain], []) + marked(["reload " + start], ["reload", "erase"]))
+  expect compare(earlier, later).map(found => found.now)
+    == [:ambiguous(["release " + plain, "reload " + start.trim()]), :too_short(0, ["reload"])]
+  expect later.shorten("reload " + start) == "reload " + start.trim()
+  expect later.shorten("release " + plain) == "rele" + " e".repeat(40)
+}

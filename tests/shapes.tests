@@ -3,15 +3,16 @@
 import abbrev { Expansion, Preference, Vocabulary, Word, compare }
 
 // In a shape such as "connect # ping", each # stands for a word for each number and version. Under
-// such a word, a later # has just that word's number.
+// such a word, a later # has just that word's number. A ! is a # whose new version is dangerous.
 fn words_like(shape: [Str], numbers: [Int], versions: [Str]) -> List<Word> {
   [name, ..] = shape else return []
-  if name != "#" {
+  if name != "#" and name != "!" {
     return [Word { name, children: words_like(shape[1..], numbers, versions) }]
   }
 
   numbers.flat_map(number => versions.map(version => Word {
     name: "w{number.zero_pad(4)}-{version}",
+    is_dangerous: name == "!" and version == "new",
     children: words_like(shape[1..], [number], versions),
   }))
 }
