@@ -88,8 +88,9 @@ These hold for any words, preferences and phrase. The claims are on the four cal
 **Expanding**
 - No word of an expanded command was taken in place of a word beside it that was spelled in full.
 - Each dangerous word of an expanded command was typed as its whole name or a whole alias, and never as just the start of one. Each other word was typed in full, or as a start that meets its minimum length.
-- A command is found if it's typed in full, if it's all that the phrase can stand for, or if preferences put it ahead of everything else that it can stand for.
-- It never guesses. One reading of a phrase only beats another if the strongest preference that covers the phrase, and tells the two apart, chooses it. If several are left, the phrase is ambiguous, and lists just those.
+- If the phrase could be meant for anything else, dangerous or not, then a full spelling or a preference chose the command over that. It could be meant for any words that it spells, or starts at their minimum lengths.
+- A command is found if it's typed in full. So long as its dangerous words are spelled out, it's also found if it's all that the phrase can stand for, or if preferences put it ahead of everything else.
+- It never guesses. One reading of a phrase only beats another if the strongest preference that covers the phrase, and tells the two apart, chooses it. If all that are left abbreviate a dangerous word, the phrase is too short. Otherwise, if several are left, it's ambiguous, and lists just those.
 - No phrase makes `expand` panic or run forever.
 
 **Shortening**
@@ -98,7 +99,7 @@ These hold for any words, preferences and phrase. The claims are on the four cal
 **Comparing**
 - Each phrase that fits a break's pattern, including its example, meant `was` and now means `now`, which isn't the same command. Every phrase that has stopped meaning its command fits some break.
 - If phrases for two different commands now run the same one, at least one of them is reported. So is any phrase that now runs what was already a different command (`no_merge_is_silent`, in rules/abbrev.stet).
-- A break has a preference just when its phrases can still stand for their command. The later vocabulary always accepts that preference.
+- A break has a preference just when its phrases can still stand for their command, without abbreviating a dangerous word. A command that's merged away has none. The later vocabulary always accepts that preference.
 - With all of those preferences after the later vocabulary's own, each phrase that one is for has its command back, and every other phrase means what it did (`advice_is_safe`, in rules/abbrev.stet).
 
 **Where the proofs stop.** Those on building, `shorten` and `compare` are about calls that return, so that these don't panic or hang is only tested. No proof covers time or memory. No call tests its own answer at run time.
@@ -107,6 +108,7 @@ These hold for any words, preferences and phrase. The claims are on the four cal
 - That a short form, or a break's example, is the shortest.
 - That no phrase is in two breaks, and that patterns are compact.
 - The order of commands, candidates and breaks.
+- That marking a word as dangerous changes no answer, except to make it too short.
 - What `:incomplete`, `:reserved`, `:too_short` and `:unknown` say, which problem a refusal names, the wording of messages, and JSON.
 - That the work of each call grows in step with a wide vocabulary and its preferences, which test/growth.py measures on commands of up to three words.
 
@@ -120,5 +122,7 @@ With 90,000 commands of three words, bench/main.stet measured 5 µs for `expand`
 | 110,000 commands like `show slot01 port01 queue01 input enable` | 0.1 s | 6 s and 330 MB |
 | 78,000 commands of 7 words, with `interface`, `internal`, `input`, `ip` or `ipv6` in each place | 2 s | 1 min and 3.5 GB |
 | A command of 22 words, and 22 more that each differ from it in one | 8 s | 33 s and 3 GB |
+
+Each break has its own list of candidates. So if 100,000 similar words all become dangerous at once, the answer of `compare` can outgrow memory. 10,000 take 2 s.
 
 The work of `compare` also grows with the square of the number of starred preferences that cover the very same phrase. 2,000 of them take a second or two.

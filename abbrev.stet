@@ -198,13 +198,13 @@ fn Vocabulary.follow(self, phrase: [Str]) -> Progress {
 
 // All that matters about the words that have been typed so far.
 data Progress {
-  // How many of them matched something.
+  // How many of them matched something, or came before the one that's too short.
   matched: Size = 0,
   // The words that the last one could stand for. Keeping them all lets later words choose.
   readings: List<Id> = [root],
   // Those of them that abbreviate a dangerous word. If they all would, there are no readings.
   hazards: List<Hazard> = [],
-  // If there are no readings, the words that the one after those that matched was too short for.
+  // If there are no readings, the words that the next one was too short for.
   near_misses: List<Id> = [],
   // The preferences whose patterns fit so far.
   ranks: List<Rank> = [],
