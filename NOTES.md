@@ -1,16 +1,17 @@
 # Notes
 
 ## Open questions about the spec
-- **Which word is too short, if a phrase abbreviates one dangerous word, and a later word of it starts only dangerous words?** Here it's the first, since every reading that's left abbreviates one. With `reload in` and `release install`, where all but `release` are dangerous, `rel i` is too short at word 1 (reload). The alternative is word 2, as for any other word that starts only dangerous words. Nothing runs either way.
+- **If commands are merged and a slot is renamed in the same version, which of them has "exactly its names"?** Here a slot's name doesn't count, since renaming one breaks nothing. If `delete <file>` and `purge <file>` become `purge <path>` with the alias `delete`, only the phrases of `delete <file>` break. The alternative is to report those of both.
 
 ## Rules that must always hold
-1. A word that I spell in full is never taken for a longer word that starts with it.
+1. A word that I spell in full is never taken for a longer word that starts with it, or for a value.
 2. I never reach a dangerous word by abbreviating it.
-3. Every short form that's suggested to me expands back to its own command.
+3. Every short form that's suggested to me expands back to its own command, with any values that the command takes when it's typed in full.
 4. If my phrase could mean several things, and no preference settles it, I get the candidates and never a guess.
-5. A comparison reports every phrase that stops meaning its command, also through a merge, and no other.
+5. A comparison reports every phrase that stops meaning its command, whatever its values and also through a merge, and no other.
 6. The preferences that a comparison suggests bring back the phrases that they're for, and change no other.
 7. If my phrase could be an abbreviation of a dangerous command, it runs another command only when a full spelling, a minimum length, a later word or a preference says so.
+8. My values come back in order, exactly as I typed them, and a word that spells or abbreviates a slot's sibling is never that slot's value.
 
 ## Other rules that a user would notice
 - "Dangerous" and "must be spelled out" are one mark, `is_dangerous`, on that word alone. So `wr erase` reaches `write erase` unless `write` is marked too.
@@ -20,12 +21,15 @@
 - A preference that a full spelling overrides is accepted, and does nothing for that form, so that saved preferences keep working when a word is added.
 - Whether unknown JSON fields are refused is up to the caller. Plain `json.decode` skips a misspelled mark.
 - Shortening and comparing have no limit on their work.
-- Commands take no arguments, so every word of a phrase has to be in the tree.
+- A slot's name has something between its brackets, so `<>` is refused. It's otherwise checked as any spelling is.
+- A slot's name isn't a spelling. Typed in a phrase, `<host>` or `<h` is a value like any other.
+- A preference's `means`, and the command that's given to `shorten`, have each slot's current name. So renaming a slot means renaming it in saved preferences too.
 - Matching is case-sensitive, and doesn't normalize Unicode. Lengths count code points, and a phrase is split at ASCII whitespace.
 - A spelling can't be empty, or have an ASCII space, a control character or one of `[]|*`. Other spaces and invisible characters count as letters. Words with the same parent can't share one.
 - The end of a phrase settles nothing. With `save` and `show users`, `s` is ambiguous.
+- If a phrase abbreviates one dangerous word, and a later word of it starts only dangerous words, it's too short at the first. With `reload in` and `release install`, where all but `release` are dangerous, `rel i` is too short at word 1 (reload).
 - A phrase that's too short at an earlier word, or because of a preference, lists just the dangerous words that the remaining readings abbreviate there. Preferences narrow those readings first. A word that's too short by itself lists every word that it starts, whatever is preferred.
 - Candidates are in the vocabulary's order. Reserved words are among them, but aren't among the choices for an incomplete phrase. A word that has only reserved children is incomplete with no choices, unless it stands alone.
-- A preference is refused if one of its forms is neither a spelling of its word nor an abbreviation that the word allows, or if it has no star and doesn't name a command.
-- A short form may use an alias, and may lean on later words or a preference.
+- A preference is refused if one of its forms is neither a spelling of its word nor an abbreviation that the word allows, or if it has no star and doesn't name a command. At a slot's place, it may have any values.
+- A short form may use an alias, and may lean on later words or a preference, but never on a value.
 - Only a phrase that expanded to a command can break. Breaks are in the order of the earlier vocabulary's commands.
