@@ -29,7 +29,8 @@ pub type PreferenceProblem = preferring.PreferenceProblem
 pub type Vocabulary { words: Tree, preferences: Preferences }
   claim @preferences.are_for(@words)
 
-// What a phrase means. Commands are written by their words' names, with single spaces between.
+// What a phrase means. Commands are written by the names of their words and slots, with single
+// spaces between.
 pub type Expansion =
   | command(Text)
   // The phrase could be any of these, which are in the vocabulary's order.
@@ -190,7 +191,8 @@ fn Vocabulary.follow(self, phrase: [Str]) -> Progress {
   for at, typed in phrase {
     invariant progress.trace() == @trace(phrase[..at])
 
-    progress = @advance(progress, @words.next_words(progress.readings), typed)
+    options = @words.next_words(progress.readings)
+    progress = @advance(progress, options, @words.next_slots(progress.readings), typed)
   }
 
   progress
@@ -218,8 +220,14 @@ fn Progress.reaches(self, id: Id) -> Bool {
   @readings.has(id) and danger.find(@hazards, id) is none
 }
 
-// Reads one more word, which is matched against the options.
-fn Vocabulary.advance(self, progress: Progress, options: [Id], typed: Str) -> Progress {
+// Reads one more word, which is matched against the options and the slots.
+fn Vocabulary.advance(
+  self,
+  progress: Progress,
+  options: [Id],
+  slots: [Id],
+  typed: Str,
+) -> Progress {
   proved require @can_make(progress.trace())
   proved require @words.are_distinct_words(options) and every id in options {
     progress.matched < id and @words.path(id).size == progress.matched + 1
@@ -228,7 +236,7 @@ fn Vocabulary.advance(self, progress: Progress, options: [Id], typed: Str) -> Pr
   claim result.trace() == @step_among(progress.trace(), options, typed)
 
   if progress.readings.is_empty() { return progress }
-  readings = @words.matches(options, typed)
+  readings = @words.matches(options, slots, typed)
   hazards = danger.advance(@words, progress.hazards, progress.matched, typed, readings)
   is_stopped = danger.cover(hazards, readings)
   if is_stopped and hazards.all(hazard => hazard.at == progress.matched) {

@@ -233,11 +233,11 @@ fn next_pairs(earlier: Vocabulary, later: Vocabulary, pair: Pair) -> Map<Pair, F
 
     proof entry_is_enough(earlier, walk.before, typed)
     proof entry_is_enough(later, walk.after, typed)
-    progress = earlier.advance(pair.earlier, options, typed)
+    progress = earlier.advance(pair.earlier, options, [], typed)
     if progress.readings.is_empty() { continue }
     next = Pair {
       earlier: progress,
-      later: later.advance(pair.later, later_options.get(typed) else [], typed),
+      later: later.advance(pair.later, later_options.get(typed) else [], [], typed),
     }
 
     prove pattern.is_form(typed)

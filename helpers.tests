@@ -16,3 +16,16 @@ fn add_command(edit words: List<Word>, names: [Str]) {
     add_command(edit words[at].children, names[1..])
   }
 }
+
+// Builds a tree from whole commands, in which the words with these names are dangerous.
+pub fn marked(commands: [Str], dangerous: [Str] = ["reload"]) -> List<Word> {
+  mark(words_of(commands), dangerous)
+}
+
+fn mark(words: [Word], dangerous: [Str]) -> List<Word> {
+  words.map(word => Word {
+    ..word,
+    is_dangerous: dangerous.has(word.name),
+    children: mark(word.children, dangerous),
+  })
+}

@@ -77,7 +77,7 @@ fn Vocabulary.extend_phrases(self, phrases: Map<Progress, Text>, word: Id) -> Ma
         has_no_doubt(extended, word)
       }
 
-      next = @advance(progress, options, typed)
+      next = @advance(progress, options, [], typed)
       proof full_word_leaves_no_doubt(self, progress.trace(), word)
       if not next.reaches(word) { continue }
       longer: Text = if phrase.is_empty() { typed } else { "{phrase} {typed}" }

@@ -9,6 +9,8 @@ pub type MinLength = Int where it >= 1
 
 // One word of a command, along with the words that may follow it.
 pub data Word is Json {
+  // A name in angle brackets, such as "<host>", makes this a slot, which takes a typed word as its
+  // value.
   name: Text,
   // Other spellings, which can be shortened just as the name can.
   aliases: List<Text> = [],
@@ -41,12 +43,18 @@ pub data Node {
   spellings: List<Text> = [],
   min_length: MinLength = 1,
   is_dangerous: Bool = false,
+  // A slot's one spelling is its name, which no typed word spells or abbreviates.
+  is_slot: Bool = false,
   role: Role,
   parent: Id,
   children: List<Id> = [],
 }
 
-pub type Tree { pub readonly nodes: List<Node>, by_spelling: Map<(Id, Text), Id> }
+pub type Tree {
+  pub readonly nodes: List<Node>,
+  by_spelling: Map<(Id, Text), Id>,
+  slot_by_parent: Map<Id, Id>,
+}
   claim @nodes.size > 0
   // Parents and children agree with each other.
   claim every id in 1..@nodes.size {
@@ -84,7 +92,16 @@ pub type Tree { pub readonly nodes: List<Node>, by_spelling: Map<(Id, Text), Id>
     }
   }
 
-pub type WordProblem = bad_spelling(Text) | spelling_in_use(Text) | abbreviates_dangerous(Text)
+pub type WordProblem =
+  | bad_spelling(Text)
+  | spelling_in_use(Text)
+  | abbreviates_dangerous(Text)
+  | starts_like_slot(Text)
+  | slot_comes_first
+  | second_slot
+  | slot_is_dangerous
+  | slot_has_alias
+  | slot_has_min_length
 
 // Says which word was refused, by the names that lead to it.
 pub data InvalidWord { phrase: Text, problem: WordProblem }
@@ -97,6 +114,13 @@ InvalidWord is Shown {
       :spelling_in_use(spelling) => "\"{spelling}\" is already in use there"
       :abbreviates_dangerous(short) =>
         "it's dangerous, and \"{short}\" abbreviates another of its spellings"
+      :starts_like_slot(spelling) =>
+        "\"{spelling}\" starts with <, as only the name of a slot such as <host> may"
+      :slot_comes_first => "a slot can't be a first word"
+      :second_slot => "there's already a slot there"
+      :slot_is_dangerous => "a slot can't be dangerous"
+      :slot_has_alias => "a slot can't have an alias"
+      :slot_has_min_length => "a slot can't have a minimum length above 1"
     }
 
     "can't add \"{@phrase}\": {reason}"
@@ -108,7 +132,7 @@ pub fn Tree.new(words: [Word]) -> Tree {
   claim if succeeds { result.has_words(root, words) }
 
   top = Node { phrase: "", role: :group, parent: root }
-  var tree = Tree { nodes: [top], by_spelling: Map() }
+  var tree = Tree { nodes: [top], by_spelling: Map(), slot_by_parent: Map() }
   tree.add_all(root, words)
   tree
 }
@@ -166,6 +190,8 @@ fn Tree.add(edit self, parent: Id, word: Word) -> Id {
     fail InvalidWord { phrase, problem: :abbreviates_dangerous(short) }
   }
 
+  if @slot_problem(parent, word) is some(problem) { fail InvalidWord { phrase, problem } }
+
   id = @nodes.size
   for at, spelling in spellings {
     invariant every done in spellings[..at] { @by_spelling.get((parent, done)) == id }
@@ -178,17 +204,39 @@ fn Tree.add(edit self, parent: Id, word: Word) -> Id {
     @by_spelling[(parent, spelling)] = id
   }
 
+  is_slot = is_slot_name(word.name)
+  if is_slot { @slot_by_parent[parent] = id }
   @nodes.push(Node {
     phrase,
     spellings,
     min_length: word.min_length,
     is_dangerous: word.is_dangerous,
+    is_slot,
     role: role_of(word, @nodes[parent].role),
     parent,
   })
 
   @nodes[parent].children.push(id)
   id
+}
+
+// Says what's wrong with a slot, or with another word that looks like one.
+fn Tree.slot_problem(self, parent: Id, word: Word) -> WordProblem? {
+  if not is_slot_name(word.name) {
+    if word.name.starts_with("<") { return :starts_like_slot(word.name) }
+    return :starts_like_slot(try word.aliases.first_where(alias => alias.starts_with("<")))
+  }
+
+  if parent == root { return :slot_comes_first }
+  if @slot_by_parent.has(parent) { return :second_slot }
+  if word.is_dangerous { return :slot_is_dangerous }
+  if not word.aliases.is_empty() { return :slot_has_alias }
+  if word.min_length > 1 { return :slot_has_min_length }
+  none
+}
+
+fn is_slot_name(name: Str) -> Bool {
+  name.size > 2 and name.starts_with("<") and name.ends_with(">")
 }
 
 // Returns the first spelling that's only the start of another.
@@ -218,8 +266,13 @@ pub fn Tree.next_words(self, ids: [Id]) -> List<Id> {
   ids.flat_map(id => @nodes[id].children)
 }
 
-// Returns the same words, each under every one of its forms. Matching a form against just its own
-// entry gives the same answer as matching it against them all.
+// Returns the slots that may follow any of these.
+pub fn Tree.next_slots(self, ids: [Id]) -> List<Id> {
+  ids.filter_map(id => @slot_by_parent.get(id))
+}
+
+// Returns the words that may follow, each under every one of its forms. Matching a form against
+// just its own entry gives the same answer as matching it against them all.
 pub fn Tree.next_words_by_form(self, ids: [Id]) -> Map<Text, List<Id>> {
   proved require @has_all(ids)
   claim every form: Text {
@@ -254,21 +307,28 @@ pub fn Tree.next_words_by_form(self, ids: [Id]) -> Map<Text, List<Id>> {
   by_form
 }
 
-// Returns the options that a typed word can stand for, whether or not they're dangerous. If it
-// spells any of them in full, it stands for no others.
-pub fn Tree.matches(self, options: [Id], typed: Str) -> List<Id> {
+// Returns the options that a typed word can stand for, whether or not they're dangerous, and the
+// slots that take it. If it spells any option in full, it stands for no others and is no value.
+pub fn Tree.matches(self, options: [Id], slots: [Id], typed: Str) -> List<Id> {
   proved require @has_all(options)
   claim result == @matching(options, typed)
 
   spelled = options.filter(id => @nodes[id].is_spelled(typed))
   if not spelled.is_empty() { return spelled }
-  options.filter(id => @nodes[id].is_abbreviated(typed))
+  abbreviated = options.filter(id => @nodes[id].is_abbreviated(typed))
+  if slots.is_empty() { return abbreviated }
+
+  // Ids are in the vocabulary's order.
+  parents = Set.of(abbreviated.map(id => @nodes[id].parent))
+  (abbreviated + slots.filter(id => not parents.has(@nodes[id].parent))).sorted()
 }
 
-pub fn Node.is_spelled(self, typed: Str) -> Bool { @spellings.any(spelling => spelling == typed) }
+pub fn Node.is_spelled(self, typed: Str) -> Bool {
+  not @is_slot and @spellings.any(spelling => spelling == typed)
+}
 
 pub fn Node.starts_with(self, typed: Str) -> Bool {
-  @spellings.any(spelling => spelling.starts_with(typed))
+  not @is_slot and @spellings.any(spelling => spelling.starts_with(typed))
 }
 
 fn Node.is_abbreviated(self, typed: Str) -> Bool {
@@ -283,10 +343,12 @@ pub fn Node.is_reached(self, typed: Str) -> Bool {
 }
 
 // Returns every start of the name and of each alias, once each, whether or not it's long enough.
+// A slot has none.
 pub fn Node.forms(self) -> List<Text> {
   claim every form: Text { result.has(form) == (form.size > 0 and starts(form, self)) }
   claim result.all_distinct(form => form)
 
+  if @is_slot { return [] }
   var forms = Set<Text>()
   for done, spelling in @spellings {
     invariant every form: Text {
@@ -314,7 +376,7 @@ pub fn Tree.phrases(self, ids: [Id]) -> List<Text> {
   ids.map(id => @nodes[id].phrase)
 }
 
-// Returns the word that a phrase ends at, if all of the phrase is spelled in full.
+// Returns the word that a phrase ends at, if it has each word in full, and each slot's name.
 pub fn Tree.find(self, phrase: Str) -> Id? {
   claim every id: Id { (result == id) == @is_in_full(id, phrase.word_list()) }
 

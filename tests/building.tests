@@ -1,6 +1,7 @@
 // Which words a vocabulary takes, and what it says about the rest.
 
 import abbrev { InvalidPreference, InvalidWord, Preference, Vocabulary, Word }
+import ../helpers { words_of }
 import ./worlds { spellings }
 
 test "a dangerous word is only refused if it could be abbreviated, and otherwise never is" {
@@ -58,6 +59,36 @@ test "a refusal says which word it's about, and why" {
     == `can't add "show inet": "ip" is already in use there`
   expect refusal(Word { name: "key", aliases: ["keys"], is_dangerous: true })
     == `can't add "show key": it's dangerous, and "key" abbreviates another of its spellings`
+}
+
+test "a slot can't come first, have a slot beside it, or be marked as a spelling is" {
+  expect Vocabulary([Word { name: "<host>" }]) fails InvalidWord {
+    phrase: "<host>",
+    problem: :slot_comes_first,
+  }
+
+  expect refusal(Word { name: "host", children: words_of(["<host>", "<address>"]) })
+    == `can't add "show host <address>": there's already a slot there`
+  expect refusal(Word { name: "<file>", is_dangerous: true })
+    == `can't add "show <file>": a slot can't be dangerous`
+  expect refusal(Word { name: "<file>", aliases: [each("f", "<f>", "<file>")] })
+    == `can't add "show <file>": a slot can't have an alias`
+  expect refusal(Word { name: "<file>", min_length: 2 })
+    == `can't add "show <file>": a slot can't have a minimum length above 1`
+}
+
+test "only a slot's name may start with an angle bracket" {
+  name = each("<=", "<", "<>", "<a>b")
+  expect refusal(Word { name })
+    == "can't add \"show {name}\": \"{name}\" starts with <, as only the name of a slot such as "
+      + "<host> may"
+  expect Vocabulary([Word { name: "less", aliases: ["lt", "<lt>"] }]) fails InvalidWord {
+    phrase: "less",
+    problem: :starts_like_slot("<lt>"),
+  }
+
+  expect refusal(Word { name: each(">=", "a<b>", "<é>") }) == "accepted"
+  expect refusal(Word { name: each("<a b>", "<a|b>") }).contains("has a space")
 }
 
 test "a refusal says which preference it's about, and why" {

@@ -1,20 +1,7 @@
 // The doubt that the start of a dangerous word casts on its neighbors.
 
 import abbrev { InvalidPreference, Preference, Vocabulary, Word, compare }
-import ../helpers { words_of }
-
-// Builds a tree from whole commands, in which the words with these names are dangerous.
-fn marked(commands: [Str], dangerous: [Str] = ["reload"]) -> List<Word> {
-  mark(words_of(commands), dangerous)
-}
-
-fn mark(words: [Word], dangerous: [Str]) -> List<Word> {
-  words.map(word => Word {
-    ..word,
-    is_dangerous: dangerous.has(word.name),
-    children: mark(word.children, dangerous),
-  })
-}
+import ../helpers { marked, words_of }
 
 test "the start of a dangerous word doesn't run its neighbor" {
   vocabulary = Vocabulary(marked(["reload", "release"]))

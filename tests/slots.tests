@@ -1,0 +1,80 @@
+// Commands that take values.
+
+import abbrev { Preference, Vocabulary, Word }
+import ../helpers { marked, words_of }
+
+const pings: List<Word> = words_of(["ping <host>", "ping <host> count <n>"])
+
+const shows: List<Word> = words_of([
+  "show interfaces",
+  "show interfaces brief",
+  "show interfaces <name>",
+  "show interfaces <name> counters",
+  "show ip route",
+])
+
+test "a slot takes one word, of any characters" {
+  vocabulary = Vocabulary(pings)
+  expect vocabulary.expand("p 10.0.0.1 c 5") == :command("ping <host> count <n>")
+  expect vocabulary.expand(each("ping a|b*", "ping count")) == :command("ping <host>")
+  expect vocabulary.expand("ping") == :incomplete(["ping <host>"])
+  expect vocabulary.expand("ping a b") == :unknown(2)
+  expect vocabulary.commands() == ["ping <host>", "ping <host> count <n>"]
+}
+
+test "a slot doesn't take an abbreviation of the word beside it, whatever follows" {
+  vocabulary = Vocabulary(shows)
+  expect vocabulary.expand("sh int br") == :command("show interfaces brief")
+  expect vocabulary.expand("sh int briefs") == :command("show interfaces <name>")
+  expect vocabulary.expand("sh int Eth0 c") == :command("show interfaces <name> counters")
+  expect vocabulary.expand("sh int b c") == :unknown(3)
+}
+
+test "a start that's below a word's minimum length is a value" {
+  var words = copy shows
+  words[0].children[0].children[0].min_length = 2
+  expect Vocabulary(words).expand("sh int b c") == :command("show interfaces <name> counters")
+  expect Vocabulary(words).expand("sh int br c") == :unknown(3)
+}
+
+test "under another parent, a full spelling beats a slot, and an abbreviation casts doubt" {
+  vocabulary = Vocabulary(shows)
+  expect vocabulary.expand("s i eth0") == :command("show interfaces <name>")
+  expect vocabulary.expand("s i route") == :command("show ip route")
+  expect vocabulary.expand("s i r") == :ambiguous(["show interfaces <name>", "show ip route"])
+  expect vocabulary.expand("s i r c") == :command("show interfaces <name> counters")
+}
+
+test "a preference settles the doubt between a slot and a word" {
+  vocabulary = Vocabulary(shows, [Preference { typed: "s i *", means: "show ip" }])
+  expect vocabulary.expand("s i r") == :command("show ip route")
+  expect vocabulary.expand("s i eth0") == :command("show interfaces <name>")
+}
+
+test "a value doesn't hide the start of a dangerous word" {
+  vocabulary = Vocabulary(marked(["delete <file>", "delete all", "debug tcp"], ["delete", "all"]))
+  expect vocabulary.expand("delete al") == :too_short(1, ["delete all"])
+  expect vocabulary.expand("delete alt") == :command("delete <file>")
+  expect vocabulary.expand("de x") == :too_short(0, ["delete"])
+  expect vocabulary.expand("de t") == :ambiguous(["delete <file>", "debug tcp"])
+  expect vocabulary.expand("de tcp") == :command("debug tcp")
+}
+
+test "a slot may be reserved, and doesn't take the start of a reserved word" {
+  vocabulary = Vocabulary([
+    Word { name: "kill", children: [Word { name: "<job>", is_reserved: true }] },
+    Word {
+      name: "stop",
+      children: [Word { name: "<job>" }, Word { name: "all", is_reserved: true }],
+    },
+  ])
+
+  expect vocabulary.expand("k 7") == :reserved("kill <job>")
+  expect vocabulary.expand("s a") == :reserved("stop all")
+}
+
+test "a slot's name is a value like any other, and no full spelling" {
+  vocabulary = Vocabulary(words_of(["ping <host>", "print <file>"]))
+  expect vocabulary.expand(each("p <host>", "p <h")) == :ambiguous(["ping <host>", "print <file>"])
+  expect vocabulary.expand("pi <file>") == :command("ping <host>")
+}
