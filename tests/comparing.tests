@@ -147,12 +147,12 @@ fn phrases_of(typed: Str) -> List<Text> {
 test "the breaks are exactly the phrases that stop meaning their command, once each and in order" {
   set_time_limit(120s)
   var rng = random.new(each(0..300))
-  first = random_world(edit rng)
+  first = random_world(edit rng, has_slots: false)
   second = first.revised(edit rng)
   (earlier, later) = (first.vocabulary(), second.vocabulary())
 
   var broken = Map<Text, (Text, Expansion)>()
-  for words in all_phrases() {
+  for words in all_phrases(has_slots: false) {
     phrase = words.join(" ")
     :command(was) = earlier.expand(phrase) else continue
     now = later.expand(phrase)
@@ -180,7 +180,7 @@ test "the breaks are exactly the phrases that stop meaning their command, once e
 test "the suggested preferences bring back their phrases, and change no others" {
   set_time_limit(120s)
   var rng = random.new(each(0..300))
-  first = random_world(edit rng)
+  first = random_world(edit rng, has_slots: false)
   second = first.revised(edit rng)
   (earlier, later) = (first.vocabulary(), second.vocabulary())
   breaks = compare(earlier, later)
@@ -202,7 +202,7 @@ test "the suggested preferences bring back their phrases, and change no others" 
     for phrase in phrases_of(found.typed) { restored[phrase] = :command(command) }
   }
 
-  for words in all_phrases() {
+  for words in all_phrases(has_slots: false) {
     phrase = words.join(" ")
     expect mended.expand(phrase) == (restored.get(phrase) else later.expand(phrase))
   }

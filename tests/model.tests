@@ -3,7 +3,7 @@
 
 import abbrev { Expansion, Word }
 import random
-import ./worlds { Wish, World, all_phrases, random_world }
+import ./worlds { Wish, World, all_phrases, is_slot, random_world }
 
 // `cut` is the position of the first dangerous word that the phrase abbreviates.
 data Path { names: List<Text>, last: Word, is_reserved: Bool, cut: Int? = none }
@@ -19,20 +19,34 @@ fn Path.extensions(self) -> List<Path> {
   })
 }
 
+fn starts(typed: Str, word: Word) -> Bool {
+  not is_slot(word.name) and ([word.name] + word.aliases).any(whole => whole.starts_with(typed))
+}
+
+// Whether a word beside the slot keeps it from taking a typed word that spells nothing in full.
+fn captures(parent: Word, typed: Str) -> Bool {
+  parent.children.any(word => starts(typed, word) and typed.char_count() >= word.min_length)
+}
+
 fn texts(paths: [Path]) -> List<Text> { paths.map(path => path.text()) }
 
 fn model_expand(world: World, phrase: [Text]) -> Expansion {
   top = Word { name: "", children: world.words }
   var paths: List<Path> = [Path { names: [], last: top, is_reserved: false }]
   for at, typed in phrase {
-    started = paths.flat_map(path => path.extensions()).filter(path => {
-      path.last.name.starts_with(typed) or path.last.aliases.any(alias => alias.starts_with(typed))
-    })
+    options = paths.flat_map(path => path.extensions().filter(next => {
+      if is_slot(next.last.name) {
+        not captures(path.last, typed)
+      } else {
+        starts(typed, next.last)
+      }
+    }))
 
-    if started.is_empty() { return :unknown(at) }
+    if options.is_empty() { return :unknown(at) }
+    started = options.filter(path => not is_slot(path.last.name))
     paths = started.filter(path => path.last.name == typed or path.last.aliases.has(typed))
     if paths.is_empty() {
-      paths = started.filter(path => typed.char_count() >= path.last.min_length)
+      paths = options.filter(path => typed.char_count() >= path.last.min_length)
       for edit path in paths {
         if path.last.is_dangerous and path.cut is none { path.cut = at }
       }
@@ -86,9 +100,9 @@ fn covers(wish: Wish, phrase: [Text]) -> Bool {
 
 test "every phrase expands as it does in the model" {
   set_time_limit(120s)
-  phrases = all_phrases()
   var rng = random.new(each(0..100))
-  world = random_world(edit rng)
+  world = random_world(edit rng, has_slots: each(false, true))
+  phrases = all_phrases(world.has_slots)
   vocabulary = world.vocabulary()
   for phrase in phrases {
     expect (phrase, vocabulary.expand(phrase.join(" "))) == (phrase, model_expand(world, phrase))
@@ -101,9 +115,9 @@ fn without_danger(words: [Word]) -> List<Word> {
 
 test "marking words as dangerous can make a phrase too short, and changes no other answer" {
   set_time_limit(120s)
-  phrases = all_phrases().map(words => words.join(" "))
   var rng = random.new(each(0..100))
-  world = random_world(edit rng)
+  world = random_world(edit rng, has_slots: each(false, true))
+  phrases = all_phrases(world.has_slots).map(words => words.join(" "))
   marked = world.vocabulary()
   plain = World { ..world, words: without_danger(world.words) }.vocabulary()
   for phrase in phrases {

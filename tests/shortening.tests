@@ -37,9 +37,9 @@ test "only a command in full has a short form" {
 test "every command has a short form that expands back, and no shorter phrase does" {
   set_time_limit(120s)
   var rng = random.new(each(0..200))
-  vocabulary = random_world(edit rng).vocabulary()
+  vocabulary = random_world(edit rng, has_slots: false).vocabulary()
   var fewest = Map<Text, Int>()
-  for words in all_phrases() {
+  for words in all_phrases(has_slots: false) {
     phrase = words.join(" ")
     :command(command) = vocabulary.expand(phrase) else continue
     edit count = fewest.get_or_insert(command, phrase.char_count())

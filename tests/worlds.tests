@@ -8,7 +8,7 @@ const max_depth_of_tree = 3
 // A preference with its pattern written out, so that a model needn't parse it.
 pub data Wish { forms: List<List<Text>>, is_open: Bool, names: List<Text> }
 
-pub data World { words: List<Word>, wishes: List<Wish> }
+pub data World { words: List<Word>, wishes: List<Wish>, has_slots: Bool }
 
 pub fn World.preferences(self) -> List<Preference> {
   @wishes.map(wish => Preference {
@@ -24,26 +24,37 @@ pub const spellings: List<Text> = [
   "a", "é", "aa", "aé", "éa", "éé", "aaa", "aaé", "aéa", "aéé", "éaa", "éaé", "ééa", "ééé",
 ]
 
-// Returns every phrase that could match anything in a world.
-pub fn all_phrases() -> List<List<Text>> {
+const slot_names: List<Text> = ["<v>", "<w>"]
+
+// What's typed for a slot. Besides the spellings, there's a slot's name, a pattern's own symbols
+// and some plain values.
+pub const values: List<Text> = spellings + ["<v>", "a|b*", "1", "x"]
+
+pub fn is_slot(name: Str) -> Bool { name.starts_with("<") }
+
+// Returns every phrase that could match anything in a world, with any of those values.
+pub fn all_phrases(has_slots: Bool) -> List<List<Text>> {
   var all: List<List<Text>> = [[]], next = 0
   while all[next].size < max_depth_of_tree {
-    for spelling in spellings { all.push(all[next] + [spelling]) }
+    for typed in if has_slots and next > 0 { values } else { spellings } {
+      all.push(all[next] + [typed])
+    }
+
     next += 1
   }
 
   all
 }
 
-pub fn random_world(edit rng: random.Rng) -> World {
-  words = random_words(edit rng, [], max_depth_of_tree)
-  World { wishes: random_wishes(edit rng, words), words }
+pub fn random_world(edit rng: random.Rng, has_slots: Bool) -> World {
+  words = random_words(edit rng, [], max_depth_of_tree, has_slots)
+  World { wishes: random_wishes(edit rng, words), words, has_slots }
 }
 
 // Returns a later version, with some words removed, renamed, merged, moved, re-marked or added.
 pub fn World.revised(self, edit rng: random.Rng) -> World {
-  words = revised_words(edit rng, @words, max_depth_of_tree)
-  World { wishes: random_wishes(edit rng, words), words }
+  words = revised_words(edit rng, @words, max_depth_of_tree, @has_slots)
+  World { ..self, wishes: random_wishes(edit rng, words), words }
 }
 
 // A word that takes in a neighbor gets its spellings and its children, and may be renamed.
@@ -65,7 +76,7 @@ fn rename(edit rng: random.Rng, edit word: Word) {
   swap(edit word.name, edit word.aliases[at])
 }
 
-fn revised_words(edit rng: random.Rng, words: [Word], depth: Int) -> List<Word> {
+fn revised_words(edit rng: random.Rng, words: [Word], depth: Int, has_slots: Bool) -> List<Word> {
   var kept = List<Word>()
   for original in words {
     var word = copy original
@@ -80,7 +91,7 @@ fn revised_words(edit rng: random.Rng, words: [Word], depth: Int) -> List<Word> 
 
     drop_refused_aliases(edit word)
     if depth > 1 {
-      word.children = revised_words(edit rng, word.children, depth - 1)
+      word.children = revised_words(edit rng, word.children, depth - 1, has_slots)
     }
 
     kept.push(word)
@@ -93,19 +104,29 @@ fn revised_words(edit rng: random.Rng, words: [Word], depth: Int) -> List<Word> 
   }
 
   if rng.below(4) == 0 { rng.shuffle(edit kept) }
-  if rng.below(3) == 0 { random_words(edit rng, kept, depth) } else { kept }
+  if rng.below(3) == 0 { random_words(edit rng, kept, depth, has_slots) } else { kept }
 }
 
 // Adds a few new words beside the given ones.
-fn random_words(edit rng: random.Rng, take words: List<Word>, depth: Int) -> List<Word> {
+fn random_words(
+  edit rng: random.Rng,
+  take words: List<Word>,
+  depth: Int,
+  has_slots: Bool,
+) -> List<Word> {
   for _ in 0..=rng.below(4) {
-    name = spellings[rng.below(spellings.size)]
+    wants_slot = has_slots and depth < max_depth_of_tree and rng.below(3) == 0
+    names = if wants_slot { slot_names } else { spellings }
+    name = names[rng.below(names.size)]
     if is_taken(words, name) { continue }
     var word = Word { name }
     if rng.below(5) < 2 { add_aliases(edit rng, edit word, words) }
     mark_at_random(edit rng, edit word)
     drop_refused_aliases(edit word)
-    if depth > 1 and rng.below(4) > 0 { word.children = random_words(edit rng, [], depth - 1) }
+    if depth > 1 and rng.below(4) > 0 {
+      word.children = random_words(edit rng, [], depth - 1, has_slots)
+    }
+
     words.push(word)
   }
 
@@ -114,6 +135,7 @@ fn random_words(edit rng: random.Rng, take words: List<Word>, depth: Int) -> Lis
 
 // An alias may start, extend or repeat another of the word's own spellings.
 fn add_aliases(edit rng: random.Rng, edit word: Word, siblings: [Word]) {
+  if is_slot(word.name) { return }
   for _ in 0..=rng.below(3) {
     alias = spellings[rng.below(spellings.size)]
     if not is_taken(siblings, alias) { word.aliases.push(alias) }
@@ -137,12 +159,16 @@ fn drop_refused_aliases(edit word: Word) {
 }
 
 fn is_taken(words: [Word], spelling: Text) -> Bool {
+  if is_slot(spelling) { return words.any(word => is_slot(word.name)) }
   words.any(word => word.name == spelling or word.aliases.has(spelling))
 }
 
 fn mark_at_random(edit rng: random.Rng, edit word: Word) {
-  word.min_length = if rng.below(6) == 0 { 2 + rng.below(3) } else { 1 }
-  word.is_dangerous = rng.below(8) == 0
+  if not is_slot(word.name) {
+    word.min_length = if rng.below(6) == 0 { 2 + rng.below(3) } else { 1 }
+    word.is_dangerous = rng.below(8) == 0
+  }
+
   word.is_reserved = rng.below(16) == 0
   word.stands_alone = rng.below(2) == 0
 }
@@ -154,6 +180,7 @@ fn random_wishes(edit rng: random.Rng, words: [Word]) -> List<Wish> {
     var options = copy words, is_reserved = false
     while rng.choice(options) is some(choice) {
       word = copy choice
+      if is_slot(word.name) { break }
       wish.forms.push(random_forms(edit rng, word))
       wish.names.push(word.name)
       is_reserved = is_reserved or word.is_reserved
