@@ -4,6 +4,7 @@ pub module
 
 part comparing
 part shortening
+part values
 part rules/abbrev
 part proofs/abbrev
 part proofs/shortening
@@ -98,7 +99,8 @@ fn Vocabulary.command_id(self, command: Str) -> Id? {
   if @words.nodes[id].role is :command { id } else { none }
 }
 
-// Says what a phrase means. Its words are separated by ASCII whitespace.
+// Says what a phrase means. Its words are separated by ASCII whitespace. To get a command's values
+// too, call `invocation`.
 pub fn Vocabulary.expand(self, phrase: Str) -> Expansion {
   spec typed = phrase.word_list()
 

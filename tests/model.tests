@@ -1,7 +1,7 @@
 // A slow and plain version of expanding, which works on the caller's own words and shares no code
 // with the package.
 
-import abbrev { Expansion, Word }
+import abbrev { Expansion, Invocation, Value, Word }
 import random
 import ./worlds { Wish, World, all_phrases, is_slot, random_world }
 
@@ -106,6 +106,29 @@ test "every phrase expands as it does in the model" {
   vocabulary = world.vocabulary()
   for phrase in phrases {
     expect (phrase, vocabulary.expand(phrase.join(" "))) == (phrase, model_expand(world, phrase))
+  }
+}
+
+test "a command's line in full runs it again, with the same values" {
+  set_time_limit(120s)
+  var rng = random.new(each(0..100))
+  vocabulary = random_world(edit rng, has_slots: true).vocabulary()
+  for words in all_phrases(has_slots: true) {
+    phrase = words.join(" ")
+    :command(command) = vocabulary.expand(phrase) else {
+      expect vocabulary.invocation(phrase) is none
+      continue
+    }
+
+    var values = List<Value>(), line = command.words().map(name => Text(name))
+    for at, name in copy line {
+      if not is_slot(name) { continue }
+      values.push(Value { slot: name, text: words[at] })
+      line[at] = words[at]
+    }
+
+    wanted = Invocation { command, values, line: line.join(" ") }
+    expect vocabulary.invocation(phrase) == wanted and vocabulary.invocation(wanted.line) == wanted
   }
 }
 

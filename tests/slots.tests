@@ -1,7 +1,13 @@
 // Commands that take values.
 
-import abbrev { Preference, Vocabulary, Word }
+import abbrev { Invocation, Preference, Value, Vocabulary, Word }
 import ../helpers { marked, words_of }
+
+// Returns the command that a phrase runs, followed by its values.
+fn run(vocabulary: Vocabulary, phrase: Str) -> List<Text> {
+  found = vocabulary.invocation(phrase) else return []
+  [found.command] + found.values.map(value => value.text)
+}
 
 const pings: List<Word> = words_of(["ping <host>", "ping <host> count <n>"])
 
@@ -22,18 +28,39 @@ test "a slot takes one word, of any characters" {
   expect vocabulary.commands() == ["ping <host>", "ping <host> count <n>"]
 }
 
+test "a command comes with its values in order, and its line in full" {
+  expect Vocabulary(pings).invocation("p 10.0.0.1 c 5") == Invocation {
+    command: "ping <host> count <n>",
+    values: [Value { slot: "<host>", text: "10.0.0.1" }, Value { slot: "<n>", text: "5" }],
+    line: "ping 10.0.0.1 count 5",
+  }
+
+  expect Vocabulary(pings).invocation(each("ping", "ping a b")) is none
+  expect Vocabulary(shows).invocation("sh int br")
+    == Invocation { command: "show interfaces brief", values: [], line: "show interfaces brief" }
+}
+
+test "a value comes back exactly as it was typed" {
+  text = each("a|b*", "count", "*", "<n>", `"a`, "%41", "É\u{a0}\u{1}\u{b}")
+  expect Vocabulary(pings).invocation(" p\t{text}\n") == Invocation {
+    command: "ping <host>",
+    values: [Value { slot: "<host>", text }],
+    line: "ping {text}",
+  }
+}
+
 test "a slot doesn't take an abbreviation of the word beside it, whatever follows" {
   vocabulary = Vocabulary(shows)
   expect vocabulary.expand("sh int br") == :command("show interfaces brief")
-  expect vocabulary.expand("sh int briefs") == :command("show interfaces <name>")
-  expect vocabulary.expand("sh int Eth0 c") == :command("show interfaces <name> counters")
+  expect run(vocabulary, "sh int briefs") == ["show interfaces <name>", "briefs"]
+  expect run(vocabulary, "sh int Eth0 c") == ["show interfaces <name> counters", "Eth0"]
   expect vocabulary.expand("sh int b c") == :unknown(3)
 }
 
 test "a start that's below a word's minimum length is a value" {
   var words = copy shows
   words[0].children[0].children[0].min_length = 2
-  expect Vocabulary(words).expand("sh int b c") == :command("show interfaces <name> counters")
+  expect run(Vocabulary(words), "sh int b c") == ["show interfaces <name> counters", "b"]
   expect Vocabulary(words).expand("sh int br c") == :unknown(3)
 }
 
@@ -42,7 +69,7 @@ test "under another parent, a full spelling beats a slot, and an abbreviation ca
   expect vocabulary.expand("s i eth0") == :command("show interfaces <name>")
   expect vocabulary.expand("s i route") == :command("show ip route")
   expect vocabulary.expand("s i r") == :ambiguous(["show interfaces <name>", "show ip route"])
-  expect vocabulary.expand("s i r c") == :command("show interfaces <name> counters")
+  expect run(vocabulary, "s i r c") == ["show interfaces <name> counters", "r"]
 }
 
 test "a preference settles the doubt between a slot and a word" {
@@ -54,7 +81,7 @@ test "a preference settles the doubt between a slot and a word" {
 test "a value doesn't hide the start of a dangerous word" {
   vocabulary = Vocabulary(marked(["delete <file>", "delete all", "debug tcp"], ["delete", "all"]))
   expect vocabulary.expand("delete al") == :too_short(1, ["delete all"])
-  expect vocabulary.expand("delete alt") == :command("delete <file>")
+  expect run(vocabulary, "delete alt") == ["delete <file>", "alt"]
   expect vocabulary.expand("de x") == :too_short(0, ["delete"])
   expect vocabulary.expand("de t") == :ambiguous(["delete <file>", "debug tcp"])
   expect vocabulary.expand("de tcp") == :command("debug tcp")
