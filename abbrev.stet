@@ -13,7 +13,7 @@ part proofs/reporting
 part proofs/mending
 
 import ./hazards as danger { Hazard }
-import ./pattern { Forms, Pattern }
+import ./pattern { Forms, Pattern, WordSet }
 import ./preferences as preferring { Preferences, Rank }
 import ./tree { Id, Tree, root }
 

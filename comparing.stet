@@ -107,7 +107,7 @@ fn break_for(earlier: Vocabulary, later: Vocabulary, ending: Ending) -> Break {
 
   proof words_can_be_written(walk_of(earlier, later, []), ending.words, ending.change)
   typed = Pattern { words: ending.words }.text()
-  example = ending.words.map(forms => shortest_of(forms))
+  example = ending.words.map(set => shortest_of(set.forms))
   change = ending.change
   found = Break {
     typed,
@@ -138,7 +138,7 @@ data Change { was: Id, now: Expansion, candidate: Id? }
 
 // Ways to finish a phrase that all lead to the same change. Each word's forms are sorted, so that
 // equal sets compare as equal.
-data Ending { words: List<Forms>, change: Change }
+data Ending { words: List<WordSet>, change: Change }
 
 // There are far too many phrases to try one by one. But those that reach the same Pair have the
 // same endings, so each Pair is explored once.
@@ -205,7 +205,10 @@ fn endings_of(here: Change?, first_words: Map<Ending, Forms>) -> List<Ending> {
   var endings = List<Ending>()
   if here is some(change) { endings.push(Ending { words: [], change }) }
   for rest, forms in first_words {
-    endings.push(Ending { words: [forms.sorted()] + rest.words, change: rest.change })
+    endings.push(Ending {
+      words: [WordSet { forms: forms.sorted() }] + rest.words,
+      change: rest.change,
+    })
   }
 
   endings

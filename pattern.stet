@@ -2,19 +2,28 @@
 //
 // Letters in brackets can be cut off from the end, so "sh[ow]" is sh, sho or show. A bar separates
 // alternatives, and a final "*" stands for any further words, or none.
+//
+// For values, "<any>" is any word, and "<not:a[ll]|b>" is any but those. A value that has one of
+// these symbols, or starts with "<", is percent-encoded, as in "<is:a%7Cb>".
 
 part rules/pattern, proofs/pattern
 
 const syntax = ascii_set("[]|*")
 const further_words = "*"
+const any_word = "<any>"
 
 // The ways of typing one word.
 pub type Forms = List<Text>
 
-// A phrase fits if each of its words is among the forms for that position.
-pub data Pattern { words: List<Forms>, is_open: Bool = false }
+// Some forms, or every word but those.
+pub data WordSet { forms: Forms, is_negated: Bool = false }
 
-// Whether this text would mean only itself in a pattern.
+pub fn WordSet.has(self, typed: Str) -> Bool { @forms.any(form => form == typed) != @is_negated }
+
+// A phrase fits if each of its words is in the set for that position.
+pub data Pattern { words: List<WordSet>, is_open: Bool = false }
+
+// Whether this text has none of a pattern's symbols.
 pub fn is_literal(text: Str) -> Bool {
   claim result == is_plain(text)
 
@@ -43,7 +52,7 @@ pub fn parse(text: Str) -> Pattern? {
   claim (result is not none) == is_pattern(text)
   claim if result is some(pattern) { pattern.is_written(text) }
 
-  var parts = text.words().list(), words = List<Forms>()
+  var parts = text.words().list(), words = List<WordSet>()
   is_open = parts.last() == further_words
   if is_open { _ = parts.pop() }
   if parts.is_empty() { return none }
@@ -51,13 +60,31 @@ pub fn parse(text: Str) -> Pattern? {
   Pattern { words, is_open }
 }
 
-fn parse_part(part: Str) -> Forms? {
-  claim (result is not none) == is_part(part)
-  claim if result is some(forms) { are_written(forms, part) }
+fn parse_part(part: Str) -> WordSet? {
+  if part == any_word { return WordSet { forms: [], is_negated: true } }
+  excepted = part.strip_prefix("<not:") else return WordSet { forms: try parse_list(part) }
+  WordSet { forms: try parse_list(try excepted.strip_suffix(">")), is_negated: true }
+}
+
+fn parse_list(list: Str) -> Forms? {
+  claim (result is not none) == is_part(list)
+  claim if result is some(forms) { are_written(forms, list) }
 
   var forms = Forms()
-  for span in part.split('|') { forms.append(try parse_span(span)) }
+  for span in list.split('|') {
+    forms.append(
+      if span.starts_with("<") { [try parse_escape(span)] } else { try parse_span(span) }
+    )
+  }
+
   forms
+}
+
+// A value that nobody could type is refused, since `compare` would report phrases that have it.
+fn parse_escape(text: Str) -> Text? {
+  encoded = try text.strip_prefix("<is:")?.strip_suffix(">")
+  value = try encoded.percent_decode()
+  if value.is_empty() or value.bytes.any(byte => byte.is_space()) { none } else { value }
 }
 
 fn parse_span(span: Str) -> Forms? {
@@ -93,15 +120,20 @@ fn parse_span(span: Str) -> Forms? {
 
 pub Pattern is Shown {
   fn text(self) -> Text {
-    claim if @words.size > 0 and every forms in @words { can_be_written(forms) } {
+    claim if @words.size > 0 and every set in @words { can_be_written(set.forms) } {
       @is_written(result)
     }
 
-    var parts = @words.map(forms => forms_text(forms))
+    var parts = @words.map(set => set.text())
     if @is_open { parts.push(further_words) }
-    proof if every forms in @words { can_be_written(forms) } { words_rejoin(parts) }
+    proof if every set in @words { can_be_written(set.forms) } { words_rejoin(parts) }
     parts.join(" ")
   }
+}
+
+pub fn WordSet.text(self) -> Text {
+  if not @is_negated { return forms_text(@forms) }
+  if @forms.is_empty() { any_word } else { "<not:{forms_text(@forms)}>" }
 }
 
 // A run of forms in which each has one more character than the last.
@@ -112,11 +144,18 @@ fn forms_text(forms: [Text]) -> Text {
     is_word(result) and result != "*" and is_part(result) and are_written(forms, result)
   }
 
-  spans = spans_of(forms.sorted())
-  texts = spans.map(span => span.text())
+  bare = forms.filter(form => not needs_escape(form)).sorted()
+  texts = spans_of(bare).map(span => span.text())
+    + forms.filter(form => needs_escape(form)).map(form => escape(form))
   proof if can_be_written(forms) { parts_come_back(texts) }
   texts.join("|")
 }
+
+fn needs_escape(form: Str) -> Bool {
+  not is_literal(form) or form.starts_with("<") or form.has_controls()
+}
+
+fn escape(form: Str) -> Text { "<is:{form.percent_encode()}>" }
 
 fn spans_of(sorted: [Text]) -> List<Span> {
   claim every span in result { span.is_among(sorted) }

@@ -10,9 +10,10 @@ import ./tree { Id, Tree }
 // candidates, so it can't override a full spelling, a minimum length or a dangerous word.
 pub data Preference is Json {
   // A phrase such as "sh int", or a pattern for several, such as "sh[ow]|d i[nt]". If it ends with
-  // " *", it covers longer phrases too, and prefers the commands that start with `means`.
+  // " *", it covers longer phrases too, and prefers the commands that start with `means`. At a
+  // slot's place it has certain values, or "<any>", or any but some, as in "<not:a[ll]|b>".
   typed: Text,
-  // The words that it stands for, in full.
+  // The words that it stands for, in full, with each slot's name.
   means: Text,
 }
 
@@ -110,12 +111,16 @@ fn rule_for(words: Tree, preference: Preference, position: Size) -> Rule fails P
   for at, id in path {
     invariant every done in 0..at { can_stand_for(parts[done], words.nodes[path[done]]) }
 
-    for count, form in typed.words[at] {
-      invariant every done in typed.words[at][..count] { tree.reaches(done, words.nodes[id]) }
+    // A value that a word captures is accepted, so that adding a word spoils no saved preference.
+    node = words.nodes[id]
+    if node.is_slot { continue }
 
-      if not words.nodes[id].is_reached(form) {
-        fail :cannot_stand_for(form, words.nodes[id].spellings[0])
-      }
+    set = typed.words[at]
+    if set.is_negated { fail :cannot_stand_for(set.text(), node.spellings[0]) }
+    for count, form in set.forms {
+      invariant every done in set.forms[..count] { tree.reaches(done, node) }
+
+      if not node.is_reached(form) { fail :cannot_stand_for(form, node.spellings[0]) }
     }
   }
 
@@ -197,7 +202,7 @@ fn Preferences.fitting(self, at: Size, typed: Str, readings: [Id]) -> List<Rank>
   }
 
   ranks.sort()
-  ranks.filter(rank => @rules[rank].typed.words[at].any(form => form == typed))
+  ranks.filter(rank => @rules[rank].typed.words[at].has(typed))
 }
 
 // Returns the ranks that are in both lists, without reading through the long one.

@@ -71,5 +71,7 @@ test "a preference that couldn't do what it says is refused" {
   expect problem_with("s x", "show ip") == :cannot_stand_for("x", "ip")
   expect problem_with("rel", "reload") == :cannot_stand_for("rel", "reload")
   expect problem_with("de[l]", "delete") == :cannot_stand_for("de", "delete")
+  expect problem_with("s <any>", "show ip") == :cannot_stand_for("<any>", "ip")
+  expect problem_with("<not:r>", "reload") == :cannot_stand_for("<not:r>", "reload")
   expect problem_with("del|rm", "rm") is none
 }

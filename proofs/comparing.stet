@@ -54,15 +54,15 @@ spec fn Walk.has_change(self, change: Change) -> Bool {
 }
 
 // Whether every way of typing these words leads to this change.
-spec fn Walk.leads_to(self, words: [Forms], change: Change) -> Bool {
+spec fn Walk.leads_to(self, words: [WordSet], change: Change) -> Bool {
   decreases words.size
 
   if words.size == 0 { return @has_change(change) }
-  pattern.can_be_written(words[0])
-    and every form in words[0] { @step(form).leads_to(words[1..], change) }
+  pattern.can_be_written(words[0].forms)
+    and every form in words[0].forms { @step(form).leads_to(words[1..], change) }
 }
 
-spec fn are_typed(words: [Forms], phrase: [Text]) -> Bool {
+spec fn are_typed(words: [WordSet], phrase: [Text]) -> Bool {
   decreases words.size
 
   if words.size == 0 or phrase.size == 0 { return words.size == phrase.size }
@@ -166,7 +166,7 @@ proof fn explore(
 // Whether an ending is a first word and then the rest.
 spec fn Ending.joins(self, forms: [Text], rest: Ending) -> Bool {
   @words.size > 0
-    and is_permutation(@words[0], forms)
+    and is_permutation(@words[0].forms, forms)
     and @words[1..] == rest.words
     and @change == rest.change
 }

@@ -61,28 +61,28 @@ proof fn steps_follow_the_trace(earlier: Vocabulary, later: Vocabulary, phrase: 
   }
 }
 
-spec fn are_among(words: [Forms], phrase: [Text]) -> Bool {
-  words.size == phrase.size and every at, forms in words { forms.has(phrase[at]) }
+spec fn are_among(words: [WordSet], phrase: [Text]) -> Bool {
+  words.size == phrase.size and every at, set in words { set.has(phrase[at]) }
 }
 
-proof fn typed_means_among(words: [Forms], phrase: [Text]) {
+proof fn typed_means_among(words: [WordSet], phrase: [Text]) {
   decreases words.size
   claim are_typed(words, phrase) == are_among(words, phrase)
 
   if words.size > 0 and phrase.size > 0 { typed_means_among(words[1..], phrase[1..]) }
 }
 
-proof fn words_can_be_written(walk: Walk, words: [Forms], change: Change) {
+proof fn words_can_be_written(walk: Walk, words: [WordSet], change: Change) {
   require walk.leads_to(words, change)
   decreases words.size
-  claim every forms in words { pattern.can_be_written(forms) }
+  claim every set in words { pattern.can_be_written(set.forms) }
 
   if words.size > 0 {
-    words_can_be_written(walk.step(words[0][0]), words[1..], change)
+    words_can_be_written(walk.step(words[0].forms[0]), words[1..], change)
   }
 }
 
-proof fn steps_reach_the_change(walk: Walk, words: [Forms], change: Change, phrase: [Text]) {
+proof fn steps_reach_the_change(walk: Walk, words: [WordSet], change: Change, phrase: [Text]) {
   require walk.leads_to(words, change), are_typed(words, phrase)
   decreases words.size
   claim walk.steps(phrase).has_change(change)
@@ -168,7 +168,7 @@ proof fn preference_is_valid(
   tree.path_is_read(later.words, id, example)
   tree.names_are_in_full(later.words, id)
   prove every at, step in later.words.path(id) {
-    every form in ending.words[at] { tree.reaches(form, later.words.nodes[step]) }
+    every form in ending.words[at].forms { tree.reaches(form, later.words.nodes[step]) }
   } by {
     form_stands_for_its_word(earlier, later, ending, example, id, at, form)
   }
@@ -176,7 +176,7 @@ proof fn preference_is_valid(
   prove preferring.can_mean(later.words, preference.typed, id)
 }
 
-proof fn fits_means_among(words: List<Forms>, typed: [u8], phrase: List<Text>) {
+proof fn fits_means_among(words: List<WordSet>, typed: [u8], phrase: List<Text>) {
   require Pattern { words }.is_written(typed),
     every word in phrase { word.size <= Size.max_items() }
   claim pattern.fits(typed, phrase) == are_among(words, phrase)

@@ -56,7 +56,7 @@ pub spec fn Pattern.is_written(self, text: [u8]) -> Bool {
   is_pattern(text)
     and @is_open == has_star(text)
     and @words.size == parts_of(text).size
-    and every at, forms in @words { are_written(forms, parts_of(text)[at]) }
+    and every at, set in @words { are_written(set.forms, parts_of(text)[at]) }
 }
 
 pub spec fn are_written(forms: [Text], part: [u8]) -> Bool {
@@ -66,7 +66,7 @@ pub spec fn are_written(forms: [Text], part: [u8]) -> Bool {
 // Whether a phrase fits this pattern.
 pub spec fn Pattern.covers(self, phrase: [List<u8>]) -> Bool {
   (phrase.size == @words.size or (@is_open and phrase.size > @words.size))
-    and every at, forms in @words { forms.has(phrase[at]) }
+    and every at, set in @words { set.forms.has(phrase[at]) }
 }
 
 pub spec fn can_be_written(forms: [Text]) -> Bool {

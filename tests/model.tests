@@ -87,12 +87,12 @@ fn first_cut(paths: [Path]) -> Expansion {
 }
 
 fn covers(wish: Wish, phrase: [Text]) -> Bool {
-  if phrase.size < wish.forms.size or (phrase.size > wish.forms.size and not wish.is_open) {
+  if phrase.size < wish.places.size or (phrase.size > wish.places.size and not wish.is_open) {
     return false
   }
 
-  for at, forms in wish.forms {
-    if not forms.has(phrase[at]) { return false }
+  for at, place in wish.places {
+    if place.forms.has(phrase[at]) == place.is_negated { return false }
   }
 
   true

@@ -1,6 +1,6 @@
 // Commands that take values.
 
-import abbrev { Invocation, Preference, Value, Vocabulary, Word }
+import abbrev { InvalidPreference, Invocation, Preference, Value, Vocabulary, Word }
 import ../helpers { marked, words_of }
 
 // Returns the command that a phrase runs, followed by its values.
@@ -76,6 +76,44 @@ test "a preference settles the doubt between a slot and a word" {
   vocabulary = Vocabulary(shows, [Preference { typed: "s i *", means: "show ip" }])
   expect vocabulary.expand("s i r") == :command("show ip route")
   expect vocabulary.expand("s i eth0") == :command("show interfaces <name>")
+}
+
+test "a preference covers certain values, any value, or any but certain ones" {
+  (typed, covered): (Text, List<Text>) = each(
+    ("p gw[12]|<is:a%7Cb%2A>", ["gw", "gw1", "a|b*"]),
+    ("p <any>", ["gw", "gw1", "gw2", "a|b*"]),
+    ("p <not:gw[12]>", ["gw2", "a|b*"]),
+  )
+
+  words = words_of(["ping <host>", "print <file>"])
+  vocabulary = Vocabulary(words, [Preference { typed, means: "ping <host>" }])
+  for value in ["gw", "gw1", "gw2", "a|b*"] {
+    expect vocabulary.expand("p {value}")
+      == if covered.has(value) {
+        :command("ping <host>")
+      } else {
+        :ambiguous(["ping <host>", "print <file>"])
+      }
+  }
+}
+
+test "a preference is accepted for a value that a word captures, and doesn't undo that" {
+  preference = Preference {
+    typed: each("s i b[rief]|route", "s i <any> *"),
+    means: "show interfaces <name>",
+  }
+
+  vocabulary = Vocabulary(shows, [preference])
+  expect vocabulary.expand(each("s i b", "s i brief")) == :command("show interfaces brief")
+  expect vocabulary.expand("s i route") == :command("show ip route")
+}
+
+test "a preference names a slot by its own name" {
+  preference = Preference { typed: "p a", means: each("ping a", "ping <address>") }
+  expect Vocabulary(pings, [preference]) fails InvalidPreference {
+    preference: _,
+    problem: :no_such_words,
+  }
 }
 
 test "a value doesn't hide the start of a dangerous word" {

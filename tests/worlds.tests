@@ -6,14 +6,20 @@ import random
 const max_depth_of_tree = 3
 
 // A preference with its pattern written out, so that a model needn't parse it.
-pub data Wish { forms: List<List<Text>>, is_open: Bool, names: List<Text> }
+pub data Wish { places: List<Place>, is_open: Bool, names: List<Text> }
+
+pub data Place { forms: List<Text>, is_negated: Bool = false }
+
+fn Place.text(self) -> Text {
+  list = @forms.join("|").replace("a|b*", "<is:a%7Cb*>").replace("<v>", "<is:<v>>")
+  if not @is_negated { list } else if @forms.is_empty() { "<any>" } else { "<not:{list}>" }
+}
 
 pub data World { words: List<Word>, wishes: List<Wish>, has_slots: Bool }
 
 pub fn World.preferences(self) -> List<Preference> {
   @wishes.map(wish => Preference {
-    typed: wish.forms.map(forms => forms.join("|")).join(" ")
-      + if wish.is_open { " *" } else { "" },
+    typed: wish.places.map(place => place.text()).join(" ") + if wish.is_open { " *" } else { "" },
     means: wish.names.join(" "),
   })
 }
@@ -176,12 +182,17 @@ fn mark_at_random(edit rng: random.Rng, edit word: Word) {
 fn random_wishes(edit rng: random.Rng, words: [Word]) -> List<Wish> {
   var wishes = List<Wish>()
   for _ in 0..rng.below(10) {
-    var wish = Wish { forms: [], is_open: rng.below(2) == 0, names: [] }
+    var wish = Wish { places: [], is_open: rng.below(2) == 0, names: [] }
     var options = copy words, is_reserved = false
     while rng.choice(options) is some(choice) {
       word = copy choice
-      if is_slot(word.name) { break }
-      wish.forms.push(random_forms(edit rng, word))
+      wish.places.push(
+        if is_slot(word.name) {
+          random_values(edit rng)
+        } else {
+          Place { forms: random_forms(edit rng, word) }
+        }
+      )
       wish.names.push(word.name)
       is_reserved = is_reserved or word.is_reserved
       is_command = not is_reserved and (word.stands_alone or word.children.is_empty())
@@ -195,6 +206,14 @@ fn random_wishes(edit rng: random.Rng, words: [Word]) -> List<Wish> {
   }
 
   wishes
+}
+
+// No preference names "x", so it stands for all the values that are never tried.
+fn random_values(edit rng: random.Rng) -> Place {
+  var forms = values.filter(value => value != "x")
+  rng.shuffle(edit forms)
+  forms.truncate(rng.below(3) * rng.below(6))
+  Place { is_negated: forms.is_empty() or rng.below(2) == 0, forms }
 }
 
 fn random_forms(edit rng: random.Rng, word: Word) -> List<Text> {
