@@ -193,11 +193,15 @@ fn Vocabulary.follow(self, phrase: [Str]) -> Progress {
   for at, typed in phrase {
     invariant progress.trace() == @trace(phrase[..at])
 
-    options = @words.next_words(progress.readings)
-    progress = @advance(progress, options, @words.next_slots(progress.readings), typed)
+    progress = @read_word(progress, typed)
   }
 
   progress
+}
+
+fn Vocabulary.read_word(self, progress: Progress, typed: Str) -> Progress {
+  ids = progress.readings
+  @advance(progress, @words.next_words(ids), @words.next_slots(ids), typed)
 }
 
 // All that matters about the words that have been typed so far.
@@ -255,6 +259,26 @@ fn Vocabulary.advance(
   candidates = @preferences.settle(@words, ranks, progress.matched + 1, readings)
   (at, near_misses) = danger.first_words(hazards, candidates)
   Progress { matched: at, readings: [], near_misses }
+}
+
+// Stands for every value that no word starts with and no preference names, since they all make the
+// same progress. Its space keeps it from being anything else.
+const other_value: Text = "other value"
+
+// Returns each word that could follow a phrase, with the options to match it against. Any word
+// that's left out makes the same progress as `other_value`, which is there if a slot may follow.
+fn Vocabulary.options_by_word(self, progress: Progress, slots: [Id]) -> Map<Text, List<Id>> {
+  var options = @words.next_words_by_form(progress.readings)
+  if not slots.is_empty() {
+    add_values(edit options, @preferences.forms_at(progress.ranks, progress.matched))
+    add_values(edit options, [other_value])
+  }
+
+  options
+}
+
+fn add_values(edit options: Map<Text, List<Id>>, values: [Text]) {
+  for value in values { _ = options.get_or_insert(value, []) }
 }
 
 // Says what the phrase means if it ends here.

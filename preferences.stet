@@ -219,6 +219,17 @@ fn in_both(short: [Rank], long: [Rank]) -> List<Rank> {
   both
 }
 
+// Returns the forms that these rules name at a position, whether to cover them or to leave them
+// out.
+pub fn Preferences.forms_at(self, ranks: [Rank], at: Size) -> List<Text> {
+  var forms = List<Text>()
+  for rank in ranks {
+    if @rules[rank].typed.words.get(at) is some(set) { forms.extend(set.forms) }
+  }
+
+  forms
+}
+
 // Narrows the readings of a phrase that has this many words. Each rule gets a turn, from the
 // strongest. One that would leave nothing is passed over.
 pub fn Preferences.settle(

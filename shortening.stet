@@ -1,7 +1,8 @@
 part of abbrev
 
 // Returns a phrase with the fewest characters that expands to this command, which has to be given
-// in full. Returns none if it isn't a command.
+// in full. Returns none if it isn't a command. The phrase keeps each slot's name, and works with
+// any values in their places that the command takes when it's typed in full.
 pub fn Vocabulary.shorten(self, command: Str) -> Text? {
   // Each command has a short form, whichever full spellings it's given by, and that expands back.
   claim every id, node in @words.nodes {
@@ -23,69 +24,71 @@ pub fn Vocabulary.shorten(self, command: Str) -> Text? {
   id = try @command_id(command)
 
   // How short a word can be depends on the others, so every combination is tried.
-  var shortest = Map.of_pairs([(Progress {}, Text(""))])
-  path = @words.path_to(id)
-  proof tree.path_is_linked(@words, id)
-  for done, word in path {
-    invariant @are_traced(shortest)
-    invariant has_no_doubt(shortest, if done == 0 { root } else { path[done - 1] })
-
-    shortest = @extend_phrases(shortest, word)
-  }
+  var shortest = Map<Outcomes, Text>()
+  shortest[[Progress {}]] = ""
+  for word in @words.path_to(id) { shortest = @extend_phrases(shortest, word) }
 
   wanted = Expansion.command(@words.nodes[id].phrase)
   var phrases = List<Text>()
-  for progress, phrase in shortest {
-    invariant every found in phrases { @concludes(@trace(found.word_list()), wanted) }
-    invariant not phrases.is_empty()
-      or every key, _ in shortest { _rest.has(key) or key.readings != [id] }
-
-    proof if progress.readings == [id] { sole_reading_is_concluded(self, progress.trace(), id) }
-    if @conclude(progress) == wanted { phrases.push(phrase) }
+  for outcomes, phrase in shortest {
+    if outcomes.all(progress => @conclude(progress) == wanted) { phrases.push(phrase) }
   }
 
-  prove not phrases.is_empty()
-  prove every phrase in phrases { @concludes(@trace(phrase.word_list()), wanted) }
   phrases.min_by(phrase => phrase.char_count())
 }
 
-// Follows each phrase with each way of typing a word. Phrases that make the same progress are
+// Each progress that a phrase can make, depending on its values. With no slots, there's just one.
+type Outcomes = List<Progress>
+
+// Follows each phrase with each way of typing a word. Phrases that have the same outcomes are
 // interchangeable, so only the shortest of them is kept.
-fn Vocabulary.extend_phrases(self, phrases: Map<Progress, Text>, word: Id) -> Map<Progress, Text> {
-  proved require 0 < word < @words.nodes.size and @are_traced(phrases)
-  proved require has_no_doubt(phrases, @words.nodes[word].parent)
-  claim @are_traced(result) and has_no_doubt(result, word)
-
-  var extended = Map<Progress, Text>()
-  forms = @words.nodes[word].forms()
-  prove forms.has(@words.nodes[word].spellings[0])
-  for progress, phrase in phrases {
-    invariant @are_traced(extended)
-    invariant every key, _ in phrases {
-      if key.readings == [@words.nodes[word].parent] and not _rest.has(key) {
-        has_no_doubt(extended, word)
-      }
-    }
-
-    options = @words.next_words(progress.readings)
-    spec had_one = has_no_doubt(extended, word)
-    for done, typed in forms {
-      invariant @are_traced(extended)
-      invariant if had_one
-          or (progress.readings == [@words.nodes[word].parent]
-            and forms[..done].has(@words.nodes[word].spellings[0])) {
-        has_no_doubt(extended, word)
+fn Vocabulary.extend_phrases(self, phrases: Map<Outcomes, Text>, word: Id) -> Map<Outcomes, Text> {
+  var extended = Map<Outcomes, Text>()
+  node = @words.nodes[word]
+  forms = if node.is_slot { node.spellings } else { node.forms() }
+  for outcomes, phrase in phrases {
+    for typed in forms {
+      after = if node.is_slot {
+        @after_values(outcomes, word)
+      } else {
+        @after_word(outcomes, word, typed)
       }
 
-      next = @advance(progress, options, [], typed)
-      proof full_word_leaves_no_doubt(self, progress.trace(), word)
-      if not next.reaches(word) { continue }
+      next = after else continue
       longer: Text = if phrase.is_empty() { typed } else { "{phrase} {typed}" }
-      proof traces_grow(self, phrase, typed)
       edit best = extended.get_or_insert(next, longer)
       if longer.char_count() < best.char_count() { best = longer }
     }
   }
 
   extended
+}
+
+// Returns the outcomes after one way of typing a word, or none if one of them doesn't reach it.
+fn Vocabulary.after_word(self, outcomes: [Progress], word: Id, typed: Str) -> Outcomes? {
+  var after = Outcomes()
+  for progress in outcomes {
+    next = @read_word(progress, typed)
+    if not next.reaches(word) { return none }
+    after.push(next)
+  }
+
+  after
+}
+
+// Returns the outcomes after every value that a slot takes, or none if one of them doesn't reach
+// it.
+fn Vocabulary.after_values(self, outcomes: [Progress], slot: Id) -> Outcomes? {
+  var after = Set<Progress>()
+  for progress in outcomes {
+    slots = @words.next_slots(progress.readings)
+    for typed, options in @options_by_word(progress, slots) {
+      if @words.captures(options, slot, typed) { continue }
+      next = @advance(progress, options, slots, typed)
+      if not next.reaches(slot) { return none }
+      after.add(next)
+    }
+  }
+
+  after.keys()
 }

@@ -323,6 +323,14 @@ pub fn Tree.matches(self, options: [Id], slots: [Id], typed: Str) -> List<Id> {
   (abbreviated + slots.filter(id => not parents.has(@nodes[id].parent))).sorted()
 }
 
+// Whether a typed word spells or abbreviates one of the options that's beside a slot.
+pub fn Tree.captures(self, options: [Id], slot: Id, typed: Str) -> Bool {
+  options.any(id => {
+    node = @nodes[id]
+    node.parent == @nodes[slot].parent and (node.is_spelled(typed) or node.is_abbreviated(typed))
+  })
+}
+
 pub fn Node.is_spelled(self, typed: Str) -> Bool {
   not @is_slot and @spellings.any(spelling => spelling == typed)
 }

@@ -1,7 +1,7 @@
 import abbrev { Preference, Vocabulary, Word }
 import random
 import ../helpers { words_of }
-import ./worlds { all_phrases, random_world }
+import ./worlds { all_phrases, is_slot, random_world, values }
 
 test "a short form leans on later words and on preferences" {
   words = words_of(["show interfaces", "show ip", "set interval", "set terminal"])
@@ -32,6 +32,91 @@ test "a short form respects aliases, minimum lengths and dangerous words" {
 test "only a command in full has a short form" {
   vocabulary = Vocabulary(words_of(["show ip"]) + [Word { name: "undo", is_reserved: true }])
   expect vocabulary.shorten(each("", "show", "sh ip", "show ip route", "undo")) is none
+}
+
+test "a short form keeps each slot's name, and doesn't lean on the value" {
+  shows = Vocabulary(words_of([
+    "show interfaces",
+    "show interfaces brief",
+    "show interfaces <name>",
+    "show interfaces <name> counters",
+    "show ip route",
+  ]))
+
+  // With the value "route", "s i <name>" would show the routes.
+  expect shows.shorten("show interfaces <name>") == "s in <name>"
+  expect shows.shorten("show ip route") == "s ip r"
+  expect shows.shorten(each("show interfaces eth0", "show interfaces <other>")) is none
+
+  pings = Vocabulary(words_of(["ping <host> count <n>", "print <file>"]))
+  expect pings.shorten("ping <host> count <n>") == "p <host> c <n>"
+}
+
+test "a short form only leans on a preference that covers every value" {
+  (typed, short) = each(
+    ("p <any>", "p <host>"),
+    ("p <not:a[ll]>", "p <host>"),
+    ("p <not:gw>", "pi <host>"),
+    ("p <is:<host>>", "pi <host>"),
+  )
+
+  words = words_of(["ping <host>", "ping all", "print <file>"])
+  expect Vocabulary(words, [Preference { typed, means: "ping <host>" }]).shorten("ping <host>")
+    == short
+}
+
+test "a long command's values aren't tried one by one" {
+  (ping, print) = ("ping" + " <a> to".repeat(40), "print" + " <b> to".repeat(40))
+  vocabulary = Vocabulary(words_of([ping + " once", print + " now"]))
+  expect vocabulary.shorten(ping + " once") == "p" + " <a> t".repeat(40) + " o"
+}
+
+// Returns the phrase with each choice of values in place of its slots' names.
+fn fillings(phrase: Str) -> List<Text> {
+  (first, rest) = phrase.cut(' ')
+  choices: List<Text> = if is_slot(first) { values } else { [first] }
+  endings = fillings(rest else return choices)
+  choices.flat_map(choice => endings.map(ending => "{choice} {ending}"))
+}
+
+// Whether a phrase runs a command with all the values that the command takes in full.
+fn always_runs(vocabulary: Vocabulary, phrase: Str, command: Str) -> Bool {
+  (short, full) = (fillings(phrase), fillings(command))
+  for at, line in full {
+    if vocabulary.expand(line) == :command(command)
+        and vocabulary.expand(short[at]) != :command(command) {
+      return false
+    }
+  }
+
+  true
+}
+
+test "a short form runs its command with any values, and no shorter phrase does" {
+  set_time_limit(120s)
+  var rng = random.new(each(0..200))
+  vocabulary = random_world(edit rng, has_slots: true).vocabulary()
+  var fewest = Map<Text, Int>()
+  for words in all_phrases(has_slots: true) {
+    :command(command) = vocabulary.expand(words.join(" ")) else continue
+    var names = command.words().map(name => Text(name))
+    for at, typed in words {
+      if not is_slot(names[at]) { names[at] = typed }
+    }
+
+    phrase = names.join(" ")
+    is_shorter = phrase.char_count() < (fewest.get(command) else Int.max_value())
+    if is_shorter and always_runs(vocabulary, phrase, command) {
+      fewest[command] = phrase.char_count()
+    }
+  }
+
+  for command in vocabulary.commands() {
+    short = vocabulary.shorten(command) else panic("{command} has no short form")
+    expect vocabulary.expand(short) == :command(command)
+    expect always_runs(vocabulary, short, command)
+    expect fewest.get(command) == short.char_count()
+  }
 }
 
 test "every command has a short form that expands back, and no shorter phrase does" {
