@@ -2,9 +2,9 @@ part of abbrev
 
 // Some phrases that meant one command in the earlier vocabulary, and don't in the later one.
 pub data Break {
-  // A pattern for exactly these phrases, such as "sh[ow] i[nter]".
+  // A pattern for exactly these phrases, such as "sh[ow] i[nter]" or "p <not:r[eset]>".
   typed: Text,
-  // The shortest of them, such as "sh i".
+  // The shortest of them, such as "sh i". Where any value but some would do, it has one like "1".
   example: Text,
   was: Text,
   // If this is a command, then the old habit now runs something else without any warning.
@@ -22,7 +22,7 @@ Break is Shown {
 // command in the later one. Each is in one Break, and those are in the earlier vocabulary's order.
 //
 // A command that's renamed is still the same command if its old names remain as aliases. But where
-// several are merged into one, only the one with exactly its names is.
+// several are merged into one, only the one with exactly its names is. A slot's name doesn't count.
 pub fn compare(earlier: Vocabulary, later: Vocabulary) -> List<Break> {
   // Each phrase that's reported meant `was`, and now means `now`, which isn't the same command.
   claim every found in result {
@@ -94,7 +94,7 @@ fn merged_commands(earlier: Vocabulary, later: Vocabulary) -> Set<Id> {
     }
 
     if node.role is not :command { continue }
-    id = later.command_id(node.phrase) else continue
+    id = later.destination_of(node.phrase) else continue
     if reached.has(id) { merged.add(id) } else { reached.add(id) }
   }
 
@@ -107,7 +107,7 @@ fn break_for(earlier: Vocabulary, later: Vocabulary, ending: Ending) -> Break {
 
   proof words_can_be_written(walk_of(earlier, later, []), ending.words, ending.change)
   typed = Pattern { words: ending.words }.text()
-  example = ending.words.map(set => shortest_of(set.forms))
+  example = ending.words.map(set => example_of(set))
   change = ending.change
   found = Break {
     typed,
@@ -124,10 +124,20 @@ fn break_for(earlier: Vocabulary, later: Vocabulary, ending: Ending) -> Break {
   found
 }
 
-fn shortest_of(forms: [Text]) -> Text {
-  claim forms.has(result)
+fn example_of(set: WordSet) -> Text {
+  if not set.is_negated {
+    return set.forms.min_by(form => form.char_count())
+      else panic("each word of an ending has a form")
+  }
 
-  forms.min_by(form => form.char_count()) else panic("each word of an ending has a form")
+  // Digits come first and then letters, so that it's nearly always one character.
+  excluded = Set.of(set.forms)
+  for number in 1..=set.forms.size + 1 {
+    value = number.to_radix(36)
+    if not excluded.has(value) { return value }
+  }
+
+  panic("there are more numbers than forms")
 }
 
 // The progress that one phrase has made in each vocabulary.
@@ -158,7 +168,7 @@ fn broken_endings(
 
   // Endings that differ only in their first word are merged.
   var first_words = Map<Ending, Forms>()
-  groups = next_pairs(earlier, later, pair)
+  (groups, values) = next_pairs(earlier, later, pair)
   for next, forms in groups {
     invariant are_known(earlier, later, known) and walk.has_first_words(first_words)
     invariant every done, typed in groups {
@@ -174,7 +184,7 @@ fn broken_endings(
   }
 
   change = change_at(earlier, later, merged, pair)
-  endings = endings_of(change, first_words)
+  endings = endings_of(change, first_words, values)
   prove every form: Text { walk.has_explored(first_words, form) } by {
     if walk.step(form).before.readings.is_empty() {
       prove every phrase: List<Text> { not walk.step(form).steps(phrase).is_broken() } by {
@@ -199,33 +209,44 @@ fn add_first_words(edit first_words: Map<Ending, Forms>, forms: [Text], rests: [
 }
 
 // Returns the ending with no more words, if that's a change, and then those that have more.
-fn endings_of(here: Change?, first_words: Map<Ending, Forms>) -> List<Ending> {
+fn endings_of(here: Change?, first_words: Map<Ending, Forms>, values: [Text]) -> List<Ending> {
   claim are_assembled(here, first_words, result)
 
   var endings = List<Ending>()
   if here is some(change) { endings.push(Ending { words: [], change }) }
   for rest, forms in first_words {
-    endings.push(Ending {
-      words: [WordSet { forms: forms.sorted() }] + rest.words,
-      change: rest.change,
-    })
+    endings.push(Ending { words: [word_set(forms, values)] + rest.words, change: rest.change })
   }
 
   endings
 }
 
-// Groups every word that the earlier vocabulary would accept next by the Pair that it leads to.
-fn next_pairs(earlier: Vocabulary, later: Vocabulary, pair: Pair) -> Map<Pair, Forms> {
+// If `other_value` is among the forms, so is every word but the values that were tried.
+fn word_set(forms: [Text], values: [Text]) -> WordSet {
+  if not forms.has(other_value) { return WordSet { forms: forms.sorted() } }
+  included = Set.of(forms)
+  WordSet { forms: values.filter(value => not included.has(value)).sorted(), is_negated: true }
+}
+
+// Groups every word that the earlier vocabulary would accept next by the Pair that it leads to. If
+// a slot may come next, it also returns the values that it tried.
+fn next_pairs(earlier: Vocabulary, later: Vocabulary, pair: Pair) -> (Map<Pair, Forms>, Forms) {
   proved require pair.is_of(earlier, later)
   spec walk = pair.walk(earlier, later)
-  claim every next, forms in result { walk.has_group(next, forms) }
+  claim every next, forms in result.0 { walk.has_group(next, forms) }
   claim every form: Text {
-    walk.step(form).before.readings.is_empty() or any _, forms in result { forms.has(form) }
+    walk.step(form).before.readings.is_empty() or any _, forms in result.0 { forms.has(form) }
   }
 
-  later_options = later.words.next_words_by_form(pair.later.readings)
+  earlier_slots = earlier.words.next_slots(pair.earlier.readings)
+  later_slots = later.words.next_slots(pair.later.readings)
+  later_options = later.options_by_word(pair.later, later_slots)
+  var earlier_options = earlier.options_by_word(pair.earlier, earlier_slots)
+
+  // A word that only the later vocabulary knows may have been a value.
+  if not earlier_slots.is_empty() { add_values(edit earlier_options, later_options.keys()) }
+
   var groups = Map<Pair, Forms>()
-  earlier_options = earlier.words.next_words_by_form(pair.earlier.readings)
   for typed, options in earlier_options {
     invariant every next, forms in groups { walk.has_group(next, forms) }
     invariant every form, _ in earlier_options {
@@ -236,11 +257,11 @@ fn next_pairs(earlier: Vocabulary, later: Vocabulary, pair: Pair) -> Map<Pair, F
 
     proof entry_is_enough(earlier, walk.before, typed)
     proof entry_is_enough(later, walk.after, typed)
-    progress = earlier.advance(pair.earlier, options, [], typed)
+    progress = earlier.advance(pair.earlier, options, earlier_slots, typed)
     if progress.readings.is_empty() { continue }
     next = Pair {
       earlier: progress,
-      later: later.advance(pair.later, later_options.get(typed) else [], [], typed),
+      later: later.advance(pair.later, later_options.get(typed) else [], later_slots, typed),
     }
 
     prove pattern.is_form(typed)
@@ -255,7 +276,7 @@ fn next_pairs(earlier: Vocabulary, later: Vocabulary, pair: Pair) -> Map<Pair, F
     no_entry_is_no_match(earlier, walk.before, form)
   }
 
-  groups
+  (groups, if earlier_slots.is_empty() { [] } else { earlier_options.keys() })
 }
 
 // Says how a phrase that ends here has broken, if it has.
@@ -279,6 +300,16 @@ fn change_at(earlier: Vocabulary, later: Vocabulary, merged: Set<Id>, pair: Pair
 
 // Returns what an earlier command has become, or none if it's gone or has been merged away.
 fn Vocabulary.successor_of(self, command: Str, merged: Set<Id>) -> Id? {
-  id = try @command_id(command)
-  if merged.has(id) and @words.nodes[id].phrase != command { none } else { id }
+  id = try @destination_of(command)
+  if merged.has(id) and not tree.have_same_names(@words.nodes[id].phrase, command) {
+    none
+  } else {
+    id
+  }
+}
+
+// Returns the command that an earlier one's names lead to.
+fn Vocabulary.destination_of(self, command: Str) -> Id? {
+  id = try @words.follow_names(command)
+  if @words.nodes[id].role is :command { id } else { none }
 }

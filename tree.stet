@@ -404,6 +404,26 @@ pub fn Tree.find(self, phrase: Str) -> Id? {
   id
 }
 
+// Returns the word that another tree's names lead to. A slot leads to the slot in its place,
+// whatever that's called.
+pub fn Tree.follow_names(self, names: Str) -> Id? {
+  var id = root
+  for name in names.words() {
+    id = try if is_slot_name(name) { @slot_by_parent.get(id) } else { @by_spelling.get((id, name)) }
+  }
+
+  id
+}
+
+// Whether two commands are written alike, but for their slots' names.
+pub fn have_same_names(first: Str, second: Str) -> Bool {
+  ordinary_names(first) == ordinary_names(second)
+}
+
+fn ordinary_names(command: Str) -> List<Str?> {
+  command.words().map(name => if is_slot_name(name) { none } else { name })
+}
+
 // Returns the words that lead to this one, ending with itself.
 pub fn Tree.path_to(self, id: Id) -> List<Id> {
   claim result == @path(id)

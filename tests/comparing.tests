@@ -1,7 +1,7 @@
 import abbrev { Break, Expansion, InvalidPreference, Preference, Vocabulary, Word, compare }
 import random
 import ../helpers { words_of }
-import ./worlds { World, all_phrases, random_world }
+import ./worlds { World, all_phrases, is_slot, random_world, values }
 
 fn report(earlier: [Word], later: [Word]) -> List<Text> {
   compare(Vocabulary(earlier), Vocabulary(later)).map(broken => "{broken}")
@@ -113,9 +113,11 @@ test "no preference is offered against a full spelling, or to abbreviate a dange
 
 // Returns the new names of a command, by following its old ones through the caller's own words.
 fn destination(words: [Word], names: [Str]) -> Text? {
-  word = try words.first_where(
-    word => word.name == names[0] or word.aliases.any(alias => alias == names[0])
-  )
+  word = try words.first_where(word => {
+    if is_slot(names[0]) { return is_slot(word.name) }
+    word.name == names[0] or word.aliases.any(alias => alias == names[0])
+  })
+
   if names.size == 1 {
     word.name
   } else {
@@ -127,32 +129,54 @@ fn destination(words: [Word], names: [Str]) -> Text? {
 fn successor(earlier: Vocabulary, words: [Word], command: Str) -> Text? {
   now = try destination(words, command.words().list())
   sources = earlier.commands().filter(other => destination(words, other.words().list()) == now)
-  if sources.size == 1 or now == command { now } else { none }
+  if sources.size == 1 or now.replace("<w>", "<v>") == command.replace("<w>", "<v>") {
+    now
+  } else {
+    none
+  }
 }
 
-// Writes out a pattern, without the package's own reader.
+// Writes out a pattern, without the package's own reader. Any value is any of a world's values.
 fn phrases_of(typed: Str) -> List<Text> {
   (first, rest) = typed.cut(' ')
+  forms = forms_of(first)
+  endings = phrases_of(rest else return forms)
+  forms.flat_map(form => endings.map(ending => "{form} {ending}"))
+}
+
+fn forms_of(part: Str) -> List<Text> {
+  if part == "<any>" { return values }
+  if part.strip_prefix("<not:") is some(rest) {
+    // allow(may-not-terminate): each call has a shorter part.
+    excepted = forms_of(rest[..rest.size - 1])
+    expect excepted.all(value => values.has(value))
+    return values.filter(value => not excepted.has(value))
+  }
+
   var forms = List<Text>()
-  for span in first.split('|') {
+  for span in part.replace("<is:%3Cv%3E>", "<v>").split('|') {
+    if span == "<is:a%7Cb%2A>" {
+      forms.push("a|b*")
+      continue
+    }
+
     (required, optional) = span.trim_suffix("]").cut('[')
     letters = optional else ""
     for count in 0..=letters.char_count() { forms.push(required + letters.first_chars(count)) }
   }
 
-  endings = phrases_of(rest else return forms)
-  forms.flat_map(form => endings.map(ending => "{form} {ending}"))
+  forms
 }
 
 test "the breaks are exactly the phrases that stop meaning their command, once each and in order" {
   set_time_limit(120s)
   var rng = random.new(each(0..300))
-  first = random_world(edit rng, has_slots: false)
+  first = random_world(edit rng, has_slots: each(false, true))
   second = first.revised(edit rng)
   (earlier, later) = (first.vocabulary(), second.vocabulary())
 
   var broken = Map<Text, (Text, Expansion)>()
-  for words in all_phrases(has_slots: false) {
+  for words in all_phrases(first.has_slots) {
     phrase = words.join(" ")
     :command(was) = earlier.expand(phrase) else continue
     now = later.expand(phrase)
@@ -164,7 +188,9 @@ test "the breaks are exactly the phrases that stop meaning their command, once e
   breaks = compare(earlier, later)
   for found in breaks {
     phrases = phrases_of(found.typed)
-    expect phrases.has(found.example)
+
+    // A preference may name "1", and then the example has "2", which is as good as "x".
+    expect phrases.has(found.example.replace("2", "x"))
     for phrase in phrases {
       expect not reported.has(phrase) and phrase.char_count() >= found.example.char_count()
       reported[phrase] = (found.was, found.now)
@@ -180,7 +206,7 @@ test "the breaks are exactly the phrases that stop meaning their command, once e
 test "the suggested preferences bring back their phrases, and change no others" {
   set_time_limit(120s)
   var rng = random.new(each(0..300))
-  first = random_world(edit rng, has_slots: false)
+  first = random_world(edit rng, has_slots: each(false, true))
   second = first.revised(edit rng)
   (earlier, later) = (first.vocabulary(), second.vocabulary())
   breaks = compare(earlier, later)
@@ -202,7 +228,7 @@ test "the suggested preferences bring back their phrases, and change no others" 
     for phrase in phrases_of(found.typed) { restored[phrase] = :command(command) }
   }
 
-  for words in all_phrases(has_slots: false) {
+  for words in all_phrases(first.has_slots) {
     phrase = words.join(" ")
     expect mended.expand(phrase) == (restored.get(phrase) else later.expand(phrase))
   }
@@ -210,7 +236,8 @@ test "the suggested preferences bring back their phrases, and change no others" 
   expect compare(earlier, mended).all(found => found.preference is none)
 }
 
-fn can_be_preferred(world: World, typed: Str, means: Str) -> Bool {
+fn can_be_preferred(world: World, phrase: Str, means: Str) -> Bool {
+  typed = phrase.words().map(word => "<is:{word.percent_encode()}>").join(" ")
   vocabulary = Vocabulary(
     world.words,
     world.preferences() + [Preference { typed, means }],
@@ -218,7 +245,7 @@ fn can_be_preferred(world: World, typed: Str, means: Str) -> Bool {
     return false
   }
 
-  vocabulary.expand(typed) == :command(means)
+  vocabulary.expand(phrase) == :command(means)
 }
 
 test "a wide vocabulary is compared and mended" {

@@ -1,6 +1,6 @@
 // Commands that take values.
 
-import abbrev { InvalidPreference, Invocation, Preference, Value, Vocabulary, Word }
+import abbrev { Break, InvalidPreference, Invocation, Preference, Value, Vocabulary, Word, compare }
 import ../helpers { marked, words_of }
 
 // Returns the command that a phrase runs, followed by its values.
@@ -142,4 +142,95 @@ test "a slot's name is a value like any other, and no full spelling" {
   vocabulary = Vocabulary(words_of(["ping <host>", "print <file>"]))
   expect vocabulary.expand(each("p <host>", "p <h")) == :ambiguous(["ping <host>", "print <file>"])
   expect vocabulary.expand("pi <file>") == :command("ping <host>")
+}
+
+// Returns each break, and whether it has a preference.
+fn report(earlier: [Word], later: [Word]) -> List<(Text, Bool)> {
+  compare(Vocabulary(earlier), Vocabulary(later))
+    .map(found => ("{found}", found.preference is not none))
+}
+
+fn mended(earlier: [Word], later: [Word]) -> Vocabulary {
+  Vocabulary(
+    later,
+    compare(Vocabulary(earlier), Vocabulary(later)).filter_map(found => found.preference),
+  )
+}
+
+test "a new word captures what was a value, and a removed word becomes one" {
+  (without, with_all) = (words_of(["drop <table>"]), words_of(["drop <table>", "drop all"]))
+  expect report(without, with_all) == [("d[rop] a[ll]: was drop <table>, now drop all", false)]
+  expect report(with_all, without) == [("d[rop] a[ll]: was drop all, now drop <table>", false)]
+}
+
+test "renaming a slot breaks nothing" {
+  expect report(words_of(["drop <table>"]), words_of(["drop <name>"])).is_empty()
+}
+
+test "a slot never leads to an ordinary word" {
+  expect report(words_of(["drop <table>"]), words_of(["drop table"])) == [
+    ("d[rop] <not:t[able]>: was drop <table>, now unknown at word 2", false),
+    ("d[rop] t[able]: was drop <table>, now drop table", false),
+  ]
+}
+
+test "a command keeps its names through a merge, even if its slot is renamed" {
+  purge = Word {
+    name: "purge",
+    aliases: ["delete"],
+    children: words_of([each("<file>", "<path>")]),
+  }
+
+  expect report(words_of(["delete <file>", "purge <file>"]), [purge])
+    == [("d[elete] <any>: was delete <file>, now purge {purge.children[0].name}", false)]
+}
+
+test "a new word under another parent breaks the values that start it" {
+  (earlier, later) = (words_of(["ping <host>"]), words_of(["ping <host>", "port reset"]))
+  expect report(earlier, later) == [
+    ("p r[ese]: was ping <host>, now ambiguous (ping <host>, port reset)", true),
+    ("p reset: was ping <host>, now port reset", false),
+  ]
+
+  expect mended(earlier, later).expand(each("p r", "p re", "p res", "p rese"))
+    == :command("ping <host>")
+}
+
+test "a new slot breaks endlessly many phrases, and a preference brings back just those" {
+  earlier = words_of(["ping <host>", "port reset"])
+  later = earlier + words_of(["print <file>"])
+  expect compare(Vocabulary(earlier), Vocabulary(later)) == [
+    Break {
+      typed: "p <not:r[eset]>",
+      example: "p 1",
+      was: "ping <host>",
+      now: :ambiguous(["ping <host>", "print <file>"]),
+      preference: Preference { typed: "p <not:r[eset]>", means: "ping <host>" },
+    },
+  ]
+
+  vocabulary = mended(earlier, later)
+  expect vocabulary.expand(each("p 10.0.0.1", "p resets", "p a|b*")) == :command("ping <host>")
+  expect vocabulary.expand("p r") == :ambiguous(["ping <host>", "port reset", "print <file>"])
+  expect vocabulary.expand("p reset") == :command("port reset")
+}
+
+test "a value that only a preference names is reported, and is typed plainly in the example" {
+  words = words_of(["ping <host>", "print <file>"])
+  preference = Preference { typed: "p <is:a%7Cb%2A>", means: "ping <host>" }
+  breaks = compare(Vocabulary(words, [preference]), Vocabulary(words))
+  expect breaks.map(found => (found.example, found.preference)) == [("p a|b*", some(preference))]
+}
+
+test "an example has a value that no word captures" {
+  sizes = "0123456789abcdefghijklmnopqrstuvwxyz".chars.map(first => "size {first}0")
+  kept = words_of(sizes.map(size => size[..]))
+  later = Vocabulary(kept)
+  breaks = compare(Vocabulary(words_of(sizes.map(size => size[..]) + ["size <n>"])), later)
+  expect breaks.map(found => found.example) == ["s 11"]
+}
+
+test "a long command's values aren't compared one by one" {
+  start = "go" + " <a> to".repeat(40)
+  expect report(words_of([start + " on"]), words_of([start + " on", start + " off"])).size == 1
 }

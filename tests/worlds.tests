@@ -77,6 +77,7 @@ fn merge(edit rng: random.Rng, edit word: Word, neighbor: Word) {
 }
 
 fn rename(edit rng: random.Rng, edit word: Word) {
+  if is_slot(word.name) { word.name = slot_names[rng.below(slot_names.size)] }
   if word.aliases.is_empty() { return }
   at = rng.below(word.aliases.size)
   swap(edit word.name, edit word.aliases[at])
@@ -106,7 +107,11 @@ fn revised_words(edit rng: random.Rng, words: [Word], depth: Int, has_slots: Boo
   while kept.size > 1 and rng.below(4) == 0 {
     neighbor = kept.remove(rng.below(kept.size))
     at = rng.below(kept.size)
-    merge(edit rng, edit kept[at], neighbor)
+    if is_slot(kept[at].name) or is_slot(neighbor.name) {
+      kept.push(neighbor)
+    } else {
+      merge(edit rng, edit kept[at], neighbor)
+    }
   }
 
   if rng.below(4) == 0 { rng.shuffle(edit kept) }
