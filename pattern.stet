@@ -18,7 +18,12 @@ pub type Forms = List<Text>
 // Some forms, or every word but those.
 pub data WordSet { forms: Forms, is_negated: Bool = false }
 
-pub fn WordSet.has(self, typed: Str) -> Bool { @forms.any(form => form == typed) != @is_negated }
+// The forms have to be sorted, since a slot's can be as many as there are words.
+pub fn WordSet.has(self, typed: Str) -> Bool {
+  proved require @forms.is_sorted()
+
+  (@forms.get(@forms.partition_point(form => form < typed)) == typed) != @is_negated
+}
 
 // A phrase fits if each of its words is in the set for that position.
 pub data Pattern { words: List<WordSet>, is_open: Bool = false }

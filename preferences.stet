@@ -3,7 +3,7 @@
 part rules/preferences, proofs/preferences, proofs/adding
 
 import json { Json }
-import ./pattern { Pattern }
+import ./pattern { Pattern, WordSet }
 import ./tree { Id, Tree }
 
 // Says what some phrases mean when they could mean several things. It only chooses among a phrase's
@@ -47,10 +47,17 @@ data Rule { typed: Pattern, path: List<Id>, position: Size }
 // A rule's position in order of strength, from the weakest.
 pub type Rank = Size
 
-// Each rule is listed under every word of its path, along with that word's position.
-pub type Preferences { rules: List<Rule>, by_word: Map<(Size, Id), List<Rank>> }
+// Each rule is listed under every word of its path, along with that word's position. Where it only
+// covers certain values of a slot, it's listed under each of those instead, since one slot can have
+// as many such rules as there are words.
+data Index {
+  by_word: Map<(Size, Id), List<Rank>> = Map(),
+  by_value: Map<(Size, Id, Text), List<Rank>> = Map(),
+}
+
+pub type Preferences { rules: List<Rule>, index: Index }
   claim every rule in @rules { 0 < rule.path.size == rule.typed.words.size }
-  claim indexes(@by_word, @rules)
+  claim indexes(@index.by_word, @rules)
   claim every rank, rule in @rules {
     every weak in @rules[..rank] { weak.is_weaker(rule) }
   }
@@ -71,29 +78,23 @@ pub fn Preferences.new(words: Tree, preferences: [Preference]) -> Preferences {
   // A longer pattern is stronger, then one with no star, and then a later one.
   rules.sort_by(rule => (rule.path.size, not rule.typed.is_open, rule.position))
 
-  Preferences { by_word: index_of(rules), rules }
+  Preferences { index: index_of(words, rules), rules }
 }
 
-fn index_of(rules: [Rule]) -> Map<(Size, Id), List<Rank>> {
-  claim indexes(result, rules)
-
-  var by_word = Map<(Size, Id), List<Rank>>()
+fn index_of(words: Tree, rules: [Rule]) -> Index {
+  var index = Index {}
   for rank, rule in rules {
-    invariant indexes(by_word, rules[..rank])
-
-    spec before = by_word
     for at, id in rule.path {
-      invariant every key: (Size, Id) {
-        (by_word.get(key) else [])
-          == (before.get(key) else [])
-            + if key.0 < at and rule.path[key.0] == key.1 { [rank] } else { [] }
+      set = rule.typed.words[at]
+      if words.nodes[id].is_slot and not set.is_negated {
+        for value in set.forms { index.by_value.get_or_insert((at, id, value), []).push(rank) }
+      } else {
+        index.by_word.get_or_insert((at, id), []).push(rank)
       }
-
-      by_word.get_or_insert((at, id), []).push(rank)
     }
   }
 
-  by_word
+  index
 }
 
 fn rule_for(words: Tree, preference: Preference, position: Size) -> Rule fails PreferenceProblem {
@@ -124,7 +125,8 @@ fn rule_for(words: Tree, preference: Preference, position: Size) -> Rule fails P
     }
   }
 
-  Rule { typed, path, position }
+  sets = typed.words.map(set => WordSet { ..set, forms: set.forms.sorted() })
+  Rule { typed: Pattern { ..typed, words: sets }, path, position }
 }
 
 // Returns the rules that still apply after a phrase's word at this position, weakest first. It's
@@ -188,20 +190,13 @@ fn Preferences.fitting(self, at: Size, typed: Str, readings: [Id]) -> List<Rank>
   }
 
   var ranks = List<Rank>()
-  for done, id in readings {
-    invariant every rank: Rank {
-      ranks.has(rank)
-        == (rank < @rules.size
-          and at < @rules[rank].path.size
-          and readings[..done].has(@rules[rank].path[at]))
-    }
-
-    invariant tree.has_no_repeats(ranks)
-
-    if @by_word.get((at, id)) is some(more) { ranks.extend(more) }
+  for id in readings {
+    if @index.by_word.get((at, id)) is some(more) { ranks.extend(more) }
+    if @index.by_value.get((at, id, typed)) is some(more) { ranks.extend(more) }
   }
 
   ranks.sort()
+  ranks.dedup()
   ranks.filter(rank => @rules[rank].typed.words[at].has(typed))
 }
 

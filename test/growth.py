@@ -12,6 +12,8 @@ import sys
 SHAPES = [
     "#", "connect #", "# ping", "# #", "connect to #", "connect # ping", "connect # #",
     "!", "! ping", "! #", "# !", "connect ! !",
+    "# <a>", "connect <a> #", "connect # <a>", "connect ?", "# <a> #",
+    "ping <a>,port #", "ping <a>,port #,+print <b>", "ping <a>,port ?,+print <b>",
 ]
 CALLS = {
     "expand": "expand_initials(vocabulary, command).size",

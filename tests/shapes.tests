@@ -4,8 +4,13 @@ import abbrev { Expansion, Preference, Vocabulary, Word, compare }
 
 // In a shape such as "connect # ping", each # stands for a word for each number and version. Under
 // such a word, a later # has just that word's number. A ! is a # whose new version is dangerous.
+// A ? is a # with a slot beside it.
 fn words_like(shape: [Str], numbers: [Int], versions: [Str]) -> List<Word> {
   [name, ..] = shape else return []
+  if name == "?" {
+    return words_like(["#"] + shape[1..], numbers, versions) + [Word { name: "<value>" }]
+  }
+
   if name != "#" and name != "!" {
     return [Word { name, children: words_like(shape[1..], numbers, versions) }]
   }
@@ -17,11 +22,18 @@ fn words_like(shape: [Str], numbers: [Int], versions: [Str]) -> List<Word> {
   }))
 }
 
+// Shapes may be joined by commas, and one that starts with + is only in the new version.
+fn words_in(shapes: Str, count: Int, versions: [Str]) -> List<Word> {
+  numbers = List.filled_by(count, number => number)
+  shapes.split(',')
+    .filter(shape => versions.has("new") or not shape.starts_with("+"))
+    .flat_map(shape => words_like(shape.trim_prefix("+").words().list(), numbers, versions))
+}
+
 // Returns a vocabulary that has doubled its commands, and taken the advice of `compare`.
 fn mended(shape: Str, count: Int, has_stars: Bool) -> Vocabulary {
-  (names, numbers) = (shape.words().list(), List.filled_by(count, number => number))
-  words = words_like(names, numbers, ["old", "new"])
-  advice = compare(Vocabulary(words_like(names, numbers, ["old"])), Vocabulary(words))
+  words = words_in(shape, count, ["old", "new"])
+  advice = compare(Vocabulary(words_in(shape, count, ["old"])), Vocabulary(words))
     .filter_map(found => found.preference)
   star = if has_stars { " *" } else { "" }
   Vocabulary(words, advice.map(given => Preference { ..given, typed: given.typed + star }))
