@@ -193,15 +193,11 @@ fn Vocabulary.follow(self, phrase: [Str]) -> Progress {
   for at, typed in phrase {
     invariant progress.trace() == @trace(phrase[..at])
 
-    progress = @read_word(progress, typed)
+    options = @words.next_words(progress.readings)
+    progress = @advance(progress, options, @words.next_slots(progress.readings), typed)
   }
 
   progress
-}
-
-fn Vocabulary.read_word(self, progress: Progress, typed: Str) -> Progress {
-  ids = progress.readings
-  @advance(progress, @words.next_words(ids), @words.next_slots(ids), typed)
 }
 
 // All that matters about the words that have been typed so far.

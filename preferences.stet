@@ -192,6 +192,7 @@ fn Preferences.fitting(self, at: Size, typed: Str, readings: [Id]) -> List<Rank>
   var ranks = List<Rank>()
   for id in readings {
     if @index.by_word.get((at, id)) is some(more) { ranks.extend(more) }
+    if @index.by_value.is_empty() { continue }
     if @index.by_value.get((at, id, typed)) is some(more) { ranks.extend(more) }
   }
 

@@ -47,11 +47,12 @@ fn Vocabulary.extend_phrases(self, phrases: Map<Outcomes, Text>, word: Id) -> Ma
   node = @words.nodes[word]
   forms = if node.is_slot { node.spellings } else { node.forms() }
   for outcomes, phrase in phrases {
+    options = outcomes.map(progress => @words.next_words(progress.readings))
     for typed in forms {
       after = if node.is_slot {
         @after_values(outcomes, word)
       } else {
-        @after_word(outcomes, word, typed)
+        @after_word(outcomes, options, word, typed)
       }
 
       next = after else continue
@@ -65,10 +66,17 @@ fn Vocabulary.extend_phrases(self, phrases: Map<Outcomes, Text>, word: Id) -> Ma
 }
 
 // Returns the outcomes after one way of typing a word, or none if one of them doesn't reach it.
-fn Vocabulary.after_word(self, outcomes: [Progress], word: Id, typed: Str) -> Outcomes? {
+// It's given the words that may follow each.
+fn Vocabulary.after_word(
+  self,
+  outcomes: [Progress],
+  options: [List<Id>],
+  word: Id,
+  typed: Str,
+) -> Outcomes? {
   var after = Outcomes()
-  for progress in outcomes {
-    next = @read_word(progress, typed)
+  for at, progress in outcomes {
+    next = @advance(progress, options[at], @words.next_slots(progress.readings), typed)
     if not next.reaches(word) { return none }
     after.push(next)
   }

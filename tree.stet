@@ -268,6 +268,7 @@ pub fn Tree.next_words(self, ids: [Id]) -> List<Id> {
 
 // Returns the slots that may follow any of these.
 pub fn Tree.next_slots(self, ids: [Id]) -> List<Id> {
+  if @slot_by_parent.is_empty() { return [] }
   ids.filter_map(id => @slot_by_parent.get(id))
 }
 

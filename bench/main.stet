@@ -34,6 +34,16 @@ fn grow_everywhere(edit rng: random.Rng, edit words: List<Word>, widths: [Int]) 
   grow(edit rng, edit words, [width + extra] + widths[1..])
 }
 
+// Turns the first child of each word into a slot.
+fn with_slots(words: [Word]) -> List<Word> {
+  words.map(word => {
+    // allow(may-not-terminate): each call is one level further down.
+    var children = with_slots(word.children)
+    if edit children.first() is some(first) { first.name = "<value>" }
+    Word { ..word, children }
+  })
+}
+
 fn timed<T, E>(label: Str, work: fn() -> T fails E) -> T fails E {
   start = Clock.monotonic()
   answer = work()
@@ -41,10 +51,11 @@ fn timed<T, E>(label: Str, work: fn() -> T fails E) -> T fails E {
   answer
 }
 
-fn measure(widths: [Int]) {
-  Console.print("words at each level: {widths}")
+fn measure(widths: [Int], has_slots: Bool = false) {
+  Console.print("words at each level: {widths}, slots: {has_slots}")
   var rng = random.new(1), words = List<Word>()
   grow(edit rng, edit words, widths)
+  if has_slots { words = with_slots(words) }
   earlier = timed("build", () => Vocabulary(words))
   grow_everywhere(edit rng, edit words, widths)
   later = Vocabulary(words)
@@ -63,4 +74,6 @@ fn main() {
   measure([100, 30, 30])
   measure([100_000])
   measure([5, 5, 5, 5, 5, 5, 5])
+  measure([20, 10, 10], has_slots: true)
+  measure([100, 30, 30], has_slots: true)
 }
