@@ -74,7 +74,7 @@ pub fn Vocabulary.new(words: [Word], preferences: [Preference] = []) -> Vocabula
   }
 
   // It takes all that's valid, and nothing else.
-  claim (fails InvalidWord) == not tree.are_valid(words)
+  claim (fails InvalidWord) == not tree.are_valid(words, are_first: true)
   claim if Tree.new(words) returns built {
     succeeds == every preference in preferences { preferring.is_valid(built, preference) }
   }
@@ -126,6 +126,7 @@ pub fn Vocabulary.expand(self, phrase: Str) -> Expansion {
   claim every id, node in @words.nodes {
     if node.role is :command
         and (@words.is_in_full(id, typed)
+          or @words.is_typed_in_full(id, typed)
           or (@words.is_only_reading(id, typed) and @words.spells_dangerous_words(id, typed))) {
       result == :command(node.phrase)
     }
@@ -187,6 +188,7 @@ pub fn Vocabulary.expand(self, phrase: Str) -> Expansion {
 }
 
 fn Vocabulary.follow(self, phrase: [Str]) -> Progress {
+  proved require every typed in phrase { typed.size > 0 }
   claim result.trace() == @trace(phrase)
 
   var progress = Progress {}
@@ -230,7 +232,8 @@ fn Vocabulary.advance(
   slots: [Id],
   typed: Str,
 ) -> Progress {
-  proved require @can_make(progress.trace())
+  proved require @can_make(progress.trace()) and typed.size > 0
+  proved require slots == @words.slots_of(progress.readings)
   proved require @words.are_distinct_words(options) and every id in options {
     progress.matched < id and @words.path(id).size == progress.matched + 1
   }
@@ -264,17 +267,39 @@ const other_value: Text = "other value"
 // Returns each word that could follow a phrase, with the options to match it against. Any word
 // that's left out makes the same progress as `other_value`, which is there if a slot may follow.
 fn Vocabulary.options_by_word(self, progress: Progress, slots: [Id]) -> Map<Text, List<Id>> {
+  proved require @can_make(progress.trace()) and slots == @words.slots_of(progress.readings)
+  claim @has_options(progress.trace(), result)
+  claim if slots.is_empty() { not result.has(other_value) }
+
   var options = @words.next_words_by_form(progress.readings)
   if not slots.is_empty() {
     add_values(edit options, @preferences.forms_at(progress.ranks, progress.matched))
     add_values(edit options, [other_value])
   }
 
+  prove every form: Text {
+    options.has(form) or @step(progress.trace(), form) == @step(progress.trace(), other_value)
+  } by {
+    unnamed_word_is_other_value(self, progress.trace(), form)
+  }
+
   options
 }
 
 fn add_values(edit options: Map<Text, List<Id>>, values: [Text]) {
-  for value in values { _ = options.get_or_insert(value, []) }
+  claim every form: Text {
+    options.has(form) == ((old options).has(form) or values.has(form))
+      and (options.get(form) else []) == ((old options).get(form) else [])
+  }
+
+  for done, value in values {
+    invariant every form: Text {
+      options.has(form) == ((old options).has(form) or values[..done].has(form))
+        and (options.get(form) else []) == ((old options).get(form) else [])
+    }
+
+    _ = options.get_or_insert(value, [])
+  }
 }
 
 // Says what the phrase means if it ends here.

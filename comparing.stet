@@ -125,6 +125,9 @@ fn break_for(earlier: Vocabulary, later: Vocabulary, ending: Ending) -> Break {
 }
 
 fn example_of(set: WordSet) -> Text {
+  proved require set.can_be_written()
+  claim set.covers(result) and pattern.is_word(result)
+
   if not set.is_negated {
     return set.forms.min_by(form => form.char_count())
       else panic("each word of an ending has a form")
@@ -185,7 +188,9 @@ fn broken_endings(
 
   change = change_at(earlier, later, merged, pair)
   endings = endings_of(change, first_words, values)
-  prove every form: Text { walk.has_explored(first_words, form) } by {
+  prove every form: Text {
+    walk.has_explored(first_words, form) or walk.is_untried(values, form)
+  } by {
     if walk.step(form).before.readings.is_empty() {
       prove every phrase: List<Text> { not walk.step(form).steps(phrase).is_broken() } by {
         dead_end(walk.step(form), phrase)
@@ -193,7 +198,7 @@ fn broken_endings(
     }
   }
 
-  proof assemble(walk, change, first_words, endings)
+  proof assemble(walk, change, first_words, values, endings)
   known[pair] = endings
   endings
 }
@@ -210,7 +215,7 @@ fn add_first_words(edit first_words: Map<Ending, Forms>, forms: [Text], rests: [
 
 // Returns the ending with no more words, if that's a change, and then those that have more.
 fn endings_of(here: Change?, first_words: Map<Ending, Forms>, values: [Text]) -> List<Ending> {
-  claim are_assembled(here, first_words, result)
+  claim are_assembled(here, first_words, values, result)
 
   var endings = List<Ending>()
   if here is some(change) { endings.push(Ending { words: [], change }) }
@@ -223,6 +228,8 @@ fn endings_of(here: Change?, first_words: Map<Ending, Forms>, values: [Text]) ->
 
 // If `other_value` is among the forms, so is every word but the values that were tried.
 fn word_set(forms: [Text], values: [Text]) -> WordSet {
+  claim is_set_of(result, forms, values)
+
   if not forms.has(other_value) { return WordSet { forms: forms.sorted() } }
   included = Set.of(forms)
   WordSet { forms: values.filter(value => not included.has(value)).sorted(), is_negated: true }
@@ -235,8 +242,12 @@ fn next_pairs(earlier: Vocabulary, later: Vocabulary, pair: Pair) -> (Map<Pair, 
   spec walk = pair.walk(earlier, later)
   claim every next, forms in result.0 { walk.has_group(next, forms) }
   claim every form: Text {
-    walk.step(form).before.readings.is_empty() or any _, forms in result.0 { forms.has(form) }
+    walk.step(form).before.readings.is_empty()
+      or walk.is_untried(result.1, form)
+      or any _, forms in result.0 { forms.has(form) }
   }
+
+  claim walk.has_values(result.1)
 
   earlier_slots = earlier.words.next_slots(pair.earlier.readings)
   later_slots = later.words.next_slots(pair.later.readings)
@@ -246,6 +257,7 @@ fn next_pairs(earlier: Vocabulary, later: Vocabulary, pair: Pair) -> (Map<Pair, 
   // A word that only the later vocabulary knows may have been a value.
   if not earlier_slots.is_empty() { add_values(edit earlier_options, later_options.keys()) }
 
+  prove earlier.has_options(walk.before, earlier_options)
   var groups = Map<Pair, Forms>()
   for typed, options in earlier_options {
     invariant every next, forms in groups { walk.has_group(next, forms) }
@@ -264,14 +276,19 @@ fn next_pairs(earlier: Vocabulary, later: Vocabulary, pair: Pair) -> (Map<Pair, 
       later: later.advance(pair.later, later_options.get(typed) else [], later_slots, typed),
     }
 
-    prove pattern.is_form(typed)
+    prove walk.can_try(typed)
       and next.is_of(earlier, later)
       and next.walk(earlier, later) == walk.step(typed)
     groups.get_or_insert(next, []).push(typed)
   }
 
   prove every form: Text {
-    earlier_options.has(form) or walk.step(form).before.readings.is_empty()
+    earlier_options.has(form)
+      or if earlier_slots.is_empty() {
+        walk.step(form).before.readings.is_empty()
+      } else {
+        walk.step(form) == walk.step(other_value)
+      }
   } by {
     no_entry_is_no_match(earlier, walk.before, form)
   }

@@ -21,6 +21,7 @@ pub data WordSet { forms: Forms, is_negated: Bool = false }
 // The forms have to be sorted, since a slot's can be as many as there are words.
 pub fn WordSet.has(self, typed: Str) -> Bool {
   proved require @forms.is_sorted()
+  claim result == @covers(typed)
 
   (@forms.get(@forms.partition_point(form => form < typed)) == typed) != @is_negated
 }
@@ -55,7 +56,9 @@ pub fn prefixes(text: Str) -> List<Str> {
 
 pub fn parse(text: Str) -> Pattern? {
   claim (result is not none) == is_pattern(text)
-  claim if result is some(pattern) { pattern.is_written(text) }
+  claim if result is some(pattern) {
+    pattern.is_written(text) and every set in pattern.words { are_words(set.forms) }
+  }
 
   var parts = text.words().list(), words = List<WordSet>()
   is_open = parts.last() == further_words
@@ -66,14 +69,19 @@ pub fn parse(text: Str) -> Pattern? {
 }
 
 fn parse_part(part: Str) -> WordSet? {
+  claim (result is not none) == is_part(part)
+  claim if result is some(set) { set.is_written(part) }
+  claim if result is some(set) and is_word(part) { are_words(set.forms) }
+
   if part == any_word { return WordSet { forms: [], is_negated: true } }
   excepted = part.strip_prefix("<not:") else return WordSet { forms: try parse_list(part) }
   WordSet { forms: try parse_list(try excepted.strip_suffix(">")), is_negated: true }
 }
 
 fn parse_list(list: Str) -> Forms? {
-  claim (result is not none) == is_part(list)
+  claim (result is not none) == is_list(list)
   claim if result is some(forms) { are_written(forms, list) }
+  claim if result is some(forms) and is_word(list) { are_words(forms) }
 
   var forms = Forms()
   for span in list.split('|') {
@@ -87,6 +95,9 @@ fn parse_list(list: Str) -> Forms? {
 
 // A value that nobody could type is refused, since `compare` would report phrases that have it.
 fn parse_escape(text: Str) -> Text? {
+  claim (result is not none) == is_escape(text)
+  claim if result is some(value) { value == escaped_in(text) }
+
   encoded = try text.strip_prefix("<is:")?.strip_suffix(">")
   value = try encoded.percent_decode()
   if value.is_empty() or value.bytes.any(byte => byte.is_space()) { none } else { value }
@@ -125,18 +136,22 @@ fn parse_span(span: Str) -> Forms? {
 
 pub Pattern is Shown {
   fn text(self) -> Text {
-    claim if @words.size > 0 and every set in @words { can_be_written(set.forms) } {
+    claim if @words.size > 0 and every set in @words { set.can_be_written() } {
       @is_written(result)
     }
 
     var parts = @words.map(set => set.text())
     if @is_open { parts.push(further_words) }
-    proof if every set in @words { can_be_written(set.forms) } { words_rejoin(parts) }
+    proof if every set in @words { set.can_be_written() } { words_rejoin(parts) }
     parts.join(" ")
   }
 }
 
 pub fn WordSet.text(self) -> Text {
+  claim if @can_be_written() {
+    is_word(result) and result != "*" and is_part(result) and @is_written(result)
+  }
+
   if not @is_negated { return forms_text(@forms) }
   if @forms.is_empty() { any_word } else { "<not:{forms_text(@forms)}>" }
 }
@@ -146,13 +161,20 @@ data Span { shortest: Str, longest: Str }
 
 fn forms_text(forms: [Text]) -> Text {
   claim if can_be_written(forms) {
-    is_word(result) and result != "*" and is_part(result) and are_written(forms, result)
+    is_word(result) and not result.has('*') and is_list(result) and are_written(forms, result)
   }
 
   bare = forms.filter(form => not needs_escape(form)).sorted()
-  texts = spans_of(bare).map(span => span.text())
-    + forms.filter(form => needs_escape(form)).map(form => escape(form))
-  proof if can_be_written(forms) { parts_come_back(texts) }
+  odd = forms.filter(form => needs_escape(form))
+  spans = spans_of(bare)
+  texts = spans.map(span => span.text()) + odd.map(form => escape(form))
+  proof if can_be_written(forms) {
+    prove every form in bare { is_bare(form) }
+    prove every form: Text { forms.has(form) == (bare.has(form) or odd.has(form)) }
+    prove bare.has(forms[0]) or odd.has(forms[0])
+    items_come_back(spans, odd, texts)
+  }
+
   texts.join("|")
 }
 
@@ -160,7 +182,12 @@ fn needs_escape(form: Str) -> Bool {
   not is_literal(form) or form.starts_with("<") or form.has_controls()
 }
 
-fn escape(form: Str) -> Text { "<is:{form.percent_encode()}>" }
+fn escape(form: Str) -> Text {
+  claim can_be_joined(result)
+  claim if is_word(form) { is_escape(result) and escaped_in(result) == form }
+
+  "<is:{form.percent_encode()}>"
+}
 
 fn spans_of(sorted: [Text]) -> List<Span> {
   claim every span in result { span.is_among(sorted) }
@@ -187,13 +214,8 @@ fn spans_of(sorted: [Text]) -> List<Span> {
 }
 
 fn Span.text(self) -> Text {
-  claim if is_form(@shortest) and is_form(@longest) and @longest.starts_with(@shortest) {
-    is_span(result)
-      and is_word(result)
-      and not result.has('|')
-      and not result.has('*')
-      and required_in(result) == @shortest
-      and required_in(result) + optional_in(result) == @longest
+  claim if is_bare(@shortest) and is_bare(@longest) and @longest.starts_with(@shortest) {
+    @is_written(result)
   }
 
   optional = @longest[@shortest.size..]

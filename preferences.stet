@@ -57,7 +57,8 @@ data Index {
 
 pub type Preferences { rules: List<Rule>, index: Index }
   claim every rule in @rules { 0 < rule.path.size == rule.typed.words.size }
-  claim indexes(@index.by_word, @rules)
+  claim @index.is_of(@rules)
+  claim every rule in @rules { rule.has_sorted_words() }
   claim every rank, rule in @rules {
     every weak in @rules[..rank] { weak.is_weaker(rule) }
   }
@@ -82,12 +83,26 @@ pub fn Preferences.new(words: Tree, preferences: [Preference]) -> Preferences {
 }
 
 fn index_of(words: Tree, rules: [Rule]) -> Index {
+  proved require every rule in rules { rule.is_for(words) }
+  claim result.is_of(rules)
+
   var index = Index {}
   for rank, rule in rules {
+    invariant index.is_sound(rules) and index.has_rules(rules, rank)
+
     for at, id in rule.path {
+      invariant index.is_sound(rules) and index.has_rules(rules, rank)
+      invariant every done in 0..at { index.has_word(rule, rank, done) }
+
       set = rule.typed.words[at]
       if words.nodes[id].is_slot and not set.is_negated {
-        for value in set.forms { index.by_value.get_or_insert((at, id, value), []).push(rank) }
+        spec before = index
+        for count, value in set.forms {
+          invariant index.is_sound(rules) and index.has_all_of(before)
+          invariant every done in set.forms[..count] { index.under_value(at, id, done).has(rank) }
+
+          index.by_value.get_or_insert((at, id, value), []).push(rank)
+        }
       } else {
         index.by_word.get_or_insert((at, id), []).push(rank)
       }
@@ -100,7 +115,7 @@ fn index_of(words: Tree, rules: [Rule]) -> Index {
 fn rule_for(words: Tree, preference: Preference, position: Size) -> Rule fails PreferenceProblem {
   claim succeeds == is_valid(words, preference)
   claim if succeeds {
-    result.says(words, preference) and result.position == position
+    result.says(words, preference) and result.position == position and result.has_sorted_words()
   }
 
   typed = pattern.parse(preference.typed) else fail :bad_pattern
@@ -117,6 +132,7 @@ fn rule_for(words: Tree, preference: Preference, position: Size) -> Rule fails P
     if node.is_slot { continue }
 
     set = typed.words[at]
+    prove set.covers("") == pattern.includes(parts[at], Text(""))
     if set.is_negated { fail :cannot_stand_for(set.text(), node.spellings[0]) }
     for count, form in set.forms {
       invariant every done in set.forms[..count] { tree.reaches(done, node) }
@@ -138,7 +154,7 @@ pub fn Preferences.advance(
   typed: Str,
   readings: [Id],
 ) -> List<Rank> {
-  proved require @has_all(ranks) and is_rising(ranks) and tree.has_no_repeats(readings)
+  proved require @has_all(ranks) and is_rising(ranks)
   claim result == @admitted(ranks, at, typed, readings)
 
   // A rule that has run out of words goes on only if it has a star.
@@ -183,22 +199,46 @@ fn Preferences.no_longer_than(self, ranks: [Rank], word_count: Size) -> [Rank] {
 
 // Returns the rules that have this form, and one of its readings, at this position.
 fn Preferences.fitting(self, at: Size, typed: Str, readings: [Id]) -> List<Rank> {
-  proved require tree.has_no_repeats(readings)
   claim is_rising(result)
   claim every rank: Rank {
     result.has(rank) == (@admits(rank, at, typed, readings) and at < @rules[rank].path.size)
   }
 
+  var ranks = @listed(at, typed, readings)
+  spec found = ranks
+  ranks.sort()
+  ranks.dedup()
+  prove every rank: Rank { ranks.has(rank) == found.has(rank) }
+  prove every rank in ranks { @rules[rank].typed.words[at].forms.is_sorted() }
+  fits = ranks.filter(rank => @rules[rank].typed.words[at].has(typed))
+  prove fits == ranks.filter(rank => @rules[rank].typed.words[at].covers(typed))
+  fits
+}
+
+// Returns those rules in any order, along with some that only have the reading.
+fn Preferences.listed(self, at: Size, typed: Str, readings: [Id]) -> List<Rank> {
+  claim every rank in result { @has_reading(rank, at, readings) }
+  claim every rank: Rank {
+    if @has_reading(rank, at, readings) and @rules[rank].typed.words[at].covers(typed) {
+      result.has(rank)
+    }
+  }
+
   var ranks = List<Rank>()
-  for id in readings {
+  for done, id in readings {
+    invariant every rank in ranks { @has_reading(rank, at, readings) }
+    invariant every rank: Rank {
+      if @has_reading(rank, at, readings[..done]) and @rules[rank].typed.words[at].covers(typed) {
+        ranks.has(rank)
+      }
+    }
+
     if @index.by_word.get((at, id)) is some(more) { ranks.extend(more) }
     if @index.by_value.is_empty() { continue }
     if @index.by_value.get((at, id, typed)) is some(more) { ranks.extend(more) }
   }
 
-  ranks.sort()
-  ranks.dedup()
-  ranks.filter(rank => @rules[rank].typed.words[at].has(typed))
+  ranks
 }
 
 // Returns the ranks that are in both lists, without reading through the long one.
@@ -218,8 +258,15 @@ fn in_both(short: [Rank], long: [Rank]) -> List<Rank> {
 // Returns the forms that these rules name at a position, whether to cover them or to leave them
 // out.
 pub fn Preferences.forms_at(self, ranks: [Rank], at: Size) -> List<Text> {
+  proved require @has_all(ranks)
+  claim pattern.are_words(result)
+  claim every form: Text { result.has(form) == @name(ranks, at, form) }
+
   var forms = List<Text>()
-  for rank in ranks {
+  for done, rank in ranks {
+    invariant pattern.are_words(forms)
+    invariant every form: Text { forms.has(form) == @name(ranks[..done], at, form) }
+
     if @rules[rank].typed.words.get(at) is some(set) { forms.extend(set.forms) }
   }
 

@@ -12,6 +12,17 @@ pub fn Vocabulary.shorten(self, command: Str) -> Text? {
     }
   }
 
+  // It has each slot's name in its place, and expands back with any values that the slots take.
+  claim every id, node in @words.nodes {
+    if @words.is_in_full(id, command.word_list()) and result is some(short) {
+      @fills(id, short.word_list(), short.word_list()) and every line: Text {
+        if @fills(id, short.word_list(), line.word_list()) {
+          @expand(line) == :command(node.phrase)
+        }
+      }
+    }
+  }
+
   // Nothing else has one.
   claim result is none or any id, node in @words.nodes {
     node.role is :command and @words.is_in_full(id, command.word_list())
@@ -26,14 +37,37 @@ pub fn Vocabulary.shorten(self, command: Str) -> Text? {
   // How short a word can be depends on the others, so every combination is tried.
   var shortest = Map<Outcomes, Text>()
   shortest[[Progress {}]] = ""
-  for word in @words.path_to(id) { shortest = @extend_phrases(shortest, word) }
+  path = @words.path_to(id)
+  proof tree.path_is_linked(@words, id)
+  for done, word in path {
+    invariant @are_traced(shortest, if done == 0 { root } else { path[done - 1] })
+    invariant has_no_doubt(shortest, if done == 0 { root } else { path[done - 1] })
+
+    shortest = @extend_phrases(shortest, word)
+  }
 
   wanted = Expansion.command(@words.nodes[id].phrase)
   var phrases = List<Text>()
   for outcomes, phrase in shortest {
-    if outcomes.all(progress => @conclude(progress) == wanted) { phrases.push(phrase) }
+    invariant every found in phrases { @always_concludes(id, found, wanted) }
+    invariant not phrases.is_empty()
+      or every key, _ in shortest { _rest.has(key) or not only_reach(key, id) }
+
+    prove if only_reach(outcomes, id) {
+      every progress in outcomes { @concludes(progress.trace(), wanted) }
+    } by {
+      prove every progress in outcomes { @concludes(progress.trace(), wanted) } by {
+        sole_reading_is_concluded(self, progress.trace(), id)
+      }
+    }
+
+    if outcomes.all(progress => @conclude(progress) == wanted) {
+      proof outcomes_conclude(self, outcomes, phrase, id, wanted)
+      phrases.push(phrase)
+    }
   }
 
+  prove not phrases.is_empty()
   phrases.min_by(phrase => phrase.char_count())
 }
 
@@ -43,12 +77,31 @@ type Outcomes = List<Progress>
 // Follows each phrase with each way of typing a word. Phrases that have the same outcomes are
 // interchangeable, so only the shortest of them is kept.
 fn Vocabulary.extend_phrases(self, phrases: Map<Outcomes, Text>, word: Id) -> Map<Outcomes, Text> {
+  proved require 0 < word < @words.nodes.size
+  spec parent = @words.nodes[word].parent
+  proved require @are_traced(phrases, parent) and has_no_doubt(phrases, parent)
+  claim @are_traced(result, word) and has_no_doubt(result, word)
+
   var extended = Map<Outcomes, Text>()
   node = @words.nodes[word]
   forms = if node.is_slot { node.spellings } else { node.forms() }
+  prove forms.has(node.spellings[0])
   for outcomes, phrase in phrases {
+    invariant @are_traced(extended, word)
+    invariant every key, _ in phrases {
+      if only_reach(key, parent) and not _rest.has(key) { has_no_doubt(extended, word) }
+    }
+
+    spec had_one = has_no_doubt(extended, word)
     options = outcomes.map(progress => @words.next_words(progress.readings))
-    for typed in forms {
+    for done, typed in forms {
+      invariant @are_traced(extended, word)
+      invariant if had_one
+          or (only_reach(outcomes, parent) and forms[..done].has(node.spellings[0])) {
+        has_no_doubt(extended, word)
+      }
+
+      prove pattern.is_form(typed)
       after = if node.is_slot {
         @after_values(outcomes, word)
       } else {
@@ -57,6 +110,7 @@ fn Vocabulary.extend_phrases(self, phrases: Map<Outcomes, Text>, word: Id) -> Ma
 
       next = after else continue
       longer: Text = if phrase.is_empty() { typed } else { "{phrase} {typed}" }
+      proof outcomes_grow(self, outcomes, next, phrase, typed, longer, word)
       edit best = extended.get_or_insert(next, longer)
       if longer.char_count() < best.char_count() { best = longer }
     }
@@ -74,8 +128,31 @@ fn Vocabulary.after_word(
   word: Id,
   typed: Str,
 ) -> Outcomes? {
+  proved require 0 < word < @words.nodes.size and not @words.nodes[word].is_slot and typed.size > 0
+  proved require @can_make_all(outcomes) and options.size == outcomes.size
+  proved require every at, progress in outcomes {
+    options[at] == @words.children_of(progress.readings)
+  }
+
+  claim if result is some(after) {
+    @can_make_all(after) and all_reach(after, word) and @follow_on(outcomes, typed, after)
+  }
+
+  claim if only_reach(outcomes, @words.nodes[word].parent)
+      and typed == @words.nodes[word].spellings[0] {
+    result is some(after) and only_reach(after, word)
+  }
+
   var after = Outcomes()
   for at, progress in outcomes {
+    invariant after.size == at and all_reach(after, word)
+    invariant every done, next in after { next.trace() == @step(outcomes[done].trace(), typed) }
+    invariant if only_reach(outcomes, @words.nodes[word].parent)
+        and typed == @words.nodes[word].spellings[0] {
+      only_reach(after, word)
+    }
+
+    proof full_word_leaves_no_doubt(self, progress.trace(), word, typed)
     next = @advance(progress, options[at], @words.next_slots(progress.readings), typed)
     if not next.reaches(word) { return none }
     after.push(next)
@@ -87,15 +164,61 @@ fn Vocabulary.after_word(
 // Returns the outcomes after every value that a slot takes, or none if one of them doesn't reach
 // it.
 fn Vocabulary.after_values(self, outcomes: [Progress], slot: Id) -> Outcomes? {
+  proved require 0 < slot < @words.nodes.size and @words.nodes[slot].is_slot
+  proved require @can_make_all(outcomes) and all_reach(outcomes, @words.nodes[slot].parent)
+  claim if result is some(after) {
+    @can_make_all(after) and all_reach(after, slot) and every value: Text {
+      if @words.takes(slot, value) { @follow_on(outcomes, value, after) }
+    }
+  }
+
+  claim if only_reach(outcomes, @words.nodes[slot].parent) {
+    result is some(after) and only_reach(after, slot)
+  }
+
+  spec is_sure = only_reach(outcomes, @words.nodes[slot].parent)
   var after = Set<Progress>()
-  for progress in outcomes {
+  for done, progress in outcomes {
+    invariant every next in after {
+      @can_make(next.trace())
+        and next.readings.has(slot)
+        and (next.readings == [slot] or not is_sure)
+    }
+
+    invariant every before in outcomes[..done] {
+      every value: Text {
+        if @words.takes(slot, value) { has_trace(after, @step(before.trace(), value)) }
+      }
+    }
+
     slots = @words.next_slots(progress.readings)
-    for typed, options in @options_by_word(progress, slots) {
+    by_word = @options_by_word(progress, slots)
+    spec earlier = after
+    for typed, options in by_word {
+      invariant every next in after {
+        @can_make(next.trace())
+          and next.readings.has(slot)
+          and (next.readings == [slot] or not is_sure)
+      }
+
+      invariant every next in earlier { after.has(next) }
+      invariant every value, _ in by_word {
+        if @words.takes(slot, value) and not _rest.has(value) {
+          has_trace(after, @step(progress.trace(), value))
+        }
+      }
+
+      proof entry_is_enough(self, progress.trace(), typed)
+      proof full_word_leaves_no_doubt(self, progress.trace(), slot, typed)
+      prove options == @words.filed_under(@words.children_of(progress.readings), typed)
       if @words.captures(options, slot, typed) { continue }
       next = @advance(progress, options, slots, typed)
       if not next.reaches(slot) { return none }
       after.add(next)
     }
+
+    proof other_value_starts_nothing(@words)
+    prove slots.has(slot) and @words.takes(slot, other_value)
   }
 
   after.keys()

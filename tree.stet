@@ -91,6 +91,21 @@ pub type Tree {
       every spelling in node.spellings { not cuts_short(spelling, node.spellings) }
     }
   }
+  // Only a slot's name starts with "<".
+  claim every node in @nodes {
+    if node.is_slot {
+      node.spellings.size == 1 and names_slot(node.spellings[0]) and not node.is_dangerous
+    } else {
+      every spelling in node.spellings { not spelling.starts_with("<") }
+    }
+  }
+  // A word has at most one slot under it, and the root has none.
+  claim every id, node in @nodes {
+    if node.is_slot { @slot_by_parent.get(node.parent) == id }
+  }
+  claim every parent, id in @slot_by_parent {
+    root < parent < id < @nodes.size and @nodes[id].is_slot and @nodes[id].parent == parent
+  }
 
 pub type WordProblem =
   | bad_spelling(Text)
@@ -128,7 +143,7 @@ InvalidWord is Shown {
 }
 
 pub fn Tree.new(words: [Word]) -> Tree {
-  claim succeeds == are_valid(words)
+  claim succeeds == are_valid(words, are_first: true)
   claim if succeeds { result.has_words(root, words) }
 
   top = Node { phrase: "", role: :group, parent: root }
@@ -139,13 +154,13 @@ pub fn Tree.new(words: [Word]) -> Tree {
 
 fn Tree.add_all(edit self, parent: Id, words: [Word]) {
   proved require parent < @nodes.size and @nodes[parent].children.is_empty()
-  claim succeeds == are_valid(words)
+  claim succeeds == are_valid(words, parent == root)
   claim if succeeds { @has_words(parent, words) }
   claim grew_under(parent, old @nodes, @nodes)
 
   for done, word in words {
     invariant grew_under(parent, old @nodes, @nodes) and @has_words(parent, words[..done])
-    invariant are_valid(words[..done])
+    invariant are_valid(words[..done], parent == root)
 
     spec before = self
     id = @add(parent, word)
@@ -162,7 +177,9 @@ fn Tree.add_all(edit self, parent: Id, words: [Word]) {
 fn Tree.add(edit self, parent: Id, word: Word) -> Id {
   proved require parent < @nodes.size
   claim every siblings: List<Word> {
-    if (old self).has_words(parent, siblings) { succeeds == is_valid_after(siblings, word) }
+    if (old self).has_words(parent, siblings) {
+      succeeds == is_valid_after(siblings, word, parent == root)
+    }
   }
 
   claim grew_under(parent, old @nodes, @nodes)
@@ -222,6 +239,12 @@ fn Tree.add(edit self, parent: Id, word: Word) -> Id {
 
 // Says what's wrong with a slot, or with another word that looks like one.
 fn Tree.slot_problem(self, parent: Id, word: Word) -> WordProblem? {
+  claim every siblings: List<Word> {
+    if @has_words(parent, siblings) {
+      (result is none) == keeps_slot_rules(siblings, word, parent == root)
+    }
+  }
+
   if not is_slot_name(word.name) {
     if word.name.starts_with("<") { return :starts_like_slot(word.name) }
     return :starts_like_slot(try word.aliases.first_where(alias => alias.starts_with("<")))
@@ -236,6 +259,8 @@ fn Tree.slot_problem(self, parent: Id, word: Word) -> WordProblem? {
 }
 
 fn is_slot_name(name: Str) -> Bool {
+  claim result == names_slot(name)
+
   name.size > 2 and name.starts_with("<") and name.ends_with(">")
 }
 
@@ -268,6 +293,8 @@ pub fn Tree.next_words(self, ids: [Id]) -> List<Id> {
 
 // Returns the slots that may follow any of these.
 pub fn Tree.next_slots(self, ids: [Id]) -> List<Id> {
+  claim result == @slots_of(ids)
+
   if @slot_by_parent.is_empty() { return [] }
   ids.filter_map(id => @slot_by_parent.get(id))
 }
@@ -311,8 +338,8 @@ pub fn Tree.next_words_by_form(self, ids: [Id]) -> Map<Text, List<Id>> {
 // Returns the options that a typed word can stand for, whether or not they're dangerous, and the
 // slots that take it. If it spells any option in full, it stands for no others and is no value.
 pub fn Tree.matches(self, options: [Id], slots: [Id], typed: Str) -> List<Id> {
-  proved require @has_all(options)
-  claim result == @matching(options, typed)
+  proved require @are_distinct_words(options) and @are_distinct_slots(slots)
+  claim result == @matching(options, slots, typed)
 
   spelled = options.filter(id => @nodes[id].is_spelled(typed))
   if not spelled.is_empty() { return spelled }
@@ -321,11 +348,24 @@ pub fn Tree.matches(self, options: [Id], slots: [Id], typed: Str) -> List<Id> {
 
   // Ids are in the vocabulary's order.
   parents = Set.of(abbreviated.map(id => @nodes[id].parent))
-  (abbreviated + slots.filter(id => not parents.has(@nodes[id].parent))).sorted()
+  taking = slots.filter(id => not parents.has(@nodes[id].parent))
+  readings = (abbreviated + taking).sorted()
+  prove every id: Id { readings.has(id) == @matching(options, slots, typed).has(id) }
+  proof same_members_sorted<Id>(readings, @matching(options, slots, typed), (a, b) => a < b)
+  readings
 }
 
 // Whether a typed word spells or abbreviates one of the options that's beside a slot.
 pub fn Tree.captures(self, options: [Id], slot: Id, typed: Str) -> Bool {
+  proved require @has_all(options) and slot < @nodes.size
+  claim every ids: List<Id> {
+    if @nodes[slot].is_slot
+        and ids.has(@nodes[slot].parent)
+        and options == @filed_under(@children_of(ids), typed) {
+      result != @takes(slot, typed)
+    }
+  }
+
   options.any(id => {
     node = @nodes[id]
     node.parent == @nodes[slot].parent and (node.is_spelled(typed) or node.is_abbreviated(typed))
@@ -408,8 +448,14 @@ pub fn Tree.find(self, phrase: Str) -> Id? {
 // Returns the word that another tree's names lead to. A slot leads to the slot in its place,
 // whatever that's called.
 pub fn Tree.follow_names(self, names: Str) -> Id? {
+  claim every id: Id { (result == id) == @is_destination(id, names.word_list()) }
+
   var id = root
-  for name in names.words() {
+  list = names.words().list()
+  for done, name in list {
+    invariant every other: Id { (other == id) == @is_destination(other, list[..done]) }
+
+    proof lost_names_stay_lost(self, list, done + 1)
     id = try if is_slot_name(name) { @slot_by_parent.get(id) } else { @by_spelling.get((id, name)) }
   }
 
@@ -418,11 +464,15 @@ pub fn Tree.follow_names(self, names: Str) -> Id? {
 
 // Whether two commands are written alike, but for their slots' names.
 pub fn have_same_names(first: Str, second: Str) -> Bool {
-  ordinary_names(first) == ordinary_names(second)
-}
+  claim result == are_alike(first.word_list(), second.word_list())
 
-fn ordinary_names(command: Str) -> List<Str?> {
-  command.words().map(name => if is_slot_name(name) { none } else { name })
+  (ours, theirs) = (first.words().list(), second.words().list())
+  if ours.size != theirs.size { return false }
+  for at, name in ours {
+    if name != theirs[at] and not (is_slot_name(name) and is_slot_name(theirs[at])) { return false }
+  }
+
+  true
 }
 
 // Returns the words that lead to this one, ending with itself.

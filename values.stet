@@ -13,11 +13,37 @@ pub data Invocation {
 
 // Returns the command that a phrase runs, with its values. If it runs none, `expand` says why.
 pub fn Vocabulary.invocation(self, phrase: Str) -> Invocation? {
+  spec words = phrase.word_list()
+
+  // There's one just when the phrase expands to a command, and it's for that command.
+  claim (result is not none) == (@expand(phrase) is :command(_))
+  claim if result is some(found) { @expand(phrase) == :command(found.command) }
+
+  // The values and the line are what was typed, and no word beside a slot could have had its value.
+  claim if result is some(found) {
+    any id, node in @words.nodes {
+      node.phrase == found.command
+        and @has_values(@words.path(id), words, found.values)
+        and @is_line(@words.path(id), words, found.line.word_list())
+    }
+  }
+
   :command(command) = @expand(phrase) else return none
   id = @words.find(command) else panic("a command's names lead to it")
+  prove every other, node in @words.nodes { @words.is_in_full(other, node.phrase.word_list()) } by {
+    tree.names_are_in_full(@words, other)
+  }
+
+  prove @words.nodes[id].phrase == command and @words.is_reading(id, words)
+  proof tree.path_is_read(@words, id, words)
+  spec path = @words.path(id)
   typed = phrase.words().list()
   var values = List<Value>(), in_full = List<Text>()
   for at, step in @words.path_to(id) {
+    invariant @has_values(path[..at], words, values)
+    invariant @is_line(path[..at], words, in_full) and pattern.are_words(in_full)
+
+    prove @words.is_reading(step, words[..at + 1])
     node = @words.nodes[step]
     if node.is_slot {
       values.push(Value { slot: node.spellings[0], text: typed[at] })
@@ -26,5 +52,6 @@ pub fn Vocabulary.invocation(self, phrase: Str) -> Invocation? {
     in_full.push(if node.is_slot { typed[at] } else { node.spellings[0] })
   }
 
+  proof pattern.words_rejoin(in_full)
   Invocation { command, values, line: in_full.join(" ") }
 }

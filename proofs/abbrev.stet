@@ -31,6 +31,7 @@ spec fn Vocabulary.can_make(self, trace: Trace) -> Bool {
   @words.are_distinct_words(trace.readings)
     and @words.has_all(trace.near_misses)
     and danger.are_for(trace.hazards, @words)
+    and (every hazard in trace.hazards { hazard.at < trace.matched })
     and (trace.readings.is_empty() or not danger.are_covered(trace.hazards, trace.readings))
     and @preferences.has_all(trace.ranks)
     and preferring.is_rising(trace.ranks)
@@ -64,10 +65,14 @@ proof fn step_can_be_made(vocabulary: Vocabulary, trace: Trace, typed: [u8]) {
   options = words.children_of(trace.readings)
   claim vocabulary.can_make(vocabulary.step_among(trace, options, typed))
 
-  readings = words.matching(options, typed)
+  readings = words.readings_after(trace.readings, typed)
   hazards = danger.advanced(words, trace.hazards, trace.matched, typed, readings, words.nodes.size)
   prove danger.are_for(hazards, words)
-  prove words.has_all(words.started(options, typed))
+  prove every hazard in hazards { hazard.at <= trace.matched } by {
+    danger.hazard_has_a_source(words, trace.hazards, trace.matched, typed, readings, hazard)
+  }
+
+  prove words.has_all(words.filed_under(options, typed))
   prove every id in readings {
     trace.matched < id and words.path(id).size == trace.matched + 1
   }
@@ -80,7 +85,7 @@ proof fn step_can_be_made(vocabulary: Vocabulary, trace: Trace, typed: [u8]) {
 // What `advance` returns.
 spec fn Vocabulary.step_among(self, trace: Trace, options: [Id], typed: [u8]) -> Trace {
   if trace.readings.is_empty() { return trace }
-  readings = @words.matching(options, typed)
+  readings = @words.matching(options, @words.slots_of(trace.readings), typed)
   hazards =
     danger.advanced(@words, trace.hazards, trace.matched, typed, readings, @words.nodes.size)
   is_stopped = danger.are_covered(hazards, readings)
@@ -89,7 +94,7 @@ spec fn Vocabulary.step_among(self, trace: Trace, options: [Id], typed: [u8]) ->
       matched: trace.matched,
       readings: [],
       hazards: [],
-      near_misses: @words.started(options, typed),
+      near_misses: @words.filed_under(options, typed),
       ranks: [],
     }
   }
@@ -178,7 +183,7 @@ proof fn trace_has_readings(vocabulary: Vocabulary, phrase: tree.Phrase) {
     before = vocabulary.trace(start)
     trace_has_readings(vocabulary, start)
     if not before.readings.is_empty() {
-      readings = words.matching(words.children_of(before.readings), typed)
+      readings = words.readings_after(before.readings, typed)
       hazards =
         danger.advanced(words, before.hazards, before.matched, typed, readings, words.nodes.size)
       prove every id: Id { readings.has(id) == words.is_reading(id, phrase) }
@@ -190,10 +195,31 @@ proof fn trace_has_readings(vocabulary: Vocabulary, phrase: tree.Phrase) {
           == words.is_safe_reading(words.nodes[id].parent, start)
       }
 
-      if readings.size > 0 {
-        prove words.started(words.children_of(before.readings), typed).has(readings[0])
-        prove not trace.readings.is_empty() or not trace.near_misses.is_empty()
-      }
+      match_is_never_unknown(vocabulary, before, typed)
+    }
+  }
+}
+
+// A word that has a reading either goes on, or is too short for something.
+proof fn match_is_never_unknown(vocabulary: Vocabulary, trace: Trace, typed: [u8]) {
+  require vocabulary.can_make(trace), not trace.readings.is_empty()
+
+  words = vocabulary.words
+  readings = words.readings_after(trace.readings, typed)
+  next = vocabulary.step(trace, typed)
+  claim readings.is_empty() or not next.readings.is_empty() or not next.near_misses.is_empty()
+
+  hazards = danger.advanced(words, trace.hazards, trace.matched, typed, readings, words.nodes.size)
+  if readings.size > 0
+      and hazards.first_where(each => each.reading == readings[0]) is some(hazard) {
+    danger.hazard_has_a_source(words, trace.hazards, trace.matched, typed, readings, hazard)
+    if hazard.at == trace.matched {
+      node = words.nodes[readings[0]]
+      prove node.is_dangerous and not node.is_slot
+      prove tree.spells(typed, node) or tree.abbreviates(typed, node)
+      prove typed.size > 0 and tree.starts(typed, node)
+      prove words.children_of(trace.readings).has(readings[0])
+      prove words.filed_under(words.children_of(trace.readings), typed).has(readings[0])
     }
   }
 }
@@ -201,7 +227,7 @@ proof fn trace_has_readings(vocabulary: Vocabulary, phrase: tree.Phrase) {
 // The readings of a phrase, and the rules that apply to it, even if its last word ends its trace.
 spec fn Vocabulary.last_readings(self, phrase: tree.Phrase) -> [Id] {
   typed = phrase.last() else return [root]
-  @words.matching(@words.children_of(@trace(phrase[..phrase.size - 1]).readings), typed)
+  @words.readings_after(@trace(phrase[..phrase.size - 1]).readings, typed)
 }
 
 spec fn Vocabulary.last_ranks(self, phrase: tree.Phrase) -> [Int] {
@@ -302,7 +328,7 @@ proof fn trace_is_fair(vocabulary: Vocabulary, phrase: tree.Phrase) {
 // How the claims' other terms lead to a reading's winning, or follow from it.
 spec fn Vocabulary.wins_fairly(self, id: Int, phrase: tree.Phrase) -> Bool {
   (if @words.is_only_reading(id, phrase) { @wins(id, phrase) })
-    and (if @words.is_in_full(id, phrase) {
+    and (if @words.is_in_full(id, phrase) or @words.is_typed_in_full(id, phrase) {
       @wins(id, phrase) and @words.spells_dangerous_words(id, phrase)
     })
     and if @wins(id, phrase) {
@@ -327,6 +353,71 @@ proof fn winner_is_fair(vocabulary: Vocabulary, phrase: tree.Phrase, id: Int) {
     } by {
       tree.only_spelling_rules_out(words, id, other, phrase)
     }
+  }
+}
+
+spec fn Vocabulary.expects_value(self, trace: Trace) -> Bool {
+  not @words.slots_of(trace.readings).is_empty()
+}
+
+// What `options_by_word` returns.
+spec fn Vocabulary.has_options(self, trace: Trace, options: Map<Text, List<Id>>) -> Bool {
+  (every form: Text {
+    (options.get(form) else []) == @words.filed_under(@words.children_of(trace.readings), form)
+  })
+    and (every form, _ in options { pattern.is_word(form) or form == other_value })
+    and (options.has(other_value) or not @expects_value(trace))
+    and every form: Text {
+      options.has(form) or @step(trace, form) == @step(trace, other_value)
+    }
+}
+
+// Matching a form against its own entry is the same as matching it against all the next words.
+proof fn entry_is_enough(vocabulary: Vocabulary, trace: Trace, form: Text) {
+  words = vocabulary.words
+  options = words.children_of(trace.readings)
+  claim vocabulary.step_among(trace, words.filed_under(options, form), form)
+    == vocabulary.step(trace, form)
+
+  tree.only_started_words_match(words, options, words.slots_of(trace.readings), form)
+}
+
+proof fn other_value_starts_nothing(words: Tree) {
+  claim every node in words.nodes { not tree.starts(other_value, node) }
+
+  prove other_value[5] == ' '
+}
+
+// A word that starts nothing, and that no preference names, makes the same progress as any other.
+proof fn unnamed_word_is_other_value(vocabulary: Vocabulary, trace: Trace, form: Text) {
+  (words, preferences) = (vocabulary.words, vocabulary.preferences)
+  options = words.children_of(trace.readings)
+
+  require vocabulary.can_make(trace), words.filed_under(options, form).is_empty()
+  require not (vocabulary.expects_value(trace)
+    and preferences.name(trace.ranks, trace.matched, form))
+
+  claim vocabulary.step(trace, form) == vocabulary.step(trace, other_value)
+
+  other_value_starts_nothing(words)
+  prove words.filed_under(options, other_value).is_empty()
+  entry_is_enough(vocabulary, trace, form)
+
+  // The same goes for the other value.
+  entry_is_enough(vocabulary, trace, other_value)
+  slots = words.slots_of(trace.readings)
+  readings = words.matching([], slots, form)
+  prove readings == words.matching([], slots, other_value)
+  danger.plain_readings_ignore_typing(
+    words, trace.hazards, trace.matched, form, other_value, readings, words.nodes.size,
+  )
+  if not slots.is_empty() {
+    prove trace.readings.has(words.nodes[slots[0]].parent) and trace.matched > 0
+    prove other_value[5] == ' '
+    preferring.only_words_are_named(preferences, trace.ranks, trace.matched, other_value)
+    preferring.unnamed_words_are_alike(
+      preferences, trace.ranks, trace.matched, form, other_value, readings,
+    )
   }
 }
 

@@ -58,15 +58,16 @@ spec fn Walk.leads_to(self, words: [WordSet], change: Change) -> Bool {
   decreases words.size
 
   if words.size == 0 { return @has_change(change) }
-  pattern.can_be_written(words[0].forms)
-    and every form in words[0].forms { @step(form).leads_to(words[1..], change) }
+  words[0].can_be_written() and every form: Text {
+    if words[0].covers(form) { @step(form).leads_to(words[1..], change) }
+  }
 }
 
 spec fn are_typed(words: [WordSet], phrase: [Text]) -> Bool {
   decreases words.size
 
   if words.size == 0 or phrase.size == 0 { return words.size == phrase.size }
-  words[0].has(phrase[0]) and are_typed(words[1..], phrase[1..])
+  words[0].covers(phrase[0]) and are_typed(words[1..], phrase[1..])
 }
 
 // Whether these are the ways to finish a phrase that break, and no others.
@@ -83,11 +84,39 @@ spec fn are_known(earlier: Vocabulary, later: Vocabulary, known: Map<Pair, List<
   every pair, endings in known { pair.walk(earlier, later).has_endings(endings) }
 }
 
+spec fn Walk.can_try(self, form: Text) -> Bool {
+  pattern.is_word(form) or (form == other_value and @earlier.expects_value(@before))
+}
+
+spec fn Walk.can_try_all(self, forms: [Text]) -> Bool {
+  forms.size > 0 and every form in forms { @can_try(form) }
+}
+
+spec fn Walk.is_untried(self, values: [Text], form: Text) -> Bool {
+  @earlier.expects_value(@before) and not values.has(form)
+}
+
+// Whether `other_value` is among these values, and stands for all that aren't.
+spec fn Walk.has_values(self, values: [Text]) -> Bool {
+  if @earlier.expects_value(@before) {
+    values.has(other_value)
+      and @can_try_all(values)
+      and every form: Text { values.has(form) or @step(form) == @step(other_value) }
+  }
+}
+
+// What `word_set` returns.
+spec fn is_set_of(set: WordSet, forms: [Text], values: [Text]) -> Bool {
+  set.is_negated == forms.has(other_value) and every form: Text {
+    set.forms.has(form)
+      == if set.is_negated { values.has(form) and not forms.has(form) } else { forms.has(form) }
+  }
+}
+
 // Whether each of these first words, and the rest of its ending, leads to that ending's change.
 spec fn Walk.has_first_words(self, first_words: Map<Ending, Forms>) -> Bool {
   every rest, forms in first_words {
-    pattern.can_be_written(forms)
-      and every form in forms { @step(form).leads_to(rest.words, rest.change) }
+    @can_try_all(forms) and every form in forms { @step(form).leads_to(rest.words, rest.change) }
   }
 }
 
@@ -102,7 +131,7 @@ spec fn Walk.has_explored(self, first_words: Map<Ending, Forms>, form: Text) -> 
 
 spec fn Walk.has_group(self, next: Pair, forms: [Text]) -> Bool {
   next.is_of(@earlier, @later)
-    and pattern.can_be_written(forms)
+    and @can_try_all(forms)
     and every form in forms { @step(form) == next.walk(@earlier, @later) }
 }
 
@@ -137,14 +166,14 @@ proof fn explore(
   rests: List<Ending>,
 ) {
   require has_added(before, after, forms, rests), walk.has_first_words(before)
-  require pattern.can_be_written(forms), every form in forms { walk.step(form).has_endings(rests) }
+  require walk.can_try_all(forms), every form in forms { walk.step(form).has_endings(rests) }
   claim walk.has_first_words(after)
   claim every form: Text {
     if forms.has(form) or walk.has_explored(before, form) { walk.has_explored(after, form) }
   }
 
   prove every rest, listed in after {
-    pattern.can_be_written(listed)
+    walk.can_try_all(listed)
       and every form in listed { walk.step(form).leads_to(rest.words, rest.change) }
   } by {
     some_form = if before.get(rest) is some(earlier) { earlier[0] } else { forms[0] }
@@ -164,31 +193,74 @@ proof fn explore(
 }
 
 // Whether an ending is a first word and then the rest.
-spec fn Ending.joins(self, forms: [Text], rest: Ending) -> Bool {
+spec fn Ending.joins(self, forms: [Text], values: [Text], rest: Ending) -> Bool {
   @words.size > 0
-    and is_permutation(@words[0].forms, forms)
+    and is_set_of(@words[0], forms, values)
     and @words[1..] == rest.words
     and @change == rest.change
 }
 
 // What `endings_of` returns.
-spec fn are_assembled(here: Change?, first_words: Map<Ending, Forms>, endings: [Ending]) -> Bool {
+spec fn are_assembled(
+  here: Change?,
+  first_words: Map<Ending, Forms>,
+  values: [Text],
+  endings: [Ending],
+) -> Bool {
   (every ending in endings {
     (ending.words.is_empty() and here == ending.change)
-      or any rest, forms in first_words { ending.joins(forms, rest) }
+      or any rest, forms in first_words { ending.joins(forms, values, rest) }
   })
     and (here is none or any ending in endings { ending.words.is_empty() })
     and every rest, forms in first_words {
-      any ending in endings { ending.joins(forms, rest) }
+      any ending in endings { ending.joins(forms, values, rest) }
     }
 }
 
-proof fn assemble(walk: Walk, here: Change?, first_words: Map<Ending, Forms>, endings: [Ending]) {
-  require are_assembled(here, first_words, endings),
+proof fn joined_ending_leads(
+  walk: Walk,
+  ending: Ending,
+  forms: [Text],
+  values: [Text],
+  rest: Ending,
+) {
+  require ending.joins(forms, values, rest), walk.has_values(values), walk.can_try_all(forms)
+  require every form in forms { walk.step(form).leads_to(rest.words, rest.change) }
+  claim walk.leads_to(ending.words, ending.change)
+
+  set = ending.words[0]
+  prove other_value[5] == ' ' and not pattern.is_word(other_value)
+  prove set.is_negated or set.forms.has(forms[0])
+  prove set.can_be_written()
+  prove every form: Text {
+    if set.covers(form) { walk.step(form).leads_to(rest.words, rest.change) }
+  }
+}
+
+proof fn assemble(
+  walk: Walk,
+  here: Change?,
+  first_words: Map<Ending, Forms>,
+  values: [Text],
+  endings: [Ending],
+) {
+  require are_assembled(here, first_words, values, endings),
+    walk.has_values(values),
     walk.ends_with(here),
     walk.has_first_words(first_words)
-  require every form: Text { walk.has_explored(first_words, form) }
+  require every form: Text {
+    walk.has_explored(first_words, form) or walk.is_untried(values, form)
+  }
+
   claim walk.has_endings(endings)
+
+  prove every ending in endings {
+    every rest, forms in first_words {
+      if ending.joins(forms, values, rest) { walk.leads_to(ending.words, ending.change) }
+    }
+  } by {
+    joined_ending_leads(walk, ending, forms, values, rest)
+  }
 
   prove every phrase: List<Text> {
     if walk.steps(phrase).is_broken() {
@@ -196,8 +268,10 @@ proof fn assemble(walk: Walk, here: Change?, first_words: Map<Ending, Forms>, en
     }
   } by {
     if phrase.size > 0 {
+      first: Text = if walk.is_untried(values, phrase[0]) { other_value } else { phrase[0] }
+      prove walk.has_explored(first_words, first) and walk.step(first) == walk.step(phrase[0])
       prove any rest, forms in first_words {
-        forms.has(phrase[0]) and are_typed(rest.words, phrase[1..])
+        forms.has(first) and are_typed(rest.words, phrase[1..])
       }
     }
   }
@@ -212,28 +286,12 @@ proof fn dead_end(walk: Walk, phrase: [Text]) {
   if phrase.size > 0 { dead_end(walk.step(phrase[0]), phrase[1..]) }
 }
 
-// Matching a form against its own entry is the same as matching it against all the next words.
-proof fn entry_is_enough(vocabulary: Vocabulary, trace: Trace, form: Text) {
-  require form.size > 0
-
-  words = vocabulary.words
-  options = words.children_of(trace.readings)
-  claim vocabulary.step_among(trace, words.filed_under(options, form), form)
-    == vocabulary.step(trace, form)
-
-  tree.only_started_words_match(words, options, form)
-}
-
 proof fn no_entry_is_no_match(vocabulary: Vocabulary, trace: Trace, form: Text) {
   words = vocabulary.words
   options = words.children_of(trace.readings)
-  claim if words.filed_under(options, form).is_empty() {
+  claim if words.filed_under(options, form).is_empty() and not vocabulary.expects_value(trace) {
     vocabulary.step(trace, form).readings.is_empty()
   }
 
-  readings = words.matching(options, form)
-  if readings.size > 0 {
-    prove options.has(readings[0]) and form.size > 0 and tree.starts(form, words.nodes[readings[0]])
-    prove words.filed_under(options, form).has(readings[0])
-  }
+  entry_is_enough(vocabulary, trace, form)
 }

@@ -81,6 +81,21 @@ pub proof fn hazard_is_found(
   if hazard_after(words, before, at, typed, id) is some(hazard) { prove hazards.has(hazard) }
 }
 
+// A hazard is either at a dangerous word that was just typed, or where an earlier one is.
+pub proof fn hazard_has_a_source(
+  words: Tree,
+  before: [Hazard],
+  at: Int,
+  typed: [u8],
+  readings: [Id],
+  hazard: Hazard,
+) {
+  require advanced(words, before, at, typed, readings, words.nodes.size).has(hazard)
+  claim readings.has(hazard.reading) and hazard.reading < words.nodes.size
+  claim (words.nodes[hazard.reading].is_dangerous and hazard.at == (Size.of(at) else 0))
+    or any earlier in before { earlier.at == hazard.at }
+}
+
 pub spec fn hazards_of(hazards: [Hazard], readings: [Id]) -> [Hazard] {
   claim every hazard in result { hazards.has(hazard) }
   claim if readings.size > 0 and are_covered(hazards, readings) { result.size > 0 }
@@ -110,4 +125,24 @@ pub spec fn first_of(hazards: [Hazard]) -> [Id] {
 
   at = first_position(hazards)
   hazards.filter(hazard => hazard.at == at).map(hazard => hazard.word).deduped()
+}
+
+// What was typed only matters to a reading that's dangerous.
+pub proof fn plain_readings_ignore_typing(
+  words: Tree,
+  before: [Hazard],
+  at: Int,
+  a: [u8],
+  b: [u8],
+  readings: [Id],
+  end: Int,
+) {
+  require every id in readings { id < words.nodes.size and not words.nodes[id].is_dangerous }
+  decreases end
+  claim advanced(words, before, at, a, readings, end)
+    == advanced(words, before, at, b, readings, end)
+
+  if 0 < end {
+    plain_readings_ignore_typing(words, before, at, a, b, readings, end - 1)
+  }
 }

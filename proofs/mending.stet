@@ -165,11 +165,10 @@ proof fn advice_agrees(
   require pattern.fits(preference.typed, phrase.word_list()), phrase.size <= Size.max_items()
   claim preference.means == later.words.nodes[id].phrase
 
-  tree.full_phrase_has_one_reading(later.words, id, was.word_list())
   prove every other in 0..later.words.nodes.size {
     if later.inherits(earlier, other, was) { other == id }
   } by {
-    tree.full_phrase_has_one_reading(later.words, other, was.word_list())
+    tree.one_destination(later.words, id, other, was.word_list(), was.word_list())
   }
 }
 

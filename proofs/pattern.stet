@@ -2,8 +2,13 @@
 
 part of pattern
 
-pub spec fn is_word(text: [u8]) -> Bool {
-  text.size > 0 and every byte in text { byte > ' ' }
+// Whether a form is written as it is, with no escape.
+spec fn is_bare(form: [u8]) -> Bool {
+  is_word(form) and is_plain(form) and not form.starts_with("<")
+}
+
+spec fn can_be_joined(item: [u8]) -> Bool {
+  is_word(item) and not item.has('|') and not item.has('*')
 }
 
 pub proof fn one_word(word: [u8]) {
@@ -29,8 +34,7 @@ pub proof fn words_rejoin(words: [List<u8>]) {
 }
 
 proof fn parts_come_back(spans: [List<u8>]) {
-  require spans.size > 0,
-    every span in spans { is_word(span) and not span.has('|') and not span.has('*') }
+  require spans.size > 0, every span in spans { can_be_joined(span) }
   decreases spans.size
   claim spans.join("|").parts('|') == spans
   claim is_word(spans.join("|")) and not spans.join("|").has('*')
@@ -41,6 +45,52 @@ proof fn parts_come_back(spans: [List<u8>]) {
 
 spec fn Span.has(self, form: [u8]) -> Bool {
   form.starts_with(@shortest) and @longest.starts_with(form)
+}
+
+spec fn Span.is_written(self, text: [u8]) -> Bool {
+  is_span(text)
+    and not text.starts_with("<")
+    and can_be_joined(text)
+    and required_in(text) == @shortest
+    and required_in(text) + optional_in(text) == @longest
+}
+
+// A list of spans and then escapes has the forms that they were written from.
+proof fn items_come_back(spans: [Span], odd: [Text], items: [Text]) {
+  require items.size == spans.size + odd.size > 0
+  require every at, span in spans { span.is_written(items[at]) }
+  require every at, value in odd {
+    item = items[spans.size + at]
+    can_be_joined(item) and is_escape(item) and escaped_in(item) == value
+  }
+
+  list = items.join("|")
+  claim is_word(list) and not list.has('*') and is_list(list)
+  claim every form: Text {
+    lists(list, form) == (odd.has(form) or any span in spans { span.has(form) })
+  }
+
+  prove every at, item in items {
+    can_be_joined(item) and is_item(item) and every form: Text {
+      item_includes(item, form)
+        == if at < spans.size { spans[at].has(form) } else { form == odd[at - spans.size] }
+    }
+  } by {
+    if at >= spans.size {
+      prove escaped_in(items[spans.size + (at - spans.size)]) == odd[at - spans.size]
+    }
+  }
+
+  parts_come_back(items)
+  prove every at, value in odd {
+    item_includes(items[spans.size + at], value) and lists(list, value)
+  }
+
+  prove every at, span in spans {
+    every form: Text {
+      if span.has(form) { item_includes(items[at], form) and lists(list, form) }
+    }
+  }
 }
 
 spec fn Span.is_among(self, forms: [Text]) -> Bool {

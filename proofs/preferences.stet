@@ -8,14 +8,87 @@ pub spec fn Preferences.has_all(self, ranks: [Int]) -> Bool {
   every rank in ranks { 0 <= rank < @rules.size }
 }
 
-// Whether each rule is listed once under each word of its path, and nowhere else.
-spec fn indexes(by_word: Map<(Size, Id), List<Rank>>, rules: [Rule]) -> Bool {
-  every key: (Size, Id) {
-    ranks = by_word.get(key) else []
-    is_rising(ranks) and every rank: Rank {
-      ranks.has(rank) == (rank < rules.size and rules[rank].path.get(key.0) == key.1)
+spec fn Rule.has_sorted_words(self) -> Bool {
+  every set in @typed.words { set.forms.is_sorted() and pattern.are_words(set.forms) }
+}
+
+spec fn Index.under_word(self, at: Size, id: Id) -> [Rank] { @by_word.get((at, id)) else [] }
+
+spec fn Index.under_value(self, at: Size, id: Id, value: Text) -> [Rank] {
+  @by_value.get((at, id, value)) else []
+}
+
+spec fn Index.is_of(self, rules: [Rule]) -> Bool {
+  @is_sound(rules) and @has_rules(rules, rules.size)
+}
+
+// Whether each rule is only listed under the words of its path.
+spec fn Index.is_sound(self, rules: [Rule]) -> Bool {
+  (every key, ranks in @by_word {
+    every rank in ranks { rank < rules.size and rules[rank].path.get(key.0) == key.1 }
+  })
+    and every key, ranks in @by_value {
+      every rank in ranks { rank < rules.size and rules[rank].path.get(key.0) == key.1 }
     }
+}
+
+// Whether the first rules can be found by each word that they cover.
+spec fn Index.has_rules(self, rules: [Rule], count: Int) -> Bool {
+  every rank, rule in rules {
+    rank >= count or every at in 0..rule.path.size { @has_word(rule, rank, at) }
   }
+}
+
+spec fn Index.has_word(self, rule: Rule, rank: Int, at: Int) -> Bool {
+  position = Size.of(at) else return false
+  id = rule.path.get(at) else return false
+  set = rule.typed.words.get(at) else return false
+  @under_word(position, id).has(Size.of(rank) else 0)
+    or (not set.is_negated
+      and every value in set.forms { @under_value(position, id, value).has(Size.of(rank) else 0) })
+}
+
+// Whether all that has changed is that more rules are listed by value.
+spec fn Index.has_all_of(self, before: Index) -> Bool {
+  identical(@by_word, before.by_word) and every key, ranks in before.by_value {
+    every rank in ranks { @under_value(key.0, key.1, key.2).has(rank) }
+  }
+}
+
+spec fn Preferences.has_reading(self, rank: Rank, at: Size, readings: [Id]) -> Bool {
+  rank < @rules.size and at < @rules[rank].path.size and readings.has(@rules[rank].path[at])
+}
+
+// Whether one of these rules has the form at this position, to cover it or to leave it out.
+pub spec fn Preferences.name(self, ranks: [Int], at: Int, form: [u8]) -> Bool {
+  any rank in ranks {
+    0 <= rank < @rules.size
+      and 0 <= at < @rules[rank].typed.words.size
+      and @rules[rank].typed.words[at].forms.has(form)
+  }
+}
+
+// No rule tells apart two words that none of them names.
+pub proof fn unnamed_words_are_alike(
+  preferences: Preferences,
+  ranks: [Int],
+  at: Int,
+  a: [u8],
+  b: [u8],
+  readings: [Id],
+) {
+  require at > 0, not preferences.name(ranks, at, a), not preferences.name(ranks, at, b)
+  claim preferences.admitted(ranks, at, a, readings) == preferences.admitted(ranks, at, b, readings)
+
+  filter_same(
+    ranks,
+    rank => preferences.admits(rank, at, a, readings),
+    rank => preferences.admits(rank, at, b, readings),
+  )
+}
+
+pub proof fn only_words_are_named(preferences: Preferences, ranks: [Int], at: Int, form: Text) {
+  claim if preferences.name(ranks, at, form) { pattern.is_word(form) }
 }
 
 // Whether a rule still applies after a word at this position, if it did before.
@@ -24,7 +97,7 @@ pub spec fn Preferences.admits(self, rank: Int, at: Int, typed: [u8], readings: 
   rule = @rules[rank]
   if at >= rule.path.size { return rule.typed.is_open }
   0 <= at < rule.typed.words.size
-    and rule.typed.words[at].has(typed)
+    and rule.typed.words[at].covers(typed)
     and readings.has(rule.path[at])
 }
 
@@ -55,7 +128,7 @@ pub spec fn Preferences.applies(self, words: Tree, rank: Int, phrase: tree.Phras
       rule.typed.is_open
     } else {
       at < rule.typed.words.size
-        and rule.typed.words[at].has(typed)
+        and rule.typed.words[at].covers(typed)
         and words.is_reading(rule.path[at], phrase[..at + 1])
     }
   }

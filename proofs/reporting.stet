@@ -62,7 +62,7 @@ proof fn steps_follow_the_trace(earlier: Vocabulary, later: Vocabulary, phrase: 
 }
 
 spec fn are_among(words: [WordSet], phrase: [Text]) -> Bool {
-  words.size == phrase.size and every at, set in words { set.has(phrase[at]) }
+  words.size == phrase.size and every at, set in words { set.covers(phrase[at]) }
 }
 
 proof fn typed_means_among(words: [WordSet], phrase: [Text]) {
@@ -75,10 +75,12 @@ proof fn typed_means_among(words: [WordSet], phrase: [Text]) {
 proof fn words_can_be_written(walk: Walk, words: [WordSet], change: Change) {
   require walk.leads_to(words, change)
   decreases words.size
-  claim every set in words { pattern.can_be_written(set.forms) }
+  claim every set in words { set.can_be_written() }
 
   if words.size > 0 {
-    words_can_be_written(walk.step(words[0].forms[0]), words[1..], change)
+    form: Text = if words[0].is_negated { "" } else { words[0].forms[0] }
+    prove words[0].covers(form)
+    words_can_be_written(walk.step(form), words[1..], change)
   }
 }
 
@@ -129,11 +131,11 @@ proof fn form_stands_for_its_word(
 ) {
   require walk_of(earlier, later, []).leads_to(ending.words, ending.change),
     are_among(ending.words, example)
-  require ending.change.candidate == id, 0 <= at < example.size, ending.words[at].has(form)
+  require ending.change.candidate == id, 0 <= at < example.size, ending.words[at].covers(form)
 
   path = later.words.path(id)
   claim path.size == example.size
-  claim tree.reaches(form, later.words.nodes[path[at]])
+  claim later.words.nodes[path[at]].is_slot or tree.reaches(form, later.words.nodes[path[at]])
 
   phrase = example.with_item_at(at, form)
   phrase_has_the_change(earlier, later, ending, phrase)
@@ -168,7 +170,11 @@ proof fn preference_is_valid(
   tree.path_is_read(later.words, id, example)
   tree.names_are_in_full(later.words, id)
   prove every at, step in later.words.path(id) {
-    every form in ending.words[at].forms { tree.reaches(form, later.words.nodes[step]) }
+    every form: Text {
+      if ending.words[at].covers(form) {
+        later.words.nodes[step].is_slot or tree.reaches(form, later.words.nodes[step])
+      }
+    }
   } by {
     form_stands_for_its_word(earlier, later, ending, example, id, at, form)
   }
@@ -194,6 +200,7 @@ proof fn break_is_true(
   require walk_of(earlier, later, []).leads_to(ending.words, change),
     are_among(ending.words, example)
   require Pattern { words: ending.words }.is_written(found.typed),
+    pattern.are_words(example),
     found.example == example.join(" ")
   require change.was < earlier.words.nodes.size,
     found.was == earlier.words.nodes[change.was].phrase,
@@ -281,6 +288,7 @@ proof fn heirs_differ(earlier: Vocabulary, later: Vocabulary, now: Expansion, a:
     ) else never
     tree.names_differ(later.words, id, twin)
     two_sources_merge(earlier, later, id, a, b)
+    commands_are_unalike(earlier, a, b)
   }
 }
 
@@ -296,7 +304,23 @@ proof fn heir_takes_no_other_name(earlier: Vocabulary, later: Vocabulary, was: T
       each => later.inherits(earlier, each, was) and later.words.nodes[each].phrase == now
     ) else never
     tree.names_are_in_full(later.words, id)
+    tree.full_phrase_leads_back(later.words, id, now.word_list())
     two_sources_merge(earlier, later, id, was, now)
+    commands_are_unalike(earlier, now, was)
+  }
+}
+
+proof fn commands_are_unalike(vocabulary: Vocabulary, a: Text, b: Text) {
+  claim if vocabulary.has_command(a)
+      and vocabulary.has_command(b)
+      and tree.are_alike(a.word_list(), b.word_list()) {
+    a == b
+  }
+
+  nodes = vocabulary.words.nodes
+  if nodes.find_where(node => node.phrase == a) is some(id)
+      and nodes.find_where(node => node.phrase == b) is some(other) {
+    tree.names_are_unalike(vocabulary.words, id, other)
   }
 }
 

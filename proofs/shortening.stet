@@ -2,38 +2,152 @@
 
 part of abbrev
 
-// Whether each phrase makes the progress that it's kept under.
-spec fn Vocabulary.are_traced(self, phrases: Map<Progress, Text>) -> Bool {
-  every progress, phrase in phrases { progress.trace() == @trace(phrase.word_list()) }
+spec fn Vocabulary.can_make_all(self, outcomes: [Progress]) -> Bool {
+  every progress in outcomes { @can_make(progress.trace()) }
+}
+
+spec fn all_reach(outcomes: [Progress], word: Id) -> Bool {
+  every progress in outcomes { progress.readings.has(word) }
+}
+
+spec fn only_reach(outcomes: [Progress], word: Id) -> Bool {
+  every progress in outcomes { progress.readings == [word] }
+}
+
+spec fn has_trace(outcomes: Set<Progress>, trace: Trace) -> Bool {
+  any progress in outcomes { progress.trace() == trace }
+}
+
+// Whether a typed word takes each of some outcomes to one of the others.
+spec fn Vocabulary.follow_on(self, outcomes: [Progress], typed: [u8], after: [Progress]) -> Bool {
+  every progress in outcomes {
+    any next in after { next.trace() == @step(progress.trace(), typed) }
+  }
+}
+
+// Whether a short form of this word has one of these outcomes, whatever its values.
+spec fn Vocabulary.has_outcomes(self, word: Id, short: [u8], outcomes: [Progress]) -> Bool {
+  opaque
+  @fills(word, short.word_list(), short.word_list()) and every phrase: List<Text> {
+    if @fills(word, short.word_list(), phrase) {
+      any progress in outcomes { progress.trace() == @trace(phrase) }
+    }
+  }
+}
+
+// Whether each phrase has the outcomes that it's kept under.
+spec fn Vocabulary.are_traced(self, phrases: Map<Outcomes, Text>, word: Id) -> Bool {
+  every outcomes, phrase in phrases {
+    @can_make_all(outcomes) and all_reach(outcomes, word) and @has_outcomes(word, phrase, outcomes)
+  }
 }
 
 // Whether some phrase can stand for this word and no other.
-spec fn has_no_doubt(phrases: Map<Progress, Text>, word: Id) -> Bool {
-  any progress, _ in phrases { progress.readings == [word] }
+spec fn has_no_doubt(phrases: Map<Outcomes, Text>, word: Id) -> Bool {
+  any outcomes, _ in phrases { only_reach(outcomes, word) }
 }
 
-proof fn traces_grow(vocabulary: Vocabulary, phrase: [u8], typed: [u8]) {
-  require pattern.is_word(typed)
-
-  longer = if phrase.is_empty() { typed } else { phrase + " " + typed }
-  claim vocabulary.trace(longer.word_list())
-    == vocabulary.step(vocabulary.trace(phrase.word_list()), typed)
+spec fn Vocabulary.always_concludes(self, word: Id, short: [u8], answer: Expansion) -> Bool {
+  @fills(word, short.word_list(), short.word_list()) and every line: Text {
+    if @fills(word, short.word_list(), line.word_list()) {
+      @concludes(@trace(line.word_list()), answer)
+    }
+  }
 }
 
-proof fn full_word_leaves_no_doubt(vocabulary: Vocabulary, trace: Trace, word: Id) {
-  require 0 < word < vocabulary.words.nodes.size, vocabulary.can_make(trace)
+proof fn one_outcome(
+  vocabulary: Vocabulary,
+  outcomes: [Progress],
+  short: [u8],
+  word: Id,
+  phrase: List<Text>,
+) {
+  require vocabulary.has_outcomes(word, short, outcomes),
+    vocabulary.fills(word, short.word_list(), phrase)
+  claim any progress in outcomes { progress.trace() == vocabulary.trace(phrase) }
+}
+
+proof fn outcomes_conclude(
+  vocabulary: Vocabulary,
+  outcomes: [Progress],
+  short: Text,
+  word: Id,
+  answer: Expansion,
+) {
+  require vocabulary.has_outcomes(word, short, outcomes)
+  require every progress in outcomes { vocabulary.concludes(progress.trace(), answer) }
+  claim vocabulary.always_concludes(word, short, answer)
+
+  prove every line: Text {
+    if vocabulary.fills(word, short.word_list(), line.word_list()) {
+      vocabulary.concludes(vocabulary.trace(line.word_list()), answer)
+    }
+  } by {
+    typed = pattern.texts_in(line)
+    prove vocabulary.fills(word, short.word_list(), typed)
+    one_outcome(vocabulary, outcomes, short, word, typed)
+    prove vocabulary.concludes(vocabulary.trace(typed), answer)
+  }
+}
+
+proof fn outcomes_grow(
+  vocabulary: Vocabulary,
+  outcomes: [Progress],
+  after: [Progress],
+  short: [u8],
+  typed: [u8],
+  longer: [u8],
+  word: Id,
+) {
+  require 0 < word < vocabulary.words.nodes.size, pattern.is_word(typed)
+  require longer == if short.is_empty() { typed } else { short + " " + typed }
 
   node = vocabulary.words.nodes[word]
-  claim if trace.readings == [node.parent] {
-    vocabulary.step(trace, node.spellings[0]).readings == [word]
+
+  require vocabulary.has_outcomes(node.parent, short, outcomes)
+  require if node.is_slot {
+    typed == node.spellings[0] and every value: Text {
+      if vocabulary.words.takes(word, value) { vocabulary.follow_on(outcomes, value, after) }
+    }
+  } else {
+    vocabulary.follow_on(outcomes, typed, after)
   }
 
-  if trace.readings == [node.parent] {
-    words = vocabulary.words
-    readings = words.matching(words.children_of(trace.readings), node.spellings[0])
+  claim vocabulary.has_outcomes(word, longer, after)
+
+  pattern.one_word(typed)
+  pattern.one_more_word(short, typed)
+  prove longer.word_list() == short.word_list() + [typed]
+  tree.slot_takes_its_name(vocabulary.words, word)
+  prove vocabulary.fills(word, longer.word_list(), longer.word_list())
+  prove every phrase: List<Text> {
+    if vocabulary.fills(word, longer.word_list(), phrase) {
+      any next in after { next.trace() == vocabulary.trace(phrase) }
+    }
+  } by {
+    (start, last) = (phrase[..phrase.size - 1], phrase[phrase.size - 1])
+    prove vocabulary.fills(node.parent, short.word_list(), start)
+    prove any progress in outcomes { progress.trace() == vocabulary.trace(start) }
+    prove vocabulary.follow_on(outcomes, last, after)
+  }
+}
+
+proof fn full_word_leaves_no_doubt(vocabulary: Vocabulary, trace: Trace, word: Id, typed: [u8]) {
+  require 0 < word < vocabulary.words.nodes.size, vocabulary.can_make(trace)
+
+  words = vocabulary.words
+  node = words.nodes[word]
+  is_in_full =
+    trace.readings == [node.parent] and (tree.spells(typed, node) or words.takes(word, typed))
+  claim if is_in_full {
+    vocabulary.step(trace, typed).readings == [word] and vocabulary.step(trace, typed).reaches(word)
+  }
+
+  if is_in_full {
+    readings = words.readings_after(trace.readings, typed)
     prove readings.has(word) and every other in readings { other == word }
     prove readings[0] == word and readings[readings.size - 1] == word
-    danger.hazard_is_found(words, trace.hazards, trace.matched, node.spellings[0], readings, word)
+    danger.hazard_is_found(words, trace.hazards, trace.matched, typed, readings, word)
   }
 }
 

@@ -22,23 +22,84 @@ pub spec fn Tree.children_of(self, ids: [Id]) -> [Id] {
   @children_of(ids[..ids.size - 1]) + if id < @nodes.size { @nodes[id].children } else { [] }
 }
 
-// What `matches` returns.
-pub spec fn Tree.matching(self, options: [Id], typed: [u8]) -> [Id] {
+pub spec fn Tree.are_distinct_slots(self, ids: [Id]) -> Bool {
+  @are_distinct_words(ids) and every id in ids { @nodes[id].is_slot }
+}
+
+// What `next_slots` returns.
+pub spec fn Tree.slots_of(self, ids: [Id]) -> [Id] {
+  claim every id: Id {
+    result.has(id) == (0 < id < @nodes.size and @nodes[id].is_slot and ids.has(@nodes[id].parent))
+  }
+
+  claim if has_no_repeats(ids) { @are_distinct_slots(result) }
+
+  id = ids.last() else return []
+  @slots_of(ids[..ids.size - 1]) + if @slot_by_parent.get(id) is some(slot) { [slot] } else { [] }
+}
+
+// The ids that are below some end, from the lowest.
+spec fn in_order(ids: [Id], end: Size) -> [Id] {
+  decreases end
+  claim result.strictly_sorted((a, b) => a < b)
+  claim every id: Id { result.has(id) == (id < end and ids.has(id)) }
+
+  if end == 0 { return [] }
+  id = Id(end - 1)
+  in_order(ids, id) + if ids.has(id) { [id] } else { [] }
+}
+
+spec fn Tree.have_parent(self, ids: [Id], parent: Id) -> Bool {
+  any id in ids { id < @nodes.size and @nodes[id].parent == parent }
+}
+
+// The words that a typed word can stand for, after any of these.
+pub spec fn Tree.readings_after(self, ids: [Id], typed: [u8]) -> [Id] {
   claim every id: Id {
     result.has(id)
-      == (options.has(id)
-        and id < @nodes.size
+      == (0 < id < @nodes.size
+        and ids.has(@nodes[id].parent)
         and (spells(typed, @nodes[id])
-          or (abbreviates(typed, @nodes[id]) and every rival in options {
-            rival >= @nodes.size or not spells(typed, @nodes[rival])
-          })))
+          or ((abbreviates(typed, @nodes[id]) or @takes(id, typed))
+            and every rival in 1..@nodes.size {
+              not (ids.has(@nodes[rival].parent) and spells(typed, @nodes[rival]))
+            })))
+  }
+
+  claim if has_no_repeats(ids) { @are_distinct_words(result) }
+
+  prove every other in 1..@nodes.size {
+    @children_of(ids).has(Id(other)) == ids.has(@nodes[other].parent)
+  }
+
+  @matching(@children_of(ids), @slots_of(ids), typed)
+}
+
+// What `matches` returns.
+pub spec fn Tree.matching(self, options: [Id], slots: [Id], typed: [u8]) -> [Id] {
+  claim every id: Id {
+    result.has(id)
+      == (id < @nodes.size
+        and if any rival in options { rival < @nodes.size and spells(typed, @nodes[rival]) } {
+          options.has(id) and spells(typed, @nodes[id])
+        } else {
+          (options.has(id) and abbreviates(typed, @nodes[id]))
+            or (slots.has(id) and every other in options {
+              not (other < @nodes.size
+                and @nodes[other].parent == @nodes[id].parent
+                and abbreviates(typed, @nodes[other]))
+            })
+        })
   }
 
   claim if has_no_repeats(options) { @are_distinct_words(result) }
 
   spelled = options.filter(id => id < @nodes.size and spells(typed, @nodes[id]))
   if not spelled.is_empty() { return spelled }
-  options.filter(id => id < @nodes.size and abbreviates(typed, @nodes[id]))
+  abbreviated = options.filter(id => id < @nodes.size and abbreviates(typed, @nodes[id]))
+  if slots.is_empty() { return abbreviated }
+  taking = slots.filter(id => id < @nodes.size and not @have_parent(abbreviated, @nodes[id].parent))
+  in_order(abbreviated + taking, @nodes.size)
 }
 
 // The options that have a spelling which starts with the text.
@@ -55,7 +116,7 @@ pub spec fn Tree.filed_under(self, options: [Id], form: [u8]) -> [Id] {
 }
 
 pub spec fn starts(typed: [u8], node: Node) -> Bool {
-  any spelling in node.spellings { spelling.starts_with(typed) }
+  not node.is_slot and any spelling in node.spellings { spelling.starts_with(typed) }
 }
 
 // Whether all that has changed is that there are new nodes, and that this one has new children.
@@ -90,9 +151,75 @@ proof fn full_phrase_starts_in_full(words: Tree, phrase: Phrase, count: Int) {
   }
 }
 
+proof fn lost_names_stay_lost(words: Tree, names: Phrase, count: Int) {
+  require 0 <= count <= names.size
+  decreases names.size
+  claim if every id: Id { not words.is_destination(id, names[..count]) } {
+    every id: Id { not words.is_destination(id, names) }
+  }
+
+  if count < names.size { lost_names_stay_lost(words, names[..names.size - 1], count) }
+}
+
+// Names that are alike lead to the same word, and to only one.
+pub proof fn one_destination(words: Tree, id: Int, other: Int, names: Phrase, others: Phrase) {
+  decreases names.size
+  claim if are_alike(names, others)
+      and words.is_destination(id, names)
+      and words.is_destination(other, others) {
+    id == other
+  }
+
+  if names.size > 0
+      and others.size > 0
+      and 0 < id < words.nodes.size
+      and 0 < other < words.nodes.size {
+    one_destination(
+      words,
+      words.nodes[id].parent,
+      words.nodes[other].parent,
+      names[..names.size - 1],
+      others[..others.size - 1],
+    )
+  }
+}
+
+pub proof fn full_phrase_leads_back(words: Tree, id: Int, names: Phrase) {
+  decreases names.size
+  claim if words.is_in_full(id, names) { words.is_destination(id, names) }
+
+  if names.size > 0 and 0 < id < words.nodes.size {
+    full_phrase_leads_back(words, words.nodes[id].parent, names[..names.size - 1])
+  }
+}
+
+// No two words have names that are alike.
+pub proof fn names_are_unalike(words: Tree, id: Int, other: Int) {
+  require 0 <= id < words.nodes.size, 0 <= other < words.nodes.size
+
+  (names, others) = (words.nodes[id].phrase.word_list(), words.nodes[other].phrase.word_list())
+  claim if are_alike(names, others) { id == other }
+
+  names_are_in_full(words, id)
+  full_phrase_leads_back(words, id, names)
+
+  // The same goes for the other word.
+  names_are_in_full(words, other)
+  full_phrase_leads_back(words, other, others)
+  one_destination(words, id, other, names, others)
+}
+
 proof fn ascii_bytes_are_chars(text: [u8]) {
   require is_utf8(text)
   claim every byte in text { byte >= 128 or utf8_chars(text).has(Int(byte)) }
+}
+
+// No other word starts as a slot's name does.
+pub proof fn slot_takes_its_name(words: Tree, id: Int) {
+  require 0 < id < words.nodes.size
+
+  node = words.nodes[id]
+  claim if node.is_slot { words.takes(id, node.spellings[0]) }
 }
 
 // Each word on the way to a reading is a reading of the phrase so far.
@@ -128,7 +255,9 @@ pub proof fn safe_path_is_reached(words: Tree, id: Int, phrase: Phrase) {
   require words.is_safe_reading(id, phrase)
   decreases phrase.size
   claim words.path(id).size == phrase.size
-  claim every at, step in words.path(id) { reaches(phrase[at], words.nodes[step]) }
+  claim every at, step in words.path(id) {
+    words.nodes[step].is_slot or reaches(phrase[at], words.nodes[step])
+  }
 
   if phrase.size > 0 {
     safe_path_is_reached(words, words.nodes[id].parent, phrase[..phrase.size - 1])
@@ -182,10 +311,10 @@ pub proof fn path_is_linked(words: Tree, id: Int) {
   if 0 < id < words.nodes.size { path_is_linked(words, words.nodes[id].parent) }
 }
 
-pub proof fn only_started_words_match(words: Tree, options: [Id], typed: [u8]) {
-  started = words.started(options, typed)
-  claim words.matching(started, typed) == words.matching(options, typed)
-  claim words.started(started, typed) == started
+pub proof fn only_started_words_match(words: Tree, options: [Id], slots: [Id], typed: [u8]) {
+  started = words.filed_under(options, typed)
+  claim words.matching(started, slots, typed) == words.matching(options, slots, typed)
+  claim words.filed_under(started, typed) == started
 
   filter_twice(
     options,

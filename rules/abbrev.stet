@@ -33,11 +33,52 @@ spec fn Vocabulary.leaves_no_doubt(self, id: Int, phrase: tree.Phrase) -> Bool {
   }
 }
 
+// Whether these are the words that were typed for the slots on a path, in order, and each is one
+// that its slot takes.
+spec fn Vocabulary.has_values(self, path: [Id], phrase: tree.Phrase, values: [Value]) -> Bool {
+  decreases path.size
+
+  id = path.last() else return values.is_empty()
+  at = path.size - 1
+  if id >= @words.nodes.size or at >= phrase.size { return false }
+  node = @words.nodes[id]
+  if not node.is_slot { return @has_values(path[..at], phrase, values) }
+  value = values.last() else return false
+  node.spellings == [value.slot]
+    and value.text == phrase[at]
+    and @words.takes(id, value.text)
+    and @has_values(path[..at], phrase, values[..values.size - 1])
+}
+
+// Whether a line has the name of each word on a path, and what was typed for each slot.
+spec fn Vocabulary.is_line(self, path: [Id], phrase: tree.Phrase, line: tree.Phrase) -> Bool {
+  line.size == path.size <= phrase.size and every at, id in path {
+    0 < id < @words.nodes.size
+      and line[at]
+        == if @words.nodes[id].is_slot { phrase[at] } else { @words.nodes[id].spellings[0] }
+  }
+}
+
+// Whether a phrase is a short form with a value that each slot takes in place of that slot's name.
+spec fn Vocabulary.fills(self, id: Int, short: tree.Phrase, phrase: tree.Phrase) -> Bool {
+  decreases phrase.size
+
+  typed = phrase.last() else return id == root and short.is_empty()
+  written = short.last() else return false
+  if not 0 < id < @words.nodes.size { return false }
+  node = @words.nodes[id]
+  (if node.is_slot {
+    written == node.spellings[0] and @words.takes(id, typed)
+  } else {
+    typed == written
+  }) and @fills(node.parent, short[..short.size - 1], phrase[..phrase.size - 1])
+}
+
 // Whether an earlier command's names, in full, lead to this command.
 spec fn Vocabulary.answers_to(self, id: Int, was: [u8]) -> Bool {
   0 <= id < @words.nodes.size
     and @words.nodes[id].role is :command
-    and @words.is_in_full(id, was.word_list())
+    and @words.is_destination(id, was.word_list())
 }
 
 // Whether the source is a command of the earlier vocabulary, and its names lead to this one.
@@ -57,7 +98,9 @@ spec fn Vocabulary.is_merged(self, earlier: Vocabulary, id: Int) -> Bool {
 
 // Whether this is the command that an earlier one has become.
 spec fn Vocabulary.inherits(self, earlier: Vocabulary, id: Int, was: [u8]) -> Bool {
-  @answers_to(id, was) and (@words.nodes[id].phrase == was or not @is_merged(earlier, id))
+  @answers_to(id, was)
+    and (tree.are_alike(@words.nodes[id].phrase.word_list(), was.word_list())
+      or not @is_merged(earlier, id))
 }
 
 // Whether an answer of this vocabulary is the same command as an earlier one's.

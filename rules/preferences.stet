@@ -22,7 +22,7 @@ pub spec fn can_mean(words: Tree, typed: [u8], id: Int) -> Bool {
 }
 
 pub spec fn can_stand_for(part: [u8], node: tree.Node) -> Bool {
-  every form: Text {
+  node.is_slot or every form: Text {
     if pattern.includes(part, form) { tree.reaches(form, node) }
   }
 }

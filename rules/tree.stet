@@ -22,27 +22,45 @@ pub spec fn keeps(node: Node, word: Word, parent_role: Role) -> Bool {
   node.spellings == [word.name] + word.aliases
     and node.min_length == word.min_length
     and node.is_dangerous == word.is_dangerous
+    and node.is_slot == names_slot(word.name)
     and (node.role is :reserved) == is_reserved
     and (node.role is :command)
       == (not is_reserved and (word.stands_alone or word.children.size == 0))
 }
 
-// Whether a vocabulary has to accept these words.
-pub spec fn are_valid(words: [Word]) -> Bool {
+pub spec fn names_slot(name: [u8]) -> Bool {
+  name.size > 2 and name[0] == '<' and name[name.size - 1] == '>'
+}
+
+// Whether a vocabulary has to accept these words, as its first words or as some word's children.
+pub spec fn are_valid(words: [Word], are_first: Bool) -> Bool {
   every at, word in words {
-    is_valid_after(words[..at], word) and are_valid(word.children)
+    is_valid_after(words[..at], word, are_first) and are_valid(word.children, false)
   }
 }
 
-spec fn is_valid_after(siblings: [Word], word: Word) -> Bool {
+spec fn is_valid_after(siblings: [Word], word: Word, is_first: Bool) -> Bool {
   spellings = [word.name] + word.aliases
-  every spelling in spellings {
+  keeps_slot_rules(siblings, word, is_first) and every spelling in spellings {
     can_be_typed(spelling)
       and not (word.is_dangerous and cuts_short(spelling, spellings))
       and every sibling in siblings {
         sibling.name != spelling and not sibling.aliases.has(spelling)
       }
   }
+}
+
+spec fn keeps_slot_rules(siblings: [Word], word: Word, is_first: Bool) -> Bool {
+  if not names_slot(word.name) {
+    return not word.name.starts_with("<")
+      and every alias in word.aliases { not alias.starts_with("<") }
+  }
+
+  not is_first
+    and not word.is_dangerous
+    and word.aliases.is_empty()
+    and word.min_length == 1
+    and every sibling in siblings { not names_slot(sibling.name) }
 }
 
 spec fn can_be_typed(text: [u8]) -> Bool {
@@ -56,16 +74,25 @@ pub spec fn cuts_short(typed: [u8], spellings: [Text]) -> Bool {
 }
 
 pub spec fn spells(typed: [u8], node: Node) -> Bool {
-  any spelling in node.spellings { spelling == typed }
+  not node.is_slot and any spelling in node.spellings { spelling == typed }
 }
 
 pub spec fn abbreviates(typed: [u8], node: Node) -> Bool {
-  typed.char_count() >= node.min_length
+  not node.is_slot
+    and typed.char_count() >= node.min_length
     and any spelling in node.spellings { spelling.starts_with(typed) }
 }
 
 pub spec fn reaches(typed: [u8], node: Node) -> Bool {
   spells(typed, node) or (abbreviates(typed, node) and not node.is_dangerous)
+}
+
+// Whether this is a slot, and the typed word neither spells nor abbreviates a word beside it.
+pub spec fn Tree.takes(self, id: Int, typed: [u8]) -> Bool {
+  0 < id < @nodes.size and @nodes[id].is_slot and every other in 1..@nodes.size {
+    not (@nodes[other].parent == @nodes[id].parent
+      and (spells(typed, @nodes[other]) or abbreviates(typed, @nodes[other])))
+  }
 }
 
 // The words that lead to this one, ending with itself.
@@ -86,7 +113,7 @@ pub spec fn Tree.is_reading(self, id: Int, phrase: Phrase) -> Bool {
   start = phrase[..phrase.size - 1]
   if not (0 < id < @nodes.size and @is_reading(@nodes[id].parent, start)) { return false }
   spells(typed, @nodes[id])
-    or (abbreviates(typed, @nodes[id]) and every rival in 1..@nodes.size {
+    or ((abbreviates(typed, @nodes[id]) or @takes(id, typed)) and every rival in 1..@nodes.size {
       not (@is_reading(@nodes[rival].parent, start) and spells(typed, @nodes[rival]))
     })
 }
@@ -95,14 +122,41 @@ pub spec fn Tree.is_only_reading(self, id: Int, phrase: Phrase) -> Bool {
   every other in 0..@nodes.size { @is_reading(other, phrase) == (other == id) }
 }
 
-// Whether every word on the way to this one was typed in full.
+// Whether the phrase has each word on the way to this one in full, and each slot's name.
 pub spec fn Tree.is_in_full(self, id: Int, phrase: Phrase) -> Bool {
   decreases phrase.size
 
   typed = phrase.last() else return id == root
   0 < id < @nodes.size
-    and spells(typed, @nodes[id])
+    and (any spelling in @nodes[id].spellings { spelling == typed })
     and @is_in_full(@nodes[id].parent, phrase[..phrase.size - 1])
+}
+
+// The same, with any value that each slot takes.
+pub spec fn Tree.is_typed_in_full(self, id: Int, phrase: Phrase) -> Bool {
+  decreases phrase.size
+
+  typed = phrase.last() else return id == root
+  0 < id < @nodes.size
+    and (spells(typed, @nodes[id]) or @takes(id, typed))
+    and @is_typed_in_full(@nodes[id].parent, phrase[..phrase.size - 1])
+}
+
+// Whether another tree's names lead to this word. Each slot's name leads to any slot in its place.
+pub spec fn Tree.is_destination(self, id: Int, names: Phrase) -> Bool {
+  decreases names.size
+
+  name = names.last() else return id == root
+  0 < id < @nodes.size
+    and (if names_slot(name) { @nodes[id].is_slot } else { spells(name, @nodes[id]) })
+    and @is_destination(@nodes[id].parent, names[..names.size - 1])
+}
+
+// Whether two commands' names are the same, but for those of their slots.
+pub spec fn are_alike(first: Phrase, second: Phrase) -> Bool {
+  first.size == second.size and every at, name in first {
+    name == second[at] or (names_slot(name) and names_slot(second[at]))
+  }
 }
 
 // Whether each dangerous word on the way to this one was typed in full, by a spelling that doesn't
@@ -134,14 +188,16 @@ pub spec fn Tree.honors_full_spellings(self, id: Int, phrase: Phrase) -> Bool {
 }
 
 // Whether someone could type this phrase for the words that lead to this one. Only the spellings
-// and the minimum lengths count, and not the marks or the other words.
+// and the minimum lengths count, and not the marks or the other words, except those beside a slot.
 pub spec fn Tree.could_be_meant(self, id: Int, phrase: Phrase) -> Bool {
   decreases phrase.size
 
   typed = phrase.last() else return id == root
   if not 0 < id < @nodes.size { return false }
   node = @nodes[id]
-  @could_be_meant(node.parent, phrase[..phrase.size - 1]) and any spelling in node.spellings {
+  if not @could_be_meant(node.parent, phrase[..phrase.size - 1]) { return false }
+  if node.is_slot { return @takes(id, typed) }
+  any spelling in node.spellings {
     spelling == typed or (spelling.starts_with(typed) and typed.char_count() >= node.min_length)
   }
 }
@@ -168,12 +224,13 @@ pub proof fn readings_honor_full_spellings(words: Tree, id: Int, phrase: Phrase)
 
 pub proof fn full_phrase_has_one_reading(words: Tree, id: Int, phrase: Phrase) {
   decreases phrase.size
-  claim if words.is_in_full(id, phrase) {
+  claim if words.is_in_full(id, phrase) or words.is_typed_in_full(id, phrase) {
     words.is_only_reading(id, phrase) and words.spells_dangerous_words(id, phrase)
   }
 
   if phrase.size > 0 and 0 < id < words.nodes.size {
     full_phrase_has_one_reading(words, words.nodes[id].parent, phrase[..phrase.size - 1])
+    slot_takes_its_name(words, id)
   }
 }
 
