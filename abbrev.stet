@@ -292,14 +292,7 @@ fn add_values(edit options: Map<Text, List<Id>>, values: [Text]) {
       and (options.get(form) else []) == ((old options).get(form) else [])
   }
 
-  for done, value in values {
-    invariant every form: Text {
-      options.has(form) == ((old options).has(form) or values[..done].has(form))
-        and (options.get(form) else []) == ((old options).get(form) else [])
-    }
-
-    _ = options.get_or_insert(value, [])
-  }
+  for value in values { _ = options.get_or_insert(value, []) }
 }
 
 // Says what the phrase means if it ends here.

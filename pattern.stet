@@ -169,9 +169,7 @@ fn forms_text(forms: [Text]) -> Text {
   spans = spans_of(bare)
   texts = spans.map(span => span.text()) + odd.map(form => escape(form))
   proof if can_be_written(forms) {
-    prove every form in bare { is_bare(form) }
     prove every form: Text { forms.has(form) == (bare.has(form) or odd.has(form)) }
-    prove bare.has(forms[0]) or odd.has(forms[0])
     items_come_back(spans, odd, texts)
   }
 

@@ -225,14 +225,7 @@ fn Preferences.listed(self, at: Size, typed: Str, readings: [Id]) -> List<Rank> 
   }
 
   var ranks = List<Rank>()
-  for done, id in readings {
-    invariant every rank in ranks { @has_reading(rank, at, readings) }
-    invariant every rank: Rank {
-      if @has_reading(rank, at, readings[..done]) and @rules[rank].typed.words[at].covers(typed) {
-        ranks.has(rank)
-      }
-    }
-
+  for id in readings {
     if @index.by_word.get((at, id)) is some(more) { ranks.extend(more) }
     if @index.by_value.is_empty() { continue }
     if @index.by_value.get((at, id, typed)) is some(more) { ranks.extend(more) }
@@ -263,10 +256,7 @@ pub fn Preferences.forms_at(self, ranks: [Rank], at: Size) -> List<Text> {
   claim every form: Text { result.has(form) == @name(ranks, at, form) }
 
   var forms = List<Text>()
-  for done, rank in ranks {
-    invariant pattern.are_words(forms)
-    invariant every form: Text { forms.has(form) == @name(ranks[..done], at, form) }
-
+  for rank in ranks {
     if @rules[rank].typed.words.get(at) is some(set) { forms.extend(set.forms) }
   }
 

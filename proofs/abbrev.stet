@@ -384,8 +384,6 @@ proof fn entry_is_enough(vocabulary: Vocabulary, trace: Trace, form: Text) {
 
 proof fn other_value_starts_nothing(words: Tree) {
   claim every node in words.nodes { not tree.starts(other_value, node) }
-
-  prove other_value[5] == ' '
 }
 
 // A word that starts nothing, and that no preference names, makes the same progress as any other.

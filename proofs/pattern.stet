@@ -33,16 +33,6 @@ pub proof fn words_rejoin(words: [List<u8>]) {
   }
 }
 
-proof fn parts_come_back(spans: [List<u8>]) {
-  require spans.size > 0, every span in spans { can_be_joined(span) }
-  decreases spans.size
-  claim spans.join("|").parts('|') == spans
-  claim is_word(spans.join("|")) and not spans.join("|").has('*')
-
-  start = spans[..spans.size - 1]
-  if start.size > 0 { parts_come_back(start) }
-}
-
 spec fn Span.has(self, form: [u8]) -> Bool {
   form.starts_with(@shortest) and @longest.starts_with(form)
 }
@@ -74,21 +64,6 @@ proof fn items_come_back(spans: [Span], odd: [Text], items: [Text]) {
     can_be_joined(item) and is_item(item) and every form: Text {
       item_includes(item, form)
         == if at < spans.size { spans[at].has(form) } else { form == odd[at - spans.size] }
-    }
-  } by {
-    if at >= spans.size {
-      prove escaped_in(items[spans.size + (at - spans.size)]) == odd[at - spans.size]
-    }
-  }
-
-  parts_come_back(items)
-  prove every at, value in odd {
-    item_includes(items[spans.size + at], value) and lists(list, value)
-  }
-
-  prove every at, span in spans {
-    every form: Text {
-      if span.has(form) { item_includes(items[at], form) and lists(list, form) }
     }
   }
 }

@@ -217,7 +217,6 @@ proof fn break_is_true(
   claim found.is_true(earlier, later)
 
   phrase_has_the_change(earlier, later, ending, example)
-  words_can_be_written(walk_of(earlier, later, []), ending.words, change)
   pattern.words_rejoin(example)
   fits_means_among(ending.words, found.typed, example)
   prove every phrase: Text {

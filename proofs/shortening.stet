@@ -55,18 +55,6 @@ spec fn Vocabulary.always_concludes(self, word: Id, short: [u8], answer: Expansi
   }
 }
 
-proof fn one_outcome(
-  vocabulary: Vocabulary,
-  outcomes: [Progress],
-  short: [u8],
-  word: Id,
-  phrase: List<Text>,
-) {
-  require vocabulary.has_outcomes(word, short, outcomes),
-    vocabulary.fills(word, short.word_list(), phrase)
-  claim any progress in outcomes { progress.trace() == vocabulary.trace(phrase) }
-}
-
 proof fn outcomes_conclude(
   vocabulary: Vocabulary,
   outcomes: [Progress],
@@ -84,8 +72,6 @@ proof fn outcomes_conclude(
     }
   } by {
     typed = pattern.texts_in(line)
-    prove vocabulary.fills(word, short.word_list(), typed)
-    one_outcome(vocabulary, outcomes, short, word, typed)
     prove vocabulary.concludes(vocabulary.trace(typed), answer)
   }
 }
@@ -115,11 +101,8 @@ proof fn outcomes_grow(
 
   claim vocabulary.has_outcomes(word, longer, after)
 
-  pattern.one_word(typed)
-  pattern.one_more_word(short, typed)
   prove longer.word_list() == short.word_list() + [typed]
   tree.slot_takes_its_name(vocabulary.words, word)
-  prove vocabulary.fills(word, longer.word_list(), longer.word_list())
   prove every phrase: List<Text> {
     if vocabulary.fills(word, longer.word_list(), phrase) {
       any next in after { next.trace() == vocabulary.trace(phrase) }
@@ -127,7 +110,6 @@ proof fn outcomes_grow(
   } by {
     (start, last) = (phrase[..phrase.size - 1], phrase[phrase.size - 1])
     prove vocabulary.fills(node.parent, short.word_list(), start)
-    prove any progress in outcomes { progress.trace() == vocabulary.trace(start) }
     prove vocabulary.follow_on(outcomes, last, after)
   }
 }

@@ -280,7 +280,6 @@ pub proof fn names_are_in_full(words: Tree, id: Int) {
   if id > 0 {
     node = words.nodes[id]
     names_are_in_full(words, node.parent)
-    pattern.one_word(node.spellings[0])
 
     // A word's names are its parent's, and then its own.
     pattern.one_more_word(words.nodes[node.parent].phrase, node.spellings[0])

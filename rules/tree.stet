@@ -230,7 +230,6 @@ pub proof fn full_phrase_has_one_reading(words: Tree, id: Int, phrase: Phrase) {
 
   if phrase.size > 0 and 0 < id < words.nodes.size {
     full_phrase_has_one_reading(words, words.nodes[id].parent, phrase[..phrase.size - 1])
-    slot_takes_its_name(words, id)
   }
 }
 
