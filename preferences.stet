@@ -161,8 +161,7 @@ pub fn Preferences.advance(
   starred = @no_longer_than(ranks, at).filter(rank => @rules[rank].typed.is_open)
 
   // The others are looked up by word, since nearly all of `ranks` may be for other words.
-  var going_on = @fitting(at, typed, readings)
-  if at > 0 { going_on = in_both(going_on, ranks) }
+  going_on = @fitting(ranks, at, typed, readings)
 
   prove every rank: Rank {
     starred.has(rank)
@@ -197,18 +196,25 @@ fn Preferences.no_longer_than(self, ranks: [Rank], word_count: Size) -> [Rank] {
   ranks[..ranks.partition_point(rank => @rules[rank].path.size <= word_count)]
 }
 
-// Returns the rules that have this form, and one of its readings, at this position.
-fn Preferences.fitting(self, at: Size, typed: Str, readings: [Id]) -> List<Rank> {
+// Returns the rules that applied before this position, and have this form and one of its readings
+// there.
+fn Preferences.fitting(self, before: [Rank], at: Size, typed: Str, readings: [Id]) -> List<Rank> {
+  proved require @has_all(before) and is_rising(before)
   claim is_rising(result)
   claim every rank: Rank {
-    result.has(rank) == (@admits(rank, at, typed, readings) and at < @rules[rank].path.size)
+    result.has(rank)
+      == ((at == 0 or before.has(rank))
+        and @admits(rank, at, typed, readings)
+        and at < @rules[rank].path.size)
   }
 
-  var ranks = @listed(at, typed, readings)
+  if @rules.is_empty() or (at > 0 and before.is_empty()) { return [] }
+  var ranks = @listed(before, at, typed, readings)
   spec found = ranks
   ranks.sort()
   ranks.dedup()
   prove every rank: Rank { ranks.has(rank) == found.has(rank) }
+  if at > 0 { ranks = in_both(ranks, before) }
   prove every rank in ranks { @rules[rank].typed.words[at].forms.is_sorted() }
   fits = ranks.filter(rank => @rules[rank].typed.words[at].has(typed))
   prove fits == ranks.filter(rank => @rules[rank].typed.words[at].covers(typed))
@@ -216,19 +222,43 @@ fn Preferences.fitting(self, at: Size, typed: Str, readings: [Id]) -> List<Rank>
 }
 
 // Returns those rules in any order, along with some that only have the reading.
-fn Preferences.listed(self, at: Size, typed: Str, readings: [Id]) -> List<Rank> {
+fn Preferences.listed(self, before: [Rank], at: Size, typed: Str, readings: [Id]) -> List<Rank> {
+  proved require @has_all(before)
   claim every rank in result { @has_reading(rank, at, readings) }
   claim every rank: Rank {
-    if @has_reading(rank, at, readings) and @rules[rank].typed.words[at].covers(typed) {
+    if (at == 0 or before.has(rank))
+        and @has_reading(rank, at, readings)
+        and @rules[rank].typed.words[at].covers(typed) {
       result.has(rank)
     }
   }
 
   var ranks = List<Rank>()
-  for id in readings {
-    if @index.by_word.get((at, id)) is some(more) { ranks.extend(more) }
-    if @index.by_value.is_empty() { continue }
-    if @index.by_value.get((at, id, typed)) is some(more) { ranks.extend(more) }
+  for done, id in readings {
+    invariant every rank in ranks { @has_reading(rank, at, readings) }
+    invariant every rank: Rank {
+      if (at == 0 or before.has(rank))
+          and @has_reading(rank, at, readings[..done])
+          and @rules[rank].typed.words[at].covers(typed) {
+        ranks.has(rank)
+      }
+    }
+
+    by_word: [Rank] = @index.by_word.get((at, id)) else []
+    by_value: [Rank] = if @index.by_value.is_empty() {
+      []
+    } else {
+      @index.by_value.get((at, id, typed)) else []
+    }
+
+    // Under a slot, nearly all of a word's rules may be for other values than the one that was
+    // typed.
+    if at > 0 and before.size < by_word.size + by_value.size {
+      ranks.append(before.filter(rank => @rules[rank].path.get(at) == id))
+    } else {
+      ranks.extend(by_word)
+      ranks.extend(by_value)
+    }
   }
 
   ranks

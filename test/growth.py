@@ -14,6 +14,7 @@ SHAPES = [
     "!", "! ping", "! #", "# !", "connect ! !",
     "# <a>", "connect <a> #", "connect # <a>", "connect ?", "# <a> #",
     "ping <a>,port #", "ping <a>,port #,+print <b>", "ping <a>,port ?,+print <b>",
+    "ping <a> count,port # count", "ping <a> <b>,port # count",
 ]
 CALLS = {
     "expand": "expand_initials(vocabulary, command).size",
