@@ -168,6 +168,10 @@ fn forms_of(part: Str) -> List<Text> {
   forms
 }
 
+fn values_in(vocabulary: Vocabulary, phrase: Str) -> List<Text>? {
+  vocabulary.invocation(phrase).map(found => found.values.map(value => value.text))
+}
+
 test "the breaks are exactly the phrases that stop meaning their command, once each and in order" {
   set_time_limit(120s)
   var rng = random.new(each(0..300))
@@ -182,6 +186,11 @@ test "the breaks are exactly the phrases that stop meaning their command, once e
     now = later.expand(phrase)
     is_kept = now is :command(command) and successor(earlier, second.words, was) == command
     if not is_kept { broken[phrase] = (was, now) }
+
+    // A phrase that isn't reported never has a word turn into a value, or the reverse.
+    if is_kept {
+      expect values_in(later, phrase) == values_in(earlier, phrase)
+    }
   }
 
   var reported = Map<Text, (Text, Expansion)>()

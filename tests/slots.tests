@@ -234,3 +234,24 @@ test "a long command's values aren't compared one by one" {
   start = "go" + " <a> to".repeat(40)
   expect report(words_of([start + " on"]), words_of([start + " on", start + " off"])).size == 1
 }
+
+test "a slot beside a wide list under another word is compared, mended and shortened" {
+  ports = List.filled_by(10_000, number => Word { name: "w{number.zero_pad(5)}-up" })
+  earlier = words_of(["ping <host>"])
+  vocabulary = mended(earlier, earlier + [Word { name: "port", children: ports }])
+  expect run(vocabulary, "p w00042-u") == ["ping <host>", "w00042-u"]
+  expect vocabulary.shorten("ping <host>") == "pi <host>"
+
+  // Only the full spellings stay broken.
+  left = compare(Vocabulary(earlier), vocabulary)
+  expect left.size == 10_000 and left.all(found => found.now is :command(_))
+}
+
+test "a command with a thousand values gives them all back" {
+  texts = List.filled_by(1_000, number => "{number}")
+  command = "sum" + " <n>".repeat(1_000)
+  vocabulary = Vocabulary(words_of([command]))
+  expect run(vocabulary, "s " + texts.join(" ")) == [command] + texts
+  expect vocabulary.shorten(command) == "s" + " <n>".repeat(1_000)
+  expect report(words_of([command]), words_of([command + " now"])).size == 1
+}
