@@ -23,6 +23,7 @@
 - Shortening and comparing have no limit on their work.
 - A slot's name has something between its brackets, so `<>` is refused. It's otherwise checked as any spelling is.
 - A slot's name isn't a spelling. Typed in a phrase, `<host>` or `<h` is a value like any other.
+- A pattern is malformed if it has a slot's name, or anything else that starts with `<` and isn't in README.md's notation. It's also malformed if it encodes a value that can't be typed as one word.
 - A preference's `means`, and the command that's given to `shorten`, have each slot's current name. So renaming a slot means renaming it in saved preferences too.
 - Matching is case-sensitive, and doesn't normalize Unicode. Lengths count code points, and a phrase is split at ASCII whitespace.
 - A spelling can't be empty, or have an ASCII space, a control character or one of `[]|*`. Other spaces and invisible characters count as letters. Words with the same parent can't share one.

@@ -41,7 +41,7 @@ demo/main.stet is a longer program.
 ## Words
 | Field of a `Word` | Meaning |
 |-|-|
-| `name`, `aliases` | Its spellings. Each can be shortened, and answers always use the name. |
+| `name`, `aliases` | Its spellings. Each can be shortened, and answers always use the name. A name in angle brackets makes it a slot. |
 | `children` | The words that may follow it. A word with none ends a command. |
 | `stands_alone` | It ends a command even though it has children. |
 | `min_length` | The fewest characters that an abbreviation may have. A full spelling always works. |
@@ -49,6 +49,35 @@ demo/main.stet is a longer program.
 | `is_reserved` | It's matched, but neither it nor a word under it is a command. It holds abbreviations for a command that's planned or retired. |
 
 `Vocabulary(words, preferences)` fails with an `InvalidWord` or an `InvalidPreference` that says what's wrong. Words and preferences can be kept as JSON. Read them with `json.decode_strict`, so that a misspelled `is_dangerous` isn't skipped.
+
+## Values
+A word named in angle brackets is a slot. It takes one typed word, of any characters, as its value.
+
+```stet
+count = Word { name: "count", children: [Word { name: "<n>" }] }
+host = Word { name: "<host>", stands_alone: true, children: [count] }
+vocabulary = Vocabulary([Word { name: "ping", children: [host] }])
+
+if vocabulary.invocation("p 10.0.0.1 c 5") is some(found) {
+  Console.print(found.command)  // ping <host> count <n>
+  Console.print(found.line)  // ping 10.0.0.1 count 5
+
+  // <host> is 10.0.0.1, and then <n> is 5
+  for value in found.values { Console.print("{value.slot} is {value.text}") }
+}
+
+if vocabulary.shorten("ping <host> count <n>") is some(short) {
+  Console.print(short)  // p <host> c <n>
+}
+```
+
+A slot may have children, stand alone or be reserved. It can't be a first word, be the second slot under its parent, be dangerous, or have an alias or a minimum length above 1. No other spelling may start with `<`.
+
+**Some values can't be typed,** since there's no quoting:
+- One that's empty, or has ASCII whitespace in it.
+- One that spells or abbreviates a word beside the slot, even a dangerous or reserved word. With `drop <table>` and `drop all`, no table can be called `a`, `al` or `all`, whatever follows or is preferred. If `all` has a minimum length of 3, then `a` and `al` are values.
+
+A word under another parent only competes while the earlier words leave a doubt. With `ping <host>` and `port reset`, `p r` is ambiguous and `p reset` is `port reset`, since a full spelling beats a slot. But `pi reset` pings the host `reset`. So the short form is `pi <host>`, which works with any value.
 
 ## Dangerous words
 A start of a dangerous word casts the same doubt as a start of a plain one, but never reaches it. With a dangerous `reload` and a plain `release`, `rel` is ambiguous, `rele` is `release`, and `relo` is too short. To leave the shortest starts to `release`, give `reload` a minimum length.
@@ -59,13 +88,16 @@ Full spellings, later words and preferences settle that doubt as they do any oth
 | Call | Answer |
 |-|-|
 | `vocabulary.expand(phrase)` | `:command`, `:ambiguous` with the candidates, `:incomplete` with what may follow, `:reserved`, `:too_short` or `:unknown`. Only `:command` should be run. |
-| `vocabulary.shorten(command)` | A phrase with the fewest characters that expands to the command, or none if it isn't a command in full. |
+| `vocabulary.invocation(phrase)` | The command that `expand` gives, with its values and its line in full, or none if it gives no command. |
+| `vocabulary.shorten(command)` | A phrase with the fewest characters that expands to the command, or none if it isn't a command in full. It keeps each slot's name, for you to replace with a value. |
 | `vocabulary.commands()` | Every command in full. |
 | `compare(earlier, later)` | A `Break` for each set of phrases that stops meaning its command. It has their pattern, an example, what they meant, what they mean now, and a preference that preserves them, if one can. |
 
 Look hardest at a break whose `now` is a `:command`, since that habit will run something else with no warning.
 
 A command counts as the same one if its old names still lead to a command, even as aliases, so renaming one breaks nothing. But where the names of several earlier commands lead to one, only the command with exactly its names is still the same. The others are merged away, and every phrase that meant them is a break with no preference. So if `delete` becomes an alias of the existing `purge`, everything from `d` to `delete` is reported.
+
+A slot leads to the later slot in its place, and its name doesn't count, so renaming one breaks nothing. An ordinary word never leads to a slot, nor the reverse. Phrases with values break as others do, and one break may cover endlessly many of them, as `p <not:r[eset]>` does. Its example then has a value such as `1`.
 
 ## Preferences and patterns
 A preference chooses among a phrase's candidates, after later words have ruled out all that they can. It never overrides a full spelling, a minimum length or a dangerous word.
@@ -75,26 +107,38 @@ A preference chooses among a phrase's candidates, after later words have ruled o
 | `"sh int"`, `"show interfaces"` | Just that phrase |
 | `"sh[ow]\|d i[nt]"`, `"show interfaces"` | `sh`, `sho`, `show` or its alias's `d`, followed by `i`, `in` or `int` |
 | `"s *"`, `"show"` | Every phrase whose first word is `s` |
+| `"p gw\|db[12]"`, `"ping <host>"` | `p`, followed by the value `gw`, `db`, `db1` or `db12` |
+| `"p <any>"`, `"ping <host>"` | `p`, followed by any value |
+| `"p <not:r[eset]\|gw>"`, `"ping <host>"` | `p`, followed by any value but `r`, `re`, `res`, `rese`, `reset` and `gw` |
+| `"p <is:a%7Cb%2A>\|gw"`, `"ping <host>"` | `p`, followed by the value `a\|b*` or `gw` |
+
+`<any>` and `<not:…>` are only for a slot's place. A value that starts with `<`, or has one of `[]|*`, is written as `<is:…>` with its `percent_encode()` inside, and any other may be. That works inside `<not:…>` too. A preference may cover a value that a word captures, but it doesn't undo that.
 
 Where preferences disagree, the one with more words wins, then the one with no star, and then the later one. So put those that `compare` suggests after your own.
 
 ## What's proved
-These hold for any words, preferences and phrase. The claims are on the four calls and on `Vocabulary.new`, and rules/ defines their terms.
+These hold for any words, slots, preferences and phrase. The claims are on the five calls and on `Vocabulary.new`, and rules/ defines their terms.
 
 **Building**
 - A vocabulary has exactly your words, with their aliases, minimum lengths and marks, and exactly your preferences. Valid ones are accepted, and no others.
 - `commands` lists every command, and nothing else.
 
 **Expanding**
-- No word of an expanded command was taken in place of a word beside it that was spelled in full.
-- Each dangerous word of an expanded command was typed as its whole name or a whole alias, and never as just the start of one. Each other word was typed in full, or as a start that meets its minimum length.
-- If the phrase could be meant for anything else, dangerous or not, then a full spelling or a preference chose the command over that. It could be meant for any words that it spells, or starts at their minimum lengths.
-- A command is found if it's typed in full. So long as its dangerous words are spelled out, it's also found if it's all that the phrase can stand for, or if preferences put it ahead of everything else.
+- No word or slot of an expanded command was taken in place of a word beside it that was spelled in full.
+- Each dangerous word of an expanded command was typed as its whole name or a whole alias, and never as just the start of one. Each other word, apart from slots, was typed in full, or as a start that meets its minimum length.
+- If the phrase could be meant for anything else, dangerous or not, then a full spelling or a preference chose the command over that. It could be meant for any words that it spells, or starts at their minimum lengths, and for any slots that take its words.
+- A command is found if it's typed in full, with any values that its slots take. So long as its dangerous words are spelled out, it's also found if it's all that the phrase can stand for, or if preferences put it ahead of everything else.
 - It never guesses. One reading of a phrase only beats another if the strongest preference that covers the phrase, and tells the two apart, chooses it. If all that are left abbreviate a dangerous word, the phrase is too short. Otherwise, if several are left, it's ambiguous, and lists just those.
 - No phrase makes `expand` panic or run forever.
 
+**Values**
+- `invocation` has an answer just when `expand` gives a command, and it's for that command.
+- Its values are the words that were typed for the slots, exactly and in order, each with its slot's name. None of them spells or abbreviates a word beside its slot.
+- The words of its line are the command's names, with those values in place.
+
 **Shortening**
 - Every command has a short form, and that expands back to it. Nothing else has one.
+- A short form has each slot's name in its place. It still expands back if those are replaced by any values that the slots take.
 
 **Comparing**
 - Each phrase that fits a break's pattern, including its example, meant `was` and now means `now`, which isn't the same command. Every phrase that has stopped meaning its command fits some break.
@@ -102,10 +146,11 @@ These hold for any words, preferences and phrase. The claims are on the four cal
 - A break has a preference just when its phrases can still stand for their command, without abbreviating a dangerous word. A command that's merged away has none. The later vocabulary always accepts that preference.
 - With all of those preferences after the later vocabulary's own, each phrase that one is for has its command back, and every other phrase means what it did (`advice_is_safe`, in rules/abbrev.stet).
 
-**Where the proofs stop.** Those on building, `shorten` and `compare` are about calls that return, so that these don't panic or hang is only tested. No proof covers time or memory. No call tests its own answer at run time.
+**Where the proofs stop.** Those on building, `invocation`, `shorten` and `compare` are about calls that return, so that these don't panic or hang is only tested. No proof covers time or memory. No call tests its own answer at run time.
 
 **Only tested,** by examples, and most of it by trying every phrase on hundreds of small random vocabularies:
-- That a short form, or a break's example, is the shortest.
+- That a short form, or a break's example, is the shortest. An example may be longer than it need be where a pattern leaves out all of `1` to `9` and `a` to `z`.
+- That a command's line in full runs it again, and that a phrase which isn't reported keeps its values.
 - That no phrase is in two breaks, and that patterns are compact.
 - The order of commands, candidates and breaks.
 - That marking a word as dangerous changes no answer, except to make it too short.
@@ -122,6 +167,10 @@ With 90,000 commands of three words, bench/main.stet measured 5 µs for `expand`
 | 110,000 commands like `show slot01 port01 queue01 input enable` | 0.1 s | 6 s and 330 MB |
 | 78,000 commands of 7 words, with `interface`, `internal`, `input`, `ip` or `ipv6` in each place | 2 s | 1 min and 3.5 GB |
 | A command of 22 words, and 22 more that each differ from it in one | 8 s | 33 s and 3 GB |
+| About 90,000 commands of three words, with a slot under each word that has children | 0.1 ms | 7 s |
+| A command of 18 slots, and 18 preferences that each name a value for one of them | 0.4 s | 1 s |
+
+A slot competes with the words under every other parent that the phrase could mean. So if many similar words each have both a slot and words of their own, the work of `compare` grows with the square of their number. 3,000 take 1 s.
 
 Each break has its own list of candidates. So if 100,000 similar words all become dangerous at once, the answer of `compare` can outgrow memory. 10,000 take 2 s.
 
