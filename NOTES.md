@@ -1,7 +1,8 @@
 # Notes
 
 ## Open questions about the spec
-- **If commands are merged and a slot is renamed in the same version, which of them has "exactly its names"?** Here a slot's name doesn't count, since renaming one breaks nothing. If `delete <file>` and `purge <file>` become `purge <path>` with the alias `delete`, only the phrases of `delete <file>` break. The alternative is to report those of both.
+- **What should happen to two words with the same parent that differ only in case, such as `-v` and `-V`?** Here the vocabulary is refused, as it is for any shared spelling, since no phrase could tell them apart. So is a dangerous `RM` with the alias `rmdir`, by rule 2. Both were accepted before case was ignored. The alternative for `-v` and `-V` is to accept them, and leave them ambiguous even when they're typed in full.
+- **Does a preference for the value `gw` cover `GW`?** Here it does, and the value still comes back as it was typed. A typed word can be one command's value and another's word, as `r` is with `ping <host>` and `port reset`, so by rule 9 a preference has to treat `p r` and `p R` alike. The alternative is to heed the case of a value that starts no word.
 
 ## Rules that must always hold
 1. A word that I spell in full is never taken for a longer word that starts with it, or for a value.
@@ -12,6 +13,8 @@
 6. The preferences that a comparison suggests bring back the phrases that they're for, and change no other.
 7. If my phrase could be an abbreviation of a dangerous command, it runs another command only when a full spelling, a minimum length, a later word or a preference says so.
 8. My values come back in order, exactly as I typed them, and a word that spells or abbreviates a slot's sibling is never that slot's value.
+9. Whether I type a command's words in capitals or in small letters, I get the same answer. That goes for A to Z, and no other letters.
+10. If my words and preferences have no capitals, a phrase with none gets the answer that it would if case counted.
 
 ## Other rules that a user would notice
 - "Dangerous" and "must be spelled out" are one mark, `is_dangerous`, on that word alone. So `wr erase` reaches `write erase` unless `write` is marked too.
@@ -25,7 +28,9 @@
 - A slot's name isn't a spelling. Typed in a phrase, `<host>` or `<h` is a value like any other.
 - A pattern is malformed if it has a slot's name, or anything else that starts with `<` and isn't in README.md's notation. It's also malformed if it encodes a value that can't be typed as one word.
 - A preference's `means`, and the command that's given to `shorten`, have each slot's current name. So renaming a slot means renaming it in saved preferences too.
-- Matching is case-sensitive, and doesn't normalize Unicode. Lengths count code points, and a phrase is split at ASCII whitespace.
+- Matching doesn't normalize Unicode. Lengths count code points, and a phrase is split at ASCII whitespace.
+- Case is also ignored in a preference's `means`, and in the command that's given to `shorten`, even in a slot's name. A pattern's own `<any>`, `<not:` and `<is:` have to be in small letters.
+- Short forms, and a break's pattern and example, are in small letters, except for a slot's name. A refusal quotes what I wrote.
 - A spelling can't be empty, or have an ASCII space, a control character or one of `[]|*`. Other spaces and invisible characters count as letters. Words with the same parent can't share one.
 - The end of a phrase settles nothing. With `save` and `show users`, `s` is ambiguous.
 - If a phrase abbreviates one dangerous word, and a later word of it starts only dangerous words, it's too short at the first. With `reload in` and `release install`, where all but `release` are dangerous, `rel i` is too short at word 1 (reload).
@@ -34,3 +39,4 @@
 - A preference is refused if one of its forms is neither a spelling of its word nor an abbreviation that the word allows, or if it has no star and doesn't name a command. At a slot's place, it may have any values.
 - A short form may use an alias, and may lean on later words or a preference, but never on a value.
 - Only a phrase that expanded to a command can break. Breaks are in the order of the earlier vocabulary's commands.
+- Changing only the case of a name breaks nothing. When commands are merged, neither case nor a slot's name counts in deciding which has "exactly its names". If `delete <file>` and `Purge <file>` become `purge <path>` with the alias `delete`, only the phrases of `delete <file>` break.
