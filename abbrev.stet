@@ -99,10 +99,10 @@ fn Vocabulary.command_id(self, command: Str) -> Id? {
   if @words.nodes[id].role is :command { id } else { none }
 }
 
-// Says what a phrase means. Its words are separated by ASCII whitespace. To get a command's values
-// too, call `invocation`.
+// Says what a phrase means. Its words are separated by ASCII whitespace, and A to Z count as a to
+// z. To get a command's values too, call `invocation`.
 pub fn Vocabulary.expand(self, phrase: Str) -> Expansion {
-  spec typed = phrase.word_list()
+  spec typed = phrase.lower_ascii().word_list()
 
   // A command is only ever reached by a fair reading of the phrase.
   claim if result is :command(command) {
@@ -184,7 +184,8 @@ pub fn Vocabulary.expand(self, phrase: Str) -> Expansion {
     winner_is_fair(self, typed, id)
   }
 
-  @conclude(@follow(phrase.words().list()))
+  small = phrase.lower_ascii()
+  @conclude(@follow(small.words().list()))
 }
 
 fn Vocabulary.follow(self, phrase: [Str]) -> Progress {

@@ -15,7 +15,7 @@ fn router() -> Vocabulary {
 test "each word can be shortened" {
   expect router().expand("sh int") == :command("show interfaces")
   expect router().expand(" sh\tint  b\n") == :command("show interfaces brief")
-  expect router().expand("SH INT") == :unknown(0)
+  expect router().expand("SH INT") == :command("show interfaces")
 }
 
 test "later words settle earlier doubts" {

@@ -22,7 +22,8 @@ Break is Shown {
 // command in the later one. Each is in one Break, and those are in the earlier vocabulary's order.
 //
 // A command that's renamed is still the same command if its old names remain as aliases. But where
-// several are merged into one, only the one with exactly its names is. A slot's name doesn't count.
+// several are merged into one, only the one with exactly its names is. Neither case nor a slot's
+// name counts.
 pub fn compare(earlier: Vocabulary, later: Vocabulary) -> List<Break> {
   // Each phrase that's reported meant `was`, and now means `now`, which isn't the same command.
   claim every found in result {

@@ -84,7 +84,7 @@ fn Vocabulary.extend_phrases(self, phrases: Map<Outcomes, Text>, word: Id) -> Ma
 
   var extended = Map<Outcomes, Text>()
   node = @words.nodes[word]
-  forms = if node.is_slot { node.spellings } else { node.forms() }
+  forms: List<Text> = if node.is_slot { [node.name] } else { node.forms() }
   prove forms.has(node.spellings[0])
   for outcomes, phrase in phrases {
     invariant @are_traced(extended, word)

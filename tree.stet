@@ -39,7 +39,10 @@ pub const root: Id = 0
 pub data Node {
   // The names of the words that lead here, such as "show interfaces".
   phrase: Text,
-  // The name, and then the aliases.
+  // The name, just as it was given.
+  name: Text = "",
+  // The name and then the aliases, in small letters. What's typed is put in small letters too
+  // before it's matched against them.
   spellings: List<Text> = [],
   min_length: MinLength = 1,
   is_dangerous: Bool = false,
@@ -79,11 +82,12 @@ pub type Tree {
   claim every id in 1..@nodes.size {
     node = @nodes[id]
     node.spellings.size > 0
+      and node.spellings[0] == node.name.lower_ascii()
       and node.phrase
         == if node.parent == root {
-          node.spellings[0]
+          node.name
         } else {
-          @nodes[node.parent].phrase + " " + node.spellings[0]
+          @nodes[node.parent].phrase + " " + node.name
         }
   }
   claim every node in @nodes {
@@ -192,19 +196,20 @@ fn Tree.add(edit self, parent: Id, word: Word) -> Id {
   }
 
   phrase = if parent == root { word.name } else { "{@nodes[parent].phrase} {word.name}" }
-  spellings = [word.name] + word.aliases
-  for spelling in spellings {
+  given = [word.name] + word.aliases
+  spellings = given.map(spelling => spelling.lower_ascii())
+  for at, spelling in given {
     if not is_spelling(spelling) {
       fail InvalidWord { phrase, problem: :bad_spelling(spelling) }
     }
 
-    if @by_spelling.has((parent, spelling)) {
+    if @by_spelling.has((parent, spellings[at])) {
       fail InvalidWord { phrase, problem: :spelling_in_use(spelling) }
     }
   }
 
-  if word.is_dangerous and start_of_another(spellings) is some(short) {
-    fail InvalidWord { phrase, problem: :abbreviates_dangerous(short) }
+  if word.is_dangerous and start_of_another(spellings) is some(at) {
+    fail InvalidWord { phrase, problem: :abbreviates_dangerous(given[at]) }
   }
 
   if @slot_problem(parent, word) is some(problem) { fail InvalidWord { phrase, problem } }
@@ -225,6 +230,7 @@ fn Tree.add(edit self, parent: Id, word: Word) -> Id {
   if is_slot { @slot_by_parent[parent] = id }
   @nodes.push(Node {
     phrase,
+    name: word.name,
     spellings,
     min_length: word.min_length,
     is_dangerous: word.is_dangerous,
@@ -264,9 +270,9 @@ fn is_slot_name(name: Str) -> Bool {
   name.size > 2 and name.starts_with("<") and name.ends_with(">")
 }
 
-// Returns the first spelling that's only the start of another.
-fn start_of_another(spellings: [Text]) -> Text? {
-  spellings.first_where(short => spellings.any(long => long != short and long.starts_with(short)))
+// Finds the first spelling that's only the start of another.
+fn start_of_another(spellings: [Text]) -> Size? {
+  spellings.find_where(short => spellings.any(long => long != short and long.starts_with(short)))
 }
 
 fn role_of(word: Word, parent_role: Role) -> Role {
@@ -427,12 +433,15 @@ pub fn Tree.phrases(self, ids: [Id]) -> List<Text> {
 
 // Returns the word that a phrase ends at, if it has each word in full, and each slot's name.
 pub fn Tree.find(self, phrase: Str) -> Id? {
-  claim every id: Id { (result == id) == @is_in_full(id, phrase.word_list()) }
+  claim every id: Id {
+    (result == id) == @is_in_full(id, phrase.lower_ascii().word_list())
+  }
 
   var id = root
   spec var done = 0
-  for typed in phrase.words() {
-    spec all = phrase.word_list()
+  small = phrase.lower_ascii()
+  for typed in small.words() {
+    spec all = small.word_list()
 
     invariant 0 <= done <= all.size and _rest.remaining() == all[done..]
     invariant every other: Id { (other == id) == @is_in_full(other, all[..done]) }
@@ -448,10 +457,13 @@ pub fn Tree.find(self, phrase: Str) -> Id? {
 // Returns the word that another tree's names lead to. A slot leads to the slot in its place,
 // whatever that's called.
 pub fn Tree.follow_names(self, names: Str) -> Id? {
-  claim every id: Id { (result == id) == @is_destination(id, names.word_list()) }
+  claim every id: Id {
+    (result == id) == @is_destination(id, names.lower_ascii().word_list())
+  }
 
   var id = root
-  list = names.words().list()
+  small = names.lower_ascii()
+  list = small.words().list()
   for done, name in list {
     invariant every other: Id { (other == id) == @is_destination(other, list[..done]) }
 
@@ -462,11 +474,12 @@ pub fn Tree.follow_names(self, names: Str) -> Id? {
   id
 }
 
-// Whether two commands are written alike, but for their slots' names.
+// Whether two commands are written alike, but for case and their slots' names.
 pub fn have_same_names(first: Str, second: Str) -> Bool {
-  claim result == are_alike(first.word_list(), second.word_list())
+  claim result == are_alike(first.lower_ascii().word_list(), second.lower_ascii().word_list())
 
-  (ours, theirs) = (first.words().list(), second.words().list())
+  (small_first, small_second) = (first.lower_ascii(), second.lower_ascii())
+  (ours, theirs) = (small_first.words().list(), small_second.words().list())
   if ours.size != theirs.size { return false }
   for at, name in ours {
     if name != theirs[at] and not (is_slot_name(name) and is_slot_name(theirs[at])) { return false }

@@ -45,11 +45,9 @@ pub fn Vocabulary.invocation(self, phrase: Str) -> Invocation? {
 
     prove @words.is_reading(step, words[..at + 1])
     node = @words.nodes[step]
-    if node.is_slot {
-      values.push(Value { slot: node.spellings[0], text: typed[at] })
-    }
+    if node.is_slot { values.push(Value { slot: node.name, text: typed[at] }) }
 
-    in_full.push(if node.is_slot { typed[at] } else { node.spellings[0] })
+    in_full.push(if node.is_slot { typed[at] } else { node.name })
   }
 
   proof pattern.words_rejoin(in_full)

@@ -1,0 +1,112 @@
+// Words that are typed, or named, in capitals.
+
+import abbrev { InvalidWord, Invocation, Value, Vocabulary, Word, compare }
+import ../helpers { marked, words_of }
+
+test "a phrase in capitals gets the answer that it gets in small letters" {
+  vocabulary = Vocabulary(words_of(["show interfaces", "show ip route", "set terminal"]))
+  expect vocabulary.expand(each("SH INT", "Sh Int", "sHOW INTERFACES"))
+    == :command("show interfaces")
+  expect vocabulary.expand("S T") == :command("set terminal")
+  expect vocabulary.expand("SH I") == :ambiguous(["show interfaces", "show ip"])
+  expect vocabulary.expand("SH IP") == :incomplete(["show ip route"])
+  expect vocabulary.expand("SH X") == :unknown(1)
+}
+
+test "a name with capitals is reached in either case, and answers write it as it was given" {
+  command: Text = "show GigabitEthernet"
+  vocabulary = Vocabulary(words_of([command, "show gateway"]))
+  phrase = each("sh gig", "SH GIG", "show gigabitethernet")
+  expect vocabulary.expand(phrase) == :command(command)
+  expect vocabulary.invocation(phrase) == Invocation { command, values: [], line: command }
+  expect vocabulary.expand(each("sh g", "sh G")) == :ambiguous([command, "show gateway"])
+  expect vocabulary.expand("SH") == :incomplete([command, "show gateway"])
+  expect vocabulary.commands() == [command, "show gateway"]
+}
+
+test "aliases and minimum lengths work in capitals" {
+  vocabulary = Vocabulary([
+    Word { name: "show", aliases: [each("display", "Display")], children: words_of(["users"]) },
+    Word { name: "configure", min_length: 4 },
+  ])
+
+  expect vocabulary.expand("DISP U") == :command("show users")
+  expect vocabulary.expand("CONF") == :command("configure")
+  expect vocabulary.expand("CON") == :too_short(0, ["configure"])
+}
+
+test "a dangerous word can be spelled out in capitals, but not abbreviated" {
+  vocabulary = Vocabulary(marked(["reload"]))
+  expect vocabulary.expand(each("RELOAD", "Reload")) == :command("reload")
+  expect vocabulary.expand("REL") == :too_short(0, ["reload"])
+
+  // Its neighbor doesn't win by having the case that was typed.
+  expect Vocabulary(marked(["reload", "RELEASE"])).expand("REL")
+    == :ambiguous(["reload", "RELEASE"])
+}
+
+test "a full spelling in another case beats a longer word in the same case" {
+  expect Vocabulary(words_of(["ip", "IPv6"])).expand("IP") == :command("ip")
+}
+
+test "only the letters A to Z have their case ignored" {
+  vocabulary = Vocabulary(words_of(["état", "az", "k", "`", "\{"]))
+  expect vocabulary.expand("éT") == :command("état")
+  expect vocabulary.expand("AZ") == :command("az")
+
+  // The last is the Kelvin sign, whose small letter is k.
+  expect vocabulary.expand(each("ÉT", "@", "[", "\u{212a}")) == :unknown(0)
+  expect Vocabulary(words_of(["état", "État"])).expand("ÉT") == :command("État")
+}
+
+test "a value keeps its case, and a slot doesn't take the word beside it in any case" {
+  vocabulary = Vocabulary(marked(["Drop <Table>", "Drop all"], ["all"]))
+  expect vocabulary.invocation("dR MyTable") == Invocation {
+    command: "Drop <Table>",
+    values: [Value { slot: "<Table>", text: "MyTable" }],
+    line: "Drop MyTable",
+  }
+
+  expect vocabulary.expand("DROP ALL") == :command("Drop all")
+  expect vocabulary.expand("DROP AL") == :too_short(1, ["Drop all"])
+}
+
+test "two words in one place can't differ only in case, but one word's spellings can" {
+  other = each(Word { name: "-V" }, Word { name: "version", aliases: ["-V"] })
+  expect Vocabulary([Word { name: "-v" }, other]) fails InvalidWord {
+    phrase: other.name,
+    problem: :spelling_in_use("-V"),
+  }
+
+  erase = Word { name: "erase", aliases: ["ERASE"], is_dangerous: true }
+  expect Vocabulary([erase]).expand("Erase") == :command("erase")
+}
+
+test "no spelling of a dangerous word can abbreviate another in a different case" {
+  expect Vocabulary([
+    Word { name: "rmdir", aliases: ["RM"], is_dangerous: true },
+  ]) fails InvalidWord { phrase: "rmdir", problem: :abbreviates_dangerous("RM") }
+}
+
+test "a command is shortened in any case, and keeps each slot's name as it was given" {
+  vocabulary = Vocabulary(words_of(["show GigabitEthernet <Port>", "show gateway <name>"]))
+  expect vocabulary.shorten(each("show GigabitEthernet <Port>", "SHOW gigabitethernet <PORT>"))
+    == "s gi <Port>"
+}
+
+fn report(earlier: [Word], later: [Word]) -> List<Text> {
+  compare(Vocabulary(earlier), Vocabulary(later)).map(found => "{found}")
+}
+
+test "a new word breaks the abbreviations and values that it shares in any case" {
+  expect report(words_of(["show gateway"]), words_of(["show gateway", "show GigabitEthernet"]))
+    == ["s[how] g: was show gateway, now ambiguous (show gateway, show GigabitEthernet)"]
+  expect report(words_of(["drop <table>"]), words_of(["drop <table>", "drop ALL"]))
+    == ["d[rop] a[ll]: was drop <table>, now drop ALL"]
+}
+
+test "changing the case of a name breaks nothing, even through a merge" {
+  expect report(words_of(["Show ip"]), words_of(["show IP"])).is_empty()
+  expect report(words_of(["delete", "Purge"]), [Word { name: "purge", aliases: ["DELETE"] }])
+    == ["d[elete]: was delete, now purge"]
+}
