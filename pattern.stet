@@ -26,6 +26,11 @@ pub fn WordSet.has(self, typed: Str) -> Bool {
   (@forms.get(@forms.partition_point(form => form < typed)) == typed) != @is_negated
 }
 
+// Returns the set with its forms in small letters, and sorted.
+pub fn WordSet.in_small_letters(self) -> WordSet {
+  WordSet { ..self, forms: @forms.map(form => form.lower_ascii()).sorted() }
+}
+
 // A phrase fits if each of its words is in the set for that position.
 pub data Pattern { words: List<WordSet>, is_open: Bool = false }
 

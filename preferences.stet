@@ -11,7 +11,8 @@ import ./tree { Id, Tree }
 pub data Preference is Json {
   // A phrase such as "sh int", or a pattern for several, such as "sh[ow]|d i[nt]". If it ends with
   // " *", it covers longer phrases too, and prefers the commands that start with `means`. At a
-  // slot's place it has certain values, or "<any>", or any but some, as in "<not:a[ll]|b>".
+  // slot's place it has certain values, or "<any>", or any but some, as in "<not:a[ll]|b>". The
+  // case of A to Z is ignored, in values too.
   typed: Text,
   // The words that it stands for, in full, with each slot's name.
   means: Text,
@@ -40,8 +41,8 @@ InvalidPreference is Shown {
   }
 }
 
-// A checked preference. Its path has a word for each word of its pattern, and its position is
-// in the caller's list.
+// A checked preference, with its pattern in small letters. Its path has a word for each word of its
+// pattern, and its position is in the caller's list.
 data Rule { typed: Pattern, path: List<Id>, position: Size }
 
 // A rule's position in order of strength, from the weakest.
@@ -133,15 +134,15 @@ fn rule_for(words: Tree, preference: Preference, position: Size) -> Rule fails P
 
     set = typed.words[at]
     prove set.covers("") == pattern.includes(parts[at], Text(""))
-    if set.is_negated { fail :cannot_stand_for(set.text(), node.spellings[0]) }
+    if set.is_negated { fail :cannot_stand_for(set.text(), node.name) }
     for count, form in set.forms {
-      invariant every done in set.forms[..count] { tree.reaches(done, node) }
+      invariant every done in set.forms[..count] { tree.reaches(done.lower_ascii(), node) }
 
-      if not node.is_reached(form) { fail :cannot_stand_for(form, node.spellings[0]) }
+      if not node.is_reached(form.lower_ascii()) { fail :cannot_stand_for(form, node.name) }
     }
   }
 
-  sets = typed.words.map(set => WordSet { ..set, forms: set.forms.sorted() })
+  sets = typed.words.map(set => set.in_small_letters())
   Rule { typed: Pattern { ..typed, words: sets }, path, position }
 }
 

@@ -1,6 +1,8 @@
 // Words that are typed, or named, in capitals.
 
-import abbrev { InvalidWord, Invocation, Value, Vocabulary, Word, compare }
+import abbrev {
+  InvalidPreference, InvalidWord, Invocation, Preference, Value, Vocabulary, Word, compare,
+}
 import ../helpers { marked, words_of }
 
 test "a phrase in capitals gets the answer that it gets in small letters" {
@@ -92,6 +94,43 @@ test "a command is shortened in any case, and keeps each slot's name as it was g
   vocabulary = Vocabulary(words_of(["show GigabitEthernet <Port>", "show gateway <name>"]))
   expect vocabulary.shorten(each("show GigabitEthernet <Port>", "SHOW gigabitethernet <PORT>"))
     == "s gi <Port>"
+}
+
+test "a preference covers a phrase in any case, whichever its pattern is in" {
+  preference = Preference {
+    typed: each("sh int", "SH INT", "S[How] iN[T]", "sh <is:%49nt>"),
+    means: each("show interfaces", "SHOW Interfaces"),
+  }
+
+  vocabulary = Vocabulary(words_of(["show interfaces", "show internals"]), [preference])
+  expect vocabulary.expand(each("SH INT", "sh Int", "sh int")) == :command("show interfaces")
+  expect vocabulary.expand("SH INTE") == :ambiguous(["show interfaces", "show internals"])
+}
+
+test "a preference covers a value in any case, and the value comes back as it was typed" {
+  preference = Preference { typed: "p Gw|é", means: "ping <host>" }
+  vocabulary = Vocabulary(words_of(["ping <host>", "print <file>"]), [preference])
+  value = each("gw", "Gw", "GW", "é")
+  expect vocabulary.invocation("P {value}")?.line == "ping {value}"
+  expect vocabulary.expand("p É") == :ambiguous(["ping <host>", "print <file>"])
+}
+
+test "Caps Lock doesn't turn a word into a value that a preference covers" {
+  preference = Preference {
+    typed: each("p <not:r[eset]>", "P <not:R[ESET]>"),
+    means: "ping <host>",
+  }
+
+  vocabulary = Vocabulary(words_of(["ping <host>", "port reset"]), [preference])
+  expect vocabulary.expand(each("p r", "P R")) == :ambiguous(["ping <host>", "port reset"])
+}
+
+test "a preference in capitals can't abbreviate a dangerous word, and its refusal quotes it" {
+  preference = Preference { typed: "REL", means: "reload" }
+  expect Vocabulary(marked(["Reload"], ["Reload"]), [preference]) fails InvalidPreference {
+    preference: _,
+    problem: :cannot_stand_for("REL", "Reload"),
+  }
 }
 
 fn report(earlier: [Word], later: [Word]) -> List<Text> {
