@@ -1,9 +1,11 @@
 // Words that are typed, or named, in capitals.
 
 import abbrev {
-  InvalidPreference, InvalidWord, Invocation, Preference, Value, Vocabulary, Word, compare,
+  Break, InvalidPreference, InvalidWord, Invocation, Preference, Value, Vocabulary, Word, compare,
 }
+import random
 import ../helpers { marked, words_of }
+import ./worlds { random_world, with_capitals }
 
 test "a phrase in capitals gets the answer that it gets in small letters" {
   vocabulary = Vocabulary(words_of(["show interfaces", "show ip route", "set terminal"]))
@@ -148,4 +150,41 @@ test "changing the case of a name breaks nothing, even through a merge" {
   expect report(words_of(["Show ip"]), words_of(["show IP"])).is_empty()
   expect report(words_of(["delete", "Purge"]), [Word { name: "purge", aliases: ["DELETE"] }])
     == ["d[elete]: was delete, now purge"]
+}
+
+// The other random tests check each short form and break of these worlds in small letters.
+test "capitals in a vocabulary change only the case of its short forms" {
+  set_time_limit(120s)
+  var rng = random.new(each(0..200))
+  world = random_world(edit rng, has_slots: each(false, true))
+  (small, mixed) = (world.vocabulary(), world.with_capitals(edit rng).vocabulary())
+  for command in mixed.commands() {
+    short = mixed.shorten(command) else panic("{command} has no short form")
+    expect small.shorten(command.lower_ascii()) == short.lower_ascii()
+    expect mixed.expand(with_capitals(edit rng, short)) == :command(command)
+  }
+}
+
+test "capitals in two vocabularies change only the case of their breaks, and the advice works" {
+  set_time_limit(120s)
+  var rng = random.new(each(0..300))
+  first = random_world(edit rng, has_slots: each(false, true))
+  second = first.revised(edit rng)
+  (earlier, later) = (first.with_capitals(edit rng).vocabulary(), second.with_capitals(edit rng))
+  breaks = compare(earlier, later.vocabulary())
+  expect breaks.map(found => in_small_letters(found))
+    == compare(first.vocabulary(), second.vocabulary()).map(found => in_small_letters(found))
+
+  mended =
+    Vocabulary(later.words, later.preferences() + breaks.filter_map(found => found.preference))
+  for found in breaks {
+    example = with_capitals(edit rng, found.example)
+    expect earlier.expand(example) == :command(found.was)
+    expect mended.expand(example)
+      == if found.preference is some(advice) { :command(advice.means) } else { found.now }
+  }
+}
+
+fn in_small_letters(found: Break) -> Text {
+  "{found}, as in {found.example}, mended by {found.preference?.means else "nothing"}".lower_ascii()
 }

@@ -3,7 +3,7 @@
 
 import abbrev { Expansion, Invocation, Value, Word }
 import random
-import ./worlds { Wish, World, all_phrases, is_slot, random_world }
+import ./worlds { Wish, World, all_phrases, is_slot, random_world, with_capitals }
 
 // `cut` is the position of the first dangerous word that the phrase abbreviates.
 data Path { names: List<Text>, last: Word, is_reserved: Bool, cut: Int? = none }
@@ -20,7 +20,12 @@ fn Path.extensions(self) -> List<Path> {
 }
 
 fn starts(typed: Str, word: Word) -> Bool {
-  not is_slot(word.name) and ([word.name] + word.aliases).any(whole => whole.starts_with(typed))
+  not is_slot(word.name)
+    and ([word.name] + word.aliases).any(whole => whole.starts_with_no_case_ascii(typed))
+}
+
+fn is_among(typed: Str, texts: [Text]) -> Bool {
+  texts.any(text => text.equals_no_case_ascii(typed))
 }
 
 // Whether a word beside the slot keeps it from taking a typed word that spells nothing in full.
@@ -44,7 +49,7 @@ fn model_expand(world: World, phrase: [Text]) -> Expansion {
 
     if options.is_empty() { return :unknown(at) }
     started = options.filter(path => not is_slot(path.last.name))
-    paths = started.filter(path => path.last.name == typed or path.last.aliases.has(typed))
+    paths = started.filter(path => is_among(typed, [path.last.name] + path.last.aliases))
     if paths.is_empty() {
       paths = options.filter(path => typed.char_count() >= path.last.min_length)
       for edit path in paths {
@@ -69,7 +74,9 @@ fn model_expand(world: World, phrase: [Text]) -> Expansion {
 fn preferred(world: World, phrase: [Text], take paths: List<Path>) -> List<Path> {
   for wish in world.wishes.sorted_by(wish => (wish.names.size, not wish.is_open)).reversed() {
     if not covers(wish, phrase) { continue }
-    chosen = paths.filter(path => path.names[..wish.names.size] == wish.names)
+    means = wish.names.join(" ")
+    chosen =
+      paths.filter(path => path.names[..wish.names.size].join(" ").equals_no_case_ascii(means))
     if not chosen.is_empty() { paths = chosen }
   }
 
@@ -92,7 +99,7 @@ fn covers(wish: Wish, phrase: [Text]) -> Bool {
   }
 
   for at, place in wish.places {
-    if place.forms.has(phrase[at]) == place.is_negated { return false }
+    if is_among(phrase[at], place.forms) == place.is_negated { return false }
   }
 
   true
@@ -109,11 +116,27 @@ test "every phrase expands as it does in the model" {
   }
 }
 
+test "with capitals, every phrase expands as it does in the model, and as it does without" {
+  set_time_limit(120s)
+  var rng = random.new(each(0..100))
+  world = random_world(edit rng, has_slots: each(false, true)).with_capitals(edit rng)
+  vocabulary = world.vocabulary()
+  for small in all_phrases(world.has_slots) {
+    phrase = small.map(word => with_capitals(edit rng, word))
+    answer = vocabulary.expand(phrase.join(" "))
+    expect (phrase, answer) == (phrase, model_expand(world, phrase))
+    expect (phrase, answer) == (phrase, vocabulary.expand(small.join(" ")))
+  }
+}
+
 test "a command's line in full runs it again, with the same values" {
   set_time_limit(120s)
   var rng = random.new(each(0..100))
-  vocabulary = random_world(edit rng, has_slots: true).vocabulary()
-  for words in all_phrases(has_slots: true) {
+  has_capitals = each(false, true)
+  world = random_world(edit rng, has_slots: true)
+  vocabulary = (if has_capitals { world.with_capitals(edit rng) } else { world }).vocabulary()
+  for small in all_phrases(has_slots: true) {
+    words = if has_capitals { small.map(word => with_capitals(edit rng, word)) } else { small }
     phrase = words.join(" ")
     :command(command) = vocabulary.expand(phrase) else {
       expect vocabulary.invocation(phrase) is none

@@ -11,7 +11,12 @@ pub data Wish { places: List<Place>, is_open: Bool, names: List<Text> }
 pub data Place { forms: List<Text>, is_negated: Bool = false }
 
 fn Place.text(self) -> Text {
-  list = @forms.join("|").replace("a|b*", "<is:a%7Cb*>").replace("<v>", "<is:<v>>")
+  list = @forms
+    .map(form => {
+      if form.has('|') or is_slot(form) { "<is:{form.replace("|", "%7C")}>" } else { form }
+    })
+    .join("|")
+
   if not @is_negated { list } else if @forms.is_empty() { "<any>" } else { "<not:{list}>" }
 }
 
@@ -61,6 +66,40 @@ pub fn random_world(edit rng: random.Rng, has_slots: Bool) -> World {
 pub fn World.revised(self, edit rng: random.Rng) -> World {
   words = revised_words(edit rng, @words, max_depth_of_tree, @has_slots)
   World { ..self, wishes: random_wishes(edit rng, words), words }
+}
+
+// Returns the same world, with capitals here and there in its words and preferences.
+pub fn World.with_capitals(self, edit rng: random.Rng) -> World {
+  var world = self
+  add_capitals(edit rng, edit world.words)
+  for edit wish in world.wishes {
+    for edit name in wish.names { name = with_capitals(edit rng, name) }
+    for edit place in wish.places {
+      for edit form in place.forms { form = with_capitals(edit rng, form) }
+    }
+  }
+
+  world
+}
+
+fn add_capitals(edit rng: random.Rng, edit words: List<Word>) {
+  for edit word in words {
+    word.name = with_capitals(edit rng, word.name)
+    for edit alias in word.aliases { alias = with_capitals(edit rng, alias) }
+
+    // allow(may-not-terminate): each call is one level further down.
+    add_capitals(edit rng, edit word.children)
+  }
+}
+
+// Turns about half of the letters a to z into capitals.
+pub fn with_capitals(edit rng: random.Rng, text: Str) -> Text {
+  var mixed = ""
+  for char in text.chars {
+    mixed.push_char(if rng.below(2) == 0 { char.upper_ascii() } else { char })
+  }
+
+  mixed
 }
 
 // A word that takes in a neighbor gets its spellings and its children, and may be renamed.
