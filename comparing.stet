@@ -28,20 +28,22 @@ pub fn compare(earlier: Vocabulary, later: Vocabulary) -> List<Break> {
   // Each phrase that's reported meant `was`, and now means `now`, which isn't the same command.
   claim every found in result {
     not later.is_same(earlier, found.now, found.was) and every phrase: Text {
-      if pattern.fits(found.typed, phrase.word_list()) {
+      if pattern.fits(found.typed, phrase.lower_ascii().word_list()) {
         earlier.expand(phrase) == :command(found.was) and later.expand(phrase) == found.now
       }
     }
   }
 
   // The example is one of them.
-  claim every found in result { pattern.fits(found.typed, found.example.word_list()) }
+  claim every found in result {
+    pattern.fits(found.typed, found.example.lower_ascii().word_list())
+  }
 
   // No broken phrase is left out.
   claim every phrase: Text {
     if earlier.expand(phrase) is :command(was)
         and not later.is_same(earlier, later.expand(phrase), was) {
-      any found in result { pattern.fits(found.typed, phrase.word_list()) }
+      any found in result { pattern.fits(found.typed, phrase.lower_ascii().word_list()) }
     }
   }
 
@@ -57,9 +59,9 @@ pub fn compare(earlier: Vocabulary, later: Vocabulary) -> List<Break> {
   // There's one whenever the phrases can still stand for their command.
   claim every found in result {
     every phrase: Text {
-      if pattern.fits(found.typed, phrase.word_list()) {
+      if pattern.fits(found.typed, phrase.lower_ascii().word_list()) {
         (found.preference is not none)
-          == later.can_still_read(earlier, phrase.word_list(), found.was)
+          == later.can_still_read(earlier, phrase.lower_ascii().word_list(), found.was)
       }
     }
   }
@@ -104,10 +106,11 @@ fn merged_commands(earlier: Vocabulary, later: Vocabulary) -> Set<Id> {
 
 fn break_for(earlier: Vocabulary, later: Vocabulary, ending: Ending) -> Break {
   proved require walk_of(earlier, later, []).leads_to(ending.words, ending.change)
-  claim Pattern { words: ending.words }.is_written(result.typed) and result.is_true(earlier, later)
+  claim Pattern { words: ending.words }.is_matched(result.typed) and result.is_true(earlier, later)
 
   proof words_can_be_written(walk_of(earlier, later, []), ending.words, ending.change)
   typed = Pattern { words: ending.words }.text()
+  proof pattern.small_pattern_is_matched(Pattern { words: ending.words }, typed)
   example = ending.words.map(set => example_of(set))
   change = ending.change
   found = Break {
@@ -126,8 +129,8 @@ fn break_for(earlier: Vocabulary, later: Vocabulary, ending: Ending) -> Break {
 }
 
 fn example_of(set: WordSet) -> Text {
-  proved require set.can_be_written()
-  claim set.covers(result) and pattern.is_word(result)
+  proved require set.can_be_written() and pattern.are_small(set.forms)
+  claim set.covers(result) and pattern.is_word(result) and pattern.is_small(result)
 
   if not set.is_negated {
     return set.forms.min_by(form => form.char_count())
@@ -303,7 +306,7 @@ fn change_at(earlier: Vocabulary, later: Vocabulary, merged: Set<Id>, pair: Pair
   claim pair.walk(earlier, later).ends_with(result)
 
   prove every id, node in earlier.words.nodes {
-    earlier.words.is_in_full(id, node.phrase.word_list())
+    earlier.words.is_in_full(id, node.phrase.lower_ascii().word_list())
   } by {
     tree.names_are_in_full(earlier.words, id)
   }

@@ -28,6 +28,12 @@ pub fn WordSet.has(self, typed: Str) -> Bool {
 
 // Returns the set with its forms in small letters, and sorted.
 pub fn WordSet.in_small_letters(self) -> WordSet {
+  claim result.is_negated == @is_negated and result.forms.is_sorted() and are_small(result.forms)
+  claim if are_words(@forms) { are_words(result.forms) }
+  claim every typed: Text {
+    result.forms.has(typed) == any form in @forms { form.lower_ascii() == typed }
+  }
+
   WordSet { ..self, forms: @forms.map(form => form.lower_ascii()).sorted() }
 }
 

@@ -133,7 +133,8 @@ fn rule_for(words: Tree, preference: Preference, position: Size) -> Rule fails P
     if node.is_slot { continue }
 
     set = typed.words[at]
-    prove set.covers("") == pattern.includes(parts[at], Text(""))
+    proof pattern.small_forms_are_matched(set, parts[at])
+    prove pattern.matches(parts[at], Text("")) == set.is_negated
     if set.is_negated { fail :cannot_stand_for(set.text(), node.name) }
     for count, form in set.forms {
       invariant every done in set.forms[..count] { tree.reaches(done.lower_ascii(), node) }
@@ -143,6 +144,10 @@ fn rule_for(words: Tree, preference: Preference, position: Size) -> Rule fails P
   }
 
   sets = typed.words.map(set => set.in_small_letters())
+  prove every at, set in sets { set.is_matched(parts[at]) } by {
+    pattern.small_forms_are_matched(typed.words[at], parts[at])
+  }
+
   Rule { typed: Pattern { ..typed, words: sets }, path, position }
 }
 
@@ -283,7 +288,7 @@ fn in_both(short: [Rank], long: [Rank]) -> List<Rank> {
 // out.
 pub fn Preferences.forms_at(self, ranks: [Rank], at: Size) -> List<Text> {
   proved require @has_all(ranks)
-  claim pattern.are_words(result)
+  claim pattern.are_words(result) and pattern.are_small(result)
   claim every form: Text { result.has(form) == @name(ranks, at, form) }
 
   var forms = List<Text>()

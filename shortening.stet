@@ -7,16 +7,16 @@ pub fn Vocabulary.shorten(self, command: Str) -> Text? {
   // Each command has a short form, whichever full spellings it's given by, and that expands back.
   claim every id, node in @words.nodes {
     if node.role is :command
-        and (command == node.phrase or @words.is_in_full(id, command.word_list())) {
+        and (command == node.phrase or @words.is_in_full(id, command.lower_ascii().word_list())) {
       result is some(short) and @expand(short) == :command(node.phrase)
     }
   }
 
   // It has each slot's name in its place, and expands back with any values that the slots take.
   claim every id, node in @words.nodes {
-    if @words.is_in_full(id, command.word_list()) and result is some(short) {
-      @fills(id, short.word_list(), short.word_list()) and every line: Text {
-        if @fills(id, short.word_list(), line.word_list()) {
+    if @words.is_in_full(id, command.lower_ascii().word_list()) and result is some(short) {
+      @fills(id, short.word_list(), short.lower_ascii().word_list()) and every line: Text {
+        if @fills(id, short.word_list(), line.lower_ascii().word_list()) {
           @expand(line) == :command(node.phrase)
         }
       }
@@ -25,10 +25,12 @@ pub fn Vocabulary.shorten(self, command: Str) -> Text? {
 
   // Nothing else has one.
   claim result is none or any id, node in @words.nodes {
-    node.role is :command and @words.is_in_full(id, command.word_list())
+    node.role is :command and @words.is_in_full(id, command.lower_ascii().word_list())
   }
 
-  prove every id, node in @words.nodes { @words.is_in_full(id, node.phrase.word_list()) } by {
+  prove every id, node in @words.nodes {
+    @words.is_in_full(id, node.phrase.lower_ascii().word_list())
+  } by {
     tree.names_are_in_full(@words, id)
   }
 
@@ -85,7 +87,8 @@ fn Vocabulary.extend_phrases(self, phrases: Map<Outcomes, Text>, word: Id) -> Ma
   var extended = Map<Outcomes, Text>()
   node = @words.nodes[word]
   forms: List<Text> = if node.is_slot { [node.name] } else { node.forms() }
-  prove forms.has(node.spellings[0])
+  spec full = if node.is_slot { node.name } else { node.spellings[0] }
+  prove forms.has(full)
   for outcomes, phrase in phrases {
     invariant @are_traced(extended, word)
     invariant every key, _ in phrases {
@@ -96,12 +99,11 @@ fn Vocabulary.extend_phrases(self, phrases: Map<Outcomes, Text>, word: Id) -> Ma
     options = outcomes.map(progress => @words.next_words(progress.readings))
     for done, typed in forms {
       invariant @are_traced(extended, word)
-      invariant if had_one
-          or (only_reach(outcomes, parent) and forms[..done].has(node.spellings[0])) {
+      invariant if had_one or (only_reach(outcomes, parent) and forms[..done].has(full)) {
         has_no_doubt(extended, word)
       }
 
-      prove pattern.is_form(typed)
+      prove pattern.is_form(typed) and (node.is_slot or pattern.is_small(typed))
       after = if node.is_slot {
         @after_values(outcomes, word)
       } else {

@@ -75,7 +75,7 @@ pub type Tree {
     0 < id < @nodes.size and @nodes[id].parent == key.0 and @nodes[id].spellings.has(key.1)
   }
   claim every node in @nodes {
-    every spelling in node.spellings { pattern.is_form(spelling) }
+    every spelling in node.spellings { pattern.is_form(spelling) and pattern.is_small(spelling) }
   }
   // A word is written as its name, after the names that lead to it.
   claim @nodes[root].phrase == "" and @nodes[root].role is :group
@@ -313,7 +313,7 @@ pub fn Tree.next_words_by_form(self, ids: [Id]) -> Map<Text, List<Id>> {
     (result.get(form) else []) == @filed_under(@children_of(ids), form)
   }
 
-  claim every form, _ in result { pattern.is_form(form) }
+  claim every form, _ in result { pattern.is_form(form) and pattern.is_small(form) }
 
   var by_form = Map<Text, List<Id>>()
   next = @next_words(ids)
@@ -322,7 +322,7 @@ pub fn Tree.next_words_by_form(self, ids: [Id]) -> Map<Text, List<Id>> {
       (by_form.get(form) else []) == @filed_under(next[..done], form)
     }
 
-    invariant every form, _ in by_form { pattern.is_form(form) }
+    invariant every form, _ in by_form { pattern.is_form(form) and pattern.is_small(form) }
 
     spec before = by_form
     forms = @nodes[id].forms()
@@ -332,7 +332,7 @@ pub fn Tree.next_words_by_form(self, ids: [Id]) -> Map<Text, List<Id>> {
           == (before.get(other) else []) + if forms[..count].has(other) { [id] } else { [] }
       }
 
-      invariant every other, _ in by_form { pattern.is_form(other) }
+      invariant every other, _ in by_form { pattern.is_form(other) and pattern.is_small(other) }
 
       by_form.get_or_insert(form, []).push(id)
     }

@@ -14,6 +14,7 @@ pub data Invocation {
 // Returns the command that a phrase runs, with its values. If it runs none, `expand` says why.
 pub fn Vocabulary.invocation(self, phrase: Str) -> Invocation? {
   spec words = phrase.word_list()
+  spec small = phrase.lower_ascii().word_list()
 
   // There's one just when the phrase expands to a command, and it's for that command.
   claim (result is not none) == (@expand(phrase) is :command(_))
@@ -30,12 +31,15 @@ pub fn Vocabulary.invocation(self, phrase: Str) -> Invocation? {
 
   :command(command) = @expand(phrase) else return none
   id = @words.find(command) else panic("a command's names lead to it")
-  prove every other, node in @words.nodes { @words.is_in_full(other, node.phrase.word_list()) } by {
+  prove every other, node in @words.nodes {
+    @words.is_in_full(other, node.phrase.lower_ascii().word_list())
+  } by {
     tree.names_are_in_full(@words, other)
   }
 
-  prove @words.nodes[id].phrase == command and @words.is_reading(id, words)
-  proof tree.path_is_read(@words, id, words)
+  prove @words.nodes[id].phrase == command and @words.is_reading(id, small)
+  proof tree.path_is_read(@words, id, small)
+  proof pattern.words_in_small_letters(phrase)
   spec path = @words.path(id)
   typed = phrase.words().list()
   var values = List<Value>(), in_full = List<Text>()
@@ -43,7 +47,7 @@ pub fn Vocabulary.invocation(self, phrase: Str) -> Invocation? {
     invariant @has_values(path[..at], words, values)
     invariant @is_line(path[..at], words, in_full) and pattern.are_words(in_full)
 
-    prove @words.is_reading(step, words[..at + 1])
+    prove @words.is_reading(step, small[..at + 1])
     node = @words.nodes[step]
     if node.is_slot { values.push(Value { slot: node.name, text: typed[at] }) }
 

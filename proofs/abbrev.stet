@@ -366,6 +366,7 @@ spec fn Vocabulary.has_options(self, trace: Trace, options: Map<Text, List<Id>>)
     (options.get(form) else []) == @words.filed_under(@words.children_of(trace.readings), form)
   })
     and (every form, _ in options { pattern.is_word(form) or form == other_value })
+    and (every form, _ in options { pattern.is_small(form) })
     and (options.has(other_value) or not @expects_value(trace))
     and every form: Text {
       options.has(form) or @step(trace, form) == @step(trace, other_value)

@@ -14,7 +14,7 @@ pub spec fn rest_mean(
   0 <= from and every at in from..given.size {
     not pattern.has_star(given[at].typed)
       and if pattern.fits(given[at].typed, phrase) {
-        id is some(meant) and words.is_in_full(meant, given[at].means.word_list())
+        id is some(meant) and words.is_in_full(meant, given[at].means.lower_ascii().word_list())
       }
   }
 }
@@ -51,11 +51,15 @@ pub proof fn added_preference_wins(
   strongest = rules[rank]
   prove rank == added or rules[added].is_weaker(strongest)
   covering_is_fitting(strongest, words, given[strongest.position], phrase)
-  tree.full_phrase_has_one_reading(words, id, given[strongest.position].means.word_list())
+  tree.full_phrase_has_one_reading(
+    words,
+    id,
+    given[strongest.position].means.lower_ascii().word_list(),
+  )
   tree.full_phrase_has_one_reading(
     words,
     strongest.target(),
-    given[strongest.position].means.word_list(),
+    given[strongest.position].means.lower_ascii().word_list(),
   )
   prove strongest.target() == id
   tree.path_is_read(words, other, phrase)
@@ -89,8 +93,8 @@ proof fn same_preference(
   require rule.position == twin.position
   claim rule.is_twin(twin, phrase)
 
-  tree.full_phrase_has_one_reading(words, rule.target(), preference.means.word_list())
-  tree.full_phrase_has_one_reading(words, twin.target(), preference.means.word_list())
+  tree.full_phrase_has_one_reading(words, rule.target(), preference.means.lower_ascii().word_list())
+  tree.full_phrase_has_one_reading(words, twin.target(), preference.means.lower_ascii().word_list())
 }
 
 proof fn twins_favor_alike(

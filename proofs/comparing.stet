@@ -58,7 +58,7 @@ spec fn Walk.leads_to(self, words: [WordSet], change: Change) -> Bool {
   decreases words.size
 
   if words.size == 0 { return @has_change(change) }
-  words[0].can_be_written() and every form: Text {
+  words[0].can_be_written() and pattern.are_small(words[0].forms) and every form: Text {
     if words[0].covers(form) { @step(form).leads_to(words[1..], change) }
   }
 }
@@ -85,7 +85,8 @@ spec fn are_known(earlier: Vocabulary, later: Vocabulary, known: Map<Pair, List<
 }
 
 spec fn Walk.can_try(self, form: Text) -> Bool {
-  pattern.is_word(form) or (form == other_value and @earlier.expects_value(@before))
+  pattern.is_small(form)
+    and (pattern.is_word(form) or (form == other_value and @earlier.expects_value(@before)))
 }
 
 spec fn Walk.can_try_all(self, forms: [Text]) -> Bool {

@@ -160,15 +160,22 @@ proof fn advice_agrees(
   id: Id,
 ) {
   require found.is_true(earlier, later), found.preference == preference
-  require earlier.concludes(earlier.trace(phrase.word_list()), :command(was)),
+  require earlier.concludes(earlier.trace(phrase.lower_ascii().word_list()), :command(was)),
     later.inherits(earlier, id, was)
-  require pattern.fits(preference.typed, phrase.word_list()), phrase.size <= Size.max_items()
+  require pattern.fits(preference.typed, phrase.lower_ascii().word_list()),
+    phrase.size <= Size.max_items()
   claim preference.means == later.words.nodes[id].phrase
 
   prove every other in 0..later.words.nodes.size {
     if later.inherits(earlier, other, was) { other == id }
   } by {
-    tree.one_destination(later.words, id, other, was.word_list(), was.word_list())
+    tree.one_destination(
+      later.words,
+      id,
+      other,
+      was.lower_ascii().word_list(),
+      was.lower_ascii().word_list(),
+    )
   }
 }
 
@@ -184,13 +191,13 @@ proof fn advice_mends(
 ) {
   require mended.extends(later, own, all), phrase.size <= Size.max_items()
   require every added in own.size..all.size { is_advice(earlier, later, breaks, all[added]) }
-  require own.size <= at < all.size, pattern.fits(all[at].typed, phrase.word_list())
-  claim mended.concludes(mended.trace(phrase.word_list()), :command(all[at].means))
+  require own.size <= at < all.size, pattern.fits(all[at].typed, phrase.lower_ascii().word_list())
+  claim mended.concludes(mended.trace(phrase.lower_ascii().word_list()), :command(all[at].means))
 
-  typed = pattern.texts_in(phrase)
+  typed = pattern.texts_in(phrase.lower_ascii())
   found = breaks.first_where(each => each.preference == all[at] and each.is_true(earlier, later))
     else never
-  prove found.is_true_of(earlier, later, phrase.word_list())
+  prove found.is_true_of(earlier, later, phrase.lower_ascii().word_list())
   id = range_list(0, later.words.nodes.size).first_where(
     each => later.inherits(earlier, each, found.was) and later.words.is_safe_reading(each, typed)
   ) else never

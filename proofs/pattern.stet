@@ -97,3 +97,33 @@ pub spec fn texts_in(phrase: Str) -> [Text] {
 
   phrase.words().remaining().map(word => word.utf8() else "")
 }
+
+// A word of a pattern matches the forms that it's written with, once they're in small letters.
+pub proof fn small_forms_are_matched(set: WordSet, part: [u8]) {
+  require is_part(part), set.is_written(part), are_words(set.forms)
+  claim every typed: Text {
+    matches(part, typed)
+      == ((any form in set.forms { form.lower_ascii() == typed }) != set.is_negated)
+  }
+
+  prove set.covers("") == includes(part, Text(""))
+  prove set.is_negated == (part == "<any>" or is_exception(part))
+  prove every form: Text {
+    set.forms.has(form) == (part != "<any>" and lists(list_in(part), form))
+  }
+}
+
+pub proof fn small_pattern_is_matched(pattern: Pattern, text: [u8]) {
+  require pattern.is_written(text)
+  require every set in pattern.words { are_words(set.forms) and are_small(set.forms) }
+  claim pattern.is_matched(text)
+
+  prove every at, set in pattern.words { set.is_matched(parts_of(text)[at]) } by {
+    small_forms_are_matched(set, parts_of(text)[at])
+    prove every form in set.forms { form.lower_ascii() == form }
+  }
+}
+
+pub proof fn words_in_small_letters(text: [u8]) {
+  claim text.lower_ascii().word_list() == text.word_list().map(word => word.lower_ascii())
+}

@@ -9,7 +9,9 @@ pub spec fn Preferences.has_all(self, ranks: [Int]) -> Bool {
 }
 
 spec fn Rule.has_sorted_words(self) -> Bool {
-  every set in @typed.words { set.forms.is_sorted() and pattern.are_words(set.forms) }
+  every set in @typed.words {
+    set.forms.is_sorted() and pattern.are_words(set.forms) and pattern.are_small(set.forms)
+  }
 }
 
 spec fn Index.under_word(self, at: Size, id: Id) -> [Rank] { @by_word.get((at, id)) else [] }

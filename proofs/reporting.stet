@@ -9,10 +9,10 @@ spec fn walk_of(earlier: Vocabulary, later: Vocabulary, phrase: tree.Phrase) -> 
 // All that `compare` claims of one Break.
 spec fn Break.is_true(self, earlier: Vocabulary, later: Vocabulary) -> Bool {
   not later.is_same(earlier, @now, @was)
-    and pattern.fits(@typed, @example.word_list())
+    and pattern.fits(@typed, @example.lower_ascii().word_list())
     and (every phrase: Text {
-      if pattern.fits(@typed, phrase.word_list()) {
-        @is_true_of(earlier, later, phrase.word_list())
+      if pattern.fits(@typed, phrase.lower_ascii().word_list()) {
+        @is_true_of(earlier, later, phrase.lower_ascii().word_list())
       }
     })
     and if @preference is some(preference) {
@@ -75,7 +75,7 @@ proof fn typed_means_among(words: [WordSet], phrase: [Text]) {
 proof fn words_can_be_written(walk: Walk, words: [WordSet], change: Change) {
   require walk.leads_to(words, change)
   decreases words.size
-  claim every set in words { set.can_be_written() }
+  claim every set in words { set.can_be_written() and pattern.are_small(set.forms) }
 
   if words.size > 0 {
     form: Text = if words[0].is_negated { "" } else { words[0].forms[0] }
@@ -152,7 +152,7 @@ proof fn preference_is_valid(
 ) {
   require walk_of(earlier, later, []).leads_to(ending.words, ending.change),
     are_among(ending.words, example)
-  require Pattern { words: ending.words }.is_written(preference.typed),
+  require Pattern { words: ending.words }.is_matched(preference.typed),
     ending.change.candidate == id
   require id < later.words.nodes.size, preference.means == later.words.nodes[id].phrase
   claim preferring.is_valid(later.words, preference)
@@ -183,7 +183,7 @@ proof fn preference_is_valid(
 }
 
 proof fn fits_means_among(words: List<WordSet>, typed: [u8], phrase: List<Text>) {
-  require Pattern { words }.is_written(typed),
+  require Pattern { words }.is_matched(typed),
     every word in phrase { word.size <= Size.max_items() }
   claim pattern.fits(typed, phrase) == are_among(words, phrase)
 }
@@ -199,8 +199,9 @@ proof fn break_is_true(
 
   require walk_of(earlier, later, []).leads_to(ending.words, change),
     are_among(ending.words, example)
-  require Pattern { words: ending.words }.is_written(found.typed),
+  require Pattern { words: ending.words }.is_matched(found.typed),
     pattern.are_words(example),
+    pattern.are_small(example),
     found.example == example.join(" ")
   require change.was < earlier.words.nodes.size,
     found.was == earlier.words.nodes[change.was].phrase,
@@ -218,13 +219,15 @@ proof fn break_is_true(
 
   phrase_has_the_change(earlier, later, ending, example)
   pattern.words_rejoin(example)
+  pattern.words_in_small_letters(found.example)
+  prove found.example.lower_ascii().word_list() == example
   fits_means_among(ending.words, found.typed, example)
   prove every phrase: Text {
-    if pattern.fits(found.typed, phrase.word_list()) {
-      found.is_true_of(earlier, later, phrase.word_list())
+    if pattern.fits(found.typed, phrase.lower_ascii().word_list()) {
+      found.is_true_of(earlier, later, phrase.lower_ascii().word_list())
     }
   } by {
-    typed = pattern.texts_in(phrase)
+    typed = pattern.texts_in(phrase.lower_ascii())
     phrase_has_the_change(earlier, later, ending, typed)
   }
 
@@ -241,20 +244,20 @@ proof fn nothing_is_left_out(
 ) {
   require walk_of(earlier, later, []).has_endings(endings)
   require every ending in endings {
-    any found in breaks { Pattern { words: ending.words }.is_written(found.typed) }
+    any found in breaks { Pattern { words: ending.words }.is_matched(found.typed) }
   }
 
   claim every phrase: Text {
-    if walk_of(earlier, later, phrase.word_list()).is_broken() {
-      any found in breaks { pattern.fits(found.typed, phrase.word_list()) }
+    if walk_of(earlier, later, phrase.lower_ascii().word_list()).is_broken() {
+      any found in breaks { pattern.fits(found.typed, phrase.lower_ascii().word_list()) }
     }
   } by {
-    typed = pattern.texts_in(phrase)
+    typed = pattern.texts_in(phrase.lower_ascii())
     steps_follow_the_trace(earlier, later, typed, 0)
     if endings.first_where(ending => are_typed(ending.words, typed)) is some(ending) {
       typed_means_among(ending.words, typed)
       prove every found in breaks {
-        if Pattern { words: ending.words }.is_written(found.typed) {
+        if Pattern { words: ending.words }.is_matched(found.typed) {
           pattern.fits(found.typed, typed)
         }
       } by {
@@ -303,7 +306,7 @@ proof fn heir_takes_no_other_name(earlier: Vocabulary, later: Vocabulary, was: T
       each => later.inherits(earlier, each, was) and later.words.nodes[each].phrase == now
     ) else never
     tree.names_are_in_full(later.words, id)
-    tree.full_phrase_leads_back(later.words, id, now.word_list())
+    tree.full_phrase_leads_back(later.words, id, now.lower_ascii().word_list())
     two_sources_merge(earlier, later, id, was, now)
     commands_are_unalike(earlier, now, was)
   }
@@ -312,7 +315,7 @@ proof fn heir_takes_no_other_name(earlier: Vocabulary, later: Vocabulary, was: T
 proof fn commands_are_unalike(vocabulary: Vocabulary, a: Text, b: Text) {
   claim if vocabulary.has_command(a)
       and vocabulary.has_command(b)
-      and tree.are_alike(a.word_list(), b.word_list()) {
+      and tree.are_alike(a.lower_ascii().word_list(), b.lower_ascii().word_list()) {
     a == b
   }
 

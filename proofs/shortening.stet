@@ -28,7 +28,7 @@ spec fn Vocabulary.follow_on(self, outcomes: [Progress], typed: [u8], after: [Pr
 // Whether a short form of this word has one of these outcomes, whatever its values.
 spec fn Vocabulary.has_outcomes(self, word: Id, short: [u8], outcomes: [Progress]) -> Bool {
   opaque
-  @fills(word, short.word_list(), short.word_list()) and every phrase: List<Text> {
+  @fills(word, short.word_list(), short.lower_ascii().word_list()) and every phrase: List<Text> {
     if @fills(word, short.word_list(), phrase) {
       any progress in outcomes { progress.trace() == @trace(phrase) }
     }
@@ -48,9 +48,9 @@ spec fn has_no_doubt(phrases: Map<Outcomes, Text>, word: Id) -> Bool {
 }
 
 spec fn Vocabulary.always_concludes(self, word: Id, short: [u8], answer: Expansion) -> Bool {
-  @fills(word, short.word_list(), short.word_list()) and every line: Text {
-    if @fills(word, short.word_list(), line.word_list()) {
-      @concludes(@trace(line.word_list()), answer)
+  @fills(word, short.word_list(), short.lower_ascii().word_list()) and every line: Text {
+    if @fills(word, short.word_list(), line.lower_ascii().word_list()) {
+      @concludes(@trace(line.lower_ascii().word_list()), answer)
     }
   }
 }
@@ -67,11 +67,11 @@ proof fn outcomes_conclude(
   claim vocabulary.always_concludes(word, short, answer)
 
   prove every line: Text {
-    if vocabulary.fills(word, short.word_list(), line.word_list()) {
-      vocabulary.concludes(vocabulary.trace(line.word_list()), answer)
+    if vocabulary.fills(word, short.word_list(), line.lower_ascii().word_list()) {
+      vocabulary.concludes(vocabulary.trace(line.lower_ascii().word_list()), answer)
     }
   } by {
-    typed = pattern.texts_in(line)
+    typed = pattern.texts_in(line.lower_ascii())
     prove vocabulary.concludes(vocabulary.trace(typed), answer)
   }
 }
@@ -92,16 +92,19 @@ proof fn outcomes_grow(
 
   require vocabulary.has_outcomes(node.parent, short, outcomes)
   require if node.is_slot {
-    typed == node.spellings[0] and every value: Text {
+    typed == node.name and every value: Text {
       if vocabulary.words.takes(word, value) { vocabulary.follow_on(outcomes, value, after) }
     }
   } else {
-    vocabulary.follow_on(outcomes, typed, after)
+    pattern.is_small(typed) and vocabulary.follow_on(outcomes, typed, after)
   }
 
   claim vocabulary.has_outcomes(word, longer, after)
 
   prove longer.word_list() == short.word_list() + [typed]
+  pattern.words_in_small_letters(short)
+  pattern.words_in_small_letters(longer)
+  prove longer.lower_ascii().word_list() == short.lower_ascii().word_list() + [typed.lower_ascii()]
   tree.slot_takes_its_name(vocabulary.words, word)
   prove every phrase: List<Text> {
     if vocabulary.fills(word, longer.word_list(), phrase) {

@@ -197,7 +197,10 @@ pub proof fn full_phrase_leads_back(words: Tree, id: Int, names: Phrase) {
 pub proof fn names_are_unalike(words: Tree, id: Int, other: Int) {
   require 0 <= id < words.nodes.size, 0 <= other < words.nodes.size
 
-  (names, others) = (words.nodes[id].phrase.word_list(), words.nodes[other].phrase.word_list())
+  (names, others) = (
+    words.nodes[id].phrase.lower_ascii().word_list(),
+    words.nodes[other].phrase.lower_ascii().word_list(),
+  )
   claim if are_alike(names, others) { id == other }
 
   names_are_in_full(words, id)
@@ -275,14 +278,14 @@ pub proof fn paths_nest(words: Tree, id: Int, above: Id) {
 pub proof fn names_are_in_full(words: Tree, id: Int) {
   require 0 <= id < words.nodes.size
   decreases id
-  claim words.is_in_full(id, words.nodes[id].phrase.word_list())
+  claim words.is_in_full(id, words.nodes[id].phrase.lower_ascii().word_list())
 
   if id > 0 {
     node = words.nodes[id]
     names_are_in_full(words, node.parent)
 
     // A word's names are its parent's, and then its own.
-    pattern.one_more_word(words.nodes[node.parent].phrase, node.spellings[0])
+    pattern.one_more_word(words.nodes[node.parent].phrase.lower_ascii(), node.spellings[0])
   }
 }
 
@@ -295,8 +298,8 @@ pub proof fn names_differ(words: Tree, id: Int, other: Int) {
 
   // The same goes for the other word.
   names_are_in_full(words, other)
-  full_phrase_has_one_reading(words, id, words.nodes[id].phrase.word_list())
-  full_phrase_has_one_reading(words, other, words.nodes[other].phrase.word_list())
+  full_phrase_has_one_reading(words, id, words.nodes[id].phrase.lower_ascii().word_list())
+  full_phrase_has_one_reading(words, other, words.nodes[other].phrase.lower_ascii().word_list())
 }
 
 pub proof fn path_is_linked(words: Tree, id: Int) {

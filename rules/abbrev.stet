@@ -1,5 +1,5 @@
 // The terms that the claims about a whole vocabulary are written in, and the claims that relate
-// `compare` to other calls.
+// one call to another.
 
 part of abbrev
 
@@ -44,9 +44,9 @@ spec fn Vocabulary.has_values(self, path: [Id], phrase: tree.Phrase, values: [Va
   node = @words.nodes[id]
   if not node.is_slot { return @has_values(path[..at], phrase, values) }
   value = values.last() else return false
-  node.spellings == [value.slot]
+  node.name == value.slot
     and value.text == phrase[at]
-    and @words.takes(id, value.text)
+    and @words.takes(id, value.text.lower_ascii())
     and @has_values(path[..at], phrase, values[..values.size - 1])
 }
 
@@ -54,8 +54,7 @@ spec fn Vocabulary.has_values(self, path: [Id], phrase: tree.Phrase, values: [Va
 spec fn Vocabulary.is_line(self, path: [Id], phrase: tree.Phrase, line: tree.Phrase) -> Bool {
   line.size == path.size <= phrase.size and every at, id in path {
     0 < id < @words.nodes.size
-      and line[at]
-        == if @words.nodes[id].is_slot { phrase[at] } else { @words.nodes[id].spellings[0] }
+      and line[at] == if @words.nodes[id].is_slot { phrase[at] } else { @words.nodes[id].name }
   }
 }
 
@@ -68,9 +67,9 @@ spec fn Vocabulary.fills(self, id: Int, short: tree.Phrase, phrase: tree.Phrase)
   if not 0 < id < @words.nodes.size { return false }
   node = @words.nodes[id]
   (if node.is_slot {
-    written == node.spellings[0] and @words.takes(id, typed)
+    written == node.name and @words.takes(id, typed)
   } else {
-    typed == written
+    typed == written.lower_ascii()
   }) and @fills(node.parent, short[..short.size - 1], phrase[..phrase.size - 1])
 }
 
@@ -78,7 +77,7 @@ spec fn Vocabulary.fills(self, id: Int, short: tree.Phrase, phrase: tree.Phrase)
 spec fn Vocabulary.answers_to(self, id: Int, was: [u8]) -> Bool {
   0 <= id < @words.nodes.size
     and @words.nodes[id].role is :command
-    and @words.is_destination(id, was.word_list())
+    and @words.is_destination(id, was.lower_ascii().word_list())
 }
 
 // Whether the source is a command of the earlier vocabulary, and its names lead to this one.
@@ -99,8 +98,10 @@ spec fn Vocabulary.is_merged(self, earlier: Vocabulary, id: Int) -> Bool {
 // Whether this is the command that an earlier one has become.
 spec fn Vocabulary.inherits(self, earlier: Vocabulary, id: Int, was: [u8]) -> Bool {
   @answers_to(id, was)
-    and (tree.are_alike(@words.nodes[id].phrase.word_list(), was.word_list())
-      or not @is_merged(earlier, id))
+    and (tree.are_alike(
+      @words.nodes[id].phrase.lower_ascii().word_list(),
+      was.lower_ascii().word_list(),
+    ) or not @is_merged(earlier, id))
 }
 
 // Whether an answer of this vocabulary is the same command as an earlier one's.
@@ -118,6 +119,14 @@ spec fn Vocabulary.can_still_read(
 ) -> Bool {
   any id in 0..@words.nodes.size {
     @inherits(earlier, id, was) and @words.is_safe_reading(id, phrase)
+  }
+}
+
+// Two phrases that differ only in the case of A to Z get the same answer.
+pub proof fn case_is_ignored(vocabulary: Vocabulary, phrase: Text, other: Text) {
+  require phrase.size <= Size.max_items(), other.size <= Size.max_items()
+  claim if phrase.equals_no_case_ascii(other) {
+    vocabulary.expand(phrase) == vocabulary.expand(other)
   }
 }
 
@@ -140,12 +149,14 @@ pub proof fn advice_is_safe(
 
   advice = all[own.size..]
   claim every preference in advice {
-    if pattern.fits(preference.typed, phrase.word_list()) {
+    if pattern.fits(preference.typed, phrase.lower_ascii().word_list()) {
       mended.expand(phrase) == :command(preference.means)
     }
   }
 
-  claim if every preference in advice { not pattern.fits(preference.typed, phrase.word_list()) } {
+  claim if every preference in advice {
+    not pattern.fits(preference.typed, phrase.lower_ascii().word_list())
+  } {
     mended.expand(phrase) == later.expand(phrase)
   }
 
@@ -154,15 +165,17 @@ pub proof fn advice_is_safe(
   // The two vocabularies differ only by the advice.
   prove mended.extends(later, own, all)
   prove every at in own.size..all.size {
-    if pattern.fits(all[at].typed, phrase.word_list()) {
-      mended.concludes(mended.trace(phrase.word_list()), :command(all[at].means))
+    if pattern.fits(all[at].typed, phrase.lower_ascii().word_list()) {
+      mended.concludes(mended.trace(phrase.lower_ascii().word_list()), :command(all[at].means))
     }
   } by {
     advice_mends(earlier, later, mended, own, all, breaks, phrase, at)
   }
 
-  if every preference in advice { not pattern.fits(preference.typed, phrase.word_list()) } {
-    other_phrase_is_unchanged(later, mended, own, all, pattern.texts_in(phrase))
+  if every preference in advice {
+    not pattern.fits(preference.typed, phrase.lower_ascii().word_list())
+  } {
+    other_phrase_is_unchanged(later, mended, own, all, pattern.texts_in(phrase.lower_ascii()))
   }
 }
 
@@ -203,5 +216,5 @@ spec fn Vocabulary.has_command(self, command: [u8]) -> Bool {
 }
 
 spec fn is_reported(breaks: [Break], phrase: [u8]) -> Bool {
-  any found in breaks { pattern.fits(found.typed, phrase.word_list()) }
+  any found in breaks { pattern.fits(found.typed, phrase.lower_ascii().word_list()) }
 }

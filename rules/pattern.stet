@@ -12,6 +12,15 @@ pub spec fn is_word(text: [u8]) -> Bool {
   text.size > 0 and every byte in text { byte is not ' ' | '\t' | '\n' | '\r' | 0x0c }
 }
 
+// Whether this text has none of the letters A to Z.
+pub spec fn is_small(text: [u8]) -> Bool {
+  every byte in text { byte is not 'A'..='Z' }
+}
+
+pub spec fn are_small(forms: [Text]) -> Bool {
+  every form in forms { is_small(form) }
+}
+
 spec fn is_plain(text: [u8]) -> Bool {
   text.size > 0 and every byte in text { byte is not '[' | ']' | '|' | '*' }
 }
@@ -72,9 +81,18 @@ spec fn optional_in(span: [u8]) -> [u8] {
   if span.cut('[').1 is some(rest) and rest.size > 0 { rest[..rest.size - 1] } else { [] }
 }
 
-// Whether one word of a pattern, such as "sh[ow]|d", includes this form.
+// Whether one word of a pattern, such as "sh[ow]|d", includes this form, in just this case.
 pub spec fn includes(part: [u8], form: [u8]) -> Bool {
   part == "<any>" or lists(list_in(part), form) != is_exception(part)
+}
+
+// Whether it matches a word that has been put in small letters, whatever the case of its own forms.
+pub spec fn matches(part: [u8], typed: [u8]) -> Bool {
+  part == "<any>" or lists_in_any_case(list_in(part), typed) != is_exception(part)
+}
+
+spec fn lists_in_any_case(list: [u8], typed: [u8]) -> Bool {
+  any form: Text { lists(list, form) and form.lower_ascii() == typed }
 }
 
 spec fn lists(list: [u8], form: [u8]) -> Bool {
@@ -101,6 +119,18 @@ pub spec fn WordSet.is_written(self, part: [u8]) -> Bool {
   every form: Text { @covers(form) == includes(part, form) }
 }
 
+// Whether this pattern covers just what the text matches.
+pub spec fn Pattern.is_matched(self, text: [u8]) -> Bool {
+  is_pattern(text)
+    and @is_open == has_star(text)
+    and @words.size == parts_of(text).size
+    and every at, set in @words { set.is_matched(parts_of(text)[at]) }
+}
+
+pub spec fn WordSet.is_matched(self, part: [u8]) -> Bool {
+  every typed: Text { @covers(typed) == matches(part, typed) }
+}
+
 spec fn are_written(forms: [Text], list: [u8]) -> Bool {
   every form: Text { forms.has(form) == lists(list, form) }
 }
@@ -123,10 +153,11 @@ pub spec fn are_words(forms: [Text]) -> Bool {
   every form in forms { is_word(form) }
 }
 
-// Whether the text is a pattern with no star, and a phrase with these words fits it.
+// Whether the text is a pattern with no star, and a phrase fits it. The phrase's words have been
+// put in small letters.
 pub spec fn fits(text: [u8], phrase: [List<u8>]) -> Bool {
   is_pattern(text)
     and not has_star(text)
     and parts_of(text).size == phrase.size
-    and every at, part in parts_of(text) { includes(part, phrase[at]) }
+    and every at, part in parts_of(text) { matches(part, phrase[at]) }
 }

@@ -6,7 +6,8 @@ part of preferences
 pub spec fn is_valid(words: Tree, preference: Preference) -> Bool {
   opaque
   any id in 0..words.nodes.size {
-    words.is_in_full(id, preference.means.word_list()) and can_mean(words, preference.typed, id)
+    words.is_in_full(id, preference.means.lower_ascii().word_list())
+      and can_mean(words, preference.typed, id)
   }
 }
 
@@ -23,7 +24,7 @@ pub spec fn can_mean(words: Tree, typed: [u8], id: Int) -> Bool {
 
 pub spec fn can_stand_for(part: [u8], node: tree.Node) -> Bool {
   node.is_slot or every form: Text {
-    if pattern.includes(part, form) { tree.reaches(form, node) }
+    if pattern.matches(part, form) { tree.reaches(form, node) }
   }
 }
 
@@ -46,9 +47,9 @@ spec fn Rule.is_weaker(self, other: Rule) -> Bool {
 }
 
 spec fn Rule.says(self, words: Tree, preference: Preference) -> Bool {
-  @typed.is_written(preference.typed)
+  @typed.is_matched(preference.typed)
     and @is_for(words)
-    and words.is_in_full(@target(), preference.means.word_list())
+    and words.is_in_full(@target(), preference.means.lower_ascii().word_list())
 }
 
 spec fn Rule.target(self) -> Id { @path.last() else tree.root }

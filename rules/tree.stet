@@ -3,7 +3,7 @@
 
 part of tree
 
-// The words that were typed.
+// The words that were typed. The claims put them in small letters, as a node's spellings are.
 pub type Phrase = List<List<u8>>
 
 // Whether the words under this node are the given ones and no others, in order and at every depth.
@@ -16,16 +16,22 @@ pub spec fn Tree.has_words(self, parent: Int, words: [Word]) -> Bool {
     }
 }
 
-// Whether a node has a word's spellings and marks.
+// Whether a node has a word's name, spellings and marks.
 pub spec fn keeps(node: Node, word: Word, parent_role: Role) -> Bool {
   is_reserved = word.is_reserved or parent_role is :reserved
-  node.spellings == [word.name] + word.aliases
+  node.name == word.name
+    and node.spellings == spellings_of(word)
     and node.min_length == word.min_length
     and node.is_dangerous == word.is_dangerous
     and node.is_slot == names_slot(word.name)
     and (node.role is :reserved) == is_reserved
     and (node.role is :command)
       == (not is_reserved and (word.stands_alone or word.children.size == 0))
+}
+
+// A word's name and aliases, in small letters.
+spec fn spellings_of(word: Word) -> [Text] {
+  ([word.name] + word.aliases).map(spelling => spelling.lower_ascii())
 }
 
 pub spec fn names_slot(name: [u8]) -> Bool {
@@ -40,14 +46,13 @@ pub spec fn are_valid(words: [Word], are_first: Bool) -> Bool {
 }
 
 spec fn is_valid_after(siblings: [Word], word: Word, is_first: Bool) -> Bool {
-  spellings = [word.name] + word.aliases
-  keeps_slot_rules(siblings, word, is_first) and every spelling in spellings {
-    can_be_typed(spelling)
-      and not (word.is_dangerous and cuts_short(spelling, spellings))
-      and every sibling in siblings {
-        sibling.name != spelling and not sibling.aliases.has(spelling)
-      }
-  }
+  spellings = spellings_of(word)
+  keeps_slot_rules(siblings, word, is_first)
+    and (every spelling in [word.name] + word.aliases { can_be_typed(spelling) })
+    and every spelling in spellings {
+      not (word.is_dangerous and cuts_short(spelling, spellings))
+        and every sibling in siblings { not spellings_of(sibling).has(spelling) }
+    }
 }
 
 spec fn keeps_slot_rules(siblings: [Word], word: Word, is_first: Bool) -> Bool {
