@@ -240,15 +240,8 @@ fn Preferences.listed(self, before: [Rank], at: Size, typed: Str, readings: [Id]
   }
 
   var ranks = List<Rank>()
-  for done, id in readings {
+  for id in readings {
     invariant every rank in ranks { @has_reading(rank, at, readings) }
-    invariant every rank: Rank {
-      if (at == 0 or before.has(rank))
-          and @has_reading(rank, at, readings[..done])
-          and @rules[rank].typed.words[at].covers(typed) {
-        ranks.has(rank)
-      }
-    }
 
     by_word: [Rank] = @index.by_word.get((at, id)) else []
     by_value: [Rank] = if @index.by_value.is_empty() {

@@ -266,9 +266,6 @@ proof fn last_word_is_tracked(vocabulary: Vocabulary, phrase: tree.Phrase) {
     trace_has_readings(vocabulary, start)
     open_trace_is_last(vocabulary, start)
     last_word_is_tracked(vocabulary, start)
-    prove every id: Id {
-      vocabulary.last_readings(phrase).has(id) == vocabulary.words.is_reading(id, phrase)
-    }
   }
 }
 

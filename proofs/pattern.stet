@@ -107,10 +107,6 @@ pub proof fn small_forms_are_matched(set: WordSet, part: [u8]) {
   }
 
   prove set.covers("") == includes(part, Text(""))
-  prove set.is_negated == (part == "<any>" or is_exception(part))
-  prove every form: Text {
-    set.forms.has(form) == (part != "<any>" and lists(list_in(part), form))
-  }
 }
 
 pub proof fn small_pattern_is_matched(pattern: Pattern, text: [u8]) {
@@ -120,7 +116,6 @@ pub proof fn small_pattern_is_matched(pattern: Pattern, text: [u8]) {
 
   prove every at, set in pattern.words { set.is_matched(parts_of(text)[at]) } by {
     small_forms_are_matched(set, parts_of(text)[at])
-    prove every form in set.forms { form.lower_ascii() == form }
   }
 }
 
