@@ -50,6 +50,13 @@ demo/main.stet is a longer program.
 
 `Vocabulary(words, preferences)` fails with an `InvalidWord` or an `InvalidPreference` that says what's wrong. Words and preferences can be kept as JSON. Read them with `json.decode_strict`, so that a misspelled `is_dangerous` isn't skipped.
 
+## Capitals
+Case is ignored for the letters A to Z, and for no others. So `SH GIG` and `sh gig` both reach `show GigabitEthernet`, and `RELOAD` spells `reload` in full, but `É` and `é` stay distinct. There's no setting for this.
+
+Answers write each word by its name, just as you gave it, and values come back as they were typed. A preference for `sh int` covers `SH INT`, and the reverse, and that goes for the values in its pattern too.
+
+Two words with the same parent can't have spellings that differ only in case, such as `-v` and `-V`.
+
 ## Values
 A word named in angle brackets is a slot. It takes one typed word, of any characters, as its value.
 
@@ -95,7 +102,7 @@ Full spellings, later words and preferences settle that doubt as they do any oth
 
 Look hardest at a break whose `now` is a `:command`, since that habit will run something else with no warning.
 
-A command counts as the same one if its old names still lead to a command, even as aliases, so renaming one breaks nothing. But where the names of several earlier commands lead to one, only the command with exactly its names is still the same. The others are merged away, and every phrase that meant them is a break with no preference. So if `delete` becomes an alias of the existing `purge`, everything from `d` to `delete` is reported.
+A command counts as the same one if its old names still lead to a command, even as aliases, so renaming one breaks nothing. But where the names of several earlier commands lead to one, only the command with exactly its names, apart from case, is still the same. The others are merged away, and every phrase that meant them is a break with no preference. So if `delete` becomes an alias of the existing `purge`, everything from `d` to `delete` is reported.
 
 A slot leads to the later slot in its place, and its name doesn't count, so renaming one breaks nothing. An ordinary word never leads to a slot, nor the reverse. Phrases with values break as others do, and one break may cover endlessly many of them, as `p <not:r[eset]>` does. Its example then has a value such as `1`.
 
@@ -117,13 +124,14 @@ A preference chooses among a phrase's candidates, after later words have ruled o
 Where preferences disagree, the one with more words wins, then the one with no star, and then the later one. So put those that `compare` suggests after your own.
 
 ## What's proved
-These hold for any words, slots, preferences and phrase. The claims are on the five calls and on `Vocabulary.new`, and rules/ defines their terms.
+These hold for any words, slots, preferences and phrase. The claims are on the five calls and on `Vocabulary.new`, and rules/ defines their terms. Wherever they match a word against a spelling or a pattern, A to Z count as a to z.
 
 **Building**
 - A vocabulary has exactly your words, with their aliases, minimum lengths and marks, and exactly your preferences. Valid ones are accepted, and no others.
 - `commands` lists every command, and nothing else.
 
 **Expanding**
+- Two phrases that differ only in the case of A to Z get the same answer from `expand` (`case_is_ignored`, in rules/abbrev.stet). It writes words by their names, as you gave them.
 - No word or slot of an expanded command was taken in place of a word beside it that was spelled in full.
 - Each dangerous word of an expanded command was typed as its whole name or a whole alias, and never as just the start of one. Each other word, apart from slots, was typed in full, or as a start that meets its minimum length.
 - If the phrase could be meant for anything else, dangerous or not, then a full spelling or a preference chose the command over that. It could be meant for any words that it spells, or starts at their minimum lengths, and for any slots that take its words.
