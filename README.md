@@ -126,17 +126,19 @@ Where preferences disagree, the one with more words wins, then the one with no s
 ## What's proved
 These hold for any words, slots, preferences and phrase. The claims are on the five calls and on `Vocabulary.new`, and rules/ defines their terms. Wherever they match a word against a spelling or a pattern, A to Z count as a to z.
 
+Below, an *abbreviation* is a start of a word that meets its minimum length. A phrase *could mean* any run of words that it spells or abbreviates, word for word, with values that any slots among them take. Its *readings* are those that no full spelling rules out.
+
 **Building**
 - A vocabulary has exactly your words, with their aliases, minimum lengths and marks, and exactly your preferences. Valid ones are accepted, and no others.
 - `commands` lists every command, and nothing else.
 
 **Expanding**
 - Two phrases that differ only in the case of A to Z get the same answer from `expand` (`case_is_ignored`, in rules/abbrev.stet). It writes words by their names, as you gave them.
-- No word or slot of an expanded command was taken in place of a word beside it that was spelled in full.
-- Each dangerous word of an expanded command was typed as its whole name or a whole alias, and never as just the start of one. Each other word, apart from slots, was typed in full, or as a start that meets its minimum length.
-- If the phrase could be meant for anything else, dangerous or not, then a full spelling or a preference chose the command over that. It could be meant for any words that it spells, or starts at their minimum lengths, and for any slots that take its words.
-- A command is found if it's typed in full, with any values that its slots take. So long as its dangerous words are spelled out, it's also found if it's all that the phrase can stand for, or if preferences put it ahead of everything else.
-- It never guesses. One reading of a phrase only beats another if the strongest preference that covers the phrase, and tells the two apart, chooses it. If all that are left abbreviate a dangerous word, the phrase is too short. Otherwise, if several are left, it's ambiguous, and lists just those.
+- In an expanded command, a word that was spelled in full is never taken for another word beside it, or for the value of a slot beside it.
+- Each dangerous word of an expanded command was typed as its whole name or a whole alias, and never as just the start of one. Each other word, apart from slots, was spelled or abbreviated.
+- If a phrase runs a command, and could mean anything else, dangerous or not, then a full spelling or a preference chose that command.
+- A command is found if it's typed in full, with any values that its slots take. So long as its dangerous words are spelled out, it's also found if it's the only reading, or if preferences put it ahead of the others.
+- It never guesses. Only a preference that covers the phrase can choose between two readings, and the strongest one that tells them apart decides. If every reading that's left abbreviates a dangerous word, the phrase is too short. Otherwise, if several are left, it's ambiguous, and lists just those.
 - No phrase makes `expand` panic or run forever.
 
 **Values**
@@ -150,20 +152,21 @@ These hold for any words, slots, preferences and phrase. The claims are on the f
 
 **Comparing**
 - Each phrase that fits a break's pattern, including its example, meant `was` and now means `now`, which isn't the same command. Every phrase that has stopped meaning its command fits some break.
+- "The same command" is as under Calls, so a slot's name doesn't count. If `copy <from> <to>` becomes `copy <to> <from>`, nothing is reported, though each value now comes with the other name.
 - If phrases for two different commands now run the same one, at least one of them is reported. So is any phrase that now runs what was already a different command (`no_merge_is_silent`, in rules/abbrev.stet).
-- A break has a preference just when its phrases can still stand for their command, without abbreviating a dangerous word. A command that's merged away has none. The later vocabulary always accepts that preference.
-- With all of those preferences after the later vocabulary's own, each phrase that one is for has its command back, and every other phrase means what it did (`advice_is_safe`, in rules/abbrev.stet).
+- A break has a preference just when its phrases can still stand for their command, without abbreviating a dangerous word. A command that's merged away has none. The later vocabulary accepts every preference that's suggested.
+- If you add all of those preferences after the later vocabulary's own, the phrases that they're for get their commands back, and no other answer of the later vocabulary changes (`advice_is_safe`, in rules/abbrev.stet). So a break with no preference stays broken.
 
-**Where the proofs stop.** Those on building, `invocation`, `shorten` and `compare` are about calls that return, so that these don't panic or hang is only tested. No proof covers time or memory. No call tests its own answer at run time.
+**Where the proofs stop.** Only `expand` is proved never to panic or hang. For the other calls, and for building, that's only tested. No proof covers time or memory. No call tests its own answer at run time.
 
 **Only tested,** by examples, and most of it by trying every phrase on hundreds of small random vocabularies:
 - That a short form, or a break's example, is the shortest. An example may be longer than it need be where a pattern leaves out all of `1` to `9` and `a` to `z`.
-- That a command's line in full runs it again, and that a phrase which isn't reported keeps its values.
+- That a command's line in full runs it again, and that a phrase which isn't reported gives the same values in the same order.
 - That no phrase is in two breaks, and that patterns are compact.
 - The order of commands, candidates and breaks.
 - That marking a word as dangerous changes no answer, except to make it too short.
 - What `:incomplete`, `:reserved`, `:too_short` and `:unknown` say, which problem a refusal names, the wording of messages, and JSON.
-- That the work of each call grows in step with a wide vocabulary and its preferences, which test/growth.py measures on commands of up to three words.
+- That the work of each call grows in step with a wide vocabulary and its preferences, for the shapes in test/growth.py. That doesn't hold for every shape. Where commands start alike, and one has a slot where another has a long list of words, `compare` can take minutes and gigabytes (see REVIEWS.md).
 
 ## Speed
 With 90,000 commands of three words, bench/main.stet measured 5 µs for `expand`, 0.1 ms for `shorten` and 2 s for `compare`. The first two scan the words at each level, so 100,000 words side by side take 1 ms and 12 ms.
