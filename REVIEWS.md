@@ -36,3 +36,44 @@ All of it went through a separate program that imports the package by `stet add`
 - Empty vocabularies and phrases, malformed patterns, a value of 10 MB, a phrase of a million words, and a name of 10,000 letters.
 - JSON with a repeated or null mark, half a surrogate pair, or 20,000 levels. Each is refused, with no panic.
 - Options with values in any order (18,000 commands), lists of 16,000 words that become a slot and the reverse, 16,000 preferences for values, and 20 versions in a row that each keep the advice so far. Each took seconds at most.
+
+## 2027-01-07, of c682497
+This is a second look at the same code, where the review above didn't go. I found two more bugs in speed, and no wrong answer. Both come from having many preferences for values, as a shell would if it saved each choice that its user made. Neither input has a list of words that competes with a slot, so mending the bug above may not mend these. README.md warns of neither, since these commands have three words at most, and no preference has a star.
+
+The times are from `stet build`. The longest were taken with two runs going at once.
+
+### Bug 1: `shorten` takes minutes on two commands, if two slots each have many preferences
+The commands are `copy <from> <to>` and `compare <from> <to>`. For each NNNN from 0000 to 1999, two preferences mean `copy <from> <to>`:
+- `c srcNNNN <any>`
+- `c <any> dstNNNN`
+
+`shorten("copy <from> <to>")` should give `cop <from> <to>` within seconds. It gave that after **3 minutes, with 1.1 GB**. The same choices, written as two preferences with `src0000|src0001|…` and `dst0000|dst0001|…`, took 2 ms.
+
+With 500 of each it took 2 s, and with 1,000 it took 17 s, so twice the preferences is at least eight times the work. Comparing this vocabulary with itself grows alike, from 4 s to 42 s.
+
+### Bug 2: `compare` takes minutes if many values have a preference, and many words may follow a slot
+- The commands are `show <host>`, `set <host>`, and `set <host> opt0000-name` to `set <host> opt2999-name`.
+- The preferences are `s host0000` to `s host9999`, and each means `show <host>`.
+
+Compared with itself, it should give no breaks within seconds. It gave none after **4 minutes**, though no preference covers a phrase of three words. With half of each it took 42 s. The same choices, written as one preference with `host0000|host0001|…`, took 88 ms.
+
+### For the owner to decide
+These go on from the list above. Each follows README.md or NOTES.md, but I ran it, and it could hurt a user.
+
+9. **A value can turn a harmless habit into a dangerous command.** Take `describe <name>` and `delete all`, where `all` is dangerous and `d <any>` prefers `describe <name>`. `d web` and `d al` describe, but `d all` runs `delete all`. Marking `delete` too stops it.
+10. **Losing a mark isn't reported.** If `reload` stops being dangerous, or `wipe` stops being reserved, `compare` finds no break, though `r` now runs `reload`. A misspelled `"dangerous": true`, read by plain `json.decode`, loses the mark in the same way.
+11. **A number abbreviates a longer one.** With `vlan 100` and `vlan 2000`, `vlan 10` runs `vlan 100`. With `timeout <s>` and `timeout 3600`, `timeout 360` runs `timeout 3600`.
+12. **A minimum length hands a phrase to another command's slot.** With `configure terminal`, where `configure` needs 4 letters, and `connect <host>`, `con terminal` connects to the host `terminal`.
+13. **Caps Lock turns a word with an accent into a value.** With `delete <file>` and a dangerous `delete éléments`, `DELETE ÉLÉMENTS` runs `delete <file>`. So does `delete éléments` with combining accents.
+14. **Long commands strain `compare` even in a vocabulary that you trust.** README.md warns of this growth, but only advises against a stranger's vocabulary.
+    - Two versions of some Redis-like commands (2,055 and then 3,981, of up to 16 words) gave 59,241 breaks, in 4 s and 1.4 GB.
+    - Let `echo`, `edit` and `exec` each take 1 to 19 values, and then an optional word of its own, such as `echoflag`. That's 114 commands. Adding an `erase` like them passed 9 GB in 15 s, and I stopped it.
+15. **Lists of candidates can fill memory with no dangerous word.** If `h host00000` to `h host04999` become first words with a minimum length of 5, `compare` takes 4 GB. With 10,000 it passed 9 GB, and I stopped it.
+
+### What I tried
+- Rule 10, against the package as it was before case was ignored (1a460ae), on 400 random pairs of vocabularies up to six words deep. The two agreed on 400,000 phrases, every short form and 50,000 breaks. Each line in full ran itself again in capitals.
+- Commands modeled on Redis and on a router's access lists (8,000 of them), through `shorten`, `compare`, its advice and `compare` again.
+- Lists of 20,000 words that gain a level, a twin, a competing slot or a dangerous parent, and a word with 8,000 aliases. Each took seconds at most.
+- Starred preferences against later, reserved and dangerous words, a byte-order mark, a vertical tab, a NUL, emoji and repeated slot names.
+- JSON at its limit. A command of 256 words is saved and read back, and a longer one is refused both ways.
+- README.md's two examples, which print what they say, 200 tasks that share a vocabulary, and `stet release` on a copy, which passes.
