@@ -167,6 +167,45 @@ test "renaming a slot breaks nothing" {
   expect report(words_of(["drop <table>"]), words_of(["drop <name>"])).is_empty()
 }
 
+test "slots that trade places break every phrase of their commands, and no other" {
+  earlier = words_of(["copy <from> <to>", "copy <from> <to> force", "ping <host>"])
+  later = words_of(["copy <to> <from>", "copy <to> <from> force", "ping <host>"])
+  expect report(earlier, later) == [
+    ("c[opy] <any> <any>: was copy <from> <to>, now copy <to> <from>", false),
+    ("c[opy] <any> <any> f[orce]: was copy <from> <to> force, now copy <to> <from> force", false),
+  ]
+}
+
+test "a slot that takes another's name, in any case, breaks its command" {
+  now = each("copy <source> <FROM>", "copy <from> <from>", "copy <To> <target>")
+  expect report(words_of(["copy <from> <to>"]), words_of([now]))
+    == [("c[opy] <any> <any>: was copy <from> <to>, now {now}", false)]
+}
+
+test "a slot may keep a name that it shared, or take one from outside its command" {
+  (was, now): (List<Str>, List<Str>) = each(
+    (["copy <from> <to>"], ["copy <source> <target>"]),
+    (["copy <from> <to>"], ["copy <FROM> <target>"]),
+    (["copy <file> <file>"], ["copy <file> <target>"]),
+    (["ping <host>", "drop <table>"], ["ping <table>", "drop <host>"]),
+  )
+
+  expect report(words_of(was), words_of(now)).is_empty()
+}
+
+test "a slot that takes the name of one below it only breaks the commands that have both" {
+  expect report(words_of(["cut <a>", "cut <a> <b>"]), words_of(["cut <b>", "cut <b> <c>"]))
+    == [("c[ut] <any> <any>: was cut <a> <b>, now cut <b> <c>", false)]
+}
+
+test "a command whose slots trade places still counts in a merge" {
+  move = Word { name: "move", aliases: ["rename"], children: words_of(["<to> <from>"]) }
+  expect report(words_of(["move <from> <to>", "rename <old> <new>"]), [move]) == [
+    ("m[ove] <any> <any>: was move <from> <to>, now move <to> <from>", false),
+    ("r[ename] <any> <any>: was rename <old> <new>, now move <to> <from>", false),
+  ]
+}
+
 test "a slot never leads to an ordinary word" {
   expect report(words_of(["drop <table>"]), words_of(["drop table"])) == [
     ("d[rop] <not:t[able]>: was drop <table>, now unknown at word 2", false),
