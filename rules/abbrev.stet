@@ -211,6 +211,28 @@ pub proof fn no_merge_is_silent(
   heir_takes_no_other_name(earlier, later, was, now)
 }
 
+// However "the same command" is defined, a slot's name never gets another slot's value unreported.
+pub proof fn no_swap_is_silent(
+  earlier: Vocabulary,
+  later: Vocabulary,
+  phrase: Text,
+  was: Invocation,
+  now: Invocation,
+) {
+  require phrase.size <= Size.max_items(), compare(earlier, later) returns _
+  require earlier.invocation(phrase) returns _ and earlier.invocation(phrase) == was
+  require later.invocation(phrase) returns _ and later.invocation(phrase) == now
+
+  // If a name had a value before, then the one that it has now is one that it had.
+  claim is_reported(compare(earlier, later), phrase) or every value in now.values {
+    if any before in was.values { before.slot.equals_no_case_ascii(value.slot) } {
+      any before in was.values {
+        before.slot.equals_no_case_ascii(value.slot) and before.text == value.text
+      }
+    }
+  }
+}
+
 spec fn Vocabulary.has_command(self, command: [u8]) -> Bool {
   any node in @words.nodes { node.role is :command and node.phrase == command }
 }

@@ -125,9 +125,15 @@ fn destination(words: [Word], names: [Str]) -> Text? {
   }
 }
 
-// Where several commands have one destination, only the one with those very names survives.
+// Where several commands have one destination, only the one with those very names survives. None
+// does if one of its slots has a new name that another had before.
 fn successor(earlier: Vocabulary, words: [Word], command: Str) -> Text? {
-  now = try destination(words, command.words().list())
+  names = command.words().list()
+  now = try destination(words, names)
+  for at, name in now.words().list() {
+    if is_slot(name) and name != names[at] and names.has(name) { return none }
+  }
+
   sources = earlier.commands().filter(other => destination(words, other.words().list()) == now)
   if sources.size == 1 or now.replace("<w>", "<v>") == command.replace("<w>", "<v>") {
     now
@@ -210,6 +216,21 @@ test "the breaks are exactly the phrases that stop meaning their command, once e
   commands = earlier.commands()
   expect breaks.filter_map(found => commands.find(found.was)).is_sorted()
   expect compare(earlier, earlier).is_empty()
+}
+
+test "however three slots are renamed, a break is reported just if a name gets another's value" {
+  names: List<Str> = ["<a>", "<A>", "<b>", "<c>"]
+  was = Vocabulary(words_of(["go {each("<a>", "<B>")} {each(names)} to {each(names)}"]))
+  now = Vocabulary(words_of(["go {each(names)} {each(names)} to {each(names)}"]))
+  (before, after) = (named_values(was, "g 1 2 t 3"), named_values(now, "g 1 2 t 3"))
+  is_swapped = after.any(value => not before.has(value) and before.any(had => had.0 == value.0))
+  expect compare(was, now).map(found => (found.typed, found.preference))
+    == if is_swapped { [("g[o] <any> <any> t[o] <any>", none)] } else { [] }
+}
+
+fn named_values(vocabulary: Vocabulary, phrase: Str) -> List<(Text, Text)> {
+  found = vocabulary.invocation(phrase) else panic("{phrase} runs nothing")
+  found.values.map(value => (value.slot.lower_ascii(), value.text))
 }
 
 test "the suggested preferences bring back their phrases, and change no others" {
