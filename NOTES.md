@@ -1,15 +1,14 @@
 # Notes
 
 ## Open questions about the spec
-- **What should happen to two words with the same parent that differ only in case, such as `-v` and `-V`?** Here the vocabulary is refused, as it is for any shared spelling, since no phrase could tell them apart. So is a dangerous `RM` with the alias `rmdir`, by rule 2. Both were accepted before case was ignored. The alternative for `-v` and `-V` is to accept them, and leave them ambiguous even when they're typed in full.
-- **Does a preference for the value `gw` cover `GW`?** Here it does, and the value still comes back as it was typed. A typed word can be one command's value and another's word, as `r` is with `ping <host>` and `port reset`, so by rule 9 a preference has to treat `p r` and `p R` alike. The alternative is to heed the case of a value that starts no word.
+None.
 
 ## Rules that must always hold
 1. A word that I spell in full is never taken for a longer word that starts with it, or for a value.
 2. I never reach a dangerous word by abbreviating it.
 3. Every short form that's suggested to me expands back to its own command, with any values that the command takes when it's typed in full.
 4. If my phrase could mean several things, and no preference settles it, I get the candidates and never a guess.
-5. A comparison reports every phrase that stops meaning its command, whatever its values and also through a merge, and no other.
+5. A comparison reports every phrase that stops meaning its command, whatever its values, also through a merge or when its slots trade names, and no other.
 6. The preferences that a comparison suggests bring back the phrases that they're for, and change no other.
 7. If my phrase could be an abbreviation of a dangerous command, it runs another command only when a full spelling, a minimum length, a later word or a preference says so.
 8. My values come back in order, exactly as I typed them, and a word that spells or abbreviates a slot's sibling is never that slot's value.
@@ -18,7 +17,7 @@
 
 ## Other rules that a user would notice
 - "Dangerous" and "must be spelled out" are one mark, `is_dangerous`, on that word alone. So `wr erase` reaches `write erase` unless `write` is marked too.
-- An alias of a dangerous word works when it's typed in full, but no spelling of a dangerous word may start another of its spellings. So a dangerous `rm` with the alias `rmdir` is refused.
+- An alias of a dangerous word works when it's typed in full, but no spelling of a dangerous word may start another of its spellings. So a dangerous `rm` or `RM` with the alias `rmdir` is refused.
 - A reserved word is matched, but never runs.
 - A full spelling wins among all the words that could stand at that place, under any parent, and neither a later word nor a preference undoes it. With `show ipv6` and `shutdown ip`, `sh ip` runs `shutdown ip`, even if `sh *` prefers `show`.
 - A preference that a full spelling overrides is accepted, and does nothing for that form, so that saved preferences keep working when a word is added.
@@ -40,3 +39,4 @@
 - A short form may use an alias, and may lean on later words or a preference, but never on a value.
 - Only a phrase that expanded to a command can break. Breaks are in the order of the earlier vocabulary's commands.
 - Changing only the case of a name breaks nothing. When commands are merged, neither case nor a slot's name counts in deciding which has "exactly its names". If `delete <file>` and `Purge <file>` become `purge <path>` with the alias `delete`, only the phrases of `delete <file>` break.
+- A command whose slot takes another's name still counts as one of those that are merged. If `move <from> <to>` and `rename <old> <new>` become `move <to> <from>` with the alias `rename`, both break.

@@ -104,7 +104,9 @@ Look hardest at a break whose `now` is a `:command`, since that habit will run s
 
 A command counts as the same one if its old names still lead to a command, even as aliases, so renaming one breaks nothing. But where the names of several earlier commands lead to one, only the command with exactly its names, apart from case, is still the same. The others are merged away, and every phrase that meant them is a break with no preference. So if `delete` becomes an alias of the existing `purge`, everything from `d` to `delete` is reported.
 
-A slot leads to the later slot in its place, and its name doesn't count, so renaming one breaks nothing. An ordinary word never leads to a slot, nor the reverse. Phrases with values break as others do, and one break may cover endlessly many of them, as `p <not:r[eset]>` does. Its example then has a value such as `1`.
+A slot leads to the later slot in its place, and renaming it breaks nothing, unless its new name is one that another slot of the same command had, apart from case. Then it's no longer the same command. So if `copy <from> <to>` becomes `copy <to> <from>`, every phrase that meant it is a break with no preference.
+
+An ordinary word never leads to a slot, nor the reverse. Phrases with values break as others do, and one break may cover endlessly many of them, as `p <not:r[eset]>` does. Its example then has a value such as `1`.
 
 ## Preferences and patterns
 A preference chooses among a phrase's candidates, after later words have ruled out all that they can. It never overrides a full spelling, a minimum length or a dangerous word.
@@ -152,9 +154,9 @@ Below, an *abbreviation* is a start of a word that meets its minimum length. A p
 
 **Comparing**
 - Each phrase that fits a break's pattern, including its example, meant `was` and now means `now`, which isn't the same command. Every phrase that has stopped meaning its command fits some break.
-- "The same command" is as under Calls, so a slot's name doesn't count. If `copy <from> <to>` becomes `copy <to> <from>`, nothing is reported, though each value now comes with the other name.
+- "The same command" is as under Calls. If a phrase isn't reported, and one of its values comes with a slot's name that it used before, apart from case, then that name had that value before (`no_swap_is_silent`, in rules/abbrev.stet).
 - If phrases for two different commands now run the same one, at least one of them is reported. So is any phrase that now runs what was already a different command (`no_merge_is_silent`, in rules/abbrev.stet).
-- A break has a preference just when its phrases can still stand for their command, without abbreviating a dangerous word. A command that's merged away has none. The later vocabulary accepts every preference that's suggested.
+- A break has a preference just when its phrases can still stand for their command, without abbreviating a dangerous word. A command that's merged away, or whose slot takes another's name, has none. The later vocabulary accepts every preference that's suggested.
 - If you add all of those preferences after the later vocabulary's own, the phrases that they're for get their commands back, and no other answer of the later vocabulary changes (`advice_is_safe`, in rules/abbrev.stet). So a break with no preference stays broken.
 
 **Where the proofs stop.** Only `expand` is proved never to panic or hang. For the other calls, and for building, that's only tested. No proof covers time or memory. No call tests its own answer at run time.

@@ -22,8 +22,8 @@ Break is Shown {
 // command in the later one. Each is in one Break, and those are in the earlier vocabulary's order.
 //
 // A command that's renamed is still the same command if its old names remain as aliases. But where
-// several are merged into one, only the one with exactly its names is. Neither case nor a slot's
-// name counts.
+// several are merged into one, only the one with exactly its names is. Case doesn't count, and nor
+// does a slot's name, unless it's a new one that another slot of the command had before.
 pub fn compare(earlier: Vocabulary, later: Vocabulary) -> List<Break> {
   // Each phrase that's reported meant `was`, and now means `now`, which isn't the same command.
   claim every found in result {
@@ -319,14 +319,13 @@ fn change_at(earlier: Vocabulary, later: Vocabulary, merged: Set<Id>, pair: Pair
   Change { was, now, candidate: if pair.later.reaches(id) { id } else { none } }
 }
 
-// Returns what an earlier command has become, or none if it's gone or has been merged away.
+// Returns what an earlier command has become, or none if it's gone, has been merged away, or would
+// give one slot's value to another.
 fn Vocabulary.successor_of(self, command: Str, merged: Set<Id>) -> Id? {
   id = try @destination_of(command)
-  if merged.has(id) and not tree.have_same_names(@words.nodes[id].phrase, command) {
-    none
-  } else {
-    id
-  }
+  names = @words.nodes[id].phrase
+  if merged.has(id) and not tree.have_same_names(names, command) { return none }
+  if tree.trades_slots(command, names) { none } else { id }
 }
 
 // Returns the command that an earlier one's names lead to.

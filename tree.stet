@@ -488,6 +488,20 @@ pub fn have_same_names(first: Str, second: Str) -> Bool {
   true
 }
 
+// Whether one of a command's slots has a new name that another of them had before, apart from case.
+pub fn trades_slots(was: Str, now: Str) -> Bool {
+  claim result == takes_slot_name(was.lower_ascii().word_list(), now.lower_ascii().word_list())
+
+  if was == now { return false }
+  (small_was, small_now) = (was.lower_ascii(), now.lower_ascii())
+  (before, after) = (small_was.words().list(), small_now.words().list())
+  for at, name in after {
+    if is_slot_name(name) and before.get(at) != name and before.has(name) { return true }
+  }
+
+  false
+}
+
 // Returns the words that lead to this one, ending with itself.
 pub fn Tree.path_to(self, id: Id) -> List<Id> {
   claim result == @path(id)

@@ -332,3 +332,97 @@ proof fn two_sources_merge(earlier: Vocabulary, later: Vocabulary, id: Int, a: T
     later.is_merged(earlier, id)
   }
 }
+
+spec fn Vocabulary.has_value_at(
+  self,
+  path: [Id],
+  phrase: tree.Phrase,
+  at: Int,
+  value: Value,
+) -> Bool {
+  0 <= at < path.size <= phrase.size
+    and path[at] < @words.nodes.size
+    and @words.nodes[path[at]].is_slot
+    and @words.nodes[path[at]].name == value.slot
+    and phrase[at] == value.text
+}
+
+// The values are just what was typed at the slots' places.
+proof fn values_are_at_slots(
+  vocabulary: Vocabulary,
+  path: [Id],
+  phrase: tree.Phrase,
+  values: [Value],
+) {
+  require vocabulary.has_values(path, phrase, values)
+  decreases path.size
+
+  nodes = vocabulary.words.nodes
+  claim path.size <= phrase.size and vocabulary.words.has_all(path)
+  claim every value: Value {
+    values.has(value) == any at in 0..path.size { vocabulary.has_value_at(path, phrase, at, value) }
+  }
+
+  if path.last() is some(id) {
+    rest = if nodes[id].is_slot { values[..values.size - 1] } else { values }
+    values_are_at_slots(vocabulary, path[..path.size - 1], phrase, rest)
+  }
+}
+
+spec fn Vocabulary.gives_values(self, id: Int, phrase: tree.Phrase, found: Invocation) -> Bool {
+  0 <= id < @words.nodes.size
+    and @words.nodes[id].phrase == found.command
+    and @has_values(@words.path(id), phrase, found.values)
+}
+
+proof fn name_keeps_its_value(
+  earlier: Vocabulary,
+  later: Vocabulary,
+  phrase: tree.Phrase,
+  was: Invocation,
+  now: Invocation,
+  before: Value,
+  value: Value,
+) {
+  require later.is_same(earlier, :command(now.command), was.command)
+  require any id in 0..earlier.words.nodes.size { earlier.gives_values(id, phrase, was) }
+  require any id in 0..later.words.nodes.size { later.gives_values(id, phrase, now) }
+  require was.values.has(before), now.values.has(value)
+  require before.slot.lower_ascii() == value.slot.lower_ascii()
+  claim any kept in was.values {
+    kept.slot.lower_ascii() == value.slot.lower_ascii() and kept.text == value.text
+  }
+
+  id = range_list(0, earlier.words.nodes.size)
+      .first_where(each => earlier.gives_values(each, phrase, was))
+    else never
+  heir = range_list(0, later.words.nodes.size)
+      .first_where(each => later.gives_values(each, phrase, now))
+    else never
+  (old_path, new_path) = (earlier.words.path(id), later.words.path(heir))
+  (old_names, new_names) =
+    (was.command.lower_ascii().word_list(), now.command.lower_ascii().word_list())
+  values_are_at_slots(earlier, old_path, phrase, was.values)
+  values_are_at_slots(later, new_path, phrase, now.values)
+  tree.names_follow_the_path(earlier.words, id)
+  tree.names_follow_the_path(later.words, heir)
+  at = range_list(0, new_path.size)
+      .first_where(each => later.has_value_at(new_path, phrase, each, value))
+    else never
+  from = range_list(0, old_path.size)
+      .first_where(each => earlier.has_value_at(old_path, phrase, each, before))
+    else never
+  prove later.words.nodes[heir].phrase == now.command
+  prove later.has_value_at(new_path, phrase, at, value)
+  prove new_names[at] == later.words.nodes[new_path[at]].name.lower_ascii()
+  prove new_names[at] == value.slot.lower_ascii()
+  prove tree.names_slot(new_names[at])
+  prove old_names[from] == new_names[at]
+
+  // The name was in the command before, so it can't be new in its place.
+  prove not tree.takes_slot_name(old_names, new_names)
+  prove at < old_names.size and old_names[at] == new_names[at]
+  kept = Value { slot: earlier.words.nodes[old_path[at]].name, text: value.text }
+  prove earlier.has_value_at(old_path, phrase, at, kept)
+  prove was.values.has(kept)
+}

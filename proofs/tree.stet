@@ -289,6 +289,24 @@ pub proof fn names_are_in_full(words: Tree, id: Int) {
   }
 }
 
+pub proof fn names_follow_the_path(words: Tree, id: Int) {
+  require 0 <= id < words.nodes.size
+  decreases id
+
+  names = words.nodes[id].phrase.lower_ascii().word_list()
+  claim names.size == words.path(id).size
+  claim every at, step in words.path(id) {
+    names[at] == words.nodes[step].name.lower_ascii()
+      and names_slot(names[at]) == words.nodes[step].is_slot
+  }
+
+  if id > 0 {
+    node = words.nodes[id]
+    names_follow_the_path(words, node.parent)
+    pattern.one_more_word(words.nodes[node.parent].phrase.lower_ascii(), node.spellings[0])
+  }
+}
+
 // No two words are written by the same names.
 pub proof fn names_differ(words: Tree, id: Int, other: Int) {
   require 0 <= id < words.nodes.size, 0 <= other < words.nodes.size

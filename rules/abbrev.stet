@@ -97,11 +97,11 @@ spec fn Vocabulary.is_merged(self, earlier: Vocabulary, id: Int) -> Bool {
 
 // Whether this is the command that an earlier one has become.
 spec fn Vocabulary.inherits(self, earlier: Vocabulary, id: Int, was: [u8]) -> Bool {
-  @answers_to(id, was)
-    and (tree.are_alike(
-      @words.nodes[id].phrase.lower_ascii().word_list(),
-      was.lower_ascii().word_list(),
-    ) or not @is_merged(earlier, id))
+  if not @answers_to(id, was) { return false }
+  before = was.lower_ascii().word_list()
+  after = @words.nodes[id].phrase.lower_ascii().word_list()
+  not tree.takes_slot_name(before, after)
+    and (tree.are_alike(after, before) or not @is_merged(earlier, id))
 }
 
 // Whether an answer of this vocabulary is the same command as an earlier one's.
@@ -220,15 +220,31 @@ pub proof fn no_swap_is_silent(
   now: Invocation,
 ) {
   require phrase.size <= Size.max_items(), compare(earlier, later) returns _
+  require earlier.expand(phrase) returns _, later.expand(phrase) returns _
   require earlier.invocation(phrase) returns _ and earlier.invocation(phrase) == was
   require later.invocation(phrase) returns _ and later.invocation(phrase) == now
 
   // If a name had a value before, then the one that it has now is one that it had.
   claim is_reported(compare(earlier, later), phrase) or every value in now.values {
-    if any before in was.values { before.slot.equals_no_case_ascii(value.slot) } {
+    if any before in was.values { before.slot.lower_ascii() == value.slot.lower_ascii() } {
       any before in was.values {
-        before.slot.equals_no_case_ascii(value.slot) and before.text == value.text
+        before.slot.lower_ascii() == value.slot.lower_ascii() and before.text == value.text
       }
+    }
+  }
+
+  if not is_reported(compare(earlier, later), phrase) {
+    prove later.is_same(earlier, :command(now.command), was.command)
+    prove every value in now.values {
+      every before in was.values {
+        if before.slot.lower_ascii() == value.slot.lower_ascii() {
+          any kept in was.values {
+            kept.slot.lower_ascii() == value.slot.lower_ascii() and kept.text == value.text
+          }
+        }
+      }
+    } by {
+      name_keeps_its_value(earlier, later, phrase.word_list(), was, now, before, value)
     }
   }
 }

@@ -164,6 +164,13 @@ pub spec fn are_alike(first: Phrase, second: Phrase) -> Bool {
   }
 }
 
+// Whether a slot's name is new in its place, and was in another place before.
+pub spec fn takes_slot_name(before: Phrase, after: Phrase) -> Bool {
+  any at, name in after {
+    names_slot(name) and before.get(at) != name and before.has(name)
+  }
+}
+
 // Whether each dangerous word on the way to this one was typed in full, by a spelling that doesn't
 // abbreviate another of its own.
 pub spec fn Tree.spells_dangerous_words(self, id: Int, phrase: Phrase) -> Bool {
