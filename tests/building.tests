@@ -61,6 +61,19 @@ test "a refusal says which word it's about, and why" {
     == `can't add "show key": it's dangerous, and "key" abbreviates another of its spellings`
 }
 
+test "a spelling can't hide a space or an invisible character, and the refusal says which" {
+  (word, spelling, code) = each(
+    (Word { name: "\u{feff}reload", is_dangerous: true }, "\u{feff}reload", "U+FEFF"),
+    (Word { name: "all\u{a0}" }, "all\u{a0}", "U+00A0"),
+    (Word { name: "show", aliases: ["dis\u{200b}play"] }, "dis\u{200b}play", "U+200B"),
+    (Word { name: "<\u{3000}>" }, "<\u{3000}>", "U+3000"),
+  )
+
+  expect refusal(word)
+    == "can't add \"show {word.name}\": \"{spelling}\" has a space or an invisible character, {code}"
+  expect refusal(Word { name: each("état", "a\u{200c}b") }) == "accepted"
+}
+
 test "a slot can't come first, have a slot beside it, or be marked as a spelling is" {
   expect Vocabulary([Word { name: "<host>" }]) fails InvalidWord {
     phrase: "<host>",

@@ -97,6 +97,14 @@ test "a preference covers certain values, any value, or any but certain ones" {
   }
 }
 
+test "a value may have a character that a spelling can't, even in a preference" {
+  text = each("a\u{a0}b", "\u{feff}a", "a\u{200b}", "\u{2060}", "\u{3000}")
+  words = words_of(["ping <host>", "print <file>"])
+  vocabulary = Vocabulary(words, [Preference { typed: "p {text}", means: "ping <host>" }])
+  expect run(vocabulary, "p {text}") == ["ping <host>", text]
+  expect compare(vocabulary, Vocabulary(words)).map(found => found.example) == ["p {text}"]
+}
+
 test "a preference is accepted for a value that a word captures, and doesn't undo that" {
   preference = Preference {
     typed: each("s i b[rief]|route", "s i <any> *"),
