@@ -69,8 +69,16 @@ spec fn keeps_slot_rules(siblings: [Word], word: Word, is_first: Bool) -> Bool {
 }
 
 spec fn can_be_typed(text: [u8]) -> Bool {
-  pattern.is_form(text)
-    and every char in utf8_chars(text) { char > 0x1f and not 0x7f <= char <= 0x9f }
+  pattern.is_form(text) and every char in utf8_chars(text) {
+    char > 0x1f and not 0x7f <= char <= 0x9f and not is_unseen(char)
+  }
+}
+
+// Unicode's white space, and then its three spaces that have no width.
+spec fn is_unseen(char: Int) -> Bool {
+  char is 0x09..=0x0d | 0x20 | 0x85 | 0xa0 | 0x1680 | 0x2000..=0x200a | 0x2028 | 0x2029
+    or char is 0x202f | 0x205f | 0x3000
+    or char is 0x200b | 0x2060 | 0xfeff
 }
 
 // Whether the text is the start of one of a word's spellings, but not all of that one.

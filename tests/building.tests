@@ -74,6 +74,28 @@ test "a spelling can't hide a space or an invisible character, and the refusal s
   expect refusal(Word { name: each("état", "a\u{200c}b") }) == "accepted"
 }
 
+// Unicode's White_Space, and then the three others that the rules name.
+const unseen: Text = "\t\n\u{b}\u{c}\r \u{85}\u{a0}\u{1680}\u{2000}\u{2001}\u{2002}\u{2003}\u{2004}"
+  + "\u{2005}\u{2006}\u{2007}\u{2008}\u{2009}\u{200a}\u{2028}\u{2029}\u{202f}\u{205f}\u{3000}"
+  + "\u{feff}\u{200b}\u{2060}"
+
+test "each unseen character is refused by its code point, wherever it stands" {
+  for char in unseen.chars {
+    text = each("{char}ab", "a{char}b", "ab{char}")
+    word = each(Word { name: text }, Word { name: "x", aliases: [text] }, Word { name: "<{text}>" })
+    expect refusal(word).ends_with("U+{Int(char).hex(4).upper_ascii()}")
+  }
+}
+
+test "every other character is accepted, but for controls and a pattern's symbols" {
+  set_time_limit(120s)
+  for code in 0..=0x10ffff {
+    char = Char.of(u32(code)) else continue
+    is_refused = code < 0x20 or 0x7f <= code <= 0x9f or "[]|*{unseen}".contains("{char}")
+    expect (code, refusal(Word { name: "a{char}" }) == "accepted") == (code, not is_refused)
+  }
+}
+
 test "a slot can't come first, have a slot beside it, or be marked as a spelling is" {
   expect Vocabulary([Word { name: "<host>" }]) fails InvalidWord {
     phrase: "<host>",
