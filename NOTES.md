@@ -30,7 +30,8 @@ None.
 - Matching doesn't normalize Unicode. Lengths count code points, and a phrase is split at ASCII whitespace.
 - Case is also ignored in a preference's `means`, and in the command that's given to `shorten`, even in a slot's name. A pattern's own `<any>`, `<not:` and `<is:` have to be in small letters.
 - Short forms, and a break's pattern and example, are in small letters, except for a slot's name. A refusal quotes what I wrote.
-- A spelling can't be empty, or have an ASCII space, a control character or one of `[]|*`. Other spaces and invisible characters count as letters. Words with the same parent can't share one.
+- Words with the same parent can't share a spelling.
+- A spelling with white space or an invisible character is a `:bad_spelling`, as one with an ASCII space is. The message gives the first such character, even if that's an ASCII space or a tab.
 - The end of a phrase settles nothing. With `save` and `show users`, `s` is ambiguous.
 - If a phrase abbreviates one dangerous word, and a later word of it starts only dangerous words, it's too short at the first. With `reload in` and `release install`, where all but `release` are dangerous, `rel i` is too short at word 1 (reload).
 - A phrase that's too short at an earlier word, or because of a preference, lists just the dangerous words that the remaining readings abbreviate there. Preferences narrow those readings first. A word that's too short by itself lists every word that it starts, whatever is preferred.

@@ -50,6 +50,8 @@ demo/main.stet is a longer program.
 
 `Vocabulary(words, preferences)` fails with an `InvalidWord` or an `InvalidPreference` that says what's wrong. Words and preferences can be kept as JSON. Read them with `json.decode_strict`, so that a misspelled `is_dangerous` isn't skipped.
 
+A name or an alias can't be empty, or have a control character or one of `[]|*`. Nor can it have U+FEFF (a byte-order mark), U+200B, U+2060 or anything that Unicode calls white space, and then the message gives the code point. **Other invisible characters are accepted** as letters, such as U+200C, a soft hyphen or a mark of direction, so one of those can still hide in a word. Values aren't checked for any of these.
+
 ## Capitals
 Case is ignored for the letters A to Z, and for no others. So `SH GIG` and `sh gig` both reach `show GigabitEthernet`, and `RELOAD` spells `reload` in full, but `É` and `é` stay distinct. There's no setting for this.
 

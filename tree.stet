@@ -128,6 +128,10 @@ pub data InvalidWord { phrase: Text, problem: WordProblem }
 InvalidWord is Shown {
   fn text(self) -> Text {
     reason = match @problem {
+      :bad_spelling(spelling) if spelling.chars.first_where(is_blank) is some(blank) => {
+        code = Int(blank).hex(4).upper_ascii()
+        "\"{spelling}\" has a space or an invisible character, U+{code}"
+      }
       :bad_spelling(spelling) =>
         "\"{spelling}\" is empty, or has a space, a control character or one of []|*"
       :spelling_in_use(spelling) => "\"{spelling}\" is already in use there"
@@ -281,12 +285,22 @@ fn role_of(word: Word, parent_role: Role) -> Role {
 }
 
 // Nobody could type a word that's empty or has a space or a control character in it, and no pattern
-// could name one that has a pattern's own symbols.
+// could name one that has a pattern's own symbols. A dangerous word with an invisible character
+// would leave its abbreviations to its neighbors.
 fn is_spelling(text: Str) -> Bool {
   claim result == can_be_typed(text)
 
   proof ascii_bytes_are_chars(text)
-  pattern.is_literal(text) and not text.has(' ') and not text.has_controls()
+  has_blank = text.char_list().any(is_blank)
+  prove has_blank == any char in utf8_chars(text) { is_unseen(char) }
+  pattern.is_literal(text) and not text.has_controls() and not has_blank
+}
+
+// The last three are a byte-order mark, a zero-width space and a word joiner.
+fn is_blank(char: Char) -> Bool {
+  claim result == is_unseen(Int(char))
+
+  char.is_space() or char is '\u{feff}' | '\u{200b}' | '\u{2060}'
 }
 
 // Returns the words that may follow any of these.

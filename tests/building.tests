@@ -80,11 +80,10 @@ const unseen: Text = "\t\n\u{b}\u{c}\r \u{85}\u{a0}\u{1680}\u{2000}\u{2001}\u{20
   + "\u{feff}\u{200b}\u{2060}"
 
 test "each unseen character is refused by its code point, wherever it stands" {
-  for char in unseen.chars {
-    text = each("{char}ab", "a{char}b", "ab{char}")
-    word = each(Word { name: text }, Word { name: "x", aliases: [text] }, Word { name: "<{text}>" })
-    expect refusal(word).ends_with("U+{Int(char).hex(4).upper_ascii()}")
-  }
+  char = each(unseen.char_list())
+  text = each("{char}ab", "a{char}b", "ab{char}")
+  word = each(Word { name: text }, Word { name: "x", aliases: [text] }, Word { name: "<{text}>" })
+  expect refusal(word).ends_with("U+{Int(char).hex(4).upper_ascii()}")
 }
 
 test "every other character is accepted, but for controls and a pattern's symbols" {
