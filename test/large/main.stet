@@ -1,0 +1,53 @@
+// Large vocabularies that once took minutes. It checks the answers for the one that's named, and
+// test/large.py limits the time.
+
+import abbrev { Break, Expansion, Preference, Vocabulary, Word, compare }
+
+fn word(name: Str, children: [Word] = []) -> Word { Word { name, children } }
+
+// Returns a text for each number, with that many digits in place of its #.
+fn numbered(text: Str, count: Size, digits: Int) -> List<Text> {
+  List.filled_by(count, number => text.replace("#", number.zero_pad(digits)))
+}
+
+fn words(names: [Text], children: [Word] = []) -> List<Word> {
+  names.map(name => word(name, children))
+}
+
+fn ambiguity(typed: Str, example: Str, candidates: [Text]) -> Break {
+  was = candidates[0]
+  Break {
+    typed,
+    example,
+    was,
+    now: Expansion.ambiguous(candidates),
+    preference: Preference { typed, means: was },
+  }
+}
+
+fn packages() -> Bool {
+  (names, fields) = (numbered("p#-lib", 60_000, 5), numbered("field#-info", 1_000, 3))
+  install = word("install", words(names))
+  earlier = Vocabulary([install, word("inspect", [word("<name>", words(fields))])])
+  later = Vocabulary([
+    install,
+    word("inspect", [word("<name>", words(fields) + [word("field000-index")])]),
+  ])
+
+  both: List<Text> = ["inspect <name> field000-info", "inspect <name> field000-index"]
+  compare(earlier, earlier).is_empty()
+    and compare(earlier, later) == [
+      ambiguity("i[ns] <not:{names.join("|")}> field000[-in]", "i 1 field000", both),
+      ambiguity("insp[ect] <any> field000[-in]", "insp 1 field000", both),
+    ]
+}
+
+fn main() -> u8 {
+  [name] = Env.args() else panic("name one vocabulary")
+  is_right = match name.utf8_lossy() {
+    "packages" => packages()
+    else => panic("there's no such vocabulary")
+  }
+
+  if is_right { 0 } else { 1 }
+}
