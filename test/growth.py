@@ -8,13 +8,19 @@ import re
 import subprocess
 import sys
 
-# tests/shapes.tests says how to read these.
+# tests/shapes.tests says how to read these. They're tried with the advice of `compare`.
 SHAPES = [
     "#", "connect #", "# ping", "# #", "connect to #", "connect # ping", "connect # #",
     "!", "! ping", "! #", "# !", "connect ! !",
     "# <a>", "connect <a> #", "connect # <a>", "connect ?", "# <a> #",
     "ping <a>,port #", "ping <a>,port #,+print <b>", "ping <a>,port ?,+print <b>",
     "ping <a> count,port # count", "ping <a> <b>,port # count",
+]
+# A slot competes with a list that ends its command, and another list comes later.
+CROSSED_SHAPES = [
+    f"inspect {slot} {later},install {rival}"
+    for slot, rival in [("<a>", "#"), ("<a>", "!"), ("<a>", "?"), ("<a> <b>", "to #")]
+    for later in ["#", "!", "# <c>", "to #"]
 ]
 CALLS = {
     "expand": "expand_initials(vocabulary, command).size",
@@ -27,31 +33,37 @@ SMALL, LARGE = 250, 1000
 MOST_GROWTH = 5
 
 
-def work_of_calls(shape, has_stars):
+def work_of_calls(setup, calls):
     """Returns each call's work on the small vocabulary, and on the large one."""
-    setup = (
-        f'vocabulary = mended("{shape}", each({SMALL}, {LARGE}), {has_stars}); '
-        "command = vocabulary.commands()[0]; command.size"
-    )
-    lines = "\n  ".join([setup, *CALLS.values()])
+    first = f"count = each({SMALL}, {LARGE}); {setup}; command = vocabulary.commands()[0]; command.size"
     printed = subprocess.run(
         ["stet", "eval", "tests/shapes.tests", "--cost"],
-        input=lines, stdout=subprocess.PIPE, text=True, check=True,
+        input="\n  ".join([first, *calls.values()]), stdout=subprocess.PIPE, text=True, check=True,
     ).stdout
     costs = [int(cost) for cost in re.findall(r"(\d+) units of work", printed)]
-    if "PANIC" in printed or len(costs) != 2 * (1 + len(CALLS)):
+    if "PANIC" in printed or len(costs) != 2 * (1 + len(calls)):
         sys.exit(printed)
 
     # Each call's cost includes that of the line which it continues from.
     (small_setup, *small), (large_setup, *large) = costs[0::2], costs[1::2]
-    return zip(CALLS, (cost - small_setup for cost in small), (cost - large_setup for cost in large))
+    return zip(calls, (cost - small_setup for cost in small), (cost - large_setup for cost in large))
 
 
+def mended(shape, has_stars):
+    return f'vocabulary = mended("{shape}", count, {has_stars})', CALLS
+
+
+def given(shape):
+    setup = f'vocabulary = given("{shape}", count); revised = given("{shape}", count, true)'
+    return setup, {**CALLS, "compare with a revision": "compare(vocabulary, revised).size"}
+
+
+trials = [mended(shape, has_stars) for shape in SHAPES for has_stars in ["false", "true"]]
+trials += [given(shape) for shape in CROSSED_SHAPES]
 too_slow = [
-    f'{call} on "{shape}" (stars: {has_stars}) took {large / small:.1f} times the work'
-    for shape in SHAPES
-    for has_stars in ["false", "true"]
-    for call, small, large in work_of_calls(shape, has_stars)
+    f"{call} took {large / small:.1f} times the work, after {setup}"
+    for setup, calls in trials
+    for call, small, large in work_of_calls(setup, calls)
     if large > MOST_GROWTH * small
 ]
 

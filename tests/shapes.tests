@@ -39,6 +39,19 @@ fn mended(shape: Str, count: Int, has_stars: Bool) -> Vocabulary {
   Vocabulary(words, advice.map(given => Preference { ..given, typed: given.typed + star }))
 }
 
+// Returns a vocabulary that has taken no advice. A revised one has a new word at the end of each
+// command, so that no part of it is the same.
+fn given(shapes: Str, count: Int, is_revised: Bool = false) -> Vocabulary {
+  words = words_in(shapes, count, ["new"])
+  Vocabulary(if is_revised { with_spare_words(words) } else { words })
+}
+
+fn with_spare_words(words: [Word]) -> List<Word> {
+  if words.is_empty() { return [] }
+  spare: List<Word> = if words[0].children.is_empty() { [Word { name: "spare" }] } else { [] }
+  words.map(word => Word { ..word, children: with_spare_words(word.children) }) + spare
+}
+
 // Expands the phrases with the most candidates, such as "c", "c w" and "c w p".
 fn expand_initials(vocabulary: Vocabulary, command: Str) -> List<Expansion> {
   initials = command.words().map(word => word.first_chars(1))
