@@ -157,9 +157,30 @@ data Change { was: Id, now: Expansion, candidate: Id? }
 // equal sets compare as equal.
 data Ending { words: List<WordSet>, change: Change }
 
-// There are far too many phrases to try one by one. But those that reach the same Pair have the
-// same endings, so each Pair is explored once.
+// Returns the ending with no more words, if that's a change, and then those that have more.
 fn broken_endings(
+  earlier: Vocabulary,
+  later: Vocabulary,
+  merged: Set<Id>,
+  pair: Pair,
+  edit known: Map<Pair, List<Ending>>,
+) -> List<Ending> {
+  proved require pair.is_of(earlier, later) and are_known(earlier, later, known)
+  proved require are_merged(earlier, later, merged)
+  claim pair.walk(earlier, later).has_endings(result) and are_known(earlier, later, known)
+
+  // allow(may-not-terminate): each round of calls goes one level further down the earlier tree.
+  var endings = longer_endings(earlier, later, merged, pair, edit known)
+  if change_at(earlier, later, merged, pair) is some(change) {
+    endings.insert(0, Ending { words: [], change })
+  }
+
+  endings
+}
+
+// There are far too many phrases to try one by one. But those that have the same outlook in each
+// vocabulary go on in the same ways, so each pair of outlooks is explored once.
+fn longer_endings(
   earlier: Vocabulary,
   later: Vocabulary,
   merged: Set<Id>,
@@ -169,9 +190,11 @@ fn broken_endings(
   spec walk = pair.walk(earlier, later)
   proved require pair.is_of(earlier, later) and are_known(earlier, later, known)
   proved require are_merged(earlier, later, merged)
-  claim walk.has_endings(result) and are_known(earlier, later, known)
+  claim walk.has_longer_endings(result) and are_known(earlier, later, known)
 
-  if known.get(pair) is some(endings) { return endings }
+  outlook = Pair { earlier: earlier.outlook(pair.earlier), later: later.outlook(pair.later) }
+  if outlook.earlier.readings.is_empty() { return [] }
+  if known.get(outlook) is some(endings) { return endings }
 
   // Endings that differ only in their first word are merged.
   var first_words = Map<Ending, Forms>()
@@ -183,15 +206,12 @@ fn broken_endings(
     }
 
     spec before = first_words
-
-    // allow(may-not-terminate): each call goes one level further down the earlier tree.
     rests = broken_endings(earlier, later, merged, next, edit known)
     add_first_words(edit first_words, forms, rests)
     proof explore(walk, before, first_words, forms, rests)
   }
 
-  change = change_at(earlier, later, merged, pair)
-  endings = endings_of(change, first_words, values)
+  endings = endings_of(first_words, values)
   prove every form: Text {
     walk.has_explored(first_words, form) or walk.is_untried(values, form)
   } by {
@@ -202,9 +222,21 @@ fn broken_endings(
     }
   }
 
-  proof assemble(walk, change, first_words, values, endings)
-  known[pair] = endings
+  proof assemble(walk, first_words, values, endings)
+  known[outlook] = endings
   endings
+}
+
+// Returns the part of a phrase's progress that matters if another word follows. That leaves out
+// the readings that have no children, so the words of a long list all have the same outlook.
+fn Vocabulary.outlook(self, progress: Progress) -> Progress {
+  proved require @can_make(progress.trace())
+
+  if progress.readings.is_empty() { return progress }
+  readings = progress.readings.filter(id => @words.has_children(id))
+  if readings.is_empty() { return Progress { matched: progress.matched, readings } }
+  hazards = progress.hazards.filter(hazard => @words.has_children(hazard.reading))
+  Progress { ..progress, readings, hazards }
 }
 
 fn add_first_words(edit first_words: Map<Ending, Forms>, forms: [Text], rests: [Ending]) {
@@ -217,12 +249,10 @@ fn add_first_words(edit first_words: Map<Ending, Forms>, forms: [Text], rests: [
   }
 }
 
-// Returns the ending with no more words, if that's a change, and then those that have more.
-fn endings_of(here: Change?, first_words: Map<Ending, Forms>, values: [Text]) -> List<Ending> {
-  claim are_assembled(here, first_words, values, result)
+fn endings_of(first_words: Map<Ending, Forms>, values: [Text]) -> List<Ending> {
+  claim are_assembled(first_words, values, result)
 
   var endings = List<Ending>()
-  if here is some(change) { endings.push(Ending { words: [], change }) }
   for rest, forms in first_words {
     endings.push(Ending { words: [word_set(forms, values)] + rest.words, change: rest.change })
   }

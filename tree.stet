@@ -311,6 +311,12 @@ pub fn Tree.next_words(self, ids: [Id]) -> List<Id> {
   ids.flat_map(id => @nodes[id].children)
 }
 
+pub fn Tree.has_children(self, id: Id) -> Bool {
+  proved require id < @nodes.size
+
+  not @nodes[id].children.is_empty()
+}
+
 // Returns the slots that may follow any of these.
 pub fn Tree.next_slots(self, ids: [Id]) -> List<Id> {
   claim result == @slots_of(ids)

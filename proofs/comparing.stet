@@ -80,8 +80,20 @@ spec fn Walk.has_endings(self, endings: [Ending]) -> Bool {
     }
 }
 
+// The same, with at least one more word.
+spec fn Walk.has_longer_endings(self, endings: [Ending]) -> Bool {
+  (every ending in endings {
+    ending.words.size > 0 and @leads_to(ending.words, ending.change)
+  })
+    and every phrase: List<Text> {
+      if phrase.size > 0 and @steps(phrase).is_broken() {
+        any ending in endings { are_typed(ending.words, phrase) }
+      }
+    }
+}
+
 spec fn are_known(earlier: Vocabulary, later: Vocabulary, known: Map<Pair, List<Ending>>) -> Bool {
-  every pair, endings in known { pair.walk(earlier, later).has_endings(endings) }
+  every pair, endings in known { pair.walk(earlier, later).has_longer_endings(endings) }
 }
 
 spec fn Walk.can_try(self, form: Text) -> Bool {
@@ -202,17 +214,10 @@ spec fn Ending.joins(self, forms: [Text], values: [Text], rest: Ending) -> Bool 
 }
 
 // What `endings_of` returns.
-spec fn are_assembled(
-  here: Change?,
-  first_words: Map<Ending, Forms>,
-  values: [Text],
-  endings: [Ending],
-) -> Bool {
+spec fn are_assembled(first_words: Map<Ending, Forms>, values: [Text], endings: [Ending]) -> Bool {
   (every ending in endings {
-    (ending.words.is_empty() and here == ending.change)
-      or any rest, forms in first_words { ending.joins(forms, values, rest) }
+    any rest, forms in first_words { ending.joins(forms, values, rest) }
   })
-    and (here is none or any ending in endings { ending.words.is_empty() })
     and every rest, forms in first_words {
       any ending in endings { ending.joins(forms, values, rest) }
     }
@@ -238,22 +243,15 @@ proof fn joined_ending_leads(
   }
 }
 
-proof fn assemble(
-  walk: Walk,
-  here: Change?,
-  first_words: Map<Ending, Forms>,
-  values: [Text],
-  endings: [Ending],
-) {
-  require are_assembled(here, first_words, values, endings),
+proof fn assemble(walk: Walk, first_words: Map<Ending, Forms>, values: [Text], endings: [Ending]) {
+  require are_assembled(first_words, values, endings),
     walk.has_values(values),
-    walk.ends_with(here),
     walk.has_first_words(first_words)
   require every form: Text {
     walk.has_explored(first_words, form) or walk.is_untried(values, form)
   }
 
-  claim walk.has_endings(endings)
+  claim walk.has_longer_endings(endings)
 
   prove every ending in endings {
     every rest, forms in first_words {
@@ -264,7 +262,7 @@ proof fn assemble(
   }
 
   prove every phrase: List<Text> {
-    if walk.steps(phrase).is_broken() {
+    if phrase.size > 0 and walk.steps(phrase).is_broken() {
       any ending in endings { are_typed(ending.words, phrase) }
     }
   } by {

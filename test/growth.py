@@ -20,7 +20,7 @@ SHAPES = [
 CROSSED_SHAPES = [
     f"inspect {slot} {later},install {rival}"
     for slot, rival in [("<a>", "#"), ("<a>", "!"), ("<a>", "?"), ("<a> <b>", "to #")]
-    for later in ["#", "!", "# <c>", "to #"]
+    for later in ["#", "!", "# to", "to #"]
 ]
 CALLS = {
     "expand": "expand_initials(vocabulary, command).size",

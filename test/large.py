@@ -4,12 +4,12 @@
 import subprocess
 import tempfile
 
-# test/large/main.stet has these. The limit is for all of one's calls together.
+# tests/large.stet has these. The limit is for all of one's calls together.
 VOCABULARIES = ["packages"]
 MOST_SECONDS = 10
 
 with tempfile.TemporaryDirectory() as folder:
     program = f"{folder}/large"
-    subprocess.run(["stet", "build", "test/large/main.stet", "-o", program], check=True)
+    subprocess.run(["stet", "build", "tests/large.stet", "-o", program], check=True)
     for name in VOCABULARIES:
         subprocess.run([program, name], timeout=MOST_SECONDS, check=True)
