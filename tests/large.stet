@@ -42,10 +42,32 @@ fn packages() -> Bool {
     ]
 }
 
+fn preferring(patterns: [Text], means: Str) -> List<Preference> {
+  patterns.map(typed => Preference { typed, means })
+}
+
+fn hosts() -> Bool {
+  options = words(numbered("opt#-name", 3_000, 4))
+  show = word("show", [word("<host>")])
+  set = word("set", [Word { name: "<host>", stands_alone: true, children: options }])
+  saved = preferring(numbered("s host#", 10_000, 4), "show <host>")
+  earlier = Vocabulary([show, set], saved)
+  var shorter = set
+  _ = shorter.children[0].children.pop()
+
+  compare(earlier, earlier).is_empty()
+    and compare(earlier, Vocabulary([show, set], saved[1..]))
+      == [ambiguity("s host0000", "s host0000", ["show <host>", "set <host>"])]
+    and compare(earlier, Vocabulary([show, shorter], saved)).map(found => found.typed)
+      == ["s[et] <any> opt2999[-name]"]
+    and earlier.shorten("set <host> opt2999-name") == "s <host> opt2999"
+}
+
 fn main() -> u8 {
   [name] = Env.args() else panic("name one vocabulary")
   is_right = match name.utf8_lossy() {
     "packages" => packages()
+    "hosts" => hosts()
     else => panic("there's no such vocabulary")
   }
 
