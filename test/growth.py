@@ -4,6 +4,7 @@
 The work is counted by `stet eval --cost`, so the result doesn't depend on the machine.
 """
 
+import json
 import re
 import subprocess
 import sys
@@ -21,6 +22,12 @@ CROSSED_SHAPES = [
     f"inspect {slot} {later},install {rival}"
     for slot, rival in [("<a>", "#"), ("<a>", "!"), ("<a>", "?"), ("<a> <b>", "to #")]
     for later in ["#", "!", "# to", "to #"]
+]
+# Many values of a slot have a preference, and a list comes later.
+SAVED_CHOICES = [
+    (f"set <a> {later},show <a>,send <a>", choices)
+    for later in ["#", "!", "to #", "<b> #"]
+    for choices in [["s #=show <a>"], ["s[h] #|x#=show <a>", "s[e] y#=send <a>"]]
 ]
 CALLS = {
     "expand": "expand_initials(vocabulary, command).size",
@@ -53,13 +60,15 @@ def mended(shape, has_stars):
     return f'vocabulary = mended("{shape}", count, {has_stars})', CALLS
 
 
-def given(shape):
-    setup = f'vocabulary = given("{shape}", count); revised = given("{shape}", count, true)'
+def given(shape, choices):
+    arguments = f'"{shape}", {json.dumps(choices)}, count'
+    setup = f"vocabulary = given({arguments}); revised = given({arguments}, true)"
     return setup, {**CALLS, "compare with a revision": "compare(vocabulary, revised).size"}
 
 
 trials = [mended(shape, has_stars) for shape in SHAPES for has_stars in ["false", "true"]]
-trials += [given(shape) for shape in CROSSED_SHAPES]
+trials += [given(shape, []) for shape in CROSSED_SHAPES]
+trials += [given(shape, choices) for shape, choices in SAVED_CHOICES]
 too_slow = [
     f"{call} took {large / small:.1f} times the work, after {setup}"
     for setup, calls in trials

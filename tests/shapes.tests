@@ -39,11 +39,19 @@ fn mended(shape: Str, count: Int, has_stars: Bool) -> Vocabulary {
   Vocabulary(words, advice.map(given => Preference { ..given, typed: given.typed + star }))
 }
 
-// Returns a vocabulary that has taken no advice. A revised one has a new word at the end of each
-// command, so that no part of it is the same.
-fn given(shapes: Str, count: Int, is_revised: Bool = false) -> Vocabulary {
+// Returns a vocabulary that has a preference for each number and choice, such as "s #=show <a>". A
+// revised one has a new word at the end of each command, so that no part of it is the same.
+fn given(shapes: Str, choices: [Str], count: Int, is_revised: Bool = false) -> Vocabulary {
   words = words_in(shapes, count, ["new"])
-  Vocabulary(if is_revised { with_spare_words(words) } else { words })
+  var preferences = List<Preference>()
+  for number in 0..count {
+    for choice in choices {
+      (typed, means) = choice.cut('=')
+      preferences.push(Preference { typed: typed.replace("#", "v{number}"), means: means else "" })
+    }
+  }
+
+  Vocabulary(if is_revised { with_spare_words(words) } else { words }, preferences)
 }
 
 fn with_spare_words(words: [Word]) -> List<Word> {
