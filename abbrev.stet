@@ -261,6 +261,24 @@ fn Vocabulary.advance(
   Progress { matched: at, readings: [], near_misses }
 }
 
+// Returns the part of a phrase's progress that matters if another word follows. That leaves out
+// the readings that have no children and the preferences that end here, of which there may be one
+// for each of thousands of words or values.
+fn Vocabulary.outlook(self, progress: Progress) -> Progress {
+  proved require @can_make(progress.trace())
+  claim @go_on_alike(progress.trace(), result.trace())
+
+  if progress.readings.is_empty() { return progress }
+  readings = progress.readings.filter(id => @words.has_children(id))
+  if readings.is_empty() { return Progress { matched: progress.matched, readings } }
+  Progress {
+    matched: progress.matched,
+    readings,
+    hazards: progress.hazards.filter(hazard => @words.has_children(hazard.reading)),
+    ranks: @preferences.unfinished(progress.ranks, progress.matched),
+  }
+}
+
 // Stands for every value that no word starts with and no preference names, since they all make the
 // same progress. Its space keeps it from being anything else.
 const other_value: Text = "other value"

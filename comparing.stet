@@ -227,18 +227,6 @@ fn longer_endings(
   endings
 }
 
-// Returns the part of a phrase's progress that matters if another word follows. That leaves out
-// the readings that have no children, so the words of a long list all have the same outlook.
-fn Vocabulary.outlook(self, progress: Progress) -> Progress {
-  proved require @can_make(progress.trace())
-
-  if progress.readings.is_empty() { return progress }
-  readings = progress.readings.filter(id => @words.has_children(id))
-  if readings.is_empty() { return Progress { matched: progress.matched, readings } }
-  hazards = progress.hazards.filter(hazard => @words.has_children(hazard.reading))
-  Progress { ..progress, readings, hazards }
-}
-
 fn add_first_words(edit first_words: Map<Ending, Forms>, forms: [Text], rests: [Ending]) {
   claim has_added(old first_words, first_words, forms, rests)
 

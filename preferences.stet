@@ -277,6 +277,13 @@ fn in_both(short: [Rank], long: [Rank]) -> List<Rank> {
   both
 }
 
+// Returns the rules that could cover a phrase with more words than this.
+pub fn Preferences.unfinished(self, ranks: [Rank], word_count: Size) -> List<Rank> {
+  proved require @has_all(ranks)
+
+  ranks.filter(rank => @rules[rank].typed.is_open or word_count < @rules[rank].path.size)
+}
+
 // Returns the forms that these rules name at a position, whether to cover them or to leave them
 // out.
 pub fn Preferences.forms_at(self, ranks: [Rank], at: Size) -> List<Text> {

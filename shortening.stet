@@ -38,7 +38,7 @@ pub fn Vocabulary.shorten(self, command: Str) -> Text? {
 
   // How short a word can be depends on the others, so every combination is tried.
   var shortest = Map<Outcomes, Text>()
-  shortest[[Progress {}]] = ""
+  shortest[Outcomes { made: [Progress {}], places: [0] }] = ""
   path = @words.path_to(id)
   proof tree.path_is_linked(@words, id)
   for done, word in path {
@@ -53,18 +53,18 @@ pub fn Vocabulary.shorten(self, command: Str) -> Text? {
   for outcomes, phrase in shortest {
     invariant every found in phrases { @always_concludes(id, found, wanted) }
     invariant not phrases.is_empty()
-      or every key, _ in shortest { _rest.has(key) or not only_reach(key, id) }
+      or every key, _ in shortest { _rest.has(key) or not only_reach(key.made, id) }
 
-    prove if only_reach(outcomes, id) {
-      every progress in outcomes { @concludes(progress.trace(), wanted) }
+    prove if only_reach(outcomes.made, id) {
+      every progress in outcomes.made { @concludes(progress.trace(), wanted) }
     } by {
-      prove every progress in outcomes { @concludes(progress.trace(), wanted) } by {
+      prove every progress in outcomes.made { @concludes(progress.trace(), wanted) } by {
         sole_reading_is_concluded(self, progress.trace(), id)
       }
     }
 
-    if outcomes.all(progress => @conclude(progress) == wanted) {
-      proof outcomes_conclude(self, outcomes, phrase, id, wanted)
+    if outcomes.made.all(progress => @conclude(progress) == wanted) {
+      proof outcomes_conclude(self, outcomes.made, phrase, id, wanted)
       phrases.push(phrase)
     }
   }
@@ -74,7 +74,11 @@ pub fn Vocabulary.shorten(self, command: Str) -> Text? {
 }
 
 // Each progress that a phrase can make, depending on its values. With no slots, there's just one.
-type Outcomes = List<Progress>
+//
+// The last slot's values may have made thousands, which later words often bring together. So each
+// is kept once, and `places` says which of them those values have come to. Phrases that differ in
+// that are kept apart, which decides among short forms of the same length.
+data Outcomes { made: List<Progress>, places: List<Size> }
 
 // Follows each phrase with each way of typing a word. Phrases that have the same outcomes are
 // interchangeable, so only the shortest of them is kept.
@@ -92,33 +96,56 @@ fn Vocabulary.extend_phrases(self, phrases: Map<Outcomes, Text>, word: Id) -> Ma
   for outcomes, phrase in phrases {
     invariant @are_traced(extended, word)
     invariant every key, _ in phrases {
-      if only_reach(key, parent) and not _rest.has(key) { has_no_doubt(extended, word) }
+      if only_reach(key.made, parent) and not _rest.has(key) { has_no_doubt(extended, word) }
     }
 
     spec had_one = has_no_doubt(extended, word)
-    options = outcomes.map(progress => @words.next_words(progress.readings))
+
+    // Outcomes with the same outlook go on alike, so only one of them is followed.
+    (samples, sample_places) = first_of_each(outcomes.made, progress => @outlook(progress))
+    places = outcomes.places.map(place => sample_places[place])
+    options = samples.map(progress => @words.next_words(progress.readings))
     for done, typed in forms {
       invariant @are_traced(extended, word)
-      invariant if had_one or (only_reach(outcomes, parent) and forms[..done].has(full)) {
+      invariant if had_one or (only_reach(outcomes.made, parent) and forms[..done].has(full)) {
         has_no_doubt(extended, word)
       }
 
       prove pattern.is_form(typed) and (node.is_slot or pattern.is_small(typed))
-      after = if node.is_slot {
-        @after_values(outcomes, word)
+      next = if node.is_slot {
+        made = @after_values(samples, word) else continue
+        Outcomes { places: List.filled_by(made.size, place => place), made }
       } else {
-        @after_word(outcomes, options, word, typed)
+        after = @after_word(samples, options, word, typed) else continue
+        (made, after_places) = first_of_each(after, progress => progress)
+        Outcomes { made, places: places.map(place => after_places[place]) }
       }
 
-      next = after else continue
       longer: Text = if phrase.is_empty() { typed } else { "{phrase} {typed}" }
-      proof outcomes_grow(self, outcomes, next, phrase, typed, longer, word)
+      proof outcomes_grow(self, outcomes.made, next.made, phrase, typed, longer, word)
       edit best = extended.get_or_insert(next, longer)
       if longer.char_count() < best.char_count() { best = longer }
     }
   }
 
   extended
+}
+
+// Returns the first progress with each key, and for each progress, the place of its key among
+// those.
+fn first_of_each(
+  outcomes: [Progress],
+  key: fn(Progress) -> Progress,
+) -> (List<Progress>, List<Size>) {
+  if outcomes.size == 1 { return (outcomes, [0]) }
+  var firsts = List<Progress>(), places = List<Size>(), by_key = Map<Progress, Size>()
+  for progress in outcomes {
+    place = by_key.get_or_insert(key(progress), firsts.size)
+    if place == firsts.size { firsts.push(progress) }
+    places.push(place)
+  }
+
+  (firsts, places)
 }
 
 // Returns the outcomes after one way of typing a word, or none if one of them doesn't reach it.
@@ -129,7 +156,7 @@ fn Vocabulary.after_word(
   options: [List<Id>],
   word: Id,
   typed: Str,
-) -> Outcomes? {
+) -> List<Progress>? {
   proved require 0 < word < @words.nodes.size and not @words.nodes[word].is_slot and typed.size > 0
   proved require @can_make_all(outcomes) and options.size == outcomes.size
   proved require every at, progress in outcomes {
@@ -145,7 +172,7 @@ fn Vocabulary.after_word(
     result is some(after) and only_reach(after, word)
   }
 
-  var after = Outcomes()
+  var after = List<Progress>()
   for at, progress in outcomes {
     invariant after.size == at and all_reach(after, word)
     invariant every done, next in after { next.trace() == @step(outcomes[done].trace(), typed) }
@@ -165,7 +192,7 @@ fn Vocabulary.after_word(
 
 // Returns the outcomes after every value that a slot takes, or none if one of them doesn't reach
 // it.
-fn Vocabulary.after_values(self, outcomes: [Progress], slot: Id) -> Outcomes? {
+fn Vocabulary.after_values(self, outcomes: [Progress], slot: Id) -> List<Progress>? {
   proved require 0 < slot < @words.nodes.size and @words.nodes[slot].is_slot
   proved require @can_make_all(outcomes) and all_reach(outcomes, @words.nodes[slot].parent)
   claim if result is some(after) {

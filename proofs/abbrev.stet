@@ -357,6 +357,11 @@ spec fn Vocabulary.expects_value(self, trace: Trace) -> Bool {
   not @words.slots_of(trace.readings).is_empty()
 }
 
+// Whether each word takes two traces to the same one.
+spec fn Vocabulary.go_on_alike(self, trace: Trace, other: Trace) -> Bool {
+  every typed: Text { @step(trace, typed) == @step(other, typed) }
+}
+
 // What `options_by_word` returns.
 spec fn Vocabulary.has_options(self, trace: Trace, options: Map<Text, List<Id>>) -> Bool {
   (every form: Text {

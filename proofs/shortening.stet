@@ -38,13 +38,15 @@ spec fn Vocabulary.has_outcomes(self, word: Id, short: [u8], outcomes: [Progress
 // Whether each phrase has the outcomes that it's kept under.
 spec fn Vocabulary.are_traced(self, phrases: Map<Outcomes, Text>, word: Id) -> Bool {
   every outcomes, phrase in phrases {
-    @can_make_all(outcomes) and all_reach(outcomes, word) and @has_outcomes(word, phrase, outcomes)
+    @can_make_all(outcomes.made)
+      and all_reach(outcomes.made, word)
+      and @has_outcomes(word, phrase, outcomes.made)
   }
 }
 
 // Whether some phrase can stand for this word and no other.
 spec fn has_no_doubt(phrases: Map<Outcomes, Text>, word: Id) -> Bool {
-  any outcomes, _ in phrases { only_reach(outcomes, word) }
+  any outcomes, _ in phrases { only_reach(outcomes.made, word) }
 }
 
 spec fn Vocabulary.always_concludes(self, word: Id, short: [u8], answer: Expansion) -> Bool {
