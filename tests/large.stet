@@ -42,6 +42,20 @@ fn packages() -> Bool {
     ]
 }
 
+fn devices() -> Bool {
+  options = words(numbered("#-option", 250, 3), [word("<value>", [word("<scope>")])])
+  counters = words(numbered("#-counter", 250, 3), [word("<count>")])
+  set = word("set", options)
+  show = word("show", [word("<device>", counters)])
+  send = word("send", [word("<host>", [word("<port>", words(numbered("#-event", 250, 3)))])])
+  earlier = Vocabulary([set, show, send])
+  preferred = Vocabulary([set, show, send], preferring(["s *"], "show"))
+
+  compare(earlier, earlier).is_empty()
+    and compare(preferred, preferred).is_empty()
+    and compare(earlier, Vocabulary([word("stop"), send, show, set])).is_empty()
+}
+
 fn preferring(patterns: [Text], means: Str) -> List<Preference> {
   patterns.map(typed => Preference { typed, means })
 }
@@ -67,6 +81,7 @@ fn main() -> u8 {
   [name] = Env.args() else panic("name one vocabulary")
   is_right = match name.utf8_lossy() {
     "packages" => packages()
+    "devices" => devices()
     "hosts" => hosts()
     else => panic("there's no such vocabulary")
   }
