@@ -4,6 +4,7 @@
 The work is counted by `stet eval --cost`, so the result doesn't depend on the machine.
 """
 
+import itertools
 import json
 import re
 import subprocess
@@ -28,6 +29,16 @@ SAVED_CHOICES = [
     (f"set <a> {later},show <a>,send <a>", choices)
     for later in ["#", "!", "to #", "<b> #"]
     for choices in [["s #=show <a>"], ["s[h] #|x#=show <a>", "s[e] y#=send <a>"]]
+]
+# Lists compete with slots in any places, or preferences go on past their values. Here the work only
+# grows in step if the vocabulary is compared with itself.
+PLACES = ["# <b> <c>", "<a> # <c>", "<a> <b> #"]
+TANGLED = [
+    (",".join(f"{name} {place}" for name, place in zip(["set", "show", "send"], places)), [])
+    for count in [2, 3]
+    for places in itertools.combinations(PLACES, count)
+] + [
+    ("set <a> #,show <a> <b>", [choice]) for choice in ["s # *=show <a>", "s # <any>=show <a> <b>"]
 ]
 CALLS = {
     "expand": "expand_initials(vocabulary, command).size",
@@ -60,6 +71,10 @@ def mended(shape, has_stars):
     return f'vocabulary = mended("{shape}", count, {has_stars})', CALLS
 
 
+def unrevised(shape, choices):
+    return f'vocabulary = given("{shape}", {json.dumps(choices)}, count)', {"compare": CALLS["compare"]}
+
+
 def given(shape, choices):
     arguments = f'"{shape}", {json.dumps(choices)}, count'
     setup = f"vocabulary = given({arguments}); revised = given({arguments}, true)"
@@ -69,6 +84,7 @@ def given(shape, choices):
 trials = [mended(shape, has_stars) for shape in SHAPES for has_stars in ["false", "true"]]
 trials += [given(shape, []) for shape in CROSSED_SHAPES]
 trials += [given(shape, choices) for shape, choices in SAVED_CHOICES]
+trials += [unrevised(shape, choices) for shape, choices in TANGLED]
 too_slow = [
     f"{call} took {large / small:.1f} times the work, after {setup}"
     for setup, calls in trials
