@@ -3,12 +3,14 @@
 pub module
 
 part comparing
+part linking
 part shortening
 part values
 part rules/abbrev
 part proofs/abbrev
 part proofs/shortening
 part proofs/comparing
+part proofs/linking
 part proofs/reporting
 part proofs/mending
 

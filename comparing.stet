@@ -70,7 +70,7 @@ pub fn compare(earlier: Vocabulary, later: Vocabulary) -> List<Break> {
   claim every found in result { found.is_true(earlier, later) }
 
   var known = Map<Pair, List<Ending>>()
-  endings = broken_endings(earlier, later, merged_commands(earlier, later), Pair {}, edit known)
+  endings = broken_endings(earlier, later, links_between(earlier, later), Pair {}, edit known)
   spec all = endings
   breaks =
     endings.sorted_by(ending => ending.change.was).map(ending => break_for(earlier, later, ending))
@@ -161,17 +161,17 @@ data Ending { words: List<WordSet>, change: Change }
 fn broken_endings(
   earlier: Vocabulary,
   later: Vocabulary,
-  merged: Set<Id>,
+  links: Links,
   pair: Pair,
   edit known: Map<Pair, List<Ending>>,
 ) -> List<Ending> {
   proved require pair.is_of(earlier, later) and are_known(earlier, later, known)
-  proved require are_merged(earlier, later, merged)
+  proved require links.are_between(earlier, later)
   claim pair.walk(earlier, later).has_endings(result) and are_known(earlier, later, known)
 
   // allow(may-not-terminate): each round of calls goes one level further down the earlier tree.
-  var endings = longer_endings(earlier, later, merged, pair, edit known)
-  if change_at(earlier, later, merged, pair) is some(change) {
+  var endings = longer_endings(earlier, later, links, pair, edit known)
+  if change_at(earlier, later, links.merged, pair) is some(change) {
     endings.insert(0, Ending { words: [], change })
   }
 
@@ -183,18 +183,22 @@ fn broken_endings(
 fn longer_endings(
   earlier: Vocabulary,
   later: Vocabulary,
-  merged: Set<Id>,
+  links: Links,
   pair: Pair,
   edit known: Map<Pair, List<Ending>>,
 ) -> List<Ending> {
   spec walk = pair.walk(earlier, later)
   proved require pair.is_of(earlier, later) and are_known(earlier, later, known)
-  proved require are_merged(earlier, later, merged)
+  proved require links.are_between(earlier, later)
   claim walk.has_longer_endings(result) and are_known(earlier, later, known)
 
   outlook = Pair { earlier: earlier.outlook(pair.earlier), later: later.outlook(pair.later) }
   if outlook.earlier.readings.is_empty() { return [] }
   if known.get(outlook) is some(endings) { return endings }
+  if links.are_in_step(earlier, later, outlook) {
+    known[outlook] = []
+    return []
+  }
 
   // Endings that differ only in their first word are merged.
   var first_words = Map<Ending, Forms>()
@@ -206,7 +210,7 @@ fn longer_endings(
     }
 
     spec before = first_words
-    rests = broken_endings(earlier, later, merged, next, edit known)
+    rests = broken_endings(earlier, later, links, next, edit known)
     add_first_words(edit first_words, forms, rests)
     proof explore(walk, before, first_words, forms, rests)
   }

@@ -284,6 +284,40 @@ pub fn Preferences.unfinished(self, ranks: [Rank], word_count: Size) -> List<Ran
   ranks.filter(rank => @rules[rank].typed.is_open or word_count < @rules[rank].path.size)
 }
 
+// Whether another vocabulary's rules are, one for one, for the counterparts of these rules' words,
+// and cover the same words from this position on.
+pub fn Preferences.go_on_like(
+  self,
+  ranks: [Rank],
+  others: Preferences,
+  other_ranks: [Rank],
+  at: Size,
+  counterparts: Map<Id, Id>,
+) -> Bool {
+  proved require @has_all(ranks) and others.has_all(other_ranks)
+
+  if ranks.size != other_ranks.size { return false }
+  for place, rank in ranks {
+    if not @rules[rank].goes_on_like(others.rules[other_ranks[place]], at, counterparts) {
+      return false
+    }
+  }
+
+  true
+}
+
+fn Rule.goes_on_like(self, other: Rule, from: Size, counterparts: Map<Id, Id>) -> Bool {
+  proved require @path.size == @typed.words.size and other.path.size == other.typed.words.size
+
+  if @path.size != other.path.size or @typed.is_open != other.typed.is_open { return false }
+  for at, id in @path {
+    if counterparts.get(id) != other.path[at] { return false }
+    if at >= from and @typed.words[at] != other.typed.words[at] { return false }
+  }
+
+  true
+}
+
 // Returns the forms that these rules name at a position, whether to cover them or to leave them
 // out.
 pub fn Preferences.forms_at(self, ranks: [Rank], at: Size) -> List<Text> {

@@ -494,6 +494,37 @@ pub fn Tree.follow_names(self, names: Str) -> Id? {
   id
 }
 
+// Pairs each word with the one that its names lead to in another tree. Where several lead to the
+// same one, the first has it.
+pub fn Tree.counterparts_in(self, other: Tree) -> Map<Id, Id> {
+  var counterparts = Map<Id, Id>(), taken = Set<Id>()
+  counterparts[root] = root
+  for id in 1..@nodes.size {
+    node = @nodes[id]
+    parent = counterparts.get(node.parent) else continue
+    found = if node.is_slot {
+      other.slot_by_parent.get(parent)
+    } else {
+      other.by_spelling.get((parent, node.spellings[0]))
+    }
+
+    if found is some(counterpart) and not taken.has(counterpart) {
+      counterparts[id] = counterpart
+      taken.add(counterpart)
+    }
+  }
+
+  counterparts
+}
+
+// Whether each typed word does the same to both of these.
+pub fn Node.is_matched_like(self, other: Node) -> Bool {
+  if @is_slot or other.is_slot { return @is_slot and other.is_slot }
+  @spellings == other.spellings
+    and @min_length == other.min_length
+    and @is_dangerous == other.is_dangerous
+}
+
 // Whether two commands are written alike, but for case and their slots' names.
 pub fn have_same_names(first: Str, second: Str) -> Bool {
   claim result == are_alike(first.lower_ascii().word_list(), second.lower_ascii().word_list())

@@ -44,6 +44,7 @@ CALLS = {
     "expand": "expand_initials(vocabulary, command).size",
     "shorten": "vocabulary.shorten(command) is some(_)",
     "compare": "compare(vocabulary, vocabulary).size",
+    "compare with a revision": "compare(vocabulary, revised).size",
 }
 SMALL, LARGE = 250, 1000
 
@@ -68,7 +69,8 @@ def work_of_calls(setup, calls):
 
 
 def mended(shape, has_stars):
-    return f'vocabulary = mended("{shape}", count, {has_stars})', CALLS
+    arguments = f'"{shape}", count, {has_stars}'
+    return f"vocabulary = mended({arguments}); revised = mended({arguments}, true)", CALLS
 
 
 def unrevised(shape, choices):
@@ -77,8 +79,7 @@ def unrevised(shape, choices):
 
 def given(shape, choices):
     arguments = f'"{shape}", {json.dumps(choices)}, count'
-    setup = f"vocabulary = given({arguments}); revised = given({arguments}, true)"
-    return setup, {**CALLS, "compare with a revision": "compare(vocabulary, revised).size"}
+    return f"vocabulary = given({arguments}); revised = given({arguments}, true)", CALLS
 
 
 trials = [mended(shape, has_stars) for shape in SHAPES for has_stars in ["false", "true"]]

@@ -89,6 +89,13 @@ test "a long command's abbreviations aren't tried one by one" {
   expect report(words_of([start + "on"]), words_of([start + "on", start + "off"])).size == 1
 }
 
+test "a change above a word breaks its phrases, though all that's under it is the same" {
+  earlier = words_of(["write <file> now"])
+  rival = words_of(["watch <file> later"])
+  expect report(earlier + rival, [Word { ..earlier[0], is_dangerous: true }] + rival)
+    == ["w[rit] <any> n[ow]: was write <file> now, now too short at word 1 (write)"]
+}
+
 test "preferences can pull one word in two directions" {
   earlier = Vocabulary(words_of(["show interfaces", "set terminal"]))
   words = words_of(["show interfaces", "show terminal", "set interval", "set terminal"])
@@ -182,7 +189,17 @@ test "the breaks are exactly the phrases that stop meaning their command, once e
   set_time_limit(120s)
   var rng = random.new(each(0..300))
   first = random_world(edit rng, has_slots: each(false, true))
-  second = first.revised(edit rng)
+  expect_exact_breaks(first, first.revised(edit rng))
+}
+
+test "the breaks are exact too if most of the vocabulary stays as it was" {
+  set_time_limit(120s)
+  var rng = random.new(each(0..300))
+  first = random_world(edit rng, has_slots: each(false, true))
+  expect_exact_breaks(first, first.retouched(edit rng))
+}
+
+fn expect_exact_breaks(first: World, second: World) {
   (earlier, later) = (first.vocabulary(), second.vocabulary())
 
   var broken = Map<Text, (Text, Expansion)>()

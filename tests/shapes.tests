@@ -31,12 +31,24 @@ fn words_in(shapes: Str, count: Int, versions: [Str]) -> List<Word> {
 }
 
 // Returns a vocabulary that has doubled its commands, and taken the advice of `compare`.
-fn mended(shape: Str, count: Int, has_stars: Bool) -> Vocabulary {
+fn mended(shape: Str, count: Int, has_stars: Bool, is_respelled: Bool = false) -> Vocabulary {
   words = words_in(shape, count, ["old", "new"])
   advice = compare(Vocabulary(words_in(shape, count, ["old"])), Vocabulary(words))
     .filter_map(found => found.preference)
   star = if has_stars { " *" } else { "" }
-  Vocabulary(words, advice.map(given => Preference { ..given, typed: given.typed + star }))
+  Vocabulary(if is_respelled { respelled(words) } else { words }, advice.map(one => Preference {
+    ..one,
+    typed: one.typed + star,
+  }))
+}
+
+// Gives each word its own name as an alias. That breaks nothing, but `compare` has to look.
+fn respelled(words: [Word]) -> List<Word> {
+  words.map(word => Word {
+    ..word,
+    aliases: if word.name.starts_with("<") { [] } else { [word.name] },
+    children: respelled(word.children),
+  })
 }
 
 // Returns a vocabulary that has a preference for each number and choice, such as "s #=show <a>". A

@@ -68,6 +68,35 @@ pub fn World.revised(self, edit rng: random.Rng) -> World {
   World { ..self, wishes: random_wishes(edit rng, words), words }
 }
 
+// Returns a later version that's nearly the same. It has one list of words revised, or one
+// preference removed or moved.
+pub fn World.retouched(self, edit rng: random.Rng) -> World {
+  var world = self
+  if @wishes.is_empty() or rng.below(2) == 0 {
+    retouch(edit rng, edit world.words, @has_slots)
+  } else {
+    wish = world.wishes.remove(rng.below(@wishes.size))
+    if rng.below(2) == 0 { world.wishes.push(wish) }
+  }
+
+  World { ..world, wishes: world.wishes.filter(wish => world.accepts(wish)) }
+}
+
+fn retouch(edit rng: random.Rng, edit words: List<Word>, has_slots: Bool) {
+  edit word = words[rng.below(words.size)]
+  if word.children.any(child => not child.children.is_empty()) and rng.below(2) == 0 {
+    // allow(may-not-terminate): each call is one level further down.
+    retouch(edit rng, edit word.children, has_slots)
+  } else {
+    word.children = revised_words(edit rng, word.children, 1, has_slots)
+  }
+}
+
+fn World.accepts(self, wish: Wish) -> Bool {
+  _ = World { ..self, wishes: [wish] }.vocabulary() catch _ { return false }
+  true
+}
+
 // Returns the same world, with capitals here and there in its words and preferences.
 pub fn World.with_capitals(self, edit rng: random.Rng) -> World {
   var world = self

@@ -1,0 +1,65 @@
+// Finds what a later vocabulary has left as it was, since no phrase can break there.
+
+part of abbrev
+
+// How the words of an earlier vocabulary are related to those of a later one.
+data Links {
+  // The later commands that more than one earlier command leads to.
+  merged: Set<Id>,
+  // The later word that an earlier one's names lead to. No two have the same one.
+  counterparts: Map<Id, Id>,
+  // The earlier words under which nothing has changed, at any depth.
+  intact: Set<Id> = Set(),
+}
+
+fn links_between(earlier: Vocabulary, later: Vocabulary) -> Links {
+  claim result.are_between(earlier, later)
+
+  var links = Links {
+    merged: merged_commands(earlier, later),
+    counterparts: earlier.words.counterparts_in(later.words),
+  }
+
+  // A word comes after its parent, so its children are settled before it is.
+  for id, node in reverse earlier.words.nodes {
+    counterpart = links.counterparts.get(id) else continue
+    if links.match_up(node.children, later.words.nodes[counterpart].children)
+        and node.children.all(child => links.keep_word(earlier, later, child)) {
+      links.intact.add(id)
+    }
+  }
+
+  links
+}
+
+// Whether nothing has changed under the earlier words, and the later ones are their counterparts.
+fn Links.match_up(self, ids: [Id], later_ids: [Id]) -> Bool {
+  ids.size == later_ids.size
+    and ids.all(id => @intact.has(id))
+    and ids.filter_map(id => @counterparts.get(id)).sorted() == later_ids
+}
+
+// Whether a word's counterpart is matched as it is, and is the same command if it was one.
+fn Links.keep_word(self, earlier: Vocabulary, later: Vocabulary, id: Id) -> Bool {
+  counterpart = @counterparts.get(id) else return false
+  node = earlier.words.nodes[id]
+  node.is_matched_like(later.words.nodes[counterpart])
+    and (node.role is not :command or later.successor_of(node.phrase, @merged) == counterpart)
+}
+
+// Whether a phrase has got to the same place in both vocabularies, and all that lies ahead of it is
+// the same. Then no more words can break it.
+fn Links.are_in_step(self, earlier: Vocabulary, later: Vocabulary, pair: Pair) -> Bool {
+  (before, after) = (pair.earlier, pair.later)
+
+  // Before the first word, a progress doesn't list its preferences.
+  0 < before.matched == after.matched
+    and @match_up(before.readings, after.readings)
+    and (after.hazards.is_empty() or before.readings.all(id => {
+      danger.find(before.hazards, id) is not none
+        or (@counterparts.get(id) is some(twin) and danger.find(after.hazards, twin) is none)
+    }))
+    and earlier.preferences.go_on_like(
+      before.ranks, later.preferences, after.ranks, before.matched, @counterparts,
+    )
+}
