@@ -5,7 +5,7 @@ import subprocess
 import tempfile
 
 # tests/large.stet has these. The limit is for all of one's calls together.
-VOCABULARIES = ["packages", "devices", "hosts"]
+VOCABULARIES = ["packages", "devices", "hosts", "copies"]
 MOST_SECONDS = 10
 
 with tempfile.TemporaryDirectory() as folder:

@@ -77,12 +77,29 @@ fn hosts() -> Bool {
     and earlier.shorten("set <host> opt2999-name") == "s <host> opt2999"
 }
 
+fn copies() -> Bool {
+  slots = [word("<from>", [word("<to>")])]
+  commands = [word("copy", slots), word("compare", slots)]
+  both: List<Text> = ["copy <from> <to>", "compare <from> <to>"]
+  patterns = numbered("#", 2_000, 4).flat_map(n => ["c src{n} <any>", "c <any> dst{n}"])
+  saved = preferring(patterns, both[0])
+  earlier = Vocabulary(commands, saved)
+  targets = numbered("dst#", 2_000, 4).join("|")
+
+  earlier.shorten(both[0]) == "cop <from> <to>"
+    and earlier.shorten(both[1]) == "com <from> <to>"
+    and compare(earlier, earlier).is_empty()
+    and compare(earlier, Vocabulary(commands, saved[1..]))
+      == [ambiguity("c src0000 <not:{targets}>", "c src0000 1", both)]
+}
+
 fn main() -> u8 {
   [name] = Env.args() else panic("name one vocabulary")
   is_right = match name.utf8_lossy() {
     "packages" => packages()
     "devices" => devices()
     "hosts" => hosts()
+    "copies" => copies()
     else => panic("there's no such vocabulary")
   }
 
