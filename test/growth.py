@@ -9,6 +9,7 @@ import json
 import re
 import subprocess
 import sys
+from concurrent.futures import ThreadPoolExecutor
 
 # tests/shapes.tests says how to read these. They're tried with the advice of `compare`.
 SHAPES = [
@@ -39,6 +40,16 @@ TANGLED = [
     for places in itertools.combinations(PLACES, count)
 ] + [
     ("set <a> #,show <a> <b>", [choice]) for choice in ["s # *=show <a>", "s # <any>=show <a> <b>"]
+]
+# Many values of each of several slots have a preference, for one command or for its rival.
+COMBINED_CHOICES = [
+    (f"copy {slots},compare {slots}", [f"c {typed}={name} {slots}" for name, typed in zip(names, patterns)])
+    for slots, patterns in [
+        ("<a> <b>", ["# <any>", "<any> #"]),
+        ("<a> to <b> now", ["# t <any> n", "<any> t[o] # n"]),
+        ("<a> <b> <c>", ["# <any> <any>", "<any> # <any>", "<any> <any> #"]),
+    ]
+    for names in [["copy"] * 3, ["compare"] * 3, ["copy", "compare", "copy"]]
 ]
 CALLS = {
     "expand": "expand_initials(vocabulary, command).size",
@@ -73,8 +84,9 @@ def mended(shape, has_stars):
     return f"vocabulary = mended({arguments}); revised = mended({arguments}, true)", CALLS
 
 
-def unrevised(shape, choices):
-    return f'vocabulary = given("{shape}", {json.dumps(choices)}, count)', {"compare": CALLS["compare"]}
+def unrevised(shape, choices, names):
+    setup = f'vocabulary = given("{shape}", {json.dumps(choices)}, count)'
+    return setup, {name: CALLS[name] for name in names}
 
 
 def given(shape, choices):
@@ -85,11 +97,15 @@ def given(shape, choices):
 trials = [mended(shape, has_stars) for shape in SHAPES for has_stars in ["false", "true"]]
 trials += [given(shape, []) for shape in CROSSED_SHAPES]
 trials += [given(shape, choices) for shape, choices in SAVED_CHOICES]
-trials += [unrevised(shape, choices) for shape, choices in TANGLED]
+trials += [unrevised(shape, choices, ["compare"]) for shape, choices in TANGLED]
+trials += [unrevised(shape, choices, ["shorten", "compare"]) for shape, choices in COMBINED_CHOICES]
+with ThreadPoolExecutor(2) as pool:
+    measured = list(pool.map(lambda trial: work_of_calls(*trial), trials))
+
 too_slow = [
     f"{call} took {large / small:.1f} times the work, after {setup}"
-    for setup, calls in trials
-    for call, small, large in work_of_calls(setup, calls)
+    for (setup, _), work in zip(trials, measured)
+    for call, small, large in work
     if large > MOST_GROWTH * small
 ]
 
