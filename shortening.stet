@@ -39,12 +39,14 @@ pub fn Vocabulary.shorten(self, command: Str) -> Text? {
   // How short a word can be depends on the others, so every combination is tried.
   var shortest = Map<Outcomes, Text>()
   shortest[Outcomes { made: [Progress {}], places: [0] }] = ""
+  var known = Map<Progress, Bool>()
   path = @words.path_to(id)
   proof tree.path_is_linked(@words, id)
   for done, word in path {
     invariant @are_traced(shortest, if done == 0 { root } else { path[done - 1] })
     invariant has_no_doubt(shortest, if done == 0 { root } else { path[done - 1] })
 
+    if @words.nodes[word].is_slot { @drop_hopeless(edit shortest, path[done..], edit known) }
     shortest = @extend_phrases(shortest, word)
   }
 
@@ -79,6 +81,48 @@ pub fn Vocabulary.shorten(self, command: Str) -> Text? {
 // is kept once, and `places` says which of them those values have come to. Phrases that differ in
 // that are kept apart, which decides among short forms of the same length.
 data Outcomes { made: List<Progress>, places: List<Size> }
+
+// Each slot multiplies a phrase's outcomes by the values that its preferences name. But a short
+// form has to work with any other value too, so this drops the phrases that can't, beforehand.
+fn Vocabulary.drop_hopeless(
+  self,
+  edit phrases: Map<Outcomes, Text>,
+  rest: [Id],
+  edit known: Map<Progress, Bool>,
+) {
+  phrases.retain((outcomes, _) => outcomes.made.all(progress => {
+    progress.ranks.is_empty()
+      or progress.readings.size == 1
+      or @can_finish(progress, rest, edit known)
+  }))
+}
+
+// Whether some way of typing the rest of a command runs it, with `other_value` for each slot.
+fn Vocabulary.can_finish(
+  self,
+  progress: Progress,
+  rest: [Id],
+  edit known: Map<Progress, Bool>,
+) -> Bool {
+  proved require @can_make(progress.trace()) and @words.has_all(rest) and rest.size > 0
+  decreases rest.size
+
+  outlook = @outlook(progress)
+  if known.get(outlook) is some(answer) { return answer }
+  node = @words.nodes[rest[0]]
+  (options, slots) = (@words.next_words(progress.readings), @words.next_slots(progress.readings))
+
+  // The longest forms are the likeliest to work.
+  forms: List<Text> = if node.is_slot { [other_value] } else { node.forms().reversed() }
+  answer = forms.any(typed => {
+    next = @advance(progress, options, slots, typed)
+    if rest.size == 1 { return @conclude(next) == :command(node.phrase) }
+    next.reaches(rest[0]) and @can_finish(next, rest[1..], edit known)
+  })
+
+  known[outlook] = answer
+  answer
+}
 
 // Follows each phrase with each way of typing a word. Phrases that have the same outcomes are
 // interchangeable, so only the shortest of them is kept.
