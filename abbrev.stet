@@ -16,7 +16,7 @@ part proofs/mending
 
 import ./hazards as danger { Hazard }
 import ./pattern { Forms, Pattern, WordSet }
-import ./preferences as preferring { Preferences, Rank }
+import ./preferences as preferring { Preferences, Rank, Shortlists }
 import ./tree { Id, Tree, root }
 
 pub type MinLength = tree.MinLength
@@ -268,7 +268,7 @@ fn Vocabulary.advance(
 // for each of thousands of words or values.
 fn Vocabulary.outlook(self, progress: Progress) -> Progress {
   proved require @can_make(progress.trace())
-  claim @go_on_alike(progress.trace(), result.trace())
+  claim result.trace() == @outlook_of(progress.trace())
 
   if progress.readings.is_empty() { return progress }
   readings = progress.readings.filter(id => @words.has_children(id))
@@ -305,6 +305,47 @@ fn Vocabulary.options_by_word(self, progress: Progress, slots: [Id]) -> Map<Text
   }
 
   options
+}
+
+// Returns a phrase's preferences by the values that they could cover next, if a slot may follow.
+fn Vocabulary.shortlists(self, progress: Progress, slots: [Id]) -> Shortlists? {
+  proved require @can_make(progress.trace())
+  claim if result is some(lists) {
+    not slots.is_empty() and @preferences.are_shortlisted(progress.ranks, progress.matched, lists)
+  }
+
+  if slots.is_empty() or progress.ranks.is_empty() { return none }
+  @preferences.shortlists(progress.ranks, progress.matched)
+}
+
+// Reads one of the many words that are tried after a phrase. If it can only be a value, that takes
+// just the preferences on its shortlist.
+fn Vocabulary.try_word(
+  self,
+  progress: Progress,
+  options: [Id],
+  slots: [Id],
+  shortlists: Shortlists?,
+  typed: Str,
+) -> Progress {
+  proved require @can_make(progress.trace()) and typed.size > 0
+  proved require slots == @words.slots_of(progress.readings)
+  proved require options == @words.filed_under(@words.children_of(progress.readings), typed)
+  proved require if shortlists is some(lists) {
+    not slots.is_empty() and @preferences.are_shortlisted(progress.ranks, progress.matched, lists)
+  }
+
+  claim result.trace() == @step(progress.trace(), typed)
+
+  proof entry_is_enough(self, progress.trace(), typed)
+  if options.is_empty() and shortlists is some(lists) {
+    narrowed = Progress { ..progress, ranks: lists.get(typed) }
+    proof shortlist_is_enough(self, progress, narrowed, lists, typed)
+    proof entry_is_enough(self, narrowed.trace(), typed)
+    return @advance(narrowed, options, slots, typed)
+  }
+
+  @advance(progress, options, slots, typed)
 }
 
 fn add_values(edit options: Map<Text, List<Id>>, values: [Text]) {

@@ -193,6 +193,14 @@ fn longer_endings(
   claim walk.has_longer_endings(result) and are_known(earlier, later, known)
 
   outlook = Pair { earlier: earlier.outlook(pair.earlier), later: later.outlook(pair.later) }
+  spec ahead = outlook.walk(earlier, later)
+  prove every endings: List<Ending> {
+    ahead.has_longer_endings(endings) == walk.has_longer_endings(endings)
+  } by {
+    outlook_has_the_endings(walk, endings)
+  }
+
+  proof dead_end_has_no_endings(ahead)
   if outlook.earlier.readings.is_empty() { return [] }
   if known.get(outlook) is some(endings) { return endings }
   if links.are_in_step(earlier, later, outlook) {
@@ -277,6 +285,8 @@ fn next_pairs(earlier: Vocabulary, later: Vocabulary, pair: Pair) -> (Map<Pair, 
 
   earlier_slots = earlier.words.next_slots(pair.earlier.readings)
   later_slots = later.words.next_slots(pair.later.readings)
+  earlier_lists = earlier.shortlists(pair.earlier, earlier_slots)
+  later_lists = later.shortlists(pair.later, later_slots)
   later_options = later.options_by_word(pair.later, later_slots)
   var earlier_options = earlier.options_by_word(pair.earlier, earlier_slots)
 
@@ -293,13 +303,17 @@ fn next_pairs(earlier: Vocabulary, later: Vocabulary, pair: Pair) -> (Map<Pair, 
         or any _, forms in groups { forms.has(form) }
     }
 
-    proof entry_is_enough(earlier, walk.before, typed)
-    proof entry_is_enough(later, walk.after, typed)
-    progress = earlier.advance(pair.earlier, options, earlier_slots, typed)
+    progress = earlier.try_word(pair.earlier, options, earlier_slots, earlier_lists, typed)
     if progress.readings.is_empty() { continue }
     next = Pair {
       earlier: progress,
-      later: later.advance(pair.later, later_options.get(typed) else [], later_slots, typed),
+      later: later.try_word(
+        pair.later,
+        later_options.get(typed) else [],
+        later_slots,
+        later_lists,
+        typed,
+      ),
     }
 
     prove walk.can_try(typed)

@@ -280,6 +280,7 @@ fn in_both(short: [Rank], long: [Rank]) -> List<Rank> {
 // Returns the rules that could cover a phrase with more words than this.
 pub fn Preferences.unfinished(self, ranks: [Rank], word_count: Size) -> List<Rank> {
   proved require @has_all(ranks)
+  claim result == ranks.filter(rank => @is_unfinished(rank, word_count))
 
   ranks.filter(rank => @rules[rank].typed.is_open or word_count < @rules[rank].path.size)
 }
@@ -331,6 +332,51 @@ pub fn Preferences.forms_at(self, ranks: [Rank], at: Size) -> List<Text> {
   }
 
   forms
+}
+
+// Some rules, filed by the words that they could cover at one position.
+pub type Shortlists { general: List<Rank> = [], by_form: Map<Text, List<Rank>> = Map() }
+
+// The index can't tell which of a slot's rules are among these. So this is for trying many values
+// after one phrase, without going through all of its rules for each.
+pub fn Preferences.shortlists(self, ranks: [Rank], at: Size) -> Shortlists {
+  proved require @has_all(ranks)
+  claim @are_shortlisted(ranks, at, result)
+
+  var lists = Shortlists {}
+  for done, rank in ranks {
+    invariant @are_shortlisted(ranks[..done], at, lists)
+
+    if @rules[rank].typed.words.get(at) is some(set) and not set.is_negated {
+      spec before = lists
+      for count, form in set.forms {
+        invariant every typed: Text {
+          every other: Rank {
+            lists.have(typed, other)
+              == (before.have(typed, other) or (other == rank and set.forms[..count].has(typed)))
+          }
+        }
+
+        lists.by_form.get_or_insert(form, []).push(rank)
+      }
+    } else {
+      lists.general.push(rank)
+    }
+  }
+
+  lists
+}
+
+// Returns the rules that could cover this word, weakest first.
+pub fn Shortlists.get(self, typed: Str) -> List<Rank> {
+  claim is_rising(result) and every rank: Rank { result.has(rank) == @have(typed, rank) }
+
+  var ranks = @general + (@by_form.get(typed) else [])
+  spec found = ranks
+  ranks.sort()
+  ranks.dedup()
+  prove every rank: Rank { ranks.has(rank) == found.has(rank) }
+  ranks
 }
 
 // Narrows the readings of a phrase that has this many words. Each rule gets a turn, from the

@@ -117,6 +117,8 @@ fn Vocabulary.can_finish(
   answer = forms.any(typed => {
     next = @advance(progress, options, slots, typed)
     if rest.size == 1 { return @conclude(next) == :command(node.phrase) }
+
+    // allow(deep-input): each call has one word fewer of a command.
     next.reaches(rest[0]) and @can_finish(next, rest[1..], edit known)
   })
 
@@ -266,6 +268,7 @@ fn Vocabulary.after_values(self, outcomes: [Progress], slot: Id) -> List<Progres
 
     slots = @words.next_slots(progress.readings)
     by_word = @options_by_word(progress, slots)
+    shortlists = @shortlists(progress, slots)
     spec earlier = after
     for typed, options in by_word {
       invariant every next in after {
@@ -281,11 +284,10 @@ fn Vocabulary.after_values(self, outcomes: [Progress], slot: Id) -> List<Progres
         }
       }
 
-      proof entry_is_enough(self, progress.trace(), typed)
       proof full_word_leaves_no_doubt(self, progress.trace(), slot, typed)
       prove options == @words.filed_under(@words.children_of(progress.readings), typed)
       if @words.captures(options, slot, typed) { continue }
-      next = @advance(progress, options, slots, typed)
+      next = @try_word(progress, options, slots, shortlists, typed)
       if not next.reaches(slot) { return none }
       after.add(next)
     }

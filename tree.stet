@@ -312,9 +312,9 @@ pub fn Tree.next_words(self, ids: [Id]) -> List<Id> {
 }
 
 pub fn Tree.has_children(self, id: Id) -> Bool {
-  proved require id < @nodes.size
+  claim result == @is_parent(id)
 
-  not @nodes[id].children.is_empty()
+  @nodes.get(id) is some(node) and not node.children.is_empty()
 }
 
 // Returns the slots that may follow any of these.

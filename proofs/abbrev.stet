@@ -357,9 +357,76 @@ spec fn Vocabulary.expects_value(self, trace: Trace) -> Bool {
   not @words.slots_of(trace.readings).is_empty()
 }
 
-// Whether each word takes two traces to the same one.
-spec fn Vocabulary.go_on_alike(self, trace: Trace, other: Trace) -> Bool {
-  every typed: Text { @step(trace, typed) == @step(other, typed) }
+// What `outlook` returns.
+spec fn Vocabulary.outlook_of(self, trace: Trace) -> Trace {
+  opaque
+  if trace.readings.is_empty() { return trace }
+  readings = trace.readings.filter(id => @words.is_parent(id))
+  if readings.is_empty() {
+    return Trace { matched: trace.matched, readings: [], hazards: [], near_misses: [], ranks: [] }
+  }
+
+  Trace {
+    matched: trace.matched,
+    readings,
+    hazards: trace.hazards.filter(hazard => @words.is_parent(hazard.reading)),
+    near_misses: [],
+    ranks: trace.ranks.filter(rank => @preferences.is_unfinished(rank, trace.matched)),
+  }
+}
+
+proof fn outlook_is_enough(vocabulary: Vocabulary, trace: Trace, typed: [u8]) {
+  (words, outlook) = (vocabulary.words, vocabulary.outlook_of(trace))
+  claim vocabulary.step(outlook, typed) == vocabulary.step(trace, typed)
+
+  if not trace.readings.is_empty() {
+    readings = words.readings_after(trace.readings, typed)
+    tree.only_parents_are_followed(words, trace.readings)
+    if outlook.readings.is_empty() {
+      prove words.children_of(trace.readings).is_empty() and readings.is_empty()
+      hazards =
+        danger.advanced(words, trace.hazards, trace.matched, typed, readings, words.nodes.size)
+      prove hazards.size == 0 or hazards.has(hazards[0])
+      prove hazards.is_empty()
+    } else {
+      danger.only_parents_pass_hazards_on(
+        words, trace.hazards, trace.matched, typed, readings, words.nodes.size,
+      )
+      preferring.only_unfinished_are_admitted(
+        vocabulary.preferences, trace.ranks, trace.matched, typed, readings,
+      )
+    }
+  }
+}
+
+proof fn shortlist_is_enough(
+  vocabulary: Vocabulary,
+  progress: Progress,
+  narrowed: Progress,
+  lists: Shortlists,
+  typed: Text,
+) {
+  (preferences, trace) = (vocabulary.preferences, progress.trace())
+
+  require vocabulary.can_make(trace),
+    preferences.are_shortlisted(progress.ranks, progress.matched, lists)
+  require narrowed == Progress { ..progress, ranks: narrowed.ranks },
+    preferring.is_rising(narrowed.ranks)
+  require every rank: Rank { narrowed.ranks.has(rank) == lists.have(typed, rank) }
+
+  claim vocabulary.can_make(narrowed.trace())
+  claim trace.readings.is_empty()
+    or vocabulary.step(narrowed.trace(), typed) == vocabulary.step(trace, typed)
+
+  readings = vocabulary.words.readings_after(trace.readings, typed)
+  preferring.only_shortlisted_are_admitted(
+    preferences,
+    trace.ranks,
+    narrowed.trace().ranks,
+    trace.matched,
+    typed,
+    readings,
+  )
 }
 
 // What `options_by_word` returns.

@@ -285,6 +285,29 @@ proof fn dead_end(walk: Walk, phrase: [Text]) {
   if phrase.size > 0 { dead_end(walk.step(phrase[0]), phrase[1..]) }
 }
 
+spec fn Walk.outlook(self) -> Walk {
+  Walk { ..self, before: @earlier.outlook_of(@before), after: @later.outlook_of(@after) }
+}
+
+proof fn outlook_has_the_endings(walk: Walk, endings: [Ending]) {
+  claim walk.outlook().has_longer_endings(endings) == walk.has_longer_endings(endings)
+
+  prove every form: Text { identical(walk.outlook().step(form), walk.step(form)) } by {
+    outlook_is_enough(walk.earlier, walk.before, form)
+    outlook_is_enough(walk.later, walk.after, form)
+  }
+}
+
+proof fn dead_end_has_no_endings(walk: Walk) {
+  claim if walk.before.readings.is_empty() { walk.has_longer_endings([]) }
+
+  if walk.before.readings.is_empty() {
+    prove every phrase: List<Text> { not walk.steps(phrase).is_broken() } by {
+      dead_end(walk, phrase)
+    }
+  }
+}
+
 proof fn no_entry_is_no_match(vocabulary: Vocabulary, trace: Trace, form: Text) {
   words = vocabulary.words
   options = words.children_of(trace.readings)

@@ -146,3 +146,38 @@ pub proof fn plain_readings_ignore_typing(
     plain_readings_ignore_typing(words, before, at, a, b, readings, end - 1)
   }
 }
+
+// Only the hazards of parents are passed on.
+pub proof fn only_parents_pass_hazards_on(
+  words: Tree,
+  before: [Hazard],
+  at: Int,
+  typed: [u8],
+  readings: [Id],
+  end: Int,
+) {
+  require not readings.has(tree.root)
+  decreases end
+
+  kept = before.filter(hazard => words.is_parent(hazard.reading))
+  claim advanced(words, kept, at, typed, readings, end)
+    == advanced(words, before, at, typed, readings, end)
+
+  if 0 < end <= words.nodes.size {
+    only_parents_pass_hazards_on(words, before, at, typed, readings, end - 1)
+    if end > 1 {
+      parent = words.nodes[end - 1].parent
+      prove words.is_parent(parent)
+      parent_keeps_its_hazard(words, before, parent)
+    }
+  }
+}
+
+proof fn parent_keeps_its_hazard(words: Tree, hazards: [Hazard], parent: Id) {
+  require words.is_parent(parent)
+  decreases hazards.size
+  claim hazard_of(hazards.filter(hazard => words.is_parent(hazard.reading)), parent)
+    == hazard_of(hazards, parent)
+
+  if hazards.size > 0 { parent_keeps_its_hazard(words, hazards[1..], parent) }
+}

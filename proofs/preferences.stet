@@ -121,6 +121,70 @@ pub spec fn Preferences.admitted(
   before.filter(rank => @admits(rank, at, typed, readings))
 }
 
+pub spec fn Preferences.is_unfinished(self, rank: Int, word_count: Int) -> Bool {
+  0 <= rank < @rules.size and (@rules[rank].typed.is_open or word_count < @rules[rank].path.size)
+}
+
+pub proof fn only_unfinished_are_admitted(
+  preferences: Preferences,
+  ranks: [Int],
+  at: Int,
+  typed: [u8],
+  readings: [Id],
+) {
+  unfinished = ranks.filter(rank => preferences.is_unfinished(rank, at))
+  claim preferences.admitted(unfinished, at, typed, readings)
+    == preferences.admitted(ranks, at, typed, readings)
+
+  prove unfinished.filter(rank => preferences.admits(rank, at, typed, readings))
+    == ranks.filter(rank => preferences.admits(rank, at, typed, readings))
+}
+
+pub proof fn only_shortlisted_are_admitted(
+  preferences: Preferences,
+  ranks: [Int],
+  short: [Int],
+  at: Int,
+  typed: [u8],
+  readings: [Id],
+) {
+  require is_rising(ranks), is_rising(short), every rank in short { ranks.has(rank) }
+  require every rank in ranks { short.has(rank) or preferences.leave_out(rank, at, typed) }
+
+  (few, all) = (
+    preferences.admitted(short, at, typed, readings),
+    preferences.admitted(ranks, at, typed, readings),
+  )
+  claim few == all
+
+  prove every rank in few { all.has(rank) }
+  prove every rank in all { few.has(rank) }
+  same_members_sorted<Int>(few, all, (a, b) => a < b)
+}
+
+spec fn Shortlists.under_form(self, form: Text) -> [Rank] { @by_form.get(form) else [] }
+
+pub spec fn Shortlists.have(self, typed: Text, rank: Rank) -> Bool {
+  @general.has(rank) or @under_form(typed).has(rank)
+}
+
+// Whether a rule has only certain forms at this position, and this isn't one of them.
+pub spec fn Preferences.leave_out(self, rank: Int, at: Int, typed: [u8]) -> Bool {
+  0 <= rank < @rules.size
+    and 0 <= at < @rules[rank].typed.words.size
+    and not @rules[rank].typed.words[at].is_negated
+    and not @rules[rank].typed.words[at].forms.has(typed)
+}
+
+// What `shortlists` returns.
+pub spec fn Preferences.are_shortlisted(self, ranks: [Rank], at: Int, lists: Shortlists) -> Bool {
+  every typed: Text {
+    every rank: Rank {
+      lists.have(typed, rank) == (ranks.has(rank) and not @leave_out(rank, at, typed))
+    }
+  }
+}
+
 // Whether a rule applies after every word of a phrase.
 pub spec fn Preferences.applies(self, words: Tree, rank: Int, phrase: tree.Phrase) -> Bool {
   if phrase.size == 0 or not 0 <= rank < @rules.size { return false }

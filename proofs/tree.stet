@@ -38,6 +38,26 @@ pub spec fn Tree.slots_of(self, ids: [Id]) -> [Id] {
   @slots_of(ids[..ids.size - 1]) + if @slot_by_parent.get(id) is some(slot) { [slot] } else { [] }
 }
 
+pub spec fn Tree.is_parent(self, id: Id) -> Bool {
+  id < @nodes.size and @nodes[id].children.size > 0
+}
+
+pub proof fn only_parents_are_followed(words: Tree, ids: [Id]) {
+  decreases ids.size
+
+  parents = ids.filter(id => words.is_parent(id))
+  claim words.children_of(parents) == words.children_of(ids)
+  claim words.slots_of(parents) == words.slots_of(ids)
+
+  if ids.last() is some(last) {
+    start = ids[..ids.size - 1]
+    only_parents_are_followed(words, start)
+    prove parents
+      == start.filter(id => words.is_parent(id)) + if words.is_parent(last) { [last] } else { [] }
+    prove words.is_parent(last) or not words.slot_by_parent.has(last)
+  }
+}
+
 // The ids that are below some end, from the lowest.
 spec fn in_order(ids: [Id], end: Size) -> [Id] {
   decreases end

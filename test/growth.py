@@ -51,6 +51,12 @@ COMBINED_CHOICES = [
     ]
     for names in [["copy"] * 3, ["compare"] * 3, ["copy", "compare", "copy"]]
 ]
+# If the short form leans on such preferences, or the revision is among them, each pair of values is
+# tried. That's all that may grow.
+PAIRED_CHOICES = [
+    ("copy <a> <b>,compare <a> <b>", [f"{typed} # <any>=copy <a> <b>", f"{typed} <any> #={name} <a> <b>"])
+    for typed, name in [("c[opy]", "copy"), ("c", "compare")]
+]
 CALLS = {
     "expand": "expand_initials(vocabulary, command).size",
     "shorten": "vocabulary.shorten(command) is some(_)",
@@ -89,25 +95,28 @@ def unrevised(shape, choices, names):
     return setup, {name: CALLS[name] for name in names}
 
 
-def given(shape, choices):
-    arguments = f'"{shape}", {json.dumps(choices)}, count'
+def given(shape, choices, count="count"):
+    arguments = f'"{shape}", {json.dumps(choices)}, {count}'
     return f"vocabulary = given({arguments}); revised = given({arguments}, true)", CALLS
 
 
-trials = [mended(shape, has_stars) for shape in SHAPES for has_stars in ["false", "true"]]
-trials += [given(shape, []) for shape in CROSSED_SHAPES]
-trials += [given(shape, choices) for shape, choices in SAVED_CHOICES]
-trials += [unrevised(shape, choices, ["compare"]) for shape, choices in TANGLED]
-trials += [unrevised(shape, choices, ["shorten", "compare"]) for shape, choices in COMBINED_CHOICES]
-with ThreadPoolExecutor(2) as pool:
-    measured = list(pool.map(lambda trial: work_of_calls(*trial), trials))
+def too_slow(trials, most_growth):
+    with ThreadPoolExecutor(2) as pool:
+        measured = list(pool.map(lambda trial: work_of_calls(*trial), trials))
 
-too_slow = [
-    f"{call} took {large / small:.1f} times the work, after {setup}"
-    for (setup, _), work in zip(trials, measured)
-    for call, small, large in work
-    if large > MOST_GROWTH * small
-]
+    return [
+        f"{call} took {large / small:.1f} times the work, after {setup}"
+        for (setup, _), work in zip(trials, measured)
+        for call, small, large in work
+        if large > most_growth * small
+    ]
 
-if too_slow:
-    sys.exit("\n".join(too_slow))
+
+linear = [mended(shape, has_stars) for shape in SHAPES for has_stars in ["false", "true"]]
+linear += [given(shape, []) for shape in CROSSED_SHAPES]
+linear += [given(shape, choices) for shape, choices in SAVED_CHOICES]
+linear += [unrevised(shape, choices, ["compare"]) for shape, choices in TANGLED]
+linear += [unrevised(shape, choices, ["shorten", "compare"]) for shape, choices in COMBINED_CHOICES]
+square = [given(shape, choices, "count / 5") for shape, choices in PAIRED_CHOICES]
+if failures := too_slow(linear, MOST_GROWTH) + too_slow(square, MOST_GROWTH**2):
+    sys.exit("\n".join(failures))
