@@ -269,6 +269,7 @@ fn Vocabulary.advance(
 fn Vocabulary.outlook(self, progress: Progress) -> Progress {
   proved require @can_make(progress.trace())
   claim result.trace() == @outlook_of(progress.trace())
+  claim @is_orderly(result.trace())
 
   if progress.readings.is_empty() { return progress }
   readings = progress.readings.filter(id => @words.has_children(id))

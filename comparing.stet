@@ -70,7 +70,8 @@ pub fn compare(earlier: Vocabulary, later: Vocabulary) -> List<Break> {
   claim every found in result { found.is_true(earlier, later) }
 
   var known = Map<Pair, List<Ending>>()
-  endings = broken_endings(earlier, later, links_between(earlier, later), Pair {}, edit known)
+  links = links_between(earlier, later)
+  endings = broken_endings(earlier, later, links, Pair {}, edit known)
   spec all = endings
   breaks =
     endings.sorted_by(ending => ending.change.was).map(ending => break_for(earlier, later, ending))
@@ -204,6 +205,7 @@ fn longer_endings(
   if outlook.earlier.readings.is_empty() { return [] }
   if known.get(outlook) is some(endings) { return endings }
   if links.are_in_step(earlier, later, outlook) {
+    proof in_step_has_no_endings(ahead, links)
     known[outlook] = []
     return []
   }

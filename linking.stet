@@ -21,26 +21,37 @@ fn links_between(earlier: Vocabulary, later: Vocabulary) -> Links {
   }
 
   // A word comes after its parent, so its children are settled before it is.
-  for id, node in reverse earlier.words.nodes {
-    counterpart = links.counterparts.get(id) else continue
-    if links.match_up(node.children, later.words.nodes[counterpart].children)
-        and node.children.all(child => links.keep_word(earlier, later, child)) {
-      links.intact.add(id)
-    }
+  for id in reverse 0..earlier.words.nodes.size {
+    invariant links.are_between(earlier, later)
+
+    if links.keep_children(earlier, later, id) { links.intact.add(id) }
   }
 
   links
 }
 
+fn Links.keep_children(self, earlier: Vocabulary, later: Vocabulary, id: Id) -> Bool {
+  claim if result and are_merged(earlier, later, @merged) { @have_children(earlier, later, id) }
+
+  counterpart = @counterparts.get(id) else return false
+  children = earlier.words.nodes[id].children
+  @match_up(children, later.words.nodes[counterpart].children)
+    and children.all(child => @keep_word(earlier, later, child))
+}
+
 // Whether nothing has changed under the earlier words, and the later ones are their counterparts.
 fn Links.match_up(self, ids: [Id], later_ids: [Id]) -> Bool {
+  claim if result { @pair_up(ids, later_ids) }
+
   ids.size == later_ids.size
-    and ids.all(id => @intact.has(id))
+    and ids.all(id => @intact.has(id) and @counterparts.has(id))
     and ids.filter_map(id => @counterparts.get(id)).sorted() == later_ids
 }
 
 // Whether a word's counterpart is matched as it is, and is the same command if it was one.
 fn Links.keep_word(self, earlier: Vocabulary, later: Vocabulary, id: Id) -> Bool {
+  claim if result and are_merged(earlier, later, @merged) { @have_twin(earlier, later, id) }
+
   counterpart = @counterparts.get(id) else return false
   node = earlier.words.nodes[id]
   node.is_matched_like(later.words.nodes[counterpart])
@@ -50,6 +61,9 @@ fn Links.keep_word(self, earlier: Vocabulary, later: Vocabulary, id: Id) -> Bool
 // Whether a phrase has got to the same place in both vocabularies, and all that lies ahead of it is
 // the same. Then no more words can break it.
 fn Links.are_in_step(self, earlier: Vocabulary, later: Vocabulary, pair: Pair) -> Bool {
+  proved require earlier.is_orderly(pair.earlier.trace()) and later.is_orderly(pair.later.trace())
+  claim if result { pair.walk(earlier, later).is_in_step(self) }
+
   (before, after) = (pair.earlier, pair.later)
 
   // Before the first word, a progress doesn't list its preferences.

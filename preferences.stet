@@ -1,6 +1,6 @@
 // Chooses among the candidates of a phrase that would otherwise be ambiguous.
 
-part rules/preferences, proofs/preferences, proofs/adding
+part rules/preferences, proofs/preferences, proofs/adding, proofs/mirroring
 
 import json { Json }
 import ./pattern { Pattern, WordSet }
@@ -296,9 +296,14 @@ pub fn Preferences.go_on_like(
   counterparts: Map<Id, Id>,
 ) -> Bool {
   proved require @has_all(ranks) and others.has_all(other_ranks)
+  claim if result { @mirror(ranks, others, other_ranks, at, counterparts) }
 
   if ranks.size != other_ranks.size { return false }
   for place, rank in ranks {
+    invariant every done in 0..place {
+      @rules[ranks[done]].mirrors(others.rules[other_ranks[done]], at, counterparts)
+    }
+
     if not @rules[rank].goes_on_like(others.rules[other_ranks[place]], at, counterparts) {
       return false
     }
@@ -309,6 +314,7 @@ pub fn Preferences.go_on_like(
 
 fn Rule.goes_on_like(self, other: Rule, from: Size, counterparts: Map<Id, Id>) -> Bool {
   proved require @path.size == @typed.words.size and other.path.size == other.typed.words.size
+  claim if result { @mirrors(other, from, counterparts) }
 
   if @path.size != other.path.size or @typed.is_open != other.typed.is_open { return false }
   for at, id in @path {

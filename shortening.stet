@@ -38,16 +38,15 @@ pub fn Vocabulary.shorten(self, command: Str) -> Text? {
 
   // How short a word can be depends on the others, so every combination is tried.
   var shortest = Map<Outcomes, Text>()
-  shortest[Outcomes { made: [Progress {}], places: [0] }] = ""
+  shortest[Outcomes([Progress {}])] = ""
   var known = Map<Progress, Bool>()
   path = @words.path_to(id)
   proof tree.path_is_linked(@words, id)
-  for done, word in path {
+  for done in 0..path.size {
     invariant @are_traced(shortest, if done == 0 { root } else { path[done - 1] })
     invariant has_no_doubt(shortest, if done == 0 { root } else { path[done - 1] })
 
-    if @words.nodes[word].is_slot { @drop_hopeless(edit shortest, path[done..], edit known) }
-    shortest = @extend_phrases(shortest, word)
+    shortest = @extend_phrases(shortest, path[done..], edit known)
   }
 
   wanted = Expansion.command(@words.nodes[id].phrase)
@@ -82,19 +81,69 @@ pub fn Vocabulary.shorten(self, command: Str) -> Text? {
 // that are kept apart, which decides among short forms of the same length.
 data Outcomes { made: List<Progress>, places: List<Size> }
 
-// Each slot multiplies a phrase's outcomes by the values that its preferences name. But a short
-// form has to work with any other value too, so this drops the phrases that can't, beforehand.
-fn Vocabulary.drop_hopeless(
+fn Outcomes.new(take made: List<Progress>) -> Outcomes {
+  Outcomes { places: List.filled_by(made.size, place => place), made }
+}
+
+// Keeps the first progress with each key, in place of the others that have it.
+fn Outcomes.merged_by(take self, keys: [Progress]) -> Outcomes {
+  proved require keys.size == @made.size
+  claim are_merged_by(@made, keys, result.made)
+
+  if keys.size == 1 { return self }
+  var made = List<Progress>(), moved = List<Size>(), by_key = Map<Progress, Size>()
+  for done, key in keys {
+    invariant every progress in made { @made.has(progress) }
+    invariant every at in 0..done { by_key.has(keys[at]) }
+    invariant every known, _ in by_key { has_first(@made, keys, made, known) }
+
+    if by_key.get(key) is some(place) {
+      moved.push(place)
+    } else {
+      by_key[key] = made.size
+      moved.push(made.size)
+      made.push(@made[done])
+    }
+  }
+
+  Outcomes { made, places: @places.map(place => moved[place]) }
+}
+
+// Puts the next progress in place of each one.
+fn Outcomes.moved_to(self, next: [Progress]) -> Outcomes {
+  claim every progress: Progress { result.made.has(progress) == next.has(progress) }
+
+  Outcomes { made: next, places: @places }.merged_by(next)
+}
+
+// Outcomes with the same outlook go on alike, so only one of them has to be followed.
+fn Vocabulary.samples_of(self, outcomes: Outcomes) -> Outcomes {
+  proved require @can_make_all(outcomes.made)
+  claim @are_samples(outcomes.made, result.made)
+
+  outcomes.merged_by(outcomes.made.map(progress => @outlook(progress)))
+}
+
+// Whether no way of typing the rest of a command could work with every value. Each slot multiplies
+// a phrase's outcomes by the values that its preferences name, so it pays to find that out first.
+fn Vocabulary.is_hopeless(
   self,
-  edit phrases: Map<Outcomes, Text>,
+  outcomes: [Progress],
   rest: [Id],
   edit known: Map<Progress, Bool>,
-) {
-  phrases.retain((outcomes, _) => outcomes.made.all(progress => {
-    progress.ranks.is_empty()
-      or progress.readings.size == 1
-      or @can_finish(progress, rest, edit known)
-  }))
+) -> Bool {
+  proved require @can_make_all(outcomes) and @words.has_all(rest) and rest.size > 0
+  claim if result {
+    any progress in outcomes { progress.readings.size != 1 }
+  }
+
+  for progress in outcomes {
+    // With no preferences there's nothing to multiply, and with no doubt the full words will do.
+    if progress.ranks.is_empty() or progress.readings.size == 1 { continue }
+    if not @can_finish(progress, rest, edit known) { return true }
+  }
+
+  false
 }
 
 // Whether some way of typing the rest of a command runs it, with `other_value` for each slot.
@@ -111,30 +160,42 @@ fn Vocabulary.can_finish(
   if known.get(outlook) is some(answer) { return answer }
   node = @words.nodes[rest[0]]
   (options, slots) = (@words.next_words(progress.readings), @words.next_slots(progress.readings))
+  forms: List<Text> = if node.is_slot { [other_value] } else { node.forms() }
+  var works = false
 
   // The longest forms are the likeliest to work.
-  forms: List<Text> = if node.is_slot { [other_value] } else { node.forms().reversed() }
-  answer = forms.any(typed => {
+  for _, typed in reverse forms {
     next = @advance(progress, options, slots, typed)
-    if rest.size == 1 { return @conclude(next) == :command(node.phrase) }
+    prove next.trace() == @step(progress.trace(), typed)
+    works = if rest.size == 1 {
+      @conclude(next) == :command(node.phrase)
+    } else {
+      // allow(deep-input): each call has one word fewer of a command.
+      next.reaches(rest[0]) and @can_finish(next, rest[1..], edit known)
+    }
 
-    // allow(deep-input): each call has one word fewer of a command.
-    next.reaches(rest[0]) and @can_finish(next, rest[1..], edit known)
-  })
+    if works { break }
+  }
 
-  known[outlook] = answer
-  answer
+  known[outlook] = works
+  works
 }
 
-// Follows each phrase with each way of typing a word. Phrases that have the same outcomes are
-// interchangeable, so only the shortest of them is kept.
-fn Vocabulary.extend_phrases(self, phrases: Map<Outcomes, Text>, word: Id) -> Map<Outcomes, Text> {
-  proved require 0 < word < @words.nodes.size
-  spec parent = @words.nodes[word].parent
+// Follows each phrase with each way of typing the first of the words that are left. Phrases that
+// have the same outcomes are interchangeable, so only the shortest of them is kept.
+fn Vocabulary.extend_phrases(
+  self,
+  phrases: Map<Outcomes, Text>,
+  rest: [Id],
+  edit known: Map<Progress, Bool>,
+) -> Map<Outcomes, Text> {
+  proved require rest.size > 0 and rest[0] != root and @words.has_all(rest)
+  spec parent = @words.nodes[rest[0]].parent
   proved require @are_traced(phrases, parent) and has_no_doubt(phrases, parent)
-  claim @are_traced(result, word) and has_no_doubt(result, word)
+  claim @are_traced(result, rest[0]) and has_no_doubt(result, rest[0])
 
   var extended = Map<Outcomes, Text>()
+  word = rest[0]
   node = @words.nodes[word]
   forms: List<Text> = if node.is_slot { [node.name] } else { node.forms() }
   spec full = if node.is_slot { node.name } else { node.spellings[0] }
@@ -145,12 +206,10 @@ fn Vocabulary.extend_phrases(self, phrases: Map<Outcomes, Text>, word: Id) -> Ma
       if only_reach(key.made, parent) and not _rest.has(key) { has_no_doubt(extended, word) }
     }
 
+    if node.is_slot and @is_hopeless(outcomes.made, rest, edit known) { continue }
     spec had_one = has_no_doubt(extended, word)
-
-    // Outcomes with the same outlook go on alike, so only one of them is followed.
-    (samples, sample_places) = first_of_each(outcomes.made, progress => @outlook(progress))
-    places = outcomes.places.map(place => sample_places[place])
-    options = samples.map(progress => @words.next_words(progress.readings))
+    samples = @samples_of(outcomes)
+    options = samples.made.map(progress => @words.next_words(progress.readings))
     for done, typed in forms {
       invariant @are_traced(extended, word)
       invariant if had_one or (only_reach(outcomes.made, parent) and forms[..done].has(full)) {
@@ -158,40 +217,24 @@ fn Vocabulary.extend_phrases(self, phrases: Map<Outcomes, Text>, word: Id) -> Ma
       }
 
       prove pattern.is_form(typed) and (node.is_slot or pattern.is_small(typed))
-      next = if node.is_slot {
-        made = @after_values(samples, word) else continue
-        Outcomes { places: List.filled_by(made.size, place => place), made }
+      after = if node.is_slot {
+        @after_values(samples.made, word)
       } else {
-        after = @after_word(samples, options, word, typed) else continue
-        (made, after_places) = first_of_each(after, progress => progress)
-        Outcomes { made, places: places.map(place => after_places[place]) }
+        @after_word(samples.made, options, word, typed)
       }
 
+      made = after else continue
+      next = if node.is_slot { Outcomes(made) } else { samples.moved_to(made) }
+      prove every progress: Progress { next.made.has(progress) == made.has(progress) }
+      proof same_outcomes(self, samples.made, made, next.made, word)
       longer: Text = if phrase.is_empty() { typed } else { "{phrase} {typed}" }
-      proof outcomes_grow(self, outcomes.made, next.made, phrase, typed, longer, word)
+      proof outcomes_grow(self, outcomes.made, samples.made, next.made, phrase, typed, longer, word)
       edit best = extended.get_or_insert(next, longer)
       if longer.char_count() < best.char_count() { best = longer }
     }
   }
 
   extended
-}
-
-// Returns the first progress with each key, and for each progress, the place of its key among
-// those.
-fn first_of_each(
-  outcomes: [Progress],
-  key: fn(Progress) -> Progress,
-) -> (List<Progress>, List<Size>) {
-  if outcomes.size == 1 { return (outcomes, [0]) }
-  var firsts = List<Progress>(), places = List<Size>(), by_key = Map<Progress, Size>()
-  for progress in outcomes {
-    place = by_key.get_or_insert(key(progress), firsts.size)
-    if place == firsts.size { firsts.push(progress) }
-    places.push(place)
-  }
-
-  (firsts, places)
 }
 
 // Returns the outcomes after one way of typing a word, or none if one of them doesn't reach it.

@@ -291,7 +291,8 @@ fn is_spelling(text: Str) -> Bool {
   claim result == can_be_typed(text)
 
   proof ascii_bytes_are_chars(text)
-  has_blank = text.char_list().any(is_blank)
+  prove text.char_list() == text.chars.remaining()
+  has_blank = text.chars.any(is_blank)
   prove has_blank == any char in utf8_chars(text) { is_unseen(char) }
   pattern.is_literal(text) and not text.has_controls() and not has_blank
 }
@@ -497,9 +498,14 @@ pub fn Tree.follow_names(self, names: Str) -> Id? {
 // Pairs each word with the one that its names lead to in another tree. Where several lead to the
 // same one, the first has it.
 pub fn Tree.counterparts_in(self, other: Tree) -> Map<Id, Id> {
+  claim @is_paired(other, result)
+
   var counterparts = Map<Id, Id>(), taken = Set<Id>()
   counterparts[root] = root
   for id in 1..@nodes.size {
+    invariant @is_paired(other, counterparts)
+    invariant every done, twin in counterparts { done < id and (done == root or taken.has(twin)) }
+
     node = @nodes[id]
     parent = counterparts.get(node.parent) else continue
     found = if node.is_slot {
@@ -519,10 +525,9 @@ pub fn Tree.counterparts_in(self, other: Tree) -> Map<Id, Id> {
 
 // Whether each typed word does the same to both of these.
 pub fn Node.is_matched_like(self, other: Node) -> Bool {
-  if @is_slot or other.is_slot { return @is_slot and other.is_slot }
-  @spellings == other.spellings
-    and @min_length == other.min_length
+  @is_slot == other.is_slot
     and @is_dangerous == other.is_dangerous
+    and (@is_slot or (@spellings == other.spellings and @min_length == other.min_length))
 }
 
 // Whether two commands are written alike, but for case and their slots' names.

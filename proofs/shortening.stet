@@ -18,10 +18,60 @@ spec fn has_trace(outcomes: Set<Progress>, trace: Trace) -> Bool {
   any progress in outcomes { progress.trace() == trace }
 }
 
+spec fn has_first(all: [Progress], keys: [Progress], kept: [Progress], key: Progress) -> Bool {
+  any at, progress in all { at < keys.size and keys[at] == key and kept.has(progress) }
+}
+
+// What `merged_by` keeps.
+spec fn are_merged_by(all: [Progress], keys: [Progress], kept: [Progress]) -> Bool {
+  (every progress in kept { all.has(progress) })
+    and every key in keys { has_first(all, keys, kept, key) }
+}
+
+// What `samples_of` keeps.
+spec fn Vocabulary.are_samples(self, outcomes: [Progress], samples: [Progress]) -> Bool {
+  (every sample in samples { outcomes.has(sample) }) and every progress in outcomes {
+    any sample in samples { @outlook_of(sample.trace()) == @outlook_of(progress.trace()) }
+  }
+}
+
+proof fn samples_are_enough(
+  vocabulary: Vocabulary,
+  outcomes: [Progress],
+  samples: [Progress],
+  typed: [u8],
+  after: [Progress],
+) {
+  require vocabulary.are_samples(outcomes, samples), vocabulary.follow_on(samples, typed, after)
+  claim vocabulary.follow_on(outcomes, typed, after)
+
+  prove every progress in outcomes {
+    vocabulary.step(vocabulary.outlook_of(progress.trace()), typed)
+      == vocabulary.step(progress.trace(), typed)
+  } by {
+    outlook_is_enough(vocabulary, progress.trace(), typed)
+  }
+}
+
 // Whether a typed word takes each of some outcomes to one of the others.
 spec fn Vocabulary.follow_on(self, outcomes: [Progress], typed: [u8], after: [Progress]) -> Bool {
   every progress in outcomes {
     any next in after { next.trace() == @step(progress.trace(), typed) }
+  }
+}
+
+// Neither their order nor their repeats matter.
+proof fn same_outcomes(
+  vocabulary: Vocabulary,
+  before: [Progress],
+  after: [Progress],
+  same: [Progress],
+  word: Id,
+) {
+  require every progress: Progress { same.has(progress) == after.has(progress) }
+  claim if only_reach(after, word) { only_reach(same, word) }
+  claim every typed: Text {
+    if vocabulary.follow_on(before, typed, after) { vocabulary.follow_on(before, typed, same) }
   }
 }
 
@@ -81,6 +131,7 @@ proof fn outcomes_conclude(
 proof fn outcomes_grow(
   vocabulary: Vocabulary,
   outcomes: [Progress],
+  samples: [Progress],
   after: [Progress],
   short: [u8],
   typed: [u8],
@@ -92,13 +143,14 @@ proof fn outcomes_grow(
 
   node = vocabulary.words.nodes[word]
 
-  require vocabulary.has_outcomes(node.parent, short, outcomes)
+  require vocabulary.has_outcomes(node.parent, short, outcomes),
+    vocabulary.are_samples(outcomes, samples)
   require if node.is_slot {
     typed == node.name and every value: Text {
-      if vocabulary.words.takes(word, value) { vocabulary.follow_on(outcomes, value, after) }
+      if vocabulary.words.takes(word, value) { vocabulary.follow_on(samples, value, after) }
     }
   } else {
-    pattern.is_small(typed) and vocabulary.follow_on(outcomes, typed, after)
+    pattern.is_small(typed) and vocabulary.follow_on(samples, typed, after)
   }
 
   claim vocabulary.has_outcomes(word, longer, after)
@@ -115,7 +167,7 @@ proof fn outcomes_grow(
   } by {
     (start, last) = (phrase[..phrase.size - 1], phrase[phrase.size - 1])
     prove vocabulary.fills(node.parent, short.word_list(), start)
-    prove vocabulary.follow_on(outcomes, last, after)
+    samples_are_enough(vocabulary, outcomes, samples, last, after)
   }
 }
 

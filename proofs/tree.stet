@@ -372,3 +372,64 @@ pub proof fn filter_twice(ids: [Id], loose: fn(Id) -> Bool, strict: fn(Id) -> Bo
   require every id in ids { loose(id) or not strict(id) }
   claim ids.filter(loose).filter(strict) == ids.filter(strict)
 }
+
+// What `counterparts_in` returns. The parents of two counterparts are counterparts too.
+pub spec fn Tree.is_paired(self, other: Tree, counterparts: Map<Id, Id>) -> Bool {
+  counterparts.get(root) == root
+    and (every id, twin in counterparts {
+      id < @nodes.size
+        and twin < other.nodes.size
+        and (id == root or counterparts.get(@nodes[id].parent) == other.nodes[twin].parent)
+    })
+    and every id, twin in counterparts {
+      every rival, same in counterparts { same != twin or rival == id }
+    }
+}
+
+pub proof fn counterparts_nest_alike(
+  words: Tree,
+  other: Tree,
+  counterparts: Map<Id, Id>,
+  id: Id,
+  twin: Id,
+  above: Id,
+  twin_above: Id,
+) {
+  require words.is_paired(other, counterparts)
+  require counterparts.get(id) == twin, counterparts.get(above) == twin_above
+  decreases id
+  claim words.path(id).has(above) == other.path(twin).has(twin_above)
+
+  prove (id == root) == (twin == root) and (id == above) == (twin == twin_above)
+
+  if id != root {
+    (parent, twin_parent) = (words.nodes[id].parent, other.nodes[twin].parent)
+    counterparts_nest_alike(words, other, counterparts, parent, twin_parent, above, twin_above)
+  }
+}
+
+// Whether each of these words has its counterpart among the others, and the reverse.
+pub spec fn pair_up(counterparts: Map<Id, Id>, ids: [Id], twins: [Id]) -> Bool {
+  (every id in ids { counterparts.get(id) is some(twin) and twins.has(twin) })
+    and every twin in twins {
+      any id in ids { counterparts.get(id) == twin }
+    }
+}
+
+pub proof fn filters_pair_up(
+  counterparts: Map<Id, Id>,
+  ids: [Id],
+  twins: [Id],
+  keep: fn(Id) -> Bool,
+  keep_twin: fn(Id) -> Bool,
+) {
+  require pair_up(counterparts, ids, twins)
+  require every id, twin in counterparts { keep(id) == keep_twin(twin) }
+
+  (kept, kept_twins) = (ids.filter(keep), twins.filter(keep_twin))
+  claim pair_up(counterparts, kept, kept_twins) and kept.is_empty() == kept_twins.is_empty()
+
+  prove pair_up(counterparts, kept, kept_twins)
+  prove kept.is_empty() or kept.has(kept[0])
+  prove kept_twins.is_empty() or kept_twins.has(kept_twins[0])
+}

@@ -1,0 +1,134 @@
+// Lemmas about the rules of two vocabularies that do the same from some position on.
+
+part of preferences
+
+spec fn Rule.mirrors(self, other: Rule, from: Int, counterparts: Map<Id, Id>) -> Bool {
+  @path.size == other.path.size == @typed.words.size == other.typed.words.size
+    and @typed.is_open == other.typed.is_open
+    and every at, id in @path {
+      counterparts.get(id) == other.path[at]
+        and (at < from or @typed.words[at] == other.typed.words[at])
+    }
+}
+
+// What `go_on_like` finds.
+pub spec fn Preferences.mirror(
+  self,
+  ranks: [Int],
+  others: Preferences,
+  other_ranks: [Int],
+  at: Int,
+  counterparts: Map<Id, Id>,
+) -> Bool {
+  ranks.size == other_ranks.size and every place, rank in ranks {
+    0 <= rank < @rules.size
+      and 0 <= other_ranks[place] < others.rules.size
+      and @rules[rank].mirrors(others.rules[other_ranks[place]], at, counterparts)
+  }
+}
+
+// Whether each word that has a counterpart is among these just if that's among the others.
+pub spec fn agree_on(counterparts: Map<Id, Id>, ids: [Id], twins: [Id]) -> Bool {
+  every id, twin in counterparts { ids.has(id) == twins.has(twin) }
+}
+
+pub proof fn mirrors_are_admitted_alike(
+  preferences: Preferences,
+  ranks: [Int],
+  others: Preferences,
+  other_ranks: [Int],
+  at: Int,
+  counterparts: Map<Id, Id>,
+  typed: [u8],
+  readings: [Id],
+  twins: [Id],
+) {
+  require preferences.mirror(ranks, others, other_ranks, at, counterparts), at > 0
+  require agree_on(counterparts, readings, twins)
+  decreases ranks.size
+  claim preferences.mirror(
+    preferences.admitted(ranks, at, typed, readings),
+    others,
+    others.admitted(other_ranks, at, typed, twins),
+    at + 1,
+    counterparts,
+  )
+
+  if ranks.size > 0 {
+    last = ranks.size - 1
+    mirrors_are_admitted_alike(
+      preferences,
+      ranks[..last],
+      others,
+      other_ranks[..last],
+      at,
+      counterparts,
+      typed,
+      readings,
+      twins,
+    )
+    is_admitted = preferences.admits(ranks[last], at, typed, readings)
+    prove is_admitted == others.admits(other_ranks[last], at, typed, twins)
+    prove preferences.admitted(ranks, at, typed, readings)
+      == preferences.admitted(ranks[..last], at, typed, readings)
+        + if is_admitted { [ranks[last]] } else { [] }
+    prove others.admitted(other_ranks, at, typed, twins)
+      == others.admitted(other_ranks[..last], at, typed, twins)
+        + if is_admitted { [other_ranks[last]] } else { [] }
+  }
+}
+
+pub proof fn mirrors_settle_alike(
+  words: Tree,
+  preferences: Preferences,
+  ranks: [Int],
+  other_words: Tree,
+  others: Preferences,
+  other_ranks: [Int],
+  at: Int,
+  counterparts: Map<Id, Id>,
+  readings: [Id],
+  twins: [Id],
+) {
+  require preferences.mirror(ranks, others, other_ranks, at, counterparts)
+  require words.is_paired(other_words, counterparts), tree.pair_up(counterparts, readings, twins)
+  decreases ranks.size
+  claim tree.pair_up(
+    counterparts,
+    preferences.settled(words, ranks, readings),
+    others.settled(other_words, other_ranks, twins),
+  )
+
+  if ranks.size > 0 {
+    mirrors_settle_alike(
+      words,
+      preferences,
+      ranks[1..],
+      other_words,
+      others,
+      other_ranks[1..],
+      at,
+      counterparts,
+      readings,
+      twins,
+    )
+    (target, other_target) =
+      (preferences.rules[ranks[0]].target(), others.rules[other_ranks[0]].target())
+    prove counterparts.get(target) == other_target
+    prove every id, twin in counterparts {
+      preferences.is_above(words, ranks[0], id)
+        == others.is_above(other_words, other_ranks[0], twin)
+    } by {
+      tree.counterparts_nest_alike(words, other_words, counterparts, id, twin, target, other_target)
+    }
+
+    (rank, other_rank) = (ranks[0], other_ranks[0])
+    tree.filters_pair_up(
+      counterparts,
+      preferences.settled(words, ranks[1..], readings),
+      others.settled(other_words, other_ranks[1..], twins),
+      id => preferences.is_above(words, rank, id),
+      id => others.is_above(other_words, other_rank, id),
+    )
+  }
+}
