@@ -124,8 +124,8 @@ fn Vocabulary.samples_of(self, outcomes: Outcomes) -> Outcomes {
   outcomes.merged_by(outcomes.made.map(progress => @outlook(progress)))
 }
 
-// Whether no way of typing the rest of a command could work with every value. Each slot multiplies
-// a phrase's outcomes by the values that its preferences name, so it pays to find that out first.
+// Whether it's plain that no way of typing the rest of a command works with every value. Each slot
+// multiplies a phrase's outcomes by the values that its preferences name, so it pays to ask first.
 fn Vocabulary.is_hopeless(
   self,
   outcomes: [Progress],
@@ -137,13 +137,13 @@ fn Vocabulary.is_hopeless(
     any progress in outcomes { progress.readings.size != 1 }
   }
 
-  for progress in outcomes {
-    // With no preferences there's nothing to multiply, and with no doubt the full words will do.
-    if progress.ranks.is_empty() or progress.readings.size == 1 { continue }
-    if not @can_finish(progress, rest, edit known) { return true }
-  }
+  // One outcome that fails is enough, and this one is the likeliest to.
+  progress = outcomes.min_by(each => each.ranks.size) else return false
 
-  false
+  // With no preferences there's nothing to multiply, and with no doubt the full words will do.
+  not progress.ranks.is_empty()
+    and progress.readings.size != 1
+    and not @can_finish(progress, rest, edit known)
 }
 
 // Whether some way of typing the rest of a command runs it, with `other_value` for each slot.
