@@ -338,7 +338,6 @@ fn Vocabulary.try_word(
 
   claim result.trace() == @step(progress.trace(), typed)
 
-  proof entry_is_enough(self, progress.trace(), typed)
   if options.is_empty() and shortlists is some(lists) {
     narrowed = Progress { ..progress, ranks: lists.get(typed) }
     proof shortlist_is_enough(self, progress, narrowed, lists, typed)

@@ -300,10 +300,6 @@ pub fn Preferences.go_on_like(
 
   if ranks.size != other_ranks.size { return false }
   for place, rank in ranks {
-    invariant every done in 0..place {
-      @rules[ranks[done]].mirrors(others.rules[other_ranks[done]], at, counterparts)
-    }
-
     if not @rules[rank].goes_on_like(others.rules[other_ranks[place]], at, counterparts) {
       return false
     }
@@ -378,10 +374,8 @@ pub fn Shortlists.get(self, typed: Str) -> List<Rank> {
   claim is_rising(result) and every rank: Rank { result.has(rank) == @have(typed, rank) }
 
   var ranks = @general + (@by_form.get(typed) else [])
-  spec found = ranks
   ranks.sort()
   ranks.dedup()
-  prove every rank: Rank { ranks.has(rank) == found.has(rank) }
   ranks
 }
 

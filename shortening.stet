@@ -210,6 +210,7 @@ fn Vocabulary.extend_phrases(
     spec had_one = has_no_doubt(extended, word)
     samples = @samples_of(outcomes)
     options = samples.made.map(progress => @words.next_words(progress.readings))
+    prove node.is_slot or pattern.are_small(forms)
     for done, typed in forms {
       invariant @are_traced(extended, word)
       invariant if had_one or (only_reach(outcomes.made, parent) and forms[..done].has(full)) {

@@ -293,7 +293,6 @@ fn is_spelling(text: Str) -> Bool {
   proof ascii_bytes_are_chars(text)
   prove text.char_list() == text.chars.remaining()
   has_blank = text.chars.any(is_blank)
-  prove has_blank == any char in utf8_chars(text) { is_unseen(char) }
   pattern.is_literal(text) and not text.has_controls() and not has_blank
 }
 

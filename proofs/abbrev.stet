@@ -383,7 +383,6 @@ proof fn outlook_is_enough(vocabulary: Vocabulary, trace: Trace, typed: [u8]) {
     readings = words.readings_after(trace.readings, typed)
     tree.only_parents_are_followed(words, trace.readings)
     if outlook.readings.is_empty() {
-      prove words.children_of(trace.readings).is_empty() and readings.is_empty()
       hazards =
         danger.advanced(words, trace.hazards, trace.matched, typed, readings, words.nodes.size)
       prove hazards.size == 0 or hazards.has(hazards[0])

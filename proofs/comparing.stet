@@ -294,6 +294,8 @@ proof fn outlook_has_the_endings(walk: Walk, endings: [Ending]) {
 
   prove every form: Text { identical(walk.outlook().step(form), walk.step(form)) } by {
     outlook_is_enough(walk.earlier, walk.before, form)
+
+    // The same goes for the later vocabulary.
     outlook_is_enough(walk.later, walk.after, form)
   }
 }

@@ -167,7 +167,6 @@ pub proof fn only_parents_pass_hazards_on(
     only_parents_pass_hazards_on(words, before, at, typed, readings, end - 1)
     if end > 1 {
       parent = words.nodes[end - 1].parent
-      prove words.is_parent(parent)
       parent_keeps_its_hazard(words, before, parent)
     }
   }

@@ -181,8 +181,6 @@ proof fn readings_pair_up(
       else never
     prove readings.has(id)
   }
-
-  prove links.pair_up(readings, later_readings)
 }
 
 proof fn step_stays_in_step(walk: Walk, links: Links, typed: [u8]) {
@@ -260,10 +258,8 @@ proof fn in_step_is_unbroken(walk: Walk, links: Links) {
     twin = links.counterparts.get(kept[0]) else never
     prove twins.has(twin) and every other in twins { other == twin }
     prove twins[0] == twin and twins[twins.size - 1] == twin
-    prove twins == [twin]
     prove later.inherits(earlier, twin, was.phrase) and not danger.is_hazard(after.hazards, twin)
     prove later.concludes(after, :command(later.words.nodes[twin].phrase))
-    prove earlier.concludes(before, :command(was.phrase))
   }
 }
 
@@ -274,7 +270,6 @@ proof fn in_step_stays_unbroken(walk: Walk, links: Links, phrase: [Text]) {
 
   next = walk.step(phrase[0])
   step_stays_in_step(walk, links, phrase[0])
-  prove identical(next.earlier, walk.earlier) and identical(next.later, walk.later)
   if next.before.readings.is_empty() {
     dead_end(next, phrase[1..])
   } else if phrase.size == 1 {

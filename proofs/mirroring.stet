@@ -69,12 +69,6 @@ pub proof fn mirrors_are_admitted_alike(
     )
     is_admitted = preferences.admits(ranks[last], at, typed, readings)
     prove is_admitted == others.admits(other_ranks[last], at, typed, twins)
-    prove preferences.admitted(ranks, at, typed, readings)
-      == preferences.admitted(ranks[..last], at, typed, readings)
-        + if is_admitted { [ranks[last]] } else { [] }
-    prove others.admitted(other_ranks, at, typed, twins)
-      == others.admitted(other_ranks[..last], at, typed, twins)
-        + if is_admitted { [other_ranks[last]] } else { [] }
   }
 }
 
@@ -114,7 +108,6 @@ pub proof fn mirrors_settle_alike(
     )
     (target, other_target) =
       (preferences.rules[ranks[0]].target(), others.rules[other_ranks[0]].target())
-    prove counterparts.get(target) == other_target
     prove every id, twin in counterparts {
       preferences.is_above(words, ranks[0], id)
         == others.is_above(other_words, other_ranks[0], twin)

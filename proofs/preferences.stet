@@ -157,8 +157,6 @@ pub proof fn only_shortlisted_are_admitted(
   )
   claim few == all
 
-  prove every rank in few { all.has(rank) }
-  prove every rank in all { few.has(rank) }
   same_members_sorted<Int>(few, all, (a, b) => a < b)
 }
 

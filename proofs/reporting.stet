@@ -413,8 +413,6 @@ proof fn name_keeps_its_value(
       .first_where(each => earlier.has_value_at(old_path, phrase, each, before))
     else never
   prove later.words.nodes[heir].phrase == now.command
-  prove later.has_value_at(new_path, phrase, at, value)
-  prove new_names[at] == later.words.nodes[new_path[at]].name.lower_ascii()
   prove new_names[at] == value.slot.lower_ascii()
   prove tree.names_slot(new_names[at])
   prove old_names[from] == new_names[at]
@@ -424,5 +422,4 @@ proof fn name_keeps_its_value(
   prove at < old_names.size and old_names[at] == new_names[at]
   kept = Value { slot: earlier.words.nodes[old_path[at]].name, text: value.text }
   prove earlier.has_value_at(old_path, phrase, at, kept)
-  prove was.values.has(kept)
 }

@@ -52,8 +52,6 @@ pub proof fn only_parents_are_followed(words: Tree, ids: [Id]) {
   if ids.last() is some(last) {
     start = ids[..ids.size - 1]
     only_parents_are_followed(words, start)
-    prove parents
-      == start.filter(id => words.is_parent(id)) + if words.is_parent(last) { [last] } else { [] }
     prove words.is_parent(last) or not words.slot_by_parent.has(last)
   }
 }
@@ -400,8 +398,6 @@ pub proof fn counterparts_nest_alike(
   decreases id
   claim words.path(id).has(above) == other.path(twin).has(twin_above)
 
-  prove (id == root) == (twin == root) and (id == above) == (twin == twin_above)
-
   if id != root {
     (parent, twin_parent) = (words.nodes[id].parent, other.nodes[twin].parent)
     counterparts_nest_alike(words, other, counterparts, parent, twin_parent, above, twin_above)
@@ -430,6 +426,4 @@ pub proof fn filters_pair_up(
   claim pair_up(counterparts, kept, kept_twins) and kept.is_empty() == kept_twins.is_empty()
 
   prove pair_up(counterparts, kept, kept_twins)
-  prove kept.is_empty() or kept.has(kept[0])
-  prove kept_twins.is_empty() or kept_twins.has(kept_twins[0])
 }
