@@ -65,6 +65,16 @@ test "a short form only leans on a preference that covers every value" {
     == short
 }
 
+test "which of two equally short forms is suggested stays as it has been" {
+  word = Word { name: "ab", aliases: ["x", "y"], children: words_of(["<v>", "<v> on"]) }
+  vocabulary = Vocabulary([Word { name: "a" }, word], [
+    Preference { typed: "x <any> o", means: "ab <v> on" },
+    Preference { typed: "y 1", means: "ab <v>" },
+  ])
+
+  expect vocabulary.shorten("ab <v> on") == "x <v> o"
+}
+
 test "a long command's values aren't tried one by one" {
   (ping, print) = ("ping" + " <a> to".repeat(40), "print" + " <b> to".repeat(40))
   vocabulary = Vocabulary(words_of([ping + " once", print + " now"]))
