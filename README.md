@@ -52,6 +52,8 @@ demo/main.stet is a longer program.
 
 A name or an alias can't be empty, or have a control character or one of `[]|*`. Nor can it have U+FEFF (a byte-order mark), U+200B, U+2060 or anything that Unicode calls white space, and then the message gives the code point. **Other invisible characters are accepted** as letters, such as U+200C, a soft hyphen or a mark of direction, so one of those can still hide in a word. Values aren't checked for any of these.
 
+**Numbers are abbreviated as any word is.** With `vlan 100` and `vlan 2000`, `vlan 10` runs `vlan 100`. A minimum length stops that: give `100` a `min_length` of 3, and `vlan 10` is too short.
+
 ## Capitals
 Case is ignored for the letters A to Z, and for no others. So `SH GIG` and `sh gig` both reach `show GigabitEthernet`, and `RELOAD` spells `reload` in full, but `É` and `é` stay distinct. There's no setting for this.
 
@@ -156,7 +158,7 @@ Below, an *abbreviation* is a start of a word that meets its minimum length. A p
 
 **Comparing**
 - Each phrase that fits a break's pattern, including its example, meant `was` and now means `now`, which isn't the same command. Every phrase that has stopped meaning its command fits some break.
-- "The same command" is as under Calls. If a phrase isn't reported, and one of its values comes with a slot's name that it used before, apart from case, then that name had that value before (`no_swap_is_silent`, in rules/abbrev.stet).
+- "The same command" is as under Calls. A phrase that isn't reported never gives a slot's name another slot's value. If the phrase gave a value to that name before, apart from case, then each value that the name gets now is one that it got then (`no_swap_is_silent`, in rules/abbrev.stet).
 - If phrases for two different commands now run the same one, at least one of them is reported. So is any phrase that now runs what was already a different command (`no_merge_is_silent`, in rules/abbrev.stet).
 - A break has a preference just when its phrases can still stand for their command, without abbreviating a dangerous word. A command that's merged away, or whose slot takes another's name, has none. The later vocabulary accepts every preference that's suggested.
 - If you add all of those preferences after the later vocabulary's own, the phrases that they're for get their commands back, and no other answer of the later vocabulary changes (`advice_is_safe`, in rules/abbrev.stet). So a break with no preference stays broken.
@@ -170,12 +172,32 @@ Below, an *abbreviation* is a start of a word that meets its minimum length. A p
 - The order of commands, candidates and breaks.
 - That marking a word as dangerous changes no answer, except to make it too short.
 - What `:incomplete`, `:reserved`, `:too_short` and `:unknown` say, which problem a refusal names, the wording of messages, and JSON.
-- That the work of each call grows in step with a wide vocabulary and its preferences, for the shapes in test/growth.py. That doesn't hold for every shape. Where commands start alike, and one has a slot where another has a long list of words, `compare` can take minutes and gigabytes (see REVIEWS.md).
+- That the work of each call grows in step with a wide vocabulary and its preferences, for the shapes in test/growth.py. That doesn't hold for every shape, as Speed says.
 
 ## Speed
-With 90,000 commands of three words, bench/main.stet measured 5 µs for `expand`, 0.1 ms for `shorten` and 2 s for `compare`. The first two scan the words at each level, so 100,000 words side by side take 1 ms and 12 ms.
+With 90,000 commands of three words, bench/main.stet measured 5 µs for `expand`, 0.1 ms for `shorten` and 1 s for `compare`. The first two scan the words at each level, so 100,000 words side by side take 1 ms and 12 ms.
 
-`shorten` and `compare` try each way that doubts can combine, so their time and memory can grow exponentially with the number of words in a command. Don't run them on a vocabulary from a stranger.
+`compare` skips whatever follows a phrase if its words and preferences are the same in both vocabularies. So the less that has changed, the quicker it is. tests/large.stet has these, and all of one's calls together take under a second and 200 MB:
+
+| Vocabulary | Compared with itself, and |
+|-|-|
+| `install` with 60,000 packages, and `inspect <name>` with 1,000 fields | with one more field |
+| `set NNN-option <value> <scope>`, `show <device> NNN-counter <count>` and `send <host> <port> NNN-event`, 250 of each | with one more command, `stop` |
+| `set <host>` with 3,000 options, and 10,000 preferences like `s host0000` for `show <host>` | with one preference or option fewer |
+| `copy <from> <to>` and `compare <from> <to>`, with 2,000 preferences each like `c src0000 <any>` and `c <any> dst0000` | without one for `<from>`, and shortened |
+
+**Some changes to such vocabularies still take minutes.** Where something has changed, `compare` tries each word there once for each different way of getting there. Words that end their command all count as one way, and so do values whose preferences end with them. Others multiply:
+
+| Vocabulary above | Call | Cost |
+|-|-|-|
+| The second | `compare`, with one option or counter fewer | 4 s and 700 MB |
+| The second | `compare`, with one more event | 3 min and 340 MB |
+| The third, with a star on each preference | `compare`, with one option fewer | 4 min |
+| The third | `compare`, with no options, so that there are 3,000 breaks | 12 s and 1.2 GB |
+| The fourth | `compare`, without one preference for `<to>` | 6 s |
+| The fourth, with `c[opy]` in its preferences, so that they cover the short form | `shorten` | 4 s and 1.2 GB |
+
+`shorten` and `compare` try each way that doubts can combine, so their time and memory can also grow exponentially with the number of words in a command. Don't run them on a vocabulary from a stranger. Here `compare` has nothing that it can skip:
 
 | Vocabulary | `shorten` | `compare` |
 |-|-|-|
@@ -183,7 +205,7 @@ With 90,000 commands of three words, bench/main.stet measured 5 µs for `expand`
 | 78,000 commands of 7 words, with `interface`, `internal`, `input`, `ip` or `ipv6` in each place | 2 s | 1 min and 3.5 GB |
 | A command of 22 words, and 22 more that each differ from it in one | 8 s | 33 s and 3 GB |
 | About 90,000 commands of three words, with a slot under each word that has children | 0.1 ms | 7 s |
-| A command of 18 slots, and 18 preferences that each name a value for one of them | 0.4 s | 1 s |
+| A command of 18 slots, and 18 preferences that each name a value for one of them | 1 s | 2 s |
 
 A slot competes with the words under every other parent that the phrase could mean. So if many similar words each have both a slot and words of their own, the work of `compare` grows with the square of their number. 3,000 take 1 s.
 

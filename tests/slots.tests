@@ -64,6 +64,13 @@ test "a start that's below a word's minimum length is a value" {
   expect Vocabulary(words).expand("sh int br c") == :unknown(3)
 }
 
+test "a number abbreviates a longer one, unless that has a minimum length" {
+  var words = words_of(["vlan 100", "vlan 2000"])
+  expect Vocabulary(words).expand("vlan 10") == :command("vlan 100")
+  words[0].children[0].min_length = 3
+  expect Vocabulary(words).expand("vlan 10") == :too_short(1, ["vlan 100"])
+}
+
 test "under another parent, a full spelling beats a slot, and an abbreviation casts doubt" {
   vocabulary = Vocabulary(shows)
   expect vocabulary.expand("s i eth0") == :command("show interfaces <name>")
