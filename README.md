@@ -186,18 +186,18 @@ With 90,000 commands of three words, bench/main.stet measured 5 µs for `expand`
 | `set <host>` with 3,000 options, and 10,000 preferences like `s host0000` for `show <host>` | with one preference or option fewer |
 | `copy <from> <to>` and `compare <from> <to>`, with 2,000 preferences each like `c src0000 <any>` and `c <any> dst0000` | without one for `<from>`, and shortened |
 
-**Some changes to such vocabularies still take minutes.** Where something has changed, `compare` tries each word there once for each different way of getting there. Words that end their command all count as one way, and so do values whose preferences end with them. Others multiply:
+**Other calls on such vocabularies can cost much more.** Where something has changed, `compare` tries each word there once for each different way of getting there. Words that end their command all count as one way, and so do values whose preferences go on alike. Other ways multiply, as the values of a short form do:
 
 | Vocabulary above | Call | Cost |
 |-|-|-|
 | The second | `compare`, with one option or counter fewer | 4 s and 700 MB |
 | The second | `compare`, with one more event | 3 min and 340 MB |
-| The third, with a star on each preference | `compare`, with one option fewer | 4 min |
+| The third, with a star on each preference | `shorten` | 5 s and 1.5 GB |
 | The third | `compare`, with no options, so that there are 3,000 breaks | 12 s and 1.2 GB |
 | The fourth | `compare`, without one preference for `<to>` | 6 s |
 | The fourth, with `c[opy]` in its preferences, so that they cover the short form | `shorten` | 4 s and 1.2 GB |
 
-`shorten` and `compare` try each way that doubts can combine, so their time and memory can also grow exponentially with the number of words in a command. Don't run them on a vocabulary from a stranger. Here `compare` has nothing that it can skip:
+`shorten` and `compare` try each way that doubts can combine, so their time and memory can also grow exponentially with the number of words in a command. Don't run them on a vocabulary from a stranger. These are the costs where `compare` can skip little:
 
 | Vocabulary | `shorten` | `compare` |
 |-|-|-|
@@ -205,7 +205,7 @@ With 90,000 commands of three words, bench/main.stet measured 5 µs for `expand`
 | 78,000 commands of 7 words, with `interface`, `internal`, `input`, `ip` or `ipv6` in each place | 2 s | 1 min and 3.5 GB |
 | A command of 22 words, and 22 more that each differ from it in one | 8 s | 33 s and 3 GB |
 | About 90,000 commands of three words, with a slot under each word that has children | 0.1 ms | 7 s |
-| A command of 18 slots, and 18 preferences that each name a value for one of them | 1 s | 2 s |
+| A command of 18 slots, and 18 preferences that each name a value for one of them | 1 s | 1 s |
 
 A slot competes with the words under every other parent that the phrase could mean. So if many similar words each have both a slot and words of their own, the work of `compare` grows with the square of their number. 3,000 take 1 s.
 

@@ -16,7 +16,7 @@ part proofs/mending
 
 import ./hazards as danger { Hazard }
 import ./pattern { Forms, Pattern, WordSet }
-import ./preferences as preferring { Preferences, Rank, Shortlists }
+import ./preferences as preferring { Preferences, Rank, Shortlists, Tails }
 import ./tree { Id, Tree, root }
 
 pub type MinLength = tree.MinLength

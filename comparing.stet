@@ -193,12 +193,17 @@ fn longer_endings(
   proved require links.are_between(earlier, later)
   claim walk.has_longer_endings(result) and are_known(earlier, later, known)
 
-  outlook = Pair { earlier: earlier.outlook(pair.earlier), later: later.outlook(pair.later) }
+  outlook = Pair {
+    earlier: earlier.shared_outlook(pair.earlier, links.earlier_tails),
+    later: later.shared_outlook(pair.later, links.later_tails),
+  }
+
   spec ahead = outlook.walk(earlier, later)
   prove every endings: List<Ending> {
     ahead.has_longer_endings(endings) == walk.has_longer_endings(endings)
   } by {
     outlook_has_the_endings(walk, endings)
+    like_walks_have_the_endings(walk.outlook(), ahead, endings)
   }
 
   proof dead_end_has_no_endings(ahead)
@@ -239,6 +244,16 @@ fn longer_endings(
   proof assemble(walk, first_words, values, endings)
   known[outlook] = endings
   endings
+}
+
+// Returns an outlook that's the same for all the values whose preferences go on alike.
+fn Vocabulary.shared_outlook(self, progress: Progress, tails: Tails) -> Progress {
+  proved require @can_make(progress.trace()) and @preferences.have_tails(tails)
+  claim @are_alike(@outlook_of(progress.trace()), result.trace()) and @is_orderly(result.trace())
+
+  var outlook = @outlook(progress)
+  outlook.ranks = @preferences.first_alike(tails, outlook.ranks, outlook.matched)
+  outlook
 }
 
 fn add_first_words(edit first_words: Map<Ending, Forms>, forms: [Text], rests: [Ending]) {

@@ -10,6 +10,9 @@ data Links {
   counterparts: Map<Id, Id>,
   // The earlier words under which nothing has changed, at any depth.
   intact: Set<Id> = Set(),
+  // Which of each vocabulary's preferences do the same as each other, once some words are typed.
+  earlier_tails: Tails,
+  later_tails: Tails,
 }
 
 fn links_between(earlier: Vocabulary, later: Vocabulary) -> Links {
@@ -18,6 +21,8 @@ fn links_between(earlier: Vocabulary, later: Vocabulary) -> Links {
   var links = Links {
     merged: merged_commands(earlier, later),
     counterparts: earlier.words.counterparts_in(later.words),
+    earlier_tails: earlier.preferences.tails(),
+    later_tails: later.preferences.tails(),
   }
 
   // A word comes after its parent, so its children are settled before it is.

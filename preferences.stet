@@ -1,6 +1,6 @@
 // Chooses among the candidates of a phrase that would otherwise be ambiguous.
 
-part rules/preferences, proofs/preferences, proofs/adding, proofs/mirroring
+part rules/preferences, proofs/preferences, proofs/adding, proofs/mirroring, proofs/tails
 
 import json { Json }
 import ./pattern { Pattern, WordSet }
@@ -319,6 +319,38 @@ fn Rule.goes_on_like(self, other: Rule, from: Size, counterparts: Map<Id, Id>) -
   }
 
   true
+}
+
+// For each rule and each number of its words, the first rule that's the same after that many.
+pub type Tails { firsts: Map<(Rank, Size), Rank> = Map() }
+
+pub fn Preferences.tails(self) -> Tails {
+  claim @have_tails(result)
+
+  var tails = Tails {}
+  var by_path = Map<(List<Id>, Bool), Rank>(), by_set = Map<(Rank, Size, WordSet), Rank>()
+  for rank, rule in @rules {
+    invariant @have_tails(tails) and @are_by_path(by_path) and @are_by_set(by_set)
+
+    var first = copy by_path.get_or_insert((rule.path, rule.typed.is_open), rank)
+    tails.firsts[(rank, rule.path.size)] = first
+    for at in reverse 1..rule.path.size {
+      invariant @have_tails(tails) and @are_by_set(by_set) and @end_alike(rank, first, at)
+
+      first = copy by_set.get_or_insert((first, at, rule.typed.words[at]), rank)
+      tails.firsts[(rank, at)] = first
+    }
+  }
+
+  tails
+}
+
+// Returns, for each of these rules, the first that does the same after this many words.
+pub fn Preferences.first_alike(self, tails: Tails, ranks: [Rank], word_count: Size) -> List<Rank> {
+  proved require @has_all(ranks) and @have_tails(tails)
+  claim @all_end_alike(ranks, result, word_count)
+
+  ranks.map(rank => tails.firsts.get((rank, min(word_count, @rules[rank].path.size))) else rank)
 }
 
 // Returns the forms that these rules name at a position, whether to cover them or to leave them

@@ -300,6 +300,105 @@ proof fn outlook_has_the_endings(walk: Walk, endings: [Ending]) {
   }
 }
 
+// Whether two traces only differ in rules that do the same from here on.
+spec fn Vocabulary.are_alike(self, trace: Trace, other: Trace) -> Bool {
+  Trace { ..trace, ranks: other.ranks } == other
+    and @preferences.all_end_alike(trace.ranks, other.ranks, trace.matched)
+}
+
+spec fn Walk.is_like(self, other: Walk) -> Bool {
+  identical(@earlier, other.earlier)
+    and identical(@later, other.later)
+    and @earlier.are_alike(@before, other.before)
+    and @later.are_alike(@after, other.after)
+}
+
+proof fn like_traces_step_alike(vocabulary: Vocabulary, trace: Trace, other: Trace, typed: [u8]) {
+  require vocabulary.are_alike(trace, other)
+  claim vocabulary.are_alike(vocabulary.step(trace, typed), vocabulary.step(other, typed))
+
+  (words, preferences, at) = (vocabulary.words, vocabulary.preferences, trace.matched)
+  readings = words.readings_after(trace.readings, typed)
+  preferring.tails_are_admitted_alike(preferences, trace.ranks, other.ranks, at, typed, readings)
+  preferring.tails_settle_alike(
+    preferences,
+    words,
+    preferences.admitted(trace.ranks, at, typed, readings),
+    preferences.admitted(other.ranks, at, typed, readings),
+    at + 1,
+    readings,
+  )
+}
+
+proof fn like_traces_conclude_alike(vocabulary: Vocabulary, trace: Trace, other: Trace) {
+  require vocabulary.are_alike(trace, other)
+  claim every answer: Expansion {
+    vocabulary.concludes(trace, answer) == vocabulary.concludes(other, answer)
+  }
+
+  preferring.tails_settle_alike(
+    vocabulary.preferences, vocabulary.words, trace.ranks, other.ranks, trace.matched,
+    trace.readings,
+  )
+}
+
+proof fn like_walks_step_alike(walk: Walk, other: Walk, typed: [u8]) {
+  require walk.is_like(other)
+  claim walk.step(typed).is_like(other.step(typed))
+
+  like_traces_step_alike(walk.earlier, walk.before, other.before, typed)
+  like_traces_step_alike(walk.later, walk.after, other.after, typed)
+}
+
+proof fn like_walks_break_alike(walk: Walk, other: Walk, phrase: [Text]) {
+  require walk.is_like(other)
+  decreases phrase.size
+  claim walk.steps(phrase).is_broken() == other.steps(phrase).is_broken()
+
+  if phrase.size > 0 {
+    like_walks_step_alike(walk, other, phrase[0])
+    like_walks_break_alike(walk.step(phrase[0]), other.step(phrase[0]), phrase[1..])
+  } else {
+    like_traces_conclude_alike(walk.earlier, walk.before, other.before)
+    like_traces_conclude_alike(walk.later, walk.after, other.after)
+  }
+}
+
+proof fn like_walks_lead_alike(walk: Walk, other: Walk, words: [WordSet], change: Change) {
+  require walk.is_like(other)
+  decreases words.size
+  claim walk.leads_to(words, change) == other.leads_to(words, change)
+
+  if words.size > 0 {
+    prove every form: Text {
+      walk.step(form).leads_to(words[1..], change) == other.step(form).leads_to(words[1..], change)
+    } by {
+      like_walks_step_alike(walk, other, form)
+      like_walks_lead_alike(walk.step(form), other.step(form), words[1..], change)
+    }
+  } else {
+    like_traces_conclude_alike(walk.earlier, walk.before, other.before)
+    like_traces_conclude_alike(walk.later, walk.after, other.after)
+  }
+}
+
+proof fn like_walks_have_the_endings(walk: Walk, other: Walk, endings: [Ending]) {
+  require walk.is_like(other)
+  claim walk.has_longer_endings(endings) == other.has_longer_endings(endings)
+
+  prove every ending in endings {
+    walk.leads_to(ending.words, ending.change) == other.leads_to(ending.words, ending.change)
+  } by {
+    like_walks_lead_alike(walk, other, ending.words, ending.change)
+  }
+
+  prove every phrase: List<Text> {
+    walk.steps(phrase).is_broken() == other.steps(phrase).is_broken()
+  } by {
+    like_walks_break_alike(walk, other, phrase)
+  }
+}
+
 proof fn dead_end_has_no_endings(walk: Walk) {
   claim if walk.before.readings.is_empty() { walk.has_longer_endings([]) }
 

@@ -31,15 +31,17 @@ SAVED_CHOICES = [
     for later in ["#", "!", "to #", "<b> #"]
     for choices in [["s #=show <a>"], ["s[h] #|x#=show <a>", "s[e] y#=send <a>"]]
 ]
-# Lists compete with slots in any places, or preferences go on past their values. Here the work only
-# grows in step if the vocabulary is compared with itself.
+# The same, where the preferences go on past their values.
+LONGER_CHOICES = [
+    ("set <a> #,show <a> <b>", [choice]) for choice in ["s # *=show <a>", "s # <any>=show <a> <b>"]
+]
+# Lists compete with slots in any places. Here the work only grows in step if the vocabulary is
+# compared with itself.
 PLACES = ["# <b> <c>", "<a> # <c>", "<a> <b> #"]
 TANGLED = [
     (",".join(f"{name} {place}" for name, place in zip(["set", "show", "send"], places)), [])
     for count in [2, 3]
     for places in itertools.combinations(PLACES, count)
-] + [
-    ("set <a> #,show <a> <b>", [choice]) for choice in ["s # *=show <a>", "s # <any>=show <a> <b>"]
 ]
 # Many values of each of several slots have a preference, for one command or for its rival.
 COMBINED_CHOICES = [
@@ -115,6 +117,10 @@ def too_slow(trials, most_growth):
 linear = [mended(shape, has_stars) for shape in SHAPES for has_stars in ["false", "true"]]
 linear += [given(shape, []) for shape in CROSSED_SHAPES]
 linear += [given(shape, choices) for shape, choices in SAVED_CHOICES]
+linear += [
+    (given(shape, choices)[0], {name: call for name, call in CALLS.items() if name != "shorten"})
+    for shape, choices in LONGER_CHOICES
+]
 linear += [unrevised(shape, choices, ["compare"]) for shape, choices in TANGLED]
 linear += [unrevised(shape, choices, ["shorten", "compare"]) for shape, choices in COMBINED_CHOICES]
 square = [given(shape, choices, "count / 5") for shape, choices in PAIRED_CHOICES]

@@ -66,6 +66,7 @@ fn hosts() -> Bool {
   set = word("set", [Word { name: "<host>", stands_alone: true, children: options }])
   saved = preferring(numbered("s host#", 10_000, 4), "show <host>")
   earlier = Vocabulary([show, set], saved)
+  starred = preferring(numbered("s host# *", 10_000, 4), "show <host>")
   var shorter = set
   _ = shorter.children[0].children.pop()
 
@@ -74,6 +75,7 @@ fn hosts() -> Bool {
       == [ambiguity("s host0000", "s host0000", ["show <host>", "set <host>"])]
     and compare(earlier, Vocabulary([show, shorter], saved)).map(found => found.typed)
       == ["s[et] <any> opt2999[-name]"]
+    and compare(Vocabulary([show, set], starred), Vocabulary([show, shorter], starred)).size == 1
     and earlier.shorten("set <host> opt2999-name") == "s <host> opt2999"
 }
 

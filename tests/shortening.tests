@@ -67,10 +67,13 @@ test "a short form only leans on a preference that covers every value" {
 
 test "which of two equally short forms is suggested stays as it has been" {
   word = Word { name: "ab", aliases: ["x", "y"], children: words_of(["<v>", "<v> on"]) }
-  vocabulary = Vocabulary([Word { name: "a" }, word], [
-    Preference { typed: "x <any> o", means: "ab <v> on" },
-    Preference { typed: "y 1", means: "ab <v>" },
-  ])
+  vocabulary = Vocabulary(
+    [Word { name: "a" }, word],
+    [
+      Preference { typed: "x <any> o", means: "ab <v> on" },
+      Preference { typed: "y 1", means: "ab <v>" },
+    ],
+  )
 
   expect vocabulary.shorten("ab <v> on") == "x <v> o"
 }
