@@ -347,6 +347,8 @@ proof fn like_walks_step_alike(walk: Walk, other: Walk, typed: [u8]) {
   claim walk.step(typed).is_like(other.step(typed))
 
   like_traces_step_alike(walk.earlier, walk.before, other.before, typed)
+
+  // The same goes for the later vocabulary.
   like_traces_step_alike(walk.later, walk.after, other.after, typed)
 }
 
