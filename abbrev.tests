@@ -105,6 +105,12 @@ test "a minimum length counts characters" {
   expect vocabulary.expand("ét") == :command("éteindre")
 }
 
+test "a letter with an accent isn't matched by the plain letter and a combining accent" {
+  vocabulary = Vocabulary(words_of(["\u{e9}tat"]))
+  expect vocabulary.expand("\u{e9}t") == :command("\u{e9}tat")
+  expect vocabulary.expand(each("e\u{301}t", "e")) == :unknown(0)
+}
+
 test "a dangerous word has to be spelled out, even if later words leave no doubt" {
   vocabulary = Vocabulary([
     Word {
@@ -156,4 +162,16 @@ test "a reserved word keeps its abbreviations, and never runs" {
   expect vocabulary.commands() == ["release"]
   expect "{vocabulary.expand("relo")}" == "reserved (reload)"
   expect "{vocabulary.expand("")}" == "incomplete (release)"
+}
+
+test "a word that has only reserved children has no choices, and only runs if it stands alone" {
+  debug = Word { name: "debug", children: [Word { name: "trace", is_reserved: true }] }
+  vocabulary = Vocabulary([debug])
+  expect vocabulary.expand("d") == :incomplete([])
+  expect vocabulary.expand("d t") == :reserved("debug trace")
+  expect vocabulary.commands().is_empty()
+
+  alone = Vocabulary([Word { ..debug, stands_alone: true }])
+  expect alone.expand("d") == :command("debug")
+  expect alone.expand("d t") == :reserved("debug trace")
 }

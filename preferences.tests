@@ -39,6 +39,13 @@ test "a preference doesn't beat a fully spelled word" {
   expect vocabulary.expand("sh ip") == :command("show ip")
 }
 
+test "a full spelling under another parent beats a preference" {
+  preference = Preference { typed: "sh *", means: "show" }
+  vocabulary = Vocabulary(words_of(["show ipv6", "shutdown ip"]), [preference])
+  expect vocabulary.expand(each("sh i", "sho ip")) == :command("show ipv6")
+  expect vocabulary.expand("sh ip") == :command("shutdown ip")
+}
+
 test "the longer preference wins, then the one with no star, then the later one" {
   exception = ("s int", "set interval")
   expect router([exception, ("s *", "show")]).expand("s int") == :command("set interval")

@@ -135,6 +135,18 @@ test "a preference in capitals can't abbreviate a dangerous word, and its refusa
   }
 }
 
+test "a pattern's own words have to be in small letters, though the rest of it needn't be" {
+  (words, means) = (words_of(["ping <host>", "print <file>"]), "ping <host>")
+  typed = each("p <ANY>", "p <NOT:gw>", "p <IS:gw>")
+  expect Vocabulary(words, [Preference { typed, means }]) fails InvalidPreference {
+    preference: _,
+    problem: :bad_pattern,
+  }
+
+  expect Vocabulary(words, [Preference { typed: "P <any>", means }]).expand("p x")
+    == :command(means)
+}
+
 fn report(earlier: [Word], later: [Word]) -> List<Text> {
   compare(Vocabulary(earlier), Vocabulary(later)).map(found => "{found}")
 }

@@ -42,6 +42,23 @@ test "a word that becomes dangerous loses its abbreviations" {
     == ["e[ras]: was erase, now too short at word 1 (erase)"]
 }
 
+test "a word that stops being dangerous or reserved breaks nothing" {
+  plain = words_of(["reload"])
+  expect report([Word { name: "reload", is_dangerous: true }], plain).is_empty()
+  expect Vocabulary(plain).expand("r") == :command("reload")
+
+  reserved = [Word { name: "wipe", is_reserved: true }, Word { name: "show" }]
+  expect report(reserved, words_of(["wipe", "show"])).is_empty()
+}
+
+test "an empty later vocabulary breaks every command, and an empty earlier one has none to break" {
+  words = words_of(["show users", "ping <host>"])
+  breaks = compare(Vocabulary(words), Vocabulary([]))
+  expect breaks.map(found => found.typed) == ["s[how] u[sers]", "p[ing] <any>"]
+  expect breaks.all(found => found.now == :unknown(0) and found.preference is none)
+  expect report([], words).is_empty()
+}
+
 test "a renamed command is the same one if it keeps its old name as an alias" {
   expect report(words_of(["show"]), [Word { name: "display", aliases: ["show"] }]).is_empty()
 }

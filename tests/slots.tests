@@ -64,6 +64,16 @@ test "a start that's below a word's minimum length is a value" {
   expect Vocabulary(words).expand("sh int br c") == :unknown(3)
 }
 
+test "a minimum length can leave a phrase to another command's slot" {
+  var words = words_of(["configure terminal", "connect <host>"])
+  words[0].min_length = 4
+  vocabulary = Vocabulary(words)
+  expect run(vocabulary, "con terminal") == ["connect <host>", "terminal"]
+  expect vocabulary.expand("conf t") == :command("configure terminal")
+  expect vocabulary.shorten("configure terminal") == "conf t"
+  expect vocabulary.shorten("connect <host>") == "c <host>"
+}
+
 test "a number abbreviates a longer one, unless that has a minimum length" {
   var words = words_of(["vlan 100", "vlan 2000"])
   expect Vocabulary(words).expand("vlan 10") == :command("vlan 100")
@@ -138,6 +148,16 @@ test "a value doesn't hide the start of a dangerous word" {
   expect vocabulary.expand("de x") == :too_short(0, ["delete"])
   expect vocabulary.expand("de t") == :ambiguous(["delete <file>", "debug tcp"])
   expect vocabulary.expand("de tcp") == :command("debug tcp")
+}
+
+test "a dangerous word in full beats a preferred slot, unless its parent is dangerous too" {
+  commands: List<Str> = ["describe <name>", "delete all"]
+  preference = Preference { typed: "d <any>", means: "describe <name>" }
+  vocabulary = Vocabulary(marked(commands, ["all"]), [preference])
+  expect vocabulary.expand("d al") == :command("describe <name>")
+  expect vocabulary.expand("d all") == :command("delete all")
+  expect Vocabulary(marked(commands, ["delete", "all"]), [preference]).expand("d all")
+    == :too_short(0, ["delete"])
 }
 
 test "a slot may be reserved, and doesn't take the start of a reserved word" {
