@@ -410,13 +410,3 @@ proof fn dead_end_has_no_endings(walk: Walk) {
     }
   }
 }
-
-proof fn no_entry_is_no_match(vocabulary: Vocabulary, trace: Trace, form: Text) {
-  words = vocabulary.words
-  options = words.children_of(trace.readings)
-  claim if words.filed_under(options, form).is_empty() and not vocabulary.expects_value(trace) {
-    vocabulary.step(trace, form).readings.is_empty()
-  }
-
-  entry_is_enough(vocabulary, trace, form)
-}
