@@ -200,8 +200,7 @@ fn Vocabulary.follow(self, phrase: [Str]) -> Progress {
   for at, typed in phrase {
     invariant progress.trace() == @trace(phrase[..at])
 
-    options = @words.next_words(progress.readings)
-    progress = @advance(progress, options, @words.next_slots(progress.readings), typed)
+    progress = @prompt(progress).advance(typed)
   }
 
   progress
@@ -229,8 +228,39 @@ fn Progress.reaches(self, id: Id) -> Bool {
   @readings.has(id) and danger.find(@hazards, id) is none
 }
 
-// Reads one more word, which is matched against the options and the slots.
-fn Vocabulary.advance(
+// A phrase that's waiting for its next word, with the words and the slots that may follow it.
+type Prompt {
+  vocabulary: read Vocabulary,
+  progress: read Progress,
+  options: List<Id>,
+  slots: List<Id>,
+}
+  claim @vocabulary.can_make(@progress.trace())
+  claim @options == @vocabulary.words.children_of(@progress.readings)
+  claim @slots == @vocabulary.words.slots_of(@progress.readings)
+
+fn Vocabulary.prompt(self, progress: Progress) -> Prompt {
+  proved require @can_make(progress.trace())
+
+  Prompt {
+    vocabulary: self,
+    progress,
+    options: @words.next_words(progress.readings),
+    slots: @words.next_slots(progress.readings),
+  }
+}
+
+// Reads one more word.
+fn Prompt.advance(self, typed: Str) -> Progress {
+  proved require typed.size > 0
+  claim result.trace() == @vocabulary.step(@progress.trace(), typed)
+
+  @vocabulary.advance_among(@progress, @options, @slots, typed)
+}
+
+// The rule for one more word, which is matched against just these options and slots. Call it
+// through a Prompt or a Menu, which keep those in agreement with the progress.
+fn Vocabulary.advance_among(
   self,
   progress: Progress,
   options: [Id],

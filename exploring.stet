@@ -82,10 +82,10 @@ fn Vocabulary.try_word(
     narrowed = Progress { ..progress, ranks: lists.get(typed) }
     proof shortlist_is_enough(self, progress, narrowed, lists, typed)
     proof entry_is_enough(self, narrowed.trace(), typed)
-    return @advance(narrowed, options, slots, typed)
+    return @advance_among(narrowed, options, slots, typed)
   }
 
-  @advance(progress, options, slots, typed)
+  @advance_among(progress, options, slots, typed)
 }
 
 fn add_values(edit options: Map<Text, List<Id>>, values: [Text]) {

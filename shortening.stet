@@ -159,14 +159,13 @@ fn Vocabulary.can_finish(
   outlook = @outlook(progress)
   if known.get(outlook) is some(answer) { return answer }
   node = @words.nodes[rest[0]]
-  (options, slots) = (@words.next_words(progress.readings), @words.next_slots(progress.readings))
+  prompt = @prompt(progress)
   forms: List<Text> = if node.is_slot { [other_value] } else { node.forms() }
   var works = false
 
   // The longest forms are the likeliest to work.
   for _, typed in reverse forms {
-    next = @advance(progress, options, slots, typed)
-    prove next.trace() == @step(progress.trace(), typed)
+    next = prompt.advance(typed)
     works = if rest.size == 1 {
       @conclude(next) == :command(node.phrase)
     } else {
@@ -209,7 +208,7 @@ fn Vocabulary.extend_phrases(
     if node.is_slot and @is_hopeless(outcomes.made, rest, edit known) { continue }
     spec had_one = has_no_doubt(extended, word)
     samples = @samples_of(outcomes)
-    options = samples.made.map(progress => @words.next_words(progress.readings))
+    prompts = samples.made.map(progress => @prompt(progress))
     prove node.is_slot or pattern.are_small(forms)
     for done, typed in forms {
       invariant @are_traced(extended, word)
@@ -221,7 +220,7 @@ fn Vocabulary.extend_phrases(
       after = if node.is_slot {
         @after_values(samples.made, word)
       } else {
-        @after_word(samples.made, options, word, typed)
+        @after_word(prompts, word, typed)
       }
 
       made = after else continue
@@ -239,20 +238,10 @@ fn Vocabulary.extend_phrases(
 }
 
 // Returns the outcomes after one way of typing a word, or none if one of them doesn't reach it.
-// It's given the words that may follow each.
-fn Vocabulary.after_word(
-  self,
-  outcomes: [Progress],
-  options: [List<Id>],
-  word: Id,
-  typed: Str,
-) -> List<Progress>? {
+fn Vocabulary.after_word(self, prompts: [Prompt], word: Id, typed: Str) -> List<Progress>? {
+  spec outcomes = progress_of(prompts)
   proved require 0 < word < @words.nodes.size and not @words.nodes[word].is_slot and typed.size > 0
-  proved require @can_make_all(outcomes) and options.size == outcomes.size
-  proved require every at, progress in outcomes {
-    options[at] == @words.children_of(progress.readings)
-  }
-
+  proved require every prompt in prompts { identical(prompt.vocabulary, self) }
   claim if result is some(after) {
     @can_make_all(after) and all_reach(after, word) and @follow_on(outcomes, typed, after)
   }
@@ -263,7 +252,7 @@ fn Vocabulary.after_word(
   }
 
   var after = List<Progress>()
-  for at, progress in outcomes {
+  for at, prompt in prompts {
     invariant after.size == at and all_reach(after, word)
     invariant every done, next in after { next.trace() == @step(outcomes[done].trace(), typed) }
     invariant if only_reach(outcomes, @words.nodes[word].parent)
@@ -271,8 +260,8 @@ fn Vocabulary.after_word(
       only_reach(after, word)
     }
 
-    proof full_word_leaves_no_doubt(self, progress.trace(), word, typed)
-    next = @advance(progress, options[at], @words.next_slots(progress.readings), typed)
+    proof full_word_leaves_no_doubt(self, prompt.progress.trace(), word, typed)
+    next = prompt.advance(typed)
     if not next.reaches(word) { return none }
     after.push(next)
   }

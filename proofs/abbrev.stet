@@ -82,7 +82,7 @@ proof fn step_can_be_made(vocabulary: Vocabulary, trace: Trace, typed: [u8]) {
   )
 }
 
-// What `advance` returns.
+// What `advance_among` returns.
 spec fn Vocabulary.step_among(self, trace: Trace, options: [Id], typed: [u8]) -> Trace {
   if trace.readings.is_empty() { return trace }
   readings = @words.matching(options, @words.slots_of(trace.readings), typed)

@@ -6,6 +6,8 @@ spec fn Vocabulary.can_make_all(self, outcomes: [Progress]) -> Bool {
   every progress in outcomes { @can_make(progress.trace()) }
 }
 
+spec fn progress_of(prompts: [Prompt]) -> [Progress] { prompts.map(prompt => prompt.progress) }
+
 spec fn all_reach(outcomes: [Progress], word: Id) -> Bool {
   every progress in outcomes { progress.readings.has(word) }
 }
