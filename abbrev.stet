@@ -239,7 +239,7 @@ type Prompt {
   claim @options == @vocabulary.words.children_of(@progress.readings)
   claim @slots == @vocabulary.words.slots_of(@progress.readings)
 
-fn Vocabulary.prompt(self, progress: Progress) -> Prompt {
+inline fn Vocabulary.prompt(self, progress: Progress) -> Prompt {
   proved require @can_make(progress.trace())
 
   Prompt {
@@ -251,7 +251,7 @@ fn Vocabulary.prompt(self, progress: Progress) -> Prompt {
 }
 
 // Reads one more word.
-fn Prompt.advance(self, typed: Str) -> Progress {
+inline fn Prompt.advance(self, typed: Str) -> Progress {
   proved require typed.size > 0
   claim result.trace() == @vocabulary.step(@progress.trace(), typed)
 

@@ -300,39 +300,24 @@ fn next_pairs(earlier: Vocabulary, later: Vocabulary, pair: Pair) -> (Map<Pair, 
 
   claim walk.has_values(result.1)
 
-  earlier_slots = earlier.words.next_slots(pair.earlier.readings)
-  later_slots = later.words.next_slots(pair.later.readings)
-  earlier_lists = earlier.shortlists(pair.earlier, earlier_slots)
-  later_lists = later.shortlists(pair.later, later_slots)
-  later_options = later.options_by_word(pair.later, later_slots)
-  var earlier_options = earlier.options_by_word(pair.earlier, earlier_slots)
+  later_menu = later.menu(pair.later)
+  var menu = earlier.menu(pair.earlier)
 
   // A word that only the later vocabulary knows may have been a value.
-  if not earlier_slots.is_empty() { add_values(edit earlier_options, later_options.keys()) }
+  menu.add_as_values(later_menu)
 
-  prove earlier.has_options(walk.before, earlier_options)
   var groups = Map<Pair, Forms>()
-  for typed, options in earlier_options {
+  for typed, options in menu.by_word {
     invariant every next, forms in groups { walk.has_group(next, forms) }
-    invariant every form, _ in earlier_options {
+    invariant every form, _ in menu.by_word {
       _rest.has(form)
         or walk.step(form).before.readings.is_empty()
         or any _, forms in groups { forms.has(form) }
     }
 
-    progress = earlier.try_word(pair.earlier, options, earlier_slots, earlier_lists, typed)
+    progress = menu.try_entry(typed, options)
     if progress.readings.is_empty() { continue }
-    next = Pair {
-      earlier: progress,
-      later: later.try_word(
-        pair.later,
-        later_options.get(typed) else [],
-        later_slots,
-        later_lists,
-        typed,
-      ),
-    }
-
+    next = Pair { earlier: progress, later: later_menu.try_word(typed) }
     prove walk.can_try(typed)
       and next.is_of(earlier, later)
       and next.walk(earlier, later) == walk.step(typed)
@@ -340,8 +325,8 @@ fn next_pairs(earlier: Vocabulary, later: Vocabulary, pair: Pair) -> (Map<Pair, 
   }
 
   prove every form: Text {
-    earlier_options.has(form)
-      or if earlier_slots.is_empty() {
+    menu.by_word.has(form)
+      or if menu.slots.is_empty() {
         walk.step(form).before.readings.is_empty()
       } else {
         walk.step(form) == walk.step(other_value)
@@ -350,7 +335,7 @@ fn next_pairs(earlier: Vocabulary, later: Vocabulary, pair: Pair) -> (Map<Pair, 
     no_entry_is_no_match(earlier, walk.before, form)
   }
 
-  (groups, if earlier_slots.is_empty() { [] } else { earlier_options.keys() })
+  (groups, if menu.slots.is_empty() { [] } else { menu.by_word.keys() })
 }
 
 // Says how a phrase that ends here has broken, if it has.

@@ -299,11 +299,9 @@ fn Vocabulary.after_values(self, outcomes: [Progress], slot: Id) -> List<Progres
       }
     }
 
-    slots = @words.next_slots(progress.readings)
-    by_word = @options_by_word(progress, slots)
-    shortlists = @shortlists(progress, slots)
+    menu = @menu(progress)
     spec earlier = after
-    for typed, options in by_word {
+    for typed, options in menu.by_word {
       invariant every next in after {
         @can_make(next.trace())
           and next.readings.has(slot)
@@ -311,7 +309,7 @@ fn Vocabulary.after_values(self, outcomes: [Progress], slot: Id) -> List<Progres
       }
 
       invariant every next in earlier { after.has(next) }
-      invariant every value, _ in by_word {
+      invariant every value, _ in menu.by_word {
         if @words.takes(slot, value) and not _rest.has(value) {
           has_trace(after, @step(progress.trace(), value))
         }
@@ -320,13 +318,21 @@ fn Vocabulary.after_values(self, outcomes: [Progress], slot: Id) -> List<Progres
       proof full_word_leaves_no_doubt(self, progress.trace(), slot, typed)
       prove options == @words.filed_under(@words.children_of(progress.readings), typed)
       if @words.captures(options, slot, typed) { continue }
-      next = @try_word(progress, options, slots, shortlists, typed)
+      next = menu.try_entry(typed, options)
+      prove next.trace() == @step(progress.trace(), typed)
       if not next.reaches(slot) { return none }
+      spec known = after
       after.add(next)
+      prove has_trace(after, @step(progress.trace(), typed))
+        and every each in known { after.has(each) }
     }
 
     proof other_value_starts_nothing(@words)
-    prove slots.has(slot) and @words.takes(slot, other_value)
+    prove menu.slots.has(slot) and @words.takes(slot, other_value)
+    prove menu.by_word.has(other_value) and has_trace(after, @step(progress.trace(), other_value))
+    prove every value: Text {
+      if @words.takes(slot, value) { has_trace(after, @step(progress.trace(), value)) }
+    }
   }
 
   after.keys()

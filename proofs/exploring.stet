@@ -77,7 +77,7 @@ proof fn shortlist_is_enough(
   )
 }
 
-// What `options_by_word` returns.
+// What a Menu has under each word.
 spec fn Vocabulary.has_options(self, trace: Trace, options: Map<Text, List<Id>>) -> Bool {
   (every form: Text {
     (options.get(form) else []) == @words.filed_under(@words.children_of(trace.readings), form)
