@@ -6,11 +6,14 @@ part comparing
 part exploring
 part linking
 part shortening
+part succession
 part values
 part rules/abbrev
+part rules/succession
 part proofs/abbrev
 part proofs/exploring
 part proofs/shortening
+part proofs/succession
 part proofs/comparing
 part proofs/linking
 part proofs/reporting

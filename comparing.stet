@@ -70,39 +70,13 @@ pub fn compare(earlier: Vocabulary, later: Vocabulary) -> List<Break> {
   claim every found in result { found.is_true(earlier, later) }
 
   var known = Map<Pair, List<Ending>>()
-  links = links_between(earlier, later)
-  endings = broken_endings(earlier, later, links, Pair {}, edit known)
+  endings = Comparison(earlier, later).broken_endings(Pair {}, edit known)
   spec all = endings
   breaks =
     endings.sorted_by(ending => ending.change.was).map(ending => break_for(earlier, later, ending))
 
   proof nothing_is_left_out(earlier, later, all, breaks)
   breaks
-}
-
-// Returns the later commands that more than one earlier command leads to.
-fn merged_commands(earlier: Vocabulary, later: Vocabulary) -> Set<Id> {
-  claim are_merged(earlier, later, result)
-
-  var reached = Set<Id>(), merged = Set<Id>()
-  for done, node in earlier.words.nodes {
-    invariant every id: Id {
-      reached.has(id) == any source in 0..done { later.takes_in(earlier, id, source) }
-    }
-
-    invariant every id: Id {
-      merged.has(id) == any second in 0..done {
-        later.takes_in(earlier, id, second)
-          and any first in 0..second { later.takes_in(earlier, id, first) }
-      }
-    }
-
-    if node.role is not :command { continue }
-    id = later.destination_of(node.phrase) else continue
-    if reached.has(id) { merged.add(id) } else { reached.add(id) }
-  }
-
-  merged
 }
 
 fn break_for(earlier: Vocabulary, later: Vocabulary, ending: Ending) -> Break {
@@ -148,6 +122,34 @@ fn example_of(set: WordSet) -> Text {
   panic("there are more numbers than forms")
 }
 
+// Two vocabularies, with all that's worked out about them before any phrase is tried.
+type Comparison {
+  earlier: read Vocabulary,
+  later: read Vocabulary,
+  succession: Succession,
+  links: Links,
+  earlier_tails: Tails,
+  later_tails: Tails,
+}
+  claim identical(@succession.earlier, @earlier) and identical(@succession.later, @later)
+  claim @links.are_between(@earlier, @later)
+  claim @earlier.preferences.have_tails(@earlier_tails)
+  claim @later.preferences.have_tails(@later_tails)
+
+fn Comparison.new(earlier: Vocabulary, later: Vocabulary) -> Comparison {
+  claim identical(result.earlier, earlier) and identical(result.later, later)
+
+  succession = Succession(earlier, later)
+  Comparison {
+    earlier,
+    later,
+    links: links_between(succession),
+    succession,
+    earlier_tails: earlier.preferences.tails(),
+    later_tails: later.preferences.tails(),
+  }
+}
+
 // The progress that one phrase has made in each vocabulary.
 data Pair { earlier: Progress = Progress {}, later: Progress = Progress {} }
 
@@ -159,46 +161,38 @@ data Change { was: Id, now: Expansion, candidate: Id? }
 data Ending { words: List<WordSet>, change: Change }
 
 // Returns the ending with no more words, if that's a change, and then those that have more.
-fn broken_endings(
-  earlier: Vocabulary,
-  later: Vocabulary,
-  links: Links,
+fn Comparison.broken_endings(
+  self,
   pair: Pair,
   edit known: Map<Pair, List<Ending>>,
 ) -> List<Ending> {
-  proved require pair.is_of(earlier, later) and are_known(earlier, later, known)
-  proved require links.are_between(earlier, later)
-  claim pair.walk(earlier, later).has_endings(result) and are_known(earlier, later, known)
+  proved require pair.is_of(@earlier, @later) and are_known(@earlier, @later, known)
+  claim pair.walk(@earlier, @later).has_endings(result) and are_known(@earlier, @later, known)
 
   // allow(may-not-terminate): each round of calls goes one level further down the earlier tree.
-  var endings = longer_endings(earlier, later, links, pair, edit known)
-  if change_at(earlier, later, links.merged, pair) is some(change) {
-    endings.insert(0, Ending { words: [], change })
-  }
+  var endings = @longer_endings(pair, edit known)
+  if @change_at(pair) is some(change) { endings.insert(0, Ending { words: [], change }) }
 
   endings
 }
 
 // There are far too many phrases to try one by one. But those that have the same outlook in each
 // vocabulary go on in the same ways, so each pair of outlooks is explored once.
-fn longer_endings(
-  earlier: Vocabulary,
-  later: Vocabulary,
-  links: Links,
+fn Comparison.longer_endings(
+  self,
   pair: Pair,
   edit known: Map<Pair, List<Ending>>,
 ) -> List<Ending> {
-  spec walk = pair.walk(earlier, later)
-  proved require pair.is_of(earlier, later) and are_known(earlier, later, known)
-  proved require links.are_between(earlier, later)
-  claim walk.has_longer_endings(result) and are_known(earlier, later, known)
+  spec walk = pair.walk(@earlier, @later)
+  proved require pair.is_of(@earlier, @later) and are_known(@earlier, @later, known)
+  claim walk.has_longer_endings(result) and are_known(@earlier, @later, known)
 
   outlook = Pair {
-    earlier: earlier.shared_outlook(pair.earlier, links.earlier_tails),
-    later: later.shared_outlook(pair.later, links.later_tails),
+    earlier: @earlier.shared_outlook(pair.earlier, @earlier_tails),
+    later: @later.shared_outlook(pair.later, @later_tails),
   }
 
-  spec ahead = outlook.walk(earlier, later)
+  spec ahead = outlook.walk(@earlier, @later)
   prove every endings: List<Ending> {
     ahead.has_longer_endings(endings) == walk.has_longer_endings(endings)
   } by {
@@ -209,23 +203,23 @@ fn longer_endings(
   proof dead_end_has_no_endings(ahead)
   if outlook.earlier.readings.is_empty() { return [] }
   if known.get(outlook) is some(endings) { return endings }
-  if links.are_in_step(earlier, later, outlook) {
-    proof in_step_has_no_endings(ahead, links)
+  if @links.are_in_step(@earlier, @later, outlook) {
+    proof in_step_has_no_endings(ahead, @links)
     known[outlook] = []
     return []
   }
 
   // Endings that differ only in their first word are merged.
   var first_words = Map<Ending, Forms>()
-  (groups, values) = next_pairs(earlier, later, pair)
+  (groups, values) = @next_pairs(pair)
   for next, forms in groups {
-    invariant are_known(earlier, later, known) and walk.has_first_words(first_words)
+    invariant are_known(@earlier, @later, known) and walk.has_first_words(first_words)
     invariant every done, typed in groups {
       _rest.has(done) or every form in typed { walk.has_explored(first_words, form) }
     }
 
     spec before = first_words
-    rests = broken_endings(earlier, later, links, next, edit known)
+    rests = @broken_endings(next, edit known)
     add_first_words(edit first_words, forms, rests)
     proof explore(walk, before, first_words, forms, rests)
   }
@@ -288,9 +282,9 @@ fn word_set(forms: [Text], values: [Text]) -> WordSet {
 
 // Groups every word that the earlier vocabulary would accept next by the Pair that it leads to. If
 // a slot may come next, it also returns the values that it tried.
-fn next_pairs(earlier: Vocabulary, later: Vocabulary, pair: Pair) -> (Map<Pair, Forms>, Forms) {
-  proved require pair.is_of(earlier, later)
-  spec walk = pair.walk(earlier, later)
+fn Comparison.next_pairs(self, pair: Pair) -> (Map<Pair, Forms>, Forms) {
+  proved require pair.is_of(@earlier, @later)
+  spec walk = pair.walk(@earlier, @later)
   claim every next, forms in result.0 { walk.has_group(next, forms) }
   claim every form: Text {
     walk.step(form).before.readings.is_empty()
@@ -300,8 +294,8 @@ fn next_pairs(earlier: Vocabulary, later: Vocabulary, pair: Pair) -> (Map<Pair, 
 
   claim walk.has_values(result.1)
 
-  later_menu = later.menu(pair.later)
-  var menu = earlier.menu(pair.earlier)
+  later_menu = @later.menu(pair.later)
+  var menu = @earlier.menu(pair.earlier)
 
   // A word that only the later vocabulary knows may have been a value.
   menu.add_as_values(later_menu)
@@ -319,8 +313,8 @@ fn next_pairs(earlier: Vocabulary, later: Vocabulary, pair: Pair) -> (Map<Pair, 
     if progress.readings.is_empty() { continue }
     next = Pair { earlier: progress, later: later_menu.try_word(typed) }
     prove walk.can_try(typed)
-      and next.is_of(earlier, later)
-      and next.walk(earlier, later) == walk.step(typed)
+      and next.is_of(@earlier, @later)
+      and next.walk(@earlier, @later) == walk.step(typed)
     groups.get_or_insert(next, []).push(typed)
   }
 
@@ -332,42 +326,27 @@ fn next_pairs(earlier: Vocabulary, later: Vocabulary, pair: Pair) -> (Map<Pair, 
         walk.step(form) == walk.step(other_value)
       }
   } by {
-    no_entry_is_no_match(earlier, walk.before, form)
+    no_entry_is_no_match(@earlier, walk.before, form)
   }
 
   (groups, if menu.slots.is_empty() { [] } else { menu.by_word.keys() })
 }
 
 // Says how a phrase that ends here has broken, if it has.
-fn change_at(earlier: Vocabulary, later: Vocabulary, merged: Set<Id>, pair: Pair) -> Change? {
-  proved require pair.is_of(earlier, later) and are_merged(earlier, later, merged)
-  claim pair.walk(earlier, later).ends_with(result)
+fn Comparison.change_at(self, pair: Pair) -> Change? {
+  proved require pair.is_of(@earlier, @later)
+  claim pair.walk(@earlier, @later).ends_with(result)
 
-  prove every id, node in earlier.words.nodes {
-    earlier.words.is_in_full(id, node.phrase.lower_ascii().word_list())
+  prove every id, node in @earlier.words.nodes {
+    @earlier.words.is_in_full(id, node.phrase.lower_ascii().word_list())
   } by {
-    tree.names_are_in_full(earlier.words, id)
+    tree.names_are_in_full(@earlier.words, id)
   }
 
-  :command(command) = earlier.conclude(pair.earlier) else return none
-  was = earlier.words.find(command) else panic("a command's names lead to it")
-  now = later.conclude(pair.later)
-  id = later.successor_of(command, merged) else return Change { was, now, candidate: none }
-  if now == :command(later.words.nodes[id].phrase) { return none }
+  :command(command) = @earlier.conclude(pair.earlier) else return none
+  was = @earlier.words.find(command) else panic("a command's names lead to it")
+  now = @later.conclude(pair.later)
+  id = @succession.successor_of(command) else return Change { was, now, candidate: none }
+  if now == :command(@later.words.nodes[id].phrase) { return none }
   Change { was, now, candidate: if pair.later.reaches(id) { id } else { none } }
-}
-
-// Returns what an earlier command has become, or none if it's gone, has been merged away, or would
-// give one slot's value to another.
-fn Vocabulary.successor_of(self, command: Str, merged: Set<Id>) -> Id? {
-  id = try @destination_of(command)
-  names = @words.nodes[id].phrase
-  if merged.has(id) and not tree.have_same_names(names, command) { return none }
-  if tree.trades_slots(command, names) { none } else { id }
-}
-
-// Returns the command that an earlier one's names lead to.
-fn Vocabulary.destination_of(self, command: Str) -> Id? {
-  id = try @words.follow_names(command)
-  if @words.nodes[id].role is :command { id } else { none }
 }

@@ -4,44 +4,36 @@ part of abbrev
 
 // How the words of an earlier vocabulary are related to those of a later one.
 data Links {
-  // The later commands that more than one earlier command leads to.
-  merged: Set<Id>,
   // The later word that an earlier one's names lead to. No two have the same one.
   counterparts: Map<Id, Id>,
   // The earlier words under which nothing has changed, at any depth.
   intact: Set<Id> = Set(),
-  // Which of each vocabulary's preferences do the same as each other, once some words are typed.
-  earlier_tails: Tails,
-  later_tails: Tails,
 }
 
-fn links_between(earlier: Vocabulary, later: Vocabulary) -> Links {
-  claim result.are_between(earlier, later)
+fn links_between(succession: Succession) -> Links {
+  claim result.are_between(succession.earlier, succession.later)
 
-  var links = Links {
-    merged: merged_commands(earlier, later),
-    counterparts: earlier.words.counterparts_in(later.words),
-    earlier_tails: earlier.preferences.tails(),
-    later_tails: later.preferences.tails(),
-  }
+  (earlier, later) = (succession.earlier, succession.later)
+  var links = Links { counterparts: counterparts_between(earlier.words, later.words) }
 
   // A word comes after its parent, so its children are settled before it is.
   for id in reverse 0..earlier.words.nodes.size {
     invariant links.are_between(earlier, later)
 
-    if links.keep_children(earlier, later, id) { links.intact.add(id) }
+    if links.keep_children(succession, id) { links.intact.add(id) }
   }
 
   links
 }
 
-fn Links.keep_children(self, earlier: Vocabulary, later: Vocabulary, id: Id) -> Bool {
-  claim if result and are_merged(earlier, later, @merged) { @have_children(earlier, later, id) }
+fn Links.keep_children(self, succession: Succession, id: Id) -> Bool {
+  claim if result { @have_children(succession.earlier, succession.later, id) }
 
+  (earlier, later) = (succession.earlier, succession.later)
   counterpart = @counterparts.get(id) else return false
   children = earlier.words.nodes[id].children
   @match_up(children, later.words.nodes[counterpart].children)
-    and children.all(child => @keep_word(earlier, later, child))
+    and children.all(child => @keep_word(succession, child))
 }
 
 // Whether nothing has changed under the earlier words, and the later ones are their counterparts.
@@ -54,13 +46,14 @@ fn Links.match_up(self, ids: [Id], later_ids: [Id]) -> Bool {
 }
 
 // Whether a word's counterpart is matched as it is, and is the same command if it was one.
-fn Links.keep_word(self, earlier: Vocabulary, later: Vocabulary, id: Id) -> Bool {
-  claim if result and are_merged(earlier, later, @merged) { @have_twin(earlier, later, id) }
+fn Links.keep_word(self, succession: Succession, id: Id) -> Bool {
+  claim if result { @have_twin(succession.earlier, succession.later, id) }
 
+  (earlier, later) = (succession.earlier, succession.later)
   counterpart = @counterparts.get(id) else return false
   node = earlier.words.nodes[id]
   node.is_matched_like(later.words.nodes[counterpart])
-    and (node.role is not :command or later.successor_of(node.phrase, @merged) == counterpart)
+    and (node.role is not :command or succession.successor_of(node.phrase) == counterpart)
 }
 
 // Whether a phrase has got to the same place in both vocabularies, and all that lies ahead of it is

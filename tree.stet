@@ -268,7 +268,7 @@ fn Tree.slot_problem(self, parent: Id, word: Word) -> WordProblem? {
   none
 }
 
-fn is_slot_name(name: Str) -> Bool {
+pub fn is_slot_name(name: Str) -> Bool {
   claim result == names_slot(name)
 
   name.size > 2 and name.starts_with("<") and name.ends_with(">")
@@ -474,87 +474,18 @@ pub fn Tree.find(self, phrase: Str) -> Id? {
   id
 }
 
-// Returns the word that another tree's names lead to. A slot leads to the slot in its place,
-// whatever that's called.
-pub fn Tree.follow_names(self, names: Str) -> Id? {
-  claim every id: Id {
-    (result == id) == @is_destination(id, names.lower_ascii().word_list())
-  }
-
-  var id = root
-  small = names.lower_ascii()
-  list = small.words().list()
-  for done, name in list {
-    invariant every other: Id { (other == id) == @is_destination(other, list[..done]) }
-
-    proof lost_names_stay_lost(self, list, done + 1)
-    id = try if is_slot_name(name) { @slot_by_parent.get(id) } else { @by_spelling.get((id, name)) }
-  }
-
-  id
+// Returns the word under this one that has a spelling, which is given in small letters.
+pub fn Tree.child_spelled(self, parent: Id, spelling: Str) -> Id? {
+  @by_spelling.get((parent, spelling))
 }
 
-// Pairs each word with the one that its names lead to in another tree. Where several lead to the
-// same one, the first has it.
-pub fn Tree.counterparts_in(self, other: Tree) -> Map<Id, Id> {
-  claim @is_paired(other, result)
-
-  var counterparts = Map<Id, Id>(), taken = Set<Id>()
-  counterparts[root] = root
-  for id in 1..@nodes.size {
-    invariant @is_paired(other, counterparts)
-    invariant every done, twin in counterparts { done < id and (done == root or taken.has(twin)) }
-
-    node = @nodes[id]
-    parent = counterparts.get(node.parent) else continue
-    found = if node.is_slot {
-      other.slot_by_parent.get(parent)
-    } else {
-      other.by_spelling.get((parent, node.spellings[0]))
-    }
-
-    if found is some(counterpart) and not taken.has(counterpart) {
-      counterparts[id] = counterpart
-      taken.add(counterpart)
-    }
-  }
-
-  counterparts
-}
+pub fn Tree.slot_under(self, parent: Id) -> Id? { @slot_by_parent.get(parent) }
 
 // Whether each typed word does the same to both of these.
 pub fn Node.is_matched_like(self, other: Node) -> Bool {
   @is_slot == other.is_slot
     and @is_dangerous == other.is_dangerous
     and (@is_slot or (@spellings == other.spellings and @min_length == other.min_length))
-}
-
-// Whether two commands are written alike, but for case and their slots' names.
-pub fn have_same_names(first: Str, second: Str) -> Bool {
-  claim result == are_alike(first.lower_ascii().word_list(), second.lower_ascii().word_list())
-
-  (small_first, small_second) = (first.lower_ascii(), second.lower_ascii())
-  (ours, theirs) = (small_first.words().list(), small_second.words().list())
-  if ours.size != theirs.size { return false }
-  for at, name in ours {
-    if name != theirs[at] and not (is_slot_name(name) and is_slot_name(theirs[at])) { return false }
-  }
-
-  true
-}
-
-// Whether one of a command's slots has a new name that another of them had before, apart from case.
-pub fn trades_slots(was: Str, now: Str) -> Bool {
-  claim result == takes_slot_name(was.lower_ascii().word_list(), now.lower_ascii().word_list())
-
-  if was == now { return false }
-  (small_was, small_now) = (was.lower_ascii(), now.lower_ascii())
-  (before, after) = (small_was.words().list(), small_now.words().list())
-  for at, name in after {
-    if is_slot_name(name) and before.get(at) != name and before.has(name) { return true }
-  }
-
-  false
 }
 
 // Returns the words that lead to this one, ending with itself.

@@ -6,11 +6,6 @@ spec fn Pair.is_of(self, earlier: Vocabulary, later: Vocabulary) -> Bool {
   earlier.can_make(@earlier.trace()) and later.can_make(@later.trace())
 }
 
-// What `merged_commands` returns.
-spec fn are_merged(earlier: Vocabulary, later: Vocabulary, merged: Set<Id>) -> Bool {
-  every id: Id { merged.has(id) == later.is_merged(earlier, id) }
-}
-
 // A Pair with no limits on its numbers and lists, along with its vocabularies.
 spec data Walk { earlier: Vocabulary, later: Vocabulary, before: Trace, after: Trace }
 

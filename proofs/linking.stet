@@ -19,10 +19,7 @@ spec fn Links.have_twin(self, earlier: Vocabulary, later: Vocabulary, id: Id) ->
 // What `links_between` returns.
 spec fn Links.are_between(self, earlier: Vocabulary, later: Vocabulary) -> Bool {
   opaque
-  are_merged(earlier, later, @merged)
-    and earlier.preferences.have_tails(@earlier_tails)
-    and later.preferences.have_tails(@later_tails)
-    and earlier.words.is_paired(later.words, @counterparts)
+  earlier.words.is_paired(later.words, @counterparts)
     and every id in @intact { @have_children(earlier, later, id) }
 }
 

@@ -169,7 +169,7 @@ proof fn advice_agrees(
   prove every other in 0..later.words.nodes.size {
     if later.inherits(earlier, other, was) { other == id }
   } by {
-    tree.one_destination(
+    one_destination(
       later.words,
       id,
       other,

@@ -268,71 +268,6 @@ proof fn nothing_is_left_out(
   }
 }
 
-// No later command is the same as two earlier ones.
-proof fn heirs_differ(earlier: Vocabulary, later: Vocabulary, now: Expansion, a: Text, b: Text) {
-  claim if earlier.has_command(a)
-      and earlier.has_command(b)
-      and later.is_same(earlier, now, a)
-      and later.is_same(earlier, now, b) {
-    a == b
-  }
-
-  if earlier.has_command(a)
-      and earlier.has_command(b)
-      and later.is_same(earlier, now, a)
-      and later.is_same(earlier, now, b) {
-    ids = range_list(0, later.words.nodes.size)
-    id = ids.first_where(
-      each => later.inherits(earlier, each, a) and now == :command(later.words.nodes[each].phrase)
-    ) else never
-    twin = ids.first_where(
-      each => later.inherits(earlier, each, b) and now == :command(later.words.nodes[each].phrase)
-    ) else never
-    tree.names_differ(later.words, id, twin)
-    two_sources_merge(earlier, later, id, a, b)
-    commands_are_unalike(earlier, a, b)
-  }
-}
-
-proof fn heir_takes_no_other_name(earlier: Vocabulary, later: Vocabulary, was: Text, now: Text) {
-  claim if earlier.has_command(was)
-      and earlier.has_command(now)
-      and later.is_same(earlier, :command(now), was) {
-    was == now
-  }
-
-  if later.is_same(earlier, :command(now), was) {
-    id = range_list(0, later.words.nodes.size).first_where(
-      each => later.inherits(earlier, each, was) and later.words.nodes[each].phrase == now
-    ) else never
-    tree.names_are_in_full(later.words, id)
-    tree.full_phrase_leads_back(later.words, id, now.lower_ascii().word_list())
-    two_sources_merge(earlier, later, id, was, now)
-    commands_are_unalike(earlier, now, was)
-  }
-}
-
-proof fn commands_are_unalike(vocabulary: Vocabulary, a: Text, b: Text) {
-  claim if vocabulary.has_command(a)
-      and vocabulary.has_command(b)
-      and tree.are_alike(a.lower_ascii().word_list(), b.lower_ascii().word_list()) {
-    a == b
-  }
-
-  nodes = vocabulary.words.nodes
-  if nodes.find_where(node => node.phrase == a) is some(id)
-      and nodes.find_where(node => node.phrase == b) is some(other) {
-    tree.names_are_unalike(vocabulary.words, id, other)
-  }
-}
-
-proof fn two_sources_merge(earlier: Vocabulary, later: Vocabulary, id: Int, a: Text, b: Text) {
-  require later.answers_to(id, a), later.answers_to(id, b)
-  claim if a != b and earlier.has_command(a) and earlier.has_command(b) {
-    later.is_merged(earlier, id)
-  }
-}
-
 spec fn Vocabulary.has_value_at(
   self,
   path: [Id],
@@ -418,7 +353,7 @@ proof fn name_keeps_its_value(
   prove old_names[from] == new_names[at]
 
   // The name was in the command before, so it can't be new in its place.
-  prove not tree.takes_slot_name(old_names, new_names)
+  prove not takes_slot_name(old_names, new_names)
   prove at < old_names.size and old_names[at] == new_names[at]
   kept = Value { slot: earlier.words.nodes[old_path[at]].name, text: value.text }
   prove earlier.has_value_at(old_path, phrase, at, kept)

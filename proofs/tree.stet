@@ -169,67 +169,6 @@ proof fn full_phrase_starts_in_full(words: Tree, phrase: Phrase, count: Int) {
   }
 }
 
-proof fn lost_names_stay_lost(words: Tree, names: Phrase, count: Int) {
-  require 0 <= count <= names.size
-  decreases names.size
-  claim if every id: Id { not words.is_destination(id, names[..count]) } {
-    every id: Id { not words.is_destination(id, names) }
-  }
-
-  if count < names.size { lost_names_stay_lost(words, names[..names.size - 1], count) }
-}
-
-// Names that are alike lead to the same word, and to only one.
-pub proof fn one_destination(words: Tree, id: Int, other: Int, names: Phrase, others: Phrase) {
-  decreases names.size
-  claim if are_alike(names, others)
-      and words.is_destination(id, names)
-      and words.is_destination(other, others) {
-    id == other
-  }
-
-  if names.size > 0
-      and others.size > 0
-      and 0 < id < words.nodes.size
-      and 0 < other < words.nodes.size {
-    one_destination(
-      words,
-      words.nodes[id].parent,
-      words.nodes[other].parent,
-      names[..names.size - 1],
-      others[..others.size - 1],
-    )
-  }
-}
-
-pub proof fn full_phrase_leads_back(words: Tree, id: Int, names: Phrase) {
-  decreases names.size
-  claim if words.is_in_full(id, names) { words.is_destination(id, names) }
-
-  if names.size > 0 and 0 < id < words.nodes.size {
-    full_phrase_leads_back(words, words.nodes[id].parent, names[..names.size - 1])
-  }
-}
-
-// No two words have names that are alike.
-pub proof fn names_are_unalike(words: Tree, id: Int, other: Int) {
-  require 0 <= id < words.nodes.size, 0 <= other < words.nodes.size
-
-  (names, others) = (
-    words.nodes[id].phrase.lower_ascii().word_list(),
-    words.nodes[other].phrase.lower_ascii().word_list(),
-  )
-  claim if are_alike(names, others) { id == other }
-
-  names_are_in_full(words, id)
-  full_phrase_leads_back(words, id, names)
-
-  // The same goes for the other word.
-  names_are_in_full(words, other)
-  full_phrase_leads_back(words, other, others)
-  one_destination(words, id, other, names, others)
-}
-
 proof fn ascii_bytes_are_chars(text: [u8]) {
   require is_utf8(text)
   claim every byte in text { byte >= 128 or utf8_chars(text).has(Int(byte)) }

@@ -73,42 +73,6 @@ spec fn Vocabulary.fills(self, id: Int, short: tree.Phrase, phrase: tree.Phrase)
   }) and @fills(node.parent, short[..short.size - 1], phrase[..phrase.size - 1])
 }
 
-// Whether an earlier command's names, in full, lead to this command.
-spec fn Vocabulary.answers_to(self, id: Int, was: [u8]) -> Bool {
-  0 <= id < @words.nodes.size
-    and @words.nodes[id].role is :command
-    and @words.is_destination(id, was.lower_ascii().word_list())
-}
-
-// Whether the source is a command of the earlier vocabulary, and its names lead to this one.
-spec fn Vocabulary.takes_in(self, earlier: Vocabulary, id: Int, source: Int) -> Bool {
-  0 <= source < earlier.words.nodes.size
-    and earlier.words.nodes[source].role is :command
-    and @answers_to(id, earlier.words.nodes[source].phrase)
-}
-
-// Whether two or more earlier commands lead to this one.
-spec fn Vocabulary.is_merged(self, earlier: Vocabulary, id: Int) -> Bool {
-  opaque
-  any second in 0..earlier.words.nodes.size {
-    @takes_in(earlier, id, second) and any first in 0..second { @takes_in(earlier, id, first) }
-  }
-}
-
-// Whether this is the command that an earlier one has become.
-spec fn Vocabulary.inherits(self, earlier: Vocabulary, id: Int, was: [u8]) -> Bool {
-  if not @answers_to(id, was) { return false }
-  before = was.lower_ascii().word_list()
-  after = @words.nodes[id].phrase.lower_ascii().word_list()
-  not tree.takes_slot_name(before, after)
-    and (tree.are_alike(after, before) or not @is_merged(earlier, id))
-}
-
-// Whether an answer of this vocabulary is the same command as an earlier one's.
-spec fn Vocabulary.is_same(self, earlier: Vocabulary, now: Expansion, was: [u8]) -> Bool {
-  any id, node in @words.nodes { @inherits(earlier, id, was) and now == :command(node.phrase) }
-}
-
 // Whether the phrase can stand for an earlier command without abbreviating a dangerous word,
 // leaving preferences aside.
 spec fn Vocabulary.can_still_read(

@@ -155,30 +155,6 @@ pub spec fn Tree.is_typed_in_full(self, id: Int, phrase: Phrase) -> Bool {
     and @is_typed_in_full(@nodes[id].parent, phrase[..phrase.size - 1])
 }
 
-// Whether another tree's names lead to this word. Each slot's name leads to any slot in its place.
-pub spec fn Tree.is_destination(self, id: Int, names: Phrase) -> Bool {
-  decreases names.size
-
-  name = names.last() else return id == root
-  0 < id < @nodes.size
-    and (if names_slot(name) { @nodes[id].is_slot } else { spells(name, @nodes[id]) })
-    and @is_destination(@nodes[id].parent, names[..names.size - 1])
-}
-
-// Whether two commands' names are the same, but for those of their slots.
-pub spec fn are_alike(first: Phrase, second: Phrase) -> Bool {
-  first.size == second.size and every at, name in first {
-    name == second[at] or (names_slot(name) and names_slot(second[at]))
-  }
-}
-
-// Whether a slot's name is new in its place, and was in another place before.
-pub spec fn takes_slot_name(before: Phrase, after: Phrase) -> Bool {
-  any at, name in after {
-    names_slot(name) and before.get(at) != name and before.has(name)
-  }
-}
-
 // Whether each dangerous word on the way to this one was typed in full, by a spelling that doesn't
 // abbreviate another of its own.
 pub spec fn Tree.spells_dangerous_words(self, id: Int, phrase: Phrase) -> Bool {
