@@ -4,10 +4,10 @@ pub module
 
 part comparing
 part exploring
-part linking
 part shortening
 part succession
 part values
+part speed/linking
 part rules/abbrev
 part rules/succession
 part proofs/abbrev

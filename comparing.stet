@@ -1,3 +1,23 @@
+// Finds the phrases that a later vocabulary breaks.
+//
+// `compare` reads phrases in both vocabularies at once, a word at a time, and keeps their progress
+// in a Pair. Wherever the earlier one would run a command, `change_at` asks whether the later one
+// runs that command's successor, which succession.stet decides. From each Pair, `broken_endings`
+// returns the ways to finish the phrase that break. Those from the empty phrase become the Breaks.
+//
+// There are far too many phrases to try one by one. These shortcuts change no answer:
+// - A Menu lists the few words that are worth trying next, and `other_value` stands for the endless
+//   rest (exploring.stet). Each word is matched against just the options that it starts, and each
+//   value against just the preferences on its shortlist (speed/shortlists.stet).
+// - `next_pairs` groups the words that lead to the same Pair, as "sh", "sho" and "show" often do,
+//   and each group is followed once.
+// - `longer_endings` remembers its answers by outlook, which leaves out whatever can't affect a
+//   longer phrase. So what follows a long list of words that end their commands is explored once.
+// - In that outlook, preferences with the same tail count as one (speed/tails.stet). So what
+//   follows thousands of values that each have a preference is explored once too.
+// - Where the words and preferences ahead are the same in both vocabularies, nothing is explored
+//   (speed/linking.stet). So the less that has changed, the less there is to do.
+
 part of abbrev
 
 // Some phrases that meant one command in the earlier vocabulary, and don't in the later one.
@@ -79,49 +99,6 @@ pub fn compare(earlier: Vocabulary, later: Vocabulary) -> List<Break> {
   breaks
 }
 
-fn break_for(earlier: Vocabulary, later: Vocabulary, ending: Ending) -> Break {
-  proved require walk_of(earlier, later, []).leads_to(ending.words, ending.change)
-  claim Pattern { words: ending.words }.is_matched(result.typed) and result.is_true(earlier, later)
-
-  proof words_can_be_written(walk_of(earlier, later, []), ending.words, ending.change)
-  typed = Pattern { words: ending.words }.text()
-  proof pattern.small_pattern_is_matched(Pattern { words: ending.words }, typed)
-  example = ending.words.map(set => example_of(set))
-  change = ending.change
-  found = Break {
-    typed,
-    example: example.join(" "),
-    was: earlier.words.nodes[change.was].phrase,
-    now: change.now,
-    preference: change.candidate.map(id => Preference {
-      typed,
-      means: later.words.nodes[id].phrase,
-    }),
-  }
-
-  proof break_is_true(earlier, later, ending, example, found)
-  found
-}
-
-fn example_of(set: WordSet) -> Text {
-  proved require set.can_be_written() and pattern.are_small(set.forms)
-  claim set.covers(result) and pattern.is_word(result) and pattern.is_small(result)
-
-  if not set.is_negated {
-    return set.forms.min_by(form => form.char_count())
-      else panic("each word of an ending has a form")
-  }
-
-  // Digits come first and then letters, so that it's nearly always one character.
-  excluded = Set.of(set.forms)
-  for number in 1..=set.forms.size + 1 {
-    value = number.to_radix(36)
-    if not excluded.has(value) { return value }
-  }
-
-  panic("there are more numbers than forms")
-}
-
 // Two vocabularies, with all that's worked out about them before any phrase is tried.
 type Comparison {
   earlier: read Vocabulary,
@@ -176,7 +153,26 @@ fn Comparison.broken_endings(
   endings
 }
 
-// There are far too many phrases to try one by one. But those that have the same outlook in each
+// Says how a phrase that ends here has broken, if it has.
+fn Comparison.change_at(self, pair: Pair) -> Change? {
+  proved require pair.is_of(@earlier, @later)
+  claim pair.walk(@earlier, @later).ends_with(result)
+
+  prove every id, node in @earlier.words.nodes {
+    @earlier.words.is_in_full(id, node.phrase.lower_ascii().word_list())
+  } by {
+    tree.names_are_in_full(@earlier.words, id)
+  }
+
+  :command(command) = @earlier.conclude(pair.earlier) else return none
+  was = @earlier.words.find(command) else panic("a command's names lead to it")
+  now = @later.conclude(pair.later)
+  id = @succession.successor_of(command) else return Change { was, now, candidate: none }
+  if now == :command(@later.words.nodes[id].phrase) { return none }
+  Change { was, now, candidate: if pair.later.reaches(id) { id } else { none } }
+}
+
+// Returns the endings that have at least one more word. Phrases that have the same outlook in each
 // vocabulary go on in the same ways, so each pair of outlooks is explored once.
 fn Comparison.longer_endings(
   self,
@@ -250,36 +246,6 @@ fn Vocabulary.shared_outlook(self, progress: Progress, tails: Tails) -> Progress
   outlook
 }
 
-fn add_first_words(edit first_words: Map<Ending, Forms>, forms: [Text], rests: [Ending]) {
-  claim has_added(old first_words, first_words, forms, rests)
-
-  for done, rest in rests {
-    invariant has_added(old first_words, first_words, forms, rests[..done])
-
-    first_words.get_or_insert(rest, []).extend(forms)
-  }
-}
-
-fn endings_of(first_words: Map<Ending, Forms>, values: [Text]) -> List<Ending> {
-  claim are_assembled(first_words, values, result)
-
-  var endings = List<Ending>()
-  for rest, forms in first_words {
-    endings.push(Ending { words: [word_set(forms, values)] + rest.words, change: rest.change })
-  }
-
-  endings
-}
-
-// If `other_value` is among the forms, so is every word but the values that were tried.
-fn word_set(forms: [Text], values: [Text]) -> WordSet {
-  claim is_set_of(result, forms, values)
-
-  if not forms.has(other_value) { return WordSet { forms: forms.sorted() } }
-  included = Set.of(forms)
-  WordSet { forms: values.filter(value => not included.has(value)).sorted(), is_negated: true }
-}
-
 // Groups every word that the earlier vocabulary would accept next by the Pair that it leads to. If
 // a slot may come next, it also returns the values that it tried.
 fn Comparison.next_pairs(self, pair: Pair) -> (Map<Pair, Forms>, Forms) {
@@ -332,21 +298,75 @@ fn Comparison.next_pairs(self, pair: Pair) -> (Map<Pair, Forms>, Forms) {
   (groups, if menu.slots.is_empty() { [] } else { menu.by_word.keys() })
 }
 
-// Says how a phrase that ends here has broken, if it has.
-fn Comparison.change_at(self, pair: Pair) -> Change? {
-  proved require pair.is_of(@earlier, @later)
-  claim pair.walk(@earlier, @later).ends_with(result)
+fn add_first_words(edit first_words: Map<Ending, Forms>, forms: [Text], rests: [Ending]) {
+  claim has_added(old first_words, first_words, forms, rests)
 
-  prove every id, node in @earlier.words.nodes {
-    @earlier.words.is_in_full(id, node.phrase.lower_ascii().word_list())
-  } by {
-    tree.names_are_in_full(@earlier.words, id)
+  for done, rest in rests {
+    invariant has_added(old first_words, first_words, forms, rests[..done])
+
+    first_words.get_or_insert(rest, []).extend(forms)
+  }
+}
+
+fn endings_of(first_words: Map<Ending, Forms>, values: [Text]) -> List<Ending> {
+  claim are_assembled(first_words, values, result)
+
+  var endings = List<Ending>()
+  for rest, forms in first_words {
+    endings.push(Ending { words: [word_set(forms, values)] + rest.words, change: rest.change })
   }
 
-  :command(command) = @earlier.conclude(pair.earlier) else return none
-  was = @earlier.words.find(command) else panic("a command's names lead to it")
-  now = @later.conclude(pair.later)
-  id = @succession.successor_of(command) else return Change { was, now, candidate: none }
-  if now == :command(@later.words.nodes[id].phrase) { return none }
-  Change { was, now, candidate: if pair.later.reaches(id) { id } else { none } }
+  endings
+}
+
+// If `other_value` is among the forms, so is every word but the values that were tried.
+fn word_set(forms: [Text], values: [Text]) -> WordSet {
+  claim is_set_of(result, forms, values)
+
+  if not forms.has(other_value) { return WordSet { forms: forms.sorted() } }
+  included = Set.of(forms)
+  WordSet { forms: values.filter(value => not included.has(value)).sorted(), is_negated: true }
+}
+
+fn break_for(earlier: Vocabulary, later: Vocabulary, ending: Ending) -> Break {
+  proved require walk_of(earlier, later, []).leads_to(ending.words, ending.change)
+  claim Pattern { words: ending.words }.is_matched(result.typed) and result.is_true(earlier, later)
+
+  proof words_can_be_written(walk_of(earlier, later, []), ending.words, ending.change)
+  typed = Pattern { words: ending.words }.text()
+  proof pattern.small_pattern_is_matched(Pattern { words: ending.words }, typed)
+  example = ending.words.map(set => example_of(set))
+  change = ending.change
+  found = Break {
+    typed,
+    example: example.join(" "),
+    was: earlier.words.nodes[change.was].phrase,
+    now: change.now,
+    preference: change.candidate.map(id => Preference {
+      typed,
+      means: later.words.nodes[id].phrase,
+    }),
+  }
+
+  proof break_is_true(earlier, later, ending, example, found)
+  found
+}
+
+fn example_of(set: WordSet) -> Text {
+  proved require set.can_be_written() and pattern.are_small(set.forms)
+  claim set.covers(result) and pattern.is_word(result) and pattern.is_small(result)
+
+  if not set.is_negated {
+    return set.forms.min_by(form => form.char_count())
+      else panic("each word of an ending has a form")
+  }
+
+  // Digits come first and then letters, so that it's nearly always one character.
+  excluded = Set.of(set.forms)
+  for number in 1..=set.forms.size + 1 {
+    value = number.to_radix(36)
+    if not excluded.has(value) { return value }
+  }
+
+  panic("there are more numbers than forms")
 }
