@@ -205,7 +205,7 @@ fn Comparison.longer_endings(
     return []
   }
 
-  // Endings that differ only in their first word are merged.
+  // Endings that differ only in their first word become one.
   var first_words = Map<Ending, Forms>()
   (groups, values) = @next_pairs(pair)
   for next, forms in groups {

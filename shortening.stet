@@ -86,9 +86,9 @@ fn Outcomes.new(take made: List<Progress>) -> Outcomes {
 }
 
 // Keeps the first progress with each key, in place of the others that have it.
-fn Outcomes.merged_by(take self, keys: [Progress]) -> Outcomes {
+fn Outcomes.deduped_by(take self, keys: [Progress]) -> Outcomes {
   proved require keys.size == @made.size
-  claim are_merged_by(@made, keys, result.made)
+  claim are_deduped_by(@made, keys, result.made)
 
   if keys.size == 1 { return self }
   var made = List<Progress>(), moved = List<Size>(), by_key = Map<Progress, Size>()
@@ -113,7 +113,7 @@ fn Outcomes.merged_by(take self, keys: [Progress]) -> Outcomes {
 fn Outcomes.moved_to(self, next: [Progress]) -> Outcomes {
   claim every progress: Progress { result.made.has(progress) == next.has(progress) }
 
-  Outcomes { made: next, places: @places }.merged_by(next)
+  Outcomes { made: next, places: @places }.deduped_by(next)
 }
 
 // Outcomes with the same outlook go on alike, so only one of them has to be followed.
@@ -121,7 +121,7 @@ fn Vocabulary.samples_of(self, outcomes: Outcomes) -> Outcomes {
   proved require @can_make_all(outcomes.made)
   claim @are_samples(outcomes.made, result.made)
 
-  outcomes.merged_by(outcomes.made.map(progress => @outlook(progress)))
+  outcomes.deduped_by(outcomes.made.map(progress => @outlook(progress)))
 }
 
 // Whether it's plain that no way of typing the rest of a command works with every value. Each slot
@@ -137,7 +137,9 @@ fn Vocabulary.is_hopeless(
     any progress in outcomes { progress.readings.size != 1 }
   }
 
-  // One outcome that fails is enough, and this one is the likeliest to.
+  // One outcome that fails is enough. Preferences are what settle a doubt, so the one that has the
+  // fewest left, typically for values that none of them names, is the likeliest to. A wrong guess
+  // only costs time, since `shorten` checks every outcome in the end.
   progress = outcomes.min_by(each => each.ranks.size) else return false
 
   // With no preferences there's nothing to multiply, and with no doubt the full words will do.

@@ -21,7 +21,7 @@ fn Succession.new(earlier: Vocabulary, later: Vocabulary) -> Succession {
 // Returns what an earlier command has become, or none if it's gone, has been merged away, or would
 // give one slot's value to another.
 fn Succession.successor_of(self, command: Str) -> Id? {
-  claim every id: Id { (result == id) == @later.inherits(@earlier, id, command) }
+  claim every id: Id { (result == id) == @later.is_successor(@earlier, id, command) }
 
   small_command = command.lower_ascii()
   before = small_command.words().list()
@@ -84,7 +84,7 @@ fn follow_name(later: Tree, parent: Id, name: Str) -> Id? {
   if tree.is_slot_name(name) { later.slot_under(parent) } else { later.child_spelled(parent, name) }
 }
 
-// Whether two commands are written alike, but for their slots' names.
+// Whether two commands have the same names, but for those of their slots.
 fn have_same_names(first: [Str], second: [Str]) -> Bool {
   claim result == are_same_names(first, second)
 
@@ -119,7 +119,9 @@ fn counterparts_between(earlier: Tree, later: Tree) -> Map<Id, Id> {
   counterparts[root] = root
   for id in 1..earlier.nodes.size {
     invariant earlier.is_paired(later, counterparts)
-    invariant every done, twin in counterparts { done < id and (done == root or taken.has(twin)) }
+    invariant every done, counterpart in counterparts {
+      done < id and (done == root or taken.has(counterpart))
+    }
 
     node = earlier.nodes[id]
     parent = counterparts.get(node.parent) else continue

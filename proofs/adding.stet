@@ -66,7 +66,7 @@ pub proof fn added_preference_wins(
   tree.paths_nest(words, other, id)
 }
 
-spec fn Rule.is_twin(self, other: Rule, phrase: [Text]) -> Bool {
+spec fn Rule.is_duplicate(self, other: Rule, phrase: [Text]) -> Bool {
   @position == other.position
     and @path == other.path
     and @typed.is_open == other.typed.is_open
@@ -74,30 +74,34 @@ spec fn Rule.is_twin(self, other: Rule, phrase: [Text]) -> Bool {
 }
 
 // Whether each of these rules that covers the phrase is among the others too.
-spec fn Preferences.have_twins(self, others: Preferences, phrase: [Text]) -> Bool {
+spec fn Preferences.have_duplicates(self, others: Preferences, phrase: [Text]) -> Bool {
   every rule in @rules {
     if rule.typed.covers(phrase) {
-      any twin in others.rules { rule.is_twin(twin, phrase) }
+      any duplicate in others.rules { rule.is_duplicate(duplicate, phrase) }
     }
   }
 }
 
 proof fn same_preference(
   rule: Rule,
-  twin: Rule,
+  duplicate: Rule,
   words: Tree,
   preference: Preference,
   phrase: [Text],
 ) {
-  require rule.says(words, preference), twin.says(words, preference), are_short(phrase)
-  require rule.position == twin.position
-  claim rule.is_twin(twin, phrase)
+  require rule.says(words, preference), duplicate.says(words, preference), are_short(phrase)
+  require rule.position == duplicate.position
+  claim rule.is_duplicate(duplicate, phrase)
 
   tree.full_phrase_has_one_reading(words, rule.target(), preference.means.lower_ascii().word_list())
-  tree.full_phrase_has_one_reading(words, twin.target(), preference.means.lower_ascii().word_list())
+  tree.full_phrase_has_one_reading(
+    words,
+    duplicate.target(),
+    preference.means.lower_ascii().word_list(),
+  )
 }
 
-proof fn twins_favor_alike(
+proof fn duplicates_favor_alike(
   a: Preferences,
   b: Preferences,
   words: Tree,
@@ -105,19 +109,21 @@ proof fn twins_favor_alike(
   id: Int,
   other: Int,
 ) {
-  require a.have_twins(b, phrase), b.have_twins(a, phrase), a.favors(words, phrase, id, other)
+  require a.have_duplicates(b, phrase),
+    b.have_duplicates(a, phrase),
+    a.favors(words, phrase, id, other)
   claim b.favors(words, phrase, id, other)
 
   rank = a.rules.find_last_where(
     rule => rule.chooses(words, phrase, id) != rule.chooses(words, phrase, other)
   ) else never
   prove a.rules[rank].chooses(words, phrase, id)
-  twin = b.rules.find_where(rule => a.rules[rank].is_twin(rule, phrase)) else never
-  prove every stronger in twin + 1..b.rules.size {
+  duplicate = b.rules.find_where(rule => a.rules[rank].is_duplicate(rule, phrase)) else never
+  prove every stronger in duplicate + 1..b.rules.size {
     b.rules[stronger].chooses(words, phrase, id) == b.rules[stronger].chooses(words, phrase, other)
   } by {
-    prove b.rules[twin].is_weaker(b.rules[stronger])
-    back = a.rules.find_where(rule => b.rules[stronger].is_twin(rule, phrase)) else never
+    prove b.rules[duplicate].is_weaker(b.rules[stronger])
+    back = a.rules.find_where(rule => b.rules[stronger].is_duplicate(rule, phrase)) else never
     prove back > rank
   }
 }
@@ -137,11 +143,11 @@ pub proof fn added_preferences_leave_the_rest(
   }
 
   prove every rule in before.rules {
-    every twin in after.rules {
-      if rule.position == twin.position { rule.is_twin(twin, phrase) }
+    every duplicate in after.rules {
+      if rule.position == duplicate.position { rule.is_duplicate(duplicate, phrase) }
     }
   } by {
-    same_preference(rule, twin, words, own[rule.position], phrase)
+    same_preference(rule, duplicate, words, own[rule.position], phrase)
   }
 
   prove every rule in after.rules {
@@ -150,26 +156,26 @@ pub proof fn added_preferences_leave_the_rest(
     covering_is_fitting(rule, words, all[rule.position], phrase)
   }
 
-  prove every twin in after.rules {
-    if twin.typed.covers(phrase) {
-      any rule in before.rules { twin.is_twin(rule, phrase) }
+  prove every duplicate in after.rules {
+    if duplicate.typed.covers(phrase) {
+      any rule in before.rules { duplicate.is_duplicate(rule, phrase) }
     }
   } by {
-    rule = before.rules.first_where(each => each.position == twin.position) else never
-    prove twin.is_twin(rule, phrase)
+    rule = before.rules.first_where(each => each.position == duplicate.position) else never
+    prove duplicate.is_duplicate(rule, phrase)
   }
 
-  // So each side has a twin for every rule of the other that covers the phrase.
-  prove before.have_twins(after, phrase) and after.have_twins(before, phrase)
+  // So each side has a duplicate for every rule of the other that covers the phrase.
+  prove before.have_duplicates(after, phrase) and after.have_duplicates(before, phrase)
   prove every id in 0..words.nodes.size {
     every other in 0..words.nodes.size {
       before.favors(words, phrase, id, other) == after.favors(words, phrase, id, other)
     }
   } by {
     if before.favors(words, phrase, id, other) {
-      twins_favor_alike(before, after, words, phrase, id, other)
+      duplicates_favor_alike(before, after, words, phrase, id, other)
     } else {
-      twins_favor_alike(after, before, words, phrase, id, other)
+      duplicates_favor_alike(after, before, words, phrase, id, other)
     }
   }
 }

@@ -28,10 +28,11 @@ spec fn Walk.steps(self, phrase: [Text]) -> Walk {
 spec fn Walk.is_broken(self) -> Bool {
   opaque
   any node in @earlier.words.nodes {
-    @earlier.concludes(@before, :command(node.phrase)) and every id, heir in @later.words.nodes {
-      not (@later.inherits(@earlier, id, node.phrase)
-        and @later.concludes(@after, :command(heir.phrase)))
-    }
+    @earlier.concludes(@before, :command(node.phrase))
+      and every id, successor in @later.words.nodes {
+        not (@later.is_successor(@earlier, id, node.phrase)
+          and @later.concludes(@after, :command(successor.phrase)))
+      }
   }
 }
 
@@ -44,7 +45,7 @@ spec fn Walk.has_change(self, change: Change) -> Bool {
     and @later.concludes(@after, change.now)
     and not @later.is_same(@earlier, change.now, was)
     and every id: Id {
-      (change.candidate == id) == (@later.inherits(@earlier, id, was) and @after.reaches(id))
+      (change.candidate == id) == (@later.is_successor(@earlier, id, was) and @after.reaches(id))
     }
 }
 

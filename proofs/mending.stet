@@ -161,13 +161,13 @@ proof fn advice_agrees(
 ) {
   require found.is_true(earlier, later), found.preference == preference
   require earlier.concludes(earlier.trace(phrase.lower_ascii().word_list()), :command(was)),
-    later.inherits(earlier, id, was)
+    later.is_successor(earlier, id, was)
   require pattern.fits(preference.typed, phrase.lower_ascii().word_list()),
     phrase.size <= Size.max_items()
   claim preference.means == later.words.nodes[id].phrase
 
   prove every other in 0..later.words.nodes.size {
-    if later.inherits(earlier, other, was) { other == id }
+    if later.is_successor(earlier, other, was) { other == id }
   } by {
     one_destination(
       later.words,
@@ -199,7 +199,8 @@ proof fn advice_mends(
     else never
   prove found.is_true_of(earlier, later, phrase.lower_ascii().word_list())
   id = range_list(0, later.words.nodes.size).first_where(
-    each => later.inherits(earlier, each, found.was) and later.words.is_safe_reading(each, typed)
+    each => later.is_successor(earlier, each, found.was)
+      and later.words.is_safe_reading(each, typed)
   ) else never
   tree.names_are_in_full(later.words, id)
   prove every added in at..all.size {

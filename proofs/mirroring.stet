@@ -28,8 +28,8 @@ pub spec fn Preferences.mirror(
 }
 
 // Whether each word that has a counterpart is among these just if that's among the others.
-pub spec fn agree_on(counterparts: Map<Id, Id>, ids: [Id], twins: [Id]) -> Bool {
-  every id, twin in counterparts { ids.has(id) == twins.has(twin) }
+pub spec fn agree_on(counterparts: Map<Id, Id>, ids: [Id], later_ids: [Id]) -> Bool {
+  every id, counterpart in counterparts { ids.has(id) == later_ids.has(counterpart) }
 }
 
 pub proof fn mirrors_are_admitted_alike(
@@ -41,15 +41,15 @@ pub proof fn mirrors_are_admitted_alike(
   counterparts: Map<Id, Id>,
   typed: [u8],
   readings: [Id],
-  twins: [Id],
+  later_ids: [Id],
 ) {
   require preferences.mirror(ranks, others, other_ranks, at, counterparts), at > 0
-  require agree_on(counterparts, readings, twins)
+  require agree_on(counterparts, readings, later_ids)
   decreases ranks.size
   claim preferences.mirror(
     preferences.admitted(ranks, at, typed, readings),
     others,
-    others.admitted(other_ranks, at, typed, twins),
+    others.admitted(other_ranks, at, typed, later_ids),
     at + 1,
     counterparts,
   )
@@ -65,10 +65,10 @@ pub proof fn mirrors_are_admitted_alike(
       counterparts,
       typed,
       readings,
-      twins,
+      later_ids,
     )
     is_admitted = preferences.admits(ranks[last], at, typed, readings)
-    prove is_admitted == others.admits(other_ranks[last], at, typed, twins)
+    prove is_admitted == others.admits(other_ranks[last], at, typed, later_ids)
   }
 }
 
@@ -82,15 +82,16 @@ pub proof fn mirrors_settle_alike(
   at: Int,
   counterparts: Map<Id, Id>,
   readings: [Id],
-  twins: [Id],
+  later_ids: [Id],
 ) {
   require preferences.mirror(ranks, others, other_ranks, at, counterparts)
-  require words.is_paired(other_words, counterparts), tree.pair_up(counterparts, readings, twins)
+  require words.is_paired(other_words, counterparts),
+    tree.are_counterparts(counterparts, readings, later_ids)
   decreases ranks.size
-  claim tree.pair_up(
+  claim tree.are_counterparts(
     counterparts,
     preferences.settled(words, ranks, readings),
-    others.settled(other_words, other_ranks, twins),
+    others.settled(other_words, other_ranks, later_ids),
   )
 
   if ranks.size > 0 {
@@ -104,22 +105,24 @@ pub proof fn mirrors_settle_alike(
       at,
       counterparts,
       readings,
-      twins,
+      later_ids,
     )
     (target, other_target) =
       (preferences.rules[ranks[0]].target(), others.rules[other_ranks[0]].target())
-    prove every id, twin in counterparts {
+    prove every id, counterpart in counterparts {
       preferences.is_above(words, ranks[0], id)
-        == others.is_above(other_words, other_ranks[0], twin)
+        == others.is_above(other_words, other_ranks[0], counterpart)
     } by {
-      tree.counterparts_nest_alike(words, other_words, counterparts, id, twin, target, other_target)
+      tree.counterparts_nest_alike(
+        words, other_words, counterparts, id, counterpart, target, other_target,
+      )
     }
 
     (rank, other_rank) = (ranks[0], other_ranks[0])
     tree.filters_pair_up(
       counterparts,
       preferences.settled(words, ranks[1..], readings),
-      others.settled(other_words, other_ranks[1..], twins),
+      others.settled(other_words, other_ranks[1..], later_ids),
       id => preferences.is_above(words, rank, id),
       id => others.is_above(other_words, other_rank, id),
     )

@@ -111,7 +111,7 @@ proof fn phrase_has_the_change(
   claim not later.is_same(earlier, change.now, was)
   claim every id: Id {
     (change.candidate == id)
-      == (later.inherits(earlier, id, was) and later.words.is_safe_reading(id, phrase))
+      == (later.is_successor(earlier, id, was) and later.words.is_safe_reading(id, phrase))
   }
 
   steps_reach_the_change(walk_of(earlier, later, []), ending.words, change, phrase)
@@ -331,23 +331,23 @@ proof fn name_keeps_its_value(
   id = range_list(0, earlier.words.nodes.size)
       .first_where(each => earlier.gives_values(each, phrase, was))
     else never
-  heir = range_list(0, later.words.nodes.size)
+  successor = range_list(0, later.words.nodes.size)
       .first_where(each => later.gives_values(each, phrase, now))
     else never
-  (old_path, new_path) = (earlier.words.path(id), later.words.path(heir))
+  (old_path, new_path) = (earlier.words.path(id), later.words.path(successor))
   (old_names, new_names) =
     (was.command.lower_ascii().word_list(), now.command.lower_ascii().word_list())
   values_are_at_slots(earlier, old_path, phrase, was.values)
   values_are_at_slots(later, new_path, phrase, now.values)
   tree.names_follow_the_path(earlier.words, id)
-  tree.names_follow_the_path(later.words, heir)
+  tree.names_follow_the_path(later.words, successor)
   at = range_list(0, new_path.size)
       .first_where(each => later.has_value_at(new_path, phrase, each, value))
     else never
   from = range_list(0, old_path.size)
       .first_where(each => earlier.has_value_at(old_path, phrase, each, before))
     else never
-  prove later.words.nodes[heir].phrase == now.command
+  prove later.words.nodes[successor].phrase == now.command
   prove new_names[at] == value.slot.lower_ascii()
   prove tree.names_slot(new_names[at])
   prove old_names[from] == new_names[at]

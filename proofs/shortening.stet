@@ -24,8 +24,8 @@ spec fn has_first(all: [Progress], keys: [Progress], kept: [Progress], key: Prog
   any at, progress in all { at < keys.size and keys[at] == key and kept.has(progress) }
 }
 
-// What `merged_by` keeps.
-spec fn are_merged_by(all: [Progress], keys: [Progress], kept: [Progress]) -> Bool {
+// What `deduped_by` keeps.
+spec fn are_deduped_by(all: [Progress], keys: [Progress], kept: [Progress]) -> Bool {
   (every progress in kept { all.has(progress) })
     and every key in keys { has_first(all, keys, kept, key) }
 }

@@ -17,7 +17,7 @@ proof fn lost_names_stay_lost(words: Tree, names: tree.Phrase, count: Int) {
   if count < names.size { lost_names_stay_lost(words, names[..names.size - 1], count) }
 }
 
-// Names that are alike lead to the same word, and to only one.
+// The same names lead to the same word, and to only one.
 proof fn one_destination(
   words: Tree,
   id: Int,
@@ -55,8 +55,8 @@ proof fn full_phrase_leads_back(words: Tree, id: Int, names: tree.Phrase) {
   }
 }
 
-// No two words have names that are alike.
-proof fn names_are_unalike(words: Tree, id: Int, other: Int) {
+// No two words have the same names, even if their slots' names don't count.
+proof fn same_names_mean_same_word(words: Tree, id: Int, other: Int) {
   require 0 <= id < words.nodes.size, 0 <= other < words.nodes.size
 
   (names, others) = (
@@ -75,7 +75,13 @@ proof fn names_are_unalike(words: Tree, id: Int, other: Int) {
 }
 
 // No later command is the same as two earlier ones.
-proof fn heirs_differ(earlier: Vocabulary, later: Vocabulary, now: Expansion, a: Text, b: Text) {
+proof fn successors_differ(
+  earlier: Vocabulary,
+  later: Vocabulary,
+  now: Expansion,
+  a: Text,
+  b: Text,
+) {
   claim if earlier.has_command(a)
       and earlier.has_command(b)
       and later.is_same(earlier, now, a)
@@ -89,18 +95,25 @@ proof fn heirs_differ(earlier: Vocabulary, later: Vocabulary, now: Expansion, a:
       and later.is_same(earlier, now, b) {
     ids = range_list(0, later.words.nodes.size)
     id = ids.first_where(
-      each => later.inherits(earlier, each, a) and now == :command(later.words.nodes[each].phrase)
+      each => later.is_successor(earlier, each, a)
+        and now == :command(later.words.nodes[each].phrase)
     ) else never
-    twin = ids.first_where(
-      each => later.inherits(earlier, each, b) and now == :command(later.words.nodes[each].phrase)
+    other = ids.first_where(
+      each => later.is_successor(earlier, each, b)
+        and now == :command(later.words.nodes[each].phrase)
     ) else never
-    tree.names_differ(later.words, id, twin)
+    tree.names_differ(later.words, id, other)
     two_sources_merge(earlier, later, id, a, b)
-    commands_are_unalike(earlier, a, b)
+    same_names_mean_same_command(earlier, a, b)
   }
 }
 
-proof fn heir_takes_no_other_name(earlier: Vocabulary, later: Vocabulary, was: Text, now: Text) {
+proof fn successor_takes_no_other_name(
+  earlier: Vocabulary,
+  later: Vocabulary,
+  was: Text,
+  now: Text,
+) {
   claim if earlier.has_command(was)
       and earlier.has_command(now)
       and later.is_same(earlier, :command(now), was) {
@@ -109,16 +122,16 @@ proof fn heir_takes_no_other_name(earlier: Vocabulary, later: Vocabulary, was: T
 
   if later.is_same(earlier, :command(now), was) {
     id = range_list(0, later.words.nodes.size).first_where(
-      each => later.inherits(earlier, each, was) and later.words.nodes[each].phrase == now
+      each => later.is_successor(earlier, each, was) and later.words.nodes[each].phrase == now
     ) else never
     tree.names_are_in_full(later.words, id)
     full_phrase_leads_back(later.words, id, now.lower_ascii().word_list())
     two_sources_merge(earlier, later, id, was, now)
-    commands_are_unalike(earlier, now, was)
+    same_names_mean_same_command(earlier, now, was)
   }
 }
 
-proof fn commands_are_unalike(vocabulary: Vocabulary, a: Text, b: Text) {
+proof fn same_names_mean_same_command(vocabulary: Vocabulary, a: Text, b: Text) {
   claim if vocabulary.has_command(a)
       and vocabulary.has_command(b)
       and are_same_names(a.lower_ascii().word_list(), b.lower_ascii().word_list()) {
@@ -128,7 +141,7 @@ proof fn commands_are_unalike(vocabulary: Vocabulary, a: Text, b: Text) {
   nodes = vocabulary.words.nodes
   if nodes.find_where(node => node.phrase == a) is some(id)
       and nodes.find_where(node => node.phrase == b) is some(other) {
-    names_are_unalike(vocabulary.words, id, other)
+    same_names_mean_same_word(vocabulary.words, id, other)
   }
 }
 

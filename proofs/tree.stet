@@ -313,13 +313,13 @@ pub proof fn filter_twice(ids: [Id], loose: fn(Id) -> Bool, strict: fn(Id) -> Bo
 // What `counterparts_in` returns. The parents of two counterparts are counterparts too.
 pub spec fn Tree.is_paired(self, other: Tree, counterparts: Map<Id, Id>) -> Bool {
   counterparts.get(root) == root
-    and (every id, twin in counterparts {
+    and (every id, counterpart in counterparts {
       id < @nodes.size
-        and twin < other.nodes.size
-        and (id == root or counterparts.get(@nodes[id].parent) == other.nodes[twin].parent)
+        and counterpart < other.nodes.size
+        and (id == root or counterparts.get(@nodes[id].parent) == other.nodes[counterpart].parent)
     })
-    and every id, twin in counterparts {
-      every rival, same in counterparts { same != twin or rival == id }
+    and every id, counterpart in counterparts {
+      every rival, same in counterparts { same != counterpart or rival == id }
     }
 }
 
@@ -328,41 +328,44 @@ pub proof fn counterparts_nest_alike(
   other: Tree,
   counterparts: Map<Id, Id>,
   id: Id,
-  twin: Id,
+  counterpart: Id,
   above: Id,
-  twin_above: Id,
+  later_above: Id,
 ) {
   require words.is_paired(other, counterparts)
-  require counterparts.get(id) == twin, counterparts.get(above) == twin_above
+  require counterparts.get(id) == counterpart, counterparts.get(above) == later_above
   decreases id
-  claim words.path(id).has(above) == other.path(twin).has(twin_above)
+  claim words.path(id).has(above) == other.path(counterpart).has(later_above)
 
   if id != root {
-    (parent, twin_parent) = (words.nodes[id].parent, other.nodes[twin].parent)
-    counterparts_nest_alike(words, other, counterparts, parent, twin_parent, above, twin_above)
+    (parent, later_parent) = (words.nodes[id].parent, other.nodes[counterpart].parent)
+    counterparts_nest_alike(words, other, counterparts, parent, later_parent, above, later_above)
   }
 }
 
 // Whether each of these words has its counterpart among the others, and the reverse.
-pub spec fn pair_up(counterparts: Map<Id, Id>, ids: [Id], twins: [Id]) -> Bool {
-  (every id in ids { counterparts.get(id) is some(twin) and twins.has(twin) })
-    and every twin in twins {
-      any id in ids { counterparts.get(id) == twin }
+pub spec fn are_counterparts(counterparts: Map<Id, Id>, ids: [Id], later_ids: [Id]) -> Bool {
+  (every id in ids {
+    counterparts.get(id) is some(counterpart) and later_ids.has(counterpart)
+  })
+    and every counterpart in later_ids {
+      any id in ids { counterparts.get(id) == counterpart }
     }
 }
 
 pub proof fn filters_pair_up(
   counterparts: Map<Id, Id>,
   ids: [Id],
-  twins: [Id],
+  later_ids: [Id],
   keep: fn(Id) -> Bool,
-  keep_twin: fn(Id) -> Bool,
+  keep_later: fn(Id) -> Bool,
 ) {
-  require pair_up(counterparts, ids, twins)
-  require every id, twin in counterparts { keep(id) == keep_twin(twin) }
+  require are_counterparts(counterparts, ids, later_ids)
+  require every id, counterpart in counterparts { keep(id) == keep_later(counterpart) }
 
-  (kept, kept_twins) = (ids.filter(keep), twins.filter(keep_twin))
-  claim pair_up(counterparts, kept, kept_twins) and kept.is_empty() == kept_twins.is_empty()
+  (kept, later_kept) = (ids.filter(keep), later_ids.filter(keep_later))
+  claim are_counterparts(counterparts, kept, later_kept)
+    and kept.is_empty() == later_kept.is_empty()
 
-  prove pair_up(counterparts, kept, kept_twins)
+  prove are_counterparts(counterparts, kept, later_kept)
 }

@@ -82,7 +82,7 @@ spec fn Vocabulary.can_still_read(
   was: [u8],
 ) -> Bool {
   any id in 0..@words.nodes.size {
-    @inherits(earlier, id, was) and @words.is_safe_reading(id, phrase)
+    @is_successor(earlier, id, was) and @words.is_safe_reading(id, phrase)
   }
 }
 
@@ -171,8 +171,8 @@ pub proof fn no_merge_is_silent(
 
   // A phrase that isn't reported still means the same command.
   prove is_reported(breaks, phrase) or later.is_same(earlier, :command(now), was)
-  heirs_differ(earlier, later, :command(now), was, other_was)
-  heir_takes_no_other_name(earlier, later, was, now)
+  successors_differ(earlier, later, :command(now), was, other_was)
+  successor_takes_no_other_name(earlier, later, was, now)
 }
 
 // However "the same command" is defined, a slot's name never gets another slot's value unreported.

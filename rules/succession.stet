@@ -53,7 +53,7 @@ spec fn Vocabulary.is_merged(self, earlier: Vocabulary, id: Int) -> Bool {
 }
 
 // Whether this is the command that an earlier one has become.
-spec fn Vocabulary.inherits(self, earlier: Vocabulary, id: Int, was: [u8]) -> Bool {
+spec fn Vocabulary.is_successor(self, earlier: Vocabulary, id: Int, was: [u8]) -> Bool {
   if not @answers_to(id, was) { return false }
   before = was.lower_ascii().word_list()
   after = @words.nodes[id].phrase.lower_ascii().word_list()
@@ -63,5 +63,7 @@ spec fn Vocabulary.inherits(self, earlier: Vocabulary, id: Int, was: [u8]) -> Bo
 
 // Whether an answer of this vocabulary is the same command as an earlier one's.
 spec fn Vocabulary.is_same(self, earlier: Vocabulary, now: Expansion, was: [u8]) -> Bool {
-  any id, node in @words.nodes { @inherits(earlier, id, was) and now == :command(node.phrase) }
+  any id, node in @words.nodes {
+    @is_successor(earlier, id, was) and now == :command(node.phrase)
+  }
 }

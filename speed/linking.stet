@@ -20,25 +20,29 @@ fn links_between(succession: Succession) -> Links {
   for id in reverse 0..earlier.words.nodes.size {
     invariant links.are_between(earlier, later)
 
-    if links.keep_children(succession, id) { links.intact.add(id) }
+    if links.are_children_unchanged(succession, id) { links.intact.add(id) }
   }
 
   links
 }
 
-fn Links.keep_children(self, succession: Succession, id: Id) -> Bool {
-  claim if result { @have_children(succession.earlier, succession.later, id) }
+// Whether a word's counterpart has just the counterparts of its children, with nothing changed in
+// them or under them.
+fn Links.are_children_unchanged(self, succession: Succession, id: Id) -> Bool {
+  claim if result {
+    @have_same_children(succession.earlier, succession.later, id)
+  }
 
   (earlier, later) = (succession.earlier, succession.later)
   counterpart = @counterparts.get(id) else return false
   children = earlier.words.nodes[id].children
-  @match_up(children, later.words.nodes[counterpart].children)
-    and children.all(child => @keep_word(succession, child))
+  @are_intact_pairs(children, later.words.nodes[counterpart].children)
+    and children.all(child => @is_word_unchanged(succession, child))
 }
 
 // Whether nothing has changed under the earlier words, and the later ones are their counterparts.
-fn Links.match_up(self, ids: [Id], later_ids: [Id]) -> Bool {
-  claim if result { @pair_up(ids, later_ids) }
+fn Links.are_intact_pairs(self, ids: [Id], later_ids: [Id]) -> Bool {
+  claim if result { @have_intact_pairs(ids, later_ids) }
 
   ids.size == later_ids.size
     and ids.all(id => @intact.has(id) and @counterparts.has(id))
@@ -46,8 +50,8 @@ fn Links.match_up(self, ids: [Id], later_ids: [Id]) -> Bool {
 }
 
 // Whether a word's counterpart is matched as it is, and is the same command if it was one.
-fn Links.keep_word(self, succession: Succession, id: Id) -> Bool {
-  claim if result { @have_twin(succession.earlier, succession.later, id) }
+fn Links.is_word_unchanged(self, succession: Succession, id: Id) -> Bool {
+  claim if result { @have_same_word(succession.earlier, succession.later, id) }
 
   (earlier, later) = (succession.earlier, succession.later)
   counterpart = @counterparts.get(id) else return false
@@ -66,10 +70,11 @@ fn Links.are_in_step(self, earlier: Vocabulary, later: Vocabulary, pair: Pair) -
 
   // Before the first word, a progress doesn't list its preferences.
   0 < before.matched == after.matched
-    and @match_up(before.readings, after.readings)
+    and @are_intact_pairs(before.readings, after.readings)
     and (after.hazards.is_empty() or before.readings.all(id => {
       danger.find(before.hazards, id) is not none
-        or (@counterparts.get(id) is some(twin) and danger.find(after.hazards, twin) is none)
+        or (@counterparts.get(id) is some(counterpart)
+          and danger.find(after.hazards, counterpart) is none)
     }))
     and earlier.preferences.go_on_like(
       before.ranks, later.preferences, after.ranks, before.matched, @counterparts,
