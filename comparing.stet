@@ -193,7 +193,7 @@ fn Comparison.longer_endings(
     ahead.has_longer_endings(endings) == walk.has_longer_endings(endings)
   } by {
     outlook_has_the_endings(walk, endings)
-    like_walks_have_the_endings(walk.outlook(), ahead, endings)
+    same_tails_have_the_endings(walk.outlook(), ahead, endings)
   }
 
   proof dead_end_has_no_endings(ahead)
@@ -236,13 +236,14 @@ fn Comparison.longer_endings(
   endings
 }
 
-// Returns an outlook that's the same for all the values whose preferences go on alike.
+// Returns an outlook that's the same for all the values whose preferences have the same tails.
 fn Vocabulary.shared_outlook(self, progress: Progress, tails: Tails) -> Progress {
   proved require @can_make(progress.trace()) and @preferences.have_tails(tails)
-  claim @are_alike(@outlook_of(progress.trace()), result.trace()) and @is_orderly(result.trace())
+  claim @differ_only_before_tails(@outlook_of(progress.trace()), result.trace())
+    and @is_orderly(result.trace())
 
   var outlook = @outlook(progress)
-  outlook.ranks = @preferences.first_alike(tails, outlook.ranks, outlook.matched)
+  outlook.ranks = @preferences.first_with_same_tail(tails, outlook.ranks, outlook.matched)
   outlook
 }
 

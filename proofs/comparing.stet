@@ -296,27 +296,32 @@ proof fn outlook_has_the_endings(walk: Walk, endings: [Ending]) {
   }
 }
 
-// Whether two traces only differ in rules that do the same from here on.
-spec fn Vocabulary.are_alike(self, trace: Trace, other: Trace) -> Bool {
+// Whether two traces only differ in rules that have the same tails.
+spec fn Vocabulary.differ_only_before_tails(self, trace: Trace, other: Trace) -> Bool {
   Trace { ..trace, ranks: other.ranks } == other
-    and @preferences.all_end_alike(trace.ranks, other.ranks, trace.matched)
+    and @preferences.have_same_tails(trace.ranks, other.ranks, trace.matched)
 }
 
-spec fn Walk.is_like(self, other: Walk) -> Bool {
+spec fn Walk.differs_only_before_tails(self, other: Walk) -> Bool {
   identical(@earlier, other.earlier)
     and identical(@later, other.later)
-    and @earlier.are_alike(@before, other.before)
-    and @later.are_alike(@after, other.after)
+    and @earlier.differ_only_before_tails(@before, other.before)
+    and @later.differ_only_before_tails(@after, other.after)
 }
 
-proof fn like_traces_step_alike(vocabulary: Vocabulary, trace: Trace, other: Trace, typed: [u8]) {
-  require vocabulary.are_alike(trace, other)
-  claim vocabulary.are_alike(vocabulary.step(trace, typed), vocabulary.step(other, typed))
+proof fn same_tails_step_alike(vocabulary: Vocabulary, trace: Trace, other: Trace, typed: [u8]) {
+  require vocabulary.differ_only_before_tails(trace, other)
+  claim vocabulary.differ_only_before_tails(
+    vocabulary.step(trace, typed),
+    vocabulary.step(other, typed),
+  )
 
   (words, preferences, at) = (vocabulary.words, vocabulary.preferences, trace.matched)
   readings = words.readings_after(trace.readings, typed)
-  preferring.tails_are_admitted_alike(preferences, trace.ranks, other.ranks, at, typed, readings)
-  preferring.tails_settle_alike(
+  preferring.same_tails_are_admitted_alike(
+    preferences, trace.ranks, other.ranks, at, typed, readings,
+  )
+  preferring.same_tails_settle_alike(
     preferences,
     words,
     preferences.admitted(trace.ranks, at, typed, readings),
@@ -326,44 +331,44 @@ proof fn like_traces_step_alike(vocabulary: Vocabulary, trace: Trace, other: Tra
   )
 }
 
-proof fn like_traces_conclude_alike(vocabulary: Vocabulary, trace: Trace, other: Trace) {
-  require vocabulary.are_alike(trace, other)
+proof fn same_tails_conclude_alike(vocabulary: Vocabulary, trace: Trace, other: Trace) {
+  require vocabulary.differ_only_before_tails(trace, other)
   claim every answer: Expansion {
     vocabulary.concludes(trace, answer) == vocabulary.concludes(other, answer)
   }
 
-  preferring.tails_settle_alike(
+  preferring.same_tails_settle_alike(
     vocabulary.preferences, vocabulary.words, trace.ranks, other.ranks, trace.matched,
     trace.readings,
   )
 }
 
-proof fn like_walks_step_alike(walk: Walk, other: Walk, typed: [u8]) {
-  require walk.is_like(other)
-  claim walk.step(typed).is_like(other.step(typed))
+proof fn same_tails_walk_alike(walk: Walk, other: Walk, typed: [u8]) {
+  require walk.differs_only_before_tails(other)
+  claim walk.step(typed).differs_only_before_tails(other.step(typed))
 
-  like_traces_step_alike(walk.earlier, walk.before, other.before, typed)
+  same_tails_step_alike(walk.earlier, walk.before, other.before, typed)
 
   // The same goes for the later vocabulary.
-  like_traces_step_alike(walk.later, walk.after, other.after, typed)
+  same_tails_step_alike(walk.later, walk.after, other.after, typed)
 }
 
-proof fn like_walks_break_alike(walk: Walk, other: Walk, phrase: [Text]) {
-  require walk.is_like(other)
+proof fn same_tails_break_alike(walk: Walk, other: Walk, phrase: [Text]) {
+  require walk.differs_only_before_tails(other)
   decreases phrase.size
   claim walk.steps(phrase).is_broken() == other.steps(phrase).is_broken()
 
   if phrase.size > 0 {
-    like_walks_step_alike(walk, other, phrase[0])
-    like_walks_break_alike(walk.step(phrase[0]), other.step(phrase[0]), phrase[1..])
+    same_tails_walk_alike(walk, other, phrase[0])
+    same_tails_break_alike(walk.step(phrase[0]), other.step(phrase[0]), phrase[1..])
   } else {
-    like_traces_conclude_alike(walk.earlier, walk.before, other.before)
-    like_traces_conclude_alike(walk.later, walk.after, other.after)
+    same_tails_conclude_alike(walk.earlier, walk.before, other.before)
+    same_tails_conclude_alike(walk.later, walk.after, other.after)
   }
 }
 
-proof fn like_walks_lead_alike(walk: Walk, other: Walk, words: [WordSet], change: Change) {
-  require walk.is_like(other)
+proof fn same_tails_lead_alike(walk: Walk, other: Walk, words: [WordSet], change: Change) {
+  require walk.differs_only_before_tails(other)
   decreases words.size
   claim walk.leads_to(words, change) == other.leads_to(words, change)
 
@@ -371,29 +376,29 @@ proof fn like_walks_lead_alike(walk: Walk, other: Walk, words: [WordSet], change
     prove every form: Text {
       walk.step(form).leads_to(words[1..], change) == other.step(form).leads_to(words[1..], change)
     } by {
-      like_walks_step_alike(walk, other, form)
-      like_walks_lead_alike(walk.step(form), other.step(form), words[1..], change)
+      same_tails_walk_alike(walk, other, form)
+      same_tails_lead_alike(walk.step(form), other.step(form), words[1..], change)
     }
   } else {
-    like_traces_conclude_alike(walk.earlier, walk.before, other.before)
-    like_traces_conclude_alike(walk.later, walk.after, other.after)
+    same_tails_conclude_alike(walk.earlier, walk.before, other.before)
+    same_tails_conclude_alike(walk.later, walk.after, other.after)
   }
 }
 
-proof fn like_walks_have_the_endings(walk: Walk, other: Walk, endings: [Ending]) {
-  require walk.is_like(other)
+proof fn same_tails_have_the_endings(walk: Walk, other: Walk, endings: [Ending]) {
+  require walk.differs_only_before_tails(other)
   claim walk.has_longer_endings(endings) == other.has_longer_endings(endings)
 
   prove every ending in endings {
     walk.leads_to(ending.words, ending.change) == other.leads_to(ending.words, ending.change)
   } by {
-    like_walks_lead_alike(walk, other, ending.words, ending.change)
+    same_tails_lead_alike(walk, other, ending.words, ending.change)
   }
 
   prove every phrase: List<Text> {
     walk.steps(phrase).is_broken() == other.steps(phrase).is_broken()
   } by {
-    like_walks_break_alike(walk, other, phrase)
+    same_tails_break_alike(walk, other, phrase)
   }
 }
 

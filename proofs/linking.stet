@@ -45,7 +45,7 @@ spec fn Walk.is_in_step(self, links: Links) -> Bool {
     and tree.has_no_repeats(@after.readings)
     and links.have_intact_pairs(@before.readings, @after.readings)
     and links.add_no_hazard(@before.readings, @before.hazards, @after.hazards)
-    and @earlier.preferences.mirror(
+    and @earlier.preferences.have_mirrored_tails(
       @before.ranks, @later.preferences, @after.ranks, @before.matched, links.counterparts,
     )
 }
@@ -217,7 +217,7 @@ proof fn step_stays_in_step(walk: Walk, links: Links, typed: [u8]) {
       prove links.have_same_word(earlier, later, id)
     }
 
-    preferring.mirrors_are_admitted_alike(
+    preferring.mirrored_tails_are_admitted_alike(
       earlier.preferences, before.ranks, later.preferences, after.ranks, before.matched,
       links.counterparts, typed, readings, later_ids,
     )
@@ -251,7 +251,7 @@ proof fn in_step_is_unbroken(walk: Walk, links: Links) {
   (earlier, later, before, after) = (walk.earlier, walk.later, walk.before, walk.after)
   kept = earlier.preferences.settled(earlier.words, before.ranks, before.readings)
   later_ids = later.preferences.settled(later.words, after.ranks, after.readings)
-  preferring.mirrors_settle_alike(
+  preferring.mirrored_tails_settle_alike(
     earlier.words, earlier.preferences, before.ranks, later.words, later.preferences, after.ranks,
     before.matched, links.counterparts, before.readings, after.readings,
   )

@@ -1,8 +1,8 @@
-// Lemmas about the rules of two vocabularies that do the same from some position on.
+// Lemmas about rules of two vocabularies that have mirrored tails.
 
 part of preferences
 
-spec fn Rule.mirrors(self, other: Rule, from: Int, counterparts: Map<Id, Id>) -> Bool {
+spec fn Rule.has_mirrored_tail(self, other: Rule, from: Int, counterparts: Map<Id, Id>) -> Bool {
   @path.size == other.path.size == @typed.words.size == other.typed.words.size
     and @typed.is_open == other.typed.is_open
     and every at, id in @path {
@@ -11,8 +11,8 @@ spec fn Rule.mirrors(self, other: Rule, from: Int, counterparts: Map<Id, Id>) ->
     }
 }
 
-// What `go_on_like` finds.
-pub spec fn Preferences.mirror(
+// What `are_tails_mirrored` finds.
+pub spec fn Preferences.have_mirrored_tails(
   self,
   ranks: [Int],
   others: Preferences,
@@ -23,7 +23,7 @@ pub spec fn Preferences.mirror(
   ranks.size == other_ranks.size and every place, rank in ranks {
     0 <= rank < @rules.size
       and 0 <= other_ranks[place] < others.rules.size
-      and @rules[rank].mirrors(others.rules[other_ranks[place]], at, counterparts)
+      and @rules[rank].has_mirrored_tail(others.rules[other_ranks[place]], at, counterparts)
   }
 }
 
@@ -32,7 +32,7 @@ pub spec fn agree_on(counterparts: Map<Id, Id>, ids: [Id], later_ids: [Id]) -> B
   every id, counterpart in counterparts { ids.has(id) == later_ids.has(counterpart) }
 }
 
-pub proof fn mirrors_are_admitted_alike(
+pub proof fn mirrored_tails_are_admitted_alike(
   preferences: Preferences,
   ranks: [Int],
   others: Preferences,
@@ -43,10 +43,10 @@ pub proof fn mirrors_are_admitted_alike(
   readings: [Id],
   later_ids: [Id],
 ) {
-  require preferences.mirror(ranks, others, other_ranks, at, counterparts), at > 0
+  require preferences.have_mirrored_tails(ranks, others, other_ranks, at, counterparts), at > 0
   require agree_on(counterparts, readings, later_ids)
   decreases ranks.size
-  claim preferences.mirror(
+  claim preferences.have_mirrored_tails(
     preferences.admitted(ranks, at, typed, readings),
     others,
     others.admitted(other_ranks, at, typed, later_ids),
@@ -56,7 +56,7 @@ pub proof fn mirrors_are_admitted_alike(
 
   if ranks.size > 0 {
     last = ranks.size - 1
-    mirrors_are_admitted_alike(
+    mirrored_tails_are_admitted_alike(
       preferences,
       ranks[..last],
       others,
@@ -72,7 +72,7 @@ pub proof fn mirrors_are_admitted_alike(
   }
 }
 
-pub proof fn mirrors_settle_alike(
+pub proof fn mirrored_tails_settle_alike(
   words: Tree,
   preferences: Preferences,
   ranks: [Int],
@@ -84,7 +84,7 @@ pub proof fn mirrors_settle_alike(
   readings: [Id],
   later_ids: [Id],
 ) {
-  require preferences.mirror(ranks, others, other_ranks, at, counterparts)
+  require preferences.have_mirrored_tails(ranks, others, other_ranks, at, counterparts)
   require words.is_paired(other_words, counterparts),
     tree.are_counterparts(counterparts, readings, later_ids)
   decreases ranks.size
@@ -95,7 +95,7 @@ pub proof fn mirrors_settle_alike(
   )
 
   if ranks.size > 0 {
-    mirrors_settle_alike(
+    mirrored_tails_settle_alike(
       words,
       preferences,
       ranks[1..],

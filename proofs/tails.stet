@@ -1,8 +1,8 @@
-// Lemmas about rules that only differ in words that have already been typed.
+// Lemmas about rules of one vocabulary that have the same tails.
 
 part of preferences
 
-spec fn Preferences.end_alike(self, rank: Int, other: Int, from: Int) -> Bool {
+spec fn Preferences.have_same_tail(self, rank: Int, other: Int, from: Int) -> Bool {
   if rank == other { return true }
   if not (0 <= rank < @rules.size and 0 <= other < @rules.size) { return false }
   (ours, theirs) = (@rules[rank], @rules[other])
@@ -11,13 +11,14 @@ spec fn Preferences.end_alike(self, rank: Int, other: Int, from: Int) -> Bool {
     and every at, set in ours.typed.words { at < from or theirs.typed.words.get(at) == set }
 }
 
-pub spec fn Preferences.all_end_alike(self, ranks: [Int], others: [Int], from: Int) -> Bool {
-  ranks.size == others.size and every place, rank in ranks { @end_alike(rank, others[place], from) }
+pub spec fn Preferences.have_same_tails(self, ranks: [Int], others: [Int], from: Int) -> Bool {
+  ranks.size == others.size
+    and every place, rank in ranks { @have_same_tail(rank, others[place], from) }
 }
 
 // What `tails` returns, and what it keeps on the way.
 pub spec fn Preferences.have_tails(self, tails: Tails) -> Bool {
-  every key, first in tails.firsts { @end_alike(key.0, first, key.1) }
+  every key, first in tails.firsts { @have_same_tail(key.0, first, key.1) }
 }
 
 spec fn Preferences.are_by_path(self, firsts: Map<(List<Id>, Bool), Rank>) -> Bool {
@@ -29,12 +30,12 @@ spec fn Preferences.are_by_path(self, firsts: Map<(List<Id>, Bool), Rank>) -> Bo
 spec fn Preferences.are_by_set(self, firsts: Map<(Rank, Size, WordSet), Rank>) -> Bool {
   every key, first in firsts {
     first < @rules.size
-      and @end_alike(first, key.0, key.1 + 1)
+      and @have_same_tail(first, key.0, key.1 + 1)
       and @rules[first].typed.words.get(key.1) == key.2
   }
 }
 
-pub proof fn tails_are_admitted_alike(
+pub proof fn same_tails_are_admitted_alike(
   preferences: Preferences,
   ranks: [Int],
   others: [Int],
@@ -42,9 +43,9 @@ pub proof fn tails_are_admitted_alike(
   typed: [u8],
   readings: [Id],
 ) {
-  require preferences.all_end_alike(ranks, others, at)
+  require preferences.have_same_tails(ranks, others, at)
   decreases ranks.size
-  claim preferences.all_end_alike(
+  claim preferences.have_same_tails(
     preferences.admitted(ranks, at, typed, readings),
     preferences.admitted(others, at, typed, readings),
     at + 1,
@@ -52,13 +53,13 @@ pub proof fn tails_are_admitted_alike(
 
   if at != 0 and ranks.size > 0 {
     last = ranks.size - 1
-    tails_are_admitted_alike(preferences, ranks[..last], others[..last], at, typed, readings)
+    same_tails_are_admitted_alike(preferences, ranks[..last], others[..last], at, typed, readings)
     prove preferences.admits(ranks[last], at, typed, readings)
       == preferences.admits(others[last], at, typed, readings)
   }
 }
 
-pub proof fn tails_settle_alike(
+pub proof fn same_tails_settle_alike(
   preferences: Preferences,
   words: Tree,
   ranks: [Int],
@@ -66,12 +67,12 @@ pub proof fn tails_settle_alike(
   at: Int,
   readings: [Id],
 ) {
-  require preferences.all_end_alike(ranks, others, at)
+  require preferences.have_same_tails(ranks, others, at)
   decreases ranks.size
   claim preferences.settled(words, ranks, readings) == preferences.settled(words, others, readings)
 
   if ranks.size > 0 {
-    tails_settle_alike(preferences, words, ranks[1..], others[1..], at, readings)
+    same_tails_settle_alike(preferences, words, ranks[1..], others[1..], at, readings)
     (rank, other) = (ranks[0], others[0])
     filter_same(
       preferences.settled(words, ranks[1..], readings),

@@ -76,7 +76,7 @@ fn Links.are_in_step(self, earlier: Vocabulary, later: Vocabulary, pair: Pair) -
         or (@counterparts.get(id) is some(counterpart)
           and danger.find(after.hazards, counterpart) is none)
     }))
-    and earlier.preferences.go_on_like(
+    and earlier.preferences.are_tails_mirrored(
       before.ranks, later.preferences, after.ranks, before.matched, @counterparts,
     )
 }

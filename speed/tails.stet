@@ -1,8 +1,15 @@
-// Finds the rules that do the same as each other once some words have been typed.
+// Finds the rules that do the same as each other from some word on, for `compare`.
+//
+// A rule's tail is all that still matters of it once that many words have been typed: the words
+// that it prefers, its star, and the rest of its pattern.
+// - Rules of one vocabulary have the *same* tail if those are equal, as they are for "s host1 *"
+//   and "s host2 *" after two words, if both mean "show <host>". What follows is explored once.
+// - Rules of two vocabularies have *mirrored* tails if one prefers the counterparts of the other's
+//   words, and the rest is equal. What follows may not have to be explored at all.
 
 part of preferences
 
-// For each rule and each number of its words, the first rule that's the same after that many.
+// For each rule and each number of its words, the first rule with the same tail after that many.
 pub type Tails { firsts: Map<(Rank, Size), Rank> = Map() }
 
 pub fn Preferences.tails(self) -> Tails {
@@ -16,7 +23,7 @@ pub fn Preferences.tails(self) -> Tails {
     var first = copy by_path.get_or_insert((rule.path, rule.typed.is_open), rank)
     tails.firsts[(rank, rule.path.size)] = first
     for at in reverse 1..rule.path.size {
-      invariant @have_tails(tails) and @are_by_set(by_set) and @end_alike(rank, first, at)
+      invariant @have_tails(tails) and @are_by_set(by_set) and @have_same_tail(rank, first, at)
 
       first = copy by_set.get_or_insert((first, at, rule.typed.words[at]), rank)
       tails.firsts[(rank, at)] = first
@@ -26,17 +33,21 @@ pub fn Preferences.tails(self) -> Tails {
   tails
 }
 
-// Returns, for each of these rules, the first that does the same after this many words.
-pub fn Preferences.first_alike(self, tails: Tails, ranks: [Rank], word_count: Size) -> List<Rank> {
+// Returns, for each of these rules, the first that has the same tail after this many words.
+pub fn Preferences.first_with_same_tail(
+  self,
+  tails: Tails,
+  ranks: [Rank],
+  word_count: Size,
+) -> List<Rank> {
   proved require @has_all(ranks) and @have_tails(tails)
-  claim @all_end_alike(ranks, result, word_count)
+  claim @have_same_tails(ranks, result, word_count)
 
   ranks.map(rank => tails.firsts.get((rank, min(word_count, @rules[rank].path.size))) else rank)
 }
 
-// Whether another vocabulary's rules are, one for one, for the counterparts of these rules' words,
-// and cover the same words from this position on.
-pub fn Preferences.go_on_like(
+// Whether another vocabulary's rules mirror the tails of these, one for one, from this position on.
+pub fn Preferences.are_tails_mirrored(
   self,
   ranks: [Rank],
   others: Preferences,
@@ -45,11 +56,13 @@ pub fn Preferences.go_on_like(
   counterparts: Map<Id, Id>,
 ) -> Bool {
   proved require @has_all(ranks) and others.has_all(other_ranks)
-  claim if result { @mirror(ranks, others, other_ranks, at, counterparts) }
+  claim if result {
+    @have_mirrored_tails(ranks, others, other_ranks, at, counterparts)
+  }
 
   if ranks.size != other_ranks.size { return false }
   for place, rank in ranks {
-    if not @rules[rank].goes_on_like(others.rules[other_ranks[place]], at, counterparts) {
+    if not @rules[rank].is_tail_mirrored(others.rules[other_ranks[place]], at, counterparts) {
       return false
     }
   }
@@ -57,9 +70,9 @@ pub fn Preferences.go_on_like(
   true
 }
 
-fn Rule.goes_on_like(self, other: Rule, from: Size, counterparts: Map<Id, Id>) -> Bool {
+fn Rule.is_tail_mirrored(self, other: Rule, from: Size, counterparts: Map<Id, Id>) -> Bool {
   proved require @path.size == @typed.words.size and other.path.size == other.typed.words.size
-  claim if result { @mirrors(other, from, counterparts) }
+  claim if result { @has_mirrored_tail(other, from, counterparts) }
 
   if @path.size != other.path.size or @typed.is_open != other.typed.is_open { return false }
   for at, id in @path {
