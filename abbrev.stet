@@ -20,7 +20,7 @@ part proofs/reporting
 part proofs/mending
 
 import ./hazards as danger { Hazard }
-import ./pattern { Forms, Pattern, WordSet }
+import ./pattern { Forms, Pattern, WordSet, small_words }
 import ./preferences as preferring { Preferences, Rank, Shortlists, Tails }
 import ./tree { Id, Tree, root }
 
@@ -109,7 +109,7 @@ fn Vocabulary.command_id(self, command: Str) -> Id? {
 // Says what a phrase means. Its words are separated by ASCII whitespace, and A to Z count as a to
 // z. To get a command's values too, call `invocation`.
 pub fn Vocabulary.expand(self, phrase: Str) -> Expansion {
-  spec typed = phrase.lower_ascii().word_list()
+  spec typed = small_words(phrase)
 
   // A command is only ever reached by a fair reading of the phrase.
   claim if result is :command(command) {

@@ -48,22 +48,20 @@ pub fn compare(earlier: Vocabulary, later: Vocabulary) -> List<Break> {
   // Each phrase that's reported meant `was`, and now means `now`, which isn't the same command.
   claim every found in result {
     not later.is_same(earlier, found.now, found.was) and every phrase: Text {
-      if pattern.fits(found.typed, phrase.lower_ascii().word_list()) {
+      if pattern.fits(found.typed, small_words(phrase)) {
         earlier.expand(phrase) == :command(found.was) and later.expand(phrase) == found.now
       }
     }
   }
 
   // The example is one of them.
-  claim every found in result {
-    pattern.fits(found.typed, found.example.lower_ascii().word_list())
-  }
+  claim every found in result { pattern.fits(found.typed, small_words(found.example)) }
 
   // No broken phrase is left out.
   claim every phrase: Text {
     if earlier.expand(phrase) is :command(was)
         and not later.is_same(earlier, later.expand(phrase), was) {
-      any found in result { pattern.fits(found.typed, phrase.lower_ascii().word_list()) }
+      any found in result { pattern.fits(found.typed, small_words(phrase)) }
     }
   }
 
@@ -79,9 +77,9 @@ pub fn compare(earlier: Vocabulary, later: Vocabulary) -> List<Break> {
   // There's one whenever the phrases can still stand for their command.
   claim every found in result {
     every phrase: Text {
-      if pattern.fits(found.typed, phrase.lower_ascii().word_list()) {
+      if pattern.fits(found.typed, small_words(phrase)) {
         (found.preference is not none)
-          == later.can_still_read(earlier, phrase.lower_ascii().word_list(), found.was)
+          == later.can_still_read(earlier, small_words(phrase), found.was)
       }
     }
   }
@@ -159,7 +157,7 @@ fn Comparison.change_at(self, pair: Pair) -> Change? {
   claim pair.walk(@earlier, @later).ends_with(result)
 
   prove every id, node in @earlier.words.nodes {
-    @earlier.words.is_in_full(id, node.phrase.lower_ascii().word_list())
+    @earlier.words.is_in_full(id, small_words(node.phrase))
   } by {
     tree.names_are_in_full(@earlier.words, id)
   }

@@ -6,7 +6,7 @@ part speed/index, speed/shortlists, speed/tails
 part rules/preferences, proofs/preferences, proofs/adding, proofs/mirroring, proofs/tails
 
 import json { Json }
-import ./pattern { Pattern, WordSet }
+import ./pattern { Pattern, WordSet, small_words }
 import ./tree { Id, Tree }
 
 // Says what some phrases mean when they could mean several things. It only chooses among a phrase's

@@ -7,16 +7,16 @@ pub fn Vocabulary.shorten(self, command: Str) -> Text? {
   // Each command has a short form, whichever full spellings it's given by, and that expands back.
   claim every id, node in @words.nodes {
     if node.role is :command
-        and (command == node.phrase or @words.is_in_full(id, command.lower_ascii().word_list())) {
+        and (command == node.phrase or @words.is_in_full(id, small_words(command))) {
       result is some(short) and @expand(short) == :command(node.phrase)
     }
   }
 
   // It has each slot's name in its place, and expands back with any values that the slots take.
   claim every id, node in @words.nodes {
-    if @words.is_in_full(id, command.lower_ascii().word_list()) and result is some(short) {
-      @fills(id, short.word_list(), short.lower_ascii().word_list()) and every line: Text {
-        if @fills(id, short.word_list(), line.lower_ascii().word_list()) {
+    if @words.is_in_full(id, small_words(command)) and result is some(short) {
+      @fills(id, short.word_list(), small_words(short)) and every line: Text {
+        if @fills(id, short.word_list(), small_words(line)) {
           @expand(line) == :command(node.phrase)
         }
       }
@@ -25,12 +25,10 @@ pub fn Vocabulary.shorten(self, command: Str) -> Text? {
 
   // Nothing else has one.
   claim result is none or any id, node in @words.nodes {
-    node.role is :command and @words.is_in_full(id, command.lower_ascii().word_list())
+    node.role is :command and @words.is_in_full(id, small_words(command))
   }
 
-  prove every id, node in @words.nodes {
-    @words.is_in_full(id, node.phrase.lower_ascii().word_list())
-  } by {
+  prove every id, node in @words.nodes { @words.is_in_full(id, small_words(node.phrase)) } by {
     tree.names_are_in_full(@words, id)
   }
 

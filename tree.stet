@@ -3,7 +3,7 @@
 part rules/tree, proofs/tree
 
 import json { Json }
-import ./pattern
+import ./pattern { small_words }
 
 pub type MinLength = Int where it >= 1
 
@@ -453,9 +453,7 @@ pub fn Tree.phrases(self, ids: [Id]) -> List<Text> {
 
 // Returns the word that a phrase ends at, if it has each word in full, and each slot's name.
 pub fn Tree.find(self, phrase: Str) -> Id? {
-  claim every id: Id {
-    (result == id) == @is_in_full(id, phrase.lower_ascii().word_list())
-  }
+  claim every id: Id { (result == id) == @is_in_full(id, small_words(phrase)) }
 
   var id = root
   spec var done = 0

@@ -14,7 +14,7 @@ pub data Invocation {
 // Returns the command that a phrase runs, with its values. If it runs none, `expand` says why.
 pub fn Vocabulary.invocation(self, phrase: Str) -> Invocation? {
   spec words = phrase.word_list()
-  spec small = phrase.lower_ascii().word_list()
+  spec small = small_words(phrase)
 
   // There's one just when the phrase expands to a command, and it's for that command.
   claim (result is not none) == (@expand(phrase) is :command(_))
@@ -32,7 +32,7 @@ pub fn Vocabulary.invocation(self, phrase: Str) -> Invocation? {
   :command(command) = @expand(phrase) else return none
   id = @words.find(command) else panic("a command's names lead to it")
   prove every other, node in @words.nodes {
-    @words.is_in_full(other, node.phrase.lower_ascii().word_list())
+    @words.is_in_full(other, small_words(node.phrase))
   } by {
     tree.names_are_in_full(@words, other)
   }

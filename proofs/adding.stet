@@ -14,7 +14,7 @@ pub spec fn rest_mean(
   0 <= from and every at in from..given.size {
     not pattern.has_star(given[at].typed)
       and if pattern.fits(given[at].typed, phrase) {
-        id is some(meant) and words.is_in_full(meant, given[at].means.lower_ascii().word_list())
+        id is some(meant) and words.is_in_full(meant, small_words(given[at].means))
       }
   }
 }
@@ -51,15 +51,11 @@ pub proof fn added_preference_wins(
   strongest = rules[rank]
   prove rank == added or rules[added].is_weaker(strongest)
   covering_is_fitting(strongest, words, given[strongest.position], phrase)
-  tree.full_phrase_has_one_reading(
-    words,
-    id,
-    given[strongest.position].means.lower_ascii().word_list(),
-  )
+  tree.full_phrase_has_one_reading(words, id, small_words(given[strongest.position].means))
   tree.full_phrase_has_one_reading(
     words,
     strongest.target(),
-    given[strongest.position].means.lower_ascii().word_list(),
+    small_words(given[strongest.position].means),
   )
   prove strongest.target() == id
   tree.path_is_read(words, other, phrase)
@@ -93,12 +89,8 @@ proof fn same_preference(
   require rule.position == duplicate.position
   claim rule.is_duplicate(duplicate, phrase)
 
-  tree.full_phrase_has_one_reading(words, rule.target(), preference.means.lower_ascii().word_list())
-  tree.full_phrase_has_one_reading(
-    words,
-    duplicate.target(),
-    preference.means.lower_ascii().word_list(),
-  )
+  tree.full_phrase_has_one_reading(words, rule.target(), small_words(preference.means))
+  tree.full_phrase_has_one_reading(words, duplicate.target(), small_words(preference.means))
 }
 
 proof fn duplicates_favor_alike(

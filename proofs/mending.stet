@@ -160,22 +160,15 @@ proof fn advice_agrees(
   id: Id,
 ) {
   require found.is_true(earlier, later), found.preference == preference
-  require earlier.concludes(earlier.trace(phrase.lower_ascii().word_list()), :command(was)),
+  require earlier.concludes(earlier.trace(small_words(phrase)), :command(was)),
     later.is_successor(earlier, id, was)
-  require pattern.fits(preference.typed, phrase.lower_ascii().word_list()),
-    phrase.size <= Size.max_items()
+  require pattern.fits(preference.typed, small_words(phrase)), phrase.size <= Size.max_items()
   claim preference.means == later.words.nodes[id].phrase
 
   prove every other in 0..later.words.nodes.size {
     if later.is_successor(earlier, other, was) { other == id }
   } by {
-    one_destination(
-      later.words,
-      id,
-      other,
-      was.lower_ascii().word_list(),
-      was.lower_ascii().word_list(),
-    )
+    one_destination(later.words, id, other, small_words(was), small_words(was))
   }
 }
 
@@ -191,13 +184,13 @@ proof fn advice_mends(
 ) {
   require mended.extends(later, own, all), phrase.size <= Size.max_items()
   require every added in own.size..all.size { is_advice(earlier, later, breaks, all[added]) }
-  require own.size <= at < all.size, pattern.fits(all[at].typed, phrase.lower_ascii().word_list())
-  claim mended.concludes(mended.trace(phrase.lower_ascii().word_list()), :command(all[at].means))
+  require own.size <= at < all.size, pattern.fits(all[at].typed, small_words(phrase))
+  claim mended.concludes(mended.trace(small_words(phrase)), :command(all[at].means))
 
   typed = pattern.texts_in(phrase.lower_ascii())
   found = breaks.first_where(each => each.preference == all[at] and each.is_true(earlier, later))
     else never
-  prove found.is_true_of(earlier, later, phrase.lower_ascii().word_list())
+  prove found.is_true_of(earlier, later, small_words(phrase))
   id = range_list(0, later.words.nodes.size).first_where(
     each => later.is_successor(earlier, each, found.was)
       and later.words.is_safe_reading(each, typed)

@@ -120,5 +120,5 @@ pub proof fn small_pattern_is_matched(pattern: Pattern, text: [u8]) {
 }
 
 pub proof fn words_in_small_letters(text: [u8]) {
-  claim text.lower_ascii().word_list() == text.word_list().map(word => word.lower_ascii())
+  claim small_words(text) == text.word_list().map(word => word.lower_ascii())
 }

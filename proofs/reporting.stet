@@ -9,10 +9,10 @@ spec fn walk_of(earlier: Vocabulary, later: Vocabulary, phrase: tree.Phrase) -> 
 // All that `compare` claims of one Break.
 spec fn Break.is_true(self, earlier: Vocabulary, later: Vocabulary) -> Bool {
   not later.is_same(earlier, @now, @was)
-    and pattern.fits(@typed, @example.lower_ascii().word_list())
+    and pattern.fits(@typed, small_words(@example))
     and (every phrase: Text {
-      if pattern.fits(@typed, phrase.lower_ascii().word_list()) {
-        @is_true_of(earlier, later, phrase.lower_ascii().word_list())
+      if pattern.fits(@typed, small_words(phrase)) {
+        @is_true_of(earlier, later, small_words(phrase))
       }
     })
     and if @preference is some(preference) {
@@ -220,11 +220,11 @@ proof fn break_is_true(
   phrase_has_the_change(earlier, later, ending, example)
   pattern.words_rejoin(example)
   pattern.words_in_small_letters(found.example)
-  prove found.example.lower_ascii().word_list() == example
+  prove small_words(found.example) == example
   fits_means_among(ending.words, found.typed, example)
   prove every phrase: Text {
-    if pattern.fits(found.typed, phrase.lower_ascii().word_list()) {
-      found.is_true_of(earlier, later, phrase.lower_ascii().word_list())
+    if pattern.fits(found.typed, small_words(phrase)) {
+      found.is_true_of(earlier, later, small_words(phrase))
     }
   } by {
     typed = pattern.texts_in(phrase.lower_ascii())
@@ -248,8 +248,8 @@ proof fn nothing_is_left_out(
   }
 
   claim every phrase: Text {
-    if walk_of(earlier, later, phrase.lower_ascii().word_list()).is_broken() {
-      any found in breaks { pattern.fits(found.typed, phrase.lower_ascii().word_list()) }
+    if walk_of(earlier, later, small_words(phrase)).is_broken() {
+      any found in breaks { pattern.fits(found.typed, small_words(phrase)) }
     }
   } by {
     typed = pattern.texts_in(phrase.lower_ascii())
@@ -335,8 +335,7 @@ proof fn name_keeps_its_value(
       .first_where(each => later.gives_values(each, phrase, now))
     else never
   (old_path, new_path) = (earlier.words.path(id), later.words.path(successor))
-  (old_names, new_names) =
-    (was.command.lower_ascii().word_list(), now.command.lower_ascii().word_list())
+  (old_names, new_names) = (small_words(was.command), small_words(now.command))
   values_are_at_slots(earlier, old_path, phrase, was.values)
   values_are_at_slots(later, new_path, phrase, now.values)
   tree.names_follow_the_path(earlier.words, id)

@@ -80,7 +80,7 @@ proof fn same_outcomes(
 // Whether a short form of this word has one of these outcomes, whatever its values.
 spec fn Vocabulary.has_outcomes(self, word: Id, short: [u8], outcomes: [Progress]) -> Bool {
   opaque
-  @fills(word, short.word_list(), short.lower_ascii().word_list()) and every phrase: List<Text> {
+  @fills(word, short.word_list(), small_words(short)) and every phrase: List<Text> {
     if @fills(word, short.word_list(), phrase) {
       any progress in outcomes { progress.trace() == @trace(phrase) }
     }
@@ -102,9 +102,9 @@ spec fn has_no_doubt(phrases: Map<Outcomes, Text>, word: Id) -> Bool {
 }
 
 spec fn Vocabulary.always_concludes(self, word: Id, short: [u8], answer: Expansion) -> Bool {
-  @fills(word, short.word_list(), short.lower_ascii().word_list()) and every line: Text {
-    if @fills(word, short.word_list(), line.lower_ascii().word_list()) {
-      @concludes(@trace(line.lower_ascii().word_list()), answer)
+  @fills(word, short.word_list(), small_words(short)) and every line: Text {
+    if @fills(word, short.word_list(), small_words(line)) {
+      @concludes(@trace(small_words(line)), answer)
     }
   }
 }
@@ -121,8 +121,8 @@ proof fn outcomes_conclude(
   claim vocabulary.always_concludes(word, short, answer)
 
   prove every line: Text {
-    if vocabulary.fills(word, short.word_list(), line.lower_ascii().word_list()) {
-      vocabulary.concludes(vocabulary.trace(line.lower_ascii().word_list()), answer)
+    if vocabulary.fills(word, short.word_list(), small_words(line)) {
+      vocabulary.concludes(vocabulary.trace(small_words(line)), answer)
     }
   } by {
     typed = pattern.texts_in(line.lower_ascii())
@@ -160,7 +160,7 @@ proof fn outcomes_grow(
   prove longer.word_list() == short.word_list() + [typed]
   pattern.words_in_small_letters(short)
   pattern.words_in_small_letters(longer)
-  prove longer.lower_ascii().word_list() == short.lower_ascii().word_list() + [typed.lower_ascii()]
+  prove small_words(longer) == small_words(short) + [typed.lower_ascii()]
   tree.slot_takes_its_name(vocabulary.words, word)
   prove every phrase: List<Text> {
     if vocabulary.fills(word, longer.word_list(), phrase) {

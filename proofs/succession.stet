@@ -59,10 +59,7 @@ proof fn full_phrase_leads_back(words: Tree, id: Int, names: tree.Phrase) {
 proof fn same_names_mean_same_word(words: Tree, id: Int, other: Int) {
   require 0 <= id < words.nodes.size, 0 <= other < words.nodes.size
 
-  (names, others) = (
-    words.nodes[id].phrase.lower_ascii().word_list(),
-    words.nodes[other].phrase.lower_ascii().word_list(),
-  )
+  (names, others) = (small_words(words.nodes[id].phrase), small_words(words.nodes[other].phrase))
   claim if are_same_names(names, others) { id == other }
 
   tree.names_are_in_full(words, id)
@@ -125,7 +122,7 @@ proof fn successor_takes_no_other_name(
       each => later.is_successor(earlier, each, was) and later.words.nodes[each].phrase == now
     ) else never
     tree.names_are_in_full(later.words, id)
-    full_phrase_leads_back(later.words, id, now.lower_ascii().word_list())
+    full_phrase_leads_back(later.words, id, small_words(now))
     two_sources_merge(earlier, later, id, was, now)
     same_names_mean_same_command(earlier, now, was)
   }
@@ -134,7 +131,7 @@ proof fn successor_takes_no_other_name(
 proof fn same_names_mean_same_command(vocabulary: Vocabulary, a: Text, b: Text) {
   claim if vocabulary.has_command(a)
       and vocabulary.has_command(b)
-      and are_same_names(a.lower_ascii().word_list(), b.lower_ascii().word_list()) {
+      and are_same_names(small_words(a), small_words(b)) {
     a == b
   }
 

@@ -235,7 +235,7 @@ pub proof fn paths_nest(words: Tree, id: Int, above: Id) {
 pub proof fn names_are_in_full(words: Tree, id: Int) {
   require 0 <= id < words.nodes.size
   decreases id
-  claim words.is_in_full(id, words.nodes[id].phrase.lower_ascii().word_list())
+  claim words.is_in_full(id, small_words(words.nodes[id].phrase))
 
   if id > 0 {
     node = words.nodes[id]
@@ -250,7 +250,7 @@ pub proof fn names_follow_the_path(words: Tree, id: Int) {
   require 0 <= id < words.nodes.size
   decreases id
 
-  names = words.nodes[id].phrase.lower_ascii().word_list()
+  names = small_words(words.nodes[id].phrase)
   claim names.size == words.path(id).size
   claim every at, step in words.path(id) {
     names[at] == words.nodes[step].name.lower_ascii()
@@ -273,8 +273,8 @@ pub proof fn names_differ(words: Tree, id: Int, other: Int) {
 
   // The same goes for the other word.
   names_are_in_full(words, other)
-  full_phrase_has_one_reading(words, id, words.nodes[id].phrase.lower_ascii().word_list())
-  full_phrase_has_one_reading(words, other, words.nodes[other].phrase.lower_ascii().word_list())
+  full_phrase_has_one_reading(words, id, small_words(words.nodes[id].phrase))
+  full_phrase_has_one_reading(words, other, small_words(words.nodes[other].phrase))
 }
 
 pub proof fn path_is_linked(words: Tree, id: Int) {

@@ -113,14 +113,12 @@ pub proof fn advice_is_safe(
 
   advice = all[own.size..]
   claim every preference in advice {
-    if pattern.fits(preference.typed, phrase.lower_ascii().word_list()) {
+    if pattern.fits(preference.typed, small_words(phrase)) {
       mended.expand(phrase) == :command(preference.means)
     }
   }
 
-  claim if every preference in advice {
-    not pattern.fits(preference.typed, phrase.lower_ascii().word_list())
-  } {
+  claim if every preference in advice { not pattern.fits(preference.typed, small_words(phrase)) } {
     mended.expand(phrase) == later.expand(phrase)
   }
 
@@ -129,16 +127,14 @@ pub proof fn advice_is_safe(
   // The two vocabularies differ only by the advice.
   prove mended.extends(later, own, all)
   prove every at in own.size..all.size {
-    if pattern.fits(all[at].typed, phrase.lower_ascii().word_list()) {
-      mended.concludes(mended.trace(phrase.lower_ascii().word_list()), :command(all[at].means))
+    if pattern.fits(all[at].typed, small_words(phrase)) {
+      mended.concludes(mended.trace(small_words(phrase)), :command(all[at].means))
     }
   } by {
     advice_mends(earlier, later, mended, own, all, breaks, phrase, at)
   }
 
-  if every preference in advice {
-    not pattern.fits(preference.typed, phrase.lower_ascii().word_list())
-  } {
+  if every preference in advice { not pattern.fits(preference.typed, small_words(phrase)) } {
     other_phrase_is_unchanged(later, mended, own, all, pattern.texts_in(phrase.lower_ascii()))
   }
 }
@@ -218,5 +214,5 @@ spec fn Vocabulary.has_command(self, command: [u8]) -> Bool {
 }
 
 spec fn is_reported(breaks: [Break], phrase: [u8]) -> Bool {
-  any found in breaks { pattern.fits(found.typed, phrase.lower_ascii().word_list()) }
+  any found in breaks { pattern.fits(found.typed, small_words(phrase)) }
 }

@@ -17,6 +17,9 @@ pub spec fn is_small(text: [u8]) -> Bool {
   every byte in text { byte is not 'A'..='Z' }
 }
 
+// A text's words with A to Z in small letters, which is how every phrase and name is matched.
+pub spec fn small_words(text: [u8]) -> [List<u8>] { text.lower_ascii().word_list() }
+
 pub spec fn are_small(forms: [Text]) -> Bool {
   every form in forms { is_small(form) }
 }

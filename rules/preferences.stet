@@ -6,8 +6,7 @@ part of preferences
 pub spec fn is_valid(words: Tree, preference: Preference) -> Bool {
   opaque
   any id in 0..words.nodes.size {
-    words.is_in_full(id, preference.means.lower_ascii().word_list())
-      and can_mean(words, preference.typed, id)
+    words.is_in_full(id, small_words(preference.means)) and can_mean(words, preference.typed, id)
   }
 }
 
@@ -49,7 +48,7 @@ spec fn Rule.is_weaker(self, other: Rule) -> Bool {
 spec fn Rule.says(self, words: Tree, preference: Preference) -> Bool {
   @typed.is_matched(preference.typed)
     and @is_for(words)
-    and words.is_in_full(@target(), preference.means.lower_ascii().word_list())
+    and words.is_in_full(@target(), small_words(preference.means))
 }
 
 spec fn Rule.target(self) -> Id { @path.last() else tree.root }

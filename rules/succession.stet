@@ -34,7 +34,7 @@ spec fn takes_slot_name(before: tree.Phrase, after: tree.Phrase) -> Bool {
 spec fn Vocabulary.answers_to(self, id: Int, was: [u8]) -> Bool {
   0 <= id < @words.nodes.size
     and @words.nodes[id].role is :command
-    and is_destination(@words, id, was.lower_ascii().word_list())
+    and is_destination(@words, id, small_words(was))
 }
 
 // Whether the source is a command of the earlier vocabulary, and its names lead to this one.
@@ -55,8 +55,8 @@ spec fn Vocabulary.is_merged(self, earlier: Vocabulary, id: Int) -> Bool {
 // Whether this is the command that an earlier one has become.
 spec fn Vocabulary.is_successor(self, earlier: Vocabulary, id: Int, was: [u8]) -> Bool {
   if not @answers_to(id, was) { return false }
-  before = was.lower_ascii().word_list()
-  after = @words.nodes[id].phrase.lower_ascii().word_list()
+  before = small_words(was)
+  after = small_words(@words.nodes[id].phrase)
   not takes_slot_name(before, after)
     and (are_same_names(after, before) or not @is_merged(earlier, id))
 }

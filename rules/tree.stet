@@ -3,7 +3,8 @@
 
 part of tree
 
-// The words that were typed. The claims put them in small letters, as a node's spellings are.
+// The words that were typed. The claims put them in small letters, by `small_words`, as a node's
+// spellings are.
 pub type Phrase = List<List<u8>>
 
 // Whether the words under this node are the given ones and no others, in order and at every depth.
