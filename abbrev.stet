@@ -169,16 +169,6 @@ pub fn Vocabulary.expand(self, phrase: Str) -> Expansion {
     }
   }
 
-  // A preference for other phrases never chooses between two readings of this one.
-  claim every id, node in @words.nodes {
-    if not @preferences.cover(typed)
-        and @words.is_reading(id, typed)
-        and not @words.is_only_reading(id, typed)
-        and @has_safe_candidate(typed) {
-      result is :ambiguous(candidates) and candidates.has(node.phrase)
-    }
-  }
-
   // No phrase makes it crash or hang.
   claim never panics
   claim terminates

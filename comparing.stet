@@ -156,12 +156,6 @@ fn Comparison.change_at(self, pair: Pair) -> Change? {
   proved require pair.is_of(@earlier, @later)
   claim pair.walk(@earlier, @later).ends_with(result)
 
-  prove every id, node in @earlier.words.nodes {
-    @earlier.words.is_in_full(id, small_words(node.phrase))
-  } by {
-    tree.names_are_in_full(@earlier.words, id)
-  }
-
   :command(command) = @earlier.conclude(pair.earlier) else return none
   was = @earlier.words.find(command) else panic("a command's names lead to it")
   now = @later.conclude(pair.later)

@@ -28,10 +28,6 @@ pub fn Vocabulary.shorten(self, command: Str) -> Text? {
     node.role is :command and @words.is_in_full(id, small_words(command))
   }
 
-  prove every id, node in @words.nodes { @words.is_in_full(id, small_words(node.phrase)) } by {
-    tree.names_are_in_full(@words, id)
-  }
-
   id = try @command_id(command)
 
   // How short a word can be depends on the others, so every combination is tried.

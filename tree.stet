@@ -455,6 +455,15 @@ pub fn Tree.phrases(self, ids: [Id]) -> List<Text> {
 pub fn Tree.find(self, phrase: Str) -> Id? {
   claim every id: Id { (result == id) == @is_in_full(id, small_words(phrase)) }
 
+  // So the names that a word is written by lead back to it.
+  claim every id, node in @nodes {
+    if phrase == node.phrase { result == id }
+  }
+
+  prove every id, node in @nodes { @is_in_full(id, small_words(node.phrase)) } by {
+    names_are_in_full(self, id)
+  }
+
   var id = root
   spec var done = 0
   small = phrase.lower_ascii()

@@ -31,12 +31,6 @@ pub fn Vocabulary.invocation(self, phrase: Str) -> Invocation? {
 
   :command(command) = @expand(phrase) else return none
   id = @words.find(command) else panic("a command's names lead to it")
-  prove every other, node in @words.nodes {
-    @words.is_in_full(other, small_words(node.phrase))
-  } by {
-    tree.names_are_in_full(@words, other)
-  }
-
   prove @words.nodes[id].phrase == command and @words.is_reading(id, small)
   proof tree.path_is_read(@words, id, small)
   proof pattern.words_in_small_letters(phrase)

@@ -59,11 +59,9 @@ spec fn Walk.leads_to(self, words: [WordSet], change: Change) -> Bool {
   }
 }
 
-spec fn are_typed(words: [WordSet], phrase: [Text]) -> Bool {
-  decreases words.size
-
-  if words.size == 0 or phrase.size == 0 { return words.size == phrase.size }
-  words[0].covers(phrase[0]) and are_typed(words[1..], phrase[1..])
+// Whether each word of the phrase is in the set for its place.
+spec fn are_among(words: [WordSet], phrase: [Text]) -> Bool {
+  words.size == phrase.size and every at, set in words { set.covers(phrase[at]) }
 }
 
 // Whether these are the ways to finish a phrase that break, and no others.
@@ -71,7 +69,7 @@ spec fn Walk.has_endings(self, endings: [Ending]) -> Bool {
   (every ending in endings { @leads_to(ending.words, ending.change) })
     and every phrase: List<Text> {
       if @steps(phrase).is_broken() {
-        any ending in endings { are_typed(ending.words, phrase) }
+        any ending in endings { are_among(ending.words, phrase) }
       }
     }
 }
@@ -83,7 +81,7 @@ spec fn Walk.has_longer_endings(self, endings: [Ending]) -> Bool {
   })
     and every phrase: List<Text> {
       if phrase.size > 0 and @steps(phrase).is_broken() {
-        any ending in endings { are_typed(ending.words, phrase) }
+        any ending in endings { are_among(ending.words, phrase) }
       }
     }
 }
@@ -133,7 +131,7 @@ spec fn Walk.has_first_words(self, first_words: Map<Ending, Forms>) -> Bool {
 spec fn Walk.has_explored(self, first_words: Map<Ending, Forms>, form: Text) -> Bool {
   every phrase: List<Text> {
     if @step(form).steps(phrase).is_broken() {
-      any rest, forms in first_words { forms.has(form) and are_typed(rest.words, phrase) }
+      any rest, forms in first_words { forms.has(form) and are_among(rest.words, phrase) }
     }
   }
 }
@@ -259,14 +257,14 @@ proof fn assemble(walk: Walk, first_words: Map<Ending, Forms>, values: [Text], e
 
   prove every phrase: List<Text> {
     if phrase.size > 0 and walk.steps(phrase).is_broken() {
-      any ending in endings { are_typed(ending.words, phrase) }
+      any ending in endings { are_among(ending.words, phrase) }
     }
   } by {
     if phrase.size > 0 {
       first: Text = if walk.is_untried(values, phrase[0]) { other_value } else { phrase[0] }
       prove walk.has_explored(first_words, first) and walk.step(first) == walk.step(phrase[0])
       prove any rest, forms in first_words {
-        forms.has(first) and are_typed(rest.words, phrase[1..])
+        forms.has(first) and are_among(rest.words, phrase[1..])
       }
     }
   }

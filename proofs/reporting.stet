@@ -61,17 +61,6 @@ proof fn steps_follow_the_trace(earlier: Vocabulary, later: Vocabulary, phrase: 
   }
 }
 
-spec fn are_among(words: [WordSet], phrase: [Text]) -> Bool {
-  words.size == phrase.size and every at, set in words { set.covers(phrase[at]) }
-}
-
-proof fn typed_means_among(words: [WordSet], phrase: [Text]) {
-  decreases words.size
-  claim are_typed(words, phrase) == are_among(words, phrase)
-
-  if words.size > 0 and phrase.size > 0 { typed_means_among(words[1..], phrase[1..]) }
-}
-
 proof fn words_can_be_written(walk: Walk, words: [WordSet], change: Change) {
   require walk.leads_to(words, change)
   decreases words.size
@@ -85,7 +74,7 @@ proof fn words_can_be_written(walk: Walk, words: [WordSet], change: Change) {
 }
 
 proof fn steps_reach_the_change(walk: Walk, words: [WordSet], change: Change, phrase: [Text]) {
-  require walk.leads_to(words, change), are_typed(words, phrase)
+  require walk.leads_to(words, change), are_among(words, phrase)
   decreases words.size
   claim walk.steps(phrase).has_change(change)
 
@@ -254,8 +243,7 @@ proof fn nothing_is_left_out(
   } by {
     typed = pattern.texts_in(phrase.lower_ascii())
     steps_follow_the_trace(earlier, later, typed, 0)
-    if endings.first_where(ending => are_typed(ending.words, typed)) is some(ending) {
-      typed_means_among(ending.words, typed)
+    if endings.first_where(ending => are_among(ending.words, typed)) is some(ending) {
       prove every found in breaks {
         if Pattern { words: ending.words }.is_matched(found.typed) {
           pattern.fits(found.typed, typed)

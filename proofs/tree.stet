@@ -158,6 +158,26 @@ proof fn words_stay(before: Tree, after: Tree, parent: Int, words: [Word]) {
   }
 }
 
+pub proof fn readings_honor_full_spellings(words: Tree, id: Int, phrase: Phrase) {
+  decreases phrase.size
+  claim if words.is_reading(id, phrase) { words.honors_full_spellings(id, phrase) }
+
+  if phrase.size > 0 and 0 < id < words.nodes.size {
+    readings_honor_full_spellings(words, words.nodes[id].parent, phrase[..phrase.size - 1])
+  }
+}
+
+pub proof fn full_phrase_has_one_reading(words: Tree, id: Int, phrase: Phrase) {
+  decreases phrase.size
+  claim if words.is_in_full(id, phrase) or words.is_typed_in_full(id, phrase) {
+    words.is_only_reading(id, phrase) and words.spells_dangerous_words(id, phrase)
+  }
+
+  if phrase.size > 0 and 0 < id < words.nodes.size {
+    full_phrase_has_one_reading(words, words.nodes[id].parent, phrase[..phrase.size - 1])
+  }
+}
+
 proof fn full_phrase_starts_in_full(words: Tree, phrase: Phrase, count: Int) {
   require 0 <= count <= phrase.size
   require every id: Id { not words.is_in_full(id, phrase[..count]) }

@@ -61,10 +61,6 @@ spec fn Rule.is_for(self, words: Tree) -> Bool {
   @path.size > 0 and @path.size == @typed.words.size and @path == words.path(@target())
 }
 
-pub spec fn Preferences.cover(self, phrase: tree.Phrase) -> Bool {
-  any rule in @rules { rule.typed.covers(phrase) }
-}
-
 // Whether a rule covers the phrase, and prefers this word or one above it.
 spec fn Rule.chooses(self, words: Tree, phrase: tree.Phrase, id: Int) -> Bool {
   @typed.covers(phrase) and words.path(id).has(@target())
