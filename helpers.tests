@@ -1,4 +1,4 @@
-import ./abbrev { Word }
+import ./abbrev { Break, Preference, Vocabulary, Word, compare }
 
 // Builds a tree from whole commands, such as "show ip route".
 pub fn words_of(commands: [Str]) -> List<Word> {
@@ -28,4 +28,19 @@ fn mark(words: [Word], dangerous: [Str]) -> List<Word> {
     is_dangerous: dangerous.has(word.name),
     children: mark(word.children, dangerous),
   })
+}
+
+// Returns each break, and whether it has a preference.
+pub fn report(earlier: [Word], later: [Word]) -> List<(Text, Bool)> {
+  compare(Vocabulary(earlier), Vocabulary(later))
+    .map(found => ("{found}", found.preference is not none))
+}
+
+pub fn advice_in(breaks: [Break]) -> List<Preference> {
+  breaks.filter_map(found => found.preference)
+}
+
+// Returns the later vocabulary, with the advice of `compare` after its own preferences.
+pub fn mended(words: [Word], breaks: [Break], own: [Preference] = []) -> Vocabulary {
+  Vocabulary(words, own + advice_in(breaks))
 }

@@ -87,9 +87,9 @@ def work_of_calls(setup, calls):
     return zip(calls, (cost - small_setup for cost in small), (cost - large_setup for cost in large))
 
 
-def mended(shape, has_stars):
+def doubled(shape, has_stars):
     arguments = f'"{shape}", count, {has_stars}'
-    return f"vocabulary = mended({arguments}); revised = mended({arguments}, true)", CALLS
+    return f"vocabulary = doubled({arguments}); revised = doubled({arguments}, true)", CALLS
 
 
 def unrevised(shape, choices, names):
@@ -114,7 +114,7 @@ def too_slow(trials, most_growth):
     ]
 
 
-linear = [mended(shape, has_stars) for shape in SHAPES for has_stars in ["false", "true"]]
+linear = [doubled(shape, has_stars) for shape in SHAPES for has_stars in ["false", "true"]]
 linear += [given(shape, []) for shape in CROSSED_SHAPES]
 linear += [given(shape, choices) for shape, choices in SAVED_CHOICES]
 linear += [

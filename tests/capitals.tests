@@ -4,7 +4,7 @@ import abbrev {
   Break, InvalidPreference, InvalidWord, Invocation, Preference, Value, Vocabulary, Word, compare,
 }
 import random
-import ../helpers { marked, words_of }
+import ../helpers { marked, mended, report, words_of }
 import ./worlds { random_world, with_capitals }
 
 test "a phrase in capitals gets the answer that it gets in small letters" {
@@ -147,21 +147,17 @@ test "a pattern's own words have to be in small letters, though the rest of it n
     == :command(means)
 }
 
-fn report(earlier: [Word], later: [Word]) -> List<Text> {
-  compare(Vocabulary(earlier), Vocabulary(later)).map(found => "{found}")
-}
-
 test "a new word breaks the abbreviations and values that it shares in any case" {
   expect report(words_of(["show gateway"]), words_of(["show gateway", "show GigabitEthernet"]))
-    == ["s[how] g: was show gateway, now ambiguous (show gateway, show GigabitEthernet)"]
+    == [("s[how] g: was show gateway, now ambiguous (show gateway, show GigabitEthernet)", true)]
   expect report(words_of(["drop <table>"]), words_of(["drop <table>", "drop ALL"]))
-    == ["d[rop] a[ll]: was drop <table>, now drop ALL"]
+    == [("d[rop] a[ll]: was drop <table>, now drop ALL", false)]
 }
 
 test "changing the case of a name breaks nothing, even through a merge" {
   expect report(words_of(["Show ip"]), words_of(["show IP"])).is_empty()
   expect report(words_of(["delete", "Purge"]), [Word { name: "purge", aliases: ["DELETE"] }])
-    == ["d[elete]: was delete, now purge"]
+    == [("d[elete]: was delete, now purge", false)]
 }
 
 // The other random tests check each short form and break of these worlds in small letters.
@@ -187,12 +183,11 @@ test "capitals in two vocabularies change only the case of their breaks, and the
   expect breaks.map(found => in_small_letters(found))
     == compare(first.vocabulary(), second.vocabulary()).map(found => in_small_letters(found))
 
-  mended =
-    Vocabulary(later.words, later.preferences() + breaks.filter_map(found => found.preference))
+  repaired = mended(later.words, breaks, later.preferences())
   for found in breaks {
     example = with_capitals(edit rng, found.example)
     expect earlier.expand(example) == :command(found.was)
-    expect mended.expand(example)
+    expect repaired.expand(example)
       == if found.preference is some(advice) { :command(advice.means) } else { found.now }
   }
 }

@@ -1,11 +1,7 @@
 import abbrev { Break, Expansion, InvalidPreference, Preference, Vocabulary, Word, compare }
 import random
-import ../helpers { words_of }
+import ../helpers { mended, report, words_of }
 import ./worlds { World, all_phrases, is_slot, random_world, values }
-
-fn report(earlier: [Word], later: [Word]) -> List<Text> {
-  compare(Vocabulary(earlier), Vocabulary(later)).map(broken => "{broken}")
-}
 
 test "a new command breaks the abbreviations that it shares" {
   earlier = Vocabulary(words_of(["show interfaces", "show users"]))
@@ -27,19 +23,21 @@ test "a new command breaks nothing if later words tell it apart" {
 
 test "a phrase that now runs another command is reported" {
   expect report(words_of(["show ipv6"]), words_of(["show ipv6", "show ip"])) == [
-    "s[how] i: was show ipv6, now ambiguous (show ipv6, show ip)",
-    "s[how] ip: was show ipv6, now show ip",
+    ("s[how] i: was show ipv6, now ambiguous (show ipv6, show ip)", true),
+    ("s[how] ip: was show ipv6, now show ip", false),
   ]
 
-  expect report(words_of(["reload"]), words_of(["release"]))
-    == ["r[el]: was reload, now release", "relo[ad]: was reload, now unknown at word 1"]
+  expect report(words_of(["reload"]), words_of(["release"])) == [
+    ("r[el]: was reload, now release", false),
+    ("relo[ad]: was reload, now unknown at word 1", false),
+  ]
 
-  expect report(words_of(["ip"]), words_of(["ipv6"])) == ["i[p]: was ip, now ipv6"]
+  expect report(words_of(["ip"]), words_of(["ipv6"])) == [("i[p]: was ip, now ipv6", false)]
 }
 
 test "a word that becomes dangerous loses its abbreviations" {
   expect report(words_of(["erase"]), [Word { name: "erase", is_dangerous: true }])
-    == ["e[ras]: was erase, now too short at word 1 (erase)"]
+    == [("e[ras]: was erase, now too short at word 1 (erase)", false)]
 }
 
 test "a word that stops being dangerous or reserved breaks nothing" {
@@ -89,7 +87,8 @@ test "commands that are merged under a new name all break" {
 test "merging two first words only breaks the commands that both of them had" {
   earlier = words_of(["display version", "display users", "show version"])
   show = Word { name: "show", aliases: ["display"], children: words_of(["version", "users"]) }
-  expect report(earlier, [show]) == ["d[isplay] v[ersion]: was display version, now show version"]
+  expect report(earlier, [show])
+    == [("d[isplay] v[ersion]: was display version, now show version", false)]
 }
 
 test "phrases that break alike are one break, whatever order their forms were found in" {
@@ -98,7 +97,7 @@ test "phrases that break alike are one break, whatever order their forms were fo
   earlier = set + [Word { name: "show", children: [ip] }]
   later = set + [Word { name: "show", children: [Word { ..ip, children: [] }] }]
   expect report(earlier, later)
-    == ["s[how] i[p]|m r[oute]: was show ip route, now unknown at word 3"]
+    == [("s[how] i[p]|m r[oute]: was show ip route, now unknown at word 3", false)]
 }
 
 test "a long command's abbreviations aren't tried one by one" {
@@ -110,17 +109,16 @@ test "a change above a word breaks its phrases, though all that's under it is th
   earlier = words_of(["write <file> now"])
   rival = words_of(["watch <file> later"])
   expect report(earlier + rival, [Word { ..earlier[0], is_dangerous: true }] + rival)
-    == ["w[rit] <any> n[ow]: was write <file> now, now too short at word 1 (write)"]
+    == [("w[rit] <any> n[ow]: was write <file> now, now too short at word 1 (write)", false)]
 }
 
 test "preferences can pull one word in two directions" {
   earlier = Vocabulary(words_of(["show interfaces", "set terminal"]))
   words = words_of(["show interfaces", "show terminal", "set interval", "set terminal"])
-  mended =
-    Vocabulary(words, compare(earlier, Vocabulary(words)).filter_map(found => found.preference))
-  expect mended.expand("s int") == :command("show interfaces")
-  expect mended.expand("s term") == :command("set terminal")
-  expect compare(earlier, mended).is_empty()
+  repaired = mended(words, compare(earlier, Vocabulary(words)))
+  expect repaired.expand("s int") == :command("show interfaces")
+  expect repaired.expand("s term") == :command("set terminal")
+  expect compare(earlier, repaired).is_empty()
 }
 
 test "no preference is offered against a full spelling, or to abbreviate a dangerous word" {
@@ -274,8 +272,7 @@ test "the suggested preferences bring back their phrases, and change no others" 
   second = first.revised(edit rng)
   (earlier, later) = (first.vocabulary(), second.vocabulary())
   breaks = compare(earlier, later)
-  mended =
-    Vocabulary(second.words, second.preferences() + breaks.filter_map(found => found.preference))
+  repaired = mended(second.words, breaks, second.preferences())
 
   var restored = Map<Text, Expansion>()
   for found in breaks {
@@ -294,10 +291,10 @@ test "the suggested preferences bring back their phrases, and change no others" 
 
   for words in all_phrases(first.has_slots) {
     phrase = words.join(" ")
-    expect mended.expand(phrase) == (restored.get(phrase) else later.expand(phrase))
+    expect repaired.expand(phrase) == (restored.get(phrase) else later.expand(phrase))
   }
 
-  expect compare(earlier, mended).all(found => found.preference is none)
+  expect compare(earlier, repaired).all(found => found.preference is none)
 }
 
 fn can_be_preferred(world: World, phrase: Str, means: Str) -> Bool {
@@ -320,9 +317,9 @@ test "a wide vocabulary is compared and mended" {
 
   breaks = compare(earlier, Vocabulary(words))
   expect breaks.size == 2_000 and breaks[1].typed == "w00010[-]"
-  mended = Vocabulary(words, breaks.filter_map(found => found.preference))
-  expect compare(earlier, mended).is_empty()
-  expect mended.shorten("w19990-old") == "w19990"
+  repaired = mended(words, breaks)
+  expect compare(earlier, repaired).is_empty()
+  expect repaired.shorten("w19990-old") == "w19990"
 }
 
 test "a wide list under one word is compared and mended" {
@@ -334,8 +331,8 @@ test "a wide list under one word is compared and mended" {
   words: List<Word> = [Word { name: "connect", children: hosts }]
   breaks = compare(earlier, Vocabulary(words))
   expect breaks.size == 20_000 and breaks[1].typed == "c[onnect] w00001[-]"
-  mended = Vocabulary(words, breaks.filter_map(found => found.preference))
-  expect compare(earlier, mended).is_empty()
+  repaired = mended(words, breaks)
+  expect compare(earlier, repaired).is_empty()
 }
 
 test "a wide list is merged with another" {

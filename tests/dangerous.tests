@@ -1,7 +1,7 @@
 // The doubt that the start of a dangerous word casts on its neighbors.
 
 import abbrev { InvalidPreference, Preference, Vocabulary, Word, compare }
-import ../helpers { marked, words_of }
+import ../helpers { marked, mended, report, words_of }
 
 test "the start of a dangerous word doesn't run its neighbor" {
   vocabulary = Vocabulary(marked(["reload", "release"]))
@@ -48,9 +48,9 @@ test "a new dangerous word breaks its neighbor's abbreviations, and a preference
   breaks = compare(Vocabulary(marked(["release"])), Vocabulary(words))
   expect breaks.map(found => "{found}") == ["r[el]: was release, now ambiguous (release, reload)"]
 
-  mended = Vocabulary(words, breaks.filter_map(found => found.preference))
-  expect mended.expand(each("r", "re", "rel")) == :command("release")
-  expect mended.expand("relo") == :too_short(0, ["reload"])
+  repaired = mended(words, breaks)
+  expect repaired.expand(each("r", "re", "rel")) == :command("release")
+  expect repaired.expand("relo") == :too_short(0, ["reload"])
 }
 
 test "a word that becomes dangerous doesn't hand its doubtful starts to a neighbor" {
@@ -90,9 +90,7 @@ test "a phrase is too short at the first dangerous word among the readings that 
 }
 
 test "a full spelling under an abbreviated dangerous word beats a longer word elsewhere" {
-  earlier = Vocabulary(marked(["release interface"]))
-  later = Vocabulary(marked(["release interface", "reload in"]))
-  expect compare(earlier, later).map(found => ("{found}", found.preference is not none)) == [
+  expect report(marked(["release interface"]), marked(["release interface", "reload in"])) == [
     ("r[el] i: was release interface, now ambiguous (release interface, reload in)", true),
     ("r[el] in: was release interface, now too short at word 1 (reload)", false),
   ]

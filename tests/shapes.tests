@@ -1,6 +1,7 @@
 // Vocabularies that can be made any size, for test/growth.py to measure.
 
 import abbrev { Expansion, Preference, Vocabulary, Word, compare }
+import ../helpers { advice_in }
 
 // In a shape such as "connect # ping", each # stands for a word for each number and version. Under
 // such a word, a later # has just that word's number. A ! is a # whose new version is dangerous.
@@ -31,10 +32,9 @@ fn words_in(shapes: Str, count: Int, versions: [Str]) -> List<Word> {
 }
 
 // Returns a vocabulary that has doubled its commands, and taken the advice of `compare`.
-fn mended(shape: Str, count: Int, has_stars: Bool, is_respelled: Bool = false) -> Vocabulary {
+fn doubled(shape: Str, count: Int, has_stars: Bool, is_respelled: Bool = false) -> Vocabulary {
   words = words_in(shape, count, ["old", "new"])
-  advice = compare(Vocabulary(words_in(shape, count, ["old"])), Vocabulary(words))
-    .filter_map(found => found.preference)
+  advice = advice_in(compare(Vocabulary(words_in(shape, count, ["old"])), Vocabulary(words)))
   star = if has_stars { " *" } else { "" }
   Vocabulary(if is_respelled { respelled(words) } else { words }, advice.map(one => Preference {
     ..one,

@@ -65,7 +65,8 @@ test "a short form only leans on a preference that covers every value" {
     == short
 }
 
-test "which of two equally short forms is suggested stays as it has been" {
+// With these preferences, the answer changes if `Outcomes` loses track of its `places`.
+test "the first alias is suggested if the second would make a form that's just as short" {
   word = Word { name: "ab", aliases: ["x", "y"], children: words_of(["<v>", "<v> on"]) }
   vocabulary = Vocabulary(
     [Word { name: "a" }, word],
@@ -105,12 +106,13 @@ fn always_runs(vocabulary: Vocabulary, phrase: Str, command: Str) -> Bool {
   true
 }
 
-test "a short form runs its command with any values, and no shorter phrase does" {
+test "every command has a short form that runs it with any values, and no shorter phrase does" {
   set_time_limit(120s)
   var rng = random.new(each(0..200))
-  vocabulary = random_world(edit rng, has_slots: true).vocabulary()
+  world = random_world(edit rng, has_slots: each(false, true))
+  vocabulary = world.vocabulary()
   var fewest = Map<Text, Int>()
-  for words in all_phrases(has_slots: true) {
+  for words in all_phrases(world.has_slots) {
     :command(command) = vocabulary.expand(words.join(" ")) else continue
     var names = command.words().map(name => Text(name))
     for at, typed in words {
@@ -126,28 +128,9 @@ test "a short form runs its command with any values, and no shorter phrase does"
 
   for command in vocabulary.commands() {
     short = vocabulary.shorten(command) else panic("{command} has no short form")
-    expect vocabulary.expand(short) == :command(command)
-    expect always_runs(vocabulary, short, command)
-    expect fewest.get(command) == short.char_count()
-  }
-}
-
-test "every command has a short form that expands back, and no shorter phrase does" {
-  set_time_limit(120s)
-  var rng = random.new(each(0..200))
-  vocabulary = random_world(edit rng, has_slots: false).vocabulary()
-  var fewest = Map<Text, Int>()
-  for words in all_phrases(has_slots: false) {
-    phrase = words.join(" ")
-    :command(command) = vocabulary.expand(phrase) else continue
-    edit count = fewest.get_or_insert(command, phrase.char_count())
-    count = min(count, phrase.char_count())
-  }
-
-  for command in vocabulary.commands() {
-    short = vocabulary.shorten(command) else panic("{command} has no short form")
     expect vocabulary.expand(command) == :command(command)
     expect vocabulary.expand(short) == :command(command)
+    expect always_runs(vocabulary, short, command)
     expect fewest.get(command) == short.char_count()
   }
 }

@@ -1,7 +1,7 @@
 // Commands that take values.
 
 import abbrev { Break, InvalidPreference, Invocation, Preference, Value, Vocabulary, Word, compare }
-import ../helpers { marked, words_of }
+import ../helpers { marked, mended, report, words_of }
 
 // Returns the command that a phrase runs, followed by its values.
 fn run(vocabulary: Vocabulary, phrase: Str) -> List<Text> {
@@ -179,19 +179,6 @@ test "a slot's name is a value like any other, and no full spelling" {
   expect vocabulary.expand("pi <file>") == :command("ping <host>")
 }
 
-// Returns each break, and whether it has a preference.
-fn report(earlier: [Word], later: [Word]) -> List<(Text, Bool)> {
-  compare(Vocabulary(earlier), Vocabulary(later))
-    .map(found => ("{found}", found.preference is not none))
-}
-
-fn mended(earlier: [Word], later: [Word]) -> Vocabulary {
-  Vocabulary(
-    later,
-    compare(Vocabulary(earlier), Vocabulary(later)).filter_map(found => found.preference),
-  )
-}
-
 test "a new word captures what was a value, and a removed word becomes one" {
   (without, with_all) = (words_of(["drop <table>"]), words_of(["drop <table>", "drop all"]))
   expect report(without, with_all) == [("d[rop] a[ll]: was drop <table>, now drop all", false)]
@@ -266,14 +253,15 @@ test "a new word under another parent breaks the values that start it" {
     ("p reset: was ping <host>, now port reset", false),
   ]
 
-  expect mended(earlier, later).expand(each("p r", "p re", "p res", "p rese"))
-    == :command("ping <host>")
+  repaired = mended(later, compare(Vocabulary(earlier), Vocabulary(later)))
+  expect repaired.expand(each("p r", "p re", "p res", "p rese")) == :command("ping <host>")
 }
 
 test "a new slot breaks endlessly many phrases, and a preference brings back just those" {
   earlier = words_of(["ping <host>", "port reset"])
   later = earlier + words_of(["print <file>"])
-  expect compare(Vocabulary(earlier), Vocabulary(later)) == [
+  breaks = compare(Vocabulary(earlier), Vocabulary(later))
+  expect breaks == [
     Break {
       typed: "p <not:r[eset]>",
       example: "p 1",
@@ -283,7 +271,7 @@ test "a new slot breaks endlessly many phrases, and a preference brings back jus
     },
   ]
 
-  vocabulary = mended(earlier, later)
+  vocabulary = mended(later, breaks)
   expect vocabulary.expand(each("p 10.0.0.1", "p resets", "p a|b*")) == :command("ping <host>")
   expect vocabulary.expand("p r") == :ambiguous(["ping <host>", "port reset", "print <file>"])
   expect vocabulary.expand("p reset") == :command("port reset")
@@ -312,7 +300,8 @@ test "a long command's values aren't compared one by one" {
 test "a slot beside a wide list under another word is compared, mended and shortened" {
   ports = List.filled_by(10_000, number => Word { name: "w{number.zero_pad(5)}-up" })
   earlier = words_of(["ping <host>"])
-  vocabulary = mended(earlier, earlier + [Word { name: "port", children: ports }])
+  later = earlier + [Word { name: "port", children: ports }]
+  vocabulary = mended(later, compare(Vocabulary(earlier), Vocabulary(later)))
   expect run(vocabulary, "p w00042-u") == ["ping <host>", "w00042-u"]
   expect vocabulary.shorten("ping <host>") == "pi <host>"
 
