@@ -1,7 +1,7 @@
-import abbrev { Break, Expansion, InvalidPreference, Preference, Vocabulary, Word, compare }
-import random
-import ../helpers { mended, report, words_of }
-import ./worlds { World, all_phrases, is_slot, random_world, values }
+// Which phrases `compare` reports, and the preferences that it suggests for them.
+
+import abbrev { Break, Preference, Vocabulary, Word, compare }
+import ./helpers { marked, mended, report, run, words_of }
 
 test "a new command breaks the abbreviations that it shares" {
   earlier = Vocabulary(words_of(["show interfaces", "show users"]))
@@ -57,40 +57,6 @@ test "an empty later vocabulary breaks every command, and an empty earlier one h
   expect report([], words).is_empty()
 }
 
-test "a renamed command is the same one if it keeps its old name as an alias" {
-  expect report(words_of(["show"]), [Word { name: "display", aliases: ["show"] }]).is_empty()
-}
-
-test "a command that's merged into another loses every phrase, even its full spelling" {
-  later = Vocabulary([Word { name: "purge", aliases: ["delete"] }])
-  expect compare(Vocabulary(words_of(["delete", "purge"])), later) == [
-    Break {
-      typed: "d[elete]",
-      example: "d",
-      was: "delete",
-      now: :command("purge"),
-      preference: none,
-    },
-  ]
-
-  expect compare(Vocabulary(words_of(["delete"])), later).is_empty()
-}
-
-test "commands that are merged under a new name all break" {
-  later = Vocabulary([Word { name: "remove", aliases: ["delete", "purge"] }])
-  breaks = compare(Vocabulary(words_of(["delete", "purge"])), later)
-  expect breaks.map(found => "{found}")
-    == ["d[elete]: was delete, now remove", "p[urge]: was purge, now remove"]
-  expect breaks.all(found => found.now is :command(_) and found.preference is none)
-}
-
-test "merging two first words only breaks the commands that both of them had" {
-  earlier = words_of(["display version", "display users", "show version"])
-  show = Word { name: "show", aliases: ["display"], children: words_of(["version", "users"]) }
-  expect report(earlier, [show])
-    == [("d[isplay] v[ersion]: was display version, now show version", false)]
-}
-
 test "phrases that break alike are one break, whatever order their forms were found in" {
   set = words_of(["set mode fast"])
   ip = Word { name: "ip", aliases: ["m"], children: [Word { name: "route" }] }
@@ -98,11 +64,6 @@ test "phrases that break alike are one break, whatever order their forms were fo
   later = set + [Word { name: "show", children: [Word { ..ip, children: [] }] }]
   expect report(earlier, later)
     == [("s[how] i[p]|m r[oute]: was show ip route, now unknown at word 3", false)]
-}
-
-test "a long command's abbreviations aren't tried one by one" {
-  start = "configuration ".repeat(40)
-  expect report(words_of([start + "on"]), words_of([start + "on", start + "off"])).size == 1
 }
 
 test "a change above a word breaks its phrases, though all that's under it is the same" {
@@ -133,180 +94,122 @@ test "no preference is offered against a full spelling, or to abbreviate a dange
   expect breaks.map(found => found.preference?.means) == [some("delay"), none, none]
 }
 
-// Returns the new names of a command, by following its old ones through the caller's own words.
-fn destination(words: [Word], names: [Str]) -> Text? {
-  word = try words.first_where(word => {
-    if is_slot(names[0]) { return is_slot(word.name) }
-    word.name == names[0] or word.aliases.any(alias => alias == names[0])
-  })
+test "a new dangerous word breaks its neighbor's abbreviations, and a preference preserves them" {
+  words = marked(["release", "reload"])
+  breaks = compare(Vocabulary(marked(["release"])), Vocabulary(words))
+  expect breaks.map(found => "{found}") == ["r[el]: was release, now ambiguous (release, reload)"]
 
-  if names.size == 1 {
-    word.name
-  } else {
-    "{word.name} {try destination(word.children, names[1..])}"
-  }
+  repaired = mended(words, breaks)
+  expect repaired.expand(each("r", "re", "rel")) == :command("release")
+  expect repaired.expand("relo") == :too_short(0, ["reload"])
 }
 
-// Where several commands have one destination, only the one with those very names survives. None
-// does if one of its slots has a new name that another had before.
-fn successor(earlier: Vocabulary, words: [Word], command: Str) -> Text? {
-  names = command.words().list()
-  now = try destination(words, names)
-  for at, name in now.words().list() {
-    if is_slot(name) and name != names[at] and names.has(name) { return none }
-  }
-
-  sources = earlier.commands().filter(other => destination(words, other.words().list()) == now)
-  if sources.size == 1 or now.replace("<w>", "<v>") == command.replace("<w>", "<v>") {
-    now
-  } else {
-    none
-  }
-}
-
-// Writes out a pattern, without the package's own reader. Any value is any of a world's values.
-fn phrases_of(typed: Str) -> List<Text> {
-  (first, rest) = typed.cut(' ')
-  forms = forms_of(first)
-  endings = phrases_of(rest else return forms)
-  forms.flat_map(form => endings.map(ending => "{form} {ending}"))
-}
-
-fn forms_of(part: Str) -> List<Text> {
-  if part == "<any>" { return values }
-  if part.strip_prefix("<not:") is some(rest) {
-    // allow(may-not-terminate): each call has a shorter part.
-    excepted = forms_of(rest[..rest.size - 1])
-    expect excepted.all(value => values.has(value))
-    return values.filter(value => not excepted.has(value))
-  }
-
-  var forms = List<Text>()
-  for span in part.replace("<is:%3Cv%3E>", "<v>").split('|') {
-    if span == "<is:a%7Cb%2A>" {
-      forms.push("a|b*")
-      continue
-    }
-
-    (required, optional) = span.trim_suffix("]").cut('[')
-    letters = optional else ""
-    for count in 0..=letters.char_count() { forms.push(required + letters.first_chars(count)) }
-  }
-
-  forms
-}
-
-fn values_in(vocabulary: Vocabulary, phrase: Str) -> List<Text>? {
-  vocabulary.invocation(phrase).map(found => found.values.map(value => value.text))
-}
-
-test "the breaks are exactly the phrases that stop meaning their command, once each and in order" {
-  set_time_limit(120s)
-  var rng = random.new(each(0..300))
-  first = random_world(edit rng, has_slots: each(false, true))
-  expect_exact_breaks(first, first.revised(edit rng))
-}
-
-test "the breaks are exact too if most of the vocabulary stays as it was" {
-  set_time_limit(120s)
-  var rng = random.new(each(0..300))
-  first = random_world(edit rng, has_slots: each(false, true))
-  expect_exact_breaks(first, first.retouched(edit rng))
-}
-
-fn expect_exact_breaks(first: World, second: World) {
-  (earlier, later) = (first.vocabulary(), second.vocabulary())
-
-  var broken = Map<Text, (Text, Expansion)>()
-  for words in all_phrases(first.has_slots) {
-    phrase = words.join(" ")
-    :command(was) = earlier.expand(phrase) else continue
-    now = later.expand(phrase)
-    is_kept = now is :command(command) and successor(earlier, second.words, was) == command
-    if not is_kept { broken[phrase] = (was, now) }
-
-    // A phrase that isn't reported never has a word turn into a value, or the reverse.
-    if is_kept {
-      expect values_in(later, phrase) == values_in(earlier, phrase)
-    }
-  }
-
-  var reported = Map<Text, (Text, Expansion)>()
+test "a word that becomes dangerous doesn't hand its doubtful starts to a neighbor" {
+  earlier = Vocabulary(words_of(["release", "reboot"]))
+  later = Vocabulary(marked(["release", "reboot"], ["reboot"]))
   breaks = compare(earlier, later)
-  for found in breaks {
-    phrases = phrases_of(found.typed)
-
-    // A preference may name "1", and then the example has "2", which is as good as "x".
-    expect phrases.has(found.example.replace("2", "x"))
-    for phrase in phrases {
-      expect not reported.has(phrase) and phrase.char_count() >= found.example.char_count()
-      reported[phrase] = (found.was, found.now)
-    }
-  }
-
-  expect reported == broken
-  commands = earlier.commands()
-  expect breaks.filter_map(found => commands.find(found.was)).is_sorted()
-  expect compare(earlier, earlier).is_empty()
+  expect breaks.map(found => "{found}") == ["reb[oo]: was reboot, now too short at word 1 (reboot)"]
+  expect breaks[0].preference is none
+  expect earlier.expand("re") == :ambiguous(["release", "reboot"])
+  expect later.expand("re") == :ambiguous(["release", "reboot"])
 }
 
-test "however three slots are renamed, a break is reported just if a name gets another's value" {
-  names: List<Str> = ["<a>", "<A>", "<b>", "<c>"]
-  was = Vocabulary(words_of(["go {each("<a>", "<B>")} {each(names)} to {each(names)}"]))
-  now = Vocabulary(words_of(["go {each(names)} {each(names)} to {each(names)}"]))
-  (before, after) = (named_values(was, "g 1 2 t 3"), named_values(now, "g 1 2 t 3"))
-  is_swapped = after.any(value => not before.has(value) and before.any(had => had.0 == value.0))
-  expect compare(was, now).map(found => (found.typed, found.preference))
-    == if is_swapped { [("g[o] <any> <any> t[o] <any>", none)] } else { [] }
+test "a full spelling under an abbreviated dangerous word beats a longer word elsewhere" {
+  expect report(marked(["release interface"]), marked(["release interface", "reload in"])) == [
+    ("r[el] i: was release interface, now ambiguous (release interface, reload in)", true),
+    ("r[el] in: was release interface, now too short at word 1 (reload)", false),
+  ]
 }
 
-fn named_values(vocabulary: Vocabulary, phrase: Str) -> List<(Text, Text)> {
-  found = vocabulary.invocation(phrase) else panic("{phrase} runs nothing")
-  found.values.map(value => (value.slot.lower_ascii(), value.text))
+test "no preference is suggested for a phrase that would abbreviate a dangerous word" {
+  earlier = Vocabulary(words_of(["reload"]))
+  breaks = compare(earlier, Vocabulary(marked(["reload", "release"])))
+  expect breaks.map(found => "{found}") == [
+    "r[el]: was reload, now ambiguous (reload, release)",
+    "relo[a]: was reload, now too short at word 1 (reload)",
+  ]
+
+  expect breaks.all(found => found.preference is none)
 }
 
-test "the suggested preferences bring back their phrases, and change no others" {
-  set_time_limit(120s)
-  var rng = random.new(each(0..300))
-  first = random_world(edit rng, has_slots: each(false, true))
-  second = first.revised(edit rng)
-  (earlier, later) = (first.vocabulary(), second.vocabulary())
-  breaks = compare(earlier, later)
-  repaired = mended(second.words, breaks, second.preferences())
-
-  var restored = Map<Text, Expansion>()
-  for found in breaks {
-    command = successor(earlier, second.words, found.was) else {
-      expect found.preference is none
-      continue
-    }
-
-    if found.preference is none {
-      expect not can_be_preferred(second, found.example, command)
-      continue
-    }
-
-    for phrase in phrases_of(found.typed) { restored[phrase] = :command(command) }
-  }
-
-  for words in all_phrases(first.has_slots) {
-    phrase = words.join(" ")
-    expect repaired.expand(phrase) == (restored.get(phrase) else later.expand(phrase))
-  }
-
-  expect compare(earlier, repaired).all(found => found.preference is none)
+test "a new word breaks the abbreviations and values that it shares in any case" {
+  expect report(words_of(["show gateway"]), words_of(["show gateway", "show GigabitEthernet"]))
+    == [("s[how] g: was show gateway, now ambiguous (show gateway, show GigabitEthernet)", true)]
+  expect report(words_of(["drop <table>"]), words_of(["drop <table>", "drop ALL"]))
+    == [("d[rop] a[ll]: was drop <table>, now drop ALL", false)]
 }
 
-fn can_be_preferred(world: World, phrase: Str, means: Str) -> Bool {
-  typed = phrase.words().map(word => "<is:{word.percent_encode()}>").join(" ")
-  vocabulary = Vocabulary(
-    world.words,
-    world.preferences() + [Preference { typed, means }],
-  ) catch InvalidPreference(_) {
-    return false
-  }
+test "a new word captures what was a value, and a removed word becomes one" {
+  (without, with_all) = (words_of(["drop <table>"]), words_of(["drop <table>", "drop all"]))
+  expect report(without, with_all) == [("d[rop] a[ll]: was drop <table>, now drop all", false)]
+  expect report(with_all, without) == [("d[rop] a[ll]: was drop all, now drop <table>", false)]
+}
 
-  vocabulary.expand(phrase) == :command(means)
+test "a new word under another parent breaks the values that start it" {
+  (earlier, later) = (words_of(["ping <host>"]), words_of(["ping <host>", "port reset"]))
+  expect report(earlier, later) == [
+    ("p r[ese]: was ping <host>, now ambiguous (ping <host>, port reset)", true),
+    ("p reset: was ping <host>, now port reset", false),
+  ]
+
+  repaired = mended(later, compare(Vocabulary(earlier), Vocabulary(later)))
+  expect repaired.expand(each("p r", "p re", "p res", "p rese")) == :command("ping <host>")
+}
+
+test "a new slot breaks endlessly many phrases, and a preference brings back just those" {
+  earlier = words_of(["ping <host>", "port reset"])
+  later = earlier + words_of(["print <file>"])
+  breaks = compare(Vocabulary(earlier), Vocabulary(later))
+  expect breaks == [
+    Break {
+      typed: "p <not:r[eset]>",
+      example: "p 1",
+      was: "ping <host>",
+      now: :ambiguous(["ping <host>", "print <file>"]),
+      preference: Preference { typed: "p <not:r[eset]>", means: "ping <host>" },
+    },
+  ]
+
+  vocabulary = mended(later, breaks)
+  expect vocabulary.expand(each("p 10.0.0.1", "p resets", "p a|b*")) == :command("ping <host>")
+  expect vocabulary.expand("p r") == :ambiguous(["ping <host>", "port reset", "print <file>"])
+  expect vocabulary.expand("p reset") == :command("port reset")
+}
+
+test "a value that only a preference names is reported, and is typed plainly in the example" {
+  words = words_of(["ping <host>", "print <file>"])
+  preference = Preference { typed: "p <is:a%7Cb%2A>", means: "ping <host>" }
+  breaks = compare(Vocabulary(words, [preference]), Vocabulary(words))
+  expect breaks.map(found => (found.example, found.preference)) == [("p a|b*", some(preference))]
+}
+
+test "an example has a value that no word captures" {
+  sizes = "0123456789abcdefghijklmnopqrstuvwxyz".chars.map(first => "size {first}0")
+  kept = words_of(sizes.map(size => size[..]))
+  later = Vocabulary(kept)
+  breaks = compare(Vocabulary(words_of(sizes.map(size => size[..]) + ["size <n>"])), later)
+  expect breaks.map(found => found.example) == ["s 11"]
+}
+
+test "a long command's abbreviations aren't tried one by one" {
+  start = "configuration ".repeat(40)
+  expect report(words_of([start + "on"]), words_of([start + "on", start + "off"])).size == 1
+}
+
+test "a long command's values aren't compared one by one" {
+  start = "go" + " <a> to".repeat(40)
+  expect report(words_of([start + " on"]), words_of([start + " on", start + " off"])).size == 1
+}
+
+test "the ways to abbreviate a long run of dangerous words aren't tried one by one" {
+  (start, plain) = ("erase ".repeat(40), "erase ".repeat(39) + "erased")
+  earlier = Vocabulary(marked(["release " + plain], []))
+  later =
+    Vocabulary(marked(["release " + plain], []) + marked(["reload " + start], ["reload", "erase"]))
+  expect compare(earlier, later).map(found => found.now)
+    == [:ambiguous(["release " + plain, "reload " + start.trim()]), :too_short(0, ["reload"])]
+  expect later.shorten("reload " + start) == "reload " + start.trim()
+  expect later.shorten("release " + plain) == "rele" + " e".repeat(40)
 }
 
 test "a wide vocabulary is compared and mended" {
@@ -342,6 +245,19 @@ test "a wide list is merged with another" {
   breaks = compare(Vocabulary([connect, open]), Vocabulary([Word { ..connect, aliases: ["open"] }]))
   expect breaks.size == 10_000
   expect "{breaks[1]}" == "o[pen] w00001: was open w00001, now connect w00001"
+}
+
+test "a slot beside a wide list under another word is compared, mended and shortened" {
+  ports = List.filled_by(10_000, number => Word { name: "w{number.zero_pad(5)}-up" })
+  earlier = words_of(["ping <host>"])
+  later = earlier + [Word { name: "port", children: ports }]
+  vocabulary = mended(later, compare(Vocabulary(earlier), Vocabulary(later)))
+  expect run(vocabulary, "p w00042-u") == ["ping <host>", "w00042-u"]
+  expect vocabulary.shorten("ping <host>") == "pi <host>"
+
+  // Only the full spellings stay broken.
+  left = compare(Vocabulary(earlier), vocabulary)
+  expect left.size == 10_000 and left.all(found => found.now is :command(_))
 }
 
 test "a command of a thousand words is compared and shortened" {

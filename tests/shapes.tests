@@ -1,7 +1,7 @@
 // Vocabularies that can be made any size, for test/growth.py to measure.
 
 import abbrev { Expansion, Preference, Vocabulary, Word, compare }
-import ../helpers { advice_in }
+import ./helpers { advice_in }
 
 // In a shape such as "connect # ping", each # stands for a word for each number and version. Under
 // such a word, a later # has just that word's number. A ! is a # whose new version is dangerous.

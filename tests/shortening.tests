@@ -1,7 +1,9 @@
+// The short forms that `shorten` suggests.
+
 import abbrev { Preference, Vocabulary, Word }
 import random
-import ../helpers { words_of }
-import ./worlds { all_phrases, is_slot, random_world, values }
+import ./helpers { words_of }
+import ./worlds { all_phrases, is_slot, random_world, values, with_capitals }
 
 test "a short form leans on later words and on preferences" {
   words = words_of(["show interfaces", "show ip", "set interval", "set terminal"])
@@ -50,6 +52,12 @@ test "a short form keeps each slot's name, and doesn't lean on the value" {
 
   pings = Vocabulary(words_of(["ping <host> count <n>", "print <file>"]))
   expect pings.shorten("ping <host> count <n>") == "p <host> c <n>"
+}
+
+test "a command is shortened in any case, and keeps each slot's name as it was given" {
+  vocabulary = Vocabulary(words_of(["show GigabitEthernet <Port>", "show gateway <name>"]))
+  expect vocabulary.shorten(each("show GigabitEthernet <Port>", "SHOW gigabitethernet <PORT>"))
+    == "s gi <Port>"
 }
 
 test "a short form only leans on a preference that covers every value" {
@@ -132,5 +140,18 @@ test "every command has a short form that runs it with any values, and no shorte
     expect vocabulary.expand(short) == :command(command)
     expect always_runs(vocabulary, short, command)
     expect fewest.get(command) == short.char_count()
+  }
+}
+
+// The test above checks each short form of these worlds in small letters.
+test "capitals in a vocabulary change only the case of its short forms" {
+  set_time_limit(120s)
+  var rng = random.new(each(0..200))
+  world = random_world(edit rng, has_slots: each(false, true))
+  (small, mixed) = (world.vocabulary(), world.with_capitals(edit rng).vocabulary())
+  for command in mixed.commands() {
+    short = mixed.shorten(command) else panic("{command} has no short form")
+    expect small.shorten(command.lower_ascii()) == short.lower_ascii()
+    expect mixed.expand(with_capitals(edit rng, short)) == :command(command)
   }
 }

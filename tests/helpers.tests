@@ -1,4 +1,6 @@
-import ./abbrev { Break, Preference, Vocabulary, Word, compare }
+// What several files of tests share.
+
+import abbrev { Break, Preference, Vocabulary, Word, compare }
 
 // Builds a tree from whole commands, such as "show ip route".
 pub fn words_of(commands: [Str]) -> List<Word> {
@@ -43,4 +45,26 @@ pub fn advice_in(breaks: [Break]) -> List<Preference> {
 // Returns the later vocabulary, with the advice of `compare` after its own preferences.
 pub fn mended(words: [Word], breaks: [Break], own: [Preference] = []) -> Vocabulary {
   Vocabulary(words, own + advice_in(breaks))
+}
+
+pub const pings: List<Word> = words_of(["ping <host>", "ping <host> count <n>"])
+
+pub const shows: List<Word> = words_of([
+  "show interfaces",
+  "show interfaces brief",
+  "show interfaces <name>",
+  "show interfaces <name> counters",
+  "show ip route",
+])
+
+// Returns the command that a phrase runs, followed by its values.
+pub fn run(vocabulary: Vocabulary, phrase: Str) -> List<Text> {
+  found = vocabulary.invocation(phrase) else return []
+  [found.command] + found.values.map(value => value.text)
+}
+
+// Returns what a vocabulary says when it refuses these, or "accepted".
+pub fn refusal(words: [Word], preferences: [Preference] = []) -> Text {
+  _ = Vocabulary(words, preferences) catch e { return "{e}" }
+  "accepted"
 }
