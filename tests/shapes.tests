@@ -1,11 +1,43 @@
-// Vocabularies that can be made any size, for test/growth.py to measure.
+// Vocabularies that can be made any size, for test/growth.py to measure. It explains the notation.
 
 import abbrev { Expansion, Preference, Vocabulary, Word, compare }
 import ./helpers { advice_in }
 
-// In a shape such as "connect # ping", each # stands for a word for each number and version. Under
-// such a word, a later # has just that word's number. A ! is a # whose new version is dangerous.
-// A ? is a # with a slot beside it.
+fn shaped(commands: Str, preferences: [Str], count: Int, is_revised: Bool = false) -> Vocabulary {
+  if preferences is ["advice"] | ["advice *"] {
+    words = words_in(commands, count, ["old", "new"])
+    breaks = compare(Vocabulary(words_in(commands, count, ["old"])), Vocabulary(words))
+    star = preferences[0].trim_prefix("advice")
+    advice = advice_in(breaks).map(one => Preference { ..one, typed: one.typed + star })
+    return Vocabulary(if is_revised { respelled(words) } else { words }, advice)
+  }
+
+  words = words_in(commands, count, ["new"])
+  Vocabulary(if is_revised { with_spare_words(words) } else { words }, numbered(preferences, count))
+}
+
+test "a shape has the commands and the preferences that its notation says" {
+  expect shaped("go # #,stop ?", [], 2).commands() == [
+    "go w0000-new w0000-new",
+    "go w0001-new w0001-new",
+    "stop w0000-new",
+    "stop w0001-new",
+    "stop <value>",
+  ]
+
+  expect shaped("!", [], 1).expand("w") == :too_short(0, ["w0000-new"])
+  expect shaped("#,+quit", ["advice"], 1).commands() == ["w0000-old", "w0000-new", "quit"]
+  expect shaped("#", ["advice"], 1).expand("w") == :command("w0000-old")
+  expect shaped("set <a>,show <a>", ["s #=show <a>"], 2).expand("s v1") == :command("show <a>")
+}
+
+fn words_in(commands: Str, count: Int, versions: [Str]) -> List<Word> {
+  numbers = List.filled_by(count, number => number)
+  commands.split(',')
+    .filter(command => versions.has("new") or not command.starts_with("+"))
+    .flat_map(command => words_like(command.trim_prefix("+").words().list(), numbers, versions))
+}
+
 fn words_like(shape: [Str], numbers: [Int], versions: [Str]) -> List<Word> {
   [name, ..] = shape else return []
   if name == "?" {
@@ -23,23 +55,16 @@ fn words_like(shape: [Str], numbers: [Int], versions: [Str]) -> List<Word> {
   }))
 }
 
-// Shapes may be joined by commas, and one that starts with + is only in the new version.
-fn words_in(shapes: Str, count: Int, versions: [Str]) -> List<Word> {
-  numbers = List.filled_by(count, number => number)
-  shapes.split(',')
-    .filter(shape => versions.has("new") or not shape.starts_with("+"))
-    .flat_map(shape => words_like(shape.trim_prefix("+").words().list(), numbers, versions))
-}
+fn numbered(preferences: [Str], count: Int) -> List<Preference> {
+  var all = List<Preference>()
+  for number in 0..count {
+    for preference in preferences {
+      (typed, means) = preference.cut('=')
+      all.push(Preference { typed: typed.replace("#", "v{number}"), means: means else "" })
+    }
+  }
 
-// Returns a vocabulary that has doubled its commands, and taken the advice of `compare`.
-fn doubled(shape: Str, count: Int, has_stars: Bool, is_respelled: Bool = false) -> Vocabulary {
-  words = words_in(shape, count, ["old", "new"])
-  advice = advice_in(compare(Vocabulary(words_in(shape, count, ["old"])), Vocabulary(words)))
-  star = if has_stars { " *" } else { "" }
-  Vocabulary(if is_respelled { respelled(words) } else { words }, advice.map(one => Preference {
-    ..one,
-    typed: one.typed + star,
-  }))
+  all
 }
 
 // Gives each word its own name as an alias. That breaks nothing, but `compare` has to look.
@@ -49,21 +74,6 @@ fn respelled(words: [Word]) -> List<Word> {
     aliases: if word.name.starts_with("<") { [] } else { [word.name] },
     children: respelled(word.children),
   })
-}
-
-// Returns a vocabulary that has a preference for each number and choice, such as "s #=show <a>". A
-// revised one has a new word at the end of each command, so that no part of it is the same.
-fn given(shapes: Str, choices: [Str], count: Int, is_revised: Bool = false) -> Vocabulary {
-  words = words_in(shapes, count, ["new"])
-  var preferences = List<Preference>()
-  for number in 0..count {
-    for choice in choices {
-      (typed, means) = choice.cut('=')
-      preferences.push(Preference { typed: typed.replace("#", "v{number}"), means: means else "" })
-    }
-  }
-
-  Vocabulary(if is_revised { with_spare_words(words) } else { words }, preferences)
 }
 
 fn with_spare_words(words: [Word]) -> List<Word> {
