@@ -80,7 +80,7 @@ fn destination_of(later: Tree, names: [Str]) -> Id? {
 
 // Returns the later word under this one that an earlier word's name leads to. A slot leads to the
 // slot in its place, whatever that's called.
-fn follow_name(later: Tree, parent: Id, name: Str) -> Id? {
+inline fn follow_name(later: Tree, parent: Id, name: Str) -> Id? {
   if tree.is_slot_name(name) { later.slot_under(parent) } else { later.child_spelled(parent, name) }
 }
 

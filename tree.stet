@@ -482,7 +482,7 @@ pub fn Tree.find(self, phrase: Str) -> Id? {
 }
 
 // Returns the word under this one that has a spelling, which is given in small letters.
-pub fn Tree.child_spelled(self, parent: Id, spelling: Str) -> Id? {
+pub inline fn Tree.child_spelled(self, parent: Id, spelling: Str) -> Id? {
   @by_spelling.get((parent, spelling))
 }
 
