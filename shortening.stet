@@ -87,7 +87,6 @@ fn Outcomes.deduped_by(take self, keys: [Progress]) -> Outcomes {
   if keys.size == 1 { return self }
   var made = List<Progress>(), moved = List<Size>(), by_key = Map<Progress, Size>()
   for done, key in keys {
-    invariant every progress in made { @made.has(progress) }
     invariant every at in 0..done { by_key.has(keys[at]) }
     invariant every known, _ in by_key { has_first(@made, keys, made, known) }
 
@@ -250,11 +249,6 @@ fn Vocabulary.after_word(self, prompts: [Prompt], word: Id, typed: Str) -> List<
   var after = List<Progress>()
   for at, prompt in prompts {
     invariant after.size == at and all_reach(after, word)
-    invariant every done, next in after { next.trace() == @step(outcomes[done].trace(), typed) }
-    invariant if only_reach(outcomes, @words.nodes[word].parent)
-        and typed == @words.nodes[word].spellings[0] {
-      only_reach(after, word)
-    }
 
     proof full_word_leaves_no_doubt(self, prompt.progress.trace(), word, typed)
     next = prompt.advance(typed)

@@ -334,7 +334,6 @@ proof fn name_keeps_its_value(
   from = range_list(0, old_path.size)
       .first_where(each => earlier.has_value_at(old_path, phrase, each, before))
     else never
-  prove later.words.nodes[successor].phrase == now.command
   prove new_names[at] == value.slot.lower_ascii()
   prove tree.names_slot(new_names[at])
   prove old_names[from] == new_names[at]

@@ -194,6 +194,7 @@ pub proof fn no_swap_is_silent(
   }
 
   if not is_reported(compare(earlier, later), phrase) {
+    // The phrase still means the same command, so none of its slots has taken another's name.
     prove later.is_same(earlier, :command(now.command), was.command)
     prove every value in now.values {
       every before in was.values {

@@ -1,6 +1,6 @@
 // Finds the rules that do the same as each other from some word on, for `compare`.
 //
-// A rule's tail is all that still matters of it once that many words have been typed: the words
+// A rule's tail is all that still matters of it once some words have been typed: the words
 // that it prefers, its star, and the rest of its pattern.
 // - Rules of one vocabulary have the *same* tail if those are equal, as they are for "s host1 *"
 //   and "s host2 *" after two words, if both mean "show <host>". What follows is explored once.
